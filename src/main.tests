@@ -1,0 +1,49 @@
+// These tests run the real server on a simulated network, disk and clock. Each scene starts on
+// 2027-03-01.
+import server/scenarios { Reply, TestClient, anonymous, as_user, day, kill, start, wait }
+
+with scenarios
+
+fn with_server(scene: fn()) {
+  scenarios.run(main, settings: ["ADMIN_NAME=boss", "ADMIN_PASSWORD=boss password"], scene)
+}
+
+fn sign_up(name: Str) -> TestClient {
+  as_user(name).with_login(anonymous().post("/join", "name={name}&password={name}+password", :form))
+}
+
+fn log_in(name: Str) -> TestClient {
+  as_user(name)
+    .with_login(anonymous().post("/login", "name={name}&password={name}+password", :form))
+}
+
+test "an old session needs the password to delete the account" {
+  with_server(() => {
+    ann = sign_up("ann")
+    wait(day)
+    expect ann.delete("/me").status() == 403
+    expect ann.call("DELETE", "/me", `{"password":"ann password"}`).status() == 204
+  })
+}
+
+// Fields
+
+const length_field = `{"title":"Length in metres"}`
+const rig_field = `{"title":"Rig","choices":["motor","sail"]}`
+
+test "staff define fields, which every member can read and which outlast a crash" {
+  with_server(() => {
+    (boss, ann) = (log_in("boss"), sign_up("ann"))
+    expect ann.put("/fields/length", length_field).status() == 403
+    expect boss.put("/fields/length", length_field).status() == 200
+    expect boss.put("/fields/rig", rig_field).status() == 200
+    expect boss.put("/fields/Rig", rig_field).status() == 404
+    expect boss.put("/fields/flag", `{"title":"Flag","choices":[]}`).status() == 400
+
+    kill()
+    start([])
+    expect ann.get("/fields").json_at("fields")
+      == "\{\"length\":{length_field},\"rig\":{rig_field}}"
+    expect anonymous().get("/fields").status() == 401
+  })
+}
