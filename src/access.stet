@@ -13,3 +13,7 @@ pub table Role | level: Int {
 pub Role is Json
 
 pub fn is_at_least(level: Int, role: Role) -> Bool { level >= role.level }
+
+pub fn role_at(level: Int) -> Role {
+  Role.all.first_where(role => role.level == level) else panic("accounts are only given a Role")
+}

@@ -1,5 +1,6 @@
 // These tests run the real server on a simulated network, disk and clock. Each scene starts on
 // 2027-03-01.
+import json
 import server/scenarios { Reply, TestClient, anonymous, as_user, day, kill, start, wait }
 
 with scenarios
@@ -45,5 +46,36 @@ test "staff define fields, which every member can read and which outlast a crash
     expect ann.get("/fields").json_at("fields")
       == "\{\"length\":{length_field},\"rig\":{rig_field}}"
     expect anonymous().get("/fields").status() == 401
+  })
+}
+
+// Roles
+
+fn id_of(member: TestClient) -> Text { member.get("/me").text_at("id") }
+
+fn give_role(giver: TestClient, member: TestClient, role: Str) -> Reply {
+  giver.put("/members/{id_of(member)}/role", json.object().put("role", role).finish())
+}
+
+fn hire(name: Str, role: Str) -> TestClient {
+  member = sign_up(name)
+  expect give_role(log_in("boss"), member, role).status() == 200
+  member
+}
+
+test "staff give roles up to their own, to those below them" {
+  with_server(() => {
+    (boss, sam, ann) = (log_in("boss"), hire("sam", "staff"), sign_up("ann"))
+    expect ann.get("/me").text_at("role") == "crew"
+    expect give_role(ann, ann, "verifier").status() == 403
+    expect give_role(sam, ann, "admin").status() == 403
+    expect give_role(sam, boss, "crew").status() == 403
+    expect give_role(sam, ann, "verifier").text_at("role") == "verifier"
+    expect ann.get("/members").status() == 403
+    expect sam.get("/members").int_at("members.size") == 3
+
+    expect sam.put("/fields/length", length_field).status() == 200
+    expect give_role(boss, sam, "crew").status() == 200
+    expect sam.put("/fields/length", length_field).status() == 403
   })
 }
