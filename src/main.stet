@@ -13,10 +13,12 @@ import ./access { Role }
 import ./accounts
 import ./fields
 import ./state { database }
+import ./vessels
 
 fn add_routes(edit router: http.Router<Text>) {
   accounts.add_routes(edit router)
   fields.add_routes(edit router)
+  vessels.add_routes(edit router)
   router.health("/healthz", () => true)
 }
 

@@ -79,3 +79,55 @@ test "staff give roles up to their own, to those below them" {
     expect sam.put("/fields/length", length_field).status() == 403
   })
 }
+
+// Vessels
+
+const aurora = `{"name":"Aurora","values":{"length":54.5,"rig":"motor"}}`
+
+// Defines the two fields, and returns the id of a motor yacht of 54.5 metres.
+fn register_aurora() -> Text {
+  boss = log_in("boss")
+  expect boss.put("/fields/length", length_field).status() == 200
+  expect boss.put("/fields/rig", rig_field).status() == 200
+  boss.post("/vessels", aurora).text_at("id")
+}
+
+test "staff register, correct and delete vessels" {
+  with_server(() => {
+    (boss, ann, path) = (log_in("boss"), sign_up("ann"), "/vessels/{register_aurora()}")
+    expect ann.get(path).json_at("values") == `{"length":54.50,"rig":"motor"}`
+    expect ann.post("/vessels", aurora).status() == 403
+    expect ann.put(path, aurora).status() == 403
+    expect boss.put(path, `{"name":"Borealis"}`).status() == 200
+    expect ann.get("/vessels").text_at("vessels.0.name") == "Borealis"
+    expect boss.delete(path).status() == 204
+    expect boss.put(path, aurora).status() == 404
+  })
+}
+
+test "a vessel's values have to fit the fields" {
+  with_server(() => {
+    (boss, path) = (log_in("boss"), "/vessels/{register_aurora()}")
+    for (key, value) in [("length", `"long"`), ("rig", "3"), ("rig", `"oars"`), ("beam", "9")] {
+      body = "\{\"name\":\"Aurora\",\"values\":\{\"{key}\":{value}}}"
+      for reply in [boss.post("/vessels", body), boss.put(path, body)] {
+        expect reply.status() == 400 and reply.text_at("field") == "values.{key}"
+      }
+    }
+
+    expect boss.post("/vessels", aurora.replace("54.5", "23.999")).status() == 400
+  })
+}
+
+test "a field can't change so that a vessel no longer fits it" {
+  with_server(() => {
+    (boss, path) = (log_in("boss"), "/vessels/{register_aurora()}")
+    expect boss.delete("/fields/length").status() == 409
+    expect boss.put("/fields/length", rig_field).status() == 409
+    expect boss.put("/fields/rig", `{"title":"Rig","choices":["sail"]}`).status() == 409
+    expect boss.put("/fields/rig", `{"title":"Power","choices":["motor"]}`).status() == 200
+    expect boss.delete(path).status() == 204
+    expect boss.delete("/fields/length").status() == 204
+    expect boss.delete("/fields/length").status() == 404
+  })
+}

@@ -1,4 +1,4 @@
-// The fields that an agency describes its vessels by.
+// Vessels, and the fields that an agency describes them by.
 import json { Json }
 
 // A name that's used in paths and definitions, such as gross_tonnage. It has only one spelling, so
@@ -14,3 +14,26 @@ pub type Keys = List<Key> where 1 <= it.size <= 300, "must have 1 to 300 items"
 
 // A field with `choices` holds one of them, and any other holds a number.
 pub data Field is Json { title: Title, choices: Keys? = none }
+
+pub type Number = Decimal(2)
+pub type Value = number(Number) | choice(Key)
+pub Value is Json { tag = :untagged }
+
+// `values` is by the field's key. A field may be left out, if its value isn't known.
+pub data Vessel is Json { name: Title, values: Map<Text, Value> = Map() }
+
+pub fn Field.accepts(self, value: Value) -> Bool {
+  match value {
+    :number(_) => @choices is none
+    :choice(choice) => @choices is some(choices) and choices.has(choice)
+  }
+}
+
+// Returns the key of a value that `fields` doesn't define or accept.
+pub fn Vessel.misfit(self, fields: Map<Text, Field>) -> Text? {
+  for key, value in @values {
+    if not (fields.get(key) is some(field) and field.accepts(value)) { return key }
+  }
+
+  none
+}

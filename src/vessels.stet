@@ -1,0 +1,68 @@
+// The routes for the agency's register of vessels.
+import error
+import format { Flat }
+import json { Json }
+import server/http { Created, Reply, Request, Response, SignedIn, Staff }
+import server/verbs { Verbs }
+import ./paging { Paging }
+import ./state { database, State }
+import ./vessel { Vessel }
+
+pub fn add_routes(edit router: http.Router<Text>) {
+  router.read("GET /vessels", list)
+  router.read("GET /vessels/:id", show)
+
+  // allow(mass-assignment): staff set all of a vessel.
+  router.write("POST /vessels", register)
+
+  // allow(mass-assignment): staff set all of a vessel.
+  router.write("PUT /vessels/:id", correct)
+  router.write("DELETE /vessels/:id", delete)
+}
+
+data VesselView is Json { id: Text, vessel: Flat<Vessel> }
+data VesselList is Json { vessels: List<VesselView>, next: Text? }
+
+fn view(id: Str, vessel: Vessel) -> VesselView { VesselView { id, vessel: Flat(vessel) } }
+
+fn list(_: SignedIn<Text>, request: Request, paging: Paging) -> VesselList {
+  database.read(request, state => {
+    page = state.vessels.all().page(paging.from, paging.limit, (id, vessel) => view(id, vessel))
+    VesselList { vessels: page.items, next: page.next }
+  })
+}
+
+fn show(_: SignedIn<Text>, id: Str) -> VesselView {
+  view(id, error.found(database.state().vessels.get(id)))
+}
+
+fn check_values(state: State, vessel: Vessel) {
+  key = vessel.misfit(state.fields.all().to_map()) else return
+  fail error.with_field(error.bad_request("doesn't fit a vessel field"), "values.{key}")
+}
+
+fn register(staff: Staff<Text>, request: Request, vessel: Vessel) -> Response {
+  database.write(request, staff, (state, tx) => {
+    check_values(state, vessel)
+    id = tx.new_id()
+    state.vessels.insert(id, vessel)
+    Created(view(id, vessel)).respond()
+  })
+}
+
+fn correct(staff: Staff<Text>, request: Request, id: Str, vessel: Vessel) -> Response {
+  database.write(request, staff, (state, _) => {
+    if not state.vessels.has(id) { fail error.not_found() }
+    check_values(state, vessel)
+    state.vessels.put(id, vessel)
+    http.json_of(200, view(id, vessel))
+  })
+}
+
+fn delete(staff: Staff<Text>, request: Request, id: Str) -> Response {
+  database.write(request, staff, (state, _) => {
+    if not state.vessels.has(id) { fail error.not_found() }
+    state.vessels.remove(id)
+    http.empty(204)
+  })
+}
