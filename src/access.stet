@@ -1,5 +1,10 @@
 // Who may do what. Handlers don't test the caller themselves.
+import error
 import json { Json }
+import server/http
+import server/private_rows { Private }
+import server/saved_state { Tx }
+import ./entry { Entry }
 
 // Each role may do all that the ones before it may. Accounts store the level, so don't renumber it.
 pub table Role | level: Int {
@@ -16,4 +21,38 @@ pub fn is_at_least(level: Int, role: Role) -> Bool { level >= role.level }
 
 pub fn role_at(level: Int) -> Role {
   Role.all.first_where(role => role.level == level) else panic("accounts are only given a Role")
+}
+
+// Who is asking. The fields are private, so that handlers can't test them.
+pub check Viewer { id: Text, level: Int }
+
+pub fn viewer_for(caller: http.SignedIn<Text>) -> Viewer {
+  claim result.id == caller.id and result.level == caller.role
+
+  Viewer { id: caller.id, level: caller.role }
+}
+
+// Who a change is for, which a handler can't set.
+pub fn writer_for(tx: Tx) -> Viewer {
+  claim result.id == tx.user_id and result.level == tx.role
+
+  Viewer { id: tx.user_id, level: tx.role }
+}
+
+fn Viewer.may_see_log(self, crew_id: Str) -> Bool {
+  @id == crew_id or is_at_least(@level, :recruiter)
+}
+
+// A log that the viewer may not see gets 404, as if it didn't exist.
+pub fn Viewer.permit_log(self, crew_id: Str) {
+  if not @may_see_log(crew_id) { fail error.not_found() }
+}
+
+// The only way for a route to look inside a stored entry.
+pub fn Viewer.open(self, stored: Private<Entry>) -> Entry {
+  // Crew see only their own entries, and everyone else sees all of them.
+  claim succeeds == (stored.owner == @id or @level > Role.crew.level)
+
+  @permit_log(stored.owner)
+  stored.read(private_rows.read_as(stored.owner)) else panic("that's its owner's reader")
 }

@@ -8,17 +8,23 @@ import server/auth
 import server/config
 import server/http
 import server/members
+import server/private_rows
 import server/saved_state
 import ./access { Role }
 import ./accounts
+import ./entries
 import ./fields
 import ./state { database }
 import ./vessels
+
+// A stored entry is only read for someone who may see it.
+claim never uses private_rows.read_as except [access.Viewer.open]
 
 fn add_routes(edit router: http.Router<Text>) {
   accounts.add_routes(edit router)
   fields.add_routes(edit router)
   vessels.add_routes(edit router)
+  entries.add_routes(edit router)
   router.health("/healthz", () => true)
 }
 
@@ -33,7 +39,7 @@ fn main() {
   http_config = http.Config {
     max_body: 65_536,
     staff_role: Role.staff.level,
-    logged_params: ["id", "key"],
+    logged_params: ["id", "key", "crew"],
   }
 
   // Check the settings first, since opening the data may upgrade it, and that can't be undone.

@@ -1,6 +1,7 @@
 // These tests run the real server on a simulated network, disk and clock. Each scene starts on
 // 2027-03-01.
 import json
+import tasks
 import server/scenarios { Reply, TestClient, anonymous, as_user, day, kill, start, wait }
 
 with scenarios
@@ -129,5 +130,87 @@ test "a field can't change so that a vessel no longer fits it" {
     expect boss.delete(path).status() == 204
     expect boss.delete("/fields/length").status() == 204
     expect boss.delete("/fields/length").status() == 404
+  })
+}
+
+// Entries
+
+// `days` is the first and the last, as in "2026-01-01..2026-01-31".
+fn period(vessel: Str, days: Str, activity: Str = "at_sea", role: Str = "deckhand") -> Text {
+  json.object()
+    .put("vessel", vessel)
+    .put("role", role)
+    .put("activity", activity)
+    .put("first_day", days[..10])
+    .put("last_day", days[12..])
+    .finish()
+}
+
+const january = "2026-01-01..2026-01-31"
+
+test "crew keep their own logs, which recruiters can read and other crew can't" {
+  with_server(() => {
+    (ann, bo, rae) = (sign_up("ann"), sign_up("bo"), hire("rae", "recruiter"))
+    (vessel, log) = (register_aurora(), "/crew/{id_of(ann)}/entries")
+    path = "/entries/{ann.post("/entries", period(vessel, january)).text_at("id")}"
+    expect rae.get(log).text_at("entries.0.last_day") == "2026-01-31"
+    expect bo.get(log).status() == 404
+    expect rae.get("/crew/nobody/entries").status() == 404
+    for other in [bo, log_in("boss")] {
+      expect other.put(path, period(vessel, january, "in_port")).status() == 404
+      expect other.delete(path).status() == 404
+    }
+
+    expect ann.put(path, period(vessel, january, "in_port")).int_at("revision") == 2
+    expect ann.delete(path).status() == 204
+    expect ann.get(log).int_at("entries.size") == 0
+  })
+}
+
+test "an entry needs a registered vessel, and days that have been served" {
+  with_server(() => {
+    (ann, vessel) = (sign_up("ann"), register_aurora())
+    for (body, field) in [
+      (period("unknown", january), "vessel"),
+      (period(vessel, january, role: "Deckhand"), "role"),
+      (period(vessel, "2026-01-02..2026-01-01"), "last_day"),
+      (period(vessel, "2026-02-01..2026-02-29"), "last_day"),
+      (period(vessel, "2027-03-01..2027-03-02"), "last_day"),
+      (period(vessel, "1899-12-31..1900-01-01"), "first_day"),
+    ] {
+      reply = ann.post("/entries", body)
+      expect reply.status() == 400 and reply.text_at("field") == field
+    }
+
+    expect ann.post("/entries", period(vessel, "1900-01-01..2027-03-01")).status() == 201
+  })
+}
+
+test "a vessel can't be deleted until its entries are, as when their owner leaves" {
+  with_server(() => {
+    (boss, ann, vessel) = (log_in("boss"), sign_up("ann"), register_aurora())
+    expect ann.post("/entries", period(vessel, january)).status() == 201
+    expect boss.delete("/vessels/{vessel}").status() == 409
+    expect ann.delete("/me").status() == 204
+    wait(1m)
+    expect boss.delete("/vessels/{vessel}").status() == 204
+  })
+}
+
+// This runs many times, each with a different crash, power loss, full disk or failed sync.
+test "whatever fails, an acknowledged entry is kept and a retry doesn't save it twice" {
+  with_server(() => {
+    (ann, body) = (sign_up("ann"), period(register_aurora(), january))
+    log = "/crew/{id_of(ann)}/entries"
+    senders = [0, 1, 2].map(i => ann.with_header("idempotency-key", "key-{i}"))
+    replies = simulate(() => tasks.map_index(3, i => senders[i].post("/entries", body)))
+
+    saved = ann.get(log)
+    for reply in replies {
+      if reply.end is :status(201) { expect saved.contains(reply.text_at("id")) }
+    }
+
+    for sender in senders { expect sender.post("/entries", body).status() == 201 }
+    expect ann.get(log).int_at("entries.size") == 3
   })
 }

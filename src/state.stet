@@ -1,15 +1,30 @@
 // The stored data, and the rules that every change to it has to pass.
+import server/private_rows { Private }
 import server/saved_state { Tx }
 import server/store
 import ./access
+import ./entry { Entry }
 import ./vessel { Field, Vessel }
 
 const max_fields = 50
 const max_vessels = 20_000
+const max_entries_per_member = 2_000
+
+// The id of the member whose log it's in, and then the entry's own.
+pub type EntryKey = (Text, Text)
+
+pub data EntryIndexes { vessel: store.Index<Text> }
+
+pub EntryIndexes is store.Indexes<EntryKey, Private<Entry>> {
+  fn add_keys(edit self, _key: EntryKey, stored: Private<Entry>) {
+    @vessel.add(stored.read_for_index(@vessel).period.vessel)
+  }
+}
 
 pub type State {
   pub fields: store.Table<Text, Field> = store.Table(),
   pub vessels: store.Table<Text, Vessel> = store.Table(),
+  pub entries: store.Table<EntryKey, Private<Entry>, store.InMemory, EntryIndexes> = store.Table(),
 }
 
 pub State is store.Tables
@@ -17,17 +32,21 @@ pub State is store.Tables
 pub const database = saved_state.Database<State>.new()
 
 // Deletes a removed member's rows. The library calls it as that member.
-pub fn State.remove_member(edit self, edit _tx: Tx, _member_id: Str) {
-  State { fields: _, vessels: _ } = self  // A new table won't compile until it's listed here.
+pub fn State.remove_member(edit self, edit tx: Tx, _member_id: Str) {
+  // A new table won't compile until it's listed here.
+  State { fields: _, vessels: _, entries: _ } = self
+  _ = @entries.remove_range(:under(tx.user_id))
 }
 
 pub State is saved_state.Stored {
   keeps_members = true
 
   fn rules(before: State, after: State, edit tx: Tx) {
-    State { fields: _, vessels: _ } = after  // A new table won't compile until it's listed here.
+    // A new table won't compile until it's listed here.
+    State { fields: _, vessels: _, entries: _ } = after
 
     guard_definitions(before, after, edit tx)
+    guard_entries(before, after, edit tx)
     guard_sizes(after, edit tx)
   }
 }
@@ -59,8 +78,32 @@ fn State.fits_fields(self) -> Bool {
   true
 }
 
+fn guard_entries(before: State, after: State, edit tx: Tx) {
+  State { vessels, entries, .. } = after
+  by_owner = entries.all_changes(before.entries, ((crew, _), _, _) => crew == tx.user_id)
+  tx.guard_rule("only its owner logs, amends or deletes an entry", by_owner)
+
+  in_own_log = entries.all_changes(before.entries, ((crew, _), _, new_row) => {
+    new_row is none or new_row?.owner == crew
+  })
+
+  tx.guard_rule("an entry belongs to the member whose log it's in", in_own_log)
+
+  none_stranded = vessels.all_changes(before.vessels, (id, _, _) => {
+    vessels.has(id) or entries.count_by(it => it.vessel, id) == 0
+  })
+
+  tx.guard_rule(
+    "a logged vessel stays",
+    none_stranded,
+    message: "An entry still names that vessel.",
+  )
+}
+
 fn guard_sizes(state: State, edit tx: Tx) {
-  State { fields, vessels } = state
+  State { fields, vessels, entries } = state
   tx.guard_rule("fields are limited", fields.size() <= max_fields, message: "Too many fields.")
   tx.guard_rule("vessels are limited", vessels.size() <= max_vessels, message: "Too many vessels.")
+  has_room = entries.count_under(tx.user_id) <= max_entries_per_member
+  tx.guard_rule("a log is limited", has_room, message: "Your log has too many entries.")
 }

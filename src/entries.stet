@@ -1,0 +1,122 @@
+// The routes by which crew keep their logs.
+import error
+import json { Json }
+import time { Date }
+import server/http { Created, Reply, Request, Response, SignedIn }
+import server/private_rows { Private }
+import server/saved_state { Tx }
+import server/verbs { Verbs }
+import ./access
+import ./entry { Activity, earliest_day, Entry, Period }
+import ./paging { Paging }
+import ./state { database, State }
+import ./vessel { Key }
+
+pub fn add_routes(edit router: http.Router<Text>) {
+  router.read("GET /crew/:crew/entries", list)
+  router.write("POST /entries", create)
+  router.write("PUT /entries/:id", amend)
+  router.write("DELETE /entries/:id", delete)
+}
+
+pub data EntryView {
+  id: Text,
+  crew: Text,
+  vessel: Text,
+  role: Text,
+  activity: Activity,
+  first_day: Date,
+  last_day: Date,
+  revision: Int,
+}
+
+pub data EntryList { entries: List<EntryView>, next: Text? = none }
+pub EntryView is Json
+pub EntryList is Json
+
+pub fn view(crew: Str, id: Str, entry: Entry) -> EntryView {
+  Period { vessel, role, activity, first_day, last_day } = entry.period
+  EntryView {
+    id,
+    crew,
+    vessel,
+    role,
+    activity,
+    first_day: Date.from_day_number(first_day),
+    last_day: Date.from_day_number(last_day),
+    revision: entry.revision,
+  }
+}
+
+// Fails with 404 unless `crew` is a member whose log the caller may see.
+pub fn check_log(caller: SignedIn<Text>, crew: Str) {
+  access.viewer_for(caller).permit_log(crew)
+  _ = error.found(database.members().get(crew))
+}
+
+fn list(caller: SignedIn<Text>, request: Request, crew: Str, paging: Paging) -> EntryList {
+  check_log(caller, crew)
+  database.read(request, state => {
+    viewer = access.viewer_for(caller)
+    page = state.entries.all()
+      .under(crew)
+      .page(paging.from, paging.limit, ((_, id), stored) => { view(crew, id, viewer.open(stored)) })
+
+    EntryList { entries: page.items, next: page.next }
+  })
+}
+
+data SentPeriod is Json {
+  vessel: Text,
+  role: Key,
+  activity: Activity,
+  first_day: Date,
+  last_day: Date,
+}
+
+fn SentPeriod.checked(self, state: State, today: Date) -> Period {
+  (first_day, last_day) = (@first_day.day_number(), @last_day.day_number())
+  if not state.vessels.has(@vessel) {
+    fail error.with_field(error.bad_request("isn't a registered vessel"), "vessel")
+  }
+
+  if first_day < earliest_day {
+    fail error.with_field(error.bad_request("can't be before 1900"), "first_day")
+  }
+
+  if last_day < first_day or @last_day > today {
+    fail error.with_field(error.bad_request("must be from first_day to today"), "last_day")
+  }
+
+  Period { vessel: @vessel, role: @role, activity: @activity, first_day, last_day }
+}
+
+// Finds an entry of the member whom a change is for.
+fn own_entry(state: State, tx: Tx, id: Str) -> Entry {
+  access.writer_for(tx).open(error.found(state.entries.get((tx.user_id, id))))
+}
+
+fn create(caller: SignedIn<Text>, request: Request, sent: SentPeriod) -> Response {
+  database.write(request, caller, (state, tx) => {
+    entry = Entry { period: sent.checked(state, time.date(tx.now)) }
+    id = tx.new_id()
+    state.entries.insert((tx.user_id, id), Private(tx.user_id, entry))
+    Created(view(tx.user_id, id, entry)).respond()
+  })
+}
+
+fn amend(caller: SignedIn<Text>, request: Request, id: Str, sent: SentPeriod) -> Response {
+  database.write(request, caller, (state, tx) => {
+    entry = own_entry(state, tx, id).amended(sent.checked(state, time.date(tx.now)))
+    state.entries.put((tx.user_id, id), Private(tx.user_id, entry))
+    http.json_of(200, view(tx.user_id, id, entry))
+  })
+}
+
+fn delete(caller: SignedIn<Text>, request: Request, id: Str) -> Response {
+  database.write(request, caller, (state, tx) => {
+    _ = own_entry(state, tx, id)
+    state.entries.remove((tx.user_id, id))
+    http.empty(204)
+  })
+}

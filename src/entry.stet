@@ -1,0 +1,26 @@
+// An entry in a crew member's log.
+import json { Json }
+import time { Date }
+import ./vessel { Key }
+
+// A calendar day, as the number of days since 1970-01-01.
+pub type Day = time.DayNumber
+
+// 1900-01-01. Counting takes a step for each day since a log's first, so this bounds the work.
+pub const earliest_day = -25_567
+
+pub type Activity = at_sea | at_anchor | in_port | standby | shipyard
+pub Activity is Json
+
+// Time spent aboard one vessel, including both the first day and the last.
+pub data Period { vessel: Text, role: Key, activity: Activity, first_day: Day, last_day: Day }
+  where earliest_day <= first_day <= last_day
+
+// `revision` goes up whenever the period changes.
+pub data Entry { period: Period, revision: Int = 1 }
+
+pub fn Entry.amended(self, period: Period) -> Entry {
+  if period == @period { self } else { Entry { period, revision: @revision + 1 } }
+}
+
+expect Date.from_day_number(earliest_day).text() == "1900-01-01"
