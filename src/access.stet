@@ -4,6 +4,7 @@ import json { Json }
 import server/http
 import server/private_rows { Private }
 import server/saved_state { Tx }
+import server/verbs
 import ./entry { Entry }
 
 // Each role may do all that the ones before it may. Accounts store the level, so don't renumber it.
@@ -16,6 +17,12 @@ pub table Role | level: Int {
 }
 
 pub Role is Json
+
+const verifier_level = 2
+expect verifier_level == Role.verifier.level
+
+// The caller of a route for verifiers and those above them.
+pub type Verifier = verbs.HasRole<Text, verifier_level>
 
 pub fn is_at_least(level: Int, role: Role) -> Bool { level >= role.level }
 
@@ -55,4 +62,14 @@ pub fn Viewer.open(self, stored: Private<Entry>) -> Entry {
 
   @permit_log(stored.owner)
   stored.read(private_rows.read_as(stored.owner)) else panic("that's its owner's reader")
+}
+
+pub fn Viewer.may_verify(self, crew_id: Str) -> Bool {
+  @id != crew_id and is_at_least(@level, :verifier)
+}
+
+pub fn Viewer.permit_verifying(self, crew_id: Str) {
+  if not @may_verify(crew_id) {
+    fail error.forbidden("someone else has to verify your entries")
+  }
 }

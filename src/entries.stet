@@ -7,7 +7,7 @@ import server/private_rows { Private }
 import server/saved_state { Tx }
 import server/verbs { Verbs }
 import ./access
-import ./entry { Activity, earliest_day, Entry, Period }
+import ./entry { Activity, Confirmation, earliest_day, Entry, Period }
 import ./paging { Paging }
 import ./state { database, State }
 import ./vessel { Key }
@@ -28,6 +28,8 @@ pub data EntryView {
   first_day: Date,
   last_day: Date,
   revision: Int,
+  is_verified: Bool,
+  confirmation: Confirmation?,
 }
 
 pub data EntryList { entries: List<EntryView>, next: Text? = none }
@@ -45,6 +47,8 @@ pub fn view(crew: Str, id: Str, entry: Entry) -> EntryView {
     first_day: Date.from_day_number(first_day),
     last_day: Date.from_day_number(last_day),
     revision: entry.revision,
+    is_verified: entry.is_verified(),
+    confirmation: entry.confirmation,
   }
 }
 

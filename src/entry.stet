@@ -16,10 +16,19 @@ pub Activity is Json
 pub data Period { vessel: Text, role: Key, activity: Activity, first_day: Day, last_day: Day }
   where earliest_day <= first_day <= last_day
 
+// The verifier's name is kept here, so that a day can still be justified after they've left.
+pub data Confirmation { verifier: Text, name: Text, at: Moment }
+pub Confirmation is Json
+
 // `revision` goes up whenever the period changes.
-pub data Entry { period: Period, revision: Int = 1 }
+pub data Entry { period: Period, revision: Int = 1, confirmation: Confirmation? = none }
+
+pub fn Entry.is_verified(self) -> Bool { @confirmation is not none }
 
 pub fn Entry.amended(self, period: Period) -> Entry {
+  claim result.period == period
+  claim if period != @period { not result.is_verified() and result.revision > @revision }
+
   if period == @period { self } else { Entry { period, revision: @revision + 1 } }
 }
 

@@ -12,19 +12,21 @@ import server/private_rows
 import server/saved_state
 import ./access { Role }
 import ./accounts
+import ./confirmations
 import ./entries
 import ./fields
 import ./state { database }
 import ./vessels
 
-// A stored entry is only read for someone who may see it.
-claim never uses private_rows.read_as except [access.Viewer.open]
+// A stored entry is only read for someone who may see it, or to check the rules.
+claim never uses private_rows.read_as except [access.Viewer.open, state.State.rules]
 
 fn add_routes(edit router: http.Router<Text>) {
   accounts.add_routes(edit router)
   fields.add_routes(edit router)
   vessels.add_routes(edit router)
   entries.add_routes(edit router)
+  confirmations.add_routes(edit router)
   router.health("/healthz", () => true)
 }
 

@@ -214,3 +214,67 @@ test "whatever fails, an acknowledged entry is kept and a retry doesn't save it 
     expect ann.get(log).int_at("entries.size") == 3
   })
 }
+
+// Confirmations
+
+// Takes the reply that logged or amended an entry.
+fn confirmation_path(logged: Reply) -> Text {
+  "/crew/{logged.text_at("crew")}/entries/{logged.text_at("id")}/confirmation"
+}
+
+fn confirm(verifier: TestClient, logged: Reply) -> Reply {
+  seen = json.object().put("revision", logged.int_at("revision")).finish()
+  verifier.put(confirmation_path(logged), seen)
+}
+
+test "a verifier confirms an entry that's waiting, and can withdraw that" {
+  with_server(() => {
+    (ann, vic, rae) = (sign_up("ann"), hire("vic", "verifier"), hire("rae", "recruiter"))
+    logged = ann.post("/entries", period(register_aurora(), january))
+    expect vic.get("/unverified").text_at("entries.0.id") == logged.text_at("id")
+    expect confirm(ann, logged).status() == 403 and confirm(rae, logged).status() == 403
+    expect confirm(vic, logged).text_at("confirmation.name") == "vic"
+    expect confirm(log_in("boss"), logged).text_at("confirmation.name") == "vic"
+    expect vic.get("/unverified").int_at("entries.size") == 0
+
+    expect vic.delete(confirmation_path(logged)).json_at("is_verified") == "false"
+    expect vic.get("/unverified").int_at("entries.size") == 1
+  })
+}
+
+test "nobody confirms their own entry" {
+  with_server(() => {
+    boss = log_in("boss")
+    expect confirm(boss, boss.post("/entries", period(register_aurora(), january))).status() == 403
+  })
+}
+
+test "an amended entry has to be confirmed again, as it now is" {
+  with_server(() => {
+    (ann, boss, vessel) = (sign_up("ann"), log_in("boss"), register_aurora())
+    logged = ann.post("/entries", period(vessel, january))
+    path = "/entries/{logged.text_at("id")}"
+    expect confirm(boss, logged).status() == 200
+    expect ann.put(path, period(vessel, january)).json_at("is_verified") == "true"
+
+    amended = ann.put(path, period(vessel, january, role: "captain"))
+    expect amended.json_at("is_verified") == "false"
+    expect confirm(boss, logged).status() == 409
+    expect confirm(boss, amended).status() == 200
+  })
+}
+
+test "an entry that's amended while it's being confirmed ends up unverified" {
+  with_server(() => {
+    (ann, boss, vessel) = (sign_up("ann"), log_in("boss"), register_aurora())
+    logged = ann.post("/entries", period(vessel, january))
+    promoted = period(vessel, january, role: "captain")
+    statuses = simulate(only: [], () => tasks.map_index(2, i => {
+      if i == 0 { return confirm(boss, logged).status() }
+      ann.put("/entries/{logged.text_at("id")}", promoted).status()
+    }))
+
+    expect statuses[0] is 200 | 409 and statuses[1] == 200
+    expect boss.get("/unverified").text_at("entries.0.role") == "captain"
+  })
+}

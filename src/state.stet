@@ -13,10 +13,11 @@ const max_entries_per_member = 2_000
 // The id of the member whose log it's in, and then the entry's own.
 pub type EntryKey = (Text, Text)
 
-pub data EntryIndexes { vessel: store.Index<Text> }
+pub data EntryIndexes { vessel: store.Index<Text>, unverified: store.Index<Text> }
 
 pub EntryIndexes is store.Indexes<EntryKey, Private<Entry>> {
-  fn add_keys(edit self, _key: EntryKey, stored: Private<Entry>) {
+  fn add_keys(edit self, key: EntryKey, stored: Private<Entry>) {
+    if not stored.read_for_index(@unverified).is_verified() { @unverified.add(key.1) }
     @vessel.add(stored.read_for_index(@vessel).period.vessel)
   }
 }
@@ -78,10 +79,35 @@ fn State.fits_fields(self) -> Bool {
   true
 }
 
+// Only the rules may call this, as main.stet claims.
+fn opened(row: Private<Entry>?) -> Entry? {
+  stored = try row
+  try stored.read(private_rows.read_as(stored.owner))
+}
+
 fn guard_entries(before: State, after: State, edit tx: Tx) {
   State { vessels, entries, .. } = after
-  by_owner = entries.all_changes(before.entries, ((crew, _), _, _) => crew == tx.user_id)
+  by_owner = entries.all_changes(before.entries, ((crew, _), old_row, new_row) => {
+    crew == tx.user_id or opened(old_row)?.period == opened(new_row)?.period
+  })
+
   tx.guard_rule("only its owner logs, amends or deletes an entry", by_owner)
+
+  by_verifier = entries.all_changes(before.entries, ((crew, _), _, new_row) => {
+    if crew == tx.user_id { return true }
+    confirmation = opened(new_row)?.confirmation
+    access.writer_for(tx).may_verify(crew)
+      and (confirmation is none or confirmation?.verifier == tx.user_id)
+  })
+
+  tx.guard_rule("only a verifier confirms an entry, and in their own name", by_verifier)
+
+  none_forged = entries.all_changes(before.entries, ((crew, _), old_row, new_row) => {
+    entry = opened(new_row) else return true
+    crew != tx.user_id or not entry.is_verified() or opened(old_row) == some(entry)
+  })
+
+  tx.guard_rule("nobody adds to their own verified time", none_forged)
 
   in_own_log = entries.all_changes(before.entries, ((crew, _), _, new_row) => {
     new_row is none or new_row?.owner == crew

@@ -1,0 +1,62 @@
+// The routes by which verifiers confirm entries.
+import error
+import json { Json }
+import server/http { Request, Response }
+import server/private_rows { Private }
+import server/verbs { Verbs }
+import ./access { Verifier }
+import ./entries { EntryList }
+import ./entry { Confirmation }
+import ./paging { Paging }
+import ./state { database }
+
+pub fn add_routes(edit router: http.Router<Text>) {
+  router.read("GET /unverified", list_unverified)
+  router.write("PUT /crew/:crew/entries/:id/confirmation", confirm)
+  router.write("DELETE /crew/:crew/entries/:id/confirmation", withdraw)
+}
+
+fn list_unverified(verifier: Verifier, request: Request, paging: Paging) -> EntryList {
+  database.read(request, state => {
+    viewer = access.viewer_for(verifier.caller)
+    rows = state.entries.all_by(it => it.unverified)
+    page = rows.page(paging.from, paging.limit, ((crew, id), stored) => {
+      entries.view(crew, id, viewer.open(stored))
+    })
+
+    EntryList { entries: page.items, next: page.next }
+  })
+}
+
+// The revision that the verifier looked at, since its owner may have amended the entry meanwhile.
+data Seen is Json { revision: Int }
+
+fn confirm(verifier: Verifier, request: Request, crew: Str, id: Str, seen: Seen) -> Response {
+  database.write(request, verifier.caller, (state, tx) => {
+    viewer = access.writer_for(tx)
+    viewer.permit_verifying(crew)
+    var entry = viewer.open(error.found(state.entries.get((crew, id))))
+    if entry.revision != seen.revision {
+      fail error.conflict("the entry is now at revision {entry.revision}", code: "changed")
+    }
+
+    if not entry.is_verified() {
+      name = error.found(tx.members.get(tx.user_id)).name
+      entry.confirmation = Confirmation { verifier: tx.user_id, name, at: tx.now }
+      state.entries.put((crew, id), Private(crew, entry))
+    }
+
+    http.json_of(200, entries.view(crew, id, entry))
+  })
+}
+
+fn withdraw(verifier: Verifier, request: Request, crew: Str, id: Str) -> Response {
+  database.write(request, verifier.caller, (state, tx) => {
+    viewer = access.writer_for(tx)
+    viewer.permit_verifying(crew)
+    var entry = viewer.open(error.found(state.entries.get((crew, id))))
+    entry.confirmation = none
+    state.entries.put((crew, id), Private(crew, entry))
+    http.json_of(200, entries.view(crew, id, entry))
+  })
+}

@@ -1,0 +1,80 @@
+// These tests break the rules in `State.rules` on purpose. The routes never do, so nothing else
+// would notice if one were weakened.
+import ./access { Role }
+import ./entry { Confirmation, Period }
+
+const period = Period { vessel: "v", role: "cook", activity: :at_sea, first_day: 10, last_day: 20 }
+
+fn entry_of(take logged: Period, verifier: Str? = none) -> Entry {
+  confirmation = verifier.map(id => Confirmation { verifier: id, name: id, at: Moment.epoch() })
+  Entry { period: logged, confirmation }
+}
+
+fn put(edit state: State, id: Str, take entry: Entry) {
+  state.entries.put(("ann", id), Private("ann", entry))
+}
+
+// Returns whether the rules let a member make this edit, when Ann has the entries "pending" and
+// "verified".
+fn is_allowed(user_id: Str, role: Role, make_edit: fn(edit State)) -> Bool {
+  var before = State {}
+  put(edit before, "pending", entry_of(period))
+  put(edit before, "verified", entry_of(period, "vic"))
+  var after = copy before, tx = saved_state.fake_tx(user_id, Moment.epoch(), role: role.level)
+  make_edit(edit after)
+  saved_state.run_rules(before, after, edit tx)
+  tx.broken_rule is none
+}
+
+test "only staff change definitions" {
+  role = each(Role.all)
+  is_staff = role is :staff | :admin
+  expect is_allowed("bo", role, state => state.fields.put("f", Field { title: "F" })) == is_staff
+  expect is_allowed("bo", role, state => state.vessels.put("v", Vessel { name: "V" })) == is_staff
+}
+
+test "only its owner logs, amends or deletes an entry" {
+  user = each("ann", "bo")
+  is_ann = user == "ann"
+  longer = entry_of(Period { ..period, last_day: 21 })
+  expect is_allowed(user, :admin, state => put(edit state, "new", longer)) == is_ann
+  expect is_allowed(user, :admin, state => put(edit state, "pending", longer)) == is_ann
+  expect is_allowed(user, :admin, state => state.entries.remove(("ann", "pending"))) == is_ann
+  expect not is_allowed(
+    user,
+    :admin,
+    state => state.entries.put((user, "x"), Private("cy", longer)),
+  )
+}
+
+test "only another member who is a verifier confirms an entry, in their own name" {
+  by_vic = entry_of(period, "vic")
+  expect is_allowed("vic", :verifier, state => put(edit state, "pending", by_vic))
+  expect not is_allowed("vic", :recruiter, state => put(edit state, "pending", by_vic))
+  expect not is_allowed("val", :verifier, state => put(edit state, "pending", by_vic))
+  expect not is_allowed("ann", :admin, state => put(edit state, "pending", entry_of(period, "ann")))
+}
+
+test "a confirmation doesn't carry over to days or details that it wasn't given for" {
+  changed = each(
+    Period { ..period, first_day: 9 },
+    Period { ..period, last_day: 21 },
+    Period { ..period, role: "captain" },
+    Period { ..period, activity: :in_port },
+    Period { ..period, vessel: "w" },
+  )
+  expect not is_allowed(
+    "ann",
+    :crew,
+    state => put(edit state, "verified", entry_of(changed, "vic")),
+  )
+}
+
+test "a log has at most 2,000 entries" {
+  count = each(2_000, 2_001)
+  fits = is_allowed("ann", :crew, state => {
+    for i in 2..count { put(edit state, "{i}", entry_of(period)) }
+  })
+
+  expect fits == (count == 2_000)
+}
