@@ -13,6 +13,7 @@ import server/saved_state
 import ./access { Role }
 import ./accounts
 import ./confirmations
+import ./counters
 import ./entries
 import ./fields
 import ./state { database }
@@ -25,6 +26,7 @@ fn add_routes(edit router: http.Router<Text>) {
   accounts.add_routes(edit router)
   fields.add_routes(edit router)
   vessels.add_routes(edit router)
+  counters.add_routes(edit router)
   entries.add_routes(edit router)
   confirmations.add_routes(edit router)
   router.health("/healthz", () => true)

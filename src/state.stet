@@ -3,11 +3,13 @@ import server/private_rows { Private }
 import server/saved_state { Tx }
 import server/store
 import ./access
+import ./counter { Counter }
 import ./entry { Entry }
 import ./vessel { Field, Vessel }
 
 const max_fields = 50
 const max_vessels = 20_000
+const max_counters = 200
 const max_entries_per_member = 2_000
 
 // The id of the member whose log it's in, and then the entry's own.
@@ -25,6 +27,7 @@ pub EntryIndexes is store.Indexes<EntryKey, Private<Entry>> {
 pub type State {
   pub fields: store.Table<Text, Field> = store.Table(),
   pub vessels: store.Table<Text, Vessel> = store.Table(),
+  pub counters: store.Table<Text, Counter> = store.Table(),
   pub entries: store.Table<EntryKey, Private<Entry>, store.InMemory, EntryIndexes> = store.Table(),
 }
 
@@ -35,7 +38,7 @@ pub const database = saved_state.Database<State>.new()
 // Deletes a removed member's rows. The library calls it as that member.
 pub fn State.remove_member(edit self, edit tx: Tx, _member_id: Str) {
   // A new table won't compile until it's listed here.
-  State { fields: _, vessels: _, entries: _ } = self
+  State { fields: _, vessels: _, counters: _, entries: _ } = self
   _ = @entries.remove_range(:under(tx.user_id))
 }
 
@@ -44,7 +47,7 @@ pub State is saved_state.Stored {
 
   fn rules(before: State, after: State, edit tx: Tx) {
     // A new table won't compile until it's listed here.
-    State { fields: _, vessels: _, entries: _ } = after
+    State { fields: _, vessels: _, counters: _, entries: _ } = after
 
     guard_definitions(before, after, edit tx)
     guard_entries(before, after, edit tx)
@@ -57,6 +60,7 @@ fn guard_definitions(before: State, after: State, edit tx: Tx) {
   is_staff = access.is_at_least(tx.role, :staff)
   by_staff = after.fields.all_changes(before.fields, (_, _, _) => is_staff)
     and after.vessels.all_changes(before.vessels, (_, _, _) => is_staff)
+    and after.counters.all_changes(before.counters, (_, _, _) => is_staff)
   tx.guard_rule("only staff change definitions", by_staff)
 
   is_unaffected = after.fields.all_changes(before.fields, (_, old_field, new_field) => {
@@ -66,7 +70,7 @@ fn guard_definitions(before: State, after: State, edit tx: Tx) {
   tx.guard_rule(
     "what uses a field still fits it",
     is_unaffected or after.fits_fields(),
-    message: "A vessel still uses that field, or one of its choices.",
+    message: "A vessel or a counter still uses that field, or one of its choices.",
   )
 }
 
@@ -76,7 +80,7 @@ fn State.fits_fields(self) -> Bool {
     if row.value().misfit(fields) is not none { return false }
   }
 
-  true
+  @counters.all().values().all(counter => counter.misfit(fields) is none)
 }
 
 // Only the rules may call this, as main.stet claims.
@@ -127,9 +131,14 @@ fn guard_entries(before: State, after: State, edit tx: Tx) {
 }
 
 fn guard_sizes(state: State, edit tx: Tx) {
-  State { fields, vessels, entries } = state
+  State { fields, vessels, counters, entries } = state
   tx.guard_rule("fields are limited", fields.size() <= max_fields, message: "Too many fields.")
   tx.guard_rule("vessels are limited", vessels.size() <= max_vessels, message: "Too many vessels.")
+  tx.guard_rule(
+    "counters are limited",
+    counters.size() <= max_counters,
+    message: "Too many counters.",
+  )
   has_room = entries.count_under(tx.user_id) <= max_entries_per_member
   tx.guard_rule("a log is limited", has_room, message: "Your log has too many entries.")
 }

@@ -31,6 +31,8 @@ test "only staff change definitions" {
   is_staff = role is :staff | :admin
   expect is_allowed("bo", role, state => state.fields.put("f", Field { title: "F" })) == is_staff
   expect is_allowed("bo", role, state => state.vessels.put("v", Vessel { name: "V" })) == is_staff
+  expect is_allowed("bo", role, state => state.counters.put("c", Counter { title: "C" }))
+    == is_staff
 }
 
 test "only its owner logs, amends or deletes an entry" {

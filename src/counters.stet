@@ -1,0 +1,41 @@
+// The routes by which staff define counters.
+import error
+import json { Json }
+import server/http { Request, Response, SignedIn, Staff }
+import server/verbs { Verbs }
+import ./counter { Counter }
+import ./state { database }
+import ./vessel { Key }
+
+pub fn add_routes(edit router: http.Router<Text>) {
+  router.read("GET /counters", list)
+  router.write("DELETE /counters/:key", delete)
+
+  // allow(mass-assignment): staff set all of a definition.
+  router.write("PUT /counters/:key", define)
+}
+
+data CounterList is Json { counters: Map<Text, Counter> }
+
+fn list(_: SignedIn<Text>, request: Request) -> CounterList {
+  database.read(request, state => CounterList { counters: state.counters.all().to_map() })
+}
+
+fn define(staff: Staff<Text>, request: Request, key: Key, counter: Counter) -> Response {
+  database.write(request, staff, (state, _) => {
+    if counter.misfit(state.fields.all().to_map()) is some(at) {
+      fail error.with_field(error.bad_request("doesn't fit a vessel field"), "vessel[{at}]")
+    }
+
+    state.counters.put(key, counter)
+    http.json_of(200, counter)
+  })
+}
+
+fn delete(staff: Staff<Text>, request: Request, key: Key) -> Response {
+  database.write(request, staff, (state, _) => {
+    if not state.counters.has(key) { fail error.not_found() }
+    state.counters.remove(key)
+    http.empty(204)
+  })
+}
