@@ -1,7 +1,8 @@
 // A counter's definition, which says which days qualify.
 import json { Json }
-import ./entry { Activity }
-import ./vessel { Field, Key, Keys, Number, Title }
+import time { Date }
+import ./entry { Activity, Day, earliest_day, Period }
+import ./vessel { Field, Key, Keys, Number, Title, Vessel }
 
 // A test of one vessel field. Both `min` and `max` are included.
 pub data Condition { field: Key, min: Number? = none, max: Number? = none, one_of: Keys? = none }
@@ -37,4 +38,44 @@ fn Condition.suits(self, field: Field) -> Bool {
 // Returns the position of a condition whose field is missing from `fields`, or can't meet it.
 pub fn Counter.misfit(self, fields: Map<Text, Field>) -> Int? {
   @vessel.find_where(it => not (fields.get(it.field) is some(field) and it.suits(field)))
+}
+
+// A vessel that has no value for the field doesn't meet the condition.
+pub fn Condition.is_met_by(self, vessel: Vessel) -> Bool {
+  match vessel.values.get(@field) {
+    none => false
+    some(:choice(choice)) => @one_of is some(wanted) and wanted.has(choice)
+    some(:number(n)) => @one_of is none and (@min else n) <= n <= (@max else n)
+  }
+}
+
+pub fn Counter.allows_role(self, role: Key) -> Bool {
+  if @roles is some(roles) { roles.has(role) } else { true }
+}
+
+pub fn Counter.allows_activity(self, activity: Activity) -> Bool {
+  if @activities is some(activities) { activities.has(activity) } else { true }
+}
+
+// Vessels by id. It has to have each one that the entries being counted name.
+pub type Fleet = Map<Text, Vessel>
+
+// Whether the period's role, activity and vessel are ones that this counts, whatever its dates.
+pub fn Counter.qualifies(self, fleet: Fleet, period: Period) -> Bool {
+  @allows_role(period.role)
+    and @allows_activity(period.activity)
+    and fleet.get(period.vessel) is some(vessel)
+    and @vessel.all(condition => condition.is_met_by(vessel))
+}
+
+// The days from `first` to `last`, including both. There are none if `last` is the earlier.
+pub data Span { first: Day, last: Day }
+
+// The days that can count toward the total on a date. Twelve months on 2027-03-01 begin on
+// 2026-03-02.
+pub fn Counter.window(self, on: Date) -> Span {
+  whole = Span { first: earliest_day, last: on.day_number() }
+  months = @window_months else return whole
+  day_before = on.plus_months(-months) else return whole  // That's before the year 0.
+  Span { ..whole, first: day_before.day_number() + 1 }
 }

@@ -1,0 +1,142 @@
+// Works out which days of a log count toward a counter.
+import ./counter { Counter, Fleet, Span }
+import ./entry { Day, Entry }
+
+// How a day counts. A day gets the first of these that it has an entry for, and that there's room
+// for. So verified days never compete with unverified ones, and a day that has other service
+// doesn't use up the shipyard limit.
+pub table Credit      | is_verified: Bool | is_shipyard: Bool {
+  verified_service    | true              | false
+  verified_shipyard   | true              | true
+  unverified_service  | false             | false
+  unverified_shipyard | false             | true
+}
+
+pub fn credit_of(entry: Entry) -> Credit {
+  match (entry.is_verified(), entry.period.activity is :shipyard) {
+    (true, false) => :verified_service
+    (true, true) => :verified_shipyard
+    (false, false) => :unverified_service
+    (false, true) => :unverified_shipyard
+  }
+}
+
+// `credits` has one place for each calendar day from `first_day` on, so none can count twice.
+// `shipyard` is how many of the verified and unverified days are shipyard days.
+pub data Tally {
+  first_day: Day,
+  credits: List<Credit?>,
+  verified: Int,
+  unverified: Int,
+  shipyard: Int,
+}
+
+// Returns none if the day doesn't count.
+pub fn Tally.credit_on(self, day: Day) -> Credit? {
+  if 0 <= day - @first_day < @credits.size { @credits[day - @first_day] } else { none }
+}
+
+pub fn count_days(counter: Counter, fleet: Fleet, entries: [Entry], window: Span) -> Tally {
+  allot(counter, coverage_of(counter, fleet, entries, window))
+}
+
+// For each Credit, and each day from `first_day` on, whether a qualifying entry offers it. This is
+// all that a tally takes from the entries, so it can't depend on how they overlap or are divided.
+data Coverage {
+  first_day: Day,
+  verified_service: List<Bool>,
+  verified_shipyard: List<Bool>,
+  unverified_service: List<Bool>,
+  unverified_shipyard: List<Bool>,
+}
+
+fn coverage_of(counter: Counter, fleet: Fleet, entries: [Entry], window: Span) -> Coverage {
+  span = logged_part(window, entries)
+  Coverage {
+    first_day: span.first,
+    verified_service: offered_days(counter, fleet, entries, span, :verified_service),
+    verified_shipyard: offered_days(counter, fleet, entries, span, :verified_shipyard),
+    unverified_service: offered_days(counter, fleet, entries, span, :unverified_service),
+    unverified_shipyard: offered_days(counter, fleet, entries, span, :unverified_shipyard),
+  }
+}
+
+// Trims the window to the log's first and last days, which only saves work.
+fn logged_part(window: Span, entries: [Entry]) -> Span {
+  var first = window.last, last = window.first
+  for entry in entries {
+    first = min(first, entry.period.first_day)
+    last = max(last, entry.period.last_day)
+  }
+
+  Span { first: max(first, window.first), last: min(last, window.last) }
+}
+
+fn offered_days(
+  counter: Counter,
+  fleet: Fleet,
+  entries: [Entry],
+  span: Span,
+  credit: Credit,
+) -> List<Bool> {
+  var offered = List.filled(max(span.last - span.first + 1, 0), false)
+  for entry in entries {
+    from = max(entry.period.first_day, span.first) - span.first
+    through = min(entry.period.last_day, span.last) - span.first
+    if from <= through and credit_of(entry) == credit and counter.qualifies(fleet, entry.period) {
+      offered[from..through + 1].fill(true)
+    }
+  }
+
+  offered
+}
+
+const unlimited = Int.max_value()
+
+fn allot(counter: Counter, coverage: Coverage) -> Tally {
+  cap: Int = counter.cap_days else unlimited
+  shipyard_limit: Int = counter.shipyard_limit_days else unlimited
+  var credits = List<Credit?>.filled(coverage.verified_service.size, none)
+
+  service = award(edit credits, coverage.verified_service, :verified_service, cap)
+  shipyard = award(
+    edit credits,
+    coverage.verified_shipyard,
+    :verified_shipyard,
+    min(cap - service, shipyard_limit),
+  )
+  verified = service + shipyard
+
+  more_service =
+    award(edit credits, coverage.unverified_service, :unverified_service, cap - verified)
+  more_shipyard = award(
+    edit credits,
+    coverage.unverified_shipyard,
+    :unverified_shipyard,
+    min(cap - verified - more_service, shipyard_limit - shipyard),
+  )
+
+  Tally {
+    first_day: coverage.first_day,
+    credits,
+    verified,
+    unverified: more_service + more_shipyard,
+    shipyard: shipyard + more_shipyard,
+  }
+}
+
+// Gives `credit` to the earliest offered days that don't count yet, up to `room` of them, and
+// returns how many it gave.
+fn award(edit credits: List<Credit?>, offered: [Bool], credit: Credit, room: Int) -> Int {
+  require offered.size == credits.size and room >= 0
+
+  var given = 0
+  for at in 0..offered.size {
+    if offered[at] and credits[at] is none and given < room {
+      credits[at] = credit
+      given += 1
+    }
+  }
+
+  given
+}

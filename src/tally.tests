@@ -1,0 +1,69 @@
+import ./samples { fleet, Stay, Terms }
+
+fn totals(terms: Terms, stays: [Stay]) -> (Int, Int) {
+  tally = count_days(terms.counter(), fleet(), stays.map(stay => stay.entry()), terms.window())
+  (tally.verified, tally.unverified)
+}
+
+test "overlapping entries count each day once, and as verified if any of them is" {
+  expect totals(Terms {}, []) == (0, 0)
+  expect totals(Terms {}, [Stay { from: 5, to: 14 }, Stay { from: 1, to: 10 }]) == (14, 0)
+  pending = Stay { from: 5, to: 14, is_verified: false }
+  expect totals(Terms {}, [pending, pending, Stay { from: 1, to: 10 }]) == (10, 4)
+}
+
+test "verified days use the cap and the shipyard limit first, even if they're later" {
+  (pending, verified) = (Stay { from: 0, to: 9, is_verified: false }, Stay { from: 10, to: 14 })
+  expect totals(Terms { cap: 8 }, [pending, verified]) == (5, 3)
+  refits = [Stay { ..pending, in_shipyard: true }, Stay { ..verified, in_shipyard: true }]
+  expect totals(Terms { shipyard_limit: 6 }, refits) == (5, 1)
+  expect totals(Terms { shipyard_limit: 0 }, refits) == (0, 0)
+}
+
+test "a day that's also at sea doesn't use the shipyard limit" {
+  stays = [Stay { from: 1, to: 10, in_shipyard: true }, Stay { from: 1, to: 3 }]
+  expect totals(Terms { shipyard_limit: 2 }, stays) == (5, 0)
+}
+
+// A plain model, on sets of days, which calls none of the real code.
+fn model(terms: Terms, stays: [Stay]) -> (Int, Int) {
+  var counted = Set<Int>(), verified = 0, shipyard_days = 0
+  for is_verified in [true, false] {
+    for in_shipyard in [false, true] {
+      for day in terms.skipped_at_start..=24 - terms.skipped_at_end {
+        is_served = stays.any(stay => {
+          stay.includes(day)
+            and terms.admit(stay)
+            and stay.is_verified == is_verified
+            and stay.in_shipyard == in_shipyard
+        })
+
+        if not is_served or counted.has(day) or terms.cap == some(counted.size) { continue }
+        if in_shipyard and terms.shipyard_limit == some(shipyard_days) { continue }
+        counted.add(day)
+        if in_shipyard { shipyard_days += 1 }
+        if is_verified { verified += 1 }
+      }
+    }
+  }
+
+  (verified, counted.size - verified)
+}
+
+test "totals match a plain model, in any order" (terms: Terms, stays: List<Stay>) {
+  expect totals(terms, stays) == model(terms, stays)
+  expect totals(terms, stays.reversed()) == model(terms, stays)
+}
+
+test "nothing unverified changes a verified total" (terms: Terms, stays: List<Stay>) {
+  expect totals(terms, stays.filter(stay => stay.is_verified)) == (totals(terms, stays).0, 0)
+}
+
+test "confirming an entry never lowers a verified total" (
+  terms: Terms,
+  stays: List<Stay>,
+  stay: Stay,
+) {
+  expect totals(terms, stays + [Stay { ..stay, is_verified: true }]).0
+    >= totals(terms, stays + [Stay { ..stay, is_verified: false }]).0
+}
