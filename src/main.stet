@@ -17,6 +17,7 @@ import ./counters
 import ./entries
 import ./fields
 import ./state { database }
+import ./totals
 import ./vessels
 
 // A stored entry is only read for someone who may see it, or to check the rules.
@@ -29,6 +30,7 @@ fn add_routes(edit router: http.Router<Text>) {
   counters.add_routes(edit router)
   entries.add_routes(edit router)
   confirmations.add_routes(edit router)
+  totals.add_routes(edit router)
   router.health("/healthz", () => true)
 }
 

@@ -323,3 +323,42 @@ test "a counter whose terms make no sense is refused" {
     }
   })
 }
+
+// Totals
+
+// Defines the counter "deck", and returns the id of a vessel that qualifies for it.
+fn set_up_deck_time() -> Text {
+  vessel = register_aurora()
+  expect log_in("boss").put("/counters/deck", deck_time).status() == 200
+  vessel
+}
+
+fn log_verified(member: TestClient, body: Str) -> Reply {
+  confirm(log_in("boss"), member.post("/entries", body))
+}
+
+// Returns the verified and the unverified total.
+fn deck_totals(member: TestClient, on: Str = "") -> (Int, Int) {
+  reply = member.get("/crew/{id_of(member)}/totals?on={on}")
+  (reply.int_at("totals.deck.verified"), reply.int_at("totals.deck.unverified"))
+}
+
+test "totals follow the date, confirmations and corrections to a vessel" {
+  with_server(() => {
+    (ann, boss, vessel) = (sign_up("ann"), log_in("boss"), set_up_deck_time())
+    expect deck_totals(ann) == (0, 0)
+    expect log_verified(ann, period(vessel, january)).status() == 200
+    overlapping = ann.post("/entries", period(vessel, "2026-01-20..2026-02-10", role: "bosun"))
+    expect deck_totals(ann) == (31, 10)
+    expect deck_totals(ann, "2025-12-31") == (0, 0)
+    expect deck_totals(ann, "2026-01-05") == (5, 0)
+    expect deck_totals(ann, "2028-01-30") == (1, 10)
+    expect deck_totals(ann, "0000-01-01") == (0, 0) and deck_totals(ann, "9999-12-31") == (0, 0)
+
+    expect confirm(boss, overlapping).status() == 200
+    expect deck_totals(ann) == (41, 0)
+    expect boss.put("/vessels/{vessel}", aurora.replace("54.5", "23.99")).status() == 200
+    expect deck_totals(ann) == (0, 0)
+    expect sign_up("bo").get("/crew/{id_of(ann)}/totals").status() == 404
+  })
+}
