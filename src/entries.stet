@@ -17,6 +17,7 @@ pub fn add_routes(edit router: http.Router<Text>) {
   router.write("POST /entries", create)
   router.write("PUT /entries/:id", amend)
   router.write("DELETE /entries/:id", delete)
+  router.write("POST /entries/:id/split", split)
 }
 
 pub data EntryView {
@@ -122,5 +123,20 @@ fn delete(caller: SignedIn<Text>, request: Request, id: Str) -> Response {
     _ = own_entry(state, tx, id)
     state.entries.remove((tx.user_id, id))
     http.empty(204)
+  })
+}
+
+// `at` is the first day of the second part.
+data Split is Json { at: Date }
+
+fn split(caller: SignedIn<Text>, request: Request, id: Str, sent: Split) -> Response {
+  database.write(request, caller, (state, tx) => {
+    parts = own_entry(state, tx, id).split(sent.at.day_number())
+    (earlier, later) = error.check_field("at", parts, "must be a day of the entry after its first")
+    later_id = tx.new_id()
+    crew = tx.user_id
+    state.entries.put((crew, id), Private(crew, earlier))
+    state.entries.insert((crew, later_id), Private(crew, later))
+    Created(EntryList { entries: [view(crew, id, earlier), view(crew, later_id, later)] }).respond()
   })
 }

@@ -32,4 +32,27 @@ pub fn Entry.amended(self, period: Period) -> Entry {
   if period == @period { self } else { Entry { period, revision: @revision + 1 } }
 }
 
+// Returns the parts before and from `day`, which both keep the confirmation. Returns none if either
+// would have no days.
+pub fn Entry.split(self, day: Day) -> (Entry, Entry)? {
+  if not (@period.first_day < day <= @period.last_day) { return none }
+  earlier = Entry {
+    ..self,
+    period: Period { ..@period, last_day: day - 1 },
+    revision: @revision + 1,
+  }
+
+  later = Entry { ..self, period: Period { ..@period, first_day: day }, revision: 1 }
+  (earlier, later)
+}
+
+// Whether this has the same details and confirmation as `whole`, and no days outside it.
+pub fn Entry.is_part_of(self, whole: Entry) -> Bool {
+  Period { first_day, last_day, .. } = whole.period
+  first_day <= @period.first_day
+    and @period.last_day <= last_day
+    and Period { ..@period, first_day, last_day } == whole.period
+    and @confirmation == whole.confirmation
+}
+
 expect Date.from_day_number(earliest_day).text() == "1900-01-01"

@@ -362,3 +362,21 @@ test "totals follow the date, confirmations and corrections to a vessel" {
     expect sign_up("bo").get("/crew/{id_of(ann)}/totals").status() == 404
   })
 }
+
+test "splitting an entry keeps its confirmation and its totals" {
+  with_server(() => {
+    (ann, vessel) = (sign_up("ann"), set_up_deck_time())
+    logged = log_verified(ann, period(vessel, january, "shipyard"))
+    path = "/entries/{logged.text_at("id")}/split"
+    expect deck_totals(ann) == (10, 0)
+    expect ann.post(path, `{"at":"2026-01-01"}`).status() == 400
+    expect ann.post(path, `{"at":"2026-02-01"}`).status() == 400
+    expect log_in("boss").post(path, `{"at":"2026-01-16"}`).status() == 404
+
+    parts = ann.post(path, `{"at":"2026-01-16"}`)
+    expect parts.text_at("entries.0.last_day") == "2026-01-15"
+    expect parts.text_at("entries.1.first_day") == "2026-01-16"
+    expect parts.json_at("entries.1.confirmation") == logged.json_at("confirmation")
+    expect deck_totals(ann) == (10, 0)
+  })
+}

@@ -106,9 +106,11 @@ fn guard_entries(before: State, after: State, edit tx: Tx) {
 
   tx.guard_rule("only a verifier confirms an entry, and in their own name", by_verifier)
 
-  none_forged = entries.all_changes(before.entries, ((crew, _), old_row, new_row) => {
+  none_forged = entries.all_changes(before.entries, ((crew, _), _, new_row) => {
     entry = opened(new_row) else return true
-    crew != tx.user_id or not entry.is_verified() or opened(old_row) == some(entry)
+    if crew != tx.user_id or not entry.is_verified() { return true }
+    old_log = before.entries.all().under(crew).values()
+    old_log.any(row => opened(row) is some(whole) and entry.is_part_of(whole))
   })
 
   tx.guard_rule("nobody adds to their own verified time", none_forged)

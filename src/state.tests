@@ -72,6 +72,12 @@ test "a confirmation doesn't carry over to days or details that it wasn't given 
   )
 }
 
+test "a confirmation carries over to a part of its entry, but can't be made up" {
+  part = Period { ..period, first_day: 15 }
+  expect is_allowed("ann", :crew, state => put(edit state, "new", entry_of(part, "vic")))
+  expect not is_allowed("ann", :crew, state => put(edit state, "new", entry_of(part, "val")))
+}
+
 test "a log has at most 2,000 entries" {
   count = each(2_000, 2_001)
   fits = is_allowed("ann", :crew, state => {

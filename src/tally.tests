@@ -67,3 +67,13 @@ test "confirming an entry never lowers a verified total" (
   expect totals(terms, stays + [Stay { ..stay, is_verified: true }]).0
     >= totals(terms, stays + [Stay { ..stay, is_verified: false }]).0
 }
+
+test "dividing an entry changes no day's credit" (terms: Terms, stays: List<Stay>, stay: Stay) {
+  (others, whole) = (stays.map(other => other.entry()), stay.entry())
+  undivided = count_days(terms.counter(), fleet(), others + [whole], terms.window())
+  for day in whole.period.first_day + 1..=whole.period.last_day {
+    (earlier, later) = whole.split(day) else panic("that day is inside the entry")
+    expect count_days(terms.counter(), fleet(), [later] + others + [earlier], terms.window())
+      == undivided
+  }
+}
