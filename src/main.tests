@@ -380,3 +380,44 @@ test "splitting an entry keeps its confirmation and its totals" {
     expect deck_totals(ann) == (10, 0)
   })
 }
+
+fn describe_runs(reply: Reply) -> List<Text> {
+  json.parse(reply.body).at("runs").items().map(run => {
+    outcome = run.at("reason").opt_text() else run.at("status").text()
+    "{run.at("first_day").text()} {run.at("days").int()} {outcome}"
+  })
+}
+
+test "a total is justified day by day" {
+  with_server(() => {
+    (ann, vessel) = (sign_up("ann"), set_up_deck_time())
+    bare = log_in("boss").post("/vessels", `{"name":"Bare","values":{"rig":"motor"}}`).text_at("id")
+    first = log_verified(ann, period(vessel, "2025-02-20..2025-03-31")).text_at("id")
+    _ = log_verified(ann, period(vessel, "2025-03-30..2025-04-15", "shipyard"))
+    galley = ann.post("/entries", period(bare, january, "in_port", "cook")).text_at("id")
+    _ = ann.post("/entries", period(vessel, "2026-06-01..2026-06-30"))
+
+    path = "/crew/{id_of(ann)}/totals/deck"
+    reply = ann.get(path)
+    expect describe_runs(reply) == [
+      "2025-02-20 10 before_window",
+      "2025-03-02 28 verified",
+      "2025-03-30 2 verified",
+      "2025-04-01 10 verified",
+      "2025-04-11 5 shipyard_limit",
+      "2026-01-01 31 not_qualifying",
+      "2026-06-01 20 unverified",
+      "2026-06-21 10 cap",
+    ]
+    expect (reply.int_at("verified"), reply.int_at("unverified")) == (40, 20)
+    expect reply.int_at("runs.2.entries.size") == 2
+      and reply.text_at("runs.2.counted_entry") == first
+    expect reply.json_at("unmet_terms.{galley}") == `["role","activity","vessel.length"]`
+
+    page = ann.get("{path}?on=2025-02-25&from=2025-02-22&limit=2")
+    expect describe_runs(page) == ["2025-02-22 4 verified", "2025-02-26 32 after_date"]
+    expect page.text_at("next") == "2025-03-30"
+    expect sign_up("bo").get(path).status() == 404
+    expect ann.get("{path}_2").status() == 404
+  })
+}

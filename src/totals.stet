@@ -1,4 +1,5 @@
-// The routes for one member's totals.
+// The routes for one member's totals, and the days behind them.
+import error
 import json { Json }
 import time { Date }
 import server/http { Request, SignedIn }
@@ -6,12 +7,18 @@ import server/verbs { Verbs }
 import ./access { Viewer }
 import ./counter { Counter, Fleet }
 import ./entries
-import ./entry { Entry }
+import ./entry { earliest_day, Entry }
+import ./explanation { Reason, Run }
+import ./paging { PageSize }
 import ./state { database, State }
 import ./tally
+import ./vessel { Key }
 
 pub fn add_routes(edit router: http.Router<Text>) {
-  router.with(http.Options { slow: :cut }, group => { group.read("GET /crew/:crew/totals", list) })
+  router.with(http.Options { slow: :cut }, group => {
+    group.read("GET /crew/:crew/totals", list)
+    group.read("GET /crew/:crew/totals/:key", show_days)
+  })
 }
 
 pub data Totals { verified: Int, unverified: Int }
@@ -52,5 +59,80 @@ fn list(caller: SignedIn<Text>, request: Request, crew: Str, wanted: OnDate) -> 
     log = read_log(state, access.viewer_for(caller), crew, edit fleet)
     for row in state.counters.all() { totals[row.key()] = totals_of(row.value(), fleet, log, on) }
     TotalList { on, totals }
+  })
+}
+
+type Status = verified | unverified | left_out
+
+data RunView {
+  first_day: Date,
+  last_day: Date,
+  days: Int,
+  status: Status,
+  counted_entry: Text? = none,
+  reason: Reason? = none,
+  entries: List<Text>,
+}
+
+fn run_view(run: Run, log: [Entry], ids: [Text]) -> RunView {
+  left_out = RunView {
+    first_day: Date.from_day_number(run.days.first),
+    last_day: Date.from_day_number(run.days.last),
+    days: run.days.last - run.days.first + 1,
+    status: :left_out,
+    entries: run.entries.map(at => ids[at]),
+  }
+
+  match run.outcome {
+    :left_out(reason) => RunView { ..left_out, reason }
+    :counted(at) => RunView {
+      ..left_out,
+      status: if log[at].is_verified() { :verified } else { :unverified },
+      counted_entry: ids[at],
+    }
+  }
+}
+
+data WantedDays is http.Query { on: Date? = none, from: Date? = none, limit: PageSize = 50 }
+
+// `unmet_terms` is by the id of each entry that doesn't qualify.
+data DayList is Json {
+  on: Date,
+  verified: Int,
+  unverified: Int,
+  runs: List<RunView>,
+  unmet_terms: Map<Text, List<Text>>,
+  next: Date?,
+}
+
+fn show_days(
+  caller: SignedIn<Text>,
+  request: Request,
+  crew: Str,
+  key: Key,
+  wanted: WantedDays,
+) -> DayList {
+  entries.check_log(caller, crew)
+  on = wanted.on else today()
+  from = wanted.from?.day_number() else earliest_day
+  database.read(request, state => {
+    counter = error.found(state.counters.get(key))
+    var fleet = Fleet(), unmet_terms = Map<Text, List<Text>>()
+    log = read_log(state, access.viewer_for(caller), crew, edit fleet)
+    ids = state.entries.all().under(crew).keys().map(((_, id)) => id)
+    for at, entry in log {
+      terms = explanation.unmet_terms(counter, fleet, entry.period)
+      if not terms.is_empty() { unmet_terms[ids[at]] = terms }
+    }
+
+    page = explanation.explain(counter, fleet, log, counter.window(on), from, wanted.limit)
+    DayList {
+      on,
+      verified: page.tally.verified,
+      unverified: page.tally.unverified,
+      runs: page.runs.map(run => run_view(run, log, ids)),
+      unmet_terms,
+      next: page.next.map(day => Date.from_day_number(day)),
+    }
   })
 }

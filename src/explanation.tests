@@ -1,0 +1,54 @@
+import ./samples { fleet, SmallLimit, Stay, Terms }
+
+// Reads every page, and returns each explained day with its run.
+fn explained_days(terms: Terms, log: [Entry], page_size: Int) -> List<(Int, Run)> {
+  var days = List<(Int, Run)>(), from: Day? = entry.earliest_day
+  while from is some(first) {
+    page = explain(terms.counter(), fleet(), log, terms.window(), first, page_size)
+    expect page.runs.size <= page_size
+    for run in page.runs {
+      for day in run.days.first..=run.days.last { days.push((day, run)) }
+    }
+
+    from = page.next
+  }
+
+  days
+}
+
+test "each logged day is explained once and truly, and the days add up to the totals" (
+  terms: Terms,
+  stays: List<Stay>,
+  extra_runs: SmallLimit,
+) {
+  log = stays.map(stay => stay.entry())
+  days = explained_days(terms, log, 1 + extra_runs)
+  expect days.map(it => it.0)
+    == List.filled_by(25, day => Int(day)).filter(day => stays.any(stay => stay.includes(day)))
+
+  counted =
+    days.filter_map(((_, run)) => if run.outcome is :counted(at) { some(stays[at]) } else { none })
+  totals = tally.count_days(terms.counter(), fleet(), log, terms.window())
+  expect counted.count(stay => stay.is_verified) == totals.verified
+  expect counted.count(stay => not stay.is_verified) == totals.unverified
+
+  for (day, run) in days {
+    expect run.entries.map(at => stays[at]) == stays.filter(stay => stay.includes(day))
+    admitted = stays.filter(stay => stay.includes(day) and terms.admit(stay))
+    is_eligible = terms.window().first <= day <= terms.window().last and not admitted.is_empty()
+    expect match run.outcome {
+      :counted(at) => is_eligible and admitted.has(stays[at])
+      :left_out(:after_date) => day > terms.window().last
+      :left_out(:before_window) => day < terms.window().first
+      :left_out(:not_qualifying) => admitted.is_empty()
+      :left_out(:shipyard_limit) => is_eligible
+        and admitted.all(stay => stay.in_shipyard)
+        and terms.shipyard_limit == some(counted.count(stay => stay.in_shipyard))
+      :left_out(:cap) => is_eligible and terms.cap == some(counted.size)
+    }
+  }
+}
+
+test "an entry has unmet terms just when it doesn't qualify" (terms: Terms, stay: Stay) {
+  expect unmet_terms(terms.counter(), fleet(), stay.entry().period).is_empty() == terms.admit(stay)
+}
