@@ -18,10 +18,12 @@ pub table Role | level: Int {
 
 pub Role is Json
 
+const recruiter_level = 1
 const verifier_level = 2
-expect verifier_level == Role.verifier.level
+expect recruiter_level == Role.recruiter.level and verifier_level == Role.verifier.level
 
-// The caller of a route for verifiers and those above them.
+// The callers of routes that are for a role and those above it.
+pub type Recruiter = verbs.HasRole<Text, recruiter_level>
 pub type Verifier = verbs.HasRole<Text, verifier_level>
 
 pub fn is_at_least(level: Int, role: Role) -> Bool { level >= role.level }

@@ -16,6 +16,7 @@ import ./confirmations
 import ./counters
 import ./entries
 import ./fields
+import ./search
 import ./state { database }
 import ./totals
 import ./vessels
@@ -31,6 +32,7 @@ fn add_routes(edit router: http.Router<Text>) {
   entries.add_routes(edit router)
   confirmations.add_routes(edit router)
   totals.add_routes(edit router)
+  search.add_routes(edit router)
   router.health("/healthz", () => true)
 }
 

@@ -421,3 +421,58 @@ test "a total is justified day by day" {
     expect ann.get("{path}_2").status() == 404
   })
 }
+
+// Search
+
+fn names_found(recruiter: TestClient, query: Str) -> List<Text> {
+  found = json.parse(recruiter.get("/candidates?{query}").body)
+  found.at("candidates").items().map(candidate => candidate.at("name").text())
+}
+
+test "recruiters search by verified and unverified totals, on any date" {
+  with_server(() => {
+    (rae, vessel) = (hire("rae", "recruiter"), set_up_deck_time())
+    (ann, bo, cy) = (sign_up("ann"), sign_up("bo"), sign_up("cy"))
+    expect log_in("boss").put("/counters/cook", `{"title":"Galley","roles":["cook"]}`).status()
+      == 200
+    _ = log_verified(ann, period(vessel, january))
+    _ = log_verified(ann, period(vessel, "2026-03-01..2026-03-05", role: "cook"))
+    _ = log_verified(bo, period(vessel, "2026-06-01..2026-07-10"))
+    _ = cy.post("/entries", period(vessel, "2026-01-01..2026-12-31"))
+
+    expect names_found(rae, "verified=deck:0") == ["bo", "ann", "cy"]
+    expect names_found(rae, "verified=deck:31") == ["bo", "ann"]
+    expect names_found(rae, "verified=deck:32") == ["bo"]
+    expect names_found(rae, "verified=deck:31&on=2026-06-30") == ["ann"]
+    expect names_found(rae, "verified=deck:31&on=2028-01-01") == ["bo"]
+    expect names_found(rae, "verified=deck:1&verified=cook:5") == ["ann"]
+    expect names_found(rae, "unverified=deck:1") == ["cy"]
+    expect names_found(rae, "verified=deck:1&unverified=deck:1").is_empty()
+
+    page = rae.get("/candidates?verified=deck:0&from=1&limit=1")
+    expect page.json_at("candidates.0.totals") == `{"deck":{"verified":31,"unverified":0}}`
+    expect page.int_at("matches") == 3 and page.int_at("next") == 2
+    expect names_found(rae, "verified=deck:0&from=9").is_empty()
+
+    expect bo.delete("/me").status() == 204
+    expect names_found(rae, "verified=deck:1") == ["ann"]
+    expect ann.get("/candidates?verified=deck:1").status() == 403
+  })
+}
+
+test "a search that can't be read is refused, rather than matching everyone" {
+  with_server(() => {
+    (boss, _) = (log_in("boss"), set_up_deck_time())
+    for query in [
+      "",
+      "verified=deck",
+      "verified=deck:-1",
+      "verified=galley:1",
+      "unverified=:1",
+      "verified=deck:1&on=2027-02-30",
+      "verified=deck:1&".repeat(11),
+    ] {
+      expect boss.get("/candidates?{query}").status() == 400
+    }
+  })
+}
