@@ -2,6 +2,8 @@
 // 2027-03-01.
 import json
 import tasks
+import server/access_test { Customer }
+import server/request_search
 import server/scenarios { Reply, TestClient, anonymous, as_user, day, kill, start, wait }
 
 with scenarios
@@ -475,4 +477,54 @@ test "a search that can't be read is refused, rather than matching everyone" {
       expect boss.get("/candidates?{query}").status() == 400
     }
   })
+}
+
+// Every route
+
+// A customer is one crew member here. The tests below find each route by themselves.
+fn set_up_customer(name: Str) -> Customer {
+  (member, spare, boss) = (sign_up(name), log_in(name), log_in("boss"))
+  vessel = set_up_deck_time()
+  logged = log_verified(member, period(vessel, january, role: name))
+  _ = member.post("/entries/{logged.text_at("id")}/split", `{"at":"2026-01-16"}`)
+  pending = member.post("/entries", period(vessel, "2026-02-01..2026-02-10"))
+  _ = member.put(
+    "/entries/{pending.text_at("id")}",
+    period(vessel, "2026-02-01..2026-02-20", role: name),
+  )
+  _ = give_role(boss, sign_up("{name}_recruiter"), "recruiter")
+  _ = boss.put("/vessels/{vessel}", aurora)
+  _ = member.get("/crew/{id_of(member)}/totals/deck")
+  _ = boss.get("/candidates?verified=deck:0&unverified=deck:0&on=2027-01-01&from=0&limit=5")
+  Customer {
+    people: [member],
+    leavers: [(spare, spare.new_request("POST", "/logout", ""))],
+    staff: [boss],
+    staff_only: [
+      "/members/*",
+      "/unverified",
+      "/candidates",
+      "/crew/:crew/entries/:id/confirmation",
+      "PUT DELETE /fields/*",
+      "POST PUT DELETE /vessels/*",
+      "PUT DELETE /counters/*",
+    ],
+  }
+}
+
+// The definitions and the register of vessels are the agency's, and are for every member to use.
+test "no route lets one crew member see or change another's data" {
+  set_time_limit(5m)
+  access_test.run(with_server, set_up_customer, [
+    :shared("GET /fields"),
+    :shared("GET /vessels/*"),
+    :shared("GET /counters"),
+    :shared_input("POST /entries", "vessel"),
+    :shared_input("PUT /entries/:id", "vessel"),
+  ])
+}
+
+test "no sequence of requests breaks a rule, panics or gets a 500" (seed: request_search.Seed) {
+  set_time_limit(5m)
+  request_search.run(with_server, seed, set_up_customer)
 }
