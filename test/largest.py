@@ -1,0 +1,137 @@
+#!/usr/bin/env python3
+"""Fills the built server to its limits, checks its answers, and checks them again after a kill."""
+import http.client
+import json
+import os
+import subprocess
+import threading
+import time
+from concurrent.futures import ThreadPoolExecutor
+from datetime import date, timedelta
+
+FIELDS, VESSELS, COUNTERS, ENTRIES = 50, 20_000, 200, 2_000
+FIRST, LAST = date(1900, 1, 1), date(2020, 12, 31)
+PASSWORD = "a long password"
+local = threading.local()
+
+
+def start():
+    settings = {"ADMIN_NAME": "boss", "ADMIN_PASSWORD": PASSWORD}
+    server = subprocess.Popen(
+        [os.environ["PROGRAM"]],
+        env=os.environ | settings,
+        stdout=subprocess.PIPE,
+        stderr=open("server.log", "a"),
+    )
+    assert server.stdout.readline(), "the server didn't start"
+    local.__dict__.clear()
+    return server
+
+
+def call(token, method, path, body=None, status=200):
+    if not hasattr(local, "connection"):
+        local.connection = http.client.HTTPConnection("127.0.0.1", int(os.environ["PORT"]))
+    headers = {"content-type": "application/json"}
+    if token:
+        headers["authorization"] = f"Bearer {token}"
+    local.connection.request(method, path, body and json.dumps(body), headers)
+    reply = local.connection.getresponse()
+    text = reply.read()
+    assert reply.status == status, (method, path, reply.status, text[:300])
+    return json.loads(text) if text else None
+
+
+def timed(token, method, path, body=None, status=200):
+    began = time.monotonic()
+    reply = call(token, method, path, body, status)
+    print(f"{time.monotonic() - began:6.2f} s  {method} {path[:70]}")
+    return reply
+
+
+def in_parallel(count, send):
+    with ThreadPoolExecutor(32) as pool:
+        return list(pool.map(send, range(count)))
+
+
+def define_everything(boss):
+    keys = [f"field_{i}" for i in range(FIELDS - 1)]
+    for key in keys:
+        call(boss, "PUT", f"/fields/{key}", {"title": key})
+    call(boss, "PUT", "/fields/rig", {"title": "Rig", "choices": ["motor", "sail", "oars"]})
+    call(boss, "PUT", "/fields/extra", {"title": "Extra"}, 409)
+
+    vessel = {"name": "V" * 200, "values": {key: 30 for key in keys} | {"rig": "sail"}}
+    vessels = in_parallel(VESSELS, lambda _: call(boss, "POST", "/vessels", vessel, 201)["id"])
+    call(boss, "POST", "/vessels", vessel, 409)
+
+    conditions = [{"field": key, "min": 24} for key in keys] + [{"field": "rig", "one_of": ["sail"]}]
+    roles = [f"role_{i}" for i in range(299)] + ["deckhand"]
+    counter = {"title": "All", "roles": roles, "vessel": conditions}
+    in_parallel(COUNTERS, lambda i: call(boss, "PUT", f"/counters/c{i}", counter))
+    call(boss, "PUT", "/counters/extra", counter, 409)
+    return vessels
+
+
+def fill_log(boss, ann, vessels):
+    """Each entry lies just inside the one before, so all overlap and there are the most runs."""
+
+    def period(i):
+        return {
+            "vessel": vessels[i],
+            "role": "deckhand",
+            "activity": "at_sea",
+            "first_day": str(FIRST + timedelta(i)),
+            "last_day": str(LAST - timedelta(i)),
+        }
+
+    def log(i):
+        entry = call(ann, "POST", "/entries", period(i), 201)
+        if i > 0:
+            path = f"/crew/{entry['crew']}/entries/{entry['id']}/confirmation"
+            call(boss, "PUT", path, {"revision": 1})
+        return entry["id"]
+
+    ids = in_parallel(ENTRIES - 1, log)
+    timed(ann, "POST", f"/entries/{ids[-1]}/split", {"at": "1960-01-01"}, 201)
+    call(ann, "POST", "/entries", period(0), 409)
+
+
+def check_answers(boss, crew):
+    expected = {"verified": (LAST - FIRST).days - 1, "unverified": 2}
+    totals = timed(boss, "GET", f"/crew/{crew}/totals")["totals"]
+    assert list(totals.values()) == [expected] * COUNTERS
+
+    page = timed(boss, "GET", f"/crew/{crew}/totals/c0?from=1905-03-01&limit=200")
+    assert len(page["runs"]) == 200
+    assert max(len(run["entries"]) for run in page["runs"]) == ENTRIES - 1
+
+    minimums = "&".join(f"verified=c{i}:{expected['verified']}" for i in range(10))
+    found = timed(boss, "GET", f"/candidates?{minimums}")["candidates"]
+    assert [candidate["totals"]["c9"] for candidate in found] == [expected]
+
+    for path in ["/fields", "/counters", "/vessels?limit=200", f"/crew/{crew}/entries?limit=200"]:
+        timed(boss, "GET", path)
+
+
+def main():
+    server = start()
+    try:
+        boss = call(None, "POST", "/login", {"name": "boss", "password": PASSWORD})["token"]
+        ann = call(None, "POST", "/join", {"name": "ann", "password": PASSWORD})
+        fill_log(boss, ann["token"], define_everything(boss))
+        timed(boss, "PUT", "/fields/rig", {"title": "Rig", "choices": ["motor", "sail"]})
+        timed(boss, "DELETE", "/fields/rig", status=409)
+        check_answers(boss, ann["id"])
+
+        server.kill()
+        server.wait()
+        server = start()
+        check_answers(boss, ann["id"])
+        server.terminate()
+        assert server.wait(30) == 0, "the server didn't stop cleanly"
+    finally:
+        server.kill()
+
+
+if __name__ == "__main__":
+    main()
