@@ -36,7 +36,63 @@ pub fn Tally.credit_on(self, day: Day) -> Credit? {
   if 0 <= day - @first_day < @credits.size { @credits[day - @first_day] } else { none }
 }
 
+// Whether a qualifying entry includes the day, and is as verified and as much in a shipyard as
+// `credit` says.
+pub spec fn is_offered(
+  counter: Counter,
+  fleet: Fleet,
+  entries: [Entry],
+  day: Int,
+  credit: Credit,
+) -> Bool {
+  any entry in entries {
+    entry.period.first_day <= day <= entry.period.last_day
+      and (entry.confirmation is not none) == credit.is_verified
+      and (entry.period.activity is :shipyard) == credit.is_shipyard
+      and counter.qualifies(fleet, entry.period)
+  }
+}
+
+pub spec fn days_with(credits: [Credit?], credit: Credit) -> Int {
+  credits.count(it => it == some(credit))
+}
+
+pub spec fn Tally.adds_up(self) -> Bool {
+  @verified == days_with(@credits, :verified_service) + days_with(@credits, :verified_shipyard)
+    and @unverified
+      == days_with(@credits, :unverified_service) + days_with(@credits, :unverified_shipyard)
+    and @shipyard
+      == days_with(@credits, :verified_shipyard) + days_with(@credits, :unverified_shipyard)
+}
+
+// Whether the counter has no room for another day of this kind.
+pub spec fn Tally.is_full(self, counter: Counter, credit: Credit) -> Bool {
+  (counter.cap_days is some(cap) and @verified + @unverified == cap)
+    or (credit.is_shipyard and counter.shipyard_limit_days is some(limit) and @shipyard == limit)
+}
+
 pub fn count_days(counter: Counter, fleet: Fleet, entries: [Entry], window: Span) -> Tally {
+  // The totals are counts of calendar days, and no day is in both.
+  claim result.adds_up()
+
+  // A day counts only if it's in the window, and as verified only by a verified entry.
+  claim every at, given in result.credits {
+    if given is some(credit) {
+      window.first <= result.first_day + at <= window.last
+        and is_offered(counter, fleet, entries, result.first_day + at, credit)
+    }
+  }
+
+  claim if counter.cap_days is some(cap) { result.verified + result.unverified <= cap }
+  claim if counter.shipyard_limit_days is some(limit) { result.shipyard <= limit }
+
+  // Nobody loses a day that there was room for.
+  claim every day: Day, credit: Credit {
+    if window.first <= day <= window.last and is_offered(counter, fleet, entries, day, credit) {
+      result.credit_on(day) is not none or result.is_full(counter, credit)
+    }
+  }
+
   allot(counter, coverage_of(counter, fleet, entries, window))
 }
 
@@ -63,6 +119,12 @@ fn coverage_of(counter: Counter, fleet: Fleet, entries: [Entry], window: Span) -
 
 // Trims the window to the log's first and last days, which only saves work.
 fn logged_part(window: Span, entries: [Entry]) -> Span {
+  claim window.first <= result.first and result.last <= window.last
+  claim every entry in entries {
+    result.first <= max(entry.period.first_day, window.first)
+      and min(entry.period.last_day, window.last) <= result.last
+  }
+
   var first = window.last, last = window.first
   for entry in entries {
     first = min(first, entry.period.first_day)
@@ -79,8 +141,18 @@ fn offered_days(
   span: Span,
   credit: Credit,
 ) -> List<Bool> {
+  claim result.size == max(span.last - span.first + 1, 0)
+  claim every at in 0..result.size {
+    result[at] == is_offered(counter, fleet, entries, span.first + at, credit)
+  }
+
   var offered = List.filled(max(span.last - span.first + 1, 0), false)
-  for entry in entries {
+  for done, entry in entries {
+    invariant offered.size == max(span.last - span.first + 1, 0)
+    invariant every at in 0..offered.size {
+      offered[at] == is_offered(counter, fleet, entries[..done], span.first + at, credit)
+    }
+
     from = max(entry.period.first_day, span.first) - span.first
     through = min(entry.period.last_day, span.last) - span.first
     if from <= through and credit_of(entry) == credit and counter.qualifies(fleet, entry.period) {
@@ -129,6 +201,20 @@ fn allot(counter: Counter, coverage: Coverage) -> Tally {
 // returns how many it gave.
 fn award(edit credits: List<Credit?>, offered: [Bool], credit: Credit, room: Int) -> Int {
   require offered.size == credits.size and room >= 0
+  claim credits.size == old credits.size and 0 <= result <= room
+  claim every at in 0..credits.size {
+    credits[at] == (old credits)[at]
+      or (offered[at] and (old credits)[at] is none and credits[at] == some(credit))
+  }
+
+  claim result == room or every at in 0..credits.size {
+    if offered[at] { credits[at] is not none }
+  }
+
+  claim every other: Credit {
+    days_with(credits, other)
+      == days_with(old credits, other) + if other == credit { result } else { 0 }
+  }
 
   var given = 0
   for at in 0..offered.size {
