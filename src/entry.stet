@@ -32,9 +32,30 @@ pub fn Entry.amended(self, period: Period) -> Entry {
   if period == @period { self } else { Entry { period, revision: @revision + 1 } }
 }
 
+// Whether `earlier` and `later` adjoin, have this entry's details, and together have its days.
+pub spec fn Entry.divides_into(self, earlier: Entry, later: Entry) -> Bool {
+  @has_details_of(earlier)
+    and @has_details_of(later)
+    and earlier.period.first_day == @period.first_day
+    and earlier.period.last_day + 1 == later.period.first_day
+    and later.period.last_day == @period.last_day
+}
+
+pub spec fn Entry.has_details_of(self, other: Entry) -> Bool {
+  @period.vessel == other.period.vessel
+    and @period.role == other.period.role
+    and @period.activity == other.period.activity
+    and (@confirmation is none) == (other.confirmation is none)
+}
+
 // Returns the parts before and from `day`, which both keep the confirmation. Returns none if either
 // would have no days.
 pub fn Entry.split(self, day: Day) -> (Entry, Entry)? {
+  claim (result is not none) == (@period.first_day < day <= @period.last_day)
+  claim if result is some((first, second)) {
+    @divides_into(first, second) and second.period.first_day == day
+  }
+
   if not (@period.first_day < day <= @period.last_day) { return none }
   earlier = Entry {
     ..self,

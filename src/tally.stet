@@ -1,4 +1,6 @@
 // Works out which days of a log count toward a counter.
+part proofs/tally
+
 import ./counter { Counter, Fleet, Span }
 import ./entry { Day, Entry }
 
@@ -120,6 +122,12 @@ fn coverage_of(counter: Counter, fleet: Fleet, entries: [Entry], window: Span) -
 // Trims the window to the log's first and last days, which only saves work.
 fn logged_part(window: Span, entries: [Entry]) -> Span {
   claim window.first <= result.first and result.last <= window.last
+  claim result.first == max(window.first, window.last)
+    or any entry in entries { result.first == max(entry.period.first_day, window.first) }
+  claim result.last == min(window.first, window.last)
+    or any entry in entries { result.last == min(entry.period.last_day, window.last) }
+  claim result.first <= max(window.first, window.last)
+    and result.last >= min(window.first, window.last)
   claim every entry in entries {
     result.first <= max(entry.period.first_day, window.first)
       and min(entry.period.last_day, window.last) <= result.last
