@@ -73,9 +73,27 @@ pub spec fn Tally.is_full(self, counter: Counter, credit: Credit) -> Bool {
     or (credit.is_shipyard and counter.shipyard_limit_days is some(limit) and @shipyard == limit)
 }
 
+// The total for some days of service and some others in a shipyard, under the counter's limits.
+pub spec fn limited(counter: Counter, service: Int, shipyard: Int) -> Int {
+  total = service
+    + if counter.shipyard_limit_days is some(limit) { min(shipyard, limit) } else { shipyard }
+  if counter.cap_days is some(cap) { min(total, cap) } else { total }
+}
+
+pub spec fn verified_total(counter: Counter, fleet: Fleet, entries: [Entry], window: Span) -> Int {
+  days = range_list(window.first, window.last + 1)
+  service = days.count(day => is_offered(counter, fleet, entries, day, :verified_service))
+  shipyard = days.count(
+    day => is_offered(counter, fleet, entries, day, :verified_shipyard)
+      and not is_offered(counter, fleet, entries, day, :verified_service)
+  )
+  limited(counter, service, shipyard)
+}
+
 pub fn count_days(counter: Counter, fleet: Fleet, entries: [Entry], window: Span) -> Tally {
   // The totals are counts of calendar days, and no day is in both.
   claim result.adds_up()
+  claim result.verified == verified_total(counter, fleet, entries, window)
 
   // A day counts only if it's in the window, and as verified only by a verified entry.
   claim every at, given in result.credits {
@@ -95,7 +113,9 @@ pub fn count_days(counter: Counter, fleet: Fleet, entries: [Entry], window: Span
     }
   }
 
-  allot(counter, coverage_of(counter, fleet, entries, window))
+  coverage = coverage_of(counter, fleet, entries, window)
+  proof coverage_gives_verified_total(counter, fleet, entries, window)
+  allot(counter, coverage)
 }
 
 // For each Credit, and each day from `first_day` on, whether a qualifying entry offers it. This is
@@ -174,6 +194,8 @@ fn offered_days(
 const unlimited = Int.max_value()
 
 fn allot(counter: Counter, coverage: Coverage) -> Tally {
+  claim result.verified == coverage.verified_total(counter)
+
   cap: Int = counter.cap_days else unlimited
   shipyard_limit: Int = counter.shipyard_limit_days else unlimited
   var credits = List<Credit?>.filled(coverage.verified_service.size, none)
@@ -210,6 +232,7 @@ fn allot(counter: Counter, coverage: Coverage) -> Tally {
 fn award(edit credits: List<Credit?>, offered: [Bool], credit: Credit, room: Int) -> Int {
   require offered.size == credits.size and room >= 0
   claim credits.size == old credits.size and 0 <= result <= room
+  claim result == min(room, free_days(old credits, offered, offered.size))
   claim every at in 0..credits.size {
     credits[at] == (old credits)[at]
       or (offered[at] and (old credits)[at] is none and credits[at] == some(credit))
@@ -226,6 +249,8 @@ fn award(edit credits: List<Credit?>, offered: [Bool], credit: Credit, room: Int
 
   var given = 0
   for at in 0..offered.size {
+    invariant given == min(room, free_days(old credits, offered, at))
+
     if offered[at] and credits[at] is none and given < room {
       credits[at] = credit
       given += 1
