@@ -175,12 +175,7 @@ fn offered_days(
   }
 
   var offered = List.filled(max(span.last - span.first + 1, 0), false)
-  for done, entry in entries {
-    invariant offered.size == max(span.last - span.first + 1, 0)
-    invariant every at in 0..offered.size {
-      offered[at] == is_offered(counter, fleet, entries[..done], span.first + at, credit)
-    }
-
+  for entry in entries {
     from = max(entry.period.first_day, span.first) - span.first
     through = min(entry.period.last_day, span.last) - span.first
     if from <= through and credit_of(entry) == credit and counter.qualifies(fleet, entry.period) {

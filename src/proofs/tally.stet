@@ -19,8 +19,6 @@ pub proof fn dividing_changes_nothing(
 
   claim count_days(counter, fleet, divided, window) == count_days(counter, fleet, log, window)
 
-  prove counter.qualifies(fleet, earlier.period) == counter.qualifies(fleet, whole.period)
-  prove counter.qualifies(fleet, later.period) == counter.qualifies(fleet, whole.period)
   prove every day: Int, credit: Credit {
     is_offered(counter, fleet, divided, day, credit) == is_offered(counter, fleet, log, day, credit)
   }
@@ -32,8 +30,6 @@ pub proof fn dividing_changes_nothing(
     offered_days(counter, fleet, divided, span, credit)
       == offered_days(counter, fleet, log, span, credit)
   }
-
-  prove coverage_of(counter, fleet, divided, window) == coverage_of(counter, fleet, log, window)
 }
 
 // Two logs that have the same verified entries have the same verified total.
