@@ -20,3 +20,30 @@ SPEC.md is a short brief. These are the readings that the owner is likeliest to 
    Every other day that I logged is shown with the reason that it was left out.
 5. An entry is verified only as a verifier saw it, and nobody verifies their own.
 6. Only I can change my entries, and other crew can't see them.
+
+## Other rules
+- Dates are calendar days, and an entry includes both its first and its last. Today is the date in
+  UTC, and is the default for `on`.
+- An entry lies between 1900-01-01 and today. Someone who is still aboard logs the days so far, and
+  adds an adjoining entry later.
+- A window of N months ends on the date asked for, and begins the day after the same date N months
+  earlier, or after that month's last day if it's shorter.
+- A cap and a shipyard limit apply to the whole window. Days fill them in this order, each kind
+  earliest first: verified, verified in a shipyard, unverified, unverified in a shipyard.
+- A verified shipyard day that's over the limit still counts as unverified, if an unverified entry
+  outside the shipyard qualifies for it.
+- A vessel has to meet all of a counter's conditions. `min` and `max` are included, and a vessel with no
+  value for the field fails. Numbers have at most two decimal places.
+- Keys, choices and roles aboard are 1 to 40 lower-case letters, digits or underscores. Roles aboard
+  come from no fixed list.
+- Amending an entry removes its confirmation, unless nothing changed. Splitting keeps it on both parts.
+- Confirming an entry again keeps the first confirmation. Any verifier but its owner may withdraw it.
+- A confirmation keeps the verifier's name, and stands after they lose the role or leave.
+- A field can't be deleted, change its kind or lose a choice that a vessel or a counter uses. A vessel
+  can't be deleted while an entry names it.
+- A candidate is any member who has an entry. Results are ordered by the total of the first `verified`
+  minimum, or else the first `unverified`, highest first, and then by who joined first.
+- Staff give roles up to their own, to members below them.
+- Deleting an account deletes its entries. It needs the password, from ten minutes after logging in.
+- The limits are 50 fields, 20,000 vessels, 200 counters, 2,000 entries in a log, 300 choices or roles
+  in a list, 50 conditions in a counter, 10 minimums in a search and 200 bytes in a title or a name.

@@ -1,3 +1,89 @@
 # Custom Sea Time Counters
 
-An HTTP service where a crew agency defines its own counters of sea time. See SPEC.md.
+An HTTP service for a crew agency. Staff define vessel fields, and counters that say which days at
+sea qualify. Crew log their periods aboard, verifiers confirm them, and recruiters search by totals
+on any date. Every total comes with the days behind it, and the reason for each day left out.
+
+## Running it
+
+    stet build
+    ADMIN_NAME=boss ADMIN_PASSWORD='a long password' tmp/main
+
+It listens on `HOST` and `PORT` (127.0.0.1:8080), and keeps its data in the folder `DATA` (data/).
+The two admin settings create the first account that can give out roles. In another shell:
+
+```sh
+api() { curl -s -w '\n' -X "$2" "127.0.0.1:8080$3" -H "Authorization: Bearer $1" ${4:+--json "$4"}; }
+get() { python3 -c "import json, sys; print(json.load(sys.stdin)['$1'])"; }
+
+boss=$(curl -s 127.0.0.1:8080/login --json '{"name":"boss","password":"a long password"}' | get token)
+ann=$(curl -s 127.0.0.1:8080/join --json '{"name":"ann","password":"another password"}' | get token)
+crew=$(api $ann GET /me | get id)
+
+api $boss PUT /fields/length '{"title":"Length in metres"}'
+api $boss PUT /fields/rig '{"title":"Rig","choices":["motor","sail"]}'
+vessel=$(api $boss POST /vessels '{"name":"Aurora","values":{"length":54.5,"rig":"motor"}}' | get id)
+api $boss PUT /counters/deck '{"title":"Deck time","roles":["deckhand","bosun"],
+  "activities":["at_sea","shipyard"],
+  "vessel":[{"field":"length","min":24},{"field":"rig","one_of":["motor"]}],
+  "window_months":60,"cap_days":730,"shipyard_limit_days":90}'
+
+entry=$(api $ann POST /entries '{"vessel":"'$vessel'","role":"deckhand","activity":"shipyard",
+  "first_day":"2026-01-01","last_day":"2026-04-30"}' | get id)
+api $boss PUT /crew/$crew/entries/$entry/confirmation '{"revision":1}'
+
+api $ann GET "/crew/$crew/totals/deck?on=2026-12-31"  # 90 days verified, and 30 over the limit
+api $boss GET "/candidates?verified=deck:90&on=2026-12-31"
+```
+
+## Routes
+The roles are `crew`, `recruiter`, `verifier`, `staff` and `admin`, and each may do all that the ones
+before it may. Anyone can join, as crew. Under /crew/:crew, crew can read only their own id.
+
+| Route | Least role | What it does |
+|-|-|-|
+| `POST /join`, `/login` | anyone | Takes `name` and `password`, and returns a bearer `token` |
+| `GET /me`, `DELETE /me`, `POST /logout` | crew | Shows, deletes or leaves your account |
+| `GET /members`, `PUT /members/:id/role` | staff | Lists members, or sets one's `role` |
+| `GET /fields`, `/counters`, `/vessels`, `/vessels/:id` | crew | Shows the definitions and vessels |
+| `PUT`, `DELETE /fields/:key` | staff | A field holds a number, or one of its `choices` |
+| `POST /vessels`, `PUT`, `DELETE /vessels/:id` | staff | A `name`, and `values` by field |
+| `PUT`, `DELETE /counters/:key` | staff | As above. Only `title` is required |
+| `POST /entries`, `PUT`, `DELETE /entries/:id` | crew | Keeps your own log |
+| `POST /entries/:id/split` | crew | Divides an entry. `at` is the second part's first day |
+| `GET /crew/:crew/entries` | crew | Lists a log |
+| `GET /unverified` | verifier | Lists the entries that are waiting |
+| `PUT`, `DELETE /crew/:crew/entries/:id/confirmation` | verifier | Confirms the `revision` that you saw, or withdraws that |
+| `GET /crew/:crew/totals?on=DATE` | crew | Every counter's two totals |
+| `GET /crew/:crew/totals/:key?on=DATE` | crew | One counter, day by day |
+| `GET /candidates?verified=KEY:DAYS&on=DATE` | recruiter | Those who meet every minimum. Repeat `verified`, or add `unverified` |
+
+- An activity is `at_sea`, `at_anchor`, `in_port`, `standby` or `shipyard`.
+- A long list takes a `limit` of up to 200, and gives a `next` to send back as `from`.
+- A write that repeats an `idempotency-key` header gets the first reply.
+- Day by day, `runs` lists consecutive days with the `entries` that include them. A run's `status` is
+  `verified` or `unverified`, with the one `counted_entry`, or else `left_out`, with the first `reason`
+  that applies: `after_date`, `before_window`, `not_qualifying`, `shipyard_limit` or `cap`.
+  `unmet_terms` names the terms that each entry fails.
+
+NOTES.md has the finer rules and the limits.
+
+## What's proved
+For any log and counter, the function that gives every total is proved to keep these rules:
+- A calendar day counts at most once, and as either verified or unverified.
+- A day counts only if it's in the window and a qualifying entry includes it, and as verified only if
+  that entry is. Unverified entries never change a verified total.
+- The two totals together never pass the cap, nor their shipyard days the shipyard limit. A qualifying
+  day in the window is left out only if one of those is reached.
+- Dividing an entry into two adjoining ones with the same details never changes a total.
+
+It's also proved that an entry whose details are amended becomes unverified, and that crew can't read
+each other's stored entries.
+
+**Checked on every write:** only staff change definitions, only its owner changes an entry's details,
+and only a verifier who isn't its owner confirms it.
+
+**Only tested:** which roles, activities and vessels match a counter, the dates of a window, loading a
+log, the reasons shown, the search's filter and order, the routes' roles, and surviving crashes.
+test/largest.py runs the built server at its limits. In slow/search.py, a search of 10,000 candidates
+with 30 entries each took under a second for one minimum, and about four seconds for ten.
