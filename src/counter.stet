@@ -40,8 +40,21 @@ pub fn Counter.misfit(self, fields: Map<Text, Field>) -> Int? {
   @vessel.find_where(it => not (fields.get(it.field) is some(field) and it.suits(field)))
 }
 
-// A vessel that has no value for the field doesn't meet the condition.
+// The vessel has a value for the field, and that passes each test that the condition sets.
+pub spec fn Condition.holds_of(self, vessel: Vessel) -> Bool {
+  value = vessel.values.get(@field) else return false
+  is_chosen = if @one_of is some(wanted) {
+    any choice in wanted { value == :choice(choice) }
+  }
+
+  is_enough = if @min is some(least) { value is :number(n) and n >= least }
+  is_within = if @max is some(most) { value is :number(n) and n <= most }
+  is_chosen and is_enough and is_within
+}
+
 pub fn Condition.is_met_by(self, vessel: Vessel) -> Bool {
+  claim result == @holds_of(vessel)
+
   match vessel.values.get(@field) {
     none => false
     some(:choice(choice)) => @one_of is some(wanted) and wanted.has(choice)
@@ -60,8 +73,25 @@ pub fn Counter.allows_activity(self, activity: Activity) -> Bool {
 // Vessels by id. It has to have each one that the entries being counted name.
 pub type Fleet = Map<Text, Vessel>
 
+// The period has a role and an activity that the counter lists, if it lists any, and is on a vessel
+// that meets every condition.
+pub spec fn Counter.admits(self, fleet: Fleet, period: Period) -> Bool {
+  vessel = fleet.get(period.vessel) else return false
+  has_role = if @roles is some(roles) {
+    any role in roles { role == period.role }
+  }
+
+  has_activity = if @activities is some(listed) {
+    any it in listed { it == period.activity }
+  }
+
+  has_role and has_activity and every condition in @vessel { condition.holds_of(vessel) }
+}
+
 // Whether the period's role, activity and vessel are ones that this counts, whatever its dates.
 pub fn Counter.qualifies(self, fleet: Fleet, period: Period) -> Bool {
+  claim result == @admits(fleet, period)
+
   @allows_role(period.role)
     and @allows_activity(period.activity)
     and fleet.get(period.vessel) is some(vessel)
@@ -71,9 +101,32 @@ pub fn Counter.qualifies(self, fleet: Fleet, period: Period) -> Bool {
 // The days from `first` to `last`, including both. There are none if `last` is the earlier.
 pub data Span { first: Day, last: Day }
 
+// The window's rule, in terms of the calendar alone. A date is in it if it isn't after `on`, and is
+// in a later month than the one `window_months` back, or in that month and later in it than `on`.
+pub spec fn Counter.is_in_window(self, date: Date, on: Date) -> Bool {
+  months_back = (on.year - date.year) * 12 + on.month - date.month
+  is_by_then = months_back > 0 or (months_back == 0 and date.day <= on.day)
+  is_by_then
+    and if @window_months is some(months) {
+      months_back < months or (months_back == months and date.day > on.day)
+    }
+}
+
 // The days that can count toward the total on a date. Twelve months on 2027-03-01 begin on
 // 2026-03-02.
 pub fn Counter.window(self, on: Date) -> Span {
+  // No entry has a day before `earliest_day`.
+  claim every date: Date {
+    if date.day_number() >= earliest_day {
+      (result.first <= date.day_number() <= result.last) == @is_in_window(date, on)
+    }
+  } by {
+    time.epoch_day_is_monotonic(on, date)
+    if @window_months is some(months) and on.plus_months(-months) is some(day_before) {
+      time.epoch_day_is_monotonic(day_before, date)
+    }
+  }
+
   whole = Span { first: earliest_day, last: on.day_number() }
   months = @window_months else return whole
   day_before = on.plus_months(-months) else return whole  // That's before the year 0.

@@ -27,3 +27,17 @@ test "a range includes both ends, and an unknown value meets nothing" {
     expect condition.is_met_by(vessel) == is_met
   }
 }
+
+test "a choice has to be one of those listed, and a number is never one" {
+  condition = Condition { field: "rig", one_of: ["motor", "hybrid"] }
+  cases: List<(vessel.Value, Bool)> = [
+    (:choice("motor"), true),
+    (:choice("hybrid"), true),
+    (:choice("sail"), false),
+    (:number(1), false),
+  ]
+
+  for (rig, is_met) in cases {
+    expect condition.is_met_by(Vessel { name: "V", values: Map.of_pairs([("rig", rig)]) }) == is_met
+  }
+}

@@ -365,6 +365,19 @@ test "totals follow the date, confirmations and corrections to a vessel" {
   })
 }
 
+test "time on a sailing yacht isn't motor time" {
+  with_server(() => {
+    (ann, _) = (sign_up("ann"), set_up_deck_time())
+    ketch = log_in("boss").post("/vessels", aurora.replace("motor", "sail")).text_at("id")
+    logged = log_verified(ann, period(ketch, january))
+    expect deck_totals(ann) == (0, 0)
+
+    days = ann.get("/crew/{id_of(ann)}/totals/deck")
+    expect describe_runs(days) == ["2026-01-01 31 not_qualifying"]
+    expect days.json_at("unmet_terms.{logged.text_at("id")}") == `["vessel.rig"]`
+  })
+}
+
 test "splitting an entry keeps its confirmation and its totals" {
   with_server(() => {
     (ann, vessel) = (sign_up("ann"), set_up_deck_time())

@@ -51,7 +51,7 @@ pub spec fn is_offered(
     entry.period.first_day <= day <= entry.period.last_day
       and (entry.confirmation is not none) == credit.is_verified
       and (entry.period.activity is :shipyard) == credit.is_shipyard
-      and counter.qualifies(fleet, entry.period)
+      and counter.admits(fleet, entry.period)
   }
 }
 
