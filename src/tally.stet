@@ -7,11 +7,11 @@ import ./entry { Day, Entry }
 // How a day counts. A day gets the first of these that it has an entry for, and that there's room
 // for. So verified days never compete with unverified ones, and a day that has other service
 // doesn't use up the shipyard limit.
-pub table Credit      | is_verified: Bool | is_shipyard: Bool {
-  verified_service    | true              | false
-  verified_shipyard   | true              | true
-  unverified_service  | false             | false
-  unverified_shipyard | false             | true
+pub table Credit      | turn: Int | is_verified: Bool | is_shipyard: Bool {
+  verified_service    | 1         | true              | false
+  verified_shipyard   | 2         | true              | true
+  unverified_service  | 3         | false             | false
+  unverified_shipyard | 4         | false             | true
 }
 
 pub fn credit_of(entry: Entry) -> Credit {
@@ -73,6 +73,31 @@ pub spec fn Tally.is_full(self, counter: Counter, credit: Credit) -> Bool {
     or (credit.is_shipyard and counter.shipyard_limit_days is some(limit) and @shipyard == limit)
 }
 
+// Whether a day's turn for one credit comes before another's: by kind, and then earliest first.
+pub spec fn is_ahead(credit: Credit, day: Int, other_credit: Credit, other_day: Int) -> Bool {
+  credit.turn < other_credit.turn or (credit == other_credit and day < other_day)
+}
+
+// Whether the cap, or the shipyard limit, was used up by days that are all ahead of this one.
+pub spec fn Tally.was_full_by(self, counter: Counter, credit: Credit, day: Int) -> Bool {
+  by_cap = counter.cap_days is some(cap)
+    and @verified + @unverified == cap
+    and every at, given in @credits {
+      if given is some(other) { is_ahead(other, @first_day + at, credit, day) }
+    }
+
+  by_limit = credit.is_shipyard
+    and counter.shipyard_limit_days is some(limit)
+    and @shipyard == limit
+    and every at, given in @credits {
+      if given is some(other) and other.is_shipyard {
+        is_ahead(other, @first_day + at, credit, day)
+      }
+    }
+
+  by_cap or by_limit
+}
+
 // The total for some days of service and some others in a shipyard, under the counter's limits.
 pub spec fn limited(counter: Counter, service: Int, shipyard: Int) -> Int {
   total = service
@@ -110,6 +135,15 @@ pub fn count_days(counter: Counter, fleet: Fleet, entries: [Entry], window: Span
   claim every day: Day, credit: Credit {
     if window.first <= day <= window.last and is_offered(counter, fleet, entries, day, credit) {
       result.credit_on(day) is not none or result.is_full(counter, credit)
+    }
+  }
+
+  // Nobody jumps the queue. So a day at sea never uses the shipyard limit unless it's better
+  // verified in the shipyard, and the earliest days fill a cap.
+  claim every day: Day, credit: Credit {
+    if window.first <= day <= window.last and is_offered(counter, fleet, entries, day, credit) {
+      (result.credit_on(day) is some(given) and given.turn <= credit.turn)
+        or result.was_full_by(counter, credit, day)
     }
   }
 
@@ -190,6 +224,15 @@ const unlimited = Int.max_value()
 
 fn allot(counter: Counter, coverage: Coverage) -> Tally {
   claim result.verified == coverage.verified_total(counter)
+  claim result.first_day == coverage.first_day
+  claim every at in 0..result.credits.size, credit: Credit {
+    if coverage.offers(at, credit) {
+      (result.credits[at] is some(given) and given.turn <= credit.turn)
+        or result.was_full_by(counter, credit, coverage.first_day + at)
+    }
+  } by {
+    cases credit
+  }
 
   cap: Int = counter.cap_days else unlimited
   shipyard_limit: Int = counter.shipyard_limit_days else unlimited
@@ -237,6 +280,11 @@ fn award(edit credits: List<Credit?>, offered: [Bool], credit: Credit, room: Int
     if offered[at] { credits[at] is not none }
   }
 
+  claim every at in 0..credits.size, later in at..credits.size {
+    if offered[at] and credits[later] != (old credits)[later] { credits[at] is not none }
+  }
+
+  claim result > 0 or every at in 0..credits.size { credits[at] == (old credits)[at] }
   claim every other: Credit {
     days_with(credits, other)
       == days_with(old credits, other) + if other == credit { result } else { 0 }

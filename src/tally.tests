@@ -25,6 +25,23 @@ test "a day that's also at sea doesn't use the shipyard limit" {
   expect totals(Terms { shipyard_limit: 2 }, stays) == (5, 0)
 }
 
+test "nor does an unverified one, which leaves the limit to another day" {
+  refit = Stay { from: 1, to: 10, is_verified: false, in_shipyard: true }
+  stays = [refit, Stay { from: 1, to: 3, is_verified: false }]
+  expect totals(Terms { shipyard_limit: 2 }, stays) == (0, 5)
+}
+
+test "the earliest days fill a cap, whatever order they were logged in" {
+  is_verified = each(true, false)
+  log = [
+    Stay { from: 10, to: 14, is_verified }.entry(),
+    Stay { from: 2, to: 3, is_verified }.entry(),
+  ]
+  tally = count_days(Terms { cap: 4 }.counter(), fleet(), log, Terms {}.window())
+  expect List.filled_by(25, day => Day(day)).filter(day => tally.credit_on(day) is not none)
+    == [2, 3, 10, 11]
+}
+
 // A plain model, on sets of days, which calls none of the real code.
 fn model(terms: Terms, stays: [Stay]) -> (Int, Int) {
   var counted = Set<Int>(), verified = 0, shipyard_days = 0

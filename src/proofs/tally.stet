@@ -55,6 +55,15 @@ pub proof fn unverified_entries_are_ignored(
 
 spec fn is_set(flags: [Bool], at: Int) -> Bool { 0 <= at < flags.size and flags[at] }
 
+spec fn Coverage.offers(self, at: Int, credit: Credit) -> Bool {
+  match credit {
+    :verified_service => is_set(@verified_service, at)
+    :verified_shipyard => is_set(@verified_shipyard, at)
+    :unverified_service => is_set(@unverified_service, at)
+    :unverified_shipyard => is_set(@unverified_shipyard, at)
+  }
+}
+
 // How many of the first `size` days are offered and don't count yet.
 spec fn free_days(credits: [Credit?], offered: [Bool], size: Int) -> Int {
   range_list(0, size).count(at => is_set(offered, at) and credits.get(at) is some(none))
