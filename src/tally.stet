@@ -105,20 +105,76 @@ pub spec fn limited(counter: Counter, service: Int, shipyard: Int) -> Int {
   if counter.cap_days is some(cap) { min(total, cap) } else { total }
 }
 
+// Whether `credit` is the best that the log offers for the day.
+pub spec fn is_best(
+  counter: Counter,
+  fleet: Fleet,
+  entries: [Entry],
+  day: Int,
+  credit: Credit,
+) -> Bool {
+  is_offered(counter, fleet, entries, day, credit) and every other: Credit {
+    if other.turn < credit.turn { not is_offered(counter, fleet, entries, day, other) }
+  }
+}
+
+// How many days have `credit` as their best, from `first` up to but not including `end`.
+pub spec fn days_at_best(
+  counter: Counter,
+  fleet: Fleet,
+  entries: [Entry],
+  first: Int,
+  end: Int,
+  credit: Credit,
+) -> Int {
+  range_list(first, end).count(day => is_best(counter, fleet, entries, day, credit))
+}
+
 pub spec fn verified_total(counter: Counter, fleet: Fleet, entries: [Entry], window: Span) -> Int {
-  days = range_list(window.first, window.last + 1)
-  service = days.count(day => is_offered(counter, fleet, entries, day, :verified_service))
-  shipyard = days.count(
-    day => is_offered(counter, fleet, entries, day, :verified_shipyard)
-      and not is_offered(counter, fleet, entries, day, :verified_service)
+  (first, end) = (window.first, window.last + 1)
+  limited(
+    counter,
+    days_at_best(counter, fleet, entries, first, end, :verified_service),
+    days_at_best(counter, fleet, entries, first, end, :verified_shipyard),
   )
-  limited(counter, service, shipyard)
+}
+
+// Whether a verified shipyard day comes too late for the limit, but has unverified service to count
+// by instead.
+pub spec fn falls_back(
+  counter: Counter,
+  fleet: Fleet,
+  entries: [Entry],
+  first: Int,
+  day: Int,
+) -> Bool {
+  is_best(counter, fleet, entries, day, :verified_shipyard)
+    and is_offered(counter, fleet, entries, day, :unverified_service)
+    and counter.shipyard_limit_days is some(limit)
+    and days_at_best(counter, fleet, entries, first, day, :verified_shipyard) >= limit
+}
+
+// What all of the log's days come to, less the verified total.
+pub spec fn unverified_total(
+  counter: Counter,
+  fleet: Fleet,
+  entries: [Entry],
+  window: Span,
+) -> Int {
+  (first, end) = (window.first, window.last + 1)
+  service = days_at_best(counter, fleet, entries, first, end, :verified_service)
+    + days_at_best(counter, fleet, entries, first, end, :unverified_service)
+    + range_list(first, end).count(day => falls_back(counter, fleet, entries, first, day))
+  shipyard = days_at_best(counter, fleet, entries, first, end, :verified_shipyard)
+    + days_at_best(counter, fleet, entries, first, end, :unverified_shipyard)
+  limited(counter, service, shipyard) - verified_total(counter, fleet, entries, window)
 }
 
 pub fn count_days(counter: Counter, fleet: Fleet, entries: [Entry], window: Span) -> Tally {
   // The totals are counts of calendar days, and no day is in both.
   claim result.adds_up()
   claim result.verified == verified_total(counter, fleet, entries, window)
+  claim result.unverified == unverified_total(counter, fleet, entries, window)
 
   // A day counts only if it's in the window, and as verified only by a verified entry.
   claim every at, given in result.credits {
@@ -148,7 +204,7 @@ pub fn count_days(counter: Counter, fleet: Fleet, entries: [Entry], window: Span
   }
 
   coverage = coverage_of(counter, fleet, entries, window)
-  proof coverage_gives_verified_total(counter, fleet, entries, window)
+  proof coverage_gives_totals(counter, fleet, entries, window)
   allot(counter, coverage)
 }
 
@@ -224,6 +280,7 @@ const unlimited = Int.max_value()
 
 fn allot(counter: Counter, coverage: Coverage) -> Tally {
   claim result.verified == coverage.verified_total(counter)
+  claim result.unverified == coverage.unverified_total(counter)
   claim result.first_day == coverage.first_day
   claim every at in 0..result.credits.size, credit: Credit {
     if coverage.offers(at, credit) {
@@ -238,7 +295,17 @@ fn allot(counter: Counter, coverage: Coverage) -> Tally {
   shipyard_limit: Int = counter.shipyard_limit_days else unlimited
   var credits = List<Credit?>.filled(coverage.verified_service.size, none)
 
+  spec size = credits.size
+  prove free_days(credits, coverage.verified_service, size)
+    == coverage.days_at_best(size, :verified_service)
   service = award(edit credits, coverage.verified_service, :verified_service, cap)
+  prove if service < cap {
+    every end in 0..=size {
+      free_days(credits, coverage.verified_shipyard, end)
+        == coverage.days_at_best(end, :verified_shipyard)
+    }
+  }
+
   shipyard = award(
     edit credits,
     coverage.verified_shipyard,
@@ -246,9 +313,26 @@ fn allot(counter: Counter, coverage: Coverage) -> Tally {
     min(cap - service, shipyard_limit),
   )
   verified = service + shipyard
+  prove if verified < cap {
+    every at in 0..size {
+      (coverage.offers(at, :unverified_service) and credits[at] is none)
+        == (coverage.is_best(at, :unverified_service) or coverage.falls_back(counter, at))
+    }
+  }
+
+  prove if verified < cap {
+    free_days(credits, coverage.unverified_service, size)
+      == coverage.days_at_best(size, :unverified_service)
+        + range_list(0, size).count(at => coverage.falls_back(counter, at))
+  }
 
   more_service =
     award(edit credits, coverage.unverified_service, :unverified_service, cap - verified)
+  prove if verified + more_service < cap and shipyard < shipyard_limit {
+    free_days(credits, coverage.unverified_shipyard, size)
+      == coverage.days_at_best(size, :unverified_shipyard)
+  }
+
   more_shipyard = award(
     edit credits,
     coverage.unverified_shipyard,
@@ -276,6 +360,12 @@ fn award(edit credits: List<Credit?>, offered: [Bool], credit: Credit, room: Int
       or (offered[at] and (old credits)[at] is none and credits[at] == some(credit))
   }
 
+  claim every at in 0..credits.size {
+    if offered[at] and (old credits)[at] is none {
+      (credits[at] is not none) == (free_days(old credits, offered, at) < room)
+    }
+  }
+
   claim result == room or every at in 0..credits.size {
     if offered[at] { credits[at] is not none }
   }
@@ -293,6 +383,11 @@ fn award(edit credits: List<Credit?>, offered: [Bool], credit: Credit, room: Int
   var given = 0
   for at in 0..offered.size {
     invariant given == min(room, free_days(old credits, offered, at))
+    invariant every done in 0..at {
+      if offered[done] and (old credits)[done] is none {
+        (credits[done] is not none) == (free_days(old credits, offered, done) < room)
+      }
+    }
 
     if offered[at] and credits[at] is none and given < room {
       credits[at] = credit

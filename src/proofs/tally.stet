@@ -46,11 +46,36 @@ pub proof fn unverified_entries_are_ignored(
   claim count_days(counter, fleet, log, window).verified
     == count_days(counter, fleet, other, window).verified
 
+  verified_time_is_never_lost(counter, fleet, window, log, other)
+  verified_time_is_never_lost(counter, fleet, window, other, log)
+}
+
+// Having one more entry confirmed, or logging anything else, never lowers a verified total.
+pub proof fn verified_time_is_never_lost(
+  counter: Counter,
+  fleet: Fleet,
+  window: Span,
+  log: [Entry],
+  later_log: [Entry],
+) {
+  require every entry in log { entry.confirmation is none or later_log.has(entry) }
+
+  claim verified_total(counter, fleet, log, window)
+    <= verified_total(counter, fleet, later_log, window)
+
+  spec (first, end) = (window.first, window.last + 1)
   prove every day: Int, credit: Credit {
-    if credit.is_verified {
-      is_offered(counter, fleet, log, day, credit) == is_offered(counter, fleet, other, day, credit)
+    if credit.is_verified and is_offered(counter, fleet, log, day, credit) {
+      is_offered(counter, fleet, later_log, day, credit)
     }
   }
+
+  prove days_at_best(counter, fleet, log, first, end, :verified_service)
+    <= days_at_best(counter, fleet, later_log, first, end, :verified_service)
+  prove days_at_best(counter, fleet, log, first, end, :verified_service)
+      + days_at_best(counter, fleet, log, first, end, :verified_shipyard)
+    <= days_at_best(counter, fleet, later_log, first, end, :verified_service)
+      + days_at_best(counter, fleet, later_log, first, end, :verified_shipyard)
 }
 
 spec fn is_set(flags: [Bool], at: Int) -> Bool { 0 <= at < flags.size and flags[at] }
@@ -69,41 +94,93 @@ spec fn free_days(credits: [Credit?], offered: [Bool], size: Int) -> Int {
   range_list(0, size).count(at => is_set(offered, at) and credits.get(at) is some(none))
 }
 
-spec fn Coverage.verified_total(self, counter: Counter) -> Int {
-  places = range_list(0, @verified_service.size)
-  service = places.count(at => is_set(@verified_service, at))
-  shipyard =
-    places.count(at => is_set(@verified_shipyard, at) and not is_set(@verified_service, at))
-  limited(counter, service, shipyard)
+// These five say of a Coverage's places what their namesakes in tally.stet say of a log's days.
+spec fn Coverage.is_best(self, at: Int, credit: Credit) -> Bool {
+  @offers(at, credit) and every other: Credit {
+    if other.turn < credit.turn { not @offers(at, other) }
+  }
 }
 
-proof fn coverage_gives_verified_total(
-  counter: Counter,
-  fleet: Fleet,
-  entries: [Entry],
-  window: Span,
-) {
+spec fn Coverage.days_at_best(self, end: Int, credit: Credit) -> Int {
+  range_list(0, end).count(at => @is_best(at, credit))
+}
+
+spec fn Coverage.verified_total(self, counter: Counter) -> Int {
+  size = @verified_service.size
+  limited(counter, @days_at_best(size, :verified_service), @days_at_best(size, :verified_shipyard))
+}
+
+spec fn Coverage.falls_back(self, counter: Counter, at: Int) -> Bool {
+  @is_best(at, :verified_shipyard)
+    and @offers(at, :unverified_service)
+    and counter.shipyard_limit_days is some(limit)
+    and @days_at_best(at, :verified_shipyard) >= limit
+}
+
+spec fn Coverage.unverified_total(self, counter: Counter) -> Int {
+  size = @verified_service.size
+  service = @days_at_best(size, :verified_service)
+    + @days_at_best(size, :unverified_service)
+    + range_list(0, size).count(at => @falls_back(counter, at))
+  shipyard = @days_at_best(size, :verified_shipyard) + @days_at_best(size, :unverified_shipyard)
+  limited(counter, service, shipyard) - @verified_total(counter)
+}
+
+proof fn coverage_gives_totals(counter: Counter, fleet: Fleet, entries: [Entry], window: Span) {
   claim coverage_of(counter, fleet, entries, window).verified_total(counter)
     == verified_total(counter, fleet, entries, window)
+  claim coverage_of(counter, fleet, entries, window).unverified_total(counter)
+    == unverified_total(counter, fleet, entries, window)
 
   spec coverage = coverage_of(counter, fleet, entries, window)
-  spec size = coverage.verified_service.size
+  spec (start, size) = (coverage.first_day, coverage.verified_service.size)
+  spec (first, end) = (window.first, window.last + 1)
+  prove every at in 0..size, credit: Credit {
+    coverage.offers(at, credit) == is_offered(counter, fleet, entries, start + at, credit)
+  }
+
+  prove every at in 0..size, credit: Credit {
+    coverage.is_best(at, credit) == is_best(counter, fleet, entries, start + at, credit)
+  }
+
+  prove every day in first..end, credit: Credit {
+    if is_offered(counter, fleet, entries, day, credit) { start <= day < start + size }
+  }
+
+  prove every credit: Credit {
+    coverage.days_at_best(size, credit) == days_at_best(counter, fleet, entries, first, end, credit)
+  } by {
+    count_trimmed(
+      first,
+      end,
+      start,
+      size,
+      day => is_best(counter, fleet, entries, day, credit),
+      at => coverage.is_best(at, credit),
+    )
+  }
+
+  prove every place in 0..size {
+    coverage.days_at_best(place, :verified_shipyard)
+      == days_at_best(counter, fleet, entries, first, start + place, :verified_shipyard)
+  } by {
+    count_trimmed(
+      first,
+      start + place,
+      start,
+      place,
+      day => is_best(counter, fleet, entries, day, :verified_shipyard),
+      at => coverage.is_best(at, :verified_shipyard),
+    )
+  }
+
   count_trimmed(
-    window.first,
-    window.last + 1,
-    coverage.first_day,
+    first,
+    end,
+    start,
     size,
-    day => is_offered(counter, fleet, entries, day, :verified_service),
-    at => is_set(coverage.verified_service, at),
-  )
-  count_trimmed(
-    window.first,
-    window.last + 1,
-    coverage.first_day,
-    size,
-    day => is_offered(counter, fleet, entries, day, :verified_shipyard)
-      and not is_offered(counter, fleet, entries, day, :verified_service),
-    at => is_set(coverage.verified_shipyard, at) and not is_set(coverage.verified_service, at),
+    day => falls_back(counter, fleet, entries, first, day),
+    at => coverage.falls_back(counter, at),
   )
 }
 
