@@ -75,8 +75,8 @@ pub type Fleet = Map<Text, Vessel>
 
 // The period has a role and an activity that the counter lists, if it lists any, and is on a vessel
 // that meets every condition.
-pub spec fn Counter.admits(self, fleet: Fleet, period: Period) -> Bool {
-  vessel = fleet.get(period.vessel) else return false
+pub spec fn Counter.admits(self, vessels: SpecMap<Text, Vessel>, period: Period) -> Bool {
+  vessel = vessels.get(period.vessel) else return false
   has_role = if @roles is some(roles) {
     any role in roles { role == period.role }
   }
@@ -90,7 +90,7 @@ pub spec fn Counter.admits(self, fleet: Fleet, period: Period) -> Bool {
 
 // Whether the period's role, activity and vessel are ones that this counts, whatever its dates.
 pub fn Counter.qualifies(self, fleet: Fleet, period: Period) -> Bool {
-  claim result == @admits(fleet, period)
+  claim result == @admits(SpecMap.of(fleet), period)
 
   @allows_role(period.role)
     and @allows_activity(period.activity)

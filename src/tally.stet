@@ -3,6 +3,7 @@ part proofs/tally
 
 import ./counter { Counter, Fleet, Span }
 import ./entry { Day, Entry }
+import ./vessel { Vessel }
 
 // How a day counts. A day gets the first of these that it has an entry for, and that there's room
 // for. So verified days never compete with unverified ones, and a day that has other service
@@ -38,20 +39,21 @@ pub fn Tally.credit_on(self, day: Day) -> Credit? {
   if 0 <= day - @first_day < @credits.size { @credits[day - @first_day] } else { none }
 }
 
+// All that a total rests on, apart from its window. Claims state each total in terms of this.
+pub spec data Evidence { counter: Counter, vessels: SpecMap<Text, Vessel>, entries: [Entry] }
+
+pub spec fn evidence_of(counter: Counter, fleet: Fleet, entries: [Entry]) -> Evidence {
+  Evidence { counter, vessels: SpecMap.of(fleet), entries }
+}
+
 // Whether a qualifying entry includes the day, and is as verified and as much in a shipyard as
 // `credit` says.
-pub spec fn is_offered(
-  counter: Counter,
-  fleet: Fleet,
-  entries: [Entry],
-  day: Int,
-  credit: Credit,
-) -> Bool {
-  any entry in entries {
+pub spec fn Evidence.offers(self, day: Int, credit: Credit) -> Bool {
+  any entry in @entries {
     entry.period.first_day <= day <= entry.period.last_day
       and (entry.confirmation is not none) == credit.is_verified
       and (entry.period.activity is :shipyard) == credit.is_shipyard
-      and counter.admits(fleet, entry.period)
+      and @counter.admits(@vessels, entry.period)
   }
 }
 
@@ -105,82 +107,57 @@ pub spec fn limited(counter: Counter, service: Int, shipyard: Int) -> Int {
   if counter.cap_days is some(cap) { min(total, cap) } else { total }
 }
 
-// Whether `credit` is the best that the log offers for the day.
-pub spec fn is_best(
-  counter: Counter,
-  fleet: Fleet,
-  entries: [Entry],
-  day: Int,
-  credit: Credit,
-) -> Bool {
-  is_offered(counter, fleet, entries, day, credit) and every other: Credit {
-    if other.turn < credit.turn { not is_offered(counter, fleet, entries, day, other) }
+// Whether `credit` is the best that's offered for the day.
+pub spec fn Evidence.is_best(self, day: Int, credit: Credit) -> Bool {
+  @offers(day, credit) and every other: Credit {
+    if other.turn < credit.turn { not @offers(day, other) }
   }
 }
 
 // How many days have `credit` as their best, from `first` up to but not including `end`.
-pub spec fn days_at_best(
-  counter: Counter,
-  fleet: Fleet,
-  entries: [Entry],
-  first: Int,
-  end: Int,
-  credit: Credit,
-) -> Int {
-  range_list(first, end).count(day => is_best(counter, fleet, entries, day, credit))
+pub spec fn Evidence.days_at_best(self, first: Int, end: Int, credit: Credit) -> Int {
+  range_list(first, end).count(day => @is_best(day, credit))
 }
 
-pub spec fn verified_total(counter: Counter, fleet: Fleet, entries: [Entry], window: Span) -> Int {
+pub spec fn Evidence.verified_total(self, window: Span) -> Int {
   (first, end) = (window.first, window.last + 1)
-  limited(
-    counter,
-    days_at_best(counter, fleet, entries, first, end, :verified_service),
-    days_at_best(counter, fleet, entries, first, end, :verified_shipyard),
-  )
+  service = @days_at_best(first, end, :verified_service)
+  limited(@counter, service, @days_at_best(first, end, :verified_shipyard))
 }
 
 // Whether a verified shipyard day comes too late for the limit, but has unverified service to count
 // by instead.
-pub spec fn falls_back(
-  counter: Counter,
-  fleet: Fleet,
-  entries: [Entry],
-  first: Int,
-  day: Int,
-) -> Bool {
-  is_best(counter, fleet, entries, day, :verified_shipyard)
-    and is_offered(counter, fleet, entries, day, :unverified_service)
-    and counter.shipyard_limit_days is some(limit)
-    and days_at_best(counter, fleet, entries, first, day, :verified_shipyard) >= limit
+pub spec fn Evidence.falls_back(self, first: Int, day: Int) -> Bool {
+  @is_best(day, :verified_shipyard)
+    and @offers(day, :unverified_service)
+    and @counter.shipyard_limit_days is some(limit)
+    and @days_at_best(first, day, :verified_shipyard) >= limit
 }
 
-// What all of the log's days come to, less the verified total.
-pub spec fn unverified_total(
-  counter: Counter,
-  fleet: Fleet,
-  entries: [Entry],
-  window: Span,
-) -> Int {
+// What all of the days come to, less the verified total.
+pub spec fn Evidence.unverified_total(self, window: Span) -> Int {
   (first, end) = (window.first, window.last + 1)
-  service = days_at_best(counter, fleet, entries, first, end, :verified_service)
-    + days_at_best(counter, fleet, entries, first, end, :unverified_service)
-    + range_list(first, end).count(day => falls_back(counter, fleet, entries, first, day))
-  shipyard = days_at_best(counter, fleet, entries, first, end, :verified_shipyard)
-    + days_at_best(counter, fleet, entries, first, end, :unverified_shipyard)
-  limited(counter, service, shipyard) - verified_total(counter, fleet, entries, window)
+  service = @days_at_best(first, end, :verified_service)
+    + @days_at_best(first, end, :unverified_service)
+    + range_list(first, end).count(day => @falls_back(first, day))
+  shipyard =
+    @days_at_best(first, end, :verified_shipyard) + @days_at_best(first, end, :unverified_shipyard)
+  limited(@counter, service, shipyard) - @verified_total(window)
 }
 
 pub fn count_days(counter: Counter, fleet: Fleet, entries: [Entry], window: Span) -> Tally {
+  spec evidence = evidence_of(counter, fleet, entries)
+
   // The totals are counts of calendar days, and no day is in both.
   claim result.adds_up()
-  claim result.verified == verified_total(counter, fleet, entries, window)
-  claim result.unverified == unverified_total(counter, fleet, entries, window)
+  claim result.verified == evidence.verified_total(window)
+  claim result.unverified == evidence.unverified_total(window)
 
   // A day counts only if it's in the window, and as verified only by a verified entry.
   claim every at, given in result.credits {
     if given is some(credit) {
       window.first <= result.first_day + at <= window.last
-        and is_offered(counter, fleet, entries, result.first_day + at, credit)
+        and evidence.offers(result.first_day + at, credit)
     }
   }
 
@@ -189,7 +166,7 @@ pub fn count_days(counter: Counter, fleet: Fleet, entries: [Entry], window: Span
 
   // Nobody loses a day that there was room for.
   claim every day: Day, credit: Credit {
-    if window.first <= day <= window.last and is_offered(counter, fleet, entries, day, credit) {
+    if window.first <= day <= window.last and evidence.offers(day, credit) {
       result.credit_on(day) is not none or result.is_full(counter, credit)
     }
   }
@@ -197,7 +174,7 @@ pub fn count_days(counter: Counter, fleet: Fleet, entries: [Entry], window: Span
   // Nobody jumps the queue. So a day at sea never uses the shipyard limit unless it's better
   // verified in the shipyard, and the earliest days fill a cap.
   claim every day: Day, credit: Credit {
-    if window.first <= day <= window.last and is_offered(counter, fleet, entries, day, credit) {
+    if window.first <= day <= window.last and evidence.offers(day, credit) {
       (result.credit_on(day) is some(given) and given.turn <= credit.turn)
         or result.was_full_by(counter, credit, day)
     }
@@ -261,7 +238,7 @@ fn offered_days(
 ) -> List<Bool> {
   claim result.size == max(span.last - span.first + 1, 0)
   claim every at in 0..result.size {
-    result[at] == is_offered(counter, fleet, entries, span.first + at, credit)
+    result[at] == evidence_of(counter, fleet, entries).offers(span.first + at, credit)
   }
 
   var offered = List.filled(max(span.last - span.first + 1, 0), false)

@@ -20,7 +20,8 @@ pub proof fn dividing_changes_nothing(
   claim count_days(counter, fleet, divided, window) == count_days(counter, fleet, log, window)
 
   prove every day: Int, credit: Credit {
-    is_offered(counter, fleet, divided, day, credit) == is_offered(counter, fleet, log, day, credit)
+    evidence_of(counter, fleet, divided).offers(day, credit)
+      == evidence_of(counter, fleet, log).offers(day, credit)
   }
 
   prove logged_part(window, divided) == logged_part(window, log)
@@ -46,36 +47,28 @@ pub proof fn unverified_entries_are_ignored(
   claim count_days(counter, fleet, log, window).verified
     == count_days(counter, fleet, other, window).verified
 
-  verified_time_is_never_lost(counter, fleet, window, log, other)
-  verified_time_is_never_lost(counter, fleet, window, other, log)
+  verified_time_is_never_lost(evidence_of(counter, fleet, log), other, window)
+  verified_time_is_never_lost(evidence_of(counter, fleet, other), log, window)
 }
 
 // Having one more entry confirmed, or logging anything else, never lowers a verified total.
-pub proof fn verified_time_is_never_lost(
-  counter: Counter,
-  fleet: Fleet,
-  window: Span,
-  log: [Entry],
-  later_log: [Entry],
-) {
-  require every entry in log { entry.confirmation is none or later_log.has(entry) }
+pub proof fn verified_time_is_never_lost(before: Evidence, later_log: [Entry], window: Span) {
+  require every entry in before.entries { entry.confirmation is none or later_log.has(entry) }
 
-  claim verified_total(counter, fleet, log, window)
-    <= verified_total(counter, fleet, later_log, window)
+  spec after = Evidence { ..before, entries: later_log }
+  claim before.verified_total(window) <= after.verified_total(window)
 
   spec (first, end) = (window.first, window.last + 1)
   prove every day: Int, credit: Credit {
-    if credit.is_verified and is_offered(counter, fleet, log, day, credit) {
-      is_offered(counter, fleet, later_log, day, credit)
-    }
+    if credit.is_verified and before.offers(day, credit) { after.offers(day, credit) }
   }
 
-  prove days_at_best(counter, fleet, log, first, end, :verified_service)
-    <= days_at_best(counter, fleet, later_log, first, end, :verified_service)
-  prove days_at_best(counter, fleet, log, first, end, :verified_service)
-      + days_at_best(counter, fleet, log, first, end, :verified_shipyard)
-    <= days_at_best(counter, fleet, later_log, first, end, :verified_service)
-      + days_at_best(counter, fleet, later_log, first, end, :verified_shipyard)
+  prove before.days_at_best(first, end, :verified_service)
+    <= after.days_at_best(first, end, :verified_service)
+  prove before.days_at_best(first, end, :verified_service)
+      + before.days_at_best(first, end, :verified_shipyard)
+    <= after.days_at_best(first, end, :verified_service)
+      + after.days_at_best(first, end, :verified_shipyard)
 }
 
 spec fn is_set(flags: [Bool], at: Int) -> Bool { 0 <= at < flags.size and flags[at] }
@@ -94,7 +87,7 @@ spec fn free_days(credits: [Credit?], offered: [Bool], size: Int) -> Int {
   range_list(0, size).count(at => is_set(offered, at) and credits.get(at) is some(none))
 }
 
-// These five say of a Coverage's places what their namesakes in tally.stet say of a log's days.
+// These five say of a Coverage's places what Evidence's methods say of its days.
 spec fn Coverage.is_best(self, at: Int, credit: Credit) -> Bool {
   @offers(at, credit) and every other: Credit {
     if other.turn < credit.turn { not @offers(at, other) }
@@ -127,49 +120,50 @@ spec fn Coverage.unverified_total(self, counter: Counter) -> Int {
 }
 
 proof fn coverage_gives_totals(counter: Counter, fleet: Fleet, entries: [Entry], window: Span) {
+  spec evidence = evidence_of(counter, fleet, entries)
   claim coverage_of(counter, fleet, entries, window).verified_total(counter)
-    == verified_total(counter, fleet, entries, window)
+    == evidence.verified_total(window)
   claim coverage_of(counter, fleet, entries, window).unverified_total(counter)
-    == unverified_total(counter, fleet, entries, window)
+    == evidence.unverified_total(window)
 
   spec coverage = coverage_of(counter, fleet, entries, window)
   spec (start, size) = (coverage.first_day, coverage.verified_service.size)
   spec (first, end) = (window.first, window.last + 1)
   prove every at in 0..size, credit: Credit {
-    coverage.offers(at, credit) == is_offered(counter, fleet, entries, start + at, credit)
+    coverage.offers(at, credit) == evidence.offers(start + at, credit)
   }
 
   prove every at in 0..size, credit: Credit {
-    coverage.is_best(at, credit) == is_best(counter, fleet, entries, start + at, credit)
+    coverage.is_best(at, credit) == evidence.is_best(start + at, credit)
   }
 
   prove every day in first..end, credit: Credit {
-    if is_offered(counter, fleet, entries, day, credit) { start <= day < start + size }
+    if evidence.offers(day, credit) { start <= day < start + size }
   }
 
   prove every credit: Credit {
-    coverage.days_at_best(size, credit) == days_at_best(counter, fleet, entries, first, end, credit)
+    coverage.days_at_best(size, credit) == evidence.days_at_best(first, end, credit)
   } by {
     count_trimmed(
       first,
       end,
       start,
       size,
-      day => is_best(counter, fleet, entries, day, credit),
+      day => evidence.is_best(day, credit),
       at => coverage.is_best(at, credit),
     )
   }
 
   prove every place in 0..size {
     coverage.days_at_best(place, :verified_shipyard)
-      == days_at_best(counter, fleet, entries, first, start + place, :verified_shipyard)
+      == evidence.days_at_best(first, start + place, :verified_shipyard)
   } by {
     count_trimmed(
       first,
       start + place,
       start,
       place,
-      day => is_best(counter, fleet, entries, day, :verified_shipyard),
+      day => evidence.is_best(day, :verified_shipyard),
       at => coverage.is_best(at, :verified_shipyard),
     )
   }
@@ -179,7 +173,7 @@ proof fn coverage_gives_totals(counter: Counter, fleet: Fleet, entries: [Entry],
     end,
     start,
     size,
-    day => falls_back(counter, fleet, entries, first, day),
+    day => evidence.falls_back(first, day),
     at => coverage.falls_back(counter, at),
   )
 }
