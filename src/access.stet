@@ -57,10 +57,16 @@ pub fn Viewer.permit_log(self, crew_id: Str) {
   if not @may_see_log(crew_id) { fail error.not_found() }
 }
 
+// What's inside a stored entry, for claims. It's never none.
+pub spec fn contents(stored: Private<Entry>) -> Entry? {
+  try stored.read(private_rows.read_as(stored.owner))
+}
+
 // The only way for a route to look inside a stored entry.
 pub fn Viewer.open(self, stored: Private<Entry>) -> Entry {
   // Crew see only their own entries, and everyone else sees all of them.
   claim succeeds == (stored.owner == @id or @level > Role.crew.level)
+  claim if succeeds { contents(stored) == some(result) }
 
   @permit_log(stored.owner)
   stored.read(private_rows.read_as(stored.owner)) else panic("that's its owner's reader")

@@ -35,6 +35,28 @@ pub State is store.Tables
 
 pub const database = saved_state.Database<State>.new()
 
+// Every entry that's stored under a member's id.
+pub spec fn State.log_of(self, crew: Str) -> [Entry] {
+  claim every entry in result { @has_entry(crew, entry) }
+  claim every id: Text {
+    if @entries.row((crew, id)) is some(stored) and access.contents(stored) is some(entry) {
+      result.has(entry)
+    }
+  }
+
+  @entries.entries().filter_map((((owner, _), stored)) => if owner == crew {
+    access.contents(stored)
+  } else {
+    none
+  })
+}
+
+pub spec fn State.has_entry(self, crew: Str, entry: Entry) -> Bool {
+  any id: Text {
+    @entries.row((crew, id)) is some(stored) and access.contents(stored) == some(entry)
+  }
+}
+
 // Deletes a removed member's rows. The library calls it as that member.
 pub fn State.remove_member(edit self, edit tx: Tx, _member_id: Str) {
   // A new table won't compile until it's listed here.

@@ -1,17 +1,19 @@
 // The routes for one member's totals, and the days behind them.
+part proofs/totals
+
 import error
 import json { Json }
 import time { Date }
 import server/http { Request, SignedIn }
 import server/verbs { Verbs }
 import ./access { Viewer }
-import ./counter { Counter, Fleet }
+import ./counter { Counter, Fleet, Span }
 import ./entries
 import ./entry { earliest_day, Entry }
 import ./explanation { Reason, Run }
 import ./paging { PageSize }
 import ./state { database, State }
-import ./tally
+import ./tally { Evidence }
 import ./vessel { Key }
 
 pub fn add_routes(edit router: http.Router<Text>) {
@@ -24,16 +26,56 @@ pub fn add_routes(edit router: http.Router<Text>) {
 pub data Totals { verified: Int, unverified: Int }
 pub Totals is Json
 
+// A member's whole log, and the whole register of vessels.
+pub spec fn stored_evidence(state: State, counter: Counter, crew: Str) -> Evidence {
+  Evidence { counter, vessels: state.vessels.contents(), entries: state.log_of(crew) }
+}
+
+// Whether these are the totals that the evidence gives, in its counter's window on that date.
+pub spec fn Totals.follow_from(self, evidence: Evidence, on: Date) -> Bool {
+  window = evidence.counter.window(on)
+  @verified == evidence.verified_total(window) and @unverified == evidence.unverified_total(window)
+}
+
 pub fn totals_of(counter: Counter, fleet: Fleet, log: [Entry], on: Date) -> Totals {
+  claim result.follow_from(tally.evidence_of(counter, fleet, log), on)
+
   counted = tally.count_days(counter, fleet, log, counter.window(on))
   Totals { verified: counted.verified, unverified: counted.unverified }
+}
+
+// Whether each vessel in `fleet` is as the register has it.
+pub spec fn is_current(fleet: Fleet, state: State) -> Bool {
+  every id, vessel in fleet { identical(state.vessels.row(id), some(vessel)) }
+}
+
+// Whether `log` has just the member's entries, and `fleet` has the vessels that they name.
+pub spec fn is_loaded(state: State, crew: Str, log: [Entry], fleet: Fleet) -> Bool {
+  is_current(fleet, state)
+    and every entry in log {
+      state.log_of(crew).has(entry) and fleet.has(entry.period.vessel)
+    }
+    and every entry in state.log_of(crew) { log.has(entry) }
 }
 
 // Returns a member's entries in the order of their ids, and adds the vessels that they name to
 // `fleet`.
 pub fn read_log(state: State, viewer: Viewer, crew: Str, edit fleet: Fleet) -> List<Entry> {
+  claim if succeeds and is_current(old fleet, state) { is_loaded(state, crew, result, fleet) }
+
   var log = List<Entry>()
   for row in state.entries.all().under(crew) {
+    invariant if is_current(old fleet, state) { is_current(fleet, state) }
+    invariant every entry in log {
+      state.log_of(crew).has(entry) and fleet.has(entry.period.vessel)
+    }
+
+    invariant every id: Text {
+      if state.entries.row((crew, id)) is some(stored) and access.contents(stored) is some(entry) {
+        _rest.rows_left().has((crew, id)) or log.has(entry)
+      }
+    }
+
     entry = viewer.open(row.value())
     id = entry.period.vessel
     if not fleet.has(id) {
@@ -54,12 +96,29 @@ data TotalList is Json { on: Date, totals: Map<Text, Totals> }
 fn list(caller: SignedIn<Text>, request: Request, crew: Str, wanted: OnDate) -> TotalList {
   entries.check_log(caller, crew)
   on = wanted.on else today()
-  database.read(request, state => {
-    var fleet = Fleet(), totals = Map<Text, Totals>()
-    log = read_log(state, access.viewer_for(caller), crew, edit fleet)
-    for row in state.counters.all() { totals[row.key()] = totals_of(row.value(), fleet, log, on) }
-    TotalList { on, totals }
-  })
+  database.read(request, state => total_list(state, access.viewer_for(caller), crew, on))
+}
+
+fn total_list(state: State, viewer: Viewer, crew: Str, on: Date) -> TotalList {
+  // There are totals for just the counters that are defined, and they're of the whole log.
+  claim if succeeds {
+    result.on == on and every key: Text {
+      match state.counters.row(key) {
+        none => not result.totals.has(key)
+        some(counter) => result.totals.get(key) is some(found)
+          and found.follow_from(stored_evidence(state, counter, crew), on)
+      }
+    }
+  }
+
+  var fleet = Fleet(), totals = Map<Text, Totals>()
+  log = read_log(state, viewer, crew, edit fleet)
+  for row in state.counters.all() {
+    proof loaded_log_gives_same_totals(state, crew, log, fleet, row.value(), row.value().window(on))
+    totals[row.key()] = totals_of(row.value(), fleet, log, on)
+  }
+
+  TotalList { on, totals }
 }
 
 type Status = verified | unverified | left_out

@@ -71,6 +71,22 @@ pub proof fn verified_time_is_never_lost(before: Evidence, later_log: [Entry], w
       + after.days_at_best(first, end, :verified_shipyard)
 }
 
+pub proof fn same_offers_give_same_totals(a: Evidence, b: Evidence, window: Span) {
+  require identical(a.counter, b.counter)
+  require every day: Int, credit: Credit { a.offers(day, credit) == b.offers(day, credit) }
+
+  claim a.verified_total(window) == b.verified_total(window)
+  claim a.unverified_total(window) == b.unverified_total(window)
+
+  spec (first, end) = (window.first, window.last + 1)
+  prove every day in first..end, credit: Credit { a.is_best(day, credit) == b.is_best(day, credit) }
+  prove every until in first..=end, credit: Credit {
+    a.days_at_best(first, until, credit) == b.days_at_best(first, until, credit)
+  }
+
+  prove every day in first..end { a.falls_back(first, day) == b.falls_back(first, day) }
+}
+
 spec fn is_set(flags: [Bool], at: Int) -> Bool { 0 <= at < flags.size and flags[at] }
 
 spec fn Coverage.offers(self, at: Int, credit: Credit) -> Bool {
