@@ -475,6 +475,35 @@ test "recruiters search by verified and unverified totals, on any date" {
   })
 }
 
+test "results are ordered by the first minimum, and then by who joined first" {
+  with_server(() => {
+    (boss, vessel) = (log_in("boss"), set_up_deck_time())
+    expect boss.put("/counters/cook", `{"title":"Galley","roles":["cook"]}`).status() == 200
+
+    // The order of joining isn't that of their names, nor that of their entries.
+    (cy, ann, di, bo) = (sign_up("cy"), sign_up("ann"), sign_up("di"), sign_up("bo"))
+    for (member, deck, cook, pending) in [
+      (bo, 5, 3, 1),
+      (di, 9, 1, 2),
+      (ann, 5, 2, 4),
+      (cy, 5, 2, 3),
+    ] {
+      _ = log_verified(member, period(vessel, "2026-01-01..2026-01-0{deck}"))
+      _ = log_verified(member, period(vessel, "2026-02-01..2026-02-0{cook}", role: "cook"))
+      _ = member.post("/entries", period(vessel, "2026-03-01..2026-03-0{pending}"))
+    }
+
+    expect names_found(boss, "verified=deck:1&verified=cook:1") == ["di", "cy", "ann", "bo"]
+    expect names_found(boss, "verified=cook:1&verified=deck:1") == ["bo", "cy", "ann", "di"]
+    expect names_found(boss, "unverified=deck:1&verified=deck:1") == ["di", "cy", "ann", "bo"]
+    expect names_found(boss, "unverified=deck:1&unverified=cook:0") == ["ann", "cy", "di", "bo"]
+
+    kill()
+    start([])
+    expect names_found(boss, "verified=deck:1&from=1&limit=2") == ["cy", "ann"]
+  })
+}
+
 test "a search that can't be read is refused, rather than matching everyone" {
   with_server(() => {
     (boss, _) = (log_in("boss"), set_up_deck_time())
