@@ -25,6 +25,8 @@ pub data Entry { period: Period, revision: Int = 1, confirmation: Confirmation? 
 
 pub fn Entry.is_verified(self) -> Bool { @confirmation is not none }
 
+pub spec fn Entry.includes(self, day: Int) -> Bool { @period.first_day <= day <= @period.last_day }
+
 pub fn Entry.amended(self, period: Period) -> Entry {
   claim result.period == period
   claim if period != @period { not result.is_verified() and result.revision > @revision }

@@ -1,8 +1,10 @@
 // Says of each logged day whether it counts, and which entry it counts by or why it was left out.
+part proofs/explanation
+
 import json { Json }
 import ./counter { Counter, Fleet, Span }
 import ./entry { Day, Entry, Period }
-import ./tally { Tally }
+import ./tally { Credit, Evidence, Tally }
 
 // A day that's left out gets the first of these that applies.
 pub type Reason = after_date | before_window | not_qualifying | shipyard_limit | cap
@@ -17,6 +19,87 @@ pub data Run { days: Span, entries: List<Size>, outcome: Outcome }
 // `next` is the day that the following page begins on.
 pub data Explanation { tally: Tally, runs: List<Run>, next: Day? }
 
+// Whether a reason is true of a day.
+pub spec fn Reason.applies(
+  self,
+  day: Int,
+  evidence: Evidence,
+  window: Span,
+  counted: Tally,
+) -> Bool {
+  Counter { cap_days, shipyard_limit_days, .. } = evidence.counter
+  match self {
+    :after_date => day > window.last
+    :before_window => day < window.first
+    :not_qualifying => every credit: Credit { not evidence.offers(day, credit) }
+    :shipyard_limit => shipyard_limit_days is some(limit)
+      and counted.shipyard == limit
+      and every credit: Credit { credit.is_shipyard or not evidence.offers(day, credit) }
+    :cap => cap_days is some(cap) and counted.verified + counted.unverified == cap
+  }
+}
+
+// A day that counts does so by a qualifying entry that includes it, and is just as verified. Any
+// other has the first reason that applies.
+pub spec fn Outcome.is_true_of(
+  self,
+  day: Int,
+  evidence: Evidence,
+  window: Span,
+  counted: Tally,
+) -> Bool {
+  match self {
+    :counted(at) => evidence.entries.get(at) is some(entry)
+      and entry.includes(day)
+      and evidence.counter.admits(evidence.vessels, entry.period)
+      and counted.credit_at(day) is some(credit)
+      and credit.is_verified == (entry.confirmation is not none)
+    :left_out(reason) => counted.credit_at(day) is none
+      and reason.applies(day, evidence, window, counted)
+      and every other: Reason {
+        if Int(other) < Int(reason) { not other.applies(day, evidence, window, counted) }
+      }
+  }
+}
+
+// Whether `positions` are just those of the entries that include the day.
+pub spec fn are_entries_on(positions: [Size], day: Int, log: [Entry]) -> Bool {
+  every at in positions { at < log.size and log[at].includes(day) } and every at, entry in log {
+    if entry.includes(day) { positions.has(at) }
+  }
+}
+
+pub spec fn Run.is_true(self, evidence: Evidence, window: Span, counted: Tally) -> Bool {
+  @entries.size > 0 and every day in @days.first..=@days.last {
+    are_entries_on(@entries, day, evidence.entries)
+      and @outcome.is_true_of(day, evidence, window, counted)
+  }
+}
+
+// Whether the runs are in order, and have each logged day from `from` up to `end` just once.
+pub spec fn cover(runs: [Run], log: [Entry], from: Int, end: Int) -> Bool {
+  every run in runs { from <= run.days.first <= run.days.last < end }
+    and every j in 0..runs.size, i in 0..j { runs[i].days.last < runs[j].days.first }
+    and every day in from..end {
+      if is_logged(log, day) {
+        any run in runs { run.days.first <= day <= run.days.last }
+      }
+    }
+}
+
+pub spec fn is_logged(log: [Entry], day: Int) -> Bool {
+  any entry in log { entry.includes(day) }
+}
+
+// The day after 9999-12-31.
+pub const end_of_calendar = 2_932_897
+expect Day.of(end_of_calendar) is none and Day.of(end_of_calendar - 1) is not none
+
+// The day after the page's last.
+pub spec fn Explanation.end(self) -> Int {
+  if @next is some(day) { day } else { end_of_calendar }
+}
+
 // Explains the logged days on and after `from`, in at most `limit` runs.
 pub fn explain(
   counter: Counter,
@@ -26,45 +109,132 @@ pub fn explain(
   from: Day,
   limit: Int,
 ) -> Explanation {
+  spec evidence = tally.evidence_of(counter, fleet, log)
+  claim result.tally == tally.count_days(counter, fleet, log, window)
+  claim cover(result.runs, log, from, result.end())
+  claim every run in result.runs { run.is_true(evidence, window, result.tally) }
+
+  // A page is cut short only when it's full.
+  claim if limit >= 0 { result.runs.size <= limit }
+  claim result.next is none or result.runs.size == limit
+
   counted = tally.count_days(counter, fleet, log, window)
+  prove is_fair(counted, evidence, window)
   var runs = List<Run>()
-  for stretch in stretches(log, from) {
+  spec var end: Int = from
+  pieces = stretches(log, from)
+  for done, stretch in pieces {
+    invariant if limit >= 0 { runs.size <= limit }
+    invariant end == if done == 0 { from } else { pieces[done - 1].last + 1 }
+    invariant from <= end and cover(runs, log, from, end)
+    invariant every run in runs { run.is_true(evidence, window, counted) }
+
+    proof cover_skips(runs, log, from, end, stretch.first)
+    spec end = stretch.first
     entries = positions_on(log, stretch.first)
-    if entries.is_empty() { continue }
+    if entries.is_empty() {
+      proof cover_skips(runs, log, from, end, stretch.last + 1)
+      spec end = stretch.last + 1
+      continue
+    }
+
     qualifying = entries.filter(at => counter.qualifies(fleet, log[at].period))
-    for days in parts_alike(stretch, window, counted) {
+    prove are_qualifying_on(qualifying, stretch.first, evidence)
+    parts = parts_alike(stretch, window, counted)
+    for at, days in parts {
+      invariant if limit >= 0 { runs.size <= limit }
+      invariant end == if at == 0 { stretch.first } else { parts[at - 1].last + 1 }
+      invariant from <= end and cover(runs, log, from, end)
+      invariant every run in runs { run.is_true(evidence, window, counted) }
+
       if runs.size == limit {
         return Explanation { tally: counted, runs, next: days.first }
       }
 
-      outcome: Outcome = match counted.credit_on(days.first) {
-        some(credit) => :counted(
-          qualifying.first_where(at => tally.credit_of(log[at]) == credit)
-            else panic("a day counts by a qualifying entry")
-        )
-        none =>
-          :left_out(reason_for(days.first, window, qualifying.map(at => log[at]), counter, counted))
-      }
-
-      runs.push(Run { days, entries, outcome })
+      prove every entry in log { entry.includes(days.first) == entry.includes(stretch.first) }
+      prove are_qualifying_on(qualifying, days.first, evidence)
+      outcome = outcome_on(days.first, window, log, qualifying, counter, fleet, counted)
+      run = Run { days, entries, outcome }
+      proof first_day_decides(run, evidence, window, counted)
+      proof cover_grows(runs, run, log, from)
+      runs.push(run)
+      spec end = days.last + 1
     }
   }
 
+  proof cover_skips(runs, log, from, end, end_of_calendar)
   Explanation { tally: counted, runs, next: none }
+}
+
+fn outcome_on(
+  day: Day,
+  window: Span,
+  log: [Entry],
+  qualifying: [Size],
+  counter: Counter,
+  fleet: Fleet,
+  counted: Tally,
+) -> Outcome {
+  spec evidence = tally.evidence_of(counter, fleet, log)
+  proved require is_fair(counted, evidence, window) and are_qualifying_on(qualifying, day, evidence)
+  claim result.is_true_of(day, evidence, window, counted)
+
+  match counted.credit_on(day) {
+    some(credit) => :counted(
+      qualifying.first_where(at => tally.credit_of(log[at]) == credit)
+        else panic("a day counts by a qualifying entry")
+    )
+    none => {
+      prove every at in qualifying { evidence.offers(day, tally.credit_of(log[at])) }
+      prove every credit: Credit {
+        if evidence.offers(day, credit) {
+          any at in qualifying { tally.credit_of(log[at]) == credit }
+        }
+      }
+
+      :left_out(reason_for(day, window, qualifying.map(at => log[at]), counter, counted))
+    }
+  }
 }
 
 // Cuts the calendar wherever an entry begins or ends, and returns the pieces from `from` on.
 fn stretches(log: [Entry], from: Day) -> List<Span> {
+  claim are_adjoining(result)
+  claim every piece in result { from <= piece.first and has_same_entries(log, piece) }
+  claim every entry in log {
+    if from <= entry.period.last_day {
+      result.size > 0
+        and result[0].first <= max(entry.period.first_day, from)
+        and entry.period.last_day <= result[result.size - 1].last
+    }
+  }
+
   var cuts = List<Day>()
-  for entry in log {
+  for at, entry in log {
+    invariant every cut in cuts { from <= cut }
+    invariant every done in log[..at] {
+      any cut in cuts { cut == max(done.period.first_day, from) }
+        and any cut in cuts { cut == max(done.period.last_day + 1, from) }
+    }
+
     cuts.push(max(entry.period.first_day, from))
     cuts.push(max(entry.period.last_day + 1, from))
   }
 
   cuts.sort()
   cuts.dedup()
+  prove every j in 0..cuts.size, i in 0..j { cuts[i] < cuts[j] }
+  prove every cut in cuts { from <= cut }
+  prove every done in log {
+    any cut in cuts { cut == max(done.period.first_day, from) }
+      and any cut in cuts { cut == max(done.period.last_day + 1, from) }
+  }
+
   var pieces = List<Span>()
   for at in 1..cuts.size {
+    invariant pieces.size == at - 1
+    invariant every i, piece in pieces { piece.first == cuts[i] and piece.last == cuts[i + 1] - 1 }
+
     pieces.push(Span { first: cuts[at - 1], last: cuts[at] - 1 })
   }
 
@@ -72,6 +242,8 @@ fn stretches(log: [Entry], from: Day) -> List<Span> {
 }
 
 fn positions_on(log: [Entry], day: Day) -> List<Size> {
+  claim are_entries_on(result, day, log)
+
   var positions = List<Size>()
   for at, entry in log {
     if entry.period.first_day <= day <= entry.period.last_day { positions.push(at) }
@@ -82,8 +254,34 @@ fn positions_on(log: [Entry], day: Day) -> List<Size> {
 
 // Cuts a stretch at the ends of the window, and wherever the days' credit changes.
 fn parts_alike(stretch: Span, window: Span, counted: Tally) -> List<Span> {
+  proved require stretch.first <= stretch.last
+  claim are_adjoining(result)
+  claim result.size > 0
+    and result[0].first == stretch.first
+    and result[result.size - 1].last == stretch.last
+  claim every days in result {
+    stretch.first <= days.first
+      and days.last <= stretch.last
+      and are_alike(days.first, days.last, window, counted)
+  }
+
   var parts = List<Span>(), first = stretch.first
-  for day in stretch.first..=stretch.last {
+  for day in stretch.first..stretch.last + 1 {
+    invariant are_adjoining(parts) and stretch.first <= first <= day
+    invariant if parts.size > 0 {
+      parts[0].first == stretch.first and parts[parts.size - 1].last + 1 == first
+    } else {
+      first == stretch.first
+    }
+
+    invariant day <= stretch.last or first == day
+    invariant are_alike(first, day, window, counted)
+    invariant every days in parts {
+      stretch.first <= days.first
+        and days.last <= stretch.last
+        and are_alike(days.first, days.last, window, counted)
+    }
+
     ends_part = day == stretch.last
       or day == window.last
       or day + 1 == window.first

@@ -34,8 +34,12 @@ pub data Tally {
   shipyard: Int,
 }
 
+pub spec fn Tally.credit_at(self, day: Int) -> Credit? { try @credits.get(day - @first_day) }
+
 // Returns none if the day doesn't count.
 pub fn Tally.credit_on(self, day: Day) -> Credit? {
+  claim result == @credit_at(day)
+
   if 0 <= day - @first_day < @credits.size { @credits[day - @first_day] } else { none }
 }
 
@@ -50,7 +54,7 @@ pub spec fn evidence_of(counter: Counter, fleet: Fleet, entries: [Entry]) -> Evi
 // `credit` says.
 pub spec fn Evidence.offers(self, day: Int, credit: Credit) -> Bool {
   any entry in @entries {
-    entry.period.first_day <= day <= entry.period.last_day
+    entry.includes(day)
       and (entry.confirmation is not none) == credit.is_verified
       and (entry.period.activity is :shipyard) == credit.is_shipyard
       and @counter.admits(@vessels, entry.period)

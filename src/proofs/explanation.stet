@@ -1,0 +1,86 @@
+// Lemmas for explanation.stet, and the terms that its helpers' claims use.
+part of explanation
+
+// Whether each piece has a day, and begins the day after the one before it.
+spec fn are_adjoining(pieces: [Span]) -> Bool {
+  every at, piece in pieces {
+    piece.first <= piece.last and (at == 0 or pieces[at - 1].last + 1 == piece.first)
+  }
+}
+
+// Whether the same entries include each of these days.
+spec fn has_same_entries(log: [Entry], days: Span) -> Bool {
+  every entry in log {
+    not (days.first < entry.period.first_day <= days.last)
+      and not (days.first <= entry.period.last_day < days.last)
+  }
+}
+
+// Whether these days all have the same credit, and lie on the same side of each end of the window.
+spec fn are_alike(first: Int, last: Int, window: Span, counted: Tally) -> Bool {
+  not (first < window.first <= last)
+    and not (first <= window.last < last)
+    and every day in first..=last { counted.credit_at(day) == counted.credit_at(first) }
+}
+
+// What an explanation needs of `count_days`' claims.
+spec fn is_fair(counted: Tally, evidence: Evidence, window: Span) -> Bool {
+  every day: Day {
+    if counted.credit_at(day) is some(credit) {
+      window.first <= day <= window.last and evidence.offers(day, credit)
+    }
+  }
+    and every day: Day, credit: Credit {
+      if window.first <= day <= window.last and evidence.offers(day, credit) {
+        counted.credit_at(day) is not none or counted.is_full(evidence.counter, credit)
+      }
+    }
+}
+
+spec fn are_qualifying_on(positions: [Size], day: Int, evidence: Evidence) -> Bool {
+  Evidence { counter, vessels, entries } = evidence
+  every at in positions {
+    at < entries.size and entries[at].includes(day) and counter.admits(vessels, entries[at].period)
+  }
+    and every at, entry in entries {
+      if entry.includes(day) and counter.admits(vessels, entry.period) { positions.has(at) }
+    }
+}
+
+proof fn cover_skips(runs: [Run], log: [Entry], from: Int, end: Int, later_end: Int) {
+  require cover(runs, log, from, end), end <= later_end
+  require every day in end..later_end { not is_logged(log, day) }
+
+  claim cover(runs, log, from, later_end)
+}
+
+proof fn cover_grows(runs: [Run], run: Run, log: [Entry], from: Int) {
+  require cover(runs, log, from, run.days.first), from <= run.days.first <= run.days.last
+
+  claim cover(runs + [run], log, from, run.days.last + 1)
+}
+
+// What's true of a run's first day is true of them all.
+proof fn first_day_decides(run: Run, evidence: Evidence, window: Span, counted: Tally) {
+  spec first = run.days.first
+
+  require has_same_entries(evidence.entries, run.days),
+    are_alike(first, run.days.last, window, counted)
+  require run.entries.size > 0, are_entries_on(run.entries, first, evidence.entries)
+  require run.outcome.is_true_of(first, evidence, window, counted)
+
+  claim run.is_true(evidence, window, counted)
+
+  prove every day in first..=run.days.last, entry in evidence.entries {
+    entry.includes(day) == entry.includes(first)
+  }
+
+  prove every day in first..=run.days.last, credit: Credit {
+    evidence.offers(day, credit) == evidence.offers(first, credit)
+  }
+
+  prove every day in first..=run.days.last, reason: Reason {
+    reason.applies(day, evidence, window, counted)
+      == reason.applies(first, evidence, window, counted)
+  }
+}
