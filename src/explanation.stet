@@ -100,6 +100,14 @@ pub spec fn Explanation.end(self) -> Int {
   if @next is some(day) { day } else { end_of_calendar }
 }
 
+// How many days the run shows as verified, or as unverified.
+pub spec fn Run.days_shown(self, log: [Entry], as_verified: Bool) -> Int {
+  is_shown = @outcome is :counted(at)
+    and log.get(at) is some(entry)
+    and (entry.confirmation is not none) == as_verified
+  if is_shown { @days.last - @days.first + 1 } else { 0 }
+}
+
 // Explains the logged days on and after `from`, in at most `limit` runs.
 pub fn explain(
   counter: Counter,
@@ -113,6 +121,21 @@ pub fn explain(
   claim result.tally == tally.count_days(counter, fleet, log, window)
   claim cover(result.runs, log, from, result.end())
   claim every run in result.runs { run.is_true(evidence, window, result.tally) }
+
+  // A page shows as many days as the tally has between its ends, and all of those are the totals.
+  claim every as_verified: Bool {
+    result.runs.sum(run => run.days_shown(log, as_verified))
+      == result.tally.days_between(from, result.end(), as_verified)
+  } by {
+    runs_add_up(result.runs, evidence, window, result.tally, from, result.end(), as_verified)
+  }
+
+  claim result.tally.days_between(entry.earliest_day, end_of_calendar, true)
+        == result.tally.verified
+      and result.tally.days_between(entry.earliest_day, end_of_calendar, false)
+        == result.tally.unverified by {
+    tally.days_between_gives_totals(result.tally, entry.earliest_day, end_of_calendar)
+  }
 
   // A page is cut short only when it's full.
   claim if limit >= 0 { result.runs.size <= limit }
@@ -313,6 +336,8 @@ fn reason_for(
 
 // Names each of the counter's terms that a period fails: "role", "activity" or "vessel.FIELD".
 pub fn unmet_terms(counter: Counter, fleet: Fleet, period: Period) -> List<Text> {
+  claim result.is_empty() == counter.admits(SpecMap.of(fleet), period)
+
   var terms = List<Text>()
   if not counter.allows_role(period.role) { terms.push("role") }
   if not counter.allows_activity(period.activity) { terms.push("activity") }

@@ -73,6 +73,15 @@ pub spec fn Tally.adds_up(self) -> Bool {
       == days_with(@credits, :verified_shipyard) + days_with(@credits, :unverified_shipyard)
 }
 
+pub spec fn Tally.counts_as(self, day: Int, as_verified: Bool) -> Bool {
+  @credit_at(day) is some(credit) and credit.is_verified == as_verified
+}
+
+// How many days count as verified, or as unverified, from `first` up to but not including `end`.
+pub spec fn Tally.days_between(self, first: Int, end: Int, as_verified: Bool) -> Int {
+  range_list(first, end).count(day => @counts_as(day, as_verified))
+}
+
 // Whether the counter has no room for another day of this kind.
 pub spec fn Tally.is_full(self, counter: Counter, credit: Credit) -> Bool {
   (counter.cap_days is some(cap) and @verified + @unverified == cap)

@@ -134,6 +134,9 @@ data RunView {
 }
 
 fn run_view(run: Run, log: [Entry], ids: [Text]) -> RunView {
+  claim result.days_with(:verified) == run.days_shown(log, true)
+  claim result.days_with(:unverified) == run.days_shown(log, false)
+
   left_out = RunView {
     first_day: Date.from_day_number(run.days.first),
     last_day: Date.from_day_number(run.days.last),
@@ -173,25 +176,62 @@ fn show_days(
 ) -> DayList {
   entries.check_log(caller, crew)
   on = wanted.on else today()
-  from = wanted.from?.day_number() else earliest_day
-  database.read(request, state => {
-    counter = error.found(state.counters.get(key))
-    var fleet = Fleet(), unmet_terms = Map<Text, List<Text>>()
-    log = read_log(state, access.viewer_for(caller), crew, edit fleet)
-    ids = state.entries.all().under(crew).keys().map(((_, id)) => id)
-    for at, entry in log {
-      terms = explanation.unmet_terms(counter, fleet, entry.period)
-      if not terms.is_empty() { unmet_terms[ids[at]] = terms }
-    }
+  database.read(request, state => day_list(state, access.viewer_for(caller), crew, key, wanted, on))
+}
 
-    page = explanation.explain(counter, fleet, log, counter.window(on), from, wanted.limit)
-    DayList {
-      on,
-      verified: page.tally.verified,
-      unverified: page.tally.unverified,
-      runs: page.runs.map(run => run_view(run, log, ids)),
-      unmet_terms,
-      next: page.next.map(day => Date.from_day_number(day)),
-    }
-  })
+spec fn RunView.days_with(self, status: Status) -> Int {
+  if @status == status { @days } else { 0 }
+}
+
+fn day_list(
+  state: State,
+  viewer: Viewer,
+  crew: Str,
+  key: Key,
+  wanted: WantedDays,
+  on: Date,
+) -> DayList {
+  claim if succeeds {
+    result.on == on
+      and state.counters.row(key) is some(counter)
+      and Totals { verified: result.verified, unverified: result.unverified }.follow_from(
+        stored_evidence(state, counter, crew),
+        on,
+      )
+  }
+
+  // `explain` has the rule for an account that takes several pages.
+  claim if succeeds and wanted.from is none and result.next is none {
+    result.runs.sum(run => run.days_with(:verified)) == result.verified
+      and result.runs.sum(run => run.days_with(:unverified)) == result.unverified
+  }
+
+  counter = error.found(state.counters.get(key))
+  var fleet = Fleet(), unmet_terms = Map<Text, List<Text>>()
+  log = read_log(state, viewer, crew, edit fleet)
+  proof loaded_log_gives_same_totals(state, crew, log, fleet, counter, counter.window(on))
+  ids = state.entries.all().under(crew).keys().map(((_, id)) => id)
+  for at, entry in log {
+    terms = explanation.unmet_terms(counter, fleet, entry.period)
+    if not terms.is_empty() { unmet_terms[ids[at]] = terms }
+  }
+
+  from = wanted.from?.day_number() else earliest_day
+  page = explanation.explain(counter, fleet, log, counter.window(on), from, wanted.limit)
+  runs = page.runs.map(run => run_view(run, log, ids))
+  prove runs.sum(run => run.days_with(:verified)) == page.runs.sum(run => run.days_shown(log, true))
+  prove runs.sum(run => run.days_with(:unverified))
+    == page.runs.sum(run => run.days_shown(log, false))
+  prove page.runs.sum(run => run.days_shown(log, true))
+    == page.tally.days_between(from, page.end(), true)
+  prove page.runs.sum(run => run.days_shown(log, false))
+    == page.tally.days_between(from, page.end(), false)
+  DayList {
+    on,
+    verified: page.tally.verified,
+    unverified: page.tally.unverified,
+    runs,
+    unmet_terms,
+    next: page.next.map(day => Date.from_day_number(day)),
+  }
 }

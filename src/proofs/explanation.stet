@@ -84,3 +84,40 @@ proof fn first_day_decides(run: Run, evidence: Evidence, window: Span, counted: 
       == reason.applies(first, evidence, window, counted)
   }
 }
+
+proof fn runs_add_up(
+  runs: [Run],
+  evidence: Evidence,
+  window: Span,
+  counted: Tally,
+  from: Int,
+  end: Int,
+  as_verified: Bool,
+) {
+  require from <= end, cover(runs, evidence.entries, from, end)
+  require every run in runs { run.is_true(evidence, window, counted) }
+  require every day in from..end {
+    counted.credit_at(day) is none or is_logged(evidence.entries, day)
+  }
+
+  claim runs.sum(run => run.days_shown(evidence.entries, as_verified))
+    == counted.days_between(from, end, as_verified)
+  decreases runs.size
+
+  if runs.last() is some(run) {
+    spec (first, after) = (run.days.first, run.days.last + 1)
+    spec earlier = runs[..runs.size - 1]
+    prove cover(earlier, evidence.entries, from, first)
+    runs_add_up(earlier, evidence, window, counted, from, first, as_verified)
+    prove every day in first..after {
+      counted.counts_as(day, as_verified) == (run.days_shown(evidence.entries, as_verified) > 0)
+    }
+
+    prove counted.days_between(first, after, as_verified)
+      == run.days_shown(evidence.entries, as_verified)
+    prove every day in after..end { not is_logged(evidence.entries, day) }
+    prove counted.days_between(after, end, as_verified) == 0
+    range_list_join(from, first, after)
+    range_list_join(from, after, end)
+  }
+}

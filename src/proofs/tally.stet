@@ -87,6 +87,48 @@ pub proof fn same_offers_give_same_totals(a: Evidence, b: Evidence, window: Span
   prove every day in first..end { a.falls_back(first, day) == b.falls_back(first, day) }
 }
 
+pub proof fn days_between_gives_totals(counted: Tally, first: Int, end: Int) {
+  require counted.adds_up()
+  require every at, given in counted.credits {
+    given is none or first <= counted.first_day + at < end
+  }
+
+  claim counted.days_between(first, end, true) == counted.verified
+  claim counted.days_between(first, end, false) == counted.unverified
+
+  credits_between(counted, counted.credits.size, first, end, true)
+  credits_between(counted, counted.credits.size, first, end, false)
+}
+
+spec fn is_given_as(given: Credit?, as_verified: Bool) -> Bool {
+  given is some(credit) and credit.is_verified == as_verified
+}
+
+proof fn credits_between(counted: Tally, size: Int, first: Int, end: Int, as_verified: Bool) {
+  require 0 <= size <= counted.credits.size
+  require every at in 0..size {
+    counted.credits[at] is none or first <= counted.first_day + at < end
+  }
+
+  claim range_list(first, end)
+      .count(day => day < counted.first_day + size and counted.counts_as(day, as_verified))
+    == counted.credits[..size].count(given => is_given_as(given, as_verified))
+  decreases size
+
+  if size > 0 {
+    credits_between(counted, size - 1, first, end, as_verified)
+    spec last = counted.first_day + size - 1
+    if first <= last < end {
+      count_differs_at(
+        range_list(first, end),
+        last - first,
+        day => day < counted.first_day + size and counted.counts_as(day, as_verified),
+        day => day < counted.first_day + (size - 1) and counted.counts_as(day, as_verified),
+      )
+    }
+  }
+}
+
 spec fn is_set(flags: [Bool], at: Int) -> Bool { 0 <= at < flags.size and flags[at] }
 
 spec fn Coverage.offers(self, at: Int, credit: Credit) -> Bool {
