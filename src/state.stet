@@ -85,6 +85,17 @@ fn guard_definitions(before: State, after: State, edit tx: Tx) {
     and after.counters.all_changes(before.counters, (_, _, _) => is_staff)
   tx.guard_rule("only staff change definitions", by_staff)
 
+  each_fits = after.vessels.all_changes(before.vessels, (_, _, new_row) => {
+    vessel = new_row else return true
+    vessel.misfit(after.fields.all().to_map()) is none
+  })
+    and after.counters.all_changes(before.counters, (_, _, new_row) => {
+      counter = new_row else return true
+      counter.misfit(after.fields.all().to_map()) is none
+    })
+
+  tx.guard_rule("a vessel or a counter fits the fields", each_fits)
+
   is_unaffected = after.fields.all_changes(before.fields, (_, old_field, new_field) => {
     old_field is none or (new_field is not none and new_field?.choices == old_field?.choices)
   })
@@ -137,11 +148,30 @@ fn guard_entries(before: State, after: State, edit tx: Tx) {
 
   tx.guard_rule("nobody adds to their own verified time", none_forged)
 
+  is_revised = entries.all_changes(before.entries, (_, old_row, new_row) => {
+    was = opened(old_row) else return true
+    entry = opened(new_row) else return true
+    if entry.period == was.period {
+      entry.revision >= was.revision
+    } else {
+      entry.revision > was.revision
+    }
+  })
+
+  tx.guard_rule("a revision never stands for two different periods", is_revised)
+
   in_own_log = entries.all_changes(before.entries, ((crew, _), _, new_row) => {
     new_row is none or new_row?.owner == crew
   })
 
   tx.guard_rule("an entry belongs to the member whose log it's in", in_own_log)
+
+  is_registered = entries.all_changes(before.entries, (_, _, new_row) => {
+    entry = opened(new_row) else return true
+    vessels.has(entry.period.vessel)
+  })
+
+  tx.guard_rule("an entry names a registered vessel", is_registered)
 
   none_stranded = vessels.all_changes(before.vessels, (id, _, _) => {
     vessels.has(id) or entries.count_by(it => it.vessel, id) == 0

@@ -1,13 +1,14 @@
 // These tests break the rules in `State.rules` on purpose. The routes never do, so nothing else
 // would notice if one were weakened.
 import ./access { Role }
+import ./counter { Condition }
 import ./entry { Confirmation, Period }
 
 const period = Period { vessel: "v", role: "cook", activity: :at_sea, first_day: 10, last_day: 20 }
 
-fn entry_of(take logged: Period, verifier: Str? = none) -> Entry {
+fn entry_of(take logged: Period, verifier: Str? = none, revision: Int = 2) -> Entry {
   confirmation = verifier.map(id => Confirmation { verifier: id, name: id, at: Moment.epoch() })
-  Entry { period: logged, confirmation }
+  Entry { period: logged, revision, confirmation }
 }
 
 fn put(edit state: State, id: Str, take entry: Entry) {
@@ -15,9 +16,11 @@ fn put(edit state: State, id: Str, take entry: Entry) {
 }
 
 // Returns whether the rules let a member make this edit, when Ann has the entries "pending" and
-// "verified".
+// "verified", and there are the vessels "v" and "w" and the field "length".
 fn is_allowed(user_id: Str, role: Role, make_edit: fn(edit State)) -> Bool {
   var before = State {}
+  before.fields.put("length", Field { title: "Length" })
+  for id in ["v", "w"] { before.vessels.put(id, Vessel { name: id }) }
   put(edit before, "pending", entry_of(period))
   put(edit before, "verified", entry_of(period, "vic"))
   var after = copy before, tx = saved_state.fake_tx(user_id, Moment.epoch(), role: role.level)
@@ -38,7 +41,7 @@ test "only staff change definitions" {
 test "only its owner logs, amends or deletes an entry" {
   user = each("ann", "bo")
   is_ann = user == "ann"
-  longer = entry_of(Period { ..period, last_day: 21 })
+  longer = entry_of(Period { ..period, last_day: 21 }, revision: 3)
   expect is_allowed(user, :admin, state => put(edit state, "new", longer)) == is_ann
   expect is_allowed(user, :admin, state => put(edit state, "pending", longer)) == is_ann
   expect is_allowed(user, :admin, state => state.entries.remove(("ann", "pending"))) == is_ann
@@ -68,7 +71,7 @@ test "a confirmation doesn't carry over to days or details that it wasn't given 
   expect not is_allowed(
     "ann",
     :crew,
-    state => put(edit state, "verified", entry_of(changed, "vic")),
+    state => put(edit state, "verified", entry_of(changed, "vic", revision: 3)),
   )
 }
 
@@ -76,6 +79,30 @@ test "a confirmation carries over to a part of its entry, but can't be made up" 
   part = Period { ..period, first_day: 15 }
   expect is_allowed("ann", :crew, state => put(edit state, "new", entry_of(part, "vic")))
   expect not is_allowed("ann", :crew, state => put(edit state, "new", entry_of(part, "val")))
+}
+
+test "a revision that a verifier saw is never used for other details" {
+  revision = each(1, 2, 3)
+  (same, other) = (
+    entry_of(period, revision: revision),
+    entry_of(Period { ..period, role: "captain" }, revision: revision),
+  )
+  expect is_allowed("ann", :crew, state => put(edit state, "pending", same)) == (revision >= 2)
+  expect is_allowed("ann", :crew, state => put(edit state, "pending", other)) == (revision == 3)
+}
+
+test "an entry names a registered vessel" {
+  vessel = each("w", "unknown")
+  entry = entry_of(Period { ..period, vessel })
+  expect is_allowed("ann", :crew, state => put(edit state, "new", entry)) == (vessel == "w")
+}
+
+test "a vessel or a counter is saved only if it fits the fields" {
+  field = each("length", "beam")
+  vessel = Vessel { name: "V", values: Map.of_pairs([(field, :number(9))]) }
+  counter = Counter { title: "C", vessel: [Condition { field, min: 9 }] }
+  expect is_allowed("bo", :staff, state => state.vessels.put("v", vessel)) == (field == "length")
+  expect is_allowed("bo", :staff, state => state.counters.put("c", counter)) == (field == "length")
 }
 
 test "a log has at most 2,000 entries" {
