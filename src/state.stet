@@ -71,31 +71,130 @@ pub State is saved_state.Stored {
     // A new table won't compile until it's listed here.
     State { fields: _, vessels: _, counters: _, entries: _ } = after
 
-    guard_definitions(before, after, edit tx)
-    guard_entries(before, after, edit tx)
+    kept_each_fits =
+      tx.keeps_rule("a vessel or a counter fits the fields", new_definitions_fit(before, after))
+    proved require kept_each_fits
+
+    kept_by_owner = tx.keeps_rule(
+      "only its owner logs, amends or deletes an entry",
+      only_owners_log(before, after, tx),
+    )
+    proved require kept_by_owner
+
+    kept_by_verifier = tx.keeps_rule(
+      "only a verifier confirms an entry, and in their own name",
+      only_verifiers_confirm(before, after, tx),
+    )
+    proved require kept_by_verifier
+
+    kept_none_forged =
+      tx.keeps_rule("nobody adds to their own verified time", none_is_forged(before, after, tx))
+    proved require kept_none_forged
+
+    kept_revisions = tx.keeps_rule(
+      "a revision never stands for two different periods",
+      revisions_advance(before, after),
+    )
+    proved require kept_revisions
+
+    kept_in_own_log = tx.keeps_rule(
+      "an entry belongs to the member whose log it's in",
+      entries_are_in_own_logs(before, after),
+    )
+    proved require kept_in_own_log
+
+    // These two aren't proved. A proof can't see `staff_role`, which main sets, and starts from any
+    // rows at all, so it would let an entry on a missing vessel be split.
+    tx.guard_rule("only staff change definitions", only_staff_define(before, after, tx))
+    tx.guard_rule("an entry names a registered vessel", entries_name_vessels(before, after))
+
+    // These are rules that a request may break, and it then gets 409.
+    guard_what_is_used(before, after, edit tx)
     guard_sizes(after, edit tx)
   }
 }
 
-// A rule with a message is one that a request may break, and it then gets 409.
-fn guard_definitions(before: State, after: State, edit tx: Tx) {
+fn only_staff_define(before: State, after: State, tx: Tx) -> Bool {
   is_staff = access.is_at_least(tx.role, :staff)
-  by_staff = after.fields.all_changes(before.fields, (_, _, _) => is_staff)
+  after.fields.all_changes(before.fields, (_, _, _) => is_staff)
     and after.vessels.all_changes(before.vessels, (_, _, _) => is_staff)
     and after.counters.all_changes(before.counters, (_, _, _) => is_staff)
-  tx.guard_rule("only staff change definitions", by_staff)
+}
 
-  each_fits = after.vessels.all_changes(before.vessels, (_, _, new_row) => {
+fn new_definitions_fit(before: State, after: State) -> Bool {
+  vessels_fit = after.vessels.all_changes(before.vessels, (_, _, new_row) => {
     vessel = new_row else return true
     vessel.misfit(after.fields.all().to_map()) is none
   })
-    and after.counters.all_changes(before.counters, (_, _, new_row) => {
-      counter = new_row else return true
-      counter.misfit(after.fields.all().to_map()) is none
-    })
 
-  tx.guard_rule("a vessel or a counter fits the fields", each_fits)
+  vessels_fit and after.counters.all_changes(before.counters, (_, _, new_row) => {
+    counter = new_row else return true
+    counter.misfit(after.fields.all().to_map()) is none
+  })
+}
 
+// Only the rules may call this, as main.stet claims.
+fn opened(row: Private<Entry>?) -> Entry? {
+  stored = try row
+  try stored.read(private_rows.read_as(stored.owner))
+}
+
+fn only_owners_log(before: State, after: State, tx: Tx) -> Bool {
+  after.entries.all_changes(before.entries, ((crew, _), old_row, new_row) => {
+    crew == tx.user_id or opened(old_row)?.period == opened(new_row)?.period
+  })
+}
+
+fn only_verifiers_confirm(before: State, after: State, tx: Tx) -> Bool {
+  after.entries.all_changes(before.entries, ((crew, _), _, new_row) => {
+    if crew == tx.user_id { return true }
+    confirmation = opened(new_row)?.confirmation
+    access.writer_for(tx).may_verify(crew)
+      and (confirmation is none or confirmation?.verifier == tx.user_id)
+  })
+}
+
+fn none_is_forged(before: State, after: State, tx: Tx) -> Bool {
+  after.entries.all_changes(before.entries, ((crew, _), _, new_row) => {
+    entry = opened(new_row) else return true
+    crew != tx.user_id or not entry.is_verified() or before.has_whole_of(crew, entry)
+  })
+}
+
+// Whether `entry` is a part of one that's in the member's log, with the same confirmation.
+fn State.has_whole_of(self, crew: Str, entry: Entry) -> Bool {
+  claim result == any id: Text {
+    opened(@entries.row((crew, id))) is some(whole) and entry.is_part_of(whole)
+  }
+
+  log = @entries.all().under(crew).to_list()
+  prove every (key, row) in log { key.0 == crew and identical(@entries.row(key), some(row)) }
+  prove every ((_, id), row) in log { identical(@entries.row((crew, id)), some(row)) }
+  log.any(((_, row)) => opened(row) is some(whole) and entry.is_part_of(whole))
+}
+
+fn revisions_advance(before: State, after: State) -> Bool {
+  after.entries.all_changes(before.entries, (_, old_row, new_row) => {
+    was = opened(old_row) else return true
+    entry = opened(new_row) else return true
+    entry.revision > was.revision or (entry.revision == was.revision and entry.period == was.period)
+  })
+}
+
+fn entries_are_in_own_logs(before: State, after: State) -> Bool {
+  after.entries.all_changes(before.entries, ((crew, _), _, new_row) => {
+    new_row is none or new_row?.owner == crew
+  })
+}
+
+fn entries_name_vessels(before: State, after: State) -> Bool {
+  after.entries.all_changes(before.entries, (_, _, new_row) => {
+    entry = opened(new_row) else return true
+    after.vessels.has(entry.period.vessel)
+  })
+}
+
+fn guard_what_is_used(before: State, after: State, edit tx: Tx) {
   is_unaffected = after.fields.all_changes(before.fields, (_, old_field, new_field) => {
     old_field is none or (new_field is not none and new_field?.choices == old_field?.choices)
   })
@@ -104,6 +203,16 @@ fn guard_definitions(before: State, after: State, edit tx: Tx) {
     "what uses a field still fits it",
     is_unaffected or after.fits_fields(),
     message: "A vessel or a counter still uses that field, or one of its choices.",
+  )
+
+  none_stranded = after.vessels.all_changes(before.vessels, (id, _, _) => {
+    after.vessels.has(id) or after.entries.count_by(it => it.vessel, id) == 0
+  })
+
+  tx.guard_rule(
+    "a logged vessel stays",
+    none_stranded,
+    message: "An entry still names that vessel.",
   )
 }
 
@@ -114,74 +223,6 @@ fn State.fits_fields(self) -> Bool {
   }
 
   @counters.all().values().all(counter => counter.misfit(fields) is none)
-}
-
-// Only the rules may call this, as main.stet claims.
-fn opened(row: Private<Entry>?) -> Entry? {
-  stored = try row
-  try stored.read(private_rows.read_as(stored.owner))
-}
-
-fn guard_entries(before: State, after: State, edit tx: Tx) {
-  State { vessels, entries, .. } = after
-  by_owner = entries.all_changes(before.entries, ((crew, _), old_row, new_row) => {
-    crew == tx.user_id or opened(old_row)?.period == opened(new_row)?.period
-  })
-
-  tx.guard_rule("only its owner logs, amends or deletes an entry", by_owner)
-
-  by_verifier = entries.all_changes(before.entries, ((crew, _), _, new_row) => {
-    if crew == tx.user_id { return true }
-    confirmation = opened(new_row)?.confirmation
-    access.writer_for(tx).may_verify(crew)
-      and (confirmation is none or confirmation?.verifier == tx.user_id)
-  })
-
-  tx.guard_rule("only a verifier confirms an entry, and in their own name", by_verifier)
-
-  none_forged = entries.all_changes(before.entries, ((crew, _), _, new_row) => {
-    entry = opened(new_row) else return true
-    if crew != tx.user_id or not entry.is_verified() { return true }
-    old_log = before.entries.all().under(crew).values()
-    old_log.any(row => opened(row) is some(whole) and entry.is_part_of(whole))
-  })
-
-  tx.guard_rule("nobody adds to their own verified time", none_forged)
-
-  is_revised = entries.all_changes(before.entries, (_, old_row, new_row) => {
-    was = opened(old_row) else return true
-    entry = opened(new_row) else return true
-    if entry.period == was.period {
-      entry.revision >= was.revision
-    } else {
-      entry.revision > was.revision
-    }
-  })
-
-  tx.guard_rule("a revision never stands for two different periods", is_revised)
-
-  in_own_log = entries.all_changes(before.entries, ((crew, _), _, new_row) => {
-    new_row is none or new_row?.owner == crew
-  })
-
-  tx.guard_rule("an entry belongs to the member whose log it's in", in_own_log)
-
-  is_registered = entries.all_changes(before.entries, (_, _, new_row) => {
-    entry = opened(new_row) else return true
-    vessels.has(entry.period.vessel)
-  })
-
-  tx.guard_rule("an entry names a registered vessel", is_registered)
-
-  none_stranded = vessels.all_changes(before.vessels, (id, _, _) => {
-    vessels.has(id) or entries.count_by(it => it.vessel, id) == 0
-  })
-
-  tx.guard_rule(
-    "a logged vessel stays",
-    none_stranded,
-    message: "An entry still names that vessel.",
-  )
 }
 
 fn guard_sizes(state: State, edit tx: Tx) {
