@@ -7,9 +7,10 @@ import server/private_rows { Private }
 import server/saved_state { Tx }
 import server/verbs { Verbs }
 import ./access
-import ./entry { Activity, Confirmation, earliest_day, Entry, Period }
+import ./entry { Activity, Confirmation, Day, earliest_day, Entry, Period }
 import ./paging { Paging }
 import ./state { database, State }
+import ./totals
 import ./vessel { Key }
 
 pub fn add_routes(edit router: http.Router<Text>) {
@@ -131,12 +132,29 @@ data Split is Json { at: Date }
 
 fn split(caller: SignedIn<Text>, request: Request, id: Str, sent: Split) -> Response {
   database.write(request, caller, (state, tx) => {
-    parts = own_entry(state, tx, id).split(sent.at.day_number())
-    (earlier, later) = error.check_field("at", parts, "must be a day of the entry after its first")
     later_id = tx.new_id()
-    crew = tx.user_id
-    state.entries.put((crew, id), Private(crew, earlier))
-    state.entries.insert((crew, later_id), Private(crew, later))
-    Created(EntryList { entries: [view(crew, id, earlier), view(crew, later_id, later)] }).respond()
+    Created(split_stored(edit state, tx, id, later_id, sent.at.day_number())).respond()
   })
+}
+
+// The earlier part keeps the entry's id.
+fn split_stored(edit state: State, tx: Tx, id: Str, later_id: Str, at: Day) -> EntryList {
+  claim if succeeds { totals.are_all_the_same(old state, state) }
+
+  (crew, whole) = (tx.user_id, own_entry(state, tx, id))
+  (earlier, later) =
+    error.check_field("at", whole.split(at), "must be a day of the entry after its first")
+  state.entries.put((crew, id), Private(crew, earlier))
+  state.entries.insert((crew, later_id), Private(crew, later))
+  proof totals.stored_parts_give_same_totals(
+    old state,
+    state,
+    crew,
+    id,
+    later_id,
+    whole,
+    earlier,
+    later,
+  )
+  EntryList { entries: [view(crew, id, earlier), view(crew, later_id, later)] }
 }

@@ -58,6 +58,10 @@ pub fn Entry.split(self, day: Day) -> (Entry, Entry)? {
     @divides_into(first, second) and second.period.first_day == day
   }
 
+  claim if result is some((first, second)) {
+    first.is_part_of(self) and second.is_part_of(self) and first.revision > @revision
+  }
+
   if not (@period.first_day < day <= @period.last_day) { return none }
   earlier = Entry {
     ..self,

@@ -37,6 +37,16 @@ pub spec fn Totals.follow_from(self, evidence: Evidence, on: Date) -> Bool {
   @verified == evidence.verified_total(window) and @unverified == evidence.unverified_total(window)
 }
 
+// Whether two states give every member the same totals, by any counter and in any window.
+pub spec fn are_all_the_same(before: State, after: State) -> Bool {
+  opaque
+  every crew: Text, counter: Counter, window: Span {
+    (a, b) = (stored_evidence(after, counter, crew), stored_evidence(before, counter, crew))
+    a.verified_total(window) == b.verified_total(window)
+      and a.unverified_total(window) == b.unverified_total(window)
+  }
+}
+
 pub fn totals_of(counter: Counter, fleet: Fleet, log: [Entry], on: Date) -> Totals {
   claim result.follow_from(tally.evidence_of(counter, fleet, log), on)
 

@@ -27,3 +27,51 @@ pub proof fn loaded_log_gives_same_totals(
 
   tally.same_offers_give_same_totals(loaded, stored, window)
 }
+
+spec fn entry_at(state: State, crew: Str, id: Str) -> Entry? {
+  access.contents(try state.entries.row((crew, id)))
+}
+
+pub proof fn stored_parts_give_same_totals(
+  before: State,
+  after: State,
+  owner: Str,
+  id: Str,
+  later_id: Str,
+  whole: Entry,
+  earlier: Entry,
+  later: Entry,
+) {
+  require whole.divides_into(earlier, later)
+  require entry_at(before, owner, id) == some(whole), entry_at(before, owner, later_id) is none
+  require entry_at(after, owner, id) == some(earlier),
+    entry_at(after, owner, later_id) == some(later)
+  require every crew: Text, other: Text {
+    (crew == owner and (other == id or other == later_id))
+      or identical(after.entries.row((crew, other)), before.entries.row((crew, other)))
+  }
+
+  require identical(after.vessels.contents(), before.vessels.contents())
+
+  claim are_all_the_same(before, after)
+
+  prove every crew: Text, counter: Counter, window: Span {
+    (a, b) = (stored_evidence(after, counter, crew), stored_evidence(before, counter, crew))
+    a.verified_total(window) == b.verified_total(window)
+      and a.unverified_total(window) == b.unverified_total(window)
+  } by {
+    spec a = stored_evidence(after, counter, crew)
+    spec b = stored_evidence(before, counter, crew)
+    prove if crew == owner {
+      b.entries.has(whole) and a.entries.has(earlier) and a.entries.has(later)
+    }
+
+    prove every entry in b.entries { (crew == owner and entry == whole) or a.entries.has(entry) }
+    prove every entry in a.entries {
+      (crew == owner and (entry == earlier or entry == later)) or b.entries.has(entry)
+    }
+
+    prove every day: Int, credit: tally.Credit { a.offers(day, credit) == b.offers(day, credit) }
+    tally.same_offers_give_same_totals(a, b, window)
+  }
+}
