@@ -52,6 +52,11 @@ fn Viewer.may_see_log(self, crew_id: Str) -> Bool {
   @id == crew_id or is_at_least(@level, :recruiter)
 }
 
+// Whether the caller is crew, and the log is someone else's.
+pub spec fn is_outsider(caller: http.SignedIn<Text>, crew_id: Str) -> Bool {
+  caller.id != crew_id and caller.role <= Role.crew.level
+}
+
 // A log that the viewer may not see gets 404, as if it didn't exist.
 pub fn Viewer.permit_log(self, crew_id: Str) {
   if not @may_see_log(crew_id) { fail error.not_found() }

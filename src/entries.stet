@@ -61,6 +61,10 @@ pub fn check_log(caller: SignedIn<Text>, crew: Str) {
 }
 
 fn list(caller: SignedIn<Text>, request: Request, crew: Str, paging: Paging) -> EntryList {
+  claim if access.is_outsider(caller, crew) {
+    fails error.Error { status: 404, .. } and saved_state.Database.read never called
+  }
+
   check_log(caller, crew)
   database.read(request, state => {
     viewer = access.viewer_for(caller)

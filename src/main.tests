@@ -5,6 +5,7 @@ import tasks
 import server/access_test { Customer }
 import server/request_search
 import server/scenarios { Reply, TestClient, anonymous, as_user, day, kill, start, wait }
+import server/two_worlds
 
 with scenarios
 
@@ -521,6 +522,43 @@ test "a search that can't be read is refused, rather than matching everyone" {
   })
 }
 
+// Privacy
+
+// Asks for each thing that's worked out from a member's log.
+fn reads_of(member: TestClient) -> List<Text> {
+  log = "/crew/{id_of(member)}"
+  ["{log}/entries", "{log}/totals", "{log}/totals/deck", "/candidates?unverified=deck:10"]
+}
+
+test "other crew can't tell whether a member has logged anything" {
+  set_time_limit(5m)
+  two_worlds.run(with_server, worlds => {
+    (ann, bo, vessel) = (sign_up("ann"), sign_up("bo"), set_up_deck_time())
+    _ = log_verified(bo, period(vessel, january))
+    _ = worlds.secretly(
+      owner: ann,
+      outsiders: [bo, anonymous()],
+      () => ann.post("/entries", period(vessel, january)),
+    )
+    worlds.also_get(reads_of(ann))
+  })
+}
+
+test "nor what they logged, or whether it's verified" {
+  set_time_limit(5m)
+  two_worlds.run(with_server, worlds => {
+    (ann, bo, vessel) = (sign_up("ann"), sign_up("bo"), set_up_deck_time())
+    _ = log_verified(bo, period(vessel, january))
+    _ = worlds.secretly_either(
+      owner: ann,
+      outsiders: [bo, anonymous()],
+      () => ann.post("/entries", period(vessel, january)),
+      () => log_verified(ann, period(vessel, "2026-05-01..2026-05-09", "shipyard", "bosun")),
+    )
+    worlds.also_get(reads_of(ann))
+  })
+}
+
 // Every route
 
 // A customer is one crew member here. The tests below find each route by themselves.
@@ -536,6 +574,9 @@ fn set_up_customer(name: Str) -> Customer {
   )
   _ = give_role(boss, sign_up("{name}_recruiter"), "recruiter")
   _ = boss.put("/vessels/{vessel}", aurora)
+
+  // Totals have no text in them, so the access test can only tell whose they are if they differ.
+  _ = member.post("/entries", period(vessel, "2026-03-01..2026-03-{10 + name.size}"))
   _ = member.get("/crew/{id_of(member)}/totals/deck")
   _ = boss.get("/candidates?verified=deck:0&unverified=deck:0&on=2027-01-01&from=0&limit=5")
   Customer {

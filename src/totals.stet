@@ -5,6 +5,7 @@ import error
 import json { Json }
 import time { Date }
 import server/http { Request, SignedIn }
+import server/saved_state
 import server/verbs { Verbs }
 import ./access { Viewer }
 import ./counter { Counter, Fleet, Span }
@@ -104,6 +105,10 @@ data OnDate is http.Query { on: Date? = none }
 data TotalList is Json { on: Date, totals: Map<Text, Totals> }
 
 fn list(caller: SignedIn<Text>, request: Request, crew: Str, wanted: OnDate) -> TotalList {
+  claim if access.is_outsider(caller, crew) {
+    fails error.Error { status: 404, .. } and saved_state.Database.read never called
+  }
+
   entries.check_log(caller, crew)
   on = wanted.on else today()
   database.read(request, state => total_list(state, access.viewer_for(caller), crew, on))
@@ -184,6 +189,10 @@ fn show_days(
   key: Key,
   wanted: WantedDays,
 ) -> DayList {
+  claim if access.is_outsider(caller, crew) {
+    fails error.Error { status: 404, .. } and saved_state.Database.read never called
+  }
+
   entries.check_log(caller, crew)
   on = wanted.on else today()
   database.read(request, state => day_list(state, access.viewer_for(caller), crew, key, wanted, on))
