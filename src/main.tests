@@ -2,10 +2,12 @@
 // 2027-03-01.
 import json
 import tasks
+import time { Date }
 import server/access_test { Customer }
 import server/request_search
 import server/scenarios { Reply, TestClient, anonymous, as_user, day, kill, start, wait }
 import server/two_worlds
+import ./samples { SmallDay, Stay, Terms }
 
 with scenarios
 
@@ -518,6 +520,209 @@ test "a search that can't be read is refused, rather than matching everyone" {
       "verified=deck:1&".repeat(11),
     ] {
       expect boss.get("/candidates?{query}").status() == 400
+    }
+  })
+}
+
+// The whole server against a plain model
+//
+// This covers what the claims stop short of: the handlers, the JSON, and the ids in an account.
+
+type Sailor = ann | bo
+
+// An action's number picks one of the entries so far.
+type Action =
+  | log(Sailor, Stay)
+  | amend(u8, Stay)
+  | split(u8, SmallDay)
+  | confirm(u8)
+  | withdraw(u8)
+  | delete(u8)
+  | crash
+
+type Actions = List<Action> where it.size <= 12
+data Logged { id: Text, owner: Sailor, stay: Stay, revision: Int = 1 }
+
+// The lists are in the order of `Sailor`, and `vessels` has the ids of the samples' fleet.
+data Agency {
+  boss: TestClient,
+  sailors: List<TestClient>,
+  ids: List<Text>,
+  vessels: Map<Text, Text>,
+  terms: Terms,
+  logged: List<Logged> = [],
+}
+
+fn date_of(day_number: Int) -> Text { Date.from_day_number(day_number).text() }
+
+fn open_agency(terms: Terms) -> Agency {
+  (boss, sailors) = (log_in("boss"), Sailor.all.map(sailor => sign_up(sailor.name)))
+  expect boss.put("/fields/length", length_field).status() == 200
+  expect boss.put("/counters/c", json.encode(terms.counter())).status() == 200
+  var vessels = Map<Text, Text>()
+  for name, vessel in samples.fleet() {
+    vessels[name] = boss.post("/vessels", json.encode(vessel)).text_at("id")
+  }
+
+  Agency { boss, sailors, ids: sailors.map(sailor => id_of(sailor)), vessels, terms }
+}
+
+fn Agency.body_for(self, stay: Stay) -> Text {
+  sent = stay.entry().period
+  vessel = @vessels.get(sent.vessel) else panic("the fleet was registered")
+  period(
+    vessel,
+    "{date_of(sent.first_day)}..{date_of(sent.last_day)}",
+    sent.activity.name,
+    sent.role,
+  )
+}
+
+fn Agency.confirm(edit self, at: Int) {
+  Logged { id, owner, revision, .. } = @logged[at]
+  path = "/crew/{@ids[Int(owner)]}/entries/{id}/confirmation"
+  expect @boss.put(path, json.object().put("revision", revision).finish()).status() == 200
+  @logged[at].stay.is_verified = true
+}
+
+// Takes the action on both the server and the model.
+fn Agency.act(edit self, action: Action) {
+  pick = match action {
+    :amend(n, _) | :split(n, _) | :confirm(n) | :withdraw(n) | :delete(n) => n
+    :crash => {
+      kill()
+      return start([])
+    }
+    :log(owner, stay) => {
+      id = @sailors[Int(owner)].post("/entries", @body_for(stay)).text_at("id")
+      @logged.push(Logged { id, owner, stay: Stay { ..stay, is_verified: false } })
+      if stay.is_verified { @confirm(@logged.size - 1) }
+      return
+    }
+  }
+
+  if @logged.is_empty() { return }
+  at = Int(pick) % @logged.size
+  was = copy @logged[at]
+  (owner, path) = (@sailors[Int(was.owner)], "/entries/{was.id}")
+  match action {
+    :amend(_, stay) => {
+      expect owner.put(path, @body_for(stay)).status() == 200
+      if @body_for(stay) != @body_for(was.stay) {
+        @logged[at] = Logged {
+          ..was,
+          stay: Stay { ..stay, is_verified: false },
+          revision: was.revision + 1,
+        }
+      }
+    }
+    :split(_, cut) => {
+      reply = owner.post("{path}/split", json.object().put("at", date_of(cut)).finish())
+      (from, to) = (min(was.stay.from, was.stay.to), max(was.stay.from, was.stay.to))
+      expect reply.status() == if from < cut <= to { 201 } else { 400 }
+      if from < cut <= to {
+        @logged[at] = Logged {
+          ..was,
+          stay: Stay { ..was.stay, from, to: cut - 1 },
+          revision: was.revision + 1,
+        }
+
+        @logged.push(Logged {
+          id: reply.text_at("entries.1.id"),
+          owner: was.owner,
+          stay: Stay { ..was.stay, from: cut, to },
+        })
+      }
+    }
+    :confirm(_) => @confirm(at)
+    :withdraw(_) => {
+      expect @boss.delete("/crew/{@ids[Int(was.owner)]}{path}/confirmation").status() == 200
+      @logged[at].stay.is_verified = false
+    }
+    :delete(_) => {
+      expect owner.delete(path).status() == 204
+      @logged.remove(at)
+    }
+    :log(_, _) | :crash => {}
+  }
+}
+
+fn Agency.log_of(self, sailor: Sailor) -> List<Logged> { @logged.filter(it => it.owner == sailor) }
+
+fn Agency.totals_of(self, sailor: Sailor) -> (Int, Int) {
+  samples.model(@terms, @log_of(sailor).map(it => it.stay))
+}
+
+fn Agency.on(self) -> Text { date_of(@terms.window().last) }
+
+// Reads the account three runs at a time, and checks each of its days.
+fn Agency.check_account(self, sailor: Sailor) {
+  (log, path) = (@log_of(sailor), "/crew/{@ids[Int(sailor)]}/totals/c?on={@on()}&limit=3")
+  var days = List<Int>(), statuses = List<Text>(), next: Text? = ""
+  while next is some(from) {
+    reply = @sailors[Int(sailor)].get("{path}&from={from}")
+    page = json.parse(reply.body)
+    expect (page.at("verified").int(), page.at("unverified").int()) == @totals_of(sailor)
+    expect log.all(it => reply.json_at("unmet_terms").contains(it.id) != @terms.admit(it.stay))
+    for run in page.at("runs").items() {
+      first = (Date.parse(run.at("first_day").text()) else panic("that's a date")).day_number()
+      (end, status) = (first + run.at("days").int(), run.at("status").text())
+      expect run.at("last_day").text() == date_of(end - 1)
+      for served in first..end {
+        aboard = log.filter(it => it.stay.includes(served))
+        expect run.at("entries").items().map(id => id.text()) == aboard.map(it => it.id)
+        counted_entry = run.at("counted_entry").opt_text()
+        expect status
+          == match aboard.first_where(it => counted_entry == it.id and @terms.admit(it.stay)) {
+            some(it) => if it.stay.is_verified { "verified" } else { "unverified" }
+            none => "left_out"
+          }
+
+        days.push(served)
+        statuses.push(status)
+      }
+    }
+
+    next = page.at("next").opt_text()
+  }
+
+  expect days == List.filled_by(25, n => Int(n)).filter(n => log.any(it => it.stay.includes(n)))
+  expect (statuses.count(it => it == "verified"), statuses.count(it => it == "unverified"))
+    == @totals_of(sailor)
+}
+
+fn Agency.check(self, least: Int) {
+  for sailor in Sailor.all {
+    reply = @boss.get("/crew/{@ids[Int(sailor)]}/totals?on={@on()}")
+    expect (reply.int_at("totals.c.verified"), reply.int_at("totals.c.unverified"))
+      == @totals_of(sailor)
+    @check_account(sailor)
+  }
+
+  candidates = Sailor.all.filter(sailor => not @log_of(sailor).is_empty())
+  for basis in ["verified", "unverified"] {
+    found = candidates
+      .map(it => (it.name, if basis == "verified" { @totals_of(it).0 } else { @totals_of(it).1 }))
+      .filter(it => it.1 >= least)
+      .sorted_by(it => -it.1)
+    expect names_found(@boss, "{basis}=c:{least}&on={@on()}") == found.map(it => Text(it.0))
+  }
+}
+
+test "totals, accounts and searches agree with a plain model" (
+  terms: Terms,
+  first_stays: [Stay; 2],
+  actions: Actions,
+  least: samples.SmallLimit,
+) {
+  set_time_limit(5m)
+  with_server(() => {
+    // A counter's window is in months, so here it has no start.
+    var agency = open_agency(Terms { ..terms, skipped_at_start: 0 })
+    for sailor in Sailor.all { agency.act(:log(sailor, first_stays[Int(sailor)])) }
+    for action in actions {
+      agency.act(action)
+      agency.check(least)
     }
   })
 }

@@ -65,3 +65,29 @@ pub fn Terms.admit(self, stay: Stay) -> Bool {
 }
 
 pub fn Stay.includes(self, day: Int) -> Bool { @from <= day <= @to or @to <= day <= @from }
+
+// A plain model, on sets of days, which calls none of the real code. It returns the verified
+// and the unverified total.
+pub fn model(terms: Terms, stays: [Stay]) -> (Int, Int) {
+  var counted = Set<Int>(), verified = 0, shipyard_days = 0
+  for is_verified in [true, false] {
+    for in_shipyard in [false, true] {
+      for day in terms.skipped_at_start..=24 - terms.skipped_at_end {
+        is_served = stays.any(stay => {
+          stay.includes(day)
+            and terms.admit(stay)
+            and stay.is_verified == is_verified
+            and stay.in_shipyard == in_shipyard
+        })
+
+        if not is_served or counted.has(day) or terms.cap == some(counted.size) { continue }
+        if in_shipyard and terms.shipyard_limit == some(shipyard_days) { continue }
+        counted.add(day)
+        if in_shipyard { shipyard_days += 1 }
+        if is_verified { verified += 1 }
+      }
+    }
+  }
+
+  (verified, counted.size - verified)
+}

@@ -1,4 +1,4 @@
-import ./samples { fleet, Stay, Terms }
+import ./samples { fleet, model, Stay, Terms }
 
 fn totals(terms: Terms, stays: [Stay]) -> (Int, Int) {
   tally = count_days(terms.counter(), fleet(), stays.map(stay => stay.entry()), terms.window())
@@ -40,31 +40,6 @@ test "the earliest days fill a cap, whatever order they were logged in" {
   tally = count_days(Terms { cap: 4 }.counter(), fleet(), log, Terms {}.window())
   expect List.filled_by(25, day => Day(day)).filter(day => tally.credit_on(day) is not none)
     == [2, 3, 10, 11]
-}
-
-// A plain model, on sets of days, which calls none of the real code.
-fn model(terms: Terms, stays: [Stay]) -> (Int, Int) {
-  var counted = Set<Int>(), verified = 0, shipyard_days = 0
-  for is_verified in [true, false] {
-    for in_shipyard in [false, true] {
-      for day in terms.skipped_at_start..=24 - terms.skipped_at_end {
-        is_served = stays.any(stay => {
-          stay.includes(day)
-            and terms.admit(stay)
-            and stay.is_verified == is_verified
-            and stay.in_shipyard == in_shipyard
-        })
-
-        if not is_served or counted.has(day) or terms.cap == some(counted.size) { continue }
-        if in_shipyard and terms.shipyard_limit == some(shipyard_days) { continue }
-        counted.add(day)
-        if in_shipyard { shipyard_days += 1 }
-        if is_verified { verified += 1 }
-      }
-    }
-  }
-
-  (verified, counted.size - verified)
 }
 
 test "totals match a plain model, in any order" (terms: Terms, stays: List<Stay>) {
