@@ -254,6 +254,19 @@ test "nobody confirms their own entry" {
   })
 }
 
+test "nor withdraws its confirmation, which stands after its verifier has left" {
+  with_server(() => {
+    (boss, vic) = (log_in("boss"), hire("vic", "verifier"))
+    logged = boss.post("/entries", period(register_aurora(), january))
+    expect confirm(vic, logged).status() == 200
+    expect boss.delete(confirmation_path(logged)).status() == 403
+
+    expect vic.delete("/me").status() == 204
+    wait(1m)
+    expect boss.get("/crew/{id_of(boss)}/entries").text_at("entries.0.confirmation.name") == "vic"
+  })
+}
+
 test "an amended entry has to be confirmed again, as it now is" {
   with_server(() => {
     (ann, boss, vessel) = (sign_up("ann"), log_in("boss"), register_aurora())
@@ -265,6 +278,7 @@ test "an amended entry has to be confirmed again, as it now is" {
     amended = ann.put(path, period(vessel, january, role: "captain"))
     expect amended.json_at("is_verified") == "false"
     expect confirm(boss, logged).status() == 409
+    expect boss.put(confirmation_path(logged), `{"revision":3}`).status() == 409
     expect confirm(boss, amended).status() == 200
   })
 }
@@ -507,6 +521,30 @@ test "results are ordered by the first minimum, and then by who joined first" {
   })
 }
 
+test "a search is on today's date unless it gives one" {
+  with_server(() => {
+    (boss, vessel) = (log_in("boss"), set_up_deck_time())
+    _ = log_verified(sign_up("ann"), period(vessel, "2027-02-27..2027-03-01"))
+    reply = boss.get("/candidates?verified=deck:3")
+    expect reply.text_at("on") == "2027-03-01" and reply.int_at("matches") == 1
+  })
+}
+
+test "a search covers more members than a page holds" {
+  set_time_limit(2m)
+  with_server(() => {
+    vessel = set_up_deck_time()
+    for number in 0..201 {
+      expect sign_up("crew{number}").post("/entries", period(vessel, january)).status() == 201
+      wait(10m)  // Sign-ups from one address are limited.
+    }
+
+    boss = log_in("boss")
+    expect boss.get("/candidates?unverified=deck:31&limit=200").int_at("next") == 200
+    expect names_found(boss, "unverified=deck:31&from=199") == ["crew199", "crew200"]
+  })
+}
+
 test "a search that can't be read is refused, rather than matching everyone" {
   with_server(() => {
     (boss, _) = (log_in("boss"), set_up_deck_time())
@@ -691,11 +729,27 @@ fn Agency.check_account(self, sailor: Sailor) {
     == @totals_of(sailor)
 }
 
+// Reads a list of entries two at a time.
+fn Agency.ids_listed(self, path: Str) -> List<Text> {
+  var ids = List<Text>(), next: Text? = ""
+  while next is some(from) {
+    page = json.parse(@boss.get("{path}?limit=2&from={from.percent_encode()}").body)
+    ids += page.at("entries").items().map(entry => entry.at("id").text())
+    expect ids.size <= @logged.size
+    next = page.at("next").opt_text()
+  }
+
+  ids
+}
+
 fn Agency.check(self, least: Int) {
+  expect @ids_listed("/unverified")
+    == @logged.filter(it => not it.stay.is_verified).map(it => it.id)
   for sailor in Sailor.all {
     reply = @boss.get("/crew/{@ids[Int(sailor)]}/totals?on={@on()}")
     expect (reply.int_at("totals.c.verified"), reply.int_at("totals.c.unverified"))
       == @totals_of(sailor)
+    expect @ids_listed("/crew/{@ids[Int(sailor)]}/entries") == @log_of(sailor).map(it => it.id)
     @check_account(sailor)
   }
 
@@ -765,6 +819,46 @@ test "nor what they logged, or whether it's verified" {
 }
 
 // Every route
+
+test "each role may use just the routes that README.md gives it" {
+  role = each(Role.all)
+  with_server(() => {
+    (member, ann, vessel) = (hire("mo", role.name), sign_up("ann"), set_up_deck_time())
+    confirmation = confirmation_path(ann.post("/entries", period(vessel, january)))
+    spare = log_in("boss").post("/vessels", aurora).text_at("id")
+    requests: List<(Role, Text, Text, Text)> = [
+      (:crew, "GET", "/fields", ""),
+      (:crew, "GET", "/counters", ""),
+      (:crew, "GET", "/vessels", ""),
+      (:crew, "GET", "/vessels/{vessel}", ""),
+      (:crew, "POST", "/entries", period(vessel, january)),
+      (:recruiter, "GET", "/candidates?verified=deck:0", ""),
+      (:verifier, "GET", "/unverified", ""),
+      (:verifier, "PUT", confirmation, `{"revision":1}`),
+      (:verifier, "DELETE", confirmation, ""),
+      (:staff, "GET", "/members", ""),
+      (:staff, "PUT", "/members/{id_of(ann)}/role", `{"role":"recruiter"}`),
+      (:staff, "PUT", "/fields/beam", length_field),
+      (:staff, "DELETE", "/fields/beam", ""),
+      (:staff, "POST", "/vessels", aurora),
+      (:staff, "PUT", "/vessels/{spare}", aurora),
+      (:staff, "DELETE", "/vessels/{spare}", ""),
+      (:staff, "PUT", "/counters/other", deck_time),
+      (:staff, "DELETE", "/counters/other", ""),
+    ]
+
+    for (least, method, path, body) in requests {
+      status = member.call(method, path, body).status()
+      expect if Int(role) >= Int(least) { 200 <= status < 300 } else { status == 403 }
+    }
+
+    for part in ["entries", "totals", "totals/deck"] {
+      expect member.get("/crew/{id_of(member)}/{part}").status() == 200
+      expect member.get("/crew/{id_of(ann)}/{part}").status()
+        == if role is :crew { 404 } else { 200 }
+    }
+  })
+}
 
 // A customer is one crew member here. The tests below find each route by themselves.
 fn set_up_customer(name: Str) -> Customer {
