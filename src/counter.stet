@@ -120,11 +120,6 @@ pub fn Counter.window(self, on: Date) -> Span {
     if date.day_number() >= earliest_day {
       (result.first <= date.day_number() <= result.last) == @is_in_window(date, on)
     }
-  } by {
-    time.epoch_day_is_monotonic(on, date)
-    if @window_months is some(months) and on.plus_months(-months) is some(day_before) {
-      time.epoch_day_is_monotonic(day_before, date)
-    }
   }
 
   whole = Span { first: earliest_day, last: on.day_number() }

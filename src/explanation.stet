@@ -149,6 +149,8 @@ pub fn explain(
   for done, stretch in pieces {
     invariant if limit >= 0 { runs.size <= limit }
     invariant end == if done == 0 { from } else { pieces[done - 1].last + 1 }
+
+    // The runs so far are a true account of the days before `end`.
     invariant from <= end and cover(runs, log, from, end)
     invariant every run in runs { run.is_true(evidence, window, counted) }
 
@@ -156,7 +158,6 @@ pub fn explain(
     spec end = stretch.first
     entries = positions_on(log, stretch.first)
     if entries.is_empty() {
-      proof cover_skips(runs, log, from, end, stretch.last + 1)
       spec end = stretch.last + 1
       continue
     }
@@ -165,27 +166,21 @@ pub fn explain(
     prove are_qualifying_on(qualifying, stretch.first, evidence)
     parts = parts_alike(stretch, window, counted)
     for at, days in parts {
-      invariant if limit >= 0 { runs.size <= limit }
       invariant end == if at == 0 { stretch.first } else { parts[at - 1].last + 1 }
-      invariant from <= end and cover(runs, log, from, end)
-      invariant every run in runs { run.is_true(evidence, window, counted) }
 
       if runs.size == limit {
         return Explanation { tally: counted, runs, next: days.first }
       }
 
       prove every entry in log { entry.includes(days.first) == entry.includes(stretch.first) }
-      prove are_qualifying_on(qualifying, days.first, evidence)
       outcome = outcome_on(days.first, window, log, qualifying, counter, fleet, counted)
       run = Run { days, entries, outcome }
       proof first_day_decides(run, evidence, window, counted)
-      proof cover_grows(runs, run, log, from)
       runs.push(run)
       spec end = days.last + 1
     }
   }
 
-  proof cover_skips(runs, log, from, end, end_of_calendar)
   Explanation { tally: counted, runs, next: none }
 }
 
@@ -208,13 +203,6 @@ fn outcome_on(
         else panic("a day counts by a qualifying entry")
     )
     none => {
-      prove every at in qualifying { evidence.offers(day, tally.credit_of(log[at])) }
-      prove every credit: Credit {
-        if evidence.offers(day, credit) {
-          any at in qualifying { tally.credit_of(log[at]) == credit }
-        }
-      }
-
       :left_out(reason_for(day, window, qualifying.map(at => log[at]), counter, counted))
     }
   }
@@ -299,11 +287,6 @@ fn parts_alike(stretch: Span, window: Span, counted: Tally) -> List<Span> {
 
     invariant day <= stretch.last or first == day
     invariant are_alike(first, day, window, counted)
-    invariant every days in parts {
-      stretch.first <= days.first
-        and days.last <= stretch.last
-        and are_alike(days.first, days.last, window, counted)
-    }
 
     ends_part = day == stretch.last
       or day == window.last

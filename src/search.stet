@@ -157,7 +157,6 @@ fn ranked(
 
   var found = List<Candidate>(), fleet = Fleet()
   for at, member in people {
-    invariant totals.is_current(fleet, state)
     invariant found.map(it => it.who()) == matches_among(state, people[..at], minimums, on)
     invariant every candidate in found { candidate.has_true_totals(state, minimums, on) }
 
@@ -199,20 +198,6 @@ fn sort_by_total(edit found: List<Candidate>, first: Minimum) {
   found.sort_by_int(
     candidate => -first.total_in(candidate.totals.get(first.key) else panic("it was counted"))
   )
-  prove keeps_ties(found, old found, (a, b) => -a.total_for(first) < -b.total_for(first))
-  prove every j in 0..found.size, i in 0..j {
-    if found[i].total_for(first) == found[j].total_for(first) {
-      appears_before(old found, found[i], found[j])
-    }
-  } by {
-    tied_items_kept_order(
-      found,
-      old found,
-      i,
-      j,
-      (a, b) => -a.total_for(first) < -b.total_for(first),
-    )
-  }
 }
 
 // Returns none unless the member has logged time and meets every minimum.
@@ -236,7 +221,6 @@ fn as_candidate(
   }
 
   log = totals.read_log(state, viewer, member.id, edit fleet)
-  prove if state.log_of(member.id).size > 0 { log.has(state.log_of(member.id)[0]) }
   if log.is_empty() { return none }
   prove state.log_of(member.id).has(log[0])
   var by_counter = Map<Text, Totals>()
@@ -256,7 +240,6 @@ fn as_candidate(
       minimum.counter,
       minimum.counter.window(on),
     )
-    prove found.follow_from(totals.stored_evidence(state, minimum.counter, member.id), on)
     if minimum.total_in(found) < minimum.days { return none }
     by_counter[minimum.key] = found
   }

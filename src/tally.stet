@@ -373,11 +373,6 @@ fn award(edit credits: List<Credit?>, offered: [Bool], credit: Credit, room: Int
   var given = 0
   for at in 0..offered.size {
     invariant given == min(room, free_days(old credits, offered, at))
-    invariant every done in 0..at {
-      if offered[done] and (old credits)[done] is none {
-        (credits[done] is not none) == (free_days(old credits, offered, done) < room)
-      }
-    }
 
     if offered[at] and credits[at] is none and given < room {
       credits[at] = credit

@@ -76,7 +76,6 @@ pub fn read_log(state: State, viewer: Viewer, crew: Str, edit fleet: Fleet) -> L
 
   var log = List<Entry>()
   for row in state.entries.all().under(crew) {
-    invariant if is_current(old fleet, state) { is_current(fleet, state) }
     invariant every entry in log {
       state.log_of(crew).has(entry) and fleet.has(entry.period.vessel)
     }

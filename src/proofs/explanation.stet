@@ -54,12 +54,6 @@ proof fn cover_skips(runs: [Run], log: [Entry], from: Int, end: Int, later_end: 
   claim cover(runs, log, from, later_end)
 }
 
-proof fn cover_grows(runs: [Run], run: Run, log: [Entry], from: Int) {
-  require cover(runs, log, from, run.days.first), from <= run.days.first <= run.days.last
-
-  claim cover(runs + [run], log, from, run.days.last + 1)
-}
-
 // What's true of a run's first day is true of them all.
 proof fn first_day_decides(run: Run, evidence: Evidence, window: Span, counted: Tally) {
   spec first = run.days.first
@@ -70,19 +64,6 @@ proof fn first_day_decides(run: Run, evidence: Evidence, window: Span, counted: 
   require run.outcome.is_true_of(first, evidence, window, counted)
 
   claim run.is_true(evidence, window, counted)
-
-  prove every day in first..=run.days.last, entry in evidence.entries {
-    entry.includes(day) == entry.includes(first)
-  }
-
-  prove every day in first..=run.days.last, credit: Credit {
-    evidence.offers(day, credit) == evidence.offers(first, credit)
-  }
-
-  prove every day in first..=run.days.last, reason: Reason {
-    reason.applies(day, evidence, window, counted)
-      == reason.applies(first, evidence, window, counted)
-  }
 }
 
 proof fn runs_add_up(
@@ -107,7 +88,6 @@ proof fn runs_add_up(
   if runs.last() is some(run) {
     spec (first, after) = (run.days.first, run.days.last + 1)
     spec earlier = runs[..runs.size - 1]
-    prove cover(earlier, evidence.entries, from, first)
     runs_add_up(earlier, evidence, window, counted, from, first, as_verified)
     prove every day in first..after {
       counted.counts_as(day, as_verified) == (run.days_shown(evidence.entries, as_verified) > 0)
@@ -115,9 +95,6 @@ proof fn runs_add_up(
 
     prove counted.days_between(first, after, as_verified)
       == run.days_shown(evidence.entries, as_verified)
-    prove every day in after..end { not is_logged(evidence.entries, day) }
     prove counted.days_between(after, end, as_verified) == 0
-    range_list_join(from, first, after)
-    range_list_join(from, after, end)
   }
 }

@@ -187,16 +187,9 @@ proof fn coverage_gives_totals(counter: Counter, fleet: Fleet, entries: [Entry],
   spec coverage = coverage_of(counter, fleet, entries, window)
   spec (start, size) = (coverage.first_day, coverage.verified_service.size)
   spec (first, end) = (window.first, window.last + 1)
-  prove every at in 0..size, credit: Credit {
-    coverage.offers(at, credit) == evidence.offers(start + at, credit)
-  }
 
   prove every at in 0..size, credit: Credit {
     coverage.is_best(at, credit) == evidence.is_best(start + at, credit)
-  }
-
-  prove every day in first..end, credit: Credit {
-    if evidence.offers(day, credit) { start <= day < start + size }
   }
 
   prove every credit: Credit {

@@ -71,7 +71,6 @@ pub proof fn stored_parts_give_same_totals(
       (crew == owner and (entry == earlier or entry == later)) or b.entries.has(entry)
     }
 
-    prove every day: Int, credit: tally.Credit { a.offers(day, credit) == b.offers(day, credit) }
     tally.same_offers_give_same_totals(a, b, window)
   }
 }
