@@ -6,11 +6,13 @@ SPEC.md is a short brief. These are the readings that the owner is likeliest to 
   verified days use them first. So the unverified total is what's pending on top of the verified one.
 - **May a search add the two totals?** Here it never does. It takes a minimum for each.
 - **Is a day in a shipyard and at sea a shipyard day?** Here it isn't, if the entry at sea qualifies
-  and is at least as well verified.
+  and is at least as well verified. So confirming a shipyard entry can lower the sum of the two
+  totals, until the entry at sea that it overlaps is confirmed too.
 - **Does "on any date" mean as it was known then?** Here it doesn't. It means the days served up to
   that date, by today's entries, confirmations, vessels and counters.
 - **Who describes a vessel?** Here staff do, so crew can't make a vessel larger than it is. They have
-  to ask staff to register one before they can log time on it.
+  to ask staff to register one before they can log time on it. Correcting a vessel keeps its entries'
+  confirmations, even if the member of staff who corrects it has logged time on it.
 
 ## Rules that must always hold
 1. A calendar day counts at most once in a counter, however many of my entries overlap it.

@@ -184,6 +184,7 @@ pub fn explain(
   Explanation { tally: counted, runs, next: none }
 }
 
+// `qualifying` has the positions of the day's qualifying entries. Only the claims use `fleet`.
 fn outcome_on(
   day: Day,
   window: Span,
@@ -202,9 +203,7 @@ fn outcome_on(
       qualifying.first_where(at => tally.credit_of(log[at]) == credit)
         else panic("a day counts by a qualifying entry")
     )
-    none => {
-      :left_out(reason_for(day, window, qualifying.map(at => log[at]), counter, counted))
-    }
+    none => :left_out(reason_for(day, window, qualifying.map(at => log[at]), counter, counted))
   }
 }
 

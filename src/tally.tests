@@ -31,6 +31,14 @@ test "nor does an unverified one, which leaves the limit to another day" {
   expect totals(Terms { shipyard_limit: 2 }, stays) == (0, 5)
 }
 
+// NOTES.md asks the owner about this.
+test "confirming a shipyard entry can take more from the unverified total than it verifies" {
+  (at_sea, terms) = (Stay { from: 1, to: 2, is_verified: false }, Terms { shipyard_limit: 2 })
+  refit = Stay { from: 1, to: 4, in_shipyard: true }
+  expect totals(terms, [at_sea, Stay { ..refit, is_verified: false }]) == (0, 4)
+  expect totals(terms, [at_sea, refit]) == (2, 0)
+}
+
 test "the earliest days fill a cap, whatever order they were logged in" {
   is_verified = each(true, false)
   log = [
