@@ -78,6 +78,9 @@ pub fn Viewer.open(self, stored: Private<Entry>) -> Entry {
 }
 
 pub fn Viewer.may_verify(self, crew_id: Str) -> Bool {
+  // The routes and the rules both ask this, so a slip here would fool both.
+  claim result == (@id != crew_id and @level > Role.recruiter.level)
+
   @id != crew_id and is_at_least(@level, :verifier)
 }
 

@@ -21,8 +21,9 @@ import ./state { database }
 import ./totals
 import ./vessels
 
-// A stored entry is only read for someone who may see it, or to check the rules.
+// A stored entry is only read for someone who may see it, to check the rules, or to index it.
 claim never uses private_rows.read_as except [access.Viewer.open, state.State.rules]
+claim never uses private_rows.Private.read_for_index except [state.EntryIndexes.add_keys]
 
 fn add_routes(edit router: http.Router<Text>) {
   accounts.add_routes(edit router)
