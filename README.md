@@ -69,21 +69,55 @@ before it may. Anyone can join, as crew. Under /crew/:crew, crew can read only t
 NOTES.md has the finer rules and the limits.
 
 ## What's proved
-For any log and counter, the function that gives every total is proved to keep these rules:
-- A calendar day counts at most once, and as either verified or unverified.
-- A day counts only if it's in the window and a qualifying entry includes it, and as verified only if
-  that entry is. Unverified entries never change a verified total.
-- The two totals together never pass the cap, nor their shipyard days the shipyard limit. A qualifying
-  day in the window is left out only if one of those is reached.
-- Dividing an entry into two adjoining ones with the same details never changes a total.
+These hold for any stored entries, vessels and counters.
 
-It's also proved that an entry whose details are amended becomes unverified, and that crew can't read
-each other's stored entries.
+**Which days count** (src/counter.stet, src/tally.stet)
+- An entry qualifies just when its role and activity are ones that the counter allows, and its vessel
+  meets every condition. A window has just the dates that NOTES.md gives it.
+- A calendar day counts at most once, and as either verified or unverified. It counts only if it's in
+  the window and a qualifying entry includes it, and as verified only if that entry is.
+- The two totals together never pass the cap, nor their shipyard days the shipyard limit. Days fill
+  those in NOTES.md's order, and one is passed over only if the days ahead of it used up the room.
+  Both totals equal a formula that's written apart from the code.
+- Unverified entries never change a verified total, and adding or confirming an entry never lowers it.
+- Dividing an entry into two adjoining ones with the same details never changes a total. Nor does
+  what the split route saves.
 
-**Checked on every write:** only staff change definitions, only its owner changes an entry's details,
-and only a verifier who isn't its owner confirms it.
+**What a reply says** (src/totals.stet, src/explanation.stet, src/search.stet)
+- The totals in a member's list, a day-by-day account or a search are those of the member's whole
+  stored log, by the stored counter and vessels, in the counter's window.
+- An account has each logged day once, in order, with just the entries that include it. A day that
+  counts does so by a qualifying entry, and any other has the first reason that applies. Each page
+  has as many verified and unverified days as count between its ends, so the pages add up to the totals.
+- A search finds just the members who have an entry and meet every minimum. They're ordered by the
+  first minimum's total, with ties in the order of the list of members, and the page is the one asked for.
 
-**Only tested:** which roles, activities and vessels match a counter, the dates of a window, loading a
-log, the reasons shown, the search's filter and order, the routes' roles, and surviving crashes.
+**Who may do what** (src/access.stet, src/state.stet)
+- Crew who ask for another member's entries, totals or account get 404, before any log is read. No
+  route can open a stored entry for crew who don't own it.
+- No route lets anyone but its owner log, amend or delete an entry. Only a verifier who isn't its
+  owner confirms it, and in their own name. An owner can carry a confirmation over only to a part of
+  an entry that had it.
+- An entry whose details are amended becomes unverified, and gets a higher revision.
+- No route saves a vessel or a counter that fails the check against the fields.
+
+**Where the proofs stop.** They take the store library's word for its rows. A proof about a reply
+covers the record that a handler's function returns, if it returns one, and the proof of an account's
+runs ends before their dates and entries' ids are written out. A server that refused more requests
+would pass too.
+
+**Checked on every write,** but not proved: only staff change definitions, an entry names a registered
+vessel, a field or a vessel that's in use still fits or stays, and the limits on rows.
+
+**Only tested:**
+- That valid requests are accepted, and each route's least role.
+- What handlers pass to the proved functions: the date, the member, and the list of members in the
+  order of joining. Also reading `KEY:DAYS`, writing JSON, and the dates and ids in an account. A scene
+  compares totals, accounts, lists and searches with a plain model, after generated edits and crashes.
+- That a confirmation is refused unless it's for the entry's current revision, and who may withdraw one.
+- What it means to fit a field, and the names in `unmet_terms`.
+- That no other reply or refusal tells crew anything about another's log. Timing isn't compared.
+- Surviving crashes and retries.
+
 test/largest.py runs the built server at its limits. In slow/search.py, a search of 10,000 candidates
 with 30 entries each took under a second for one minimum, and about four seconds for ten.
