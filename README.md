@@ -115,7 +115,7 @@ vessel, a field or a vessel that's in use still fits or stays, and the limits on
   order of joining. Also reading `KEY:DAYS`, writing JSON, and the dates and ids in an account. A scene
   compares totals, accounts, lists and searches with a plain model, after generated edits and crashes.
 - That a confirmation is refused unless it's for the entry's current revision, and who may withdraw one.
-- What it means to fit a field, and the names in `unmet_terms`.
+- What it means to fit a field or to be a part of an entry, and the names in `unmet_terms`.
 - That no other reply or refusal tells crew anything about another's log. Timing isn't compared.
 - Surviving crashes and retries.
 
