@@ -15,7 +15,7 @@ import ./totals { Totals }
 const max_minimums = 10
 
 pub fn add_routes(edit router: http.Router<Text>) {
-  router.with(http.Options { slow: :cut }, group => group.read("GET /candidates", search))
+  router.with(totals.long_read, group => group.read("GET /candidates", search))
 }
 
 // Each of `verified` and `unverified` is a counter's key and a number of days, as in "deck:730".

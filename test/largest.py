@@ -11,6 +11,7 @@ from datetime import date, timedelta
 
 FIELDS, VESSELS, COUNTERS, ENTRIES = 50, 20_000, 200, 2_000
 FIRST, LAST = date(1900, 1, 1), date(2020, 12, 31)
+CPU_LIMIT = 0.25  # The server library's default for a request, in seconds.
 PASSWORD = "a long password"
 local = threading.local()
 
@@ -28,14 +29,19 @@ def start():
     return server
 
 
-def call(token, method, path, body=None, status=200):
+def send(token, method, path, body=None):
+    """Returns as soon as the reply's headers have come."""
     if not hasattr(local, "connection"):
         local.connection = http.client.HTTPConnection("127.0.0.1", int(os.environ["PORT"]))
     headers = {"content-type": "application/json"}
     if token:
         headers["authorization"] = f"Bearer {token}"
     local.connection.request(method, path, body and json.dumps(body), headers)
-    reply = local.connection.getresponse()
+    return local.connection.getresponse()
+
+
+def call(token, method, path, body=None, status=200):
+    reply = send(token, method, path, body)
     text = reply.read()
     assert reply.status == status, (method, path, reply.status, text[:300])
     return json.loads(text) if text else None
@@ -48,9 +54,9 @@ def timed(token, method, path, body=None, status=200):
     return reply
 
 
-def in_parallel(count, send):
+def in_parallel(count, act):
     with ThreadPoolExecutor(32) as pool:
-        return list(pool.map(send, range(count)))
+        return list(pool.map(act, range(count)))
 
 
 def define_everything(boss):
@@ -113,6 +119,21 @@ def check_answers(boss, crew):
         timed(boss, "GET", path)
 
 
+def check_pages_near_cpu_limit(boss, crew):
+    """A request once got 500 if its count ended just inside the limit, and its reply just outside.
+
+    Which page does that depends on the machine, so this steers the page's size toward the limit.
+    """
+    size = 100
+    for _ in range(60):
+        began = time.monotonic()
+        reply = send(boss, "GET", f"/crew/{crew}/totals/c0?from=1905-03-01&limit={size}")
+        took = time.monotonic() - began
+        text = reply.read()
+        assert reply.status == 200, (size, reply.status, text[:300])
+        size = max(1, min(round(size * (CPU_LIMIT / took) ** 0.5), 200))
+
+
 def main():
     server = start()
     try:
@@ -122,6 +143,7 @@ def main():
         timed(boss, "PUT", "/fields/rig", {"title": "Rig", "choices": ["motor", "sail"]})
         timed(boss, "DELETE", "/fields/rig", status=409)
         check_answers(boss, ann["id"])
+        check_pages_near_cpu_limit(boss, ann["id"])
 
         server.kill()
         server.wait()
