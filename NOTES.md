@@ -45,8 +45,7 @@ SPEC.md is a short brief. These are the readings that the owner is likeliest to 
   can't be deleted while an entry names it.
 - A candidate is any member who has an entry. Results are ordered by the total of the first `verified`
   minimum, or else the first `unverified`, highest first, and then by who joined first.
-- A request for totals, an account or a search gets 504 after 30 seconds, or 503 if too many long ones
-  are already waiting.
+- A long read, such as a search, gets 504 after 30 seconds, or 503 if too many are already waiting.
 - Staff give roles up to their own, to members below them.
 - Deleting an account deletes its entries. It needs the password, from ten minutes after logging in.
 - The limits are 50 fields, 20,000 vessels, 200 counters, 2,000 entries in a log, 300 choices or roles

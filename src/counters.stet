@@ -4,11 +4,12 @@ import json { Json }
 import server/http { Request, Response, SignedIn, Staff }
 import server/verbs { Verbs }
 import ./counter { Counter }
+import ./route_options
 import ./state { database }
 import ./vessel { Key }
 
 pub fn add_routes(edit router: http.Router<Text>) {
-  router.read("GET /counters", list)
+  router.with(route_options.long_read, group => group.read("GET /counters", list))
   router.write("DELETE /counters/:key", delete)
 
   // allow(mass-assignment): staff set all of a definition.
@@ -17,8 +18,11 @@ pub fn add_routes(edit router: http.Router<Text>) {
 
 data CounterList is Json { counters: Map<Text, Counter> }
 
-fn list(_: SignedIn<Text>, request: Request) -> CounterList {
-  database.read(request, state => CounterList { counters: state.counters.all().to_map() })
+// The list can have millions of choices, so its JSON is written in the read, which shares the core.
+fn list(_: SignedIn<Text>, request: Request) -> Response {
+  database.read(request, state => {
+    http.json_of(200, CounterList { counters: state.counters.all().to_map() })
+  })
 }
 
 fn define(staff: Staff<Text>, request: Request, key: Key, counter: Counter) -> Response {

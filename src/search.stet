@@ -8,6 +8,7 @@ import server/verbs { Verbs }
 import ./access { Recruiter, Viewer }
 import ./counter { Counter, Fleet }
 import ./paging { PageSize }
+import ./route_options
 import ./state { database, State }
 import ./tally { Evidence }
 import ./totals { Totals }
@@ -15,7 +16,7 @@ import ./totals { Totals }
 const max_minimums = 10
 
 pub fn add_routes(edit router: http.Router<Text>) {
-  router.with(totals.long_read, group => group.read("GET /candidates", search))
+  router.with(route_options.long_read, group => group.read("GET /candidates", search))
 }
 
 // Each of `verified` and `unverified` is a counter's key and a number of days, as in "deck:730".

@@ -13,17 +13,13 @@ import ./entries
 import ./entry { earliest_day, Entry }
 import ./explanation { Reason, Run }
 import ./paging { PageSize }
+import ./route_options
 import ./state { database, State }
 import ./tally { Evidence }
 import ./vessel { Key }
 
-// For the routes that count days, which can take seconds. With a `time_limit`, the CPU limit is on
-// each time slice and not on the whole request. `slow` isn't enough: it only lets a request pass
-// the limit inside `database.read`, so one that reaches it while writing its reply gets 500.
-pub const long_read = http.Options { time_limit: 30s }
-
 pub fn add_routes(edit router: http.Router<Text>) {
-  router.with(long_read, group => {
+  router.with(route_options.long_read, group => {
     group.read("GET /crew/:crew/totals", list)
     group.read("GET /crew/:crew/totals/:key", show_days)
   })
