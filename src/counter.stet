@@ -30,9 +30,10 @@ pub data Counter {
 
 pub Counter is Json
 
-fn Condition.suits(self, field: Field) -> Bool {
+pub fn Condition.suits(self, field: Field) -> Bool {
   wanted = @one_of else return field.choices is none
-  wanted.all(choice => field.accepts(:choice(choice)))
+  choices = Set.of(field.choices else return false)
+  wanted.all(choice => choices.has(choice))
 }
 
 // Returns the position of a condition whose field is missing from `fields`, or can't meet it.

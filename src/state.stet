@@ -195,13 +195,14 @@ fn entries_name_vessels(before: State, after: State) -> Bool {
 }
 
 fn guard_what_is_used(before: State, after: State, edit tx: Tx) {
-  is_unaffected = after.fields.all_changes(before.fields, (_, old_field, new_field) => {
-    old_field is none or (new_field is not none and new_field?.choices == old_field?.choices)
+  still_fit = after.fields.all_changes(before.fields, (key, old_field, new_field) => {
+    was = old_field else return true
+    (new_field is some(field) and field.choices == was.choices) or after.uses_fit(key, new_field)
   })
 
   tx.guard_rule(
     "what uses a field still fits it",
-    is_unaffected or after.fits_fields(),
+    still_fit,
     message: "A vessel or a counter still uses that field, or one of its choices.",
   )
 
@@ -216,13 +217,22 @@ fn guard_what_is_used(before: State, after: State, edit tx: Tx) {
   )
 }
 
-fn State.fits_fields(self) -> Bool {
-  fields = @fields.all().to_map()
+// Whether each value and condition for `key` fits `field`, which is none if it was deleted. To
+// check the other fields too could take longer than a change may.
+fn State.uses_fit(self, key: Str, field: Field?) -> Bool {
   for row in @vessels.all() {
-    if row.value().misfit(fields) is not none { return false }
+    value = row.value().values.get(key) else continue
+    if not (field is some(kept) and kept.accepts(value)) { return false }
   }
 
-  @counters.all().values().all(counter => counter.misfit(fields) is none)
+  for row in @counters.all() {
+    for condition in row.value().vessel {
+      if condition.field != key { continue }
+      if not (field is some(kept) and condition.suits(kept)) { return false }
+    }
+  }
+
+  true
 }
 
 fn guard_sizes(state: State, edit tx: Tx) {

@@ -3,6 +3,7 @@
 import ./access { Role }
 import ./counter { Condition }
 import ./entry { Confirmation, Period }
+import ./vessel { Keys }
 
 const period = Period { vessel: "v", role: "cook", activity: :at_sea, first_day: 10, last_day: 20 }
 
@@ -103,6 +104,43 @@ test "a vessel or a counter is saved only if it fits the fields" {
   counter = Counter { title: "C", vessel: [Condition { field, min: 9 }] }
   expect is_allowed("bo", :staff, state => state.vessels.put("v", vessel)) == (field == "length")
   expect is_allowed("bo", :staff, state => state.counters.put("c", counter)) == (field == "length")
+}
+
+fn rig_with(take choices: Keys?) -> Field { Field { title: "Rig", choices } }
+
+test "a field changes or goes only if the vessels and counters that use it still fit" {
+  user = each("nothing", "vessel", "counter")
+  (changed, fits) = each<(Field?, Bool)>(
+    (some(rig_with(["oars", "sail"])), true),
+    (some(rig_with(["motor"])), false),
+    (some(rig_with(none)), false),
+    (none, false),
+  )
+
+  var before = State {}
+  before.fields.put("length", Field { title: "Length" })
+  before.fields.put("rig", rig_with(["motor", "sail", "oars"]))
+  var vessel = Vessel { name: "V", values: Map.of_pairs([("length", :number(9))]) }
+  is_long = Condition { field: "length", min: 9 }
+  before.vessels.put("a", vessel)
+  before.counters.put("a", Counter { title: "C", vessel: [is_long] })
+
+  vessel.values["rig"] = :choice("sail")
+  is_unpowered = Condition { field: "rig", one_of: ["sail", "oars"] }
+  if user == "vessel" { before.vessels.put("b", vessel) }
+  if user == "counter" {
+    before.counters.put("b", Counter { title: "C", vessel: [is_long, is_unpowered] })
+  }
+
+  var after = copy before, tx = saved_state.fake_tx("bo", Moment.epoch(), role: Role.staff.level)
+  if changed is some(field) { after.fields.put("rig", field) } else { after.fields.remove("rig") }
+  saved_state.run_rules(before, after, edit tx)
+  expect (tx.broken_rule is none) == (fits or user == "nothing")
+}
+
+test "a condition needs its field to have every one of its choices" {
+  condition = Condition { field: "rig", one_of: ["sail", "oars"] }
+  expect not condition.suits(rig_with([each("sail", "oars"), "motor"]))
 }
 
 test "a log has at most 2,000 entries" {

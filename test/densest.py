@@ -2,9 +2,10 @@
 """Fills the built server with long lists of choices, where largest.py's fields are mostly numbers."""
 from string import ascii_lowercase
 
-from largest import COUNTERS, FIELDS, PASSWORD, call, in_parallel, start, timed
+from largest import COUNTERS, FIELDS, PASSWORD, VESSELS, call, in_parallel, start, timed
 
 CHOICES = [a + b for a in ascii_lowercase for b in ascii_lowercase][:300]
+VESSEL = {"name": "V", "values": {f"f{i}": CHOICES[-1] for i in range(FIELDS)}}
 
 # This nearly fills a request's body, with the choices that take longest to find.
 COUNTER = {"title": "Dense", "vessel": [{"field": "f0", "one_of": CHOICES[-210:]}] * 50}
@@ -14,8 +15,13 @@ try:
     boss = call(None, "POST", "/login", {"name": "boss", "password": PASSWORD})["token"]
     for i in range(FIELDS):
         call(boss, "PUT", f"/fields/f{i}", {"title": "Flag", "choices": CHOICES})
+    in_parallel(VESSELS, lambda _: call(boss, "POST", "/vessels", VESSEL, 201))
     in_parallel(COUNTERS, lambda i: call(boss, "PUT", f"/counters/c{i}", COUNTER))
 
     assert list(timed(boss, "GET", "/counters")["counters"].values()) == [COUNTER] * COUNTERS
+
+    # Nothing uses the first choice, and everything uses the last.
+    timed(boss, "PUT", "/fields/f0", {"title": "Flag", "choices": CHOICES[1:]})
+    timed(boss, "PUT", "/fields/f0", {"title": "Flag", "choices": CHOICES[:-1]}, 409)
 finally:
     server.kill()
