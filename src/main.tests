@@ -283,6 +283,19 @@ test "an amended entry has to be confirmed again, as it now is" {
   })
 }
 
+test "an entry waits for a verifier again, however often it has been amended" {
+  with_server(() => {
+    (ann, boss, vessel) = (sign_up("ann"), log_in("boss"), register_aurora())
+    path = "/entries/{ann.post("/entries", period(vessel, january)).text_at("id")}"
+    for revision in 2..=12 {
+      amended = ann.put(path, period(vessel, january, role: "role_{revision}"))
+      expect boss.get("/unverified").int_at("entries.0.revision") == revision
+      expect confirm(boss, amended).status() == 200
+      expect boss.get("/unverified").int_at("entries.size") == 0
+    }
+  })
+}
+
 test "an entry that's amended while it's being confirmed ends up unverified" {
   with_server(() => {
     (ann, boss, vessel) = (sign_up("ann"), log_in("boss"), register_aurora())
