@@ -119,5 +119,7 @@ vessel, a field or a vessel that's in use still fits or stays, and the limits on
 - That no other reply or refusal tells crew anything about another's log. Timing isn't compared.
 - Surviving crashes and retries.
 
-test/largest.py runs the built server at its limits. In slow/search.py, a search of 10,000 candidates
-with 30 entries each took under a second for one minimum, and about four seconds for ten.
+test/largest.py runs the built server at its limits on rows, and test/densest.py with its longest
+lists of choices. In slow/search.py, a search of 10,000 candidates with 30 entries each took under a
+second for one minimum, and about four seconds for ten. Long lists of choices are slower: with 50
+conditions of 210 choices in every counter, a full log's totals took about 15 seconds.
