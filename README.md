@@ -120,6 +120,6 @@ vessel, a field or a vessel that's in use still fits or stays, and the limits on
 - Surviving crashes and retries.
 
 test/largest.py runs the built server at its limits on rows, and test/densest.py with its longest
-lists of choices. In slow/search.py, a search of 10,000 candidates with 30 entries each took under a
-second for one minimum, and about four seconds for ten. Long lists of choices are slower: with 50
+lists of choices. In slow/search.py, a search of 10,000 candidates with 30 entries each took about a
+second for one minimum, and four to nine seconds for ten. Long lists of choices are slower: with 50
 conditions of 210 choices in every counter, a full log's totals took about 15 seconds.
