@@ -311,6 +311,18 @@ test "an entry that's amended while it's being confirmed ends up unverified" {
   })
 }
 
+test "a withdrawal is refused if the entry was split after the verifier saw it" {
+  with_server(() => {
+    (ann, boss) = (sign_up("ann"), log_in("boss"))
+    logged = log_verified(ann, period(set_up_deck_time(), january))
+    expect ann.post("/entries/{logged.text_at("id")}/split", `{"at":"2026-01-02"}`).status() == 201
+
+    // It would reach only the first day, and leave the other thirty verified.
+    expect boss.call("DELETE", confirmation_path(logged), `{"revision":1}`).status() == 409
+    expect deck_totals(ann) == (31, 0)
+  })
+}
+
 // Counters
 
 const deck_time = """
