@@ -323,6 +323,44 @@ test "a withdrawal is refused if the entry was split after the verifier saw it" 
   })
 }
 
+// What can happen to an entry between a verifier's looking at it and acting on it.
+type Meanwhile = nothing | resent | amended | amended_and_back | split
+
+test "a verifier's write changes only the revision that it names" {
+  (method, meanwhile) = (each("PUT", "DELETE"), each(Meanwhile.all))
+  is_verified_by_then = each(true, false)
+  with_server(() => {
+    (ann, boss, vessel) = (sign_up("ann"), log_in("boss"), register_aurora())
+    (body, promoted) = (period(vessel, january), period(vessel, january, role: "captain"))
+    seen = ann.post("/entries", body)
+    (path, log) = ("/entries/{seen.text_at("id")}", "/crew/{id_of(ann)}/entries")
+    replies: List<Reply> = match meanwhile {
+      :nothing => []
+      :resent => [ann.put(path, body)]
+      :amended => [ann.put(path, promoted)]
+      :amended_and_back => [ann.put(path, promoted), ann.put(path, body)]
+      :split => [ann.post("{path}/split", `{"at":"2026-01-16"}`)]
+    }
+
+    expect replies.all(reply => reply.status() < 300)
+    current = json.object().put("revision", boss.get(log).int_at("entries.0.revision")).finish()
+    if is_verified_by_then {
+      expect boss.put(confirmation_path(seen), current).status() == 200
+    }
+
+    before = boss.get(log).body
+    status = boss.call(method, confirmation_path(seen), `{"revision":1}`).status()
+    if meanwhile is not :nothing | :resent {
+      expect status == 409 and boss.get(log).body == before
+      expect boss.call(method, confirmation_path(seen), current).status() == 200
+    } else {
+      expect status == 200
+    }
+
+    expect boss.get(log).json_at("entries.0.is_verified") == "{method == "PUT"}"
+  })
+}
+
 // Counters
 
 const deck_time = """
