@@ -53,12 +53,14 @@ before it may. Anyone can join, as crew. Under /crew/:crew, crew can read only t
 | `POST /entries/:id/split` | crew | Divides an entry. `at` is the second part's first day |
 | `GET /crew/:crew/entries` | crew | Lists a log |
 | `GET /unverified` | verifier | Lists the entries that are waiting |
-| `PUT`, `DELETE /crew/:crew/entries/:id/confirmation` | verifier | Confirms the `revision` that you saw, or withdraws that |
+| `PUT`, `DELETE /crew/:crew/entries/:id/confirmation` | verifier | Confirms an entry, or withdraws that. Send the `revision` that you saw |
 | `GET /crew/:crew/totals?on=DATE` | crew | Every counter's two totals |
 | `GET /crew/:crew/totals/:key?on=DATE` | crew | One counter, day by day |
 | `GET /candidates?verified=KEY:DAYS&on=DATE` | recruiter | Those who meet every minimum. Repeat `verified`, or add `unverified` |
 
 - An activity is `at_sea`, `at_anchor`, `in_port`, `standby` or `shipyard`.
+- A verifier gets 409 if the entry is no longer at their `revision`. A withdrawal with no body skips
+  that check.
 - A long list takes a `limit` of up to 200, and gives a `next` to send back as `from`.
 - A write that repeats an `idempotency-key` header gets the first reply.
 - Day by day, `runs` lists consecutive days with the `entries` that include them. A run's `status` is
@@ -114,7 +116,7 @@ vessel, a field or a vessel that's in use still fits or stays, and the limits on
 - What handlers pass to the proved functions: the date, the member, and the list of members in the
   order of joining. Also reading `KEY:DAYS`, writing JSON, and the dates and ids in an account. A scene
   compares totals, accounts, lists and searches with a plain model, after generated edits and crashes.
-- That a confirmation is refused unless it's for the entry's current revision, and who may withdraw one.
+- That a confirmation or a withdrawal for an old revision is refused, and who may withdraw one.
 - What it means to fit a field or to be a part of an entry, and the names in `unmet_terms`.
 - That no other reply or refusal tells crew anything about another's log. Timing isn't compared.
 - Surviving crashes and retries.

@@ -6,7 +6,7 @@ import server/private_rows { Private }
 import server/verbs { Verbs }
 import ./access { Verifier }
 import ./entries { EntryList }
-import ./entry { Confirmation }
+import ./entry { Confirmation, Entry }
 import ./paging { Paging }
 import ./state { database }
 
@@ -28,18 +28,22 @@ fn list_unverified(verifier: Verifier, request: Request, paging: Paging) -> Entr
   })
 }
 
-// The revision that the verifier looked at, since its owner may have amended the entry meanwhile.
+// The revision that the verifier looked at, since its owner may have amended or split the entry
+// meanwhile.
 data Seen is Json { revision: Int }
+
+fn Seen.check_current(self, entry: Entry) {
+  if entry.revision != @revision {
+    fail error.conflict("the entry is now at revision {entry.revision}", code: "changed")
+  }
+}
 
 fn confirm(verifier: Verifier, request: Request, crew: Str, id: Str, seen: Seen) -> Response {
   database.write(request, verifier.caller, (state, tx) => {
     viewer = access.writer_for(tx)
     viewer.permit_verifying(crew)
     var entry = viewer.open(error.found(state.entries.get((crew, id))))
-    if entry.revision != seen.revision {
-      fail error.conflict("the entry is now at revision {entry.revision}", code: "changed")
-    }
-
+    seen.check_current(entry)
     if not entry.is_verified() {
       name = error.found(tx.members.get(tx.user_id)).name
       entry.confirmation = Confirmation { verifier: tx.user_id, name, at: tx.now }
@@ -50,11 +54,21 @@ fn confirm(verifier: Verifier, request: Request, crew: Str, id: Str, seen: Seen)
   })
 }
 
-fn withdraw(verifier: Verifier, request: Request, crew: Str, id: Str) -> Response {
+// Without a body, this applies to the entry as it now is.
+fn withdraw(
+  verifier: Verifier,
+  request: Request,
+  crew: Str,
+  id: Str,
+  body: http.Body,
+  sent: http.Later<Seen>,
+) -> Response {
+  seen = if body.bytes.is_empty() { none } else { some(sent.read()) }
   database.write(request, verifier.caller, (state, tx) => {
     viewer = access.writer_for(tx)
     viewer.permit_verifying(crew)
     var entry = viewer.open(error.found(state.entries.get((crew, id))))
+    if seen is some(named) { named.check_current(entry) }
     entry.confirmation = none
     state.entries.put((crew, id), Private(crew, entry))
     http.json_of(200, entries.view(crew, id, entry))

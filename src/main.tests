@@ -323,6 +323,16 @@ test "a withdrawal is refused if the entry was split after the verifier saw it" 
   })
 }
 
+test "a withdrawal whose revision can't be read is refused" {
+  body = each(`{}`, `{"revison":1}`, `{"revision":null}`, "1")
+  with_server(() => {
+    (ann, boss) = (sign_up("ann"), log_in("boss"))
+    logged = log_verified(ann, period(set_up_deck_time(), january))
+    expect boss.call("DELETE", confirmation_path(logged), body).status() == 400
+    expect deck_totals(ann) == (31, 0)
+  })
+}
+
 // What can happen to an entry between a verifier's looking at it and acting on it.
 type Meanwhile = nothing | resent | amended | amended_and_back | split
 
