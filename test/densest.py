@@ -1,8 +1,9 @@
 #!/usr/bin/env python3
 """Fills the built server with long lists of choices, where largest.py's fields are mostly numbers."""
+import time
 from string import ascii_lowercase
 
-from largest import COUNTERS, FIELDS, PASSWORD, VESSELS, call, in_parallel, start, timed
+from largest import COUNTERS, FIELDS, PASSWORD, VESSELS, call, fill_log, in_parallel, start, timed
 
 CHOICES = [a + b for a in ascii_lowercase for b in ascii_lowercase][:300]
 VESSEL = {"name": "V", "values": {f"f{i}": CHOICES[-1] for i in range(FIELDS)}}
@@ -10,12 +11,24 @@ VESSEL = {"name": "V", "values": {f"f{i}": CHOICES[-1] for i in range(FIELDS)}}
 # This nearly fills a request's body, with the choices that take longest to find.
 COUNTER = {"title": "Dense", "vessel": [{"field": "f0", "one_of": CHOICES[-210:]}] * 50}
 
+
+def seconds_for_page(boss, crew, size):
+    """Returns the best of three tries, since other work on the machine can slow any one."""
+    tries = []
+    for _ in range(3):
+        began = time.monotonic()
+        page = timed(boss, "GET", f"/crew/{crew}/totals/c0?from=1905-03-01&limit={size}")
+        tries.append(time.monotonic() - began)
+        assert len(page["runs"]) == size
+    return min(tries)
+
+
 server = start()
 try:
     boss = call(None, "POST", "/login", {"name": "boss", "password": PASSWORD})["token"]
     for i in range(FIELDS):
         call(boss, "PUT", f"/fields/f{i}", {"title": "Flag", "choices": CHOICES})
-    in_parallel(VESSELS, lambda _: call(boss, "POST", "/vessels", VESSEL, 201))
+    vessels = in_parallel(VESSELS, lambda _: call(boss, "POST", "/vessels", VESSEL, 201)["id"])
     in_parallel(COUNTERS, lambda i: call(boss, "PUT", f"/counters/c{i}", COUNTER))
 
     assert list(timed(boss, "GET", "/counters")["counters"].values()) == [COUNTER] * COUNTERS
@@ -23,5 +36,10 @@ try:
     # Nothing uses the first choice, and everything uses the last.
     timed(boss, "PUT", "/fields/f0", {"title": "Flag", "choices": CHOICES[1:]})
     timed(boss, "PUT", "/fields/f0", {"title": "Flag", "choices": CHOICES[:-1]}, 409)
+
+    # Nearly every entry is in every run, and most of the work is testing their vessels.
+    ann = call(None, "POST", "/join", {"name": "ann", "password": PASSWORD})
+    fill_log(boss, ann["token"], vessels)
+    assert seconds_for_page(boss, ann["id"], 200) < 10 * seconds_for_page(boss, ann["id"], 1)
 finally:
     server.kill()
