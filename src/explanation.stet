@@ -141,6 +141,9 @@ pub fn explain(
   claim if limit >= 0 { result.runs.size <= limit }
   claim result.next is none or result.runs.size == limit
 
+  // Testing an entry can be slow. It's done once more than in `count_days`, and not for each run.
+  claim Counter.qualifies.calls.size <= 5 * log.size
+
   counted = tally.count_days(counter, fleet, log, window)
   prove is_fair(counted, evidence, window)
   var runs = List<Run>()

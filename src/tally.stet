@@ -193,6 +193,9 @@ pub fn count_days(counter: Counter, fleet: Fleet, entries: [Entry], window: Span
     }
   }
 
+  // An entry is tested at most once for each Credit, however many days it has.
+  claim Counter.qualifies.calls.size <= 4 * entries.size
+
   coverage = coverage_of(counter, fleet, entries, window)
   proof coverage_gives_totals(counter, fleet, entries, window)
   allot(counter, coverage)
@@ -253,6 +256,8 @@ fn offered_days(
   claim every at in 0..result.size {
     result[at] == evidence_of(counter, fleet, entries).offers(span.first + at, credit)
   }
+
+  claim Counter.qualifies.calls.size <= entries.size
 
   var offered = List.filled(max(span.last - span.first + 1, 0), false)
   for entry in entries {
