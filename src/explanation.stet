@@ -146,6 +146,7 @@ pub fn explain(
 
   counted = tally.count_days(counter, fleet, log, window)
   prove is_fair(counted, evidence, window)
+  is_qualifying = log.map(entry => counter.qualifies(fleet, entry.period))
   var runs = List<Run>()
   spec var end: Int = from
   pieces = stretches(log, from)
@@ -165,7 +166,7 @@ pub fn explain(
       continue
     }
 
-    qualifying = entries.filter(at => counter.qualifies(fleet, log[at].period))
+    qualifying = entries.filter(at => is_qualifying[at])
     prove are_qualifying_on(qualifying, stretch.first, evidence)
     parts = parts_alike(stretch, window, counted)
     for at, days in parts {
