@@ -89,8 +89,9 @@ These hold for any stored entries, vessels and counters.
 - The totals in a member's list, a day-by-day account or a search are those of the member's whole
   stored log, by the stored counter and vessels, in the counter's window.
 - An account has each logged day once, in order, with just the entries that include it. A day that
-  counts does so by a qualifying entry, and any other has the first reason that applies. Each page
-  has as many verified and unverified days as count between its ends, so the pages add up to the totals.
+  counts does so by a qualifying entry, which is a shipyard entry just when the day counts as a
+  shipyard day. Any other has the first reason that applies. Each page has as many verified and
+  unverified days as count between its ends, so the pages add up to the totals.
 - A search finds just the members who have an entry and meet every minimum. They're ordered by the
   first minimum's total, with ties in the order of the list of members, and the page is the one asked for.
 

@@ -39,8 +39,8 @@ pub spec fn Reason.applies(
   }
 }
 
-// A day that counts does so by a qualifying entry that includes it, and is just as verified. Any
-// other has the first reason that applies.
+// A day that counts does so by a qualifying entry that includes it, and is just as verified and as
+// much in a shipyard. Any other has the first reason that applies.
 pub spec fn Outcome.is_true_of(
   self,
   day: Int,
@@ -54,6 +54,7 @@ pub spec fn Outcome.is_true_of(
       and evidence.counter.admits(evidence.vessels, entry.period)
       and counted.credit_at(day) is some(credit)
       and credit.is_verified == (entry.confirmation is not none)
+      and credit.is_shipyard == (entry.period.activity is :shipyard)
     :left_out(reason) => counted.credit_at(day) is none
       and reason.applies(day, evidence, window, counted)
       and every other: Reason {
