@@ -283,6 +283,25 @@ test "an amended entry has to be confirmed again, as it now is" {
   })
 }
 
+// The rules on stored rows would let a shorter entry stay verified, as they do a part of a split.
+test "amending a date, a role or an activity removes a confirmation" {
+  (detail, changed) = each(
+    ("2026-01-01", "2026-01-02"),
+    ("2026-01-01", "2025-12-31"),
+    ("2026-01-31", "2026-01-30"),
+    ("2026-01-31", "2026-02-01"),
+    ("at_sea", "in_port"),
+    ("deckhand", "captain"),
+  )
+
+  with_server(() => {
+    (ann, body) = (sign_up("ann"), period(register_aurora(), january))
+    path = "/entries/{log_verified(ann, body).text_at("id")}"
+    expect ann.put(path, body.replace(detail, changed)).int_at("revision") == 2
+    expect ann.get("/crew/{id_of(ann)}/entries").json_at("entries.0.is_verified") == "false"
+  })
+}
+
 test "an entry waits for a verifier again, however often it has been amended" {
   with_server(() => {
     (ann, boss, vessel) = (sign_up("ann"), log_in("boss"), register_aurora())
