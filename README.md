@@ -99,15 +99,15 @@ These hold for any stored entries, vessels and counters.
 - Crew who ask for another member's entries, totals or account get 404, before any log is read. No
   route can open a stored entry for crew who don't own it.
 - No route lets anyone but its owner log, amend or delete an entry. Only a verifier who isn't its
-  owner confirms it, and in their own name. An owner can carry a confirmation over only to a part of
-  an entry that had it.
-- An entry whose details are amended becomes unverified, and gets a higher revision.
+  owner confirms it, and under their own id.
+- An entry whose details change gets a higher revision. Its owner can carry a confirmation over only
+  to a part of an entry that had it.
 - No route saves a vessel or a counter that fails the check against the fields.
 
 **Where the proofs stop.** They take the store library's word for its rows. A proof about a reply
 covers the record that a handler's function returns, if it returns one, and the proof of an account's
-runs ends before their dates and entries' ids are written out. A server that refused more requests
-would pass too.
+runs ends before their dates, reasons and entries' ids are written out. A server that refused more
+requests would pass too.
 
 **Checked on every write,** but not proved: only staff change definitions, an entry names a registered
 vessel, a field or a vessel that's in use still fits or stays, and the limits on rows.
@@ -115,9 +115,11 @@ vessel, a field or a vessel that's in use still fits or stays, and the limits on
 **Only tested:**
 - That valid requests are accepted, and each route's least role.
 - What handlers pass to the proved functions: the date, the member, and the list of members in the
-  order of joining. Also reading `KEY:DAYS`, writing JSON, and the dates and ids in an account. A scene
-  compares totals, accounts, lists and searches with a plain model, after generated edits and crashes.
+  order of joining. Also reading `KEY:DAYS`, writing JSON, and the dates, reasons and ids in an account.
+  A scene compares totals, accounts, lists and searches with a plain model, after generated edits and
+  crashes.
 - That a confirmation or a withdrawal for an old revision is refused, and who may withdraw one.
+- That amending an entry to fewer days removes its confirmation, and the verifier's name on one.
 - What it means to fit a field or to be a part of an entry, and the names in `unmet_terms`.
 - That no other reply or refusal tells crew anything about another's log. Timing isn't compared.
 - Surviving crashes and retries.
@@ -125,4 +127,5 @@ vessel, a field or a vessel that's in use still fits or stays, and the limits on
 test/largest.py runs the built server at its limits on rows, and test/densest.py with its longest
 lists of choices. In slow/search.py, a search of 10,000 candidates with 30 entries each took about a
 second for one minimum, and four to nine seconds for ten. Long lists of choices are slower: with 50
-conditions of 210 choices in every counter, a full log's totals took about 15 seconds.
+conditions of over 200 choices in every counter, a full log's totals took 7 to 15 seconds, and such a
+search took 6 seconds for one minimum and timed out for ten.
