@@ -13,6 +13,18 @@ SPEC.md is a short brief. These are the readings that the owner is likeliest to 
 - **Who describes a vessel?** Here staff do, so crew can't make a vessel larger than it is. They have
   to ask staff to register one before they can log time on it. Correcting a vessel keeps its entries'
   confirmations, even if the member of staff who corrects it has logged time on it.
+- **May staff be candidates?** Here they may. One can then raise their own verified total, by
+  correcting a vessel or by making a second account a verifier.
+- **Should a withdrawal reach the parts that were split off an entry?** Here it reaches one entry. So
+  crew who split a confirmed year into days leave 365 confirmations to withdraw. Nor does a withdrawal
+  have to name a revision. One that doesn't isn't told of a split since the verifier looked.
+- **Should staff be able to remove a member, or reject an entry?** Here they can't, and anyone can
+  join. A stranger's 2,000 false entries stay in /unverified and in searches by unverified days, and
+  keep their vessels from being deleted. One address can open 600 accounts an hour.
+- **Should a search refuse a parameter that it doesn't know?** Here it's ignored, so a misspelled
+  `verifed=deck:700` beside another minimum finds people who don't have those days.
+- **Should counters be smaller?** Here one may list over 10,000 choices. A search of 10,000 candidates
+  by ten such counters always times out. One by ten counters of 150 choices takes a second.
 
 ## Rules that must always hold
 1. A calendar day counts at most once in a counter, however many of my entries overlap it.
@@ -48,5 +60,8 @@ SPEC.md is a short brief. These are the readings that the owner is likeliest to 
 - A long read, such as a search, gets 504 after 30 seconds, or 503 if too many are already waiting.
 - Staff give roles up to their own, to members below them.
 - Deleting an account deletes its entries. It needs the password, from ten minutes after logging in.
+  For a day, a verifier who repeats an `idempotency-key` still gets the reply that showed one of them.
+- A deleted account's name is free for anyone to take. Even the last admin may leave, and the server
+  then has to be started with a new `ADMIN_NAME` to get another.
 - The limits are 50 fields, 20,000 vessels, 200 counters, 2,000 entries in a log, 300 choices or roles
   in a list, 50 conditions in a counter, 10 minimums in a search and 200 bytes in a title or a name.
