@@ -654,6 +654,47 @@ test "a search that can't be read is refused, rather than matching everyone" {
   })
 }
 
+// Query names
+
+// Ann has logged January on a yacht of 20 metres, and Vera has confirmed it. The counter "all" has
+// no terms, and "large" needs 24 metres.
+data Season { ann: TestClient, vera: TestClient, vessel: Text, confirmed: Reply }
+
+fn yacht(length: Int, name: Str = "Aurora") -> Text {
+  json.object().put("name", name).object("values", json.object().put("length", length)).finish()
+}
+
+fn open_season() -> Season {
+  (boss, ann, vera) = (log_in("boss"), sign_up("ann"), hire("vera", "verifier"))
+  large = `{"title":"Large","vessel":[{"field":"length","min":24}]}`
+  expect boss.put("/fields/length", length_field).status() == 200
+  expect boss.put("/counters/all", `{"title":"All"}`).status() == 200
+  expect boss.put("/counters/large", large).status() == 200
+  vessel = boss.post("/vessels", yacht(20)).text_at("id")
+  confirmed = confirm(vera, ann.post("/entries", period(vessel, january)))
+  Season { ann, vera, vessel, confirmed }
+}
+
+test "a misspelled query name is refused" {
+  with_server(() => {
+    Season { ann, vera, .. } = open_season()
+    for (reply, name) in [
+      (vera.get("/candidates?verified=all:1&verifed=all:99"), "verifed"),
+      (ann.get("/crew/{id_of(ann)}/totals?date=2026-01-05"), "date"),
+      (ann.get("/crew/{id_of(ann)}/totals/all?On=2026-01-05"), "On"),
+      (ann.get("/vessels?name=Aurora"), "name"),
+      (ann.get("/counters?limit=5"), "limit"),
+    ] {
+      expect reply.status() == 400 and reply.text_at("field") == name
+    }
+
+    query = "verified=all:1&verified=all:5&unverified=all:0&on=2026-01-05&limit=1"
+    found = vera.get("/candidates?{query}")
+    expect found.text_at("candidates.0.name") == "ann"
+    expect found.json_at("candidates.0.totals.all") == `{"verified":5,"unverified":0}`
+  })
+}
+
 // The whole server against a plain model
 //
 // This covers what the claims stop short of: the handlers, the JSON, and the ids in an account.
