@@ -695,6 +695,94 @@ test "a misspelled query name is refused" {
   })
 }
 
+// The query names that README.md gives a GET route.
+fn names_taken(route: Str) -> List<Text> {
+  match route {
+    "/members" | "/vessels" | "/unverified" | "/crew/:crew/entries" => ["from", "limit"]
+    "/crew/:crew/totals" => ["on"]
+    "/crew/:crew/totals/:key" => ["on", "from", "limit"]
+    "/candidates" => ["verified", "unverified", "on", "from", "limit"]
+    else => []
+  }
+}
+
+// This asks the server for its routes, so it covers those that are added later.
+test "every GET route takes its own query names, and refuses any other" {
+  with_server(() => {
+    Season { ann, vessel, .. } = open_season()
+    (boss, crew) = (log_in("boss"), id_of(ann))
+    routes = scenarios.served_routes().filter(it => it.0 == "GET" and it.1 != "/healthz")
+    expect routes.size >= 11
+    for (_, route) in routes {
+      path = route.replace(":crew", crew).replace(":id", vessel).replace(":key", "all")
+      (needed, first_page) = match route {
+        "/candidates" => ("verified=all:1&", "0")
+        "/crew/:crew/totals/:key" => ("", "2026-01-01")
+        else => ("", "")
+      }
+
+      for (name, value) in [
+        ("verified", "all:1"),
+        ("unverified", "all:0"),
+        ("on", "2026-01-05"),
+        ("from", first_page),
+        ("limit", "5"),
+      ] {
+        spellings: List<Text> = [
+          name,
+          name.upper_ascii(),
+          name[1..],
+          "{name}s",
+          "{name}[]",
+          " {name}",
+        ]
+        for sent in spellings {
+          reply = boss.get("{path}?{needed}{sent.percent_encode()}={value}")
+          if names_taken(route).has(sent) {
+            expect reply.status() == 200
+          } else {
+            expect reply.status() == 400 and reply.text_at("field") == sent
+          }
+        }
+      }
+    }
+  })
+}
+
+test "a query name is either refused or heeded, however it's written" {
+  with_server(() => {
+    ann = open_season().ann
+    path = "/crew/{id_of(ann)}/totals"
+    for query in ["%6Fn=2026-01-05", "&on=2026-01-05&&"] {
+      expect ann.get("{path}?{query}").int_at("totals.all.verified") == 5
+    }
+
+    for (query, name) in [
+      ("date", "date"),
+      ("date=&on=", "date"),
+      ("%256Fn=", "%6Fn"),
+      ("%C3%B6n=", "ön"),
+    ] {
+      expect ann.get("{path}?{query}").text_at("field") == name
+    }
+
+    for query in ["=2026-01-05", "?on=2026-01-05", "on%3D2026-01-05", "%FF=1", "o%n=1"] {
+      expect ann.get("{path}?{query}").status() == 400
+    }
+  })
+}
+
+test "a misspelled name tells crew nothing about another's log" {
+  with_server(() => {
+    (ann, bob) = (open_season().ann, sign_up("bob"))
+    for part in ["entries", "totals", "totals/all"] {
+      hers = bob.get("/crew/{id_of(ann)}/{part}?date=1")
+      nobodys = bob.get("/crew/nobody/{part}?date=1")
+      expect hers.status() == 404 and hers.body == nobodys.body
+    }
+  })
+}
+
 // The whole server against a plain model
 //
 // This covers what the claims stop short of: the handlers, the JSON, and the ids in an account.
