@@ -21,8 +21,6 @@ SPEC.md is a short brief. These are the readings that the owner is likeliest to 
 - **Should staff be able to remove a member, or reject an entry?** Here they can't, and anyone can
   join. A stranger's 2,000 false entries stay in /unverified and in searches by unverified days, and
   keep their vessels from being deleted. One address can open 600 accounts an hour.
-- **Should a search refuse a parameter that it doesn't know?** Here it's ignored, so a misspelled
-  `verifed=deck:700` beside another minimum finds people who don't have those days.
 - **Should counters be smaller?** Here one may list over 10,000 choices. A search of 10,000 candidates
   by ten such counters always times out. One by ten counters of 150 choices takes a second.
 
@@ -34,6 +32,7 @@ SPEC.md is a short brief. These are the readings that the owner is likeliest to 
    Every other day that I logged is shown with the reason that it was left out.
 5. An entry is verified only as a verifier saw it, and nobody verifies their own.
 6. Only I can change my entries, and other crew can't see them.
+7. A query with a misspelled name is refused, and never answered as a different question.
 
 ## Other rules
 - Dates are calendar days, and an entry includes both its first and its last. Today is the date in

@@ -61,7 +61,10 @@ before it may. Anyone can join, as crew. Under /crew/:crew, crew can read only t
 - An activity is `at_sea`, `at_anchor`, `in_port`, `standby` or `shipyard`.
 - A verifier gets 409 if the entry is no longer at their `revision`. A withdrawal with no body skips
   that check.
-- A long list takes a `limit` of up to 200, and gives a `next` to send back as `from`.
+- The lists of members, vessels, entries, candidates and a counter's days take a `limit` of up to 200,
+  and give a `next` to send back as `from`.
+- A GET route refuses any query name that it doesn't take, with 400 and the name in `field`. Case
+  matters.
 - A write that repeats an `idempotency-key` header gets the first reply.
 - Day by day, `runs` lists consecutive days with the `entries` that include them. A run's `status` is
   `verified` or `unverified`, with the one `counted_entry`, or else `left_out`, with the first `reason`
@@ -113,7 +116,7 @@ requests would pass too.
 vessel, a field or a vessel that's in use still fits or stays, and the limits on rows.
 
 **Only tested:**
-- That valid requests are accepted, and each route's least role.
+- That valid requests are accepted, each route's least role, and that unknown query names are refused.
 - What handlers pass to the proved functions: the date, the member, and the list of members in the
   order of joining. Also reading `KEY:DAYS`, writing JSON, and the dates, reasons and ids in an account.
   A scene compares totals, accounts, lists and searches with a plain model, after generated edits and

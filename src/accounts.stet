@@ -7,6 +7,7 @@ import server/members
 import server/verbs { Verbs }
 import ./access { Role }
 import ./paging { Paging }
+import ./query
 import ./state { database, State }
 
 pub fn add_routes(edit router: http.Router<Text>) {
@@ -52,11 +53,13 @@ fn view(member: members.Member) -> MemberView {
   MemberView { id: member.id, name: member.name, role: access.role_at(member.role) }
 }
 
-fn show_self(caller: SignedIn<Text>) -> MemberView {
+fn show_self(caller: SignedIn<Text>, request: Request) -> MemberView {
+  query.check_empty(request)
   view(error.found(database.members().get(caller.id)))
 }
 
-fn list(_: Staff<Text>, paging: Paging) -> MemberList {
+fn list(_: Staff<Text>, request: Request, paging: Paging) -> MemberList {
+  query.check_names(request, paging)
   page = database.members().list(paging.from, paging.limit)
   MemberList { members: page.items.map(member => view(member)), next: page.next }
 }

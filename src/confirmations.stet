@@ -8,6 +8,7 @@ import ./access { Verifier }
 import ./entries { EntryList }
 import ./entry { Confirmation, Entry }
 import ./paging { Paging }
+import ./query
 import ./state { database }
 
 pub fn add_routes(edit router: http.Router<Text>) {
@@ -17,6 +18,7 @@ pub fn add_routes(edit router: http.Router<Text>) {
 }
 
 fn list_unverified(verifier: Verifier, request: Request, paging: Paging) -> EntryList {
+  query.check_names(request, paging)
   database.read(request, state => {
     viewer = access.viewer_for(verifier.caller)
     rows = state.entries.all_by(it => it.unverified)

@@ -4,6 +4,7 @@ import json { Json }
 import server/http { Request, Response, SignedIn, Staff }
 import server/verbs { Verbs }
 import ./counter { Counter }
+import ./query
 import ./route_options
 import ./state { database }
 import ./vessel { Key }
@@ -20,6 +21,7 @@ data CounterList is Json { counters: Map<Text, Counter> }
 
 // The list can have millions of choices, so its JSON is written in the read, which shares the core.
 fn list(_: SignedIn<Text>, request: Request) -> Response {
+  query.check_empty(request)
   database.read(request, state => {
     http.json_of(200, CounterList { counters: state.counters.all().to_map() })
   })

@@ -9,6 +9,7 @@ import server/verbs { Verbs }
 import ./access
 import ./entry { Activity, Confirmation, Day, earliest_day, Entry, Period }
 import ./paging { Paging }
+import ./query
 import ./state { database, State }
 import ./totals
 import ./vessel { Key }
@@ -66,6 +67,7 @@ fn list(caller: SignedIn<Text>, request: Request, crew: Str, paging: Paging) -> 
   }
 
   check_log(caller, crew)
+  query.check_names(request, paging)
   database.read(request, state => {
     viewer = access.viewer_for(caller)
     page = state.entries.all()

@@ -3,6 +3,7 @@ import error
 import json { Json }
 import server/http { Request, Response, SignedIn, Staff }
 import server/verbs { Verbs }
+import ./query
 import ./state { database }
 import ./vessel { Field, Key }
 
@@ -17,6 +18,7 @@ pub fn add_routes(edit router: http.Router<Text>) {
 data FieldList is Json { fields: Map<Text, Field> }
 
 fn list(_: SignedIn<Text>, request: Request) -> FieldList {
+  query.check_empty(request)
   database.read(request, state => FieldList { fields: state.fields.all().to_map() })
 }
 

@@ -8,6 +8,7 @@ import server/verbs { Verbs }
 import ./access { Recruiter, Viewer }
 import ./counter { Counter, Fleet }
 import ./paging { PageSize }
+import ./query
 import ./route_options
 import ./state { database, State }
 import ./tally { Evidence }
@@ -251,6 +252,7 @@ fn as_candidate(
 data CandidateList is Json { on: Date, matches: Int, candidates: List<Candidate>, next: Int? }
 
 fn search(recruiter: Recruiter, request: Request, wanted: Search) -> CandidateList {
+  query.check_names(request, wanted)
   on = wanted.on else totals.today()
   accounts = database.members()
   database.read(request, state => {

@@ -13,6 +13,7 @@ import ./entries
 import ./entry { earliest_day, Entry }
 import ./explanation { Reason, Run }
 import ./paging { PageSize }
+import ./query
 import ./route_options
 import ./state { database, State }
 import ./tally { Evidence }
@@ -110,6 +111,7 @@ fn list(caller: SignedIn<Text>, request: Request, crew: Str, wanted: OnDate) -> 
   }
 
   entries.check_log(caller, crew)
+  query.check_names(request, wanted)
   on = wanted.on else today()
   database.read(request, state => total_list(state, access.viewer_for(caller), crew, on))
 }
@@ -194,6 +196,7 @@ fn show_days(
   }
 
   entries.check_log(caller, crew)
+  query.check_names(request, wanted)
   on = wanted.on else today()
   database.read(request, state => day_list(state, access.viewer_for(caller), crew, key, wanted, on))
 }

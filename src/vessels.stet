@@ -5,6 +5,7 @@ import json { Json }
 import server/http { Created, Reply, Request, Response, SignedIn, Staff }
 import server/verbs { Verbs }
 import ./paging { Paging }
+import ./query
 import ./state { database, State }
 import ./vessel { Vessel }
 
@@ -26,13 +27,15 @@ data VesselList is Json { vessels: List<VesselView>, next: Text? }
 fn view(id: Str, vessel: Vessel) -> VesselView { VesselView { id, vessel: Flat(vessel) } }
 
 fn list(_: SignedIn<Text>, request: Request, paging: Paging) -> VesselList {
+  query.check_names(request, paging)
   database.read(request, state => {
     page = state.vessels.all().page(paging.from, paging.limit, (id, vessel) => view(id, vessel))
     VesselList { vessels: page.items, next: page.next }
   })
 }
 
-fn show(_: SignedIn<Text>, id: Str) -> VesselView {
+fn show(_: SignedIn<Text>, request: Request, id: Str) -> VesselView {
+  query.check_empty(request)
   view(id, error.found(database.state().vessels.get(id)))
 }
 
