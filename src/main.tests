@@ -449,10 +449,12 @@ fn log_verified(member: TestClient, body: Str) -> Reply {
 }
 
 // Returns the verified and the unverified total.
-fn deck_totals(member: TestClient, on: Str = "") -> (Int, Int) {
+fn totals_in(member: TestClient, key: Str, on: Str = "") -> (Int, Int) {
   reply = member.get("/crew/{id_of(member)}/totals?on={on}")
-  (reply.int_at("totals.deck.verified"), reply.int_at("totals.deck.unverified"))
+  (reply.int_at("totals.{key}.verified"), reply.int_at("totals.{key}.unverified"))
 }
+
+fn deck_totals(member: TestClient, on: Str = "") -> (Int, Int) { totals_in(member, "deck", on) }
 
 test "totals follow the date, confirmations and corrections to a vessel" {
   with_server(() => {
@@ -780,6 +782,47 @@ test "a misspelled name tells crew nothing about another's log" {
       nobodys = bob.get("/crew/nobody/{part}?date=1")
       expect hers.status() == 404 and hers.body == nobodys.body
     }
+  })
+}
+
+// Withdrawals
+
+// Returns the id of the later part.
+fn split_at(owner: TestClient, id: Str, at: Str) -> Text {
+  owner.post("/entries/{id}/split", json.object().put("at", at).finish()).text_at("entries.1.id")
+}
+
+// Returns the ids of January's 1st, its 2nd to 15th, which is at revision 2, and the rest.
+fn Season.split_in_three(self) -> (Text, Text, Text) {
+  first = @confirmed.text_at("id")
+  second = split_at(@ann, first, "2026-01-02")
+  (first, second, split_at(@ann, second, "2026-01-16"))
+}
+
+// Vera confirms one of Ann's entries, or withdraws that.
+fn Season.send(self, method: Str, id: Str, revision: Int) -> Reply {
+  seen = json.object().put("revision", revision).finish()
+  @vera.call(method, "/crew/{id_of(@ann)}/entries/{id}/confirmation", seen)
+}
+
+test "a withdrawal reaches the parts that were split off" {
+  with_server(() => {
+    season = open_season()
+    (a, b, c) = season.split_in_three()
+    expect season.send("DELETE", b, 1).status() == 409
+    expect totals_in(season.ann, "all") == (31, 0)
+
+    reply = season.send("DELETE", b, 2)
+    expect totals_in(season.ann, "all") == (0, 31)
+    expect reply.text_at("id") == b and reply.json_at("is_verified") == "false"
+    expect reply.json_at("also_withdrawn") == json.encode([a, c])
+
+    kill()
+    start([])
+    expect totals_in(season.ann, "all") == (0, 31)
+    expect season.send("DELETE", b, 2).json_at("also_withdrawn") == "[]"
+    expect season.send("PUT", c, 1).status() == 200
+    expect totals_in(season.ann, "all") == (16, 15)
   })
 }
 
