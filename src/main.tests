@@ -802,7 +802,7 @@ fn Season.split_in_three(self) -> (Text, Text, Text) {
 // Vera confirms one of Ann's entries, or withdraws that.
 fn Season.send(self, method: Str, id: Str, revision: Int) -> Reply {
   seen = json.object().put("revision", revision).finish()
-  @vera.call(method, "/crew/{id_of(@ann)}/entries/{id}/confirmation", seen)
+  @vera.call(method, "/crew/{@confirmed.text_at("crew")}/entries/{id}/confirmation", seen)
 }
 
 test "a withdrawal reaches the parts that were split off" {
@@ -826,6 +826,49 @@ test "a withdrawal reaches the parts that were split off" {
   })
 }
 
+test "it reaches them after the original is gone, but not a part that was confirmed anew" {
+  with_server(() => {
+    season = open_season()
+    (ann, (a, b, c)) = (season.ann, season.split_in_three())
+    expect ann.delete("/entries/{a}").status() == 204
+    as_bosun = period(season.vessel, "2026-01-16..2026-01-31", role: "bosun")
+    expect confirm(season.vera, ann.put("/entries/{c}", as_bosun)).status() == 200
+
+    d = split_at(ann, b, "2026-01-10")
+    expect season.send("DELETE", d, 1).json_at("also_withdrawn") == json.encode([b])
+    expect totals_in(ann, "all") == (16, 14)
+  })
+}
+
+fn stop_clock() { scenarios.main_host().set_clock_speed(0) }
+
+test "an entry that was confirmed separately keeps its confirmation, even from the same instant" {
+  with_server(() => {
+    stop_clock()
+    season = open_season()
+    logged = season.ann.post("/entries", period(season.vessel, "2026-02-01..2026-02-28"))
+    expect confirm(season.vera, logged).json_at("confirmation")
+      == season.confirmed.json_at("confirmation")
+
+    expect season.send("DELETE", season.confirmed.text_at("id"), 1).json_at("also_withdrawn")
+      == "[]"
+    expect totals_in(season.ann, "all") == (28, 31)
+  })
+}
+
+test "a split that races a withdrawal can't keep a part verified" {
+  with_server(() => {
+    season = open_season()
+    (a, _, c) = season.split_in_three()
+    statuses = simulate(only: [], () => tasks.map_index(2, i => {
+      if i == 0 { return season.send("DELETE", a, 2).status() }
+      season.ann.post("/entries/{c}/split", `{"at":"2026-01-20"}`).status()
+    }))
+
+    expect statuses == [200, 201] and totals_in(season.ann, "all") == (0, 31)
+  })
+}
+
 // The whole server against a plain model
 //
 // This covers what the claims stop short of: the handlers, the JSON, and the ids in an account.
@@ -843,7 +886,9 @@ type Action =
   | crash
 
 type Actions = List<Action> where it.size <= 12
-data Logged { id: Text, owner: Sailor, stay: Stay, revision: Int = 1 }
+
+// `confirmation` says which one a verified entry carries, by the order in which they were given.
+data Logged { id: Text, owner: Sailor, stay: Stay, revision: Int = 1, confirmation: Int? = none }
 
 // The lists are in the order of `Sailor`, and `vessels` has the ids of the samples' fleet.
 data Agency {
@@ -853,6 +898,7 @@ data Agency {
   vessels: Map<Text, Text>,
   terms: Terms,
   logged: List<Logged> = [],
+  confirmations_given: Int = 0,
 }
 
 fn date_of(day_number: Int) -> Text { Date.from_day_number(day_number).text() }
@@ -880,11 +926,34 @@ fn Agency.body_for(self, stay: Stay) -> Text {
   )
 }
 
-fn Agency.confirm(edit self, at: Int) {
+fn Agency.send_as_verifier(self, method: Str, at: Int) -> Reply {
   Logged { id, owner, revision, .. } = @logged[at]
   path = "/crew/{@ids[Int(owner)]}/entries/{id}/confirmation"
-  expect @boss.put(path, json.object().put("revision", revision).finish()).status() == 200
+  @boss.call(method, path, json.object().put("revision", revision).finish())
+}
+
+fn Agency.confirm(edit self, at: Int) {
+  expect @send_as_verifier("PUT", at).status() == 200
+  if @logged[at].stay.is_verified { return }
+  @confirmations_given += 1
   @logged[at].stay.is_verified = true
+  @logged[at].confirmation = @confirmations_given
+}
+
+fn Agency.withdraw(edit self, at: Int) {
+  named = copy @logged[at]
+  var others = List<Logged>()
+  for edit it in @logged {
+    if it.confirmation is none or it.confirmation != named.confirmation { continue }
+    it.stay.is_verified = false
+    it.confirmation = none
+    if it.id != named.id { others.push(it) }
+  }
+
+  others.sort_by(it => min(it.stay.from, it.stay.to))
+  reply = @send_as_verifier("DELETE", at)
+  expect reply.status() == 200
+  expect reply.json_at("also_withdrawn") == json.encode(others.map(it => it.id))
 }
 
 // Takes the action on both the server and the model.
@@ -915,6 +984,7 @@ fn Agency.act(edit self, action: Action) {
           ..was,
           stay: Stay { ..stay, is_verified: false },
           revision: was.revision + 1,
+          confirmation: none,
         }
       }
     }
@@ -933,14 +1003,12 @@ fn Agency.act(edit self, action: Action) {
           id: reply.text_at("entries.1.id"),
           owner: was.owner,
           stay: Stay { ..was.stay, from: cut, to },
+          confirmation: was.confirmation,
         })
       }
     }
     :confirm(_) => @confirm(at)
-    :withdraw(_) => {
-      expect @boss.delete("/crew/{@ids[Int(was.owner)]}{path}/confirmation").status() == 200
-      @logged[at].stay.is_verified = false
-    }
+    :withdraw(_) => @withdraw(at)
     :delete(_) => {
       expect owner.delete(path).status() == 204
       @logged.remove(at)
@@ -1006,9 +1074,13 @@ fn Agency.ids_listed(self, path: Str) -> List<Text> {
   ids
 }
 
-fn Agency.check(self, least: Int) {
+fn Agency.check_unverified(self) {
   expect @ids_listed("/unverified")
     == @logged.filter(it => not it.stay.is_verified).map(it => it.id)
+}
+
+fn Agency.check(self, least: Int) {
+  @check_unverified()
   for sailor in Sailor.all {
     reply = @boss.get("/crew/{@ids[Int(sailor)]}/totals?on={@on()}")
     expect (reply.int_at("totals.c.verified"), reply.int_at("totals.c.unverified"))
@@ -1042,6 +1114,28 @@ test "totals, accounts and searches agree with a plain model" (
       agency.act(action)
       agency.check(least)
     }
+  })
+}
+
+// The test above seldom splits a confirmed entry and then withdraws from it. This one starts with
+// three confirmed entries that look just alike, and cuts them up.
+test "a withdrawal removes just its own confirmation, however the entries were split" (
+  cuts: [(u8, SmallDay); 8],
+  actions: Actions,
+  last: u8,
+) {
+  set_time_limit(5m)
+  with_server(() => {
+    stop_clock()
+    var agency = open_agency(Terms {})
+    for sailor in [Sailor.ann, :ann, :bo] { agency.act(:log(sailor, Stay { from: 0, to: 24 })) }
+    for (pick, cut) in cuts { agency.act(:split(pick, cut)) }
+    for action in actions + [:withdraw(last)] {
+      agency.act(action)
+      agency.check_unverified()
+    }
+
+    agency.check(1)
   })
 }
 
