@@ -48,7 +48,7 @@ fn confirm(verifier: Verifier, request: Request, crew: Str, id: Str, seen: Seen)
     seen.check_current(entry)
     if not entry.is_verified() {
       name = error.found(tx.members.get(tx.user_id)).name
-      entry.confirmation = Confirmation { verifier: tx.user_id, name, at: tx.now }
+      entry.confirmation = Confirmation { id: tx.new_id(), verifier: tx.user_id, name, at: tx.now }
       state.entries.put((crew, id), Private(crew, entry))
     }
 

@@ -1,6 +1,7 @@
 // An entry in a crew member's log.
 import json { Json }
 import time { Date }
+import server/store
 import ./vessel { Key }
 
 // A calendar day, as the number of days since 1970-01-01.
@@ -17,13 +18,29 @@ pub data Period { vessel: Text, role: Key, activity: Activity, first_day: Day, l
   where earliest_day <= first_day <= last_day
 
 // The verifier's name is kept here, so that a day can still be justified after they've left.
-pub data Confirmation { verifier: Text, name: Text, at: Moment }
-pub Confirmation is Json
+// `id` tells apart two that were given at the same instant. Those saved before it existed have
+// none.
+pub data Confirmation { verifier: Text, name: Text, at: Moment, id: Text? = none }
+pub Confirmation is Json { skip id }
+pub Confirmation is store.Row
 
 // `revision` goes up whenever the period changes.
 pub data Entry { period: Period, revision: Int = 1, confirmation: Confirmation? = none }
 
 pub fn Entry.is_verified(self) -> Bool { @confirmation is not none }
+
+// Whether two entries of a log carry one and the same confirmation. Its parts always have the same
+// details, so those only decide between confirmations that have no id.
+pub fn Entry.shares_confirmation_with(self, other: Entry) -> Bool {
+  mine = @confirmation else return false
+  theirs = other.confirmation else return false
+  mine.id == theirs.id
+    and mine.verifier == theirs.verifier
+    and mine.at == theirs.at
+    and @period.vessel == other.period.vessel
+    and @period.role == other.period.role
+    and @period.activity == other.period.activity
+}
 
 pub spec fn Entry.includes(self, day: Int) -> Bool { @period.first_day <= day <= @period.last_day }
 

@@ -51,6 +51,10 @@ pub spec fn State.log_of(self, crew: Str) -> [Entry] {
   })
 }
 
+pub spec fn State.entry_at(self, crew: Str, id: Str) -> Entry? {
+  access.contents(try @entries.row((crew, id)))
+}
+
 pub spec fn State.has_entry(self, crew: Str, entry: Entry) -> Bool {
   any id: Text {
     @entries.row((crew, id)) is some(stored) and access.contents(stored) == some(entry)
@@ -102,6 +106,11 @@ pub State is saved_state.Stored {
       entries_are_in_own_logs(before, after),
     )
     proved require kept_in_own_log
+
+    // This is proved but not tested, which would take a pass over the log for each part.
+    if not tx.skips_proof {
+      proved require withdrawals_are_whole(before, after, tx)
+    }
 
     // These two aren't proved. A proof can't see `staff_role`, which main sets, and starts from any
     // rows at all, so it would let an entry on a missing vessel be split.
@@ -171,6 +180,18 @@ fn State.has_whole_of(self, crew: Str, entry: Entry) -> Bool {
   prove every (key, row) in log { key.0 == crew and identical(@entries.row(key), some(row)) }
   prove every ((_, id), row) in log { identical(@entries.row((crew, id)), some(row)) }
   log.any(((_, row)) => opened(row) is some(whole) and entry.is_part_of(whole))
+}
+
+// A confirmation that's taken from another member's entry is left on none of their entries.
+spec fn withdrawals_are_whole(before: State, after: State, tx: Tx) -> Bool {
+  every crew: Text, id: Text, other_id: Text {
+    if crew != tx.user_id
+        and before.entry_at(crew, id) is some(was)
+        and after.entry_at(crew, id)?.confirmation != was.confirmation
+        and after.entry_at(crew, other_id) is some(other) {
+      not other.shares_confirmation_with(was)
+    }
+  }
 }
 
 fn revisions_advance(before: State, after: State) -> Bool {

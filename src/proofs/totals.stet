@@ -28,10 +28,6 @@ pub proof fn loaded_log_gives_same_totals(
   tally.same_offers_give_same_totals(loaded, stored, window)
 }
 
-spec fn entry_at(state: State, crew: Str, id: Str) -> Entry? {
-  access.contents(try state.entries.row((crew, id)))
-}
-
 pub proof fn stored_parts_give_same_totals(
   before: State,
   after: State,
@@ -43,9 +39,8 @@ pub proof fn stored_parts_give_same_totals(
   later: Entry,
 ) {
   require whole.divides_into(earlier, later)
-  require entry_at(before, owner, id) == some(whole), entry_at(before, owner, later_id) is none
-  require entry_at(after, owner, id) == some(earlier),
-    entry_at(after, owner, later_id) == some(later)
+  require before.entry_at(owner, id) == some(whole), before.entry_at(owner, later_id) is none
+  require after.entry_at(owner, id) == some(earlier), after.entry_at(owner, later_id) == some(later)
   require every crew: Text, other: Text {
     (crew == owner and (other == id or other == later_id))
       or identical(after.entries.row((crew, other)), before.entries.row((crew, other)))
