@@ -15,9 +15,6 @@ SPEC.md is a short brief. These are the readings that the owner is likeliest to 
   confirmations, even if the member of staff who corrects it has logged time on it.
 - **May staff be candidates?** Here they may. One can then raise their own verified total, by
   correcting a vessel or by making a second account a verifier.
-- **Should a withdrawal reach the parts that were split off an entry?** Here it reaches one entry. So
-  crew who split a confirmed year into days leave 365 confirmations to withdraw. Nor does a withdrawal
-  have to name a revision. One that doesn't isn't told of a split since the verifier looked.
 - **Should staff be able to remove a member, or reject an entry?** Here they can't, and anyone can
   join. A stranger's 2,000 false entries stay in /unverified and in searches by unverified days, and
   keep their vessels from being deleted. One address can open 600 accounts an hour.
@@ -33,6 +30,8 @@ SPEC.md is a short brief. These are the readings that the owner is likeliest to 
 5. An entry is verified only as a verifier saw it, and nobody verifies their own.
 6. Only I can change my entries, and other crew can't see them.
 7. A query with a misspelled name is refused, and never answered as a different question.
+8. Once a confirmation is withdrawn, no day is verified by it, however the entry was split, and every
+   other confirmation stands.
 
 ## Other rules
 - Dates are calendar days, and an entry includes both its first and its last. Today is the date in

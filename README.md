@@ -61,6 +61,11 @@ before it may. Anyone can join, as crew. Under /crew/:crew, crew can read only t
 - An activity is `at_sea`, `at_anchor`, `in_port`, `standby` or `shipyard`.
 - A verifier gets 409 if the entry is no longer at their `revision`. A withdrawal with no body skips
   that check.
+- A withdrawal removes that confirmation from every part that was split from the same entry and still
+  carries it. The reply is the entry, with the other parts' ids in `also_withdrawn`, by their first days.
+- Confirmations that were saved before withdrawals did that have no id. Among those, a log's entries
+  with the same verifier, time of confirming, vessel, role and activity are taken to share one, even if
+  they were confirmed separately.
 - The lists of members, vessels, entries, candidates and a counter's days take a `limit` of up to 200,
   and give a `next` to send back as `from`.
 - A GET route refuses any query name that it doesn't take, with 400 and the name in `field`. Case
@@ -105,6 +110,8 @@ These hold for any stored entries, vessels and counters.
   owner confirms it, and under their own id.
 - An entry whose details change gets a higher revision. Its owner can carry a confirmation over only
   to a part of an entry that had it.
+- No route takes a confirmation from another member's entry and leaves it on any other in that log. A
+  withdrawal changes nothing else in those entries, and no other entry (src/confirmations.stet).
 - No route saves a vessel or a counter that fails the check against the fields.
 
 **Where the proofs stop.** They take the store library's word for its rows. A proof about a reply
@@ -123,7 +130,9 @@ vessel, a field or a vessel that's in use still fits or stays, and the limits on
   crashes.
 - That a confirmation or a withdrawal for an old revision is refused, and who may withdraw one.
 - That amending an entry to fewer days removes its confirmation, and the verifier's name on one.
-- What it means to fit a field or to be a part of an entry, and the names in `unmet_terms`.
+- What it means to fit a field, to be a part of an entry or to carry the same confirmation, and that
+  separate confirmations get different ids. Also the names in `unmet_terms`, and the ids in
+  `also_withdrawn`.
 - That no other reply or refusal tells crew anything about another's log. Timing isn't compared.
 - Surviving crashes and retries.
 

@@ -1,15 +1,16 @@
 // The routes by which verifiers confirm entries.
 import error
+import format { Flat }
 import json { Json }
 import server/http { Request, Response }
 import server/private_rows { Private }
 import server/verbs { Verbs }
-import ./access { Verifier }
-import ./entries { EntryList }
-import ./entry { Confirmation, Entry }
+import ./access { Verifier, Viewer }
+import ./entries { EntryList, EntryView }
+import ./entry { Confirmation, Day, Entry }
 import ./paging { Paging }
 import ./query
-import ./state { database }
+import ./state { database, EntryKey, State }
 
 pub fn add_routes(edit router: http.Router<Text>) {
   router.read("GET /unverified", list_unverified)
@@ -56,6 +57,8 @@ fn confirm(verifier: Verifier, request: Request, crew: Str, id: Str, seen: Seen)
   })
 }
 
+data Withdrawal is Json { entry: Flat<EntryView>, also_withdrawn: List<Text> }
+
 // Without a body, this applies to the entry as it now is.
 fn withdraw(
   verifier: Verifier,
@@ -69,10 +72,57 @@ fn withdraw(
   database.write(request, verifier.caller, (state, tx) => {
     viewer = access.writer_for(tx)
     viewer.permit_verifying(crew)
-    var entry = viewer.open(error.found(state.entries.get((crew, id))))
+    entry = viewer.open(error.found(state.entries.get((crew, id))))
     if seen is some(named) { named.check_current(entry) }
-    entry.confirmation = none
-    state.entries.put((crew, id), Private(crew, entry))
-    http.json_of(200, entries.view(crew, id, entry))
+    parts = withdraw_stored(edit state, viewer, crew, entry)
+    http.json_of(200, Withdrawal {
+      entry: Flat(entries.view(crew, id, Entry { ..entry, confirmation: none })),
+      also_withdrawn: parts.filter(part => part != id),
+    })
   })
+}
+
+// Removes `named`'s confirmation from each entry of the log that carries it, and returns their ids
+// in the order of their first days.
+fn withdraw_stored(edit state: State, viewer: Viewer, crew: Str, named: Entry) -> List<Text> {
+  claim if succeeds {
+    every key: EntryKey { is_withdrawn_at(old state, state, crew, named, key) }
+  }
+
+  before = copy state
+  var parts = List<(Day, Text)>()
+  for row in before.entries.all().under(crew) {
+    invariant every key: EntryKey {
+      if _rest.rows_left().has(key) {
+        identical(state.entries.row(key), before.entries.row(key))
+      } else {
+        is_withdrawn_at(before, state, crew, named, key)
+      }
+    }
+
+    entry = viewer.open(row.value())
+    if not entry.shares_confirmation_with(named) { continue }
+    parts.push((entry.period.first_day, row.key().1))
+    state.entries.put(row.key(), Private(crew, Entry { ..entry, confirmation: none }))
+  }
+
+  parts.sorted().map(((_, id)) => id)
+}
+
+// An entry that carried the confirmation has lost just that, and any other row is as it was.
+spec fn is_withdrawn_at(
+  before: State,
+  after: State,
+  crew: Str,
+  named: Entry,
+  key: EntryKey,
+) -> Bool {
+  if key.0 == crew
+      and before.entry_at(crew, key.1) is some(was)
+      and was.shares_confirmation_with(named) {
+    after.entry_at(crew, key.1) == some(Entry { ..was, confirmation: none })
+      and after.entries.row(key)?.owner == crew
+  } else {
+    identical(after.entries.row(key), before.entries.row(key))
+  }
 }

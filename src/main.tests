@@ -850,6 +850,8 @@ test "an entry that was confirmed separately keeps its confirmation, even from t
     expect confirm(season.vera, logged).json_at("confirmation")
       == season.confirmed.json_at("confirmation")
 
+    kill()
+    start([])
     expect season.send("DELETE", season.confirmed.text_at("id"), 1).json_at("also_withdrawn")
       == "[]"
     expect totals_in(season.ann, "all") == (28, 31)
@@ -1126,8 +1128,8 @@ test "a withdrawal removes just its own confirmation, however the entries were s
 ) {
   set_time_limit(5m)
   with_server(() => {
-    stop_clock()
     var agency = open_agency(Terms {})
+    stop_clock()
     for sailor in [Sailor.ann, :ann, :bo] { agency.act(:log(sailor, Stay { from: 0, to: 24 })) }
     for (pick, cut) in cuts { agency.act(:split(pick, cut)) }
     for action in actions + [:withdraw(last)] {

@@ -134,16 +134,38 @@ def check_pages_near_cpu_limit(boss, crew):
         size = max(1, min(round(size * (CPU_LIMIT / took) ** 0.5), 200))
 
 
+def check_largest_withdrawal(boss, vessel):
+    """Bob splits a confirmed entry into a full log of single days, from the last day back."""
+    bob = call(None, "POST", "/join", {"name": "bob", "password": PASSWORD})
+    days = [str(date(2020, 1, 1) + timedelta(i)) for i in range(ENTRIES)]
+    period = {"vessel": vessel, "role": "deckhand", "activity": "at_sea"}
+    period |= {"first_day": days[0], "last_day": days[-1]}
+    ids = [call(bob["token"], "POST", "/entries", period, 201)["id"]]
+    log = f"/crew/{bob['id']}"
+    call(boss, "PUT", f"{log}/entries/{ids[0]}/confirmation", {"revision": 1})
+    for day in reversed(days[1:]):
+        parts = call(bob["token"], "POST", f"/entries/{ids[0]}/split", {"at": day}, 201)
+        ids.insert(1, parts["entries"][1]["id"])
+
+    named = ids.pop(ENTRIES // 2)
+    reply = timed(boss, "DELETE", f"{log}/entries/{named}/confirmation", {"revision": 1})
+    assert reply["also_withdrawn"] == ids
+    totals = call(boss, "GET", f"{log}/totals")["totals"]
+    assert totals["c0"] == {"verified": 0, "unverified": ENTRIES}
+
+
 def main():
     server = start()
     try:
         boss = call(None, "POST", "/login", {"name": "boss", "password": PASSWORD})["token"]
         ann = call(None, "POST", "/join", {"name": "ann", "password": PASSWORD})
-        fill_log(boss, ann["token"], define_everything(boss))
+        vessels = define_everything(boss)
+        fill_log(boss, ann["token"], vessels)
         timed(boss, "PUT", "/fields/rig", {"title": "Rig", "choices": ["motor", "sail"]})
         timed(boss, "DELETE", "/fields/rig", status=409)
         check_answers(boss, ann["id"])
         check_pages_near_cpu_limit(boss, ann["id"])
+        check_largest_withdrawal(boss, vessels[-1])
 
         server.kill()
         server.wait()
