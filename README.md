@@ -59,8 +59,7 @@ before it may. Anyone can join, as crew. Under /crew/:crew, crew can read only t
 | `GET /candidates?verified=KEY:DAYS&on=DATE` | recruiter | Those who meet every minimum. Repeat `verified`, or add `unverified` |
 
 - An activity is `at_sea`, `at_anchor`, `in_port`, `standby` or `shipyard`.
-- A verifier gets 409 if the entry is no longer at their `revision`. A withdrawal with no body skips
-  that check.
+- A verifier gets 400 without a `revision`, and 409 if the entry is no longer at it.
 - A withdrawal removes that confirmation from every part that was split from the same entry and still
   carries it. The reply is the entry, with the other parts' ids in `also_withdrawn`, by their first days.
 - Confirmations that were saved before withdrawals did that have no id. Among those, a log's entries

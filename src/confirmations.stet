@@ -59,21 +59,12 @@ fn confirm(verifier: Verifier, request: Request, crew: Str, id: Str, seen: Seen)
 
 data Withdrawal is Json { entry: Flat<EntryView>, also_withdrawn: List<Text> }
 
-// Without a body, this applies to the entry as it now is.
-fn withdraw(
-  verifier: Verifier,
-  request: Request,
-  crew: Str,
-  id: Str,
-  body: http.Body,
-  sent: http.Later<Seen>,
-) -> Response {
-  seen = if body.bytes.is_empty() { none } else { some(sent.read()) }
+fn withdraw(verifier: Verifier, request: Request, crew: Str, id: Str, seen: Seen) -> Response {
   database.write(request, verifier.caller, (state, tx) => {
     viewer = access.writer_for(tx)
     viewer.permit_verifying(crew)
     entry = viewer.open(error.found(state.entries.get((crew, id))))
-    if seen is some(named) { named.check_current(entry) }
+    seen.check_current(entry)
     parts = withdraw_stored(edit state, viewer, crew, entry)
     http.json_of(200, Withdrawal {
       entry: Flat(entries.view(crew, id, Entry { ..entry, confirmation: none })),

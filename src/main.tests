@@ -232,6 +232,11 @@ fn confirm(verifier: TestClient, logged: Reply) -> Reply {
   verifier.put(confirmation_path(logged), seen)
 }
 
+fn withdraw(verifier: TestClient, logged: Reply) -> Reply {
+  seen = json.object().put("revision", logged.int_at("revision")).finish()
+  verifier.call("DELETE", confirmation_path(logged), seen)
+}
+
 test "a verifier confirms an entry that's waiting, and can withdraw that" {
   with_server(() => {
     (ann, vic, rae) = (sign_up("ann"), hire("vic", "verifier"), hire("rae", "recruiter"))
@@ -242,7 +247,7 @@ test "a verifier confirms an entry that's waiting, and can withdraw that" {
     expect confirm(log_in("boss"), logged).text_at("confirmation.name") == "vic"
     expect vic.get("/unverified").int_at("entries.size") == 0
 
-    expect vic.delete(confirmation_path(logged)).json_at("is_verified") == "false"
+    expect withdraw(vic, logged).json_at("is_verified") == "false"
     expect vic.get("/unverified").int_at("entries.size") == 1
   })
 }
@@ -259,7 +264,7 @@ test "nor withdraws its confirmation, which stands after its verifier has left" 
     (boss, vic) = (log_in("boss"), hire("vic", "verifier"))
     logged = boss.post("/entries", period(register_aurora(), january))
     expect confirm(vic, logged).status() == 200
-    expect boss.delete(confirmation_path(logged)).status() == 403
+    expect withdraw(boss, logged).status() == 403
 
     expect vic.delete("/me").status() == 204
     wait(1m)
@@ -335,15 +340,13 @@ test "a withdrawal is refused if the entry was split after the verifier saw it" 
     (ann, boss) = (sign_up("ann"), log_in("boss"))
     logged = log_verified(ann, period(set_up_deck_time(), january))
     expect ann.post("/entries/{logged.text_at("id")}/split", `{"at":"2026-01-02"}`).status() == 201
-
-    // It would reach only the first day, and leave the other thirty verified.
     expect boss.call("DELETE", confirmation_path(logged), `{"revision":1}`).status() == 409
     expect deck_totals(ann) == (31, 0)
   })
 }
 
-test "a withdrawal whose revision can't be read is refused" {
-  body = each(`{}`, `{"revison":1}`, `{"revision":null}`, "1")
+test "a withdrawal whose revision is missing or can't be read is refused" {
+  body = each("", `{}`, `{"revison":1}`, `{"revision":null}`, "1")
   with_server(() => {
     (ann, boss) = (sign_up("ann"), log_in("boss"))
     logged = log_verified(ann, period(set_up_deck_time(), january))
@@ -809,6 +812,7 @@ test "a withdrawal reaches the parts that were split off" {
   with_server(() => {
     season = open_season()
     (a, b, c) = season.split_in_three()
+    expect season.vera.delete("/crew/{id_of(season.ann)}/entries/{b}/confirmation").status() == 400
     expect season.send("DELETE", b, 1).status() == 409
     expect totals_in(season.ann, "all") == (31, 0)
 
@@ -1195,7 +1199,7 @@ test "each role may use just the routes that README.md gives it" {
       (:recruiter, "GET", "/candidates?verified=deck:0", ""),
       (:verifier, "GET", "/unverified", ""),
       (:verifier, "PUT", confirmation, `{"revision":1}`),
-      (:verifier, "DELETE", confirmation, ""),
+      (:verifier, "DELETE", confirmation, `{"revision":1}`),
       (:staff, "GET", "/members", ""),
       (:staff, "PUT", "/members/{id_of(ann)}/role", `{"role":"recruiter"}`),
       (:staff, "PUT", "/fields/beam", length_field),
