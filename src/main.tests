@@ -875,6 +875,30 @@ test "a split that races a withdrawal can't keep a part verified" {
   })
 }
 
+// Staff's own vessels
+
+test "nobody changes the values of a vessel that they have a verified entry on" {
+  role = each("staff", "admin")
+  with_server(() => {
+    Season { vera, vessel, .. } = open_season()
+    (stan, sue, path) = (hire("stan", role), hire("sue", "staff"), "/vessels/{vessel}")
+    expect sue.put("/fields/rig", rig_field).status() == 200
+    confirmed = confirm(vera, stan.post("/entries", period(vessel, january)))
+    for body in [yacht(60), yacht(19), `{"name":"Aurora"}`, aurora.replace("54.5", "20")] {
+      status = stan.put(path, body).status()
+      expect totals_in(stan, "large") == (0, 0) and status == 403
+    }
+
+    expect stan.put(path, yacht(20, "Borealis")).status() == 200
+    expect sue.put(path, yacht(60)).status() == 200
+    expect totals_in(stan, "large") == (31, 0)
+
+    expect withdraw(vera, confirmed).status() == 200
+    expect stan.put(path, yacht(20)).status() == 200
+    expect totals_in(stan, "large") == (0, 0)
+  })
+}
+
 // The whole server against a plain model
 //
 // This covers what the claims stop short of: the handlers, the JSON, and the ids in an account.
