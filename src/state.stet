@@ -107,9 +107,10 @@ pub State is saved_state.Stored {
     )
     proved require kept_in_own_log
 
-    // This is proved but not tested, which would take a pass over the log for each part.
+    // These are proved but not tested, which would take a pass over a log for each changed row.
     if not tx.skips_proof {
       proved require withdrawals_are_whole(before, after, tx)
+      proved require own_vessels_keep_values(before, after, tx)
     }
 
     // These two aren't proved. A proof can't see `staff_role`, which main sets, and starts from any
@@ -190,6 +191,18 @@ spec fn withdrawals_are_whole(before: State, after: State, tx: Tx) -> Bool {
         and after.entry_at(crew, id)?.confirmation != was.confirmation
         and after.entry_at(crew, other_id) is some(other) {
       not other.shares_confirmation_with(was)
+    }
+  }
+}
+
+// Nobody changes the values of a vessel that they have a verified entry on.
+spec fn own_vessels_keep_values(before: State, after: State, tx: Tx) -> Bool {
+  every id: Text {
+    if after.entry_at(tx.user_id, id) is some(entry)
+        and entry.is_verified()
+        and before.vessels.row(entry.period.vessel) is some(was)
+        and after.vessels.row(entry.period.vessel) is some(vessel) {
+      vessel.values == was.values
     }
   }
 }

@@ -50,6 +50,15 @@ pub spec fn are_all_the_same(before: State, after: State) -> Bool {
   }
 }
 
+// Whether they give one member the same verified totals.
+pub spec fn are_same_verified(before: State, after: State, crew: Str) -> Bool {
+  opaque
+  every counter: Counter, window: Span {
+    stored_evidence(after, counter, crew).verified_total(window)
+      == stored_evidence(before, counter, crew).verified_total(window)
+  }
+}
+
 pub fn totals_of(counter: Counter, fleet: Fleet, log: [Entry], on: Date) -> Totals {
   claim result.follow_from(tally.evidence_of(counter, fleet, log), on)
 

@@ -3,10 +3,12 @@ import error
 import format { Flat }
 import json { Json }
 import server/http { Created, Reply, Request, Response, SignedIn, Staff }
+import server/saved_state { Tx }
 import server/verbs { Verbs }
 import ./paging { Paging }
 import ./query
 import ./state { database, State }
+import ./totals
 import ./vessel { Vessel }
 
 pub fn add_routes(edit router: http.Router<Text>) {
@@ -54,12 +56,18 @@ fn register(staff: Staff<Text>, request: Request, vessel: Vessel) -> Response {
 }
 
 fn correct(staff: Staff<Text>, request: Request, id: Str, vessel: Vessel) -> Response {
-  database.write(request, staff, (state, _) => {
-    if not state.vessels.has(id) { fail error.not_found() }
-    check_values(state, vessel)
-    state.vessels.put(id, vessel)
+  database.write(request, staff, (state, tx) => {
+    correct_stored(edit state, tx, id, vessel)
     http.json_of(200, view(id, vessel))
   })
+}
+
+fn correct_stored(edit state: State, tx: Tx, id: Str, vessel: Vessel) {
+  claim if succeeds { totals.are_same_verified(old state, state, tx.user_id) }
+
+  if not state.vessels.has(id) { fail error.not_found() }
+  check_values(state, vessel)
+  state.vessels.put(id, vessel)
 }
 
 fn delete(staff: Staff<Text>, request: Request, id: Str) -> Response {
