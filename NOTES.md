@@ -10,11 +10,6 @@ SPEC.md is a short brief. These are the readings that the owner is likeliest to 
   totals, until the entry at sea that it overlaps is confirmed too.
 - **Does "on any date" mean as it was known then?** Here it doesn't. It means the days served up to
   that date, by today's entries, confirmations, vessels and counters.
-- **Who describes a vessel?** Here staff do, so crew can't make a vessel larger than it is. They have
-  to ask staff to register one before they can log time on it. Correcting a vessel keeps its entries'
-  confirmations, even if the member of staff who corrects it has logged time on it.
-- **May staff be candidates?** Here they may. One can then raise their own verified total, by
-  correcting a vessel or by making a second account a verifier.
 - **Should staff be able to remove a member, or reject an entry?** Here they can't, and anyone can
   join. A stranger's 2,000 false entries stay in /unverified and in searches by unverified days, and
   keep their vessels from being deleted. One address can open 600 accounts an hour.
@@ -32,6 +27,7 @@ SPEC.md is a short brief. These are the readings that the owner is likeliest to 
 7. A query with a misspelled name is refused, and never answered as a different question.
 8. Once a confirmation is withdrawn, no day is verified by it, however the entry was split, and every
    other confirmation stands.
+9. Nobody changes their own verified total by correcting a vessel.
 
 ## Other rules
 - Dates are calendar days, and an entry includes both its first and its last. Today is the date in
@@ -51,10 +47,12 @@ SPEC.md is a short brief. These are the readings that the owner is likeliest to 
 - Amending an entry removes its confirmation, unless nothing changed. Splitting keeps it on both parts.
 - Confirming an entry again keeps the first confirmation. Any verifier but its owner may withdraw it.
 - A confirmation keeps the verifier's name, and stands after they lose the role or leave.
+- Staff describe vessels, so crew have to ask them to register one before logging time on it.
+  Correcting a vessel keeps its entries' confirmations.
 - A field can't be deleted, change its kind or lose a choice that a vessel or a counter uses. A vessel
   can't be deleted while an entry names it.
-- A candidate is any member who has an entry. Results are ordered by the total of the first `verified`
-  minimum, or else the first `unverified`, highest first, and then by who joined first.
+- A candidate is any member who has an entry, including staff. Results are ordered by the total of the
+  first `verified` minimum, or else the first `unverified`, highest first, and then by who joined first.
 - A long read, such as a search, gets 504 after 30 seconds, or 503 if too many are already waiting.
 - Staff give roles up to their own, to members below them.
 - Deleting an account deletes its entries. It needs the password, from ten minutes after logging in.

@@ -65,6 +65,10 @@ before it may. Anyone can join, as crew. Under /crew/:crew, crew can read only t
 - Confirmations that were saved before withdrawals did that have no id. Among those, a log's entries
   with the same verifier, time of confirming, vessel, role and activity are taken to share one, even if
   they were confirmed separately.
+- Whoever has a verified entry on a vessel gets 403 for changing, adding or removing any of its values,
+  even an admin. They may still rename it, and other staff may correct it.
+- Staff are otherwise trusted. They define counters and give roles, and we can't tell when one person
+  has two accounts.
 - The lists of members, vessels, entries, candidates and a counter's days take a `limit` of up to 200,
   and give a `next` to send back as `from`.
 - A GET route refuses any query name that it doesn't take, with 400 and the name in `field`. Case
@@ -111,6 +115,8 @@ These hold for any stored entries, vessels and counters.
   to a part of an entry that had it.
 - No route takes a confirmation from another member's entry and leaves it on any other in that log. A
   withdrawal changes nothing else in those entries, and no other entry (src/confirmations.stet).
+- No route lets anyone change the values of a vessel that they have a verified entry on. Correcting a
+  vessel leaves the verified totals of whoever does it as they were (src/vessels.stet).
 - No route saves a vessel or a counter that fails the check against the fields.
 
 **Where the proofs stop.** They take the store library's word for its rows. A proof about a reply

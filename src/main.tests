@@ -899,6 +899,20 @@ test "nobody changes the values of a vessel that they have a verified entry on" 
   })
 }
 
+test "verified time stops a correction only to that vessel, and only if a value really changes" {
+  with_server(() => {
+    (stan, vessel) = (hire("stan", "staff"), register_aurora())
+    other = stan.post("/vessels", aurora).text_at("id")
+    expect stan.post("/entries", period(vessel, january)).status() == 201
+    expect log_verified(stan, period(vessel, january)).status() == 200
+
+    respelled = `{"name":"Aurora","values":{"rig":"motor","length":54.50}}`
+    expect stan.put("/vessels/{vessel}", respelled).status() == 200
+    expect stan.put("/vessels/{vessel}", aurora.replace("motor", "sail")).status() == 403
+    expect stan.put("/vessels/{other}", yacht(60)).status() == 200
+  })
+}
+
 // The whole server against a plain model
 //
 // This covers what the claims stop short of: the handlers, the JSON, and the ids in an account.

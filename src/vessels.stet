@@ -5,6 +5,7 @@ import json { Json }
 import server/http { Created, Reply, Request, Response, SignedIn, Staff }
 import server/saved_state { Tx }
 import server/verbs { Verbs }
+import ./access
 import ./paging { Paging }
 import ./query
 import ./state { database, State }
@@ -65,9 +66,33 @@ fn correct(staff: Staff<Text>, request: Request, id: Str, vessel: Vessel) -> Res
 fn correct_stored(edit state: State, tx: Tx, id: Str, vessel: Vessel) {
   claim if succeeds { totals.are_same_verified(old state, state, tx.user_id) }
 
-  if not state.vessels.has(id) { fail error.not_found() }
+  was = error.found(state.vessels.get(id))
+  if vessel.values != was.values and has_verified_entry_on(state, tx, id) {
+    fail error.forbidden("you have verified time on this vessel, so someone else has to correct it")
+  }
+
   check_values(state, vessel)
   state.vessels.put(id, vessel)
+  proof totals.same_values_give_same_verified(old state, state, tx.user_id)
+}
+
+// Asks about the member whom a change is for.
+fn has_verified_entry_on(state: State, tx: Tx, id: Str) -> Bool {
+  claim if succeeds {
+    result == any entry_id: Text {
+      state.entry_at(tx.user_id, entry_id) is some(entry)
+        and entry.is_verified()
+        and entry.period.vessel == id
+    }
+  }
+
+  viewer = access.writer_for(tx)
+  for row in state.entries.all().under(tx.user_id) {
+    entry = viewer.open(row.value())
+    if entry.is_verified() and entry.period.vessel == id { return true }
+  }
+
+  false
 }
 
 fn delete(staff: Staff<Text>, request: Request, id: Str) -> Response {

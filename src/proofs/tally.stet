@@ -87,6 +87,19 @@ pub proof fn same_offers_give_same_totals(a: Evidence, b: Evidence, window: Span
   prove every day in first..end { a.falls_back(first, day) == b.falls_back(first, day) }
 }
 
+pub proof fn same_verified_offers_give_same_total(a: Evidence, b: Evidence, window: Span) {
+  require identical(a.counter, b.counter)
+  require every day: Int, credit: Credit {
+    if credit.is_verified { a.offers(day, credit) == b.offers(day, credit) }
+  }
+
+  claim a.verified_total(window) == b.verified_total(window)
+
+  prove every day in window.first..window.last + 1, credit: Credit {
+    if credit.is_verified { a.is_best(day, credit) == b.is_best(day, credit) }
+  }
+}
+
 pub proof fn days_between_gives_totals(counted: Tally, first: Int, end: Int) {
   require counted.adds_up()
   require every at, given in counted.credits {

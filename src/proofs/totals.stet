@@ -69,3 +69,31 @@ pub proof fn stored_parts_give_same_totals(
     tally.same_offers_give_same_totals(a, b, window)
   }
 }
+
+// A member's verified totals rest on their log, and the values of their verified entries' vessels.
+pub proof fn same_values_give_same_verified(before: State, after: State, crew: Str) {
+  require identical(after.entries, before.entries)
+  require every entry in before.log_of(crew) {
+    if entry.is_verified() {
+      after.vessels.row(entry.period.vessel)?.values
+        == before.vessels.row(entry.period.vessel)?.values
+    }
+  }
+
+  claim are_same_verified(before, after, crew)
+
+  prove every counter: Counter, window: Span {
+    stored_evidence(after, counter, crew).verified_total(window)
+      == stored_evidence(before, counter, crew).verified_total(window)
+  } by {
+    spec a = stored_evidence(after, counter, crew)
+    spec b = stored_evidence(before, counter, crew)
+    prove every entry in b.entries {
+      if entry.is_verified() {
+        counter.admits(a.vessels, entry.period) == counter.admits(b.vessels, entry.period)
+      }
+    }
+
+    tally.same_verified_offers_give_same_total(a, b, window)
+  }
+}
