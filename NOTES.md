@@ -1,20 +1,7 @@
 # Notes
 
 ## Open questions
-SPEC.md is a short brief. These are the readings that the owner is likeliest to want changed.
-- **Do verified and unverified days share a counter's cap and shipyard limit?** Here they do, and
-  verified days use them first. So the unverified total is what's pending on top of the verified one.
-- **May a search add the two totals?** Here it never does. It takes a minimum for each.
-- **Is a day in a shipyard and at sea a shipyard day?** Here it isn't, if the entry at sea qualifies
-  and is at least as well verified. So confirming a shipyard entry can lower the sum of the two
-  totals, until the entry at sea that it overlaps is confirmed too.
-- **Does "on any date" mean as it was known then?** Here it doesn't. It means the days served up to
-  that date, by today's entries, confirmations, vessels and counters.
-- **Should staff be able to remove a member, or reject an entry?** Here they can't, and anyone can
-  join. A stranger's 2,000 false entries stay in /unverified and in searches by unverified days, and
-  keep their vessels from being deleted. One address can open 600 accounts an hour.
-- **Should counters be smaller?** Here one may list over 10,000 choices. A search of 10,000 candidates
-  by ten such counters always times out. One by ten counters of 150 choices takes a second.
+None.
 
 ## Rules that must always hold
 1. A calendar day counts at most once in a counter, however many of my entries overlap it.
@@ -23,7 +10,7 @@ SPEC.md is a short brief. These are the readings that the owner is likeliest to 
 4. A day counts only if it meets the counter's terms, within its window, cap and shipyard limit.
    Every other day that I logged is shown with the reason that it was left out.
 5. An entry is verified only as a verifier saw it, and nobody verifies their own.
-6. Only I can change my entries, and other crew can't see them.
+6. Only I can change my entries, except that they all go if staff remove me. Other crew can't see them.
 7. A query with a misspelled name is refused, and never answered as a different question.
 8. Once a confirmation is withdrawn, no day is verified by it, however the entry was split, and every
    other confirmation stands.
@@ -32,12 +19,17 @@ SPEC.md is a short brief. These are the readings that the owner is likeliest to 
 ## Other rules
 - Dates are calendar days, and an entry includes both its first and its last. Today is the date in
   UTC, and is the default for `on`.
+- A total on a date is of the days served up to it, by today's entries, confirmations, vessels and
+  counters.
 - An entry lies between 1900-01-01 and today. Someone who is still aboard logs the days so far, and
   adds an adjoining entry later.
 - A window of N months ends on the date asked for, and begins the day after the same date N months
   earlier, or after that month's last day if it's shorter.
-- A cap and a shipyard limit apply to the whole window. Days fill them in this order, each kind
-  earliest first: verified, verified in a shipyard, unverified, unverified in a shipyard.
+- A cap and a shipyard limit apply to the whole window, and the two totals share them. Days fill them
+  in this order, each kind earliest first: verified, verified in a shipyard, unverified, unverified in
+  a shipyard.
+- A day both in a shipyard and at sea isn't a shipyard day, if the entry at sea qualifies and is at
+  least as well verified. So confirming a shipyard entry can lower the sum of the two totals.
 - A verified shipyard day that's over the limit still counts as unverified, if an unverified entry
   outside the shipyard qualifies for it.
 - A vessel has to meet all of a counter's conditions. `min` and `max` are included, and a vessel with no
@@ -53,8 +45,12 @@ SPEC.md is a short brief. These are the readings that the owner is likeliest to 
   can't be deleted while an entry names it.
 - A candidate is any member who has an entry, including staff. Results are ordered by the total of the
   first `verified` minimum, or else the first `unverified`, highest first, and then by who joined first.
-- A long read, such as a search, gets 504 after 30 seconds, or 503 if too many are already waiting.
-- Staff give roles up to their own, to members below them.
+- A search never adds the two totals. It takes a minimum for each.
+- A long read gets 504 after 30 seconds, as a search by the densest counters may, or 503 if too many
+  are already waiting.
+- Anyone may join. Staff give roles up to their own, to members below them.
+- Staff may remove a member below them, which does what deleting one's own account does. Within five
+  seconds no list or search shows their entries. Nobody can reject a single entry.
 - Deleting an account deletes its entries. It needs the password, from ten minutes after logging in.
   For a day, a verifier who repeats an `idempotency-key` still gets the reply that showed one of them.
 - A deleted account's name is free for anyone to take. Even the last admin may leave, and the server
