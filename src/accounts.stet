@@ -15,6 +15,7 @@ pub fn add_routes(edit router: http.Router<Text>) {
   router.read("GET /me", show_self)
   router.read("GET /members", list)
   router.write("PUT /members/:id/role", set_role)
+  router.write("DELETE /members/:id", remove)
 
   // These hash a password, so they get a longer time limit.
   router.with(members.slow, group => {
@@ -71,5 +72,13 @@ fn set_role(staff: Staff<Text>, request: Request, id: Str, new: NewRole) -> Resp
   database.write(request, staff, (_, tx) => {
     members.set_role(edit tx, id, new.role.level, members.as_staff(staff), database)
     http.json_of(200, view(error.found(tx.members.get(id))))
+  })
+}
+
+// The library lets staff remove only those below them. `on_removed` then deletes the log.
+fn remove(staff: Staff<Text>, request: Request, id: Str) -> Response {
+  database.write(request, staff, (_, tx) => {
+    members.remove_account(edit tx, id, members.as_staff(staff), database)
+    http.empty(204)
   })
 }

@@ -913,6 +913,69 @@ test "verified time stops a correction only to that vessel, and only if a value 
   })
 }
 
+// Removing members
+
+test "staff remove a stranger, whose entries are gone within five seconds" {
+  with_server(() => {
+    Season { ann, vera, .. } = open_season()
+    (sue, bob) = (hire("sue", "staff"), sign_up("bob"))
+    (bobs_id, anns_log) = (id_of(bob), "/crew/{id_of(ann)}/entries")
+    before = ann.get(anns_log).body
+    ghost = sue.post("/vessels", `{"name":"Ghost"}`).text_at("id")
+    expect bob.post("/entries", period(ghost, january)).status() == 201
+    expect sue.delete("/vessels/{ghost}").status() == 409
+
+    expect vera.delete("/members/{bobs_id}").status() == 403
+    expect sue.delete("/members/{bobs_id}").status() == 204
+    expect bob.get("/me").status() == 401
+    expect sue.get("/crew/{bobs_id}/entries").status() == 404
+    expect sue.delete("/members/{bobs_id}").status() == 404
+    expect sue.delete("/members/nobody").status() == 404
+
+    wait(5s)
+    expect vera.get("/unverified").int_at("entries.size") == 0
+    expect names_found(vera, "unverified=all:1").is_empty()
+    expect sue.delete("/vessels/{ghost}").status() == 204
+    expect ann.get(anns_log).body == before
+  })
+}
+
+test "staff remove only those below them" {
+  (caller_role, role) = (each(Role.staff, Role.admin), each(Role.all))
+  with_server(() => {
+    (sue, mo) = (hire("sue", caller_role.name), hire("mo", role.name))
+    expect sue.delete("/members/{id_of(sue)}").status() == 403
+    statuses = (sue.delete("/members/{id_of(mo)}").status(), mo.get("/me").status())
+    expect statuses == if Int(role) < Int(caller_role) { (204, 401) } else { (403, 200) }
+  })
+}
+
+test "a removed verifier's confirmations stand" {
+  with_server(() => {
+    Season { ann, vera, .. } = open_season()
+    expect hire("sue", "staff").delete("/members/{id_of(vera)}").status() == 204
+    wait(5s)
+    expect totals_in(ann, "all") == (31, 0)
+    expect ann.get("/crew/{id_of(ann)}/entries").text_at("entries.0.confirmation.name") == "vera"
+  })
+}
+
+test "whatever fails, a member who is removed while logging leaves no entry behind" {
+  with_server(() => {
+    (boss, bob, body) = (log_in("boss"), sign_up("bob"), period(register_aurora(), january))
+    path = "/members/{id_of(bob)}"
+    expect bob.post("/entries", body).status() == 201
+    replies = simulate(() => tasks.map_index(3, i => {
+      if i == 1 { boss.delete(path) } else { bob.post("/entries", body) }
+    }))
+
+    wait(5s)
+    is_removed = bob.get("/me").status() == 401
+    if replies[1].end is :status(204) { expect is_removed }
+    expect (boss.get("/unverified").int_at("entries.size") == 0) == is_removed
+  })
+}
+
 // The whole server against a plain model
 //
 // This covers what the claims stop short of: the handlers, the JSON, and the ids in an account.
@@ -1240,6 +1303,7 @@ test "each role may use just the routes that README.md gives it" {
       (:verifier, "DELETE", confirmation, `{"revision":1}`),
       (:staff, "GET", "/members", ""),
       (:staff, "PUT", "/members/{id_of(ann)}/role", `{"role":"recruiter"}`),
+      (:staff, "DELETE", "/members/{id_of(sign_up("bob"))}", ""),
       (:staff, "PUT", "/fields/beam", length_field),
       (:staff, "DELETE", "/fields/beam", ""),
       (:staff, "POST", "/vessels", aurora),

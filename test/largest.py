@@ -134,9 +134,8 @@ def check_pages_near_cpu_limit(boss, crew):
         size = max(1, min(round(size * (CPU_LIMIT / took) ** 0.5), 200))
 
 
-def check_largest_withdrawal(boss, vessel):
+def check_largest_withdrawal(boss, bob, vessel):
     """Bob splits a confirmed entry into a full log of single days, from the last day back."""
-    bob = call(None, "POST", "/join", {"name": "bob", "password": PASSWORD})
     days = [str(date(2020, 1, 1) + timedelta(i)) for i in range(ENTRIES)]
     period = {"vessel": vessel, "role": "deckhand", "activity": "at_sea"}
     period |= {"first_day": days[0], "last_day": days[-1]}
@@ -154,6 +153,16 @@ def check_largest_withdrawal(boss, vessel):
     assert totals["c0"] == {"verified": 0, "unverified": ENTRIES}
 
 
+def check_largest_removal(boss, bob, vessel):
+    call(boss, "DELETE", f"/vessels/{vessel}", status=409)
+    timed(boss, "DELETE", f"/members/{bob['id']}", status=204)
+    deadline = time.monotonic() + 5
+    while any(it["crew"] == bob["id"] for it in call(boss, "GET", "/unverified")["entries"]):
+        assert time.monotonic() < deadline, "a removed member's entries are still listed"
+        time.sleep(0.05)
+    call(boss, "DELETE", f"/vessels/{vessel}", status=204)
+
+
 def main():
     server = start()
     try:
@@ -165,7 +174,9 @@ def main():
         timed(boss, "DELETE", "/fields/rig", status=409)
         check_answers(boss, ann["id"])
         check_pages_near_cpu_limit(boss, ann["id"])
-        check_largest_withdrawal(boss, vessels[-1])
+        bob = call(None, "POST", "/join", {"name": "bob", "password": PASSWORD})
+        check_largest_withdrawal(boss, bob, vessels[-1])
+        check_largest_removal(boss, bob, vessels[-1])
 
         server.kill()
         server.wait()
