@@ -49,8 +49,8 @@ None.
 - A long read gets 504 after 30 seconds, as a search by the densest counters may, or 503 if too many
   are already waiting.
 - Anyone may join. Staff give roles up to their own, to members below them.
-- Staff may remove a member below them, which does what deleting one's own account does. Within five
-  seconds no list or search shows their entries. Nobody can reject a single entry.
+- Staff may remove a member below them, which does what deleting one's own account does. Their log goes
+  in the same step. Nobody can reject a single entry.
 - Deleting an account deletes its entries. It needs the password, from ten minutes after logging in.
   For a day, a verifier who repeats an `idempotency-key` still gets the reply that showed one of them.
 - A deleted account's name is free for anyone to take. Even the last admin may leave, and the server

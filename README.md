@@ -45,7 +45,7 @@ before it may. Anyone can join, as crew. Under /crew/:crew, crew can read only t
 | `POST /join`, `/login` | anyone | Takes `name` and `password`, and returns a bearer `token` |
 | `GET /me`, `DELETE /me`, `POST /logout` | crew | Shows, deletes or leaves your account |
 | `GET /members`, `PUT /members/:id/role` | staff | Lists members, or sets one's `role` |
-| `DELETE /members/:id` | staff | Removes a member who is below you, and within five seconds their log |
+| `DELETE /members/:id` | staff | Removes a member who is below you, and their whole log |
 | `GET /fields`, `/counters`, `/vessels`, `/vessels/:id` | crew | Shows the definitions and vessels |
 | `PUT`, `DELETE /fields/:key` | staff | A field holds a number, or one of its `choices` |
 | `POST /vessels`, `PUT`, `DELETE /vessels/:id` | staff | A `name`, and `values` by field |
@@ -110,9 +110,9 @@ These hold for any stored entries, vessels and counters.
 **Who may do what** (src/access.stet, src/state.stet)
 - Crew who ask for another member's entries, totals or account get 404, before any log is read. No
   route can open a stored entry for crew who don't own it.
-- No route lets anyone but its owner log, amend or delete an entry, except that removing a member
-  deletes their log in their name. Only a verifier who isn't its owner confirms an entry, and under
-  their own id.
+- No route lets anyone but its owner log, amend or delete an entry, except that staff may delete the
+  whole log of someone who is no longer a member. Only a verifier who isn't its owner confirms an
+  entry, and under their own id.
 - An entry whose details change gets a higher revision. Its owner can carry a confirmation over only
   to a part of an entry that had it.
 - No route takes a confirmation from another member's entry and leaves it on any other in that log. A
@@ -127,7 +127,8 @@ runs ends before their dates, reasons and entries' ids are written out. A server
 requests would pass too.
 
 **Checked on every write,** but not proved: only staff change definitions, an entry names a registered
-vessel, a field or a vessel that's in use still fits or stays, and the limits on rows.
+vessel, a field or a vessel that's in use still fits or stays, and the limits on rows. That a removal
+is by staff, and has deleted the account, is checked each time that it deletes a log.
 
 **Only tested:**
 - That valid requests are accepted, each route's least role, and that unknown query names are refused.
@@ -141,7 +142,7 @@ vessel, a field or a vessel that's in use still fits or stays, and the limits on
   separate confirmations get different ids. Also the names in `unmet_terms`, and the ids in
   `also_withdrawn`.
 - That no other reply or refusal tells crew anything about another's log. Timing isn't compared.
-- Who may remove a member, and that their log then goes.
+- That staff remove only those below them, and that the log goes too.
 - Surviving crashes and retries.
 
 test/largest.py runs the built server at its limits on rows, and test/densest.py with its longest

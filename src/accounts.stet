@@ -75,10 +75,13 @@ fn set_role(staff: Staff<Text>, request: Request, id: Str, new: NewRole) -> Resp
   })
 }
 
-// The library lets staff remove only those below them. `on_removed` then deletes the log.
+// The library lets staff remove only those below them.
 fn remove(staff: Staff<Text>, request: Request, id: Str) -> Response {
-  database.write(request, staff, (_, tx) => {
+  database.write(request, staff, (state, tx) => {
     members.remove_account(edit tx, id, members.as_staff(staff), database)
+
+    // allow(slow-guard): it looks up one member.
+    state.remove_log_of(tx, id)
     http.empty(204)
   })
 }

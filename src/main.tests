@@ -915,7 +915,7 @@ test "verified time stops a correction only to that vessel, and only if a value 
 
 // Removing members
 
-test "staff remove a stranger, whose entries are gone within five seconds" {
+test "staff remove a stranger, whose entries go too" {
   with_server(() => {
     Season { ann, vera, .. } = open_season()
     (sue, bob) = (hire("sue", "staff"), sign_up("bob"))
@@ -932,7 +932,6 @@ test "staff remove a stranger, whose entries are gone within five seconds" {
     expect sue.delete("/members/{bobs_id}").status() == 404
     expect sue.delete("/members/nobody").status() == 404
 
-    wait(5s)
     expect vera.get("/unverified").int_at("entries.size") == 0
     expect names_found(vera, "unverified=all:1").is_empty()
     expect sue.delete("/vessels/{ghost}").status() == 204
@@ -969,7 +968,6 @@ test "whatever fails, a member who is removed while logging leaves no entry behi
       if i == 1 { boss.delete(path) } else { bob.post("/entries", body) }
     }))
 
-    wait(5s)
     is_removed = bob.get("/me").status() == 401
     if replies[1].end is :status(204) { expect is_removed }
     expect (boss.get("/unverified").int_at("entries.size") == 0) == is_removed

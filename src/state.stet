@@ -68,6 +68,14 @@ pub fn State.remove_member(edit self, edit tx: Tx, _member_id: Str) {
   _ = @entries.remove_range(:under(tx.user_id))
 }
 
+// Deletes the log of a member whom this change has removed. The library's call of `remove_member`
+// would too, but it falls seconds behind if many are removed at once.
+pub fn State.remove_log_of(edit self, tx: Tx, crew: Str) {
+  require access.is_at_least(tx.role, :staff), tx.members.get(crew) is none
+
+  _ = @entries.remove_range(:under(crew))
+}
+
 pub State is saved_state.Stored {
   keeps_members = true
 
@@ -151,8 +159,17 @@ fn opened(row: Private<Entry>?) -> Entry? {
 
 fn only_owners_log(before: State, after: State, tx: Tx) -> Bool {
   after.entries.all_changes(before.entries, ((crew, _), old_row, new_row) => {
-    crew == tx.user_id or opened(old_row)?.period == opened(new_row)?.period
+    crew == tx.user_id
+      or opened(old_row)?.period == opened(new_row)?.period
+      or is_removal(after, tx, crew)
   })
+}
+
+// The one exception: staff delete the whole log of someone who is no longer a member.
+fn is_removal(after: State, tx: Tx, crew: Str) -> Bool {
+  access.is_at_least(tx.role, :staff)
+    and tx.members.get(crew) is none
+    and after.entries.count_under(crew) == 0
 }
 
 fn only_verifiers_confirm(before: State, after: State, tx: Tx) -> Bool {

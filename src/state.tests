@@ -1,5 +1,6 @@
 // These tests break the rules in `State.rules` on purpose. The routes never do, so nothing else
 // would notice if one were weakened.
+import server/members
 import ./access { Role }
 import ./counter { Condition }
 import ./entry { Confirmation, Period }
@@ -51,6 +52,22 @@ test "only its owner logs, amends or deletes an entry" {
     :admin,
     state => state.entries.put((user, "x"), Private("cy", longer)),
   )
+}
+
+test "except that staff delete the whole log of someone who is no longer a member" {
+  (role, is_member) = (each(Role.all), each(true, false))
+  var before = State {}, tx = saved_state.fake_tx("bo", Moment.epoch(), role: role.level)
+  crew: Text = if is_member {
+    members.add_account(edit tx, "ann", members.no_password(), database).id
+  } else {
+    "gone"
+  }
+
+  before.entries.put((crew, "only"), Private(crew, entry_of(period)))
+  var after = copy before
+  after.entries.remove((crew, "only"))
+  saved_state.run_rules(before, after, edit tx)
+  expect (tx.broken_rule is none) == (role is :staff | :admin and not is_member)
 }
 
 test "only another member who is a verifier confirms an entry, in their own name" {

@@ -156,10 +156,7 @@ def check_largest_withdrawal(boss, bob, vessel):
 def check_largest_removal(boss, bob, vessel):
     call(boss, "DELETE", f"/vessels/{vessel}", status=409)
     timed(boss, "DELETE", f"/members/{bob['id']}", status=204)
-    deadline = time.monotonic() + 5
-    while any(it["crew"] == bob["id"] for it in call(boss, "GET", "/unverified")["entries"]):
-        assert time.monotonic() < deadline, "a removed member's entries are still listed"
-        time.sleep(0.05)
+    assert all(it["crew"] != bob["id"] for it in call(boss, "GET", "/unverified")["entries"])
     call(boss, "DELETE", f"/vessels/{vessel}", status=204)
 
 
