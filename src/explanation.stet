@@ -282,6 +282,7 @@ fn parts_alike(stretch: Span, window: Span, counted: Tally) -> List<Span> {
 
   var parts = List<Span>(), first = stretch.first
   for day in stretch.first..stretch.last + 1 {
+    // The parts so far leave no gap, and the next one begins at `first`.
     invariant are_adjoining(parts) and stretch.first <= first <= day
     invariant if parts.size > 0 {
       parts[0].first == stretch.first and parts[parts.size - 1].last + 1 == first

@@ -201,6 +201,7 @@ proof fn coverage_gives_totals(counter: Counter, fleet: Fleet, entries: [Entry],
   spec (start, size) = (coverage.first_day, coverage.verified_service.size)
   spec (first, end) = (window.first, window.last + 1)
 
+  // The two agree day by day, so their counts do too.
   prove every at in 0..size, credit: Credit {
     coverage.is_best(at, credit) == evidence.is_best(start + at, credit)
   }
