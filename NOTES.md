@@ -51,7 +51,7 @@ None.
 - Anyone may join. Staff give roles up to their own, to members below them.
 - Staff may remove a member below them, which does what deleting one's own account does. Their log goes
   in the same step. Nobody can reject a single entry.
-- Deleting an account deletes its entries. It needs the password, from ten minutes after logging in.
+- Deleting your account deletes its entries. It needs the password, from ten minutes after logging in.
   For a day, a verifier who repeats an `idempotency-key` still gets the reply that showed one of them.
 - A deleted account's name is free for anyone to take. Even the last admin may leave, and the server
   then has to be started with a new `ADMIN_NAME` to get another.

@@ -63,9 +63,9 @@ before it may. Anyone can join, as crew. Under /crew/:crew, crew can read only t
 - A verifier gets 400 without a `revision`, and 409 if the entry is no longer at it.
 - A withdrawal removes that confirmation from every part that was split from the same entry and still
   carries it. The reply is the entry, with the other parts' ids in `also_withdrawn`, by their first days.
-- Confirmations that were saved before withdrawals did that have no id. Among those, a log's entries
-  with the same verifier, time of confirming, vessel, role and activity are taken to share one, even if
-  they were confirmed separately.
+- Data that an earlier version saved doesn't say which entries were confirmed as one. There, a log's
+  entries with the same verifier, time of confirming, vessel, role and activity are taken to share one
+  confirmation, even if they were confirmed separately.
 - Whoever has a verified entry on a vessel gets 403 for changing, adding or removing any of its values,
   even an admin. They may still rename it, and other staff may correct it.
 - Staff are otherwise trusted. They define counters and give roles, and we can't tell when one person
