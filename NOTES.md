@@ -6,7 +6,8 @@ None.
 ## Rules that must always hold
 1. A calendar day counts at most once in a counter, however many of my entries overlap it.
 2. Verified and unverified days are totaled separately. Nothing unverified changes a verified total.
-3. Dividing an entry into two adjoining entries with the same details never changes a total.
+3. Dividing an entry into two adjoining entries with the same details never changes a total,
+   wherever its vessel's changes fall.
 4. A day counts only if it meets the counter's terms, within its window, cap and shipyard limit.
    Every other day that I logged is shown with the reason that it was left out.
 5. An entry is verified only as a verifier saw it, and nobody verifies their own.
@@ -14,13 +15,14 @@ None.
 7. A query with a misspelled name is refused, and never answered as a different question.
 8. Once a confirmation is withdrawn, no day is verified by it, however the entry was split, and every
    other confirmation stands.
-9. Nobody changes their own verified total by correcting a vessel.
+9. Nobody changes their own verified total by correcting a vessel, or by saving or deleting a change.
+10. Saving or deleting a change never alters anyone's total on a date before that change.
 
 ## Other rules
 - Dates are calendar days, and an entry includes both its first and its last. Today is the date in
   UTC, and is the default for `on`.
 - A total on a date is of the days served up to it, by today's entries, confirmations, vessels and
-  counters.
+  counters. Each day is judged by what its vessel was on that day, whatever date is asked for.
 - An entry lies between 1900-01-01 and today. Someone who is still aboard logs the days so far, and
   adds an adjoining entry later.
 - A window of N months ends on the date asked for, and begins the day after the same date N months
@@ -32,17 +34,25 @@ None.
   least as well verified. So confirming a shipyard entry can lower the sum of the two totals.
 - A verified shipyard day that's over the limit still counts as unverified, if an unverified entry
   outside the shipyard qualifies for it.
-- A vessel has to meet all of a counter's conditions. `min` and `max` are included, and a vessel with no
-  value for the field fails. Numbers have at most two decimal places.
+- A vessel has to meet all of a counter's conditions on the same day. `min` and `max` are included, and
+  a vessel with no value for the field that day fails. Numbers have at most two decimal places.
+- A run's `unmet` is of all its entries, so a run that counts may have some, and so may one outside the
+  window. `unmet_terms` is of all an entry's days, whatever the page or the window.
 - Keys, choices and roles aboard are 1 to 40 lower-case letters, digits or underscores. Roles aboard
   come from no fixed list.
 - Amending an entry removes its confirmation, unless nothing changed. Splitting keeps it on both parts.
 - Confirming an entry again keeps the first confirmation. Any verifier but its owner may withdraw it.
 - A confirmation keeps the verifier's name, and stands after they lose the role or leave.
 - Staff describe vessels, so crew have to ask them to register one before logging time on it.
-  Correcting a vessel keeps its entries' confirmations.
-- A field can't be deleted, change its kind or lose a choice that a vessel or a counter uses. A vessel
-  can't be deleted while an entry names it.
+  Correcting a vessel keeps its entries' confirmations. A change never divides an entry, or touches its
+  revision or confirmation.
+- A change is dated from 1900-01-01 to today, and names at least one field. It can't both set and clear
+  one, and a field that it clears twice is kept once.
+- A change's path gets 404 if its date isn't a date. Deleting a change that isn't there gets 404 whatever
+  its date, even for someone with verified time on the vessel.
+- A field can't be deleted, change its kind or lose a choice that a vessel, a change or a counter uses.
+  A change that clears a field uses it, but none of its choices.
+- A vessel can't be deleted while an entry names it. Its changes go with it.
 - A candidate is any member who has an entry, including staff. Results are ordered by the total of the
   first `verified` minimum, or else the first `unverified`, highest first, and then by who joined first.
 - A search never adds the two totals. It takes a minimum for each.
@@ -55,5 +65,6 @@ None.
   For a day, a verifier who repeats an `idempotency-key` still gets the reply that showed one of them.
 - A deleted account's name is free for anyone to take. Even the last admin may leave, and the server
   then has to be started with a new `ADMIN_NAME` to get another.
-- The limits are 50 fields, 20,000 vessels, 200 counters, 2,000 entries in a log, 300 choices or roles
-  in a list, 50 conditions in a counter, 10 minimums in a search and 200 bytes in a title or a name.
+- The limits are 50 fields, 20,000 vessels, 100 changes to a vessel and 50,000 in all, 200 counters,
+  2,000 entries in a log, 300 choices or roles in a list, 50 conditions in a counter, 10 minimums in a
+  search and 200 bytes in a title or a name.
