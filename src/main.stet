@@ -48,7 +48,7 @@ fn main() {
   http_config = http.Config {
     max_body: 65_536,
     staff_role: Role.staff.level,
-    logged_params: ["id", "key", "crew"],
+    logged_params: ["id", "key", "crew", "date"],
   }
 
   // Check the settings first, since opening the data may upgrade it, and that can't be undone.

@@ -913,6 +913,132 @@ test "verified time stops a correction only to that vessel, and only if a value 
   })
 }
 
+// A vessel's changes
+
+const use_field = `{"title":"Use","choices":["private","commercial"]}`
+const private_aurora = `{"name":"Aurora","values":{"length":48,"use":"private"}}`
+const commercial = `{"values":{"use":"commercial"}}`
+const private = `{"values":{"use":"private"}}`
+
+// Three changes, each with its date.
+const april: (Text, Text) = ("2025-04-01", commercial)
+const october: (Text, Text) = ("2025-10-01", `{"values":{"length":52}}`)
+const november: (Text, Text) = ("2025-11-01", private)
+
+// Aurora starts as a private yacht of 48 metres. Ann has logged all of 2025 on it, which Vera has
+// confirmed. The counter "all" has no terms, "charter" needs commercial use, "large" needs 50
+// metres, and "both" needs both.
+data Year { ann: TestClient, vera: TestClient, sue: TestClient, vessel: Text, entry: Text }
+
+fn open_year(changes: [(Text, Text)]) -> Year {
+  (ann, vera, sue) = (sign_up("ann"), hire("vera", "verifier"), hire("sue", "staff"))
+  expect sue.put("/fields/length", length_field).status() == 200
+  expect sue.put("/fields/use", use_field).status() == 200
+  (large, charter) = (`{"field":"length","min":50}`, `{"field":"use","one_of":["commercial"]}`)
+  counters: List<(Text, Text)> = [
+    ("all", ""),
+    ("charter", charter),
+    ("large", large),
+    ("both", "{large},{charter}"),
+  ]
+  for (key, conditions) in counters {
+    expect sue.put("/counters/{key}", "\{\"title\":\"C\",\"vessel\":[{conditions}]}").status()
+      == 200
+  }
+
+  vessel = sue.post("/vessels", private_aurora).text_at("id")
+  confirmed = confirm(vera, ann.post("/entries", period(vessel, "2025-01-01..2025-12-31")))
+  year = Year { ann, vera, sue, vessel, entry: confirmed.text_at("id") }
+  for (date, body) in changes { year.record(date, body) }
+  year
+}
+
+fn Year.path(self) -> Text { "/vessels/{@vessel}" }
+fn Year.change_path(self, date: Str) -> Text { "{@path()}/changes/{date}" }
+
+fn Year.record(self, date: Str, body: Str) {
+  expect @sue.put(@change_path(date), body).status() == 200
+}
+
+fn Year.change_dates(self) -> List<Text> {
+  json.parse(@ann.get(@path()).body).at("changes").items().map(it => it.at("from").text())
+}
+
+test "changes are listed by date, and outlast a crash and a correction" {
+  with_server(() => {
+    year = open_year([november, april, october])
+    kill()
+    start([])
+    expect year.change_dates() == ["2025-04-01", "2025-10-01", "2025-11-01"]
+    changes = year.ann.get(year.path()).json_at("changes")
+    expect changes.starts_with(`[{"from":"2025-04-01","values":{"use":"commercial"},"cleared":[]},`)
+    expect year.sue.put(year.path(), yacht(50)).json_at("changes") == changes
+    expect year.ann.get(year.path()).json_at("changes") == changes
+    expect not year.ann.get("/vessels").contains("changes")
+    expect year.sue.post("/vessels", private_aurora).json_at("changes") == "[]"
+  })
+}
+
+test "a change is replaced whole, and deleted once" {
+  with_server(() => {
+    year = open_year([april, october])
+    (sue, path) = (year.sue, year.change_path("2025-04-01"))
+    expect sue.put(path, `{"cleared":["use","length","use"]}`).json_at("changes.0")
+      == `{"from":"2025-04-01","values":{},"cleared":["use","length"]}`
+    expect year.change_dates() == ["2025-04-01", "2025-10-01"]
+    expect sue.delete(path).status() == 204
+    expect year.change_dates() == ["2025-10-01"]
+    for date in ["2025-04-01", "1899-12-31", "2025-02-30"] {
+      expect sue.delete(year.change_path(date)).status() == 404
+    }
+
+    expect sue.put("/vessels/unknown/changes/2025-04-01", commercial).status() == 404
+    expect sue.delete("/vessels/unknown/changes/2025-10-01").status() == 404
+  })
+}
+
+test "a change with a bad date, or that doesn't fit the fields, isn't saved" {
+  with_server(() => {
+    year = open_year([])
+    expect year.sue.put(year.change_path("2025-04-01"), `{}`).status() == 400
+    expect year.sue.put(year.change_path("2025-04-01"), `{"values":{},"cleared":[]}`).status()
+      == 400
+    for (date, body, field) in [
+      ("1899-12-31", commercial, "date"),
+      ("2027-03-02", commercial, "date"),
+      ("2025-04-01", `{"cleared":["beam"]}`, "cleared"),
+      ("2025-04-01", `{"values":{"length":50},"cleared":["length"]}`, "cleared"),
+      ("2025-04-01", `{"values":{"use":"navy"}}`, "values.use"),
+      ("2025-04-01", `{"values":{"length":"long"}}`, "values.length"),
+      ("2025-04-01", `{"values":{"beam":9}}`, "values.beam"),
+    ] {
+      reply = year.sue.put(year.change_path(date), body)
+      expect reply.status() == 400 and reply.text_at("field") == field
+    }
+
+    for name in ["changes", "history"] {
+      expect year.sue.put(year.path(), "\{\"name\":\"A\",\"{name}\":[]}").status() == 400
+    }
+
+    expect year.change_dates().is_empty()
+    for date in ["1900-01-01", "2027-03-01"] { year.record(date, commercial) }
+  })
+}
+
+test "changes and a correction that are sent together are all kept" {
+  with_server(() => {
+    (year, changes) = (open_year([]), [april, october, november])
+    statuses = simulate(only: [], () => tasks.map_index(4, i => {
+      (date, body) = changes.get(i) else return year.sue.put(year.path(), yacht(50)).status()
+      year.sue.put(year.change_path(date), body).status()
+    }))
+
+    expect statuses == [200, 200, 200, 200]
+    expect year.change_dates() == ["2025-04-01", "2025-10-01", "2025-11-01"]
+    expect year.ann.get(year.path()).json_at("values") == `{"length":50.00}`
+  })
+}
+
 // Removing members
 
 test "staff remove a stranger, whose entries go too" {
@@ -1306,6 +1432,8 @@ test "each role may use just the routes that README.md gives it" {
       (:staff, "DELETE", "/fields/beam", ""),
       (:staff, "POST", "/vessels", aurora),
       (:staff, "PUT", "/vessels/{spare}", aurora),
+      (:staff, "PUT", "/vessels/{spare}/changes/2025-04-01", `{"cleared":["rig"]}`),
+      (:staff, "DELETE", "/vessels/{spare}/changes/2025-04-01", ""),
       (:staff, "DELETE", "/vessels/{spare}", ""),
       (:staff, "PUT", "/counters/other", deck_time),
       (:staff, "DELETE", "/counters/other", ""),
@@ -1337,6 +1465,7 @@ fn set_up_customer(name: Str) -> Customer {
   )
   _ = give_role(boss, sign_up("{name}_recruiter"), "recruiter")
   _ = boss.put("/vessels/{vessel}", aurora)
+  _ = boss.put("/vessels/{vessel}/changes/2026-01-10", `{"values":{"length":60},"cleared":["rig"]}`)
 
   // Totals have no text in them, so the access test can only tell whose they are if they differ.
   _ = member.post("/entries", period(vessel, "2026-03-01..2026-03-{10 + name.size}"))

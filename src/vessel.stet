@@ -1,5 +1,7 @@
 // Vessels, and the fields that an agency describes them by.
 import json { Json }
+import server/store
+import ./history { History }
 
 // A name that's used in paths and definitions, such as gross_tonnage. It has only one spelling, so
 // that "Deckhand" can't silently fail to match "deckhand".
@@ -19,8 +21,11 @@ pub type Number = Decimal(2)
 pub type Value = number(Number) | choice(Key)
 pub Value is Json { tag = :untagged }
 
-// `values` is by the field's key. A field may be left out, if its value isn't known.
-pub data Vessel is Json { name: Title, values: Map<Text, Value> = Map() }
+// `values` has the starting values, by the field's key. A field may be left out, if its value isn't
+// known.
+pub data Vessel { name: Title, values: Map<Text, Value> = Map(), history: History = History() }
+pub Vessel is Json { skip history }
+pub Vessel is store.Row
 
 pub fn Field.accepts(self, value: Value) -> Bool {
   match value {
@@ -29,10 +34,21 @@ pub fn Field.accepts(self, value: Value) -> Bool {
   }
 }
 
-// Returns the key of a value that `fields` doesn't define or accept.
+// Finds a field or a value that `fields` doesn't define or accept, in the starting values or in a
+// change. Returns where a request has it, as in "values.length".
 pub fn Vessel.misfit(self, fields: Map<Text, Field>) -> Text? {
-  for key, value in @values {
-    if not (fields.get(key) is some(field) and field.accepts(value)) { return key }
+  if misfit_among(@values, fields) is some(place) { return place }
+  for change in @history.changes {
+    if misfit_among(change.values, fields) is some(place) { return place }
+    if not change.cleared.all(key => fields.has(key)) { return "cleared" }
+  }
+
+  none
+}
+
+fn misfit_among(values: Map<Text, Value>, fields: Map<Text, Field>) -> Text? {
+  for key, value in values {
+    if not (fields.get(key) is some(field) and field.accepts(value)) { return "values.{key}" }
   }
 
   none

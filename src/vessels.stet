@@ -2,15 +2,18 @@
 import error
 import format { Flat }
 import json { Json }
+import time { Date }
 import server/http { Created, Reply, Request, Response, SignedIn, Staff }
 import server/saved_state { Tx }
 import server/verbs { Verbs }
 import ./access
+import ./entry { earliest_day }
+import ./history { Change }
 import ./paging { Paging }
 import ./query
 import ./state { database, State }
 import ./totals
-import ./vessel { Vessel }
+import ./vessel { Value, Vessel }
 
 pub fn add_routes(edit router: http.Router<Text>) {
   router.read("GET /vessels", list)
@@ -22,17 +25,29 @@ pub fn add_routes(edit router: http.Router<Text>) {
   // allow(mass-assignment): staff set all of a vessel.
   router.write("PUT /vessels/:id", correct)
   router.write("DELETE /vessels/:id", delete)
+  router.write("PUT /vessels/:id/changes/:date", record_change)
+  router.write("DELETE /vessels/:id/changes/:date", delete_change)
 }
 
-data VesselView is Json { id: Text, vessel: Flat<Vessel> }
-data VesselList is Json { vessels: List<VesselView>, next: Text? }
+data VesselSummary is Json { id: Text, vessel: Flat<Vessel> }
+data VesselList is Json { vessels: List<VesselSummary>, next: Text? }
+data ChangeView is Json { from: Date, values: Map<Text, Value>, cleared: List<Text> }
+data VesselView is Json { summary: Flat<VesselSummary>, changes: List<ChangeView> }
 
-fn view(id: Str, vessel: Vessel) -> VesselView { VesselView { id, vessel: Flat(vessel) } }
+fn summary(id: Str, vessel: Vessel) -> VesselSummary { VesselSummary { id, vessel: Flat(vessel) } }
+
+fn view(id: Str, vessel: Vessel) -> VesselView {
+  changes = vessel.history.changes.map(it => {
+    ChangeView { from: Date.from_day_number(it.from), values: it.values, cleared: it.cleared }
+  })
+
+  VesselView { summary: Flat(summary(id, vessel)), changes }
+}
 
 fn list(_: SignedIn<Text>, request: Request, paging: Paging) -> VesselList {
   query.check_names(request, paging)
   database.read(request, state => {
-    page = state.vessels.all().page(paging.from, paging.limit, (id, vessel) => view(id, vessel))
+    page = state.vessels.all().page(paging.from, paging.limit, (id, vessel) => summary(id, vessel))
     VesselList { vessels: page.items, next: page.next }
   })
 }
@@ -43,8 +58,8 @@ fn show(_: SignedIn<Text>, request: Request, id: Str) -> VesselView {
 }
 
 fn check_values(state: State, vessel: Vessel) {
-  key = vessel.misfit(state.fields.all().to_map()) else return
-  fail error.with_field(error.bad_request("doesn't fit a vessel field"), "values.{key}")
+  place = vessel.misfit(state.fields.all().to_map()) else return
+  fail error.with_field(error.bad_request("doesn't fit a vessel field"), place)
 }
 
 fn register(staff: Staff<Text>, request: Request, vessel: Vessel) -> Response {
@@ -56,17 +71,17 @@ fn register(staff: Staff<Text>, request: Request, vessel: Vessel) -> Response {
   })
 }
 
-fn correct(staff: Staff<Text>, request: Request, id: Str, vessel: Vessel) -> Response {
+fn correct(staff: Staff<Text>, request: Request, id: Str, sent: Vessel) -> Response {
   database.write(request, staff, (state, tx) => {
-    correct_stored(edit state, tx, id, vessel)
-    http.json_of(200, view(id, vessel))
+    http.json_of(200, view(id, correct_stored(edit state, tx, id, sent)))
   })
 }
 
-fn correct_stored(edit state: State, tx: Tx, id: Str, vessel: Vessel) {
+fn correct_stored(edit state: State, tx: Tx, id: Str, sent: Vessel) -> Vessel {
   claim if succeeds { totals.are_same_verified(old state, state, tx.user_id) }
 
   was = error.found(state.vessels.get(id))
+  vessel = Vessel { ..sent, history: was.history }
   if vessel.values != was.values and has_verified_entry_on(state, tx, id) {
     fail error.forbidden("you have verified time on this vessel, so someone else has to correct it")
   }
@@ -74,6 +89,7 @@ fn correct_stored(edit state: State, tx: Tx, id: Str, vessel: Vessel) {
   check_values(state, vessel)
   state.vessels.put(id, vessel)
   proof totals.same_values_give_same_verified(old state, state, tx.user_id)
+  vessel
 }
 
 // Asks about the member whom a change is for.
@@ -99,6 +115,54 @@ fn delete(staff: Staff<Text>, request: Request, id: Str) -> Response {
   database.write(request, staff, (state, _) => {
     if not state.vessels.has(id) { fail error.not_found() }
     state.vessels.remove(id)
+    http.empty(204)
+  })
+}
+
+data SentChange is Json { values: Map<Text, Value> = Map(), cleared: List<Text> = [] }
+
+fn SentChange.checked(self, date: Date, today: Date) -> Change {
+  if date.day_number() < earliest_day or date > today {
+    fail error.with_field(error.bad_request("must be from 1900-01-01 to today"), "date")
+  }
+
+  if @values.is_empty() and @cleared.is_empty() {
+    fail error.bad_request("a change has to set or clear a field")
+  }
+
+  if @cleared.any(key => @values.has(key)) {
+    fail error.with_field(error.bad_request("can't have a field that's also set"), "cleared")
+  }
+
+  Change { from: date.day_number(), values: @values, cleared: Set.of(@cleared).keys() }
+}
+
+fn record_change(
+  staff: Staff<Text>,
+  request: Request,
+  id: Str,
+  date: Date,
+  sent: SentChange,
+) -> Response {
+  database.write(request, staff, (state, tx) => {
+    was = error.found(state.vessels.get(id))
+    change = sent.checked(date, time.date(tx.now))
+    vessel = Vessel { ..was, history: was.history.with_change(change) }
+    check_values(state, vessel)
+    state.vessels.put(id, vessel)
+    http.json_of(200, view(id, vessel))
+  })
+}
+
+fn delete_change(staff: Staff<Text>, request: Request, id: Str, date: Date) -> Response {
+  database.write(request, staff, (state, _) => {
+    was = error.found(state.vessels.get(id))
+    if not was.history.has_change_on(date.day_number()) { fail error.not_found() }
+    state.vessels.put(id, Vessel {
+      ..was,
+      history: was.history.without_change_on(date.day_number()),
+    })
+
     http.empty(204)
   })
 }
