@@ -6,6 +6,8 @@ import ./vessel { Value }
 // From that day on, the fields in `values` have those, and the ones in `cleared` have none.
 pub data Change { from: Day, values: Map<Text, Value> = Map(), cleared: List<Text> = [] }
 
+pub spec fn Change.names(self, field: Str) -> Bool { @values.has(field) or @cleared.has(field) }
+
 // Earliest first, and at most one to a day.
 pub spec fn are_in_order(changes: [Change]) -> Bool {
   every j in 0..changes.size, i in 0..j { changes[i].from < changes[j].from }

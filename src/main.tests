@@ -703,9 +703,9 @@ test "a misspelled query name is refused" {
 // The query names that README.md gives a GET route.
 fn names_taken(route: Str) -> List<Text> {
   match route {
-    "/members" | "/vessels" | "/unverified" | "/crew/:crew/entries" => ["from", "limit"]
-    "/crew/:crew/totals" => ["on"]
-    "/crew/:crew/totals/:key" => ["on", "from", "limit"]
+    "/members" | "/unverified" | "/crew/:crew/entries" => ["from", "limit"]
+    "/vessels/:id" | "/crew/:crew/totals" => ["on"]
+    "/vessels" | "/crew/:crew/totals/:key" => ["on", "from", "limit"]
     "/candidates" => ["verified", "unverified", "on", "from", "limit"]
     else => []
   }
@@ -976,6 +976,31 @@ test "changes are listed by date, and outlast a crash and a correction" {
     expect year.ann.get(year.path()).json_at("changes") == changes
     expect not year.ann.get("/vessels").contains("changes")
     expect year.sue.post("/vessels", private_aurora).json_at("changes") == "[]"
+  })
+}
+
+test "a vessel is shown with its values today, or on the date that's asked for" {
+  with_server(() => {
+    year = open_year([november, april, october, ("2025-07-01", `{"cleared":["length"]}`)])
+    todays = `{"use":"private","length":52.00}`
+    for (on, values) in [
+      ("0000-01-01", `{"length":48.00,"use":"private"}`),
+      ("2025-03-31", `{"length":48.00,"use":"private"}`),
+      ("2025-04-01", `{"length":48.00,"use":"commercial"}`),
+      ("2025-08-01", `{"use":"commercial"}`),
+      ("2025-10-31", `{"use":"commercial","length":52.00}`),
+      ("9999-12-31", todays),
+      ("", todays),
+    ] {
+      expect year.ann.get("{year.path()}?on={on}").json_at("values_on") == values
+      expect year.ann.get("/vessels?on={on}").json_at("vessels.0.values_on") == values
+    }
+
+    expect year.ann.get("{year.path()}?on=2025-02-30").status() == 400
+    expect year.sue.put(year.path(), private_aurora).json_at("values_on") == todays
+    expect year.sue.put(year.change_path("2027-03-01"), commercial).text_at("values_on.use")
+      == "commercial"
+    expect year.sue.post("/vessels", yacht(20)).json_at("values_on") == `{"length":20.00}`
   })
 }
 

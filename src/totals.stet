@@ -111,7 +111,9 @@ pub fn read_log(state: State, viewer: Viewer, crew: Str, edit fleet: Fleet) -> L
 
 pub fn today() -> Date { time.date(Clock.now()) }
 
-data OnDate is http.Query { on: Date? = none }
+pub data OnDate { on: Date? = none }
+pub OnDate is http.Query
+
 data TotalList is Json { on: Date, totals: Map<Text, Totals> }
 
 fn list(caller: SignedIn<Text>, request: Request, crew: Str, wanted: OnDate) -> TotalList {

@@ -1,6 +1,7 @@
 // Vessels, and the fields that an agency describes them by.
 import json { Json }
 import server/store
+import ./entry { Day }
 import ./history { History }
 
 // A name that's used in paths and definitions, such as gross_tonnage. It has only one spelling, so
@@ -26,6 +27,29 @@ pub Value is Json { tag = :untagged }
 pub data Vessel { name: Title, values: Map<Text, Value> = Map(), history: History = History() }
 pub Vessel is Json { skip history }
 pub Vessel is store.Row
+
+// A field's value on a day comes from the latest change on or before it that names the field, or
+// else from the starting values.
+pub spec fn Vessel.value_on(self, field: Str, day: Int) -> Value? {
+  changes = @history.changes
+  match changes.find_last_where(it => it.from <= day and it.names(field)) {
+    some(at) => changes[at].values.get(field)
+    none => @values.get(field)
+  }
+}
+
+pub fn Vessel.values_on(self, day: Day) -> Map<Text, Value> {
+  claim every field: Text { result.get(field) == @value_on(field, day) }
+
+  var values = copy @values
+  for change in @history.changes {
+    if change.from > day { break }
+    for field in change.cleared { _ = values.swap_remove(field) }
+    for field, value in change.values { values[field] = value }
+  }
+
+  values
+}
 
 pub fn Field.accepts(self, value: Value) -> Bool {
   match value {

@@ -9,10 +9,10 @@ import server/verbs { Verbs }
 import ./access
 import ./entry { earliest_day }
 import ./history { Change }
-import ./paging { Paging }
+import ./paging { PageSize }
 import ./query
 import ./state { database, State }
-import ./totals
+import ./totals { OnDate }
 import ./vessel { Value, Vessel }
 
 pub fn add_routes(edit router: http.Router<Text>) {
@@ -29,32 +29,37 @@ pub fn add_routes(edit router: http.Router<Text>) {
   router.write("DELETE /vessels/:id/changes/:date", delete_change)
 }
 
-data VesselSummary is Json { id: Text, vessel: Flat<Vessel> }
+data VesselSummary is Json { id: Text, vessel: Flat<Vessel>, values_on: Map<Text, Value> }
 data VesselList is Json { vessels: List<VesselSummary>, next: Text? }
 data ChangeView is Json { from: Date, values: Map<Text, Value>, cleared: List<Text> }
 data VesselView is Json { summary: Flat<VesselSummary>, changes: List<ChangeView> }
 
-fn summary(id: Str, vessel: Vessel) -> VesselSummary { VesselSummary { id, vessel: Flat(vessel) } }
+fn summary(id: Str, vessel: Vessel, on: Date) -> VesselSummary {
+  VesselSummary { id, vessel: Flat(vessel), values_on: vessel.values_on(on.day_number()) }
+}
 
-fn view(id: Str, vessel: Vessel) -> VesselView {
+fn view(id: Str, vessel: Vessel, on: Date) -> VesselView {
   changes = vessel.history.changes.map(it => {
     ChangeView { from: Date.from_day_number(it.from), values: it.values, cleared: it.cleared }
   })
 
-  VesselView { summary: Flat(summary(id, vessel)), changes }
+  VesselView { summary: Flat(summary(id, vessel, on)), changes }
 }
 
-fn list(_: SignedIn<Text>, request: Request, paging: Paging) -> VesselList {
-  query.check_names(request, paging)
+data WantedVessels is http.Query { on: Date? = none, from: Text = "", limit: PageSize = 50 }
+
+fn list(_: SignedIn<Text>, request: Request, wanted: WantedVessels) -> VesselList {
+  query.check_names(request, wanted)
+  on = wanted.on else totals.today()
   database.read(request, state => {
-    page = state.vessels.all().page(paging.from, paging.limit, (id, vessel) => summary(id, vessel))
+    page = state.vessels.all().page(wanted.from, wanted.limit, (id, it) => summary(id, it, on))
     VesselList { vessels: page.items, next: page.next }
   })
 }
 
-fn show(_: SignedIn<Text>, request: Request, id: Str) -> VesselView {
-  query.check_empty(request)
-  view(id, error.found(database.state().vessels.get(id)))
+fn show(_: SignedIn<Text>, request: Request, id: Str, wanted: OnDate) -> VesselView {
+  query.check_names(request, wanted)
+  view(id, error.found(database.state().vessels.get(id)), wanted.on else totals.today())
 }
 
 fn check_values(state: State, vessel: Vessel) {
@@ -67,13 +72,14 @@ fn register(staff: Staff<Text>, request: Request, vessel: Vessel) -> Response {
     check_values(state, vessel)
     id = tx.new_id()
     state.vessels.insert(id, vessel)
-    Created(view(id, vessel)).respond()
+    Created(view(id, vessel, time.date(tx.now))).respond()
   })
 }
 
 fn correct(staff: Staff<Text>, request: Request, id: Str, sent: Vessel) -> Response {
   database.write(request, staff, (state, tx) => {
-    http.json_of(200, view(id, correct_stored(edit state, tx, id, sent)))
+    vessel = correct_stored(edit state, tx, id, sent)
+    http.json_of(200, view(id, vessel, time.date(tx.now)))
   })
 }
 
@@ -150,7 +156,7 @@ fn record_change(
     vessel = Vessel { ..was, history: was.history.with_change(change) }
     check_values(state, vessel)
     state.vessels.put(id, vessel)
-    http.json_of(200, view(id, vessel))
+    http.json_of(200, view(id, vessel, time.date(tx.now)))
   })
 }
 
