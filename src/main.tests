@@ -1050,6 +1050,39 @@ test "a change with a bad date, or that doesn't fit the fields, isn't saved" {
   })
 }
 
+test "a field or a choice that a change names is in use" {
+  with_server(() => {
+    year = open_year([])
+    (sue, flag) = (year.sue, `{"title":"Flag","choices":["malta","cayman"]}`)
+    without_malta = flag.replace(`"malta",`, "")
+    expect sue.put("/fields/flag", flag).status() == 200
+    year.record("2025-06-01", `{"values":{"flag":"malta"}}`)
+    expect sue.delete("/fields/flag").status() == 409
+    expect sue.put("/fields/flag", without_malta).status() == 409
+
+    year.record("2025-06-01", `{"cleared":["flag"]}`)
+    expect sue.put("/fields/flag", without_malta).status() == 200
+    expect sue.put("/fields/flag", `{"title":"Flag, as a number"}`).status() == 409
+    expect sue.delete("/fields/flag").status() == 409
+
+    expect sue.delete(year.change_path("2025-06-01")).status() == 204
+    expect sue.delete("/fields/flag").status() == 204
+  })
+}
+
+test "deleting a vessel deletes its changes, which frees their fields" {
+  with_server(() => {
+    boss = log_in("boss")
+    expect boss.put("/fields/use", use_field).status() == 200
+    path = "/vessels/{boss.post("/vessels", `{"name":"Ghost"}`).text_at("id")}"
+    expect boss.put("{path}/changes/2025-04-01", commercial).status() == 200
+    expect boss.delete("/fields/use").status() == 409
+    expect boss.delete(path).status() == 204
+    expect boss.delete("{path}/changes/2025-04-01").status() == 404
+    expect boss.delete("/fields/use").status() == 204
+  })
+}
+
 test "changes and a correction that are sent together are all kept" {
   with_server(() => {
     (year, changes) = (open_year([]), [april, october, november])

@@ -5,7 +5,7 @@ import server/store
 import ./access
 import ./counter { Counter }
 import ./entry { Entry }
-import ./vessel { Field, Vessel }
+import ./vessel { Field, Value, Vessel }
 
 const max_fields = 50
 const max_vessels = 20_000
@@ -248,7 +248,8 @@ fn entries_name_vessels(before: State, after: State) -> Bool {
 fn guard_what_is_used(before: State, after: State, edit tx: Tx) {
   still_fit = after.fields.all_changes(before.fields, (key, old_field, new_field) => {
     was = old_field else return true
-    (new_field is some(field) and field.choices == was.choices) or after.uses_fit(key, new_field)
+    (new_field is some(field) and field.choices == was.choices)
+      or after.uses_fit(key, was, new_field)
   })
 
   tx.guard_rule(
@@ -268,12 +269,17 @@ fn guard_what_is_used(before: State, after: State, edit tx: Tx) {
   )
 }
 
-// Whether each value and condition for `key` fits `field`, which is none if it was deleted. To
-// check the other fields too could take longer than a change may.
-fn State.uses_fit(self, key: Str, field: Field?) -> Bool {
+// Whether each value, change and condition for `key` fits `field`, which is none if it was deleted.
+// To check the other fields too could take longer than a change may.
+fn State.uses_fit(self, key: Str, was: Field, field: Field?) -> Bool {
+  keeps_kind = field is some(kept) and (kept.choices is none) == (was.choices is none)
   for row in @vessels.all() {
-    value = row.value().values.get(key) else continue
-    if not (field is some(kept) and kept.accepts(value)) { return false }
+    vessel = row.value()
+    if not value_fits(vessel.values.get(key), field) { return false }
+    for change in vessel.history.changes {
+      if not value_fits(change.values.get(key), field) { return false }
+      if not keeps_kind and change.cleared.has(key) { return false }
+    }
   }
 
   for row in @counters.all() {
@@ -284,6 +290,11 @@ fn State.uses_fit(self, key: Str, field: Field?) -> Bool {
   }
 
   true
+}
+
+fn value_fits(value: Value?, field: Field?) -> Bool {
+  given = value else return true
+  field is some(kept) and kept.accepts(given)
 }
 
 fn guard_sizes(state: State, edit tx: Tx) {

@@ -4,6 +4,7 @@ import server/members
 import ./access { Role }
 import ./counter { Condition }
 import ./entry { Confirmation, Period }
+import ./history { Change, History }
 import ./vessel { Keys }
 
 const period = Period { vessel: "v", role: "cook", activity: :at_sea, first_day: 10, last_day: 20 }
@@ -121,12 +122,16 @@ test "a vessel or a counter is saved only if it fits the fields" {
   counter = Counter { title: "C", vessel: [Condition { field, min: 9 }] }
   expect is_allowed("bo", :staff, state => state.vessels.put("v", vessel)) == (field == "length")
   expect is_allowed("bo", :staff, state => state.counters.put("c", counter)) == (field == "length")
+  for change in [Change { from: 1, values: vessel.values }, Change { from: 1, cleared: [field] }] {
+    changed = Vessel { name: "V", history: History().with_change(change) }
+    expect is_allowed("bo", :staff, state => state.vessels.put("v", changed)) == (field == "length")
+  }
 }
 
 fn rig_with(take choices: Keys?) -> Field { Field { title: "Rig", choices } }
 
 test "a field changes or goes only if the vessels and counters that use it still fit" {
-  user = each("nothing", "vessel", "counter")
+  user = each("nothing", "vessel", "change", "counter")
   (changed, fits) = each<(Field?, Bool)>(
     (some(rig_with(["oars", "sail"])), true),
     (some(rig_with(["motor"])), false),
@@ -145,6 +150,11 @@ test "a field changes or goes only if the vessels and counters that use it still
   vessel.values["rig"] = :choice("sail")
   is_unpowered = Condition { field: "rig", one_of: ["sail", "oars"] }
   if user == "vessel" { before.vessels.put("b", vessel) }
+  if user == "change" {
+    history = History().with_change(Change { from: 1, values: vessel.values })
+    before.vessels.put("b", Vessel { name: "V", history })
+  }
+
   if user == "counter" {
     before.counters.put("b", Counter { title: "C", vessel: [is_long, is_unpowered] })
   }
