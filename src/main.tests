@@ -1083,6 +1083,20 @@ test "deleting a vessel deletes its changes, which frees their fields" {
   })
 }
 
+test "a vessel with 100 changes takes no more, but one of them can be replaced" {
+  with_server(() => {
+    year = open_year([])
+    first = (Date.parse("2025-01-01") else panic("that's a date")).day_number()
+    for i in 0..100 {
+      year.record(date_of(first + i), if i % 2 == 0 { commercial } else { private })
+    }
+
+    expect year.sue.put(year.change_path("2025-04-11"), commercial).status() == 409
+    year.record("2025-04-10", commercial)
+    expect year.change_dates().size == 100
+  })
+}
+
 test "changes and a correction that are sent together are all kept" {
   with_server(() => {
     (year, changes) = (open_year([]), [april, october, november])

@@ -9,6 +9,8 @@ import ./vessel { Field, Value, Vessel }
 
 const max_fields = 50
 const max_vessels = 20_000
+const max_changes_per_vessel = 100
+const max_changes = 50_000
 const max_counters = 200
 const max_entries_per_member = 2_000
 
@@ -24,9 +26,20 @@ pub EntryIndexes is store.Indexes<EntryKey, Private<Entry>> {
   }
 }
 
+// It keeps one total, of all the vessels' changes.
+pub data VesselIndexes { changes: store.Index<Text> }
+
+const whole_register = ""
+
+pub VesselIndexes is store.Indexes<Text, Vessel> {
+  fn add_keys(edit self, _id: Text, vessel: Vessel) {
+    @changes.add_amount(whole_register, vessel.history.changes.size)
+  }
+}
+
 pub type State {
   pub fields: store.Table<Text, Field> = store.Table(),
-  pub vessels: store.Table<Text, Vessel> = store.Table(),
+  pub vessels: store.Table<Text, Vessel, store.InMemory, VesselIndexes> = store.Table(),
   pub counters: store.Table<Text, Counter> = store.Table(),
   pub entries: store.Table<EntryKey, Private<Entry>, store.InMemory, EntryIndexes> = store.Table(),
 }
@@ -128,7 +141,7 @@ pub State is saved_state.Stored {
 
     // These are rules that a request may break, and it then gets 409.
     guard_what_is_used(before, after, edit tx)
-    guard_sizes(after, edit tx)
+    guard_sizes(before, after, edit tx)
   }
 }
 
@@ -297,10 +310,22 @@ fn value_fits(value: Value?, field: Field?) -> Bool {
   field is some(kept) and kept.accepts(given)
 }
 
-fn guard_sizes(state: State, edit tx: Tx) {
-  State { fields, vessels, counters, entries } = state
+fn guard_sizes(before: State, after: State, edit tx: Tx) {
+  State { fields, vessels, counters, entries } = after
   tx.guard_rule("fields are limited", fields.size() <= max_fields, message: "Too many fields.")
   tx.guard_rule("vessels are limited", vessels.size() <= max_vessels, message: "Too many vessels.")
+  each_has_room = vessels.all_changes(before.vessels, (_, _, new_row) => {
+    vessel = new_row else return true
+    vessel.history.changes.size <= max_changes_per_vessel
+  })
+
+  tx.guard_rule(
+    "a vessel's changes are limited",
+    each_has_room,
+    message: "That vessel has too many changes.",
+  )
+  all_have_room = vessels.sum_by(it => it.changes, whole_register) <= max_changes
+  tx.guard_rule("changes are limited", all_have_room, message: "The vessels have too many changes.")
   tx.guard_rule(
     "counters are limited",
     counters.size() <= max_counters,

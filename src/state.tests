@@ -178,3 +178,28 @@ test "a log has at most 2,000 entries" {
 
   expect fits == (count == 2_000)
 }
+
+fn vessel_with_changes(count: Int) -> Vessel {
+  var history = History()
+  for from in 0..count {
+    history = history.with_change(Change { from, cleared: ["length"] })
+  }
+
+  Vessel { name: "V", history }
+}
+
+test "a vessel has at most 100 changes" {
+  count = each(100, 101)
+  expect is_allowed("bo", :staff, state => state.vessels.put("v", vessel_with_changes(count)))
+    == (count == 100)
+}
+
+test "all vessels together have at most 50,000 changes" {
+  (full, more) = (vessel_with_changes(100), each(0, 1))
+  fits = is_allowed("bo", :staff, state => {
+    for i in 0..500 { state.vessels.put("{i}", full) }
+    state.vessels.put("v", vessel_with_changes(more))
+  })
+
+  expect fits == (more == 0)
+}
