@@ -2,7 +2,7 @@
 import json { Json }
 import time { Date }
 import ./entry { Activity, Day, earliest_day, Period }
-import ./vessel { Field, Key, Keys, Number, Title, Vessel }
+import ./vessel { Field, Key, Keys, Number, Title, Value, Vessel }
 
 // A test of one vessel field. Both `min` and `max` are included.
 pub data Condition { field: Key, min: Number? = none, max: Number? = none, one_of: Keys? = none }
@@ -41,9 +41,9 @@ pub fn Counter.misfit(self, fields: Map<Text, Field>) -> Int? {
   @vessel.find_where(it => not (fields.get(it.field) is some(field) and it.suits(field)))
 }
 
-// The vessel has a value for the field, and that passes each test that the condition sets.
-pub spec fn Condition.holds_of(self, vessel: Vessel) -> Bool {
-  value = vessel.values.get(@field) else return false
+// There's a value, and it passes each test that the condition sets.
+pub spec fn Condition.holds_of(self, given: Value?) -> Bool {
+  value = given else return false
   is_chosen = if @one_of is some(wanted) {
     any choice in wanted { value == :choice(choice) }
   }
@@ -53,10 +53,10 @@ pub spec fn Condition.holds_of(self, vessel: Vessel) -> Bool {
   is_chosen and is_enough and is_within
 }
 
-pub fn Condition.is_met_by(self, vessel: Vessel) -> Bool {
-  claim result == @holds_of(vessel)
+pub fn Condition.is_met_by(self, value: read Value?) -> Bool {
+  claim result == @holds_of(value)
 
-  match vessel.values.get(@field) {
+  match value {
     none => false
     some(:choice(choice)) => @one_of is some(wanted) and wanted.has(choice)
     some(:number(n)) => @one_of is none and (@min else n) <= n <= (@max else n)
@@ -75,8 +75,8 @@ pub fn Counter.allows_activity(self, activity: Activity) -> Bool {
 pub type Fleet = Map<Text, Vessel>
 
 // The period has a role and an activity that the counter lists, if it lists any, and is on a vessel
-// that meets every condition.
-pub spec fn Counter.admits(self, vessels: SpecMap<Text, Vessel>, period: Period) -> Bool {
+// that meets every condition on that day.
+pub spec fn Counter.admits(self, vessels: SpecMap<Text, Vessel>, period: Period, day: Int) -> Bool {
   vessel = vessels.get(period.vessel) else return false
   has_role = if @roles is some(roles) {
     any role in roles { role == period.role }
@@ -86,21 +86,80 @@ pub spec fn Counter.admits(self, vessels: SpecMap<Text, Vessel>, period: Period)
     any it in listed { it == period.activity }
   }
 
-  has_role and has_activity and every condition in @vessel { condition.holds_of(vessel) }
+  has_role and has_activity and all_hold(@vessel, vessel, day)
 }
 
-// Whether the period's role, activity and vessel are ones that this counts, whatever its dates.
-pub fn Counter.qualifies(self, fleet: Fleet, period: Period) -> Bool {
-  claim result == @admits(SpecMap.of(fleet), period)
-
-  @allows_role(period.role)
-    and @allows_activity(period.activity)
-    and fleet.get(period.vessel) is some(vessel)
-    and @vessel.all(condition => condition.is_met_by(vessel))
+pub spec fn all_hold(conditions: [Condition], vessel: Vessel, day: Int) -> Bool {
+  every condition in conditions { condition.holds_of(vessel.value_on(condition.field, day)) }
 }
 
 // The days from `first` to `last`, including both. There are none if `last` is the earlier.
 pub data Span { first: Day, last: Day }
+
+// Days that all meet some terms, or all fail them.
+pub data Verdict { days: Span, is_met: Bool }
+
+// Whether the verdicts are in order, and have each of the period's days just once.
+pub spec fn divide(verdicts: [Verdict], period: Period) -> Bool {
+  every it in verdicts {
+    period.first_day <= it.days.first <= it.days.last <= period.last_day
+  }
+    and every j in 0..verdicts.size, i in 0..j { verdicts[i].days.last < verdicts[j].days.first }
+    and every day in period.first_day..=period.last_day {
+      any it in verdicts { it.days.first <= day <= it.days.last }
+    }
+}
+
+pub fn verdict_on_all(period: Period, is_met: Bool) -> Verdict {
+  Verdict { days: Span { first: period.first_day, last: period.last_day }, is_met }
+}
+
+// Says which of a period's days qualify by their role, activity and vessel, whatever the window.
+pub fn Counter.judge(self, fleet: Fleet, period: Period) -> List<Verdict> {
+  claim divide(result, period)
+  claim every it in result, day in it.days.first..=it.days.last {
+    it.is_met == @admits(SpecMap.of(fleet), period, day)
+  }
+
+  if @allows_role(period.role)
+      and @allows_activity(period.activity)
+      and fleet.get(period.vessel) is some(vessel) {
+    return judge_vessel(@vessel, vessel, period)
+  }
+
+  [verdict_on_all(period, false)]
+}
+
+// Cuts a period at each of the vessel's changes, and says which parts meet all of the conditions.
+pub fn judge_vessel(conditions: [Condition], vessel: Vessel, period: Period) -> List<Verdict> {
+  claim divide(result, period)
+  claim every it in result, day in it.days.first..=it.days.last {
+    it.is_met == all_hold(conditions, vessel, day)
+  }
+
+  history = vessel.history
+  changes = history.changes[history.count_by(period.first_day)..history.count_by(period.last_day)]
+  var verdicts = List.filled_by(changes.size + 1, at => {
+    first = if at == 0 { period.first_day } else { changes[at - 1].from }
+    last = if at == changes.size { period.last_day } else { changes[at].from - 1 }
+    Verdict { days: Span { first, last }, is_met: true }
+  })
+
+  for condition in conditions {
+    var is_met = condition.is_met_by(vessel.value_of(condition.field, period.first_day))
+    for at in 0..verdicts.size {
+      if at > 0 and changes[at - 1].names(condition.field) {
+        is_met = condition.is_met_by(changes[at - 1].values.get(condition.field))
+      }
+
+      if not is_met { verdicts[at].is_met = false }
+    }
+
+    if not verdicts.any(it => it.is_met) { break }
+  }
+
+  verdicts
+}
 
 // The window's rule, in terms of the calendar alone. A date is in it if it isn't after `on`, and is
 // in a later month than the one `window_months` back, or in that month and later in it than `on`.

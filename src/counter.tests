@@ -21,23 +21,21 @@ test "a range includes both ends, and an unknown value meets nothing" {
   condition = Condition { field: "length", min: 24, max: 50 }
   cases: List<(Number, Bool)> = [(23.99, false), (24, true), (50, true), (50.01, false)]
   for (length, is_met) in cases {
-    var vessel = Vessel { name: "V" }
-    expect not condition.is_met_by(vessel)
-    vessel.values["length"] = :number(length)
-    expect condition.is_met_by(vessel) == is_met
+    value = Value.number(length)
+    expect condition.is_met_by(value) == is_met
   }
+
+  expect not condition.is_met_by(none)
 }
 
 test "a choice has to be one of those listed, and a number is never one" {
   condition = Condition { field: "rig", one_of: ["motor", "hybrid"] }
-  cases: List<(vessel.Value, Bool)> = [
+  cases: List<(Value, Bool)> = [
     (:choice("motor"), true),
     (:choice("hybrid"), true),
     (:choice("sail"), false),
     (:number(1), false),
   ]
 
-  for (rig, is_met) in cases {
-    expect condition.is_met_by(Vessel { name: "V", values: Map.of_pairs([("rig", rig)]) }) == is_met
-  }
+  for (rig, is_met) in cases { expect condition.is_met_by(rig) == is_met }
 }

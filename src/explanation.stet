@@ -2,7 +2,7 @@
 part proofs/explanation
 
 import json { Json }
-import ./counter { Counter, Fleet, Span }
+import ./counter { Counter, Fleet, judge_vessel, Span, Verdict }
 import ./entry { Day, Entry, Period }
 import ./tally { Credit, Evidence, Tally }
 
@@ -15,6 +15,11 @@ pub type Outcome = counted(Size) | left_out(Reason)
 
 // Consecutive days with the same outcome and the same entries, which are positions in the log.
 pub data Run { days: Span, entries: List<Size>, outcome: Outcome }
+
+// Whether `next` begins the day after this, and there's nothing else to tell them apart.
+fn Run.goes_on_with(self, next: Run) -> Bool {
+  @days.last + 1 == next.days.first and @outcome == next.outcome and @entries == next.entries
+}
 
 // `next` is the day that the following page begins on.
 pub data Explanation { tally: Tally, runs: List<Run>, next: Day? }
@@ -51,7 +56,7 @@ pub spec fn Outcome.is_true_of(
   match self {
     :counted(at) => evidence.entries.get(at) is some(entry)
       and entry.includes(day)
-      and evidence.counter.admits(evidence.vessels, entry.period)
+      and evidence.counter.admits(evidence.vessels, entry.period, day)
       and counted.credit_at(day) is some(credit)
       and credit.is_verified == (entry.confirmation is not none)
       and credit.is_shipyard == (entry.period.activity is :shipyard)
@@ -138,19 +143,22 @@ pub fn explain(
     tally.days_between_gives_totals(result.tally, entry.earliest_day, end_of_calendar)
   }
 
+  // A run ends only where the next day differs, and so not at a change that makes no difference.
+  claim every at in 1..result.runs.size { not result.runs[at - 1].goes_on_with(result.runs[at]) }
+
   // A page is cut short only when it's full.
   claim if limit >= 0 { result.runs.size <= limit }
   claim result.next is none or result.runs.size == limit
 
   // Testing an entry can be slow. It's done once more than in `count_days`, and not for each run.
-  claim Counter.qualifies.calls.size <= 5 * log.size
+  claim Counter.judge.calls.size <= 5 * log.size
 
   counted = tally.count_days(counter, fleet, log, window)
   prove is_fair(counted, evidence, window)
-  is_qualifying = log.map(entry => counter.qualifies(fleet, entry.period))
+  verdicts = log.map(entry => counter.judge(fleet, entry.period))
   var runs = List<Run>()
   spec var end: Int = from
-  pieces = stretches(log, from)
+  pieces = stretches(log, change_days(fleet), from)
   for done, stretch in pieces {
     invariant if limit >= 0 { runs.size <= limit }
     invariant end == if done == 0 { from } else { pieces[done - 1].last + 1 }
@@ -167,26 +175,33 @@ pub fn explain(
       continue
     }
 
-    qualifying = entries.filter(at => is_qualifying[at])
+    qualifying = entries.filter(at => is_met_on(verdicts[at], stretch.first))
     prove are_qualifying_on(qualifying, stretch.first, evidence)
     parts = parts_alike(stretch, window, counted)
     for at, days in parts {
       invariant end == if at == 0 { stretch.first } else { parts[at - 1].last + 1 }
 
-      if runs.size == limit {
-        return Explanation { tally: counted, runs, next: days.first }
-      }
-
       prove every entry in log { entry.includes(days.first) == entry.includes(stretch.first) }
       outcome = outcome_on(days.first, window, log, qualifying, counter, fleet, counted)
       run = Run { days, entries, outcome }
       proof first_day_decides(run, evidence, window, counted)
-      runs.push(run)
+      if runs.size > 0 and runs[runs.size - 1].goes_on_with(run) {
+        runs[runs.size - 1].days.last = days.last
+      } else if runs.size == limit {
+        return Explanation { tally: counted, runs, next: days.first }
+      } else {
+        runs.push(run)
+      }
+
       spec end = days.last + 1
     }
   }
 
   Explanation { tally: counted, runs, next: none }
+}
+
+fn is_met_on(verdicts: [Verdict], day: Day) -> Bool {
+  verdicts[verdicts.partition_point(it => it.days.last < day)].is_met
 }
 
 // `qualifying` has the positions of the day's qualifying entries. Only the claims use `fleet`.
@@ -208,12 +223,22 @@ fn outcome_on(
       qualifying.first_where(at => tally.credit_of(log[at]) == credit)
         else panic("a day counts by a qualifying entry")
     )
-    none => :left_out(reason_for(day, window, qualifying.map(at => log[at]), counter, counted))
+    none => :left_out(reason_for(day, window, log, qualifying, counter, counted))
   }
 }
 
-// Cuts the calendar wherever an entry begins or ends, and returns the pieces from `from` on.
-fn stretches(log: [Entry], from: Day) -> List<Span> {
+fn change_days(fleet: Fleet) -> List<Day> {
+  var days = List<Day>()
+  for _, vessel in fleet {
+    for change in vessel.history.changes { days.push(change.from) }
+  }
+
+  days
+}
+
+// Cuts the calendar wherever an entry begins or ends, and before each of `breaks`. Returns the
+// pieces from `from` on.
+fn stretches(log: [Entry], breaks: [Day], from: Day) -> List<Span> {
   claim are_adjoining(result)
   claim every piece in result { from <= piece.first and has_same_entries(log, piece) }
   claim every entry in log {
@@ -224,7 +249,7 @@ fn stretches(log: [Entry], from: Day) -> List<Span> {
     }
   }
 
-  var cuts = List<Day>()
+  var cuts = breaks.map(day => max(day, from))
   for at, entry in log {
     invariant every cut in cuts { from <= cut }
     invariant every done in log[..at] {
@@ -306,32 +331,38 @@ fn parts_alike(stretch: Span, window: Span, counted: Tally) -> List<Span> {
   parts
 }
 
-// Why a day that doesn't count was left out, given its qualifying entries.
+// Why a day that doesn't count was left out, given the positions of its qualifying entries.
 fn reason_for(
   day: Day,
   window: Span,
-  qualifying: [Entry],
+  log: [Entry],
+  qualifying: [Size],
   counter: Counter,
   counted: Tally,
 ) -> Reason {
   if day > window.last { return :after_date }
   if day < window.first { return :before_window }
   if qualifying.is_empty() { return :not_qualifying }
-  is_shipyard_day = qualifying.all(entry => entry.period.activity is :shipyard)
+  is_shipyard_day = qualifying.all(at => log[at].period.activity is :shipyard)
   is_limit_used = counter.shipyard_limit_days is some(limit) and counted.shipyard == limit
   if is_shipyard_day and is_limit_used { :shipyard_limit } else { :cap }
 }
 
-// Names each of the counter's terms that a period fails: "role", "activity" or "vessel.FIELD".
+// Names each of the counter's terms that a period fails on any day: "role", "activity" or
+// "vessel.FIELD".
 pub fn unmet_terms(counter: Counter, fleet: Fleet, period: Period) -> List<Text> {
-  claim result.is_empty() == counter.admits(SpecMap.of(fleet), period)
+  claim result.is_empty() == every day in period.first_day..=period.last_day {
+    counter.admits(SpecMap.of(fleet), period, day)
+  }
 
   var terms = List<Text>()
   if not counter.allows_role(period.role) { terms.push("role") }
   if not counter.allows_activity(period.activity) { terms.push("activity") }
   vessel = fleet.get(period.vessel) else panic("the fleet has each logged vessel")
   for condition in counter.vessel {
-    if not condition.is_met_by(vessel) { terms.push_unique("vessel.{condition.field}") }
+    if judge_vessel([condition], vessel, period).any(it => not it.is_met) {
+      terms.push_unique("vessel.{condition.field}")
+    }
   }
 
   terms

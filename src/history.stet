@@ -6,7 +6,7 @@ import ./vessel { Value }
 // From that day on, the fields in `values` have those, and the ones in `cleared` have none.
 pub data Change { from: Day, values: Map<Text, Value> = Map(), cleared: List<Text> = [] }
 
-pub spec fn Change.names(self, field: Str) -> Bool { @values.has(field) or @cleared.has(field) }
+pub fn Change.names(self, field: Str) -> Bool { @values.has(field) or @cleared.has(field) }
 
 // Earliest first, and at most one to a day.
 pub spec fn are_in_order(changes: [Change]) -> Bool {
@@ -22,6 +22,14 @@ pub History is Equal, store.Row
 pub fn History.new() -> History { History {} }
 
 pub fn History.has_change_on(self, day: Day) -> Bool { @changes.any(it => it.from == day) }
+
+// How many changes have taken effect by that day.
+pub fn History.count_by(self, day: Day) -> Size {
+  claim result <= @changes.size
+  claim every at, change in @changes { (at < result) == (change.from <= day) }
+
+  @changes.partition_point(it => it.from <= day)
+}
 
 // Replaces any change of the same day.
 pub fn History.with_change(self, change: Change) -> History {

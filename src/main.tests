@@ -964,6 +964,10 @@ fn Year.change_dates(self) -> List<Text> {
   json.parse(@ann.get(@path()).body).at("changes").items().map(it => it.at("from").text())
 }
 
+fn Year.account(self, key: Str, query: Str = "") -> Reply {
+  @ann.get("/crew/{id_of(@ann)}/totals/{key}?{query}")
+}
+
 test "changes are listed by date, and outlast a crash and a correction" {
   with_server(() => {
     year = open_year([november, april, october])
@@ -1092,7 +1096,12 @@ test "a vessel with 100 changes takes no more, but one of them can be replaced" 
     }
 
     expect year.sue.put(year.change_path("2025-04-11"), commercial).status() == 409
+    runs = describe_runs(year.account("charter", "limit=200"))
+    expect runs.size == 100 and runs[99] == "2025-04-10 266 not_qualifying"
+    expect totals_in(year.ann, "charter") == (50, 0)
+
     year.record("2025-04-10", commercial)
+    expect totals_in(year.ann, "charter") == (316, 0)
     expect year.change_dates().size == 100
   })
 }
@@ -1108,6 +1117,97 @@ test "changes and a correction that are sent together are all kept" {
     expect statuses == [200, 200, 200, 200]
     expect year.change_dates() == ["2025-04-01", "2025-10-01", "2025-11-01"]
     expect year.ann.get(year.path()).json_at("values") == `{"length":50.00}`
+  })
+}
+
+test "an entry counts on just the days when its vessel qualified" {
+  with_server(() => {
+    year = open_year([april])
+    (ann, vera, bob) = (year.ann, year.vera, sign_up("bob"))
+    logged = bob.post("/entries", period(year.vessel, "2022-01-01..2023-12-31"))
+    expect confirm(vera, logged).status() == 200
+    for _ in 0..2 {
+      expect totals_in(ann, "charter") == (275, 0) and totals_in(ann, "all") == (365, 0)
+      kill()
+      start([])
+    }
+
+    expect totals_in(ann, "charter", "2025-03-31") == (0, 0)
+    expect totals_in(ann, "charter", "2025-04-01") == (1, 0)
+    expect totals_in(bob, "charter") == (0, 0)
+    expect names_found(vera, "verified=charter:275") == ["ann"]
+    expect names_found(vera, "verified=charter:276").is_empty()
+
+    log = ann.get("/crew/{id_of(ann)}/entries")
+    expect log.int_at("entries.size") == 1 and log.int_at("entries.0.revision") == 1
+    expect log.json_at("entries.0.is_verified") == "true"
+  })
+}
+
+fn Year.four_totals(self) -> List<(Int, Int)> {
+  ["all", "charter", "large", "both"].map(key => totals_in(@ann, key))
+}
+
+test "a day has to meet all conditions at once, however the entry is split" {
+  with_server(() => {
+    year = open_year([november, april, october])
+    expected = [(365, 0), (214, 0), (92, 0), (31, 0)]
+    expect year.four_totals() == expected
+    expect describe_runs(year.account("all")) == ["2025-01-01 365 verified"]
+    expect year.account("charter").int_at("runs.size") == 3
+
+    var parts: List<Text> = [year.entry]
+    for at in ["2025-03-31", "2025-04-01", "2025-10-15"] {
+      parts.push(split_at(year.ann, parts[parts.size - 1], at))
+      expect year.four_totals() == expected
+    }
+
+    unmet_terms = year.account("charter").json_at("unmet_terms")
+    expect parts.map(id => unmet_terms.contains(id)) == [true, true, false, true]
+  })
+}
+
+test "totals follow a correction, and a change that's cleared, replaced or deleted" {
+  with_server(() => {
+    year = open_year([april, october])
+    (ann, sue) = (year.ann, year.sue)
+    expect sue.put(year.path(), private_aurora.replace("48", "50")).int_at("changes.size") == 2
+    expect totals_in(ann, "large") == (365, 0)
+    year.record("2025-07-01", `{"cleared":["length"]}`)
+    expect totals_in(ann, "large") == (273, 0)
+    expect ann.get("{year.path()}?on=2025-08-01").json_at("values_on") == `{"use":"commercial"}`
+
+    year.record("2025-04-01", `{"values":{"length":49}}`)
+    expect totals_in(ann, "charter") == (0, 0) and totals_in(ann, "large") == (182, 0)
+    expect sue.delete(year.change_path("2025-04-01")).status() == 204
+    expect totals_in(ann, "large") == (273, 0)
+    expect sue.delete(year.change_path("2025-04-01")).status() == 404
+  })
+}
+
+test "a cap and a shipyard limit are filled only by the days that qualify" {
+  with_server(() => {
+    (year, bob) = (open_year([april]), sign_up("bob"))
+    borealis = year.sue.post("/vessels", `{"name":"Borealis","values":{"use":"commercial"}}`)
+    refit = bob.post("/entries", period(year.vessel, "2025-03-01..2025-04-30", "shipyard"))
+    expect confirm(year.vera, refit).status() == 200
+    _ = bob.post("/entries", period(borealis.text_at("id"), "2025-03-22..2025-04-05"))
+    limited = """
+      \{"title":"C","vessel":[\{"field":"use","one_of":["commercial"]}],
+      "shipyard_limit_days":20,"cap_days":28}
+      """
+    expect year.sue.put("/counters/limited", limited).status() == 200
+
+    expect totals_in(bob, "limited") == (20, 8)
+    account = bob.get("/crew/{id_of(bob)}/totals/limited")
+    expect describe_runs(account) == [
+      "2025-03-01 21 not_qualifying",
+      "2025-03-22 8 unverified",
+      "2025-03-30 2 cap",
+      "2025-04-01 5 verified",
+      "2025-04-06 15 verified",
+      "2025-04-21 10 shipyard_limit",
+    ]
   })
 }
 
@@ -1537,7 +1637,7 @@ fn set_up_customer(name: Str) -> Customer {
   )
   _ = give_role(boss, sign_up("{name}_recruiter"), "recruiter")
   _ = boss.put("/vessels/{vessel}", aurora)
-  _ = boss.put("/vessels/{vessel}/changes/2026-01-10", `{"values":{"length":60},"cleared":["rig"]}`)
+  _ = boss.put("/vessels/{vessel}/changes/2026-12-01", `{"values":{"length":60},"cleared":["rig"]}`)
 
   // Totals have no text in them, so the access test can only tell whose they are if they differ.
   _ = member.post("/entries", period(vessel, "2026-03-01..2026-03-{10 + name.size}"))

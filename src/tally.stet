@@ -50,14 +50,14 @@ pub spec fn evidence_of(counter: Counter, fleet: Fleet, entries: [Entry]) -> Evi
   Evidence { counter, vessels: SpecMap.of(fleet), entries }
 }
 
-// Whether a qualifying entry includes the day, and is as verified and as much in a shipyard as
-// `credit` says.
+// Whether an entry includes the day and qualifies on it, and is as verified and as much in a
+// shipyard as `credit` says.
 pub spec fn Evidence.offers(self, day: Int, credit: Credit) -> Bool {
   any entry in @entries {
     entry.includes(day)
       and (entry.confirmation is not none) == credit.is_verified
       and (entry.period.activity is :shipyard) == credit.is_shipyard
-      and @counter.admits(@vessels, entry.period)
+      and @counter.admits(@vessels, entry.period, day)
   }
 }
 
@@ -194,7 +194,7 @@ pub fn count_days(counter: Counter, fleet: Fleet, entries: [Entry], window: Span
   }
 
   // An entry is tested at most once for each Credit, however many days it has.
-  claim Counter.qualifies.calls.size <= 4 * entries.size
+  claim Counter.judge.calls.size <= 4 * entries.size
 
   coverage = coverage_of(counter, fleet, entries, window)
   proof coverage_gives_totals(counter, fleet, entries, window)
@@ -257,14 +257,16 @@ fn offered_days(
     result[at] == evidence_of(counter, fleet, entries).offers(span.first + at, credit)
   }
 
-  claim Counter.qualifies.calls.size <= entries.size
+  claim Counter.judge.calls.size <= entries.size
 
   var offered = List.filled(max(span.last - span.first + 1, 0), false)
   for entry in entries {
-    from = max(entry.period.first_day, span.first) - span.first
-    through = min(entry.period.last_day, span.last) - span.first
-    if from <= through and credit_of(entry) == credit and counter.qualifies(fleet, entry.period) {
-      offered[from..through + 1].fill(true)
+    is_in_span = entry.period.first_day <= span.last and span.first <= entry.period.last_day
+    if not is_in_span or credit_of(entry) != credit { continue }
+    for verdict in counter.judge(fleet, entry.period) {
+      from = max(verdict.days.first, span.first) - span.first
+      through = min(verdict.days.last, span.last) - span.first
+      if verdict.is_met and from <= through { offered[from..through + 1].fill(true) }
     }
   }
 

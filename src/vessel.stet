@@ -38,6 +38,14 @@ pub spec fn Vessel.value_on(self, field: Str, day: Int) -> Value? {
   }
 }
 
+pub fn Vessel.value_of(self, field: Str, day: Day) -> read Value? {
+  claim result == @value_on(field, day)
+
+  changes = @history.changes[..@history.count_by(day)]
+  at = changes.find_last_where(it => it.names(field)) else return @values.get(field)
+  changes[at].values.get(field)
+}
+
 pub fn Vessel.values_on(self, day: Day) -> Map<Text, Value> {
   claim every field: Text { result.get(field) == @value_on(field, day) }
 

@@ -40,10 +40,12 @@ spec fn is_fair(counted: Tally, evidence: Evidence, window: Span) -> Bool {
 spec fn are_qualifying_on(positions: [Size], day: Int, evidence: Evidence) -> Bool {
   Evidence { counter, vessels, entries } = evidence
   every at in positions {
-    at < entries.size and entries[at].includes(day) and counter.admits(vessels, entries[at].period)
+    at < entries.size
+      and entries[at].includes(day)
+      and counter.admits(vessels, entries[at].period, day)
   }
     and every at, entry in entries {
-      if entry.includes(day) and counter.admits(vessels, entry.period) { positions.has(at) }
+      if entry.includes(day) and counter.admits(vessels, entry.period, day) { positions.has(at) }
     }
 }
 

@@ -21,8 +21,9 @@ pub proof fn loaded_log_gives_same_totals(
   claim loaded.verified_total(window) == stored.verified_total(window)
   claim loaded.unverified_total(window) == stored.unverified_total(window)
 
-  prove every entry in log {
-    counter.admits(loaded.vessels, entry.period) == counter.admits(stored.vessels, entry.period)
+  prove every entry in log, day: Int {
+    counter.admits(loaded.vessels, entry.period, day)
+      == counter.admits(stored.vessels, entry.period, day)
   }
 
   tally.same_offers_give_same_totals(loaded, stored, window)
@@ -88,9 +89,9 @@ pub proof fn same_values_give_same_verified(before: State, after: State, crew: S
   } by {
     spec a = stored_evidence(after, counter, crew)
     spec b = stored_evidence(before, counter, crew)
-    prove every entry in b.entries {
-      if entry.is_verified() {
-        counter.admits(a.vessels, entry.period) == counter.admits(b.vessels, entry.period)
+    prove every entry in b.entries, day: Int {
+      if entry.is_verified() and entry.includes(day) {
+        counter.admits(a.vessels, entry.period, day) == counter.admits(b.vessels, entry.period, day)
       }
     }
 
