@@ -2,9 +2,10 @@
 part proofs/explanation
 
 import json { Json }
-import ./counter { Counter, Fleet, judge_vessel, Span, Verdict }
-import ./entry { Day, Entry, Period }
+import ./counter { Counter, Fleet, Span, Verdict }
+import ./entry { Day, Entry }
 import ./tally { Credit, Evidence, Tally }
+import ./terms { Term }
 
 // A day that's left out gets the first of these that applies.
 pub type Reason = after_date | before_window | not_qualifying | shipyard_limit | cap
@@ -14,15 +15,20 @@ pub Reason is Json
 pub type Outcome = counted(Size) | left_out(Reason)
 
 // Consecutive days with the same outcome and the same entries, which are positions in the log.
-pub data Run { days: Span, entries: List<Size>, outcome: Outcome }
+// `unmet` has the terms that any of those entries fails on these days.
+pub data Run { days: Span, entries: List<Size>, outcome: Outcome, unmet: List<Term> }
 
 // Whether `next` begins the day after this, and there's nothing else to tell them apart.
 fn Run.goes_on_with(self, next: Run) -> Bool {
-  @days.last + 1 == next.days.first and @outcome == next.outcome and @entries == next.entries
+  @days.last + 1 == next.days.first
+    and @outcome == next.outcome
+    and @unmet == next.unmet
+    and @entries == next.entries
 }
 
-// `next` is the day that the following page begins on.
-pub data Explanation { tally: Tally, runs: List<Run>, next: Day? }
+// `unmet_terms` has the terms that each entry of the log fails on any of its days, and `next` is
+// the day that the following page begins on.
+pub data Explanation { tally: Tally, runs: List<Run>, unmet_terms: List<List<Term>>, next: Day? }
 
 // Whether a reason is true of a day.
 pub spec fn Reason.applies(
@@ -143,6 +149,14 @@ pub fn explain(
     tally.days_between_gives_totals(result.tally, entry.earliest_day, end_of_calendar)
   }
 
+  // An entry has no unmet terms just when it qualifies on all of its days.
+  claim result.unmet_terms.size == log.size and every at, entry in log {
+    result.unmet_terms[at].is_empty()
+      == every day in entry.period.first_day..=entry.period.last_day {
+        counter.admits(evidence.vessels, entry.period, day)
+      }
+  }
+
   // A run ends only where the next day differs, and so not at a change that makes no difference.
   claim every at in 1..result.runs.size { not result.runs[at - 1].goes_on_with(result.runs[at]) }
 
@@ -156,6 +170,8 @@ pub fn explain(
   counted = tally.count_days(counter, fleet, log, window)
   prove is_fair(counted, evidence, window)
   verdicts = log.map(entry => counter.judge(fleet, entry.period))
+  shortfalls = terms.shortfalls(counter, fleet, log)
+  unmet_terms = List.filled_by(log.size, at => terms.unmet_by(shortfalls, at))
   var runs = List<Run>()
   spec var end: Int = from
   pieces = stretches(log, change_days(fleet), from)
@@ -177,18 +193,19 @@ pub fn explain(
 
     qualifying = entries.filter(at => is_met_on(verdicts[at], stretch.first))
     prove are_qualifying_on(qualifying, stretch.first, evidence)
+    unmet = terms.unmet_on(shortfalls, stretch.first)
     parts = parts_alike(stretch, window, counted)
     for at, days in parts {
       invariant end == if at == 0 { stretch.first } else { parts[at - 1].last + 1 }
 
       prove every entry in log { entry.includes(days.first) == entry.includes(stretch.first) }
       outcome = outcome_on(days.first, window, log, qualifying, counter, fleet, counted)
-      run = Run { days, entries, outcome }
+      run = Run { days, entries, outcome, unmet }
       proof first_day_decides(run, evidence, window, counted)
       if runs.size > 0 and runs[runs.size - 1].goes_on_with(run) {
         runs[runs.size - 1].days.last = days.last
       } else if runs.size == limit {
-        return Explanation { tally: counted, runs, next: days.first }
+        return Explanation { tally: counted, runs, unmet_terms, next: days.first }
       } else {
         runs.push(run)
       }
@@ -197,7 +214,7 @@ pub fn explain(
     }
   }
 
-  Explanation { tally: counted, runs, next: none }
+  Explanation { tally: counted, runs, unmet_terms, next: none }
 }
 
 fn is_met_on(verdicts: [Verdict], day: Day) -> Bool {
@@ -346,24 +363,4 @@ fn reason_for(
   is_shipyard_day = qualifying.all(at => log[at].period.activity is :shipyard)
   is_limit_used = counter.shipyard_limit_days is some(limit) and counted.shipyard == limit
   if is_shipyard_day and is_limit_used { :shipyard_limit } else { :cap }
-}
-
-// Names each of the counter's terms that a period fails on any day: "role", "activity" or
-// "vessel.FIELD".
-pub fn unmet_terms(counter: Counter, fleet: Fleet, period: Period) -> List<Text> {
-  claim result.is_empty() == every day in period.first_day..=period.last_day {
-    counter.admits(SpecMap.of(fleet), period, day)
-  }
-
-  var terms = List<Text>()
-  if not counter.allows_role(period.role) { terms.push("role") }
-  if not counter.allows_activity(period.activity) { terms.push("activity") }
-  vessel = fleet.get(period.vessel) else panic("the fleet has each logged vessel")
-  for condition in counter.vessel {
-    if judge_vessel([condition], vessel, period).any(it => not it.is_met) {
-      terms.push_unique("vessel.{condition.field}")
-    }
-  }
-
-  terms
 }

@@ -50,5 +50,6 @@ test "each logged day is explained once and truly, and the days add up to the to
 }
 
 test "an entry has unmet terms just when it doesn't qualify" (terms: Terms, stay: Stay) {
-  expect unmet_terms(terms.counter(), fleet(), stay.entry().period).is_empty() == terms.admit(stay)
+  page = explain(terms.counter(), fleet(), [stay.entry()], terms.window(), entry.earliest_day, 1)
+  expect page.unmet_terms[0].is_empty() == terms.admit(stay)
 }

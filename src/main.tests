@@ -1185,6 +1185,80 @@ test "totals follow a correction, and a change that's cleared, replaced or delet
   })
 }
 
+// Returns each run's unmet terms, joined by spaces.
+fn describe_unmet(reply: Reply) -> List<Text> {
+  runs = json.parse(reply.body)
+  runs.at("runs").items().map(run => run.at("unmet").items().map(term => term.text()).join(" "))
+}
+
+test "each run names the terms that fail on its days, on any size of page" {
+  with_server(() => {
+    year = open_year([november, april, october])
+    account = year.account("both")
+    expect account.json_at("unmet_terms.{year.entry}") == `["vessel.length","vessel.use"]`
+    expect describe_runs(account) == [
+      "2025-01-01 90 not_qualifying",
+      "2025-04-01 183 not_qualifying",
+      "2025-10-01 31 verified",
+      "2025-11-01 61 not_qualifying",
+    ]
+    expect describe_unmet(account)
+      == ["vessel.length vessel.use", "vessel.length", "", "vessel.use"]
+
+    var from = ""
+    for at in 0..4 {
+      page = year.account("both", "limit=1&from={from}")
+      expect page.json_at("runs") == "[{account.json_at("runs.{at}")}]"
+      expect page.json_at("unmet_terms") == account.json_at("unmet_terms")
+      expect page.contains("next") == (at < 3)
+      if at < 3 { from = page.text_at("next") }
+    }
+
+    early = year.account("both", "on=2024-12-31")
+    expect describe_runs(early).all(run => run.ends_with("after_date"))
+    expect describe_unmet(early) == describe_unmet(account)
+  })
+}
+
+test "a term is named once, in the counter's order and not in the order of failing" {
+  with_server(() => {
+    year = open_year([("2025-04-01", `{"values":{"length":70,"use":"commercial"}}`)])
+    odd = """
+      \{"title":"C","roles":["deckhand"],"activities":["at_sea"],"vessel":[\{"field":"length","min":1},
+      \{"field":"use","one_of":["commercial"]},\{"field":"length","max":60},\{"field":"length","max":65}]}
+      """
+    expect year.sue.put("/counters/odd", odd).status() == 200
+    _ = year.ann.post("/entries", period(year.vessel, "2025-03-31..2025-04-01", "in_port"))
+    _ = year.ann.post("/entries", period(year.vessel, "2025-03-31..2025-04-01", role: "cook"))
+    year.record("2025-12-01", private)
+
+    account = year.account("odd")
+    expect account.json_at("unmet_terms.{year.entry}") == `["vessel.length","vessel.use"]`
+    expect describe_unmet(account) == [
+      "vessel.use",
+      "role activity vessel.use",
+      "role activity vessel.length",
+      "vessel.length",
+      "vessel.length vessel.use",
+    ]
+  })
+}
+
+test "a run ends where only its counted entry changes" {
+  with_server(() => {
+    year = open_year([april])
+    other = year.sue.post("/vessels", private_aurora.replace("private", "commercial")).text_at("id")
+    expect year.sue.put("/vessels/{other}/changes/2025-04-01", private).status() == 200
+    twin = log_verified(year.ann, period(other, "2025-01-01..2025-12-31")).text_at("id")
+
+    account = year.account("charter")
+    expect describe_runs(account) == ["2025-01-01 90 verified", "2025-04-01 275 verified"]
+    expect describe_unmet(account) == ["vessel.use", "vessel.use"]
+    expect account.text_at("runs.0.counted_entry") == twin
+    expect account.text_at("runs.1.counted_entry") == year.entry
+  })
+}
+
 test "a cap and a shipyard limit are filled only by the days that qualify" {
   with_server(() => {
     (year, bob) = (open_year([april]), sign_up("bob"))
@@ -1208,6 +1282,7 @@ test "a cap and a shipyard limit are filled only by the days that qualify" {
       "2025-04-06 15 verified",
       "2025-04-21 10 shipyard_limit",
     ]
+    expect describe_unmet(account) == ["vessel.use", "vessel.use", "vessel.use", "", "", ""]
   })
 }
 

@@ -159,6 +159,7 @@ data RunView {
   counted_entry: Text? = none,
   reason: Reason? = none,
   entries: List<Text>,
+  unmet: List<Text>,
 }
 
 fn run_view(run: Run, log: [Entry], ids: [Text]) -> RunView {
@@ -171,6 +172,7 @@ fn run_view(run: Run, log: [Entry], ids: [Text]) -> RunView {
     days: run.days.last - run.days.first + 1,
     status: :left_out,
     entries: run.entries.map(at => ids[at]),
+    unmet: run.unmet.map(term => term.label()),
   }
 
   match run.outcome {
@@ -185,7 +187,7 @@ fn run_view(run: Run, log: [Entry], ids: [Text]) -> RunView {
 
 data WantedDays is http.Query { on: Date? = none, from: Date? = none, limit: PageSize = 50 }
 
-// `unmet_terms` is by the id of each entry that doesn't qualify.
+// `unmet_terms` is by the id of each entry that fails a term on any of its days.
 data DayList is Json {
   on: Date,
   verified: Int,
@@ -244,13 +246,12 @@ fn day_list(
   log = read_log(state, viewer, crew, edit fleet)
   proof loaded_log_gives_same_totals(state, crew, log, fleet, counter, counter.window(on))
   ids = state.entries.all().under(crew).keys().map(((_, id)) => id)
-  for at, entry in log {
-    terms = explanation.unmet_terms(counter, fleet, entry.period)
-    if not terms.is_empty() { unmet_terms[ids[at]] = terms }
-  }
-
   from = wanted.from?.day_number() else earliest_day
   page = explanation.explain(counter, fleet, log, counter.window(on), from, wanted.limit)
+  for at, terms in page.unmet_terms {
+    if not terms.is_empty() { unmet_terms[ids[at]] = terms.map(term => term.label()) }
+  }
+
   runs = page.runs.map(run => run_view(run, log, ids))
   prove runs.sum(run => run.days_with(:verified)) == page.runs.sum(run => run.days_shown(log, true))
   prove runs.sum(run => run.days_with(:unverified))
