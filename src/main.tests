@@ -1286,6 +1286,37 @@ test "a cap and a shipyard limit are filled only by the days that qualify" {
   })
 }
 
+test "nobody saves or deletes a change that's dated on or before their last verified day" {
+  role = each("staff", "admin")
+  with_server(() => {
+    (year, stan) = (open_year([april]), hire("stan", role))
+    for days in ["2025-03-01..2025-04-30", "2024-01-01..2024-01-31"] {
+      expect confirm(year.vera, stan.post("/entries", period(year.vessel, days))).status() == 200
+    }
+
+    for date in ["2024-06-01", "2025-03-01", "2025-04-01", "2025-04-30"] {
+      expect stan.put(year.change_path(date), private).status() == 403
+    }
+
+    expect stan.delete(year.change_path("2025-04-01")).status() == 403
+    expect stan.delete(year.change_path("2025-04-02")).status() == 404
+    expect stan.put(year.path(), private_aurora.replace("private", "commercial")).status() == 403
+    expect stan.put(year.path(), private_aurora.replace("Aurora", "Dawn")).status() == 200
+    expect totals_in(stan, "charter") == (30, 0)
+
+    // Neither unverified time nor time on another vessel stands in the way.
+    other = stan.post("/vessels", private_aurora).text_at("id")
+    expect confirm(year.vera, stan.post("/entries", period(other, january))).status() == 200
+    expect stan.post("/entries", period(year.vessel, january)).status() == 201
+    may = year.change_path("2025-05-01")
+    expect stan.put(may, private).status() == 200
+    expect totals_in(stan, "charter") == (30, 0) and totals_in(year.ann, "charter") == (30, 0)
+
+    expect year.vera.put(may, private).status() == 403 and year.vera.delete(may).status() == 403
+    expect stan.delete(may).status() == 204
+  })
+}
+
 // Removing members
 
 test "staff remove a stranger, whose entries go too" {
@@ -1712,6 +1743,8 @@ fn set_up_customer(name: Str) -> Customer {
   )
   _ = give_role(boss, sign_up("{name}_recruiter"), "recruiter")
   _ = boss.put("/vessels/{vessel}", aurora)
+  _ = boss.put("/fields/spare", length_field)
+  _ = boss.delete("/fields/spare")
   _ = boss.put("/vessels/{vessel}/changes/2026-12-01", `{"values":{"length":60},"cleared":["rig"]}`)
 
   // Totals have no text in them, so the access test can only tell whose they are if they differ.

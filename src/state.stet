@@ -225,14 +225,15 @@ spec fn withdrawals_are_whole(before: State, after: State, tx: Tx) -> Bool {
   }
 }
 
-// Nobody changes the values of a vessel that they have a verified entry on.
+// Nobody changes the starting values of a vessel that they have a verified entry on, nor what it
+// was on any day up to that entry's last.
 spec fn own_vessels_keep_values(before: State, after: State, tx: Tx) -> Bool {
   every id: Text {
     if after.entry_at(tx.user_id, id) is some(entry)
         and entry.is_verified()
         and before.vessels.row(entry.period.vessel) is some(was)
         and after.vessels.row(entry.period.vessel) is some(vessel) {
-      vessel.values == was.values
+      vessel.values == was.values and vessel.agrees_before(was, entry.period.last_day + 1)
     }
   }
 }

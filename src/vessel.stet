@@ -38,6 +38,13 @@ pub spec fn Vessel.value_on(self, field: Str, day: Int) -> Value? {
   }
 }
 
+// Whether the two have the same values on each day before `end`.
+pub spec fn Vessel.agrees_before(self, other: Vessel, end: Int) -> Bool {
+  every field: Text, day: Int {
+    if day < end { @value_on(field, day) == other.value_on(field, day) }
+  }
+}
+
 pub fn Vessel.value_of(self, field: Str, day: Day) -> read Value? {
   claim result == @value_on(field, day)
 

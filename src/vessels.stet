@@ -7,7 +7,7 @@ import server/http { Created, Reply, Request, Response, SignedIn, Staff }
 import server/saved_state { Tx }
 import server/verbs { Verbs }
 import ./access
-import ./entry { earliest_day }
+import ./entry { Day, earliest_day }
 import ./history { Change }
 import ./paging { PageSize }
 import ./query
@@ -88,7 +88,7 @@ fn correct_stored(edit state: State, tx: Tx, id: Str, sent: Vessel) -> Vessel {
 
   was = error.found(state.vessels.get(id))
   vessel = Vessel { ..sent, history: was.history }
-  if vessel.values != was.values and has_verified_entry_on(state, tx, id) {
+  if vessel.values != was.values and has_verified_time(state, tx, id, earliest_day) {
     fail error.forbidden("you have verified time on this vessel, so someone else has to correct it")
   }
 
@@ -98,20 +98,23 @@ fn correct_stored(edit state: State, tx: Tx, id: Str, sent: Vessel) -> Vessel {
   vessel
 }
 
-// Asks about the member whom a change is for.
-fn has_verified_entry_on(state: State, tx: Tx, id: Str) -> Bool {
+// Whether the member who is writing has a verified day on that vessel, on or after `from`.
+fn has_verified_time(state: State, tx: Tx, id: Str, from: Day) -> Bool {
   claim if succeeds {
     result == any entry_id: Text {
       state.entry_at(tx.user_id, entry_id) is some(entry)
         and entry.is_verified()
         and entry.period.vessel == id
+        and entry.period.last_day >= from
     }
   }
 
   viewer = access.writer_for(tx)
   for row in state.entries.all().under(tx.user_id) {
     entry = viewer.open(row.value())
-    if entry.is_verified() and entry.period.vessel == id { return true }
+    if entry.is_verified() and entry.period.vessel == id and entry.period.last_day >= from {
+      return true
+    }
   }
 
   false
@@ -151,24 +154,41 @@ fn record_change(
   sent: SentChange,
 ) -> Response {
   database.write(request, staff, (state, tx) => {
-    was = error.found(state.vessels.get(id))
-    change = sent.checked(date, time.date(tx.now))
-    vessel = Vessel { ..was, history: was.history.with_change(change) }
-    check_values(state, vessel)
-    state.vessels.put(id, vessel)
-    http.json_of(200, view(id, vessel, time.date(tx.now)))
+    today = time.date(tx.now)
+    if not state.vessels.has(id) { fail error.not_found() }
+    vessel = set_change(edit state, tx, id, date.day_number(), sent.checked(date, today))
+    http.json_of(200, view(id, vessel, today))
   })
 }
 
 fn delete_change(staff: Staff<Text>, request: Request, id: Str, date: Date) -> Response {
-  database.write(request, staff, (state, _) => {
-    was = error.found(state.vessels.get(id))
-    if not was.history.has_change_on(date.day_number()) { fail error.not_found() }
-    state.vessels.put(id, Vessel {
-      ..was,
-      history: was.history.without_change_on(date.day_number()),
-    })
-
+  database.write(request, staff, (state, tx) => {
+    _ = set_change(edit state, tx, id, date.day_number(), none)
     http.empty(204)
   })
+}
+
+// Saves the vessel's change of that day, or deletes it if `change` is none.
+fn set_change(edit state: State, tx: Tx, id: Str, day: Day, change: Change?) -> Vessel {
+  require change is none or change?.from == day
+  claim if succeeds { totals.are_same_verified(old state, state, tx.user_id) }
+  claim if succeeds { totals.are_the_same_before(old state, state, day) }
+
+  was = error.found(state.vessels.get(id))
+  if change is none and not was.history.has_change_on(day) { fail error.not_found() }
+  if has_verified_time(state, tx, id, day) {
+    fail error.forbidden(
+      "you have verified time on this vessel from that date, so someone else has to change it"
+    )
+  }
+
+  history = match change {
+    some(saved) => was.history.with_change(saved)
+    none => was.history.without_change_on(day)
+  }
+
+  vessel = Vessel { ..was, history }
+  check_values(state, vessel)
+  state.vessels.put(id, vessel)
+  vessel
 }
