@@ -1,10 +1,10 @@
-import ./samples { fleet, SmallLimit, Stay, Terms }
+import ./samples { SmallLimit, Stay, Terms }
 
 // Reads every page, and returns each explained day with its run.
 fn explained_days(terms: Terms, log: [Entry], page_size: Int) -> List<(Int, Run)> {
   var days = List<(Int, Run)>(), from: Day? = entry.earliest_day
   while from is some(first) {
-    page = explain(terms.counter(), fleet(), log, terms.window(), first, page_size)
+    page = explain(terms.counter(), terms.fleet(), log, terms.window(), first, page_size)
     expect page.runs.size <= page_size
     for run in page.runs {
       for day in run.days.first..=run.days.last { days.push((day, run)) }
@@ -28,13 +28,14 @@ test "each logged day is explained once and truly, and the days add up to the to
 
   counted =
     days.filter_map(((_, run)) => if run.outcome is :counted(at) { some(stays[at]) } else { none })
-  totals = tally.count_days(terms.counter(), fleet(), log, terms.window())
+  totals = tally.count_days(terms.counter(), terms.fleet(), log, terms.window())
   expect counted.count(stay => stay.is_verified) == totals.verified
   expect counted.count(stay => not stay.is_verified) == totals.unverified
 
   for (day, run) in days {
     expect run.entries.map(at => stays[at]) == stays.filter(stay => stay.includes(day))
-    admitted = stays.filter(stay => stay.includes(day) and terms.admit(stay))
+    expect run.unmet.map(term => term.label()) == terms.unmet_among(stays, day, day)
+    admitted = stays.filter(stay => stay.includes(day) and terms.admit(stay, day))
     is_eligible = terms.window().first <= day <= terms.window().last and not admitted.is_empty()
     expect match run.outcome {
       :counted(at) => is_eligible and admitted.has(stays[at])
@@ -49,7 +50,22 @@ test "each logged day is explained once and truly, and the days add up to the to
   }
 }
 
-test "an entry has unmet terms just when it doesn't qualify" (terms: Terms, stay: Stay) {
-  page = explain(terms.counter(), fleet(), [stay.entry()], terms.window(), entry.earliest_day, 1)
-  expect page.unmet_terms[0].is_empty() == terms.admit(stay)
+test "a run ends just when the next day differs, on any size of page" (
+  terms: Terms,
+  stays: List<Stay>,
+  extra_runs: SmallLimit,
+) {
+  days = explained_days(terms, stays.map(stay => stay.entry()), 1 + extra_runs)
+  for at in 1..days.size {
+    (was, run) = (days[at - 1].1, days[at].1)
+    is_alike = (was.entries, was.outcome, was.unmet) == (run.entries, run.outcome, run.unmet)
+    expect (was.days == run.days) == is_alike
+  }
+}
+
+test "an entry's unmet terms are those that it fails on any day" (terms: Terms, stays: List<Stay>) {
+  log = stays.map(stay => stay.entry())
+  page = explain(terms.counter(), terms.fleet(), log, terms.window(), entry.earliest_day, 1)
+  expect page.unmet_terms.map(unmet => unmet.map(term => term.label()))
+    == stays.map(stay => terms.unmet_among([stay]))
 }

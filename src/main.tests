@@ -7,7 +7,7 @@ import server/access_test { Customer }
 import server/request_search
 import server/scenarios { Reply, TestClient, anonymous, as_user, day, kill, start, wait }
 import server/two_worlds
-import ./samples { SmallDay, Stay, Terms }
+import ./samples { Refit, SmallDay, Stay, Terms }
 
 with scenarios
 
@@ -1392,6 +1392,7 @@ type Action =
   | confirm(u8)
   | withdraw(u8)
   | delete(u8)
+  | refit(Refit)
   | crash
 
 type Actions = List<Action> where it.size <= 12
@@ -1415,13 +1416,31 @@ fn date_of(day_number: Int) -> Text { Date.from_day_number(day_number).text() }
 fn open_agency(terms: Terms) -> Agency {
   (boss, sailors) = (log_in("boss"), Sailor.all.map(sailor => sign_up(sailor.name)))
   expect boss.put("/fields/length", length_field).status() == 200
+  expect boss.put("/fields/rig", rig_field).status() == 200
   expect boss.put("/counters/c", json.encode(terms.counter())).status() == 200
   var vessels = Map<Text, Text>()
-  for name, vessel in samples.fleet() {
+  for name, vessel in terms.fleet() {
     vessels[name] = boss.post("/vessels", json.encode(vessel)).text_at("id")
   }
 
-  Agency { boss, sailors, ids: sailors.map(sailor => id_of(sailor)), vessels, terms }
+  ids = sailors.map(sailor => id_of(sailor))
+  var agency = Agency { boss, sailors, ids, vessels, terms: Terms { ..terms, refits: [] } }
+  for refit in terms.refits.first_items(8) { agency.refit(refit) }
+  agency
+}
+
+fn Agency.refit(edit self, refit: Refit) {
+  id = @vessels.get(samples.vessel_id(refit.of_tender)) else panic("the fleet was registered")
+  (path, change) = ("/vessels/{id}/changes/{date_of(refit.day)}", refit.change())
+  if refit.is_deletion() {
+    is_there = @terms.refit_on(refit.of_tender, refit.day) is some(was) and not was.is_deletion()
+    expect @boss.delete(path).status() == if is_there { 204 } else { 404 }
+  } else {
+    body = json.object().put("values", change.values).put("cleared", change.cleared).finish()
+    expect @boss.put(path, body).status() == 200
+  }
+
+  @terms.refits.push(refit)
 }
 
 fn Agency.body_for(self, stay: Stay) -> Text {
@@ -1469,6 +1488,7 @@ fn Agency.withdraw(edit self, at: Int) {
 fn Agency.act(edit self, action: Action) {
   pick = match action {
     :amend(n, _) | :split(n, _) | :confirm(n) | :withdraw(n) | :delete(n) => n
+    :refit(refit) => return @refit(refit)
     :crash => {
       kill()
       return start([])
@@ -1522,7 +1542,7 @@ fn Agency.act(edit self, action: Action) {
       expect owner.delete(path).status() == 204
       @logged.remove(at)
     }
-    :log(_, _) | :crash => {}
+    :log(_, _) | :refit(_) | :crash => {}
   }
 }
 
@@ -1542,7 +1562,9 @@ fn Agency.check_account(self, sailor: Sailor) {
     reply = @sailors[Int(sailor)].get("{path}&from={from}")
     page = json.parse(reply.body)
     expect (page.at("verified").int(), page.at("unverified").int()) == @totals_of(sailor)
-    expect log.all(it => reply.json_at("unmet_terms").contains(it.id) != @terms.admit(it.stay))
+    unmet_terms = Map.of(log, it => (it.id, @terms.unmet_among([it.stay])))
+    expect page.at("unmet_terms").decode<Map<Text, List<Text>>>()
+      == unmet_terms.filter((_, terms) => not terms.is_empty())
     for run in page.at("runs").items() {
       first = (Date.parse(run.at("first_day").text()) else panic("that's a date")).day_number()
       (end, status) = (first + run.at("days").int(), run.at("status").text())
@@ -1550,9 +1572,13 @@ fn Agency.check_account(self, sailor: Sailor) {
       for served in first..end {
         aboard = log.filter(it => it.stay.includes(served))
         expect run.at("entries").items().map(id => id.text()) == aboard.map(it => it.id)
+        expect run.at("unmet").decode<List<Text>>()
+          == @terms.unmet_among(aboard.map(it => it.stay), served, served)
         counted_entry = run.at("counted_entry").opt_text()
         expect status
-          == match aboard.first_where(it => counted_entry == it.id and @terms.admit(it.stay)) {
+          == match aboard.first_where(
+            it => counted_entry == it.id and @terms.admit(it.stay, served)
+          ) {
             some(it) => if it.stay.is_verified { "verified" } else { "unverified" }
             none => "left_out"
           }

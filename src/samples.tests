@@ -1,7 +1,8 @@
-// Small generated logs and counters, whose few days make entries overlap and limits bind.
+// Small generated logs, counters and changes, whose few days make entries overlap and limits bind.
 import ./counter { Condition, Counter, Fleet, Span }
 import ./entry { Activity, Confirmation, Entry, Period }
-import ./vessel { Vessel }
+import ./history { Change }
+import ./vessel { Value, Vessel }
 
 pub type SmallDay = Int where 0 <= it <= 24
 pub type SmallLimit = Int where 0 <= it <= 12
@@ -18,7 +19,7 @@ pub data Stay {
 
 pub fn Stay.entry(self) -> Entry {
   period = Period {
-    vessel: if @on_tender { "tender" } else { "yacht" },
+    vessel: vessel_id(@on_tender),
     role: if @as_cook { "cook" } else { "deckhand" },
     activity: if @in_shipyard { :shipyard } else if @in_port { :in_port } else { :at_sea },
     first_day: min(@from, @to),
@@ -29,13 +30,64 @@ pub fn Stay.entry(self) -> Entry {
   Entry { period, confirmation: if @is_verified { confirmation } else { none } }
 }
 
-pub fn fleet() -> Fleet {
+pub fn vessel_id(is_tender: Bool) -> Text {
+  if is_tender { "tender" } else { "yacht" }
+}
+
+// What a change does to one field. A passing value is a length of 40, or a motor.
+pub type Edit = kept | cleared | passing | failing
+
+// A change to one of the two vessels. One that keeps both fields stands for deleting that day's.
+pub data Refit { day: SmallDay, of_tender: Bool, length: Edit, rig: Edit }
+
+pub fn Refit.is_deletion(self) -> Bool { @length is :kept and @rig is :kept }
+
+pub fn Refit.change(self) -> Change {
+  var change = Change { from: @day }
+  fields: List<(Text, Edit, Value, Value)> = [
+    ("length", @length, :number(40), :number(9)),
+    ("rig", @rig, :choice("motor"), :choice("sail")),
+  ]
+  for (field, made, passing, failing) in fields {
+    match made {
+      :kept => {}
+      :cleared => change.cleared.push(field)
+      :passing => change.values[field] = passing
+      :failing => change.values[field] = failing
+    }
+  }
+
+  change
+}
+
+// Both start as motor vessels, and only the yacht is long enough.
+pub fn Terms.fleet(self) -> Fleet {
   var vessels = Fleet()
-  vessels["yacht"] = Vessel { name: "Yacht", values: Map.of_pairs([("length", :number(40))]) }
-  vessels["tender"] = Vessel { name: "Tender", values: Map.of_pairs([("length", :number(9))]) }
+  for is_tender in [false, true] {
+    start = Refit {
+      day: 0,
+      of_tender: is_tender,
+      length: if is_tender { :failing } else { :passing },
+      rig: :passing,
+    }
+
+    var vessel = Vessel { name: "V", values: start.change().values }
+    for refit in @refits {
+      if refit.of_tender != is_tender { continue }
+      vessel.history = if refit.is_deletion() {
+        vessel.history.without_change_on(refit.day)
+      } else {
+        vessel.history.with_change(refit.change())
+      }
+    }
+
+    vessels[vessel_id(is_tender)] = vessel
+  }
+
   vessels
 }
 
+// All that a log is judged by. `refits` is in the order of recording.
 pub data Terms {
   skipped_at_start: SmallLimit = 0,
   skipped_at_end: SmallLimit = 0,
@@ -43,7 +95,9 @@ pub data Terms {
   shipyard_limit: SmallLimit? = none,
   bars_cooks: Bool = false,
   bars_port: Bool = false,
-  bars_tenders: Bool = false,
+  bars_short: Bool = false,
+  bars_sail: Bool = false,
+  refits: List<Refit> = [],
 }
 
 pub fn Terms.window(self) -> Span {
@@ -54,14 +108,49 @@ pub fn Terms.counter(self) -> Counter {
   var counter = Counter { title: "C", cap_days: @cap, shipyard_limit_days: @shipyard_limit }
   if @bars_cooks { counter.roles = ["deckhand"] }
   if @bars_port { counter.activities = [:at_sea, :shipyard] }
-  if @bars_tenders { counter.vessel = [Condition { field: "length", min: 24 }] }
+  if @bars_sail {
+    counter.vessel += [Condition { field: "rig", one_of: ["motor"] }]
+  }
+
+  if @bars_short { counter.vessel += [Condition { field: "length", min: 24 }] }
   counter
 }
 
-pub fn Terms.admit(self, stay: Stay) -> Bool {
-  not (@bars_cooks and stay.as_cook)
-    and not (@bars_port and stay.in_port and not stay.in_shipyard)
-    and not (@bars_tenders and stay.on_tender)
+// The last that was recorded for a vessel and a day replaces any others.
+pub fn Terms.refit_on(self, of_tender: Bool, day: Int) -> Refit? {
+  try @refits.last_where(it => it.of_tender == of_tender and it.day == day)
+}
+
+// Lives through the days up to this one, and names the terms that the stay fails on it.
+pub fn Terms.unmet(self, stay: Stay, day: Int) -> List<Text> {
+  var is_long = not stay.on_tender, is_motor = true
+  for earlier in 0..=day {
+    refit = @refit_on(stay.on_tender, earlier) else continue
+    if refit.length is not :kept { is_long = refit.length is :passing }
+    if refit.rig is not :kept { is_motor = refit.rig is :passing }
+  }
+
+  var unmet = List<Text>()
+  if @bars_cooks and stay.as_cook { unmet.push("role") }
+  if @bars_port and stay.in_port and not stay.in_shipyard { unmet.push("activity") }
+  if @bars_sail and not is_motor { unmet.push("vessel.rig") }
+  if @bars_short and not is_long { unmet.push("vessel.length") }
+  unmet
+}
+
+pub fn Terms.admit(self, stay: Stay, day: Int) -> Bool { @unmet(stay, day).is_empty() }
+
+// The terms that any of the stays fails on any of its days from `first` to `last`.
+pub fn Terms.unmet_among(self, stays: [Stay], first: Int = 0, last: Int = 24) -> List<Text> {
+  var failed = Set<Text>()
+  for stay in stays {
+    for day in first..=last {
+      if stay.includes(day) { failed.extend(@unmet(stay, day)) }
+    }
+  }
+
+  in_order: List<Text> = ["role", "activity", "vessel.rig", "vessel.length"]
+  in_order.filter(term => failed.has(term))
 }
 
 pub fn Stay.includes(self, day: Int) -> Bool { @from <= day <= @to or @to <= day <= @from }
@@ -75,7 +164,7 @@ pub fn model(terms: Terms, stays: [Stay]) -> (Int, Int) {
       for day in terms.skipped_at_start..=24 - terms.skipped_at_end {
         is_served = stays.any(stay => {
           stay.includes(day)
-            and terms.admit(stay)
+            and terms.admit(stay, day)
             and stay.is_verified == is_verified
             and stay.in_shipyard == in_shipyard
         })

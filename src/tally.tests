@@ -1,7 +1,8 @@
-import ./samples { fleet, model, Stay, Terms }
+import ./samples { model, Refit, Stay, Terms }
 
 fn totals(terms: Terms, stays: [Stay]) -> (Int, Int) {
-  tally = count_days(terms.counter(), fleet(), stays.map(stay => stay.entry()), terms.window())
+  tally =
+    count_days(terms.counter(), terms.fleet(), stays.map(stay => stay.entry()), terms.window())
   (tally.verified, tally.unverified)
 }
 
@@ -45,7 +46,7 @@ test "the earliest days fill a cap, whatever order they were logged in" {
     Stay { from: 10, to: 14, is_verified }.entry(),
     Stay { from: 2, to: 3, is_verified }.entry(),
   ]
-  tally = count_days(Terms { cap: 4 }.counter(), fleet(), log, Terms {}.window())
+  tally = count_days(Terms { cap: 4 }.counter(), Terms {}.fleet(), log, Terms {}.window())
   expect List.filled_by(25, day => Day(day)).filter(day => tally.credit_on(day) is not none)
     == [2, 3, 10, 11]
 }
@@ -70,10 +71,22 @@ test "confirming an entry never lowers a verified total" (
 
 test "dividing an entry changes no day's credit" (terms: Terms, stays: List<Stay>, stay: Stay) {
   (others, whole) = (stays.map(other => other.entry()), stay.entry())
-  undivided = count_days(terms.counter(), fleet(), others + [whole], terms.window())
+  undivided = count_days(terms.counter(), terms.fleet(), others + [whole], terms.window())
   for day in whole.period.first_day + 1..=whole.period.last_day {
     (earlier, later) = whole.split(day) else panic("that day is inside the entry")
-    expect count_days(terms.counter(), fleet(), [later] + others + [earlier], terms.window())
+    expect count_days(terms.counter(), terms.fleet(), [later] + others + [earlier], terms.window())
       == undivided
   }
+}
+
+test "saving or deleting a change alters no total before its day" (
+  terms: Terms,
+  stays: List<Stay>,
+  refit: Refit,
+) {
+  (counter, log) = (terms.counter(), stays.map(stay => stay.entry()))
+  changed = Terms { ..terms, refits: terms.refits + [refit] }
+  window = Span { ..terms.window(), last: refit.day - 1 }
+  expect count_days(counter, changed.fleet(), log, window)
+    == count_days(counter, terms.fleet(), log, window)
 }
