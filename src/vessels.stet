@@ -2,6 +2,7 @@
 import error
 import format { Flat }
 import json { Json }
+import system
 import time { Date }
 import server/http { Created, Reply, Request, Response, SignedIn, Staff }
 import server/saved_state { Tx }
@@ -29,13 +30,24 @@ pub fn add_routes(edit router: http.Router<Text>) {
   router.write("DELETE /vessels/:id/changes/:date", delete_change)
 }
 
-data VesselSummary is Json { id: Text, vessel: Flat<Vessel>, values_on: Map<Text, Value> }
+data VesselSummary is Json {
+  id: Text,
+  name: Text,
+  values: Map<Text, Value>,
+  values_on: Map<Text, Value>,
+}
+
 data VesselList is Json { vessels: List<VesselSummary>, next: Text? }
 data ChangeView is Json { from: Date, values: Map<Text, Value>, cleared: List<Text> }
 data VesselView is Json { summary: Flat<VesselSummary>, changes: List<ChangeView> }
 
 fn summary(id: Str, vessel: Vessel, on: Date) -> VesselSummary {
-  VesselSummary { id, vessel: Flat(vessel), values_on: vessel.values_on(on.day_number()) }
+  VesselSummary {
+    id,
+    name: vessel.name,
+    values: vessel.values,
+    values_on: vessel.values_on(on.day_number()),
+  }
 }
 
 fn view(id: Str, vessel: Vessel, on: Date) -> VesselView {
@@ -52,7 +64,9 @@ fn list(_: SignedIn<Text>, request: Request, wanted: WantedVessels) -> VesselLis
   query.check_names(request, wanted)
   on = wanted.on else totals.today()
   database.read(request, state => {
-    page = state.vessels.all().page(wanted.from, wanted.limit, (id, it) => summary(id, it, on))
+    // The limit on fields keeps a summary small, so a page needs no limit on its bytes.
+    page = state.vessels.all()
+      .page(wanted.from, wanted.limit, (id, it) => summary(id, it, on), max_bytes: system.no_limit)
     VesselList { vessels: page.items, next: page.next }
   })
 }
