@@ -138,7 +138,8 @@ pub fn judge_vessel(conditions: [Condition], vessel: Vessel, period: Period) -> 
   }
 
   history = vessel.history
-  changes = history.changes[history.count_by(period.first_day)..history.count_by(period.last_day)]
+  (start, end) = (history.count_by(period.first_day), history.count_by(period.last_day))
+  changes = history.changes[start..end]
   var verdicts = List.filled_by(changes.size + 1, at => {
     first = if at == 0 { period.first_day } else { changes[at - 1].from }
     last = if at == changes.size { period.last_day } else { changes[at].from - 1 }
@@ -147,9 +148,10 @@ pub fn judge_vessel(conditions: [Condition], vessel: Vessel, period: Period) -> 
 
   for condition in conditions {
     var is_met = condition.is_met_by(vessel.value_of(condition.field, period.first_day))
+    effects = history.effects_on(condition.field)
     for at in 0..verdicts.size {
-      if at > 0 and changes[at - 1].names(condition.field) {
-        is_met = condition.is_met_by(changes[at - 1].values.get(condition.field))
+      if at > 0 and effects.get(start + at - 1) is some(:set(value)) {
+        is_met = condition.is_met_by(value)
       }
 
       if not is_met { verdicts[at].is_met = false }

@@ -1,7 +1,7 @@
 // Small generated logs, counters and changes, whose few days make entries overlap and limits bind.
 import ./counter { Condition, Counter, Fleet, Span }
 import ./entry { Activity, Confirmation, Entry, Period }
-import ./history { Change }
+import ./history { Change, History }
 import ./vessel { Value, Vessel }
 
 pub type SmallDay = Int where 0 <= it <= 24
@@ -71,17 +71,21 @@ pub fn Terms.fleet(self) -> Fleet {
       rig: :passing,
     }
 
-    var vessel = Vessel { name: "V", values: start.change().values }
+    var history = History()
     for refit in @refits {
       if refit.of_tender != is_tender { continue }
-      vessel.history = if refit.is_deletion() {
-        vessel.history.without_change_on(refit.day)
+      history = if refit.is_deletion() {
+        history.without_change_on(refit.day)
       } else {
-        vessel.history.with_change(refit.change())
+        history.with_change(refit.change())
       }
     }
 
-    vessels[vessel_id(is_tender)] = vessel
+    vessels[vessel_id(is_tender)] = Vessel {
+      name: "V",
+      values: start.change().values,
+      history: Frozen.of(history),
+    }
   }
 
   vessels

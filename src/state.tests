@@ -123,7 +123,7 @@ test "a vessel or a counter is saved only if it fits the fields" {
   expect is_allowed("bo", :staff, state => state.vessels.put("v", vessel)) == (field == "length")
   expect is_allowed("bo", :staff, state => state.counters.put("c", counter)) == (field == "length")
   for change in [Change { from: 1, values: vessel.values }, Change { from: 1, cleared: [field] }] {
-    changed = Vessel { name: "V", history: History().with_change(change) }
+    changed = Vessel { name: "V", history: Frozen.of(History().with_change(change)) }
     expect is_allowed("bo", :staff, state => state.vessels.put("v", changed)) == (field == "length")
   }
 }
@@ -152,7 +152,7 @@ test "a field changes or goes only if the vessels and counters that use it still
   if user == "vessel" { before.vessels.put("b", vessel) }
   if user == "change" {
     history = History().with_change(Change { from: 1, values: vessel.values })
-    before.vessels.put("b", Vessel { name: "V", history })
+    before.vessels.put("b", Vessel { name: "V", history: Frozen.of(history) })
   }
 
   if user == "counter" {
@@ -185,7 +185,7 @@ fn vessel_with_changes(count: Int) -> Vessel {
     history = history.with_change(Change { from, cleared: ["length"] })
   }
 
-  Vessel { name: "V", history }
+  Vessel { name: "V", history: Frozen.of(history) }
 }
 
 test "a vessel has at most 100 changes" {

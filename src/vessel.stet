@@ -23,8 +23,13 @@ pub type Value = number(Number) | choice(Key)
 pub Value is Json { tag = :untagged }
 
 // `values` has the starting values, by the field's key. A field may be left out, if its value isn't
-// known.
-pub data Vessel { name: Title, values: Map<Text, Value> = Map(), history: History = History() }
+// known. `history` is shared and not copied, or a search could run out of memory.
+pub data Vessel {
+  name: Title,
+  values: Map<Text, Value> = Map(),
+  history: Frozen<History> = Frozen.of(History()),
+}
+
 pub Vessel is Json { skip history }
 pub Vessel is store.Row
 
@@ -48,9 +53,12 @@ pub spec fn Vessel.agrees_before(self, other: Vessel, end: Int) -> Bool {
 pub fn Vessel.value_of(self, field: Str, day: Day) -> read Value? {
   claim result == @value_on(field, day)
 
-  changes = @history.changes[..@history.count_by(day)]
-  at = changes.find_last_where(it => it.names(field)) else return @values.get(field)
-  changes[at].values.get(field)
+  effects = @history.effects_on(field).first_items(@history.count_by(day))
+  for effect in reverse effects {
+    if effect is :set(value) { return value }
+  }
+
+  @values.get(field)
 }
 
 pub fn Vessel.values_on(self, day: Day) -> Map<Text, Value> {

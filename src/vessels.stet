@@ -201,7 +201,7 @@ fn set_change(edit state: State, tx: Tx, id: Str, day: Day, change: Change?) -> 
     none => was.history.without_change_on(day)
   }
 
-  vessel = Vessel { ..was, history }
+  vessel = Vessel { ..was, history: Frozen.of(history) }
   check_values(state, vessel)
   state.vessels.put(id, vessel)
   vessel
