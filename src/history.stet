@@ -1,11 +1,17 @@
 // The dated changes to a vessel's values.
 import ./entry { Day }
-import ./vessel { Value }
+import ./vessel { Field, misfit_among, Value }
 
 // From that day on, the fields in `values` have those, and the ones in `cleared` have none.
 pub data Change { from: Day, values: Map<Text, Value> = Map(), cleared: List<Text> = [] }
 
 pub spec fn Change.names(self, field: Str) -> Bool { @values.has(field) or @cleared.has(field) }
+
+// Returns where a request has a field or a value that `fields` doesn't define or accept.
+pub fn Change.misfit(self, fields: Map<Text, Field>) -> Text? {
+  if not @cleared.all(key => fields.has(key)) { return "cleared" }
+  misfit_among(@values, fields)
+}
 
 // What a change does to one field.
 pub type Effect = kept | set(Value?)

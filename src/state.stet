@@ -153,9 +153,14 @@ fn only_staff_define(before: State, after: State, tx: Tx) -> Bool {
 }
 
 fn new_definitions_fit(before: State, after: State) -> Bool {
-  vessels_fit = after.vessels.all_changes(before.vessels, (_, _, new_row) => {
+  vessels_fit = after.vessels.all_changes(before.vessels, (_, old_row, new_row) => {
     vessel = new_row else return true
-    vessel.misfit(after.fields.all().to_map()) is none
+    fields = after.fields.all().to_map()
+
+    // The changes that it already had aren't checked again, which would slow each write.
+    vessel.misfit(fields) is none and vessel.history.changes.all(change => {
+      (old_row is some(was) and was.history.changes.has(change)) or change.misfit(fields) is none
+    })
   })
 
   vessels_fit and after.counters.all_changes(before.counters, (_, _, new_row) => {
@@ -287,15 +292,20 @@ fn guard_what_is_used(before: State, after: State, edit tx: Tx) {
 // To check the other fields too could take longer than a change may.
 fn State.uses_fit(self, key: Str, was: Field, field: Field?) -> Bool {
   keeps_kind = field is some(kept) and (kept.choices is none) == (was.choices is none)
+  var values = Set<Value>()
   for row in @vessels.all() {
     vessel = row.value()
-    if not value_fits(vessel.values.get(key), field) { return false }
-    for change in vessel.history.changes {
-      if not value_fits(change.values.get(key), field) { return false }
-      if not keeps_kind and change.cleared.has(key) { return false }
+    if vessel.values.get(key) is some(value) { values.add(value) }
+    for effect in vessel.history.effects_on(key) {
+      match effect {
+        :kept => {}
+        :set(some(value)) => values.add(value)
+        :set(none) => if not keeps_kind { return false }
+      }
     }
   }
 
+  if not values.all(value => field is some(kept) and kept.accepts(value)) { return false }
   for row in @counters.all() {
     for condition in row.value().vessel {
       if condition.field != key { continue }
@@ -304,11 +314,6 @@ fn State.uses_fit(self, key: Str, was: Field, field: Field?) -> Bool {
   }
 
   true
-}
-
-fn value_fits(value: Value?, field: Field?) -> Bool {
-  given = value else return true
-  field is some(kept) and kept.accepts(given)
 }
 
 fn guard_sizes(before: State, after: State, edit tx: Tx) {

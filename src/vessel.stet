@@ -81,19 +81,11 @@ pub fn Field.accepts(self, value: Value) -> Bool {
   }
 }
 
-// Finds a field or a value that `fields` doesn't define or accept, in the starting values or in a
-// change. Returns where a request has it, as in "values.length".
-pub fn Vessel.misfit(self, fields: Map<Text, Field>) -> Text? {
-  if misfit_among(@values, fields) is some(place) { return place }
-  for change in @history.changes {
-    if misfit_among(change.values, fields) is some(place) { return place }
-    if not change.cleared.all(key => fields.has(key)) { return "cleared" }
-  }
+// Finds a starting value that `fields` doesn't define or accept.
+pub fn Vessel.misfit(self, fields: Map<Text, Field>) -> Text? { misfit_among(@values, fields) }
 
-  none
-}
-
-fn misfit_among(values: Map<Text, Value>, fields: Map<Text, Field>) -> Text? {
+// Returns where a request has the value, as in "values.length".
+pub fn misfit_among(values: Map<Text, Value>, fields: Map<Text, Field>) -> Text? {
   for key, value in values {
     if not (fields.get(key) is some(field) and field.accepts(value)) { return "values.{key}" }
   }

@@ -76,8 +76,9 @@ fn show(_: SignedIn<Text>, request: Request, id: Str, wanted: OnDate) -> VesselV
   view(id, error.found(database.state().vessels.get(id)), wanted.on else totals.today())
 }
 
-fn check_values(state: State, vessel: Vessel) {
-  place = vessel.misfit(state.fields.all().to_map()) else return
+fn check_values(state: State, vessel: Vessel, change: Change? = none) {
+  fields = state.fields.all().to_map()
+  place = vessel.misfit(fields) else change?.misfit(fields) else return
   fail error.with_field(error.bad_request("doesn't fit a vessel field"), place)
 }
 
@@ -202,7 +203,7 @@ fn set_change(edit state: State, tx: Tx, id: Str, day: Day, change: Change?) -> 
   }
 
   vessel = Vessel { ..was, history: Frozen.of(history) }
-  check_values(state, vessel)
+  check_values(state, vessel, change)
   state.vessels.put(id, vessel)
   vessel
 }

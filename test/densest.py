@@ -1,6 +1,7 @@
 #!/usr/bin/env python3
 """Fills the built server with long lists of choices, where largest.py's fields are mostly numbers."""
 import time
+from datetime import date, timedelta
 from string import ascii_lowercase
 
 from largest import COUNTERS, FIELDS, PASSWORD, VESSELS, call, fill_log, in_parallel, start, timed
@@ -32,6 +33,15 @@ try:
     in_parallel(COUNTERS, lambda i: call(boss, "PUT", f"/counters/c{i}", COUNTER))
 
     assert list(timed(boss, "GET", "/counters")["counters"].values()) == [COUNTER] * COUNTERS
+
+    # The last vessels get all the changes that there's room for.
+    def record_changes(i):
+        for day in range(100):
+            path = f"/vessels/{vessels[-1 - i]}/changes/{date(2000, 1, 1) + timedelta(day)}"
+            call(boss, "PUT", path, {"values": {"f0": CHOICES[-1]}})
+
+    in_parallel(500, record_changes)
+    call(boss, "PUT", f"/vessels/{vessels[0]}/changes/2000-01-01", {"cleared": ["f0"]}, 409)
 
     # Nothing uses the first choice, and everything uses the last.
     timed(boss, "PUT", "/fields/f0", {"title": "Flag", "choices": CHOICES[1:]})
