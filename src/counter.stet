@@ -2,7 +2,10 @@
 import json { Json }
 import time { Date }
 import ./entry { Activity, Day, earliest_day, Period }
-import ./vessel { Field, Key, Keys, Number, Title, Value, Vessel }
+import ./history { History }
+import ./vessel {
+  change_sets_value, Field, Key, Keys, Number, Title, Value, value_stays, values_stay, Vessel,
+}
 
 // A test of one vessel field. Both `min` and `max` are included.
 pub data Condition { field: Key, min: Number? = none, max: Number? = none, one_of: Keys? = none }
@@ -110,6 +113,11 @@ pub spec fn divide(verdicts: [Verdict], period: Period) -> Bool {
     }
 }
 
+// Whether the day is among those that are met, or those that aren't.
+pub spec fn has_day(verdicts: [Verdict], day: Int, is_met: Bool) -> Bool {
+  any it in verdicts { it.is_met == is_met and it.days.first <= day <= it.days.last }
+}
+
 pub fn verdict_on_all(period: Period, is_met: Bool) -> Verdict {
   Verdict { days: Span { first: period.first_day, last: period.last_day }, is_met }
 }
@@ -137,30 +145,100 @@ pub fn judge_vessel(conditions: [Condition], vessel: Vessel, period: Period) -> 
     it.is_met == all_hold(conditions, vessel, day)
   }
 
-  history = vessel.history
-  (start, end) = (history.count_by(period.first_day), history.count_by(period.last_day))
-  changes = history.changes[start..end]
-  var verdicts = List.filled_by(changes.size + 1, at => {
-    first = if at == 0 { period.first_day } else { changes[at - 1].from }
-    last = if at == changes.size { period.last_day } else { changes[at].from - 1 }
-    Verdict { days: Span { first, last }, is_met: true }
-  })
-
-  for condition in conditions {
-    var is_met = condition.is_met_by(vessel.value_of(condition.field, period.first_day))
-    effects = history.effects_on(condition.field)
-    for at in 0..verdicts.size {
-      if at > 0 and effects.get(start + at - 1) is some(:set(value)) {
-        is_met = condition.is_met_by(value)
-      }
-
-      if not is_met { verdicts[at].is_met = false }
+  start = vessel.history.count_by(period.first_day)
+  var verdicts = cut_at_changes(vessel.history, period, start)
+  spec parts = verdicts
+  for done, condition in conditions {
+    invariant have_same_days(verdicts, parts)
+    invariant every it in verdicts {
+      it.is_met == all_hold(conditions[..done], vessel, it.days.first)
     }
 
+    condition.rule_out(vessel, start, edit verdicts)
     if not verdicts.any(it => it.is_met) { break }
   }
 
+  prove every it in verdicts { it.is_met == all_hold(conditions, vessel, it.days.first) }
+  prove every it in verdicts, day in it.days.first..=it.days.last {
+    all_hold(conditions, vessel, day) == all_hold(conditions, vessel, it.days.first)
+  } by {
+    values_stay(vessel, it.days.first, it.days.last)
+  }
+
   verdicts
+}
+
+spec fn have_same_days(a: [Verdict], b: [Verdict]) -> Bool {
+  a.size == b.size and every at in 0..a.size { a[at].days == b[at].days }
+}
+
+// Whether the first part begins when `start` changes have taken effect, and each other begins with
+// the next change.
+spec fn follow_changes(parts: [Verdict], history: History, start: Int) -> Bool {
+  parts.size > 0
+    and 0 <= start <= history.changes.size - (parts.size - 1)
+    and every at, change in history.changes { (at < start) == (change.from <= parts[0].days.first) }
+    and every at in 1..parts.size { parts[at].days.first == history.changes[start + at - 1].from }
+}
+
+// Each part starts out as met.
+fn cut_at_changes(history: History, period: Period, start: Size) -> List<Verdict> {
+  proved require start == history.count_by(period.first_day)
+  claim divide(result, period) and follow_changes(result, history, start)
+  claim every it in result { it.is_met and history.is_steady(it.days.first, it.days.last) }
+
+  var parts = List<Verdict>(), first = period.first_day
+  for at in start..history.count_by(period.last_day) {
+    invariant parts.size == at - start and period.first_day <= first <= period.last_day
+    invariant first == if at == start { period.first_day } else { history.changes[at - 1].from }
+    invariant every i, it in parts {
+      it.is_met
+        and it.days.first
+          == if i == 0 { period.first_day } else { history.changes[start + i - 1].from }
+        and it.days.last == history.changes[start + i].from - 1
+    }
+
+    invariant every day in period.first_day..first {
+      any it in parts { it.days.first <= day <= it.days.last }
+    }
+
+    next = history.changes[at].from
+    parts.push(Verdict { days: Span { first, last: next - 1 }, is_met: true })
+    first = next
+  }
+
+  parts.push(Verdict { days: Span { first, last: period.last_day }, is_met: true })
+  parts
+}
+
+// Marks the parts that fail this condition. It tests a value only when a change sets one.
+fn Condition.rule_out(self, vessel: Vessel, start: Size, edit parts: [Verdict]) {
+  proved require follow_changes(parts, vessel.history, start)
+  claim have_same_days(parts, old parts)
+  claim every at, it in parts {
+    it.is_met == ((old parts)[at].is_met and @holds_of(vessel.value_on(@field, it.days.first)))
+  }
+
+  effects = vessel.history.effects_on(@field)
+  var is_met = @is_met_by(vessel.value_of(@field, parts[0].days.first))
+  for at in 0..parts.size {
+    invariant have_same_days(parts, old parts)
+    invariant is_met == @holds_of(vessel.value_on(@field, parts[max(at - 1, 0)].days.first))
+    invariant every i, it in parts {
+      it.is_met
+        == ((old parts)[i].is_met
+          and (i >= at or @holds_of(vessel.value_on(@field, it.days.first))))
+    }
+
+    if at > 0 and effects.get(start + at - 1) is some(:set(value)) {
+      proof change_sets_value(vessel, @field, start + at - 1)
+      is_met = @is_met_by(value)
+    } else {
+      proof value_stays(vessel, @field, parts[max(at - 1, 0)].days.first, parts[at].days.first)
+    }
+
+    if not is_met { parts[at].is_met = false }
+  }
 }
 
 // The window's rule, in terms of the calendar alone. A date is in it if it isn't after `on`, and is

@@ -2,10 +2,11 @@
 part proofs/explanation
 
 import json { Json }
-import ./counter { Counter, Fleet, Span, Verdict }
-import ./entry { Day, Entry }
+import ./counter { Counter, divide, Fleet, Span, Verdict }
+import ./entry { Day, Entry, Period }
 import ./tally { Credit, Evidence, Tally }
-import ./terms { Term }
+import ./terms { Shortfall, Term }
+import ./vessel { values_stay }
 
 // A day that's left out gets the first of these that applies.
 pub type Reason = after_date | before_window | not_qualifying | shipyard_limit | cap
@@ -81,10 +82,27 @@ pub spec fn are_entries_on(positions: [Size], day: Int, log: [Entry]) -> Bool {
   }
 }
 
+// Whether `unmet` has just the terms that the day's entries fail on it.
+pub spec fn are_unmet_on(unmet: [Term], day: Int, evidence: Evidence) -> Bool {
+  opaque
+  every term: Term { unmet.has(term) == term.is_unmet_on(evidence, day) }
+}
+
+// Whether `unmet` has just the terms that the period fails on any of its days. So it's empty just
+// when they all qualify.
+pub spec fn are_unmet_by(unmet: [Term], period: Period, evidence: Evidence) -> Bool {
+  opaque
+  every term: Term { unmet.has(term) == term.is_unmet_by(evidence, period) }
+    and unmet.is_empty() == every day in period.first_day..=period.last_day {
+      evidence.counter.admits(evidence.vessels, period, day)
+    }
+}
+
 pub spec fn Run.is_true(self, evidence: Evidence, window: Span, counted: Tally) -> Bool {
   @entries.size > 0 and every day in @days.first..=@days.last {
     are_entries_on(@entries, day, evidence.entries)
       and @outcome.is_true_of(day, evidence, window, counted)
+      and are_unmet_on(@unmet, day, evidence)
   }
 }
 
@@ -149,13 +167,8 @@ pub fn explain(
     tally.days_between_gives_totals(result.tally, entry.earliest_day, end_of_calendar)
   }
 
-  // An entry has no unmet terms just when it qualifies on all of its days.
-  claim result.unmet_terms.size == log.size and every at, entry in log {
-    result.unmet_terms[at].is_empty()
-      == every day in entry.period.first_day..=entry.period.last_day {
-        counter.admits(evidence.vessels, entry.period, day)
-      }
-  }
+  claim result.unmet_terms.size == log.size
+    and every at, entry in log { are_unmet_by(result.unmet_terms[at], entry.period, evidence) }
 
   // A run ends only where the next day differs, and so not at a change that makes no difference.
   claim every at in 1..result.runs.size { not result.runs[at - 1].goes_on_with(result.runs[at]) }
@@ -170,11 +183,17 @@ pub fn explain(
   counted = tally.count_days(counter, fleet, log, window)
   prove is_fair(counted, evidence, window)
   verdicts = log.map(entry => counter.judge(fleet, entry.period))
+  prove are_verdicts(verdicts, evidence)
   shortfalls = terms.shortfalls(counter, fleet, log)
   unmet_terms = List.filled_by(log.size, at => terms.unmet_by(shortfalls, at))
+  prove every at, entry in log { are_unmet_by(unmet_terms[at], entry.period, evidence) } by {
+    shortfalls_name_unmet_by(shortfalls, at, evidence)
+  }
+
   var runs = List<Run>()
   spec var end: Int = from
   pieces = stretches(log, change_days(fleet), from)
+  prove every piece in pieces { is_steady(evidence, piece) }
   for done, stretch in pieces {
     invariant if limit >= 0 { runs.size <= limit }
     invariant end == if done == 0 { from } else { pieces[done - 1].last + 1 }
@@ -182,6 +201,7 @@ pub fn explain(
     // The runs so far are a true account of the days before `end`.
     invariant from <= end and cover(runs, log, from, end)
     invariant every run in runs { run.is_true(evidence, window, counted) }
+    invariant every at in 1..runs.size { not runs[at - 1].goes_on_with(runs[at]) }
 
     proof cover_skips(runs, log, from, end, stretch.first)
     spec end = stretch.first
@@ -191,14 +211,14 @@ pub fn explain(
       continue
     }
 
-    qualifying = entries.filter(at => is_met_on(verdicts[at], stretch.first))
-    prove are_qualifying_on(qualifying, stretch.first, evidence)
+    qualifying = qualifying_among(entries, stretch.first, verdicts, counter, fleet, log)
     unmet = terms.unmet_on(shortfalls, stretch.first)
+    proof shortfalls_name_unmet_on(shortfalls, stretch.first, evidence)
     parts = parts_alike(stretch, window, counted)
     for at, days in parts {
       invariant end == if at == 0 { stretch.first } else { parts[at - 1].last + 1 }
 
-      prove every entry in log { entry.includes(days.first) == entry.includes(stretch.first) }
+      proof stretch_decides(stretch, days.first, entries, qualifying, unmet, evidence)
       outcome = outcome_on(days.first, window, log, qualifying, counter, fleet, counted)
       run = Run { days, entries, outcome, unmet }
       proof first_day_decides(run, evidence, window, counted)
@@ -217,7 +237,30 @@ pub fn explain(
   Explanation { tally: counted, runs, unmet_terms, next: none }
 }
 
+// Keeps those of the day's entries that qualify on it. Only the claims use the last three
+// arguments.
+fn qualifying_among(
+  entries: [Size],
+  day: Day,
+  verdicts: [List<Verdict>],
+  counter: Counter,
+  fleet: Fleet,
+  log: [Entry],
+) -> List<Size> {
+  spec evidence = tally.evidence_of(counter, fleet, log)
+  proved require are_entries_on(entries, day, log) and are_verdicts(verdicts, evidence)
+  claim are_qualifying_on(result, day, evidence)
+
+  entries.filter(at => is_met_on(verdicts[at], day))
+}
+
 fn is_met_on(verdicts: [Verdict], day: Day) -> Bool {
+  claim every period: Period {
+    if divide(verdicts, period) and period.first_day <= day <= period.last_day {
+      any it in verdicts { it.days.first <= day <= it.days.last and it.is_met == result }
+    }
+  }
+
   verdicts[verdicts.partition_point(it => it.days.last < day)].is_met
 }
 
@@ -245,10 +288,12 @@ fn outcome_on(
 }
 
 fn change_days(fleet: Fleet) -> List<Day> {
-  var days = List<Day>()
-  for _, vessel in fleet {
-    for change in vessel.history.changes { days.push(change.from) }
+  claim every _, vessel in fleet {
+    every change in vessel.history.changes { result.has(change.from) }
   }
+
+  var days = List<Day>()
+  for _, vessel in fleet { days += vessel.history.changes.map(it => it.from) }
 
   days
 }
@@ -258,6 +303,7 @@ fn change_days(fleet: Fleet) -> List<Day> {
 fn stretches(log: [Entry], breaks: [Day], from: Day) -> List<Span> {
   claim are_adjoining(result)
   claim every piece in result { from <= piece.first and has_same_entries(log, piece) }
+  claim every piece in result, day in breaks { not (piece.first < day <= piece.last) }
   claim every entry in log {
     if from <= entry.period.last_day {
       result.size > 0
@@ -269,6 +315,7 @@ fn stretches(log: [Entry], breaks: [Day], from: Day) -> List<Span> {
   var cuts = breaks.map(day => max(day, from))
   for at, entry in log {
     invariant every cut in cuts { from <= cut }
+    invariant every day in breaks { cuts.has(max(day, from)) }
     invariant every done in log[..at] {
       any cut in cuts { cut == max(done.period.first_day, from) }
         and any cut in cuts { cut == max(done.period.last_day + 1, from) }
@@ -282,6 +329,7 @@ fn stretches(log: [Entry], breaks: [Day], from: Day) -> List<Span> {
   cuts.dedup()
   prove every j in 0..cuts.size, i in 0..j { cuts[i] < cuts[j] }
   prove every cut in cuts { from <= cut }
+  prove every day in breaks { cuts.has(max(day, from)) }
   prove every done in log {
     any cut in cuts { cut == max(done.period.first_day, from) }
       and any cut in cuts { cut == max(done.period.last_day + 1, from) }

@@ -986,13 +986,13 @@ test "changes are listed by date, and outlast a crash and a correction" {
 test "a vessel is shown with its values today, or on the date that's asked for" {
   with_server(() => {
     year = open_year([november, april, october, ("2025-07-01", `{"cleared":["length"]}`)])
-    todays = `{"use":"private","length":52.00}`
+    todays = `{"length":52.00,"use":"private"}`
     for (on, values) in [
       ("0000-01-01", `{"length":48.00,"use":"private"}`),
       ("2025-03-31", `{"length":48.00,"use":"private"}`),
       ("2025-04-01", `{"length":48.00,"use":"commercial"}`),
       ("2025-08-01", `{"use":"commercial"}`),
-      ("2025-10-31", `{"use":"commercial","length":52.00}`),
+      ("2025-10-31", `{"length":52.00,"use":"commercial"}`),
       ("9999-12-31", todays),
       ("", todays),
     ] {

@@ -1,7 +1,7 @@
 // Works out which days of a log count toward a counter.
 part proofs/tally
 
-import ./counter { Counter, Fleet, Span }
+import ./counter { Counter, Fleet, has_day, Span, Verdict }
 import ./entry { Day, Entry }
 import ./vessel { Vessel }
 
@@ -260,17 +260,36 @@ fn offered_days(
   claim Counter.judge.calls.size <= entries.size
 
   var offered = List.filled(max(span.last - span.first + 1, 0), false)
-  for entry in entries {
+  for done, entry in entries {
+    invariant offered.size == max(span.last - span.first + 1, 0)
+    invariant every at in 0..offered.size {
+      offered[at] == evidence_of(counter, fleet, entries[..done]).offers(span.first + at, credit)
+    }
+
     is_in_span = entry.period.first_day <= span.last and span.first <= entry.period.last_day
-    if not is_in_span or credit_of(entry) != credit { continue }
-    for verdict in counter.judge(fleet, entry.period) {
-      from = max(verdict.days.first, span.first) - span.first
-      through = min(verdict.days.last, span.last) - span.first
-      if verdict.is_met and from <= through { offered[from..through + 1].fill(true) }
+    if is_in_span and credit_of(entry) == credit {
+      mark_met(edit offered, span.first, counter.judge(fleet, entry.period))
     }
   }
 
   offered
+}
+
+// Sets the flag of each day that meets its terms. There's a flag for each day from `first_day` on.
+fn mark_met(edit flags: [Bool], first_day: Day, verdicts: [Verdict]) {
+  claim every at in 0..flags.size {
+    flags[at] == ((old flags)[at] or has_day(verdicts, first_day + at, true))
+  }
+
+  for done, verdict in verdicts {
+    invariant every at in 0..flags.size {
+      flags[at] == ((old flags)[at] or has_day(verdicts[..done], first_day + at, true))
+    }
+
+    start = max(verdict.days.first - first_day, 0)
+    end = min(verdict.days.last + 1 - first_day, flags.size)
+    if verdict.is_met and start < end { flags[start..end].fill(true) }
+  }
 }
 
 const unlimited = Int.max_value()

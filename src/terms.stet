@@ -1,7 +1,8 @@
 // Says which of a counter's terms a log fails, by entry and by day.
-import ./counter { Condition, Counter, Fleet, judge_vessel, Verdict, verdict_on_all }
+import ./counter { Condition, Counter, Fleet, has_day, judge_vessel, Verdict, verdict_on_all }
 import ./entry { Day, earliest_day, Entry, Period }
-import ./vessel { Key, Vessel }
+import ./tally { Evidence, evidence_of }
+import ./vessel { Key }
 
 // All of a counter's conditions on one field are one term.
 pub type Term = role | activity | field(Key)
@@ -14,13 +15,8 @@ pub fn Term.label(self) -> Text {
   }
 }
 
-pub spec fn Term.is_failed(
-  self,
-  counter: Counter,
-  vessels: SpecMap<Text, Vessel>,
-  period: Period,
-  day: Int,
-) -> Bool {
+pub spec fn Term.is_failed(self, evidence: Evidence, period: Period, day: Int) -> Bool {
+  Evidence { counter, vessels, .. } = evidence
   match self {
     :role => counter.roles is some(roles) and not roles.has(period.role)
     :activity => counter.activities is some(listed) and not listed.has(period.activity)
@@ -30,8 +26,23 @@ pub spec fn Term.is_failed(
   }
 }
 
+// Whether any entry that includes the day fails the term on it.
+pub spec fn Term.is_unmet_on(self, evidence: Evidence, day: Int) -> Bool {
+  any entry in evidence.entries {
+    entry.includes(day) and @is_failed(evidence, entry.period, day)
+  }
+}
+
+// Whether the period fails the term on any of its days.
+pub spec fn Term.is_unmet_by(self, evidence: Evidence, period: Period) -> Bool {
+  any day in period.first_day..=period.last_day { @is_failed(evidence, period, day) }
+}
+
 // In the order that replies name them.
 fn terms_of(counter: Counter) -> List<Term> {
+  claim result.has(:role) and result.has(:activity)
+  claim every condition in counter.vessel { result.has(:field(condition.field)) }
+
   var terms: List<Term> = [:role, :activity]
   for condition in counter.vessel { terms.push_unique(:field(condition.field)) }
   terms
@@ -41,14 +52,51 @@ fn terms_of(counter: Counter) -> List<Term> {
 // from `earliest_day` to the last that fails.
 pub data Shortfall { term: Term, by_entry: List<Bool>, by_day: List<Bool> }
 
+spec fn is_flagged(by_day: [Bool], day: Int) -> Bool {
+  0 <= day - earliest_day < by_day.size and by_day[day - earliest_day]
+}
+
+spec fn Shortfall.is_true(self, evidence: Evidence) -> Bool {
+  @by_entry.size == evidence.entries.size
+    and every at, entry in evidence.entries {
+      @by_entry[at] == @term.is_unmet_by(evidence, entry.period)
+    }
+    and every day: Day { is_flagged(@by_day, day) == @term.is_unmet_on(evidence, day) }
+}
+
+// Whether each is true, and there's one for each term that could be failed.
+pub spec fn are_complete(found: [Shortfall], evidence: Evidence) -> Bool {
+  every it in found { it.is_true(evidence) }
+    and any it in found { it.term is :role }
+    and any it in found { it.term is :activity }
+    and every condition in evidence.counter.vessel {
+      any it in found { it.term == :field(condition.field) }
+    }
+}
+
 pub fn shortfalls(counter: Counter, fleet: Fleet, log: [Entry]) -> List<Shortfall> {
+  claim are_complete(result, evidence_of(counter, fleet, log))
+  claim every entry in log { fleet.has(entry.period.vessel) }
+
   terms_of(counter).map(term => shortfall(term, counter, fleet, log))
 }
 
 fn shortfall(term: Term, counter: Counter, fleet: Fleet, log: [Entry]) -> Shortfall {
+  spec evidence = evidence_of(counter, fleet, log)
+  claim result.term == term and result.is_true(evidence)
+  claim every entry in log { fleet.has(entry.period.vessel) }
+
   conditions = counter.vessel.filter(it => term == :field(it.field))
-  var by_entry = List.filled(log.size, false), by_day = List<Bool>()
+  var by_entry = List<Bool>(), by_day = List<Bool>()
   for at, entry in log {
+    invariant by_entry.size == at
+    invariant every i in 0..at { by_entry[i] == term.is_unmet_by(evidence, log[i].period) }
+    invariant every day: Day {
+      is_flagged(by_day, day) == any done in log[..at] {
+        done.includes(day) and term.is_failed(evidence, done.period, day)
+      }
+    }
+
     period = entry.period
     vessel = fleet.get(period.vessel) else panic("the fleet has each logged vessel")
     verdicts: List<Verdict> = match term {
@@ -57,26 +105,61 @@ fn shortfall(term: Term, counter: Counter, fleet: Fleet, log: [Entry]) -> Shortf
       :field(_) => judge_vessel(conditions, vessel, period)
     }
 
-    for verdict in verdicts {
-      if verdict.is_met { continue }
-      (start, end) = (verdict.days.first - earliest_day, verdict.days.last + 1 - earliest_day)
-      by_day.grow_to(end, false)
-      by_day[start..end].fill(true)
-      by_entry[at] = true
+    prove every it in verdicts, day in it.days.first..=it.days.last {
+      it.is_met != term.is_failed(evidence, period, day)
     }
+
+    prove every day: Int {
+      has_day(verdicts, day, false)
+        == (entry.includes(day) and term.is_failed(evidence, period, day))
+    }
+
+    prove every it in verdicts { it.is_met or term.is_failed(evidence, period, it.days.first) }
+    by_entry.push(verdicts.any(it => not it.is_met))
+    flag_unmet(edit by_day, verdicts)
   }
 
   Shortfall { term, by_entry, by_day }
 }
 
-fn Shortfall.is_on(self, day: Int) -> Bool { @by_day.get(day - earliest_day) == true }
+fn flag_unmet(edit by_day: List<Bool>, verdicts: [Verdict]) {
+  proved require every it in verdicts { earliest_day <= it.days.first <= it.days.last }
+  claim every day: Day {
+    is_flagged(by_day, day) == (is_flagged(old by_day, day) or has_day(verdicts, day, false))
+  }
+
+  for done, verdict in verdicts {
+    invariant every day: Day {
+      is_flagged(by_day, day)
+        == (is_flagged(old by_day, day) or has_day(verdicts[..done], day, false))
+    }
+
+    if verdict.is_met { continue }
+    (start, end) = (verdict.days.first - earliest_day, verdict.days.last + 1 - earliest_day)
+    by_day.grow_to(end, false)
+    by_day[start..end].fill(true)
+  }
+}
 
 // The terms that any entry fails on that day.
 pub fn unmet_on(found: [Shortfall], day: Day) -> List<Term> {
-  found.filter_map(it => if it.is_on(day) { some(it.term) } else { none })
+  claim every term: Term {
+    result.has(term) == any it in found { it.term == term and is_flagged(it.by_day, day) }
+  }
+
+  found.filter_map(it => if it.by_day.get(day - earliest_day) == true {
+    some(it.term)
+  } else {
+    none
+  })
 }
 
 // The terms that the entry at that position fails on any of its days.
 pub fn unmet_by(found: [Shortfall], at: Size) -> List<Term> {
+  require every it in found { at < it.by_entry.size }
+  claim every term: Term {
+    result.has(term) == any it in found { it.term == term and it.by_entry.get(at) == true }
+  }
+
   found.filter_map(it => if it.by_entry[at] { some(it.term) } else { none })
 }

@@ -1,4 +1,6 @@
 // Vessels, and the fields that an agency describes them by.
+part proofs/vessel
+
 import json { Json }
 import server/store
 import ./entry { Day }
@@ -64,11 +66,9 @@ pub fn Vessel.value_of(self, field: Str, day: Day) -> read Value? {
 pub fn Vessel.values_on(self, day: Day) -> Map<Text, Value> {
   claim every field: Text { result.get(field) == @value_on(field, day) }
 
-  var values = copy @values
-  for change in @history.changes {
-    if change.from > day { break }
-    for field in change.cleared { _ = values.swap_remove(field) }
-    for field, value in change.values { values[field] = value }
+  var values = Map<Text, Value>()
+  for field in @values.keys() + @history.fields() {
+    if @value_of(field, day) is some(value) { values[field] = value }
   }
 
   values

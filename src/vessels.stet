@@ -14,7 +14,7 @@ import ./paging { PageSize }
 import ./query
 import ./state { database, State }
 import ./totals { OnDate }
-import ./vessel { Value, Vessel }
+import ./vessel { later_changes_leave_earlier_values, Value, Vessel }
 
 pub fn add_routes(edit router: http.Router<Text>) {
   router.read("GET /vessels", list)
@@ -82,8 +82,9 @@ fn check_values(state: State, vessel: Vessel, change: Change? = none) {
   fail error.with_field(error.bad_request("doesn't fit a vessel field"), place)
 }
 
-fn register(staff: Staff<Text>, request: Request, vessel: Vessel) -> Response {
+fn register(staff: Staff<Text>, request: Request, sent: Vessel) -> Response {
   database.write(request, staff, (state, tx) => {
+    vessel = Vessel { name: sent.name, values: sent.values }
     check_values(state, vessel)
     id = tx.new_id()
     state.vessels.insert(id, vessel)
@@ -202,8 +203,12 @@ fn set_change(edit state: State, tx: Tx, id: Str, day: Day, change: Change?) -> 
     none => was.history.without_change_on(day)
   }
 
+  spec before = was
   vessel = Vessel { ..was, history: Frozen.of(history) }
+  proof later_changes_leave_earlier_values(vessel, before, day)
   check_values(state, vessel, change)
   state.vessels.put(id, vessel)
+  proof totals.same_values_give_same_verified(old state, state, tx.user_id)
+  proof totals.same_values_give_same_totals(old state, state, day)
   vessel
 }

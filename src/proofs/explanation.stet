@@ -16,6 +16,23 @@ spec fn has_same_entries(log: [Entry], days: Span) -> Bool {
   }
 }
 
+// Whether no vessel changes between these days.
+spec fn is_steady(evidence: Evidence, days: Span) -> Bool {
+  every id: Text {
+    if evidence.vessels.get(id) is some(vessel) { vessel.history.is_steady(days.first, days.last) }
+  }
+}
+
+// Whether these are the counter's verdicts on each entry.
+spec fn are_verdicts(verdicts: [List<Verdict>], evidence: Evidence) -> Bool {
+  verdicts.size == evidence.entries.size and every at, entry in evidence.entries {
+    divide(verdicts[at], entry.period)
+      and every it in verdicts[at], day in it.days.first..=it.days.last {
+        it.is_met == evidence.counter.admits(evidence.vessels, entry.period, day)
+      }
+  }
+}
+
 // Whether these days all have the same credit, and lie on the same side of each end of the window.
 spec fn are_alike(first: Int, last: Int, window: Span, counted: Tally) -> Bool {
   not (first < window.first <= last)
@@ -56,16 +73,115 @@ proof fn cover_skips(runs: [Run], log: [Entry], from: Int, end: Int, later_end: 
   claim cover(runs, log, from, later_end)
 }
 
+proof fn shortfalls_name_unmet_on(found: [Shortfall], day: Day, evidence: Evidence) {
+  require terms.are_complete(found, evidence)
+
+  claim are_unmet_on(terms.unmet_on(found, day), day, evidence)
+}
+
+proof fn shortfalls_name_unmet_by(found: [Shortfall], at: Size, evidence: Evidence) {
+  require terms.are_complete(found, evidence), at < evidence.entries.size
+  require evidence.vessels.has(evidence.entries[at].period.vessel)
+
+  spec period = evidence.entries[at].period
+  claim are_unmet_by(terms.unmet_by(found, at), period, evidence)
+
+  spec unmet = terms.unmet_by(found, at)
+  prove every term: Term { unmet.has(term) == term.is_unmet_by(evidence, period) }
+  prove every day in period.first_day..=period.last_day {
+    evidence.counter.admits(evidence.vessels, period, day)
+      == every term: Term { not term.is_failed(evidence, period, day) }
+  } by {
+    admitted_fails_nothing(evidence, period, day)
+  }
+
+  prove if not unmet.is_empty() { unmet[0].is_unmet_by(evidence, period) }
+}
+
+proof fn admitted_fails_nothing(evidence: Evidence, period: Period, day: Int) {
+  require evidence.vessels.has(period.vessel)
+
+  spec admits = evidence.counter.admits(evidence.vessels, period, day)
+  claim admits == every term: Term { not term.is_failed(evidence, period, day) }
+
+  prove admits
+    or Term.role.is_failed(evidence, period, day)
+    or Term.activity.is_failed(evidence, period, day)
+    or any it in evidence.counter.vessel { Term.field(it.field).is_failed(evidence, period, day) }
+}
+
+// While no vessel changes, each entry meets and fails the same terms.
+proof fn judged_alike(evidence: Evidence, days: Span, day: Int) {
+  require is_steady(evidence, days),
+    has_same_entries(evidence.entries, days),
+    days.first <= day <= days.last
+
+  spec (counter, vessels) = (evidence.counter, evidence.vessels)
+  claim every entry in evidence.entries {
+    counter.admits(vessels, entry.period, day) == counter.admits(vessels, entry.period, days.first)
+  } by {
+    if vessels.get(entry.period.vessel) is some(vessel) {
+      values_stay(vessel, days.first, days.last)
+    }
+  }
+
+  claim every term: Term {
+    term.is_unmet_on(evidence, day) == term.is_unmet_on(evidence, days.first)
+  }
+
+  prove every entry in evidence.entries, term: Term {
+    term.is_failed(evidence, entry.period, day)
+      == term.is_failed(evidence, entry.period, days.first)
+  } by {
+    if vessels.get(entry.period.vessel) is some(vessel) {
+      values_stay(vessel, days.first, days.last)
+    }
+  }
+}
+
+// What's true of the entries on a stretch's first day is true on any other.
+proof fn stretch_decides(
+  stretch: Span,
+  day: Int,
+  entries: [Size],
+  qualifying: [Size],
+  unmet: [Term],
+  evidence: Evidence,
+) {
+  require is_steady(evidence, stretch), has_same_entries(evidence.entries, stretch)
+  require stretch.first <= day <= stretch.last,
+    are_entries_on(entries, stretch.first, evidence.entries)
+  require are_qualifying_on(qualifying, stretch.first, evidence),
+    are_unmet_on(unmet, stretch.first, evidence)
+
+  claim are_entries_on(entries, day, evidence.entries)
+  claim are_qualifying_on(qualifying, day, evidence) and are_unmet_on(unmet, day, evidence)
+
+  judged_alike(evidence, stretch, day)
+}
+
 // What's true of a run's first day is true of them all.
 proof fn first_day_decides(run: Run, evidence: Evidence, window: Span, counted: Tally) {
   spec first = run.days.first
 
   require has_same_entries(evidence.entries, run.days),
+    is_steady(evidence, run.days),
     are_alike(first, run.days.last, window, counted)
   require run.entries.size > 0, are_entries_on(run.entries, first, evidence.entries)
   require run.outcome.is_true_of(first, evidence, window, counted)
+  require are_unmet_on(run.unmet, first, evidence)
 
   claim run.is_true(evidence, window, counted)
+
+  prove every day in first..=run.days.last {
+    run.outcome.is_true_of(day, evidence, window, counted)
+      and are_unmet_on(run.unmet, day, evidence)
+  } by {
+    judged_alike(evidence, run.days, day)
+    prove every credit: Credit {
+      evidence.offers(day, credit) == evidence.offers(first, credit)
+    }
+  }
 }
 
 proof fn runs_add_up(

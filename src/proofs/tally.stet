@@ -73,7 +73,9 @@ pub proof fn verified_time_is_never_lost(before: Evidence, later_log: [Entry], w
 
 pub proof fn same_offers_give_same_totals(a: Evidence, b: Evidence, window: Span) {
   require identical(a.counter, b.counter)
-  require every day: Int, credit: Credit { a.offers(day, credit) == b.offers(day, credit) }
+  require every day in window.first..=window.last, credit: Credit {
+    a.offers(day, credit) == b.offers(day, credit)
+  }
 
   claim a.verified_total(window) == b.verified_total(window)
   claim a.unverified_total(window) == b.unverified_total(window)
