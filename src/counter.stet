@@ -150,6 +150,8 @@ pub fn judge_vessel(conditions: [Condition], vessel: Vessel, period: Period) -> 
   spec parts = verdicts
   for done, condition in conditions {
     invariant have_same_days(verdicts, parts)
+
+    // Each part is judged by its first day, since the vessel doesn't change within it.
     invariant every it in verdicts {
       it.is_met == all_hold(conditions[..done], vessel, it.days.first)
     }
@@ -222,7 +224,6 @@ fn Condition.rule_out(self, vessel: Vessel, start: Size, edit parts: [Verdict]) 
   effects = vessel.history.effects_on(@field)
   var is_met = @is_met_by(vessel.value_of(@field, parts[0].days.first))
   for at in 0..parts.size {
-    invariant have_same_days(parts, old parts)
     invariant is_met == @holds_of(vessel.value_on(@field, parts[max(at - 1, 0)].days.first))
     invariant every i, it in parts {
       it.is_met

@@ -6,7 +6,6 @@ import ./counter { Counter, divide, Fleet, Span, Verdict }
 import ./entry { Day, Entry, Period }
 import ./tally { Credit, Evidence, Tally }
 import ./terms { Shortfall, Term }
-import ./vessel { values_stay }
 
 // A day that's left out gets the first of these that applies.
 pub type Reason = after_date | before_window | not_qualifying | shipyard_limit | cap
@@ -314,8 +313,6 @@ fn stretches(log: [Entry], breaks: [Day], from: Day) -> List<Span> {
 
   var cuts = breaks.map(day => max(day, from))
   for at, entry in log {
-    invariant every cut in cuts { from <= cut }
-    invariant every day in breaks { cuts.has(max(day, from)) }
     invariant every done in log[..at] {
       any cut in cuts { cut == max(done.period.first_day, from) }
         and any cut in cuts { cut == max(done.period.last_day + 1, from) }

@@ -91,11 +91,6 @@ fn shortfall(term: Term, counter: Counter, fleet: Fleet, log: [Entry]) -> Shortf
   for at, entry in log {
     invariant by_entry.size == at
     invariant every i in 0..at { by_entry[i] == term.is_unmet_by(evidence, log[i].period) }
-    invariant every day: Day {
-      is_flagged(by_day, day) == any done in log[..at] {
-        done.includes(day) and term.is_failed(evidence, done.period, day)
-      }
-    }
 
     period = entry.period
     vessel = fleet.get(period.vessel) else panic("the fleet has each logged vessel")
@@ -128,12 +123,7 @@ fn flag_unmet(edit by_day: List<Bool>, verdicts: [Verdict]) {
     is_flagged(by_day, day) == (is_flagged(old by_day, day) or has_day(verdicts, day, false))
   }
 
-  for done, verdict in verdicts {
-    invariant every day: Day {
-      is_flagged(by_day, day)
-        == (is_flagged(old by_day, day) or has_day(verdicts[..done], day, false))
-    }
-
+  for verdict in verdicts {
     if verdict.is_met { continue }
     (start, end) = (verdict.days.first - earliest_day, verdict.days.last + 1 - earliest_day)
     by_day.grow_to(end, false)

@@ -87,27 +87,8 @@ proof fn shortfalls_name_unmet_by(found: [Shortfall], at: Size, evidence: Eviden
   claim are_unmet_by(terms.unmet_by(found, at), period, evidence)
 
   spec unmet = terms.unmet_by(found, at)
-  prove every term: Term { unmet.has(term) == term.is_unmet_by(evidence, period) }
-  prove every day in period.first_day..=period.last_day {
-    evidence.counter.admits(evidence.vessels, period, day)
-      == every term: Term { not term.is_failed(evidence, period, day) }
-  } by {
-    admitted_fails_nothing(evidence, period, day)
-  }
 
   prove if not unmet.is_empty() { unmet[0].is_unmet_by(evidence, period) }
-}
-
-proof fn admitted_fails_nothing(evidence: Evidence, period: Period, day: Int) {
-  require evidence.vessels.has(period.vessel)
-
-  spec admits = evidence.counter.admits(evidence.vessels, period, day)
-  claim admits == every term: Term { not term.is_failed(evidence, period, day) }
-
-  prove admits
-    or Term.role.is_failed(evidence, period, day)
-    or Term.activity.is_failed(evidence, period, day)
-    or any it in evidence.counter.vessel { Term.field(it.field).is_failed(evidence, period, day) }
 }
 
 // While no vessel changes, each entry meets and fails the same terms.
@@ -119,23 +100,10 @@ proof fn judged_alike(evidence: Evidence, days: Span, day: Int) {
   spec (counter, vessels) = (evidence.counter, evidence.vessels)
   claim every entry in evidence.entries {
     counter.admits(vessels, entry.period, day) == counter.admits(vessels, entry.period, days.first)
-  } by {
-    if vessels.get(entry.period.vessel) is some(vessel) {
-      values_stay(vessel, days.first, days.last)
-    }
   }
 
   claim every term: Term {
     term.is_unmet_on(evidence, day) == term.is_unmet_on(evidence, days.first)
-  }
-
-  prove every entry in evidence.entries, term: Term {
-    term.is_failed(evidence, entry.period, day)
-      == term.is_failed(evidence, entry.period, days.first)
-  } by {
-    if vessels.get(entry.period.vessel) is some(vessel) {
-      values_stay(vessel, days.first, days.last)
-    }
   }
 }
 
@@ -178,9 +146,6 @@ proof fn first_day_decides(run: Run, evidence: Evidence, window: Span, counted: 
       and are_unmet_on(run.unmet, day, evidence)
   } by {
     judged_alike(evidence, run.days, day)
-    prove every credit: Credit {
-      evidence.offers(day, credit) == evidence.offers(first, credit)
-    }
   }
 }
 

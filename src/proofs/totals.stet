@@ -98,11 +98,6 @@ pub proof fn same_values_give_same_verified(before: State, after: State, crew: S
   } by {
     spec a = stored_evidence(after, counter, crew)
     spec b = stored_evidence(before, counter, crew)
-    prove every entry in b.entries, day: Int {
-      if entry.is_verified() and entry.includes(day) {
-        counter.admits(a.vessels, entry.period, day) == counter.admits(b.vessels, entry.period, day)
-      }
-    }
 
     tally.same_verified_offers_give_same_total(a, b, window)
   }

@@ -16,8 +16,6 @@ pub proof fn values_stay(vessel: Vessel, first: Int, last: Int) {
 
   claim every day in first..=last, field: Text {
     identical(vessel.value_on(field, day), vessel.value_on(field, first))
-  } by {
-    value_stays(vessel, field, first, day)
   }
 }
 
