@@ -36,6 +36,21 @@ api $ann GET "/crew/$crew/totals/deck?on=2026-12-31"  # 90 days verified, and 30
 api $boss GET "/candidates?verified=deck:90&on=2026-12-31"
 ```
 
+### When a vessel changes
+Each day is judged by what the vessel was on that day. If Aurora was rerigged for 1 March, record that:
+
+```sh
+api $boss PUT /vessels/$vessel/changes/2026-03-01 '{"values":{"rig":"sail"}}'
+api $ann GET "/vessels/$vessel?on=2026-02-28"         # values_on still has motor
+api $ann GET "/crew/$crew/totals/deck?on=2026-12-31"  # 59 days verified, and 61 that fail vessel.rig
+```
+
+- **Record a change** when the vessel itself changed on some date, as when it's lengthened, reflagged
+  or put to commercial use. Earlier days count as they did, and entries stay whole and confirmed.
+- **Correct the vessel,** by `PUT /vessels/:id`, when its name or a starting value was wrong all along.
+  A corrected value applies to every day before the first change that names its field.
+- To mend a change, save it again under its date. If the date was wrong, delete it and record another.
+
 ## Routes
 The roles are `crew`, `recruiter`, `verifier`, `staff` and `admin`, and each may do all that the ones
 before it may. Anyone can join, as crew. Under /crew/:crew, crew can read only their own id.
@@ -46,9 +61,11 @@ before it may. Anyone can join, as crew. Under /crew/:crew, crew can read only t
 | `GET /me`, `DELETE /me`, `POST /logout` | crew | Shows, deletes or leaves your account |
 | `GET /members`, `PUT /members/:id/role` | staff | Lists members, or sets one's `role` |
 | `DELETE /members/:id` | staff | Removes a member who is below you, and their whole log |
-| `GET /fields`, `/counters`, `/vessels`, `/vessels/:id` | crew | Shows the definitions and vessels |
+| `GET /fields`, `/counters` | crew | Shows the definitions |
+| `GET /vessels?on=DATE`, `/vessels/:id?on=DATE` | crew | Shows the vessels, with their values on that date |
 | `PUT`, `DELETE /fields/:key` | staff | A field holds a number, or one of its `choices` |
-| `POST /vessels`, `PUT`, `DELETE /vessels/:id` | staff | A `name`, and `values` by field |
+| `POST /vessels`, `PUT`, `DELETE /vessels/:id` | staff | A `name`, and starting `values` by field |
+| `PUT`, `DELETE /vessels/:id/changes/:date` | staff | From that date, sets `values` and empties the fields in `cleared`. Replaces any change of that date |
 | `PUT`, `DELETE /counters/:key` | staff | As above. Only `title` is required |
 | `POST /entries`, `PUT`, `DELETE /entries/:id` | crew | Keeps your own log |
 | `POST /entries/:id/split` | crew | Divides an entry. `at` is the second part's first day |
@@ -66,8 +83,12 @@ before it may. Anyone can join, as crew. Under /crew/:crew, crew can read only t
 - Data that an earlier version saved doesn't say which entries were confirmed as one. There, a log's
   entries with the same verifier, time of confirming, vessel, role and activity are taken to share one
   confirmation, even if they were confirmed separately.
-- Whoever has a verified entry on a vessel gets 403 for changing, adding or removing any of its values,
-  even an admin. They may still rename it, and other staff may correct it.
+- A field's value on a day comes from the latest change on or before it that names the field, or else
+  from the starting `values`. A reply that shows a vessel has `values_on`, for today or for `on`. All but
+  the list also have `changes`, earliest first, each with `from`, `values` and `cleared`.
+- Whoever has a verified entry on a vessel gets 403 for changing, adding or removing any of its starting
+  values, even an admin. So they do for saving or deleting a change that's dated on or before their last
+  verified day on it. They may still rename it and record later changes, and other staff may do the rest.
 - Staff are otherwise trusted. They define counters and give roles, and we can't tell when one person
   has two accounts.
 - The lists of members, vessels, entries, candidates and a counter's days take a `limit` of up to 200,
@@ -78,24 +99,31 @@ before it may. Anyone can join, as crew. Under /crew/:crew, crew can read only t
 - Day by day, `runs` lists consecutive days with the `entries` that include them. A run's `status` is
   `verified` or `unverified`, with the one `counted_entry`, or else `left_out`, with the first `reason`
   that applies: `after_date`, `before_window`, `not_qualifying`, `shipyard_limit` or `cap`.
-  `unmet_terms` names the terms that each entry fails.
+  Its `unmet` names the terms that any of its entries fails on those days. A vessel's change ends a run
+  only if one of those differs the next day.
+- `unmet_terms` names the terms that each entry fails on at least one of its days, so an entry there may
+  still have days that count. In both lists, the order is `role`, `activity`, and then `vessel.FIELD` as
+  the counter first lists the fields.
 
 NOTES.md has the finer rules and the limits.
 
 ## What's proved
-These hold for any stored entries, vessels and counters.
+These hold for any stored entries, vessels, changes and counters.
 
-**Which days count** (src/counter.stet, src/tally.stet)
-- An entry qualifies just when its role and activity are ones that the counter allows, and its vessel
-  meets every condition. A window has just the dates that NOTES.md gives it.
+**Which days count** (src/vessel.stet, src/counter.stet, src/tally.stet)
+- An entry qualifies on a day just when its role and activity are ones that the counter allows, and its
+  vessel's values on that day meet every condition. Those are from the latest stored change that names
+  each field, or else the starting values. A window has just the dates that NOTES.md gives it.
 - A calendar day counts at most once, and as either verified or unverified. It counts only if it's in
-  the window and a qualifying entry includes it, and as verified only if that entry is.
+  the window and an entry includes it and qualifies on it, and as verified only if that entry is.
 - The two totals together never pass the cap, nor their shipyard days the shipyard limit. Days fill
   those in NOTES.md's order, and one is passed over only if the days ahead of it used up the room.
   Both totals equal a formula that's written apart from the code.
 - Unverified entries never change a verified total, and adding or confirming an entry never lowers it.
-- Dividing an entry into two adjoining ones with the same details never changes a total. Nor does
-  what the split route saves.
+- Dividing an entry into two adjoining ones with the same details never changes a total, wherever its
+  vessel's changes fall. Nor does what the split route saves.
+- Saving or deleting a change leaves everyone's totals on each earlier date as they were
+  (src/vessels.stet).
 
 **What a reply says** (src/totals.stet, src/explanation.stet, src/search.stet)
 - The totals in a member's list, a day-by-day account or a search are those of the member's whole
@@ -104,6 +132,8 @@ These hold for any stored entries, vessels and counters.
   counts does so by a qualifying entry, which is a shipyard entry just when the day counts as a
   shipyard day. Any other has the first reason that applies. Each page has as many verified and
   unverified days as count between its ends, so the pages add up to the totals.
+- A run's unmet terms are just those that its entries fail on each of its days, and an entry's are just
+  those that it fails on any day. No two runs in a row on a page could be one.
 - A search finds just the members who have an entry and meet every minimum. They're ordered by the
   first minimum's total, with ties in the order of the list of members, and the page is the one asked for.
 
@@ -117,18 +147,19 @@ These hold for any stored entries, vessels and counters.
   to a part of an entry that had it.
 - No route takes a confirmation from another member's entry and leaves it on any other in that log. A
   withdrawal changes nothing else in those entries, and no other entry (src/confirmations.stet).
-- No route lets anyone change the values of a vessel that they have a verified entry on. Correcting a
-  vessel leaves the verified totals of whoever does it as they were (src/vessels.stet).
-- No route saves a vessel or a counter that fails the check against the fields.
+- No route lets anyone change the starting values of a vessel that they have a verified entry on, or its
+  values on any day up to that entry's last. Correcting a vessel, or saving or deleting a change, leaves
+  the verified totals of whoever does it as they were (src/vessels.stet).
+- No route saves starting values, a new change or a counter that fails the check against the fields.
 
 **Where the proofs stop.** They take the store library's word for its rows. A proof about a reply
 covers the record that a handler's function returns, if it returns one, and the proof of an account's
-runs ends before their dates, reasons and entries' ids are written out. A server that refused more
+runs ends before their dates, reasons, terms and entries' ids are written out. A server that refused more
 requests would pass too.
 
 **Checked on every write,** but not proved: only staff change definitions, an entry names a registered
-vessel, a field or a vessel that's in use still fits or stays, and the limits on rows. That a removal
-is by staff, and has deleted the account, is checked each time that it deletes a log.
+vessel, a field or a vessel that's in use still fits or stays, and the limits on rows and changes.
+That a removal is by staff, and has deleted the account, is checked each time that it deletes a log.
 
 **Only tested:**
 - That valid requests are accepted, each route's least role, and that unknown query names are refused.
@@ -139,8 +170,10 @@ is by staff, and has deleted the account, is checked each time that it deletes a
 - That a confirmation or a withdrawal for an old revision is refused, and who may withdraw one.
 - That amending an entry to fewer days removes its confirmation, and the verifier's name on one.
 - What it means to fit a field, to be a part of an entry or to carry the same confirmation, and that
-  separate confirmations get different ids. Also the names in `unmet_terms`, and the ids in
-  `also_withdrawn`.
+  separate confirmations get different ids. Also the ids in `also_withdrawn`.
+- That a change is saved as it was sent, replaces or deletes only the one of its date and outlasts a
+  correction, and which changes get 400. Also how a vessel is shown, and the names and order in `unmet`
+  and `unmet_terms`.
 - That no other reply or refusal tells crew anything about another's log. Timing isn't compared.
 - That staff remove only those below them, and that the log goes too.
 - Surviving crashes and retries.
