@@ -145,6 +145,12 @@ pub fn judge_vessel(conditions: [Condition], vessel: Vessel, period: Period) -> 
     it.is_met == all_hold(conditions, vessel, day)
   }
 
+  // Most vessels have no changes, and a search is quicker for this.
+  if vessel.history.changes.is_empty() {
+    is_met = conditions.all(condition => condition.is_met_by(vessel.values.get(condition.field)))
+    return [verdict_on_all(period, is_met)]
+  }
+
   start = vessel.history.count_by(period.first_day)
   var verdicts = cut_at_changes(vessel.history, period, start)
   spec parts = verdicts
