@@ -56,8 +56,8 @@ None.
 - A candidate is any member who has an entry, including staff. Results are ordered by the total of the
   first `verified` minimum, or else the first `unverified`, highest first, and then by who joined first.
 - A search never adds the two totals. It takes a minimum for each.
-- A long read gets 504 after 30 seconds, as a search by the densest counters may, or 503 if too many
-  are already waiting.
+- A long read gets 504 after 30 seconds, or 503 if too many are already waiting. With the densest
+  counters, a search may take that long, and so may the totals of a full log that spans many changes.
 - Anyone may join. Staff give roles up to their own, to members below them.
 - Staff may remove a member below them, which does what deleting one's own account does. Their log goes
   in the same step. Nobody can reject a single entry.

@@ -183,3 +183,7 @@ lists of choices. In slow/search.py, a search of 10,000 candidates with 30 entri
 second for one minimum, and four to nine seconds for ten. Long lists of choices are slower: with 50
 conditions of over 200 choices in every counter, a full log's totals took 7 to 15 seconds, and such a
 search took 6 seconds for one minimum and timed out for ten.
+
+Changes slow only the entries that span them. In slow/changes.py, each entry of a full log spans 100
+changes to all 50 fields, and its totals took 7 seconds. With such changes and the long lists of choices
+as well, one account took 8 seconds, and the totals by all 200 counters timed out.
