@@ -1,7 +1,10 @@
 # Notes
 
 ## Open questions
-None.
+- How should confirmed days count, in a stint that reaches a counter's minimum only with unconfirmed
+  entries? Rule 2 keeps them out of the verified total. For now they count as unverified, since the stint
+  is long enough. So 10 confirmed days and then 10 unconfirmed ones, with a minimum of 14, are 0 verified
+  and 20 unverified.
 
 ## Rules that must always hold
 1. A calendar day counts at most once in a counter, however many of my entries overlap it.
@@ -17,12 +20,15 @@ None.
    other confirmation stands.
 9. Nobody changes their own verified total by correcting a vessel, or by saving or deleting a change.
 10. Saving or deleting a change never alters anyone's total on a date before that change.
+11. No day counts by a stint that's shorter than the counter's minimum.
+12. A counter with no minimum stint takes no notice of stints, and spends no time measuring them.
 
 ## Other rules
 - Dates are calendar days, and an entry includes both its first and its last. Today is the date in
   UTC, and is the default for `on`.
 - A total on a date is of the days served up to it, by today's entries, confirmations, vessels and
-  counters. Each day is judged by what its vessel was on that day, whatever date is asked for.
+  counters. Each day is judged by what its vessel was on that day, and by its whole stint, whatever date
+  is asked for.
 - An entry lies between 1900-01-01 and today. Someone who is still aboard logs the days so far, and
   adds an adjoining entry later.
 - A window of N months ends on the date asked for, and begins the day after the same date N months
@@ -36,6 +42,13 @@ None.
   outside the shipyard qualifies for it.
 - A vessel has to meet all of a counter's conditions on the same day. `min` and `max` are included, and
   a vessel with no value for the field that day fails. Numbers have at most two decimal places.
+- A stint is a member's unbroken days on one vessel, by all of their entries on it that overlap or adjoin,
+  whatever the role or activity. One day with no entry on that vessel ends it. Time on another vessel
+  neither ends nor lengthens it.
+- With a minimum stint, a confirmed entry's days are verified only if confirmed entries alone make an
+  unbroken stint of that length around it. Otherwise it's treated as an unverified entry, for the cap and
+  the shipyard limit too. It fails `stint` only if the whole stint is too short.
+- A `min_stint_days` of null is no minimum, as with a counter's other optional terms.
 - A run's `unmet` is of all its entries, so a run that counts may have some, and so may one outside the
   window. `unmet_terms` is of all an entry's days, whatever the page or the window.
 - Keys, choices and roles aboard are 1 to 40 lower-case letters, digits or underscores. Roles aboard
