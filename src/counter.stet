@@ -19,6 +19,7 @@ fn is_coherent(low: Number?, high: Number?, one_of: Keys?) -> Bool {
 pub type Activities = List<Activity> where 1 <= it.size <= 5, "must have 1 to 5 items"
 pub type Conditions = List<Condition> where it.size <= 50, "must have at most 50 items"
 pub type Months = Int where it >= 1
+pub type StintDays = Int where it >= 1
 
 // A term that's none doesn't restrict anything.
 pub data Counter {

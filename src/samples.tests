@@ -6,6 +6,7 @@ import ./vessel { Value, Vessel }
 
 pub type SmallDay = Int where 0 <= it <= 24
 pub type SmallLimit = Int where 0 <= it <= 12
+pub type SmallStint = Int where 1 <= it <= 26
 
 pub data Stay {
   from: SmallDay,
@@ -101,6 +102,7 @@ pub data Terms {
   bars_port: Bool = false,
   bars_short: Bool = false,
   bars_sail: Bool = false,
+  min_stint: SmallStint? = none,
   refits: List<Refit> = [],
 }
 
@@ -123,6 +125,21 @@ pub fn Terms.counter(self) -> Counter {
 // The last that was recorded for a vessel and a day replaces any others.
 pub fn Terms.refit_on(self, of_tender: Bool, day: Int) -> Refit? {
   try @refits.last_where(it => it.of_tender == of_tender and it.day == day)
+}
+
+// Walks back from the stay to the day of joining its vessel, and on to the day of leaving it.
+pub fn Terms.allow_stint(self, stay: Stay, log: [Stay]) -> Bool {
+  least = @min_stint else return true
+  aboard = log.filter(it => it.on_tender == stay.on_tender)
+  var joined: Int = stay.from, left: Int = stay.from
+  while aboard.any(it => it.includes(joined - 1)) { joined -= 1 }
+  while aboard.any(it => it.includes(left + 1)) { left += 1 }
+  left - joined + 1 >= least
+}
+
+// Whether the stay's days can be verified, which nothing unverified has a say in.
+pub fn Terms.verify(self, stay: Stay, log: [Stay]) -> Bool {
+  stay.is_verified and @allow_stint(stay, log.filter(it => it.is_verified))
 }
 
 // Lives through the days up to this one, and names the terms that the stay fails on it.
@@ -158,6 +175,11 @@ pub fn Terms.unmet_among(self, stays: [Stay], first: Int = 0, last: Int = 24) ->
 }
 
 pub fn Stay.includes(self, day: Int) -> Bool { @from <= day <= @to or @to <= day <= @from }
+
+// Generated stays are mostly so long that they'd all be one stint.
+pub fn Stay.shortened(self, extra_days: SmallDay) -> Stay {
+  Stay { ..self, to: min(@from + extra_days, 24) }
+}
 
 // A plain model, on sets of days, which calls none of the real code. It returns the verified
 // and the unverified total.
