@@ -30,6 +30,7 @@ pub data Counter {
   window_months: Months? = none,
   cap_days: Size? = none,
   shipyard_limit_days: Size? = none,
+  min_stint_days: StintDays? = none,
 }
 
 pub Counter is Json

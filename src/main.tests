@@ -1317,6 +1317,48 @@ test "nobody saves or deletes a change that's dated on or before their last veri
   })
 }
 
+// Short stints
+
+// Aurora and Borealis both start as commercial. The counter "all" has no terms, and "steady" has
+// only a minimum stint of 14 days.
+data Career { ann: TestClient, boss: TestClient, aurora: Text, borealis: Text }
+
+fn open_career() -> Career {
+  (ann, boss) = (sign_up("ann"), log_in("boss"))
+  expect boss.put("/fields/use", use_field).status() == 200
+  ids = ["Aurora", "Borealis"].map(name => {
+    boss.post("/vessels", "\{\"name\":\"{name}\",\"values\":\{\"use\":\"commercial\"}}")
+      .text_at("id")
+  })
+
+  career = Career { ann, boss, aurora: ids[0], borealis: ids[1] }
+  expect boss.put("/counters/all", `{"title":"C"}`).status() == 200
+  expect career.define("steady", `"min_stint_days":14`).status() == 200
+  career
+}
+
+fn Career.define(self, key: Str, terms: Str) -> Reply {
+  @boss.put("/counters/{key}", "\{\"title\":\"C\",{terms}}")
+}
+
+test "a minimum stint is a whole number of at least 1, and is shown when it's set" {
+  with_server(() => {
+    career = open_career()
+    for minimum in ["0", "-1", "1.5", `"14"`, "true", "[14]", "9223372036854775808"] {
+      for key in ["steady", "odd"] {
+        reply = career.define(key, "\"min_stint_days\":{minimum}")
+        expect reply.status() == 400 and reply.text_at("field") == "min_stint_days"
+      }
+    }
+
+    expect career.define("all", `"min_stint_days":null`).status() == 200
+    kill()
+    start([])
+    expect career.ann.get("/counters").json_at("counters")
+      == `{"all":{"title":"C","vessel":[]},"steady":{"title":"C","vessel":[],"min_stint_days":14}}`
+  })
+}
+
 // Removing members
 
 test "staff remove a stranger, whose entries go too" {
