@@ -4,6 +4,7 @@ part proofs/explanation
 import json { Json }
 import ./counter { Counter, divide, Fleet, Span, Verdict }
 import ./entry { Day, Entry, Period }
+import ./stints { Standing }
 import ./tally { Credit, Evidence, Tally }
 import ./terms { Shortfall, Term }
 
@@ -11,8 +12,9 @@ import ./terms { Shortfall, Term }
 pub type Reason = after_date | before_window | not_qualifying | shipyard_limit | cap
 pub Reason is Json
 
-// A day that counts has the position in the log of the one entry that it counts by.
-pub type Outcome = counted(Size) | left_out(Reason)
+// A day that counts has the position in the log of the one entry that it counts by. It may be
+// unverified though that entry is confirmed, if the entry's stint needs others that aren't.
+pub type Outcome = counted(at: Size, is_verified: Bool) | left_out(Reason)
 
 // Consecutive days with the same outcome and the same entries, which are positions in the log.
 // `unmet` has the terms that any of those entries fails on these days.
@@ -60,12 +62,10 @@ pub spec fn Outcome.is_true_of(
   counted: Tally,
 ) -> Bool {
   match self {
-    :counted(at) => evidence.entries.get(at) is some(entry)
-      and entry.includes(day)
-      and evidence.counter.admits(evidence.vessels, entry.period, day)
+    :counted(at, is_verified) => evidence.entries.get(at) is some(entry)
       and counted.credit_at(day) is some(credit)
-      and credit.is_verified == (entry.confirmation is not none)
-      and credit.is_shipyard == (entry.period.activity is :shipyard)
+      and evidence.offers_by(entry, day, credit)
+      and credit.is_verified == is_verified
     :left_out(reason) => counted.credit_at(day) is none
       and reason.applies(day, evidence, window, counted)
       and every other: Reason {
@@ -130,10 +130,8 @@ pub spec fn Explanation.end(self) -> Int {
 }
 
 // How many days the run shows as verified, or as unverified.
-pub spec fn Run.days_shown(self, log: [Entry], as_verified: Bool) -> Int {
-  is_shown = @outcome is :counted(at)
-    and log.get(at) is some(entry)
-    and (entry.confirmation is not none) == as_verified
+pub spec fn Run.days_shown(self, as_verified: Bool) -> Int {
+  is_shown = @outcome is :counted(_, is_verified) and is_verified == as_verified
   if is_shown { @days.last - @days.first + 1 } else { 0 }
 }
 
@@ -153,7 +151,7 @@ pub fn explain(
 
   // A page shows as many days as the tally has between its ends, and all of those are the totals.
   claim every as_verified: Bool {
-    result.runs.sum(run => run.days_shown(log, as_verified))
+    result.runs.sum(run => run.days_shown(as_verified))
       == result.tally.days_between(from, result.end(), as_verified)
   } by {
     runs_add_up(result.runs, evidence, window, result.tally, from, result.end(), as_verified)
@@ -181,6 +179,7 @@ pub fn explain(
 
   counted = tally.count_days(counter, fleet, log, window)
   prove is_fair(counted, evidence, window)
+  standings = stints.standings(log, counter.min_stint_days)
   verdicts = log.map(entry => counter.judge(fleet, entry.period))
   prove are_verdicts(verdicts, evidence)
   shortfalls = terms.shortfalls(counter, fleet, log)
@@ -210,7 +209,7 @@ pub fn explain(
       continue
     }
 
-    qualifying = qualifying_among(entries, stretch.first, verdicts, counter, fleet, log)
+    qualifying = qualifying_among(entries, stretch.first, standings, verdicts, counter, fleet, log)
     unmet = terms.unmet_on(shortfalls, stretch.first)
     proof shortfalls_name_unmet_on(shortfalls, stretch.first, evidence)
     parts = parts_alike(stretch, window, counted)
@@ -218,7 +217,7 @@ pub fn explain(
       invariant end == if at == 0 { stretch.first } else { parts[at - 1].last + 1 }
 
       proof stretch_decides(stretch, days.first, entries, qualifying, unmet, evidence)
-      outcome = outcome_on(days.first, window, log, qualifying, counter, fleet, counted)
+      outcome = outcome_on(days.first, window, log, standings, qualifying, counter, fleet, counted)
       run = Run { days, entries, outcome, unmet }
       proof first_day_decides(run, evidence, window, counted)
       if runs.size > 0 and runs[runs.size - 1].goes_on_with(run) {
@@ -241,6 +240,7 @@ pub fn explain(
 fn qualifying_among(
   entries: [Size],
   day: Day,
+  standings: [Standing],
   verdicts: [List<Verdict>],
   counter: Counter,
   fleet: Fleet,
@@ -248,9 +248,10 @@ fn qualifying_among(
 ) -> List<Size> {
   spec evidence = tally.evidence_of(counter, fleet, log)
   proved require are_entries_on(entries, day, log) and are_verdicts(verdicts, evidence)
+  proved require stints.are_standings(standings, log, counter.min_stint_days)
   claim are_qualifying_on(result, day, evidence)
 
-  entries.filter(at => is_met_on(verdicts[at], day))
+  entries.filter(at => standings[at] is not :too_short and is_met_on(verdicts[at], day))
 }
 
 fn is_met_on(verdicts: [Verdict], day: Day) -> Bool {
@@ -268,6 +269,7 @@ fn outcome_on(
   day: Day,
   window: Span,
   log: [Entry],
+  standings: [Standing],
   qualifying: [Size],
   counter: Counter,
   fleet: Fleet,
@@ -275,12 +277,14 @@ fn outcome_on(
 ) -> Outcome {
   spec evidence = tally.evidence_of(counter, fleet, log)
   proved require is_fair(counted, evidence, window) and are_qualifying_on(qualifying, day, evidence)
+  proved require stints.are_standings(standings, log, counter.min_stint_days)
   claim result.is_true_of(day, evidence, window, counted)
 
   match counted.credit_on(day) {
     some(credit) => :counted(
-      qualifying.first_where(at => tally.credit_of(log[at]) == credit)
-        else panic("a day counts by a qualifying entry")
+      qualifying.first_where(at => tally.credit_of(log[at], standings[at]) == some(credit))
+        else panic("a day counts by a qualifying entry"),
+      credit.is_verified,
     )
     none => :left_out(reason_for(day, window, log, qualifying, counter, counted))
   }

@@ -26,19 +26,24 @@ test "each logged day is explained once and truly, and the days add up to the to
   expect days.map(it => it.0)
     == List.filled_by(25, day => Int(day)).filter(day => stays.any(stay => stay.includes(day)))
 
-  counted =
-    days.filter_map(((_, run)) => if run.outcome is :counted(at) { some(stays[at]) } else { none })
+  counted = days.filter_map(((_, run)) => if run.outcome is :counted(at, _) {
+    some(stays[at])
+  } else {
+    none
+  })
+
   totals = tally.count_days(terms.counter(), terms.fleet(), log, terms.window())
-  expect counted.count(stay => stay.is_verified) == totals.verified
-  expect counted.count(stay => not stay.is_verified) == totals.unverified
+  expect counted.count(stay => terms.verify(stay, stays)) == totals.verified
+  expect counted.count(stay => not terms.verify(stay, stays)) == totals.unverified
 
   for (day, run) in days {
     expect run.entries.map(at => stays[at]) == stays.filter(stay => stay.includes(day))
     expect run.unmet.map(term => term.label()) == terms.unmet_among(stays, day, day)
-    admitted = stays.filter(stay => stay.includes(day) and terms.admit(stay, day))
+    admitted = stays.filter(stay => stay.includes(day) and terms.admit(stay, day, stays))
     is_eligible = terms.window().first <= day <= terms.window().last and not admitted.is_empty()
     expect match run.outcome {
-      :counted(at) => is_eligible and admitted.has(stays[at])
+      :counted(at, is_verified) =>
+        is_eligible and admitted.has(stays[at]) and is_verified == terms.verify(stays[at], stays)
       :left_out(:after_date) => day > terms.window().last
       :left_out(:before_window) => day < terms.window().first
       :left_out(:not_qualifying) => admitted.is_empty()

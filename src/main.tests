@@ -1359,6 +1359,118 @@ test "a minimum stint is a whole number of at least 1, and is shown when it's se
   })
 }
 
+// Ann logs an entry in 2025, and `days` is as in "01-01..01-13".
+fn Career.log(
+  self,
+  vessel: Str,
+  days: Str,
+  activity: Str = "at_sea",
+  role: Str = "deckhand",
+) -> Reply {
+  @ann.post("/entries", period(vessel, "2025-{days[..5]}..2025-{days[7..]}", activity, role))
+}
+
+// The same, and it's confirmed. Returns its id.
+fn Career.serve(
+  self,
+  vessel: Str,
+  days: Str,
+  activity: Str = "at_sea",
+  role: Str = "deckhand",
+) -> Text {
+  confirm(@boss, @log(vessel, days, activity, role)).text_at("id")
+}
+
+fn Career.account(self, key: Str) -> Reply { @ann.get("/crew/{id_of(@ann)}/totals/{key}") }
+
+test "a stint counts only if it's as long as the minimum, in totals, accounts and searches" {
+  with_server(() => {
+    career = open_career()
+    _ = career.serve(career.aurora, "01-01..01-13")
+    _ = career.serve(career.aurora, "03-01..03-14")
+    for _ in 0..2 {
+      expect totals_in(career.ann, "all") == (27, 0) and totals_in(career.ann, "steady") == (14, 0)
+      kill()
+      start([])
+    }
+
+    account = career.account("steady")
+    expect describe_runs(account) == ["2025-01-01 13 not_qualifying", "2025-03-01 14 verified"]
+    expect names_found(career.boss, "verified=steady:14") == ["ann"]
+    expect names_found(career.boss, "verified=steady:15").is_empty()
+  })
+}
+
+test "a short stint is left out of the unverified total too" {
+  with_server(() => {
+    career = open_career()
+    logged = ["01-01..01-03", "06-01..06-30"].map(days => career.log(career.aurora, days))
+    expect totals_in(career.ann, "steady") == (0, 30)
+    for entry in logged { expect confirm(career.boss, entry).status() == 200 }
+    expect totals_in(career.ann, "steady") == (30, 0)
+  })
+}
+
+test "a stint is measured past the date that's asked for, and before the window" {
+  with_server(() => {
+    career = open_career()
+    id = career.serve(career.aurora, "03-01..03-31")
+    expect career.define("recent", `"min_stint_days":14,"window_months":1`).status() == 200
+    expect totals_in(career.ann, "steady", "2025-03-05") == (5, 0)
+    expect totals_in(career.ann, "recent", "2025-04-28") == (3, 0)
+
+    // Now whole entries lie outside those days.
+    _ = split_at(career.ann, split_at(career.ann, id, "2025-03-06"), "2025-03-29")
+    expect totals_in(career.ann, "steady", "2025-03-05") == (5, 0)
+    expect totals_in(career.ann, "recent", "2025-04-28") == (3, 0)
+  })
+}
+
+test "a short stint uses none of a shipyard limit or a cap" {
+  (term, reason) = each(("shipyard_limit_days", "shipyard_limit"), ("cap_days", "cap"))
+  with_server(() => {
+    career = open_career()
+    _ = career.serve(career.borealis, "01-01..01-10", "shipyard")
+    _ = career.serve(career.aurora, "03-01..03-31", "shipyard")
+    expect career.define("limited", "\"min_stint_days\":14,\"{term}\":20").status() == 200
+    expect totals_in(career.ann, "limited") == (20, 0)
+    expect describe_runs(career.account("limited"))
+      == ["2025-01-01 10 not_qualifying", "2025-03-01 20 verified", "2025-03-21 11 {reason}"]
+  })
+}
+
+test "one day meets a minimum of 1, or of none" {
+  with_server(() => {
+    career = open_career()
+    _ = career.serve(career.aurora, "01-01..01-01")
+    expect totals_in(career.ann, "steady") == (0, 0)
+    expect career.define("steady", `"min_stint_days":1`).status() == 200
+    expect totals_in(career.ann, "steady") == (1, 0)
+    expect career.boss.put("/counters/steady", `{"title":"C"}`).status() == 200
+    expect totals_in(career.ann, "steady") == (1, 0)
+  })
+}
+
+// NOTES.md asks the owner about this.
+test "a stint that needs an unconfirmed entry to be long enough counts as unverified" {
+  with_server(() => {
+    career = open_career()
+    (ann, boss, first) = (career.ann, career.boss, career.serve(career.aurora, "03-01..03-10"))
+    expect totals_in(ann, "steady") == (0, 0)
+    later = career.log(career.aurora, "03-11..03-20", "in_port", "bosun")
+    expect totals_in(ann, "steady") == (0, 20) and totals_in(ann, "all") == (10, 10)
+    expect names_found(boss, "verified=steady:1").is_empty()
+
+    account = career.account("steady")
+    expect describe_runs(account) == ["2025-03-01 10 unverified", "2025-03-11 10 unverified"]
+    expect account.text_at("runs.0.counted_entry") == first
+    expect describe_unmet(account) == ["", ""] and account.json_at("unmet_terms") == `{}`
+
+    expect confirm(boss, later).status() == 200 and totals_in(ann, "steady") == (20, 0)
+    expect withdraw(boss, later).status() == 200 and totals_in(ann, "steady") == (0, 20)
+  })
+}
+
 // Removing members
 
 test "staff remove a stranger, whose entries go too" {
@@ -1599,6 +1711,7 @@ fn Agency.on(self) -> Text { date_of(@terms.window().last) }
 // Reads the account three runs at a time, and checks each of its days.
 fn Agency.check_account(self, sailor: Sailor) {
   (log, path) = (@log_of(sailor), "/crew/{@ids[Int(sailor)]}/totals/c?on={@on()}&limit=3")
+  stays = log.map(it => it.stay)
   var days = List<Int>(), statuses = List<Text>(), next: Text? = ""
   while next is some(from) {
     reply = @sailors[Int(sailor)].get("{path}&from={from}")
@@ -1619,9 +1732,9 @@ fn Agency.check_account(self, sailor: Sailor) {
         counted_entry = run.at("counted_entry").opt_text()
         expect status
           == match aboard.first_where(
-            it => counted_entry == it.id and @terms.admit(it.stay, served)
+            it => counted_entry == it.id and @terms.admit(it.stay, served, stays)
           ) {
-            some(it) => if it.stay.is_verified { "verified" } else { "unverified" }
+            some(it) => if @terms.verify(it.stay, stays) { "verified" } else { "unverified" }
             none => "left_out"
           }
 
@@ -1811,6 +1924,7 @@ fn set_up_customer(name: Str) -> Customer {
   )
   _ = give_role(boss, sign_up("{name}_recruiter"), "recruiter")
   _ = boss.put("/vessels/{vessel}", aurora)
+  _ = boss.put("/counters/steady", `{"title":"Steady","min_stint_days":40}`)
   _ = boss.put("/fields/spare", length_field)
   _ = boss.delete("/fields/spare")
   _ = boss.put("/vessels/{vessel}/changes/2026-12-01", `{"values":{"length":60},"cleared":["rig"]}`)

@@ -111,7 +111,13 @@ pub fn Terms.window(self) -> Span {
 }
 
 pub fn Terms.counter(self) -> Counter {
-  var counter = Counter { title: "C", cap_days: @cap, shipyard_limit_days: @shipyard_limit }
+  var counter = Counter {
+    title: "C",
+    cap_days: @cap,
+    shipyard_limit_days: @shipyard_limit,
+    min_stint_days: @min_stint,
+  }
+
   if @bars_cooks { counter.roles = ["deckhand"] }
   if @bars_port { counter.activities = [:at_sea, :shipyard] }
   if @bars_sail {
@@ -159,7 +165,9 @@ pub fn Terms.unmet(self, stay: Stay, day: Int) -> List<Text> {
   unmet
 }
 
-pub fn Terms.admit(self, stay: Stay, day: Int) -> Bool { @unmet(stay, day).is_empty() }
+pub fn Terms.admit(self, stay: Stay, day: Int, log: [Stay]) -> Bool {
+  @allow_stint(stay, log) and @unmet(stay, day).is_empty()
+}
 
 // The terms that any of the stays fails on any of its days from `first` to `last`.
 pub fn Terms.unmet_among(self, stays: [Stay], first: Int = 0, last: Int = 24) -> List<Text> {
@@ -190,8 +198,8 @@ pub fn model(terms: Terms, stays: [Stay]) -> (Int, Int) {
       for day in terms.skipped_at_start..=24 - terms.skipped_at_end {
         is_served = stays.any(stay => {
           stay.includes(day)
-            and terms.admit(stay, day)
-            and stay.is_verified == is_verified
+            and terms.admit(stay, day, stays)
+            and terms.verify(stay, stays) == is_verified
             and stay.in_shipyard == in_shipyard
         })
 

@@ -3,6 +3,7 @@ part proofs/tally
 
 import ./counter { Counter, Fleet, has_day, Span, Verdict }
 import ./entry { Day, Entry }
+import ./stints { Standing }
 import ./vessel { Vessel }
 
 // How a day counts. A day gets the first of these that it has an entry for, and that there's room
@@ -15,12 +16,13 @@ pub table Credit      | turn: Int | is_verified: Bool | is_shipyard: Bool {
   unverified_shipyard | 4         | false             | true
 }
 
-pub fn credit_of(entry: Entry) -> Credit {
-  match (entry.is_verified(), entry.period.activity is :shipyard) {
-    (true, false) => :verified_service
-    (true, true) => :verified_shipyard
-    (false, false) => :unverified_service
-    (false, true) => :unverified_shipyard
+pub fn credit_of(entry: Entry, standing: Standing) -> Credit? {
+  match (standing, entry.period.activity is :shipyard) {
+    (:verified, false) => :verified_service
+    (:verified, true) => :verified_shipyard
+    (:unverified, false) => :unverified_service
+    (:unverified, true) => :unverified_shipyard
+    (:too_short, _) => none
   }
 }
 
@@ -50,15 +52,26 @@ pub spec fn evidence_of(counter: Counter, fleet: Fleet, entries: [Entry]) -> Evi
   Evidence { counter, vessels: SpecMap.of(fleet), entries }
 }
 
-// Whether an entry includes the day and qualifies on it, and is as verified and as much in a
+pub spec fn Evidence.standing_of(self, entry: Entry) -> Standing {
+  stints.standing_of(entry, @entries, @counter.min_stint_days)
+}
+
+// Whether the entry meets all of the counter's terms on that day, whatever the window.
+pub spec fn Evidence.qualifies(self, entry: Entry, day: Int) -> Bool {
+  @standing_of(entry) is not :too_short and @counter.admits(@vessels, entry.period, day)
+}
+
+// Whether the entry includes the day and qualifies on it, and is as verified and as much in a
 // shipyard as `credit` says.
+pub spec fn Evidence.offers_by(self, entry: Entry, day: Int, credit: Credit) -> Bool {
+  entry.includes(day)
+    and (@standing_of(entry) is :verified) == credit.is_verified
+    and (entry.period.activity is :shipyard) == credit.is_shipyard
+    and @qualifies(entry, day)
+}
+
 pub spec fn Evidence.offers(self, day: Int, credit: Credit) -> Bool {
-  any entry in @entries {
-    entry.includes(day)
-      and (entry.confirmation is not none) == credit.is_verified
-      and (entry.period.activity is :shipyard) == credit.is_shipyard
-      and @counter.admits(@vessels, entry.period, day)
-  }
+  any entry in @entries { @offers_by(entry, day, credit) }
 }
 
 pub spec fn days_with(credits: [Credit?], credit: Credit) -> Int {
@@ -213,12 +226,15 @@ data Coverage {
 
 fn coverage_of(counter: Counter, fleet: Fleet, entries: [Entry], window: Span) -> Coverage {
   span = logged_part(window, entries)
+  standings = stints.standings(entries, counter.min_stint_days)
   Coverage {
     first_day: span.first,
-    verified_service: offered_days(counter, fleet, entries, span, :verified_service),
-    verified_shipyard: offered_days(counter, fleet, entries, span, :verified_shipyard),
-    unverified_service: offered_days(counter, fleet, entries, span, :unverified_service),
-    unverified_shipyard: offered_days(counter, fleet, entries, span, :unverified_shipyard),
+    verified_service: offered_days(counter, fleet, entries, standings, span, :verified_service),
+    verified_shipyard: offered_days(counter, fleet, entries, standings, span, :verified_shipyard),
+    unverified_service: offered_days(counter, fleet, entries, standings, span, :unverified_service),
+    unverified_shipyard: offered_days(
+      counter, fleet, entries, standings, span, :unverified_shipyard,
+    ),
   }
 }
 
@@ -249,13 +265,14 @@ fn offered_days(
   counter: Counter,
   fleet: Fleet,
   entries: [Entry],
+  standings: [Standing],
   span: Span,
   credit: Credit,
 ) -> List<Bool> {
+  spec evidence = evidence_of(counter, fleet, entries)
+  proved require stints.are_standings(standings, entries, counter.min_stint_days)
   claim result.size == max(span.last - span.first + 1, 0)
-  claim every at in 0..result.size {
-    result[at] == evidence_of(counter, fleet, entries).offers(span.first + at, credit)
-  }
+  claim every at in 0..result.size { result[at] == evidence.offers(span.first + at, credit) }
 
   claim Counter.judge.calls.size <= entries.size
 
@@ -263,11 +280,11 @@ fn offered_days(
   for done, entry in entries {
     invariant offered.size == max(span.last - span.first + 1, 0)
     invariant every at in 0..offered.size {
-      offered[at] == evidence_of(counter, fleet, entries[..done]).offers(span.first + at, credit)
+      offered[at] == any i in 0..done { evidence.offers_by(entries[i], span.first + at, credit) }
     }
 
     is_in_span = entry.period.first_day <= span.last and span.first <= entry.period.last_day
-    if is_in_span and credit_of(entry) == credit {
+    if is_in_span and credit_of(entry, standings[done]) == some(credit) {
       mark_met(edit offered, span.first, counter.judge(fleet, entry.period))
     }
   }

@@ -1,4 +1,4 @@
-import ./samples { model, Refit, Stay, Terms }
+import ./samples { model, Refit, SmallDay, Stay, Terms }
 
 fn totals(terms: Terms, stays: [Stay]) -> (Int, Int) {
   tally =
@@ -54,6 +54,12 @@ test "the earliest days fill a cap, whatever order they were logged in" {
 test "totals match a plain model, in any order" (terms: Terms, stays: List<Stay>) {
   expect totals(terms, stays) == model(terms, stays)
   expect totals(terms, stays.reversed()) == model(terms, stays)
+}
+
+test "so do those of many short entries" (terms: Terms, drawn: List<(Stay, SmallDay)>) {
+  stays = drawn.map(((stay, length)) => stay.shortened(length % 5))
+  expect totals(terms, stays) == model(terms, stays)
+  expect totals(terms, stays.filter(stay => stay.is_verified)) == (totals(terms, stays).0, 0)
 }
 
 test "nothing unverified changes a verified total" (terms: Terms, stays: List<Stay>) {

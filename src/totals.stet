@@ -175,9 +175,9 @@ data RunView {
   unmet: List<Text>,
 }
 
-fn run_view(run: Run, log: [Entry], ids: [Text]) -> RunView {
-  claim result.days_with(:verified) == run.days_shown(log, true)
-  claim result.days_with(:unverified) == run.days_shown(log, false)
+fn run_view(run: Run, ids: [Text]) -> RunView {
+  claim result.days_with(:verified) == run.days_shown(true)
+  claim result.days_with(:unverified) == run.days_shown(false)
 
   left_out = RunView {
     first_day: Date.from_day_number(run.days.first),
@@ -190,9 +190,9 @@ fn run_view(run: Run, log: [Entry], ids: [Text]) -> RunView {
 
   match run.outcome {
     :left_out(reason) => RunView { ..left_out, reason }
-    :counted(at) => RunView {
+    :counted(at, is_verified) => RunView {
       ..left_out,
-      status: if log[at].is_verified() { :verified } else { :unverified },
+      status: if is_verified { :verified } else { :unverified },
       counted_entry: ids[at],
     }
   }
@@ -265,13 +265,12 @@ fn day_list(
     if not terms.is_empty() { unmet_terms[ids[at]] = terms.map(term => term.label()) }
   }
 
-  runs = page.runs.map(run => run_view(run, log, ids))
-  prove runs.sum(run => run.days_with(:verified)) == page.runs.sum(run => run.days_shown(log, true))
-  prove runs.sum(run => run.days_with(:unverified))
-    == page.runs.sum(run => run.days_shown(log, false))
-  prove page.runs.sum(run => run.days_shown(log, true))
+  runs = page.runs.map(run => run_view(run, ids))
+  prove runs.sum(run => run.days_with(:verified)) == page.runs.sum(run => run.days_shown(true))
+  prove runs.sum(run => run.days_with(:unverified)) == page.runs.sum(run => run.days_shown(false))
+  prove page.runs.sum(run => run.days_shown(true))
     == page.tally.days_between(from, page.end(), true)
-  prove page.runs.sum(run => run.days_shown(log, false))
+  prove page.runs.sum(run => run.days_shown(false))
     == page.tally.days_between(from, page.end(), false)
   DayList {
     on,

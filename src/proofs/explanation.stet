@@ -55,14 +55,12 @@ spec fn is_fair(counted: Tally, evidence: Evidence, window: Span) -> Bool {
 }
 
 spec fn are_qualifying_on(positions: [Size], day: Int, evidence: Evidence) -> Bool {
-  Evidence { counter, vessels, entries } = evidence
+  entries = evidence.entries
   every at in positions {
-    at < entries.size
-      and entries[at].includes(day)
-      and counter.admits(vessels, entries[at].period, day)
+    at < entries.size and entries[at].includes(day) and evidence.qualifies(entries[at], day)
   }
     and every at, entry in entries {
-      if entry.includes(day) and counter.admits(vessels, entry.period, day) { positions.has(at) }
+      if entry.includes(day) and evidence.qualifies(entry, day) { positions.has(at) }
     }
 }
 
@@ -164,8 +162,7 @@ proof fn runs_add_up(
     counted.credit_at(day) is none or is_logged(evidence.entries, day)
   }
 
-  claim runs.sum(run => run.days_shown(evidence.entries, as_verified))
-    == counted.days_between(from, end, as_verified)
+  claim runs.sum(run => run.days_shown(as_verified)) == counted.days_between(from, end, as_verified)
   decreases runs.size
 
   if runs.last() is some(run) {
@@ -173,11 +170,10 @@ proof fn runs_add_up(
     spec earlier = runs[..runs.size - 1]
     runs_add_up(earlier, evidence, window, counted, from, first, as_verified)
     prove every day in first..after {
-      counted.counts_as(day, as_verified) == (run.days_shown(evidence.entries, as_verified) > 0)
+      counted.counts_as(day, as_verified) == (run.days_shown(as_verified) > 0)
     }
 
-    prove counted.days_between(first, after, as_verified)
-      == run.days_shown(evidence.entries, as_verified)
+    prove counted.days_between(first, after, as_verified) == run.days_shown(as_verified)
     prove counted.days_between(after, end, as_verified) == 0
   }
 }

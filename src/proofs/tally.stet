@@ -26,10 +26,10 @@ pub proof fn dividing_changes_nothing(
 
   prove logged_part(window, divided) == logged_part(window, log)
 
-  spec span = logged_part(window, log)
+  spec (span, minimum) = (logged_part(window, log), counter.min_stint_days)
   prove every credit: Credit {
-    offered_days(counter, fleet, divided, span, credit)
-      == offered_days(counter, fleet, log, span, credit)
+    offered_days(counter, fleet, divided, stints.standings(divided, minimum), span, credit)
+      == offered_days(counter, fleet, log, stints.standings(log, minimum), span, credit)
   }
 }
 
