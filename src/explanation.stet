@@ -92,9 +92,8 @@ pub spec fn are_unmet_on(unmet: [Term], day: Int, evidence: Evidence) -> Bool {
 pub spec fn are_unmet_by(unmet: [Term], period: Period, evidence: Evidence) -> Bool {
   opaque
   every term: Term { unmet.has(term) == term.is_unmet_by(evidence, period) }
-    and unmet.is_empty() == every day in period.first_day..=period.last_day {
-      evidence.counter.admits(evidence.vessels, period, day)
-    }
+    and unmet.is_empty()
+      == every day in period.first_day..=period.last_day { evidence.qualifies(period, day) }
 }
 
 pub spec fn Run.is_true(self, evidence: Evidence, window: Span, counted: Tally) -> Bool {
@@ -182,7 +181,7 @@ pub fn explain(
   standings = stints.standings(log, counter.min_stint_days)
   verdicts = log.map(entry => counter.judge(fleet, entry.period))
   prove are_verdicts(verdicts, evidence)
-  shortfalls = terms.shortfalls(counter, fleet, log)
+  shortfalls = terms.shortfalls(counter, fleet, log, standings)
   unmet_terms = List.filled_by(log.size, at => terms.unmet_by(shortfalls, at))
   prove every at, entry in log { are_unmet_by(unmet_terms[at], entry.period, evidence) } by {
     shortfalls_name_unmet_by(shortfalls, at, evidence)

@@ -38,7 +38,7 @@ test "each logged day is explained once and truly, and the days add up to the to
 
   for (day, run) in days {
     expect run.entries.map(at => stays[at]) == stays.filter(stay => stay.includes(day))
-    expect run.unmet.map(term => term.label()) == terms.unmet_among(stays, day, day)
+    expect run.unmet.map(term => term.label()) == terms.unmet_among(stays, stays, day, day)
     admitted = stays.filter(stay => stay.includes(day) and terms.admit(stay, day, stays))
     is_eligible = terms.window().first <= day <= terms.window().last and not admitted.is_empty()
     expect match run.outcome {
@@ -72,5 +72,5 @@ test "an entry's unmet terms are those that it fails on any day" (terms: Terms, 
   log = stays.map(stay => stay.entry())
   page = explain(terms.counter(), terms.fleet(), log, terms.window(), entry.earliest_day, 1)
   expect page.unmet_terms.map(unmet => unmet.map(term => term.label()))
-    == stays.map(stay => terms.unmet_among([stay]))
+    == stays.map(stay => terms.unmet_among([stay], stays))
 }

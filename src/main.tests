@@ -1386,7 +1386,7 @@ fn Career.account(self, key: Str) -> Reply { @ann.get("/crew/{id_of(@ann)}/total
 test "a stint counts only if it's as long as the minimum, in totals, accounts and searches" {
   with_server(() => {
     career = open_career()
-    _ = career.serve(career.aurora, "01-01..01-13")
+    short = career.serve(career.aurora, "01-01..01-13")
     _ = career.serve(career.aurora, "03-01..03-14")
     for _ in 0..2 {
       expect totals_in(career.ann, "all") == (27, 0) and totals_in(career.ann, "steady") == (14, 0)
@@ -1396,6 +1396,8 @@ test "a stint counts only if it's as long as the minimum, in totals, accounts an
 
     account = career.account("steady")
     expect describe_runs(account) == ["2025-01-01 13 not_qualifying", "2025-03-01 14 verified"]
+    expect describe_unmet(account) == ["stint", ""]
+    expect account.json_at("unmet_terms") == json.object().put(short, ["stint"]).finish()
     expect names_found(career.boss, "verified=steady:14") == ["ann"]
     expect names_found(career.boss, "verified=steady:15").is_empty()
   })
@@ -1423,6 +1425,39 @@ test "a stint is measured past the date that's asked for, and before the window"
     _ = split_at(career.ann, split_at(career.ann, id, "2025-03-06"), "2025-03-29")
     expect totals_in(career.ann, "steady", "2025-03-05") == (5, 0)
     expect totals_in(career.ann, "recent", "2025-04-28") == (3, 0)
+  })
+}
+
+test "a stint includes the days that fail another term, and is named before the vessel's fields" {
+  with_server(() => {
+    career = open_career()
+    expect career.boss.put("/vessels/{career.aurora}/changes/2025-03-06", private).status() == 200
+    _ = career.serve(career.aurora, "03-01..03-31")
+    _ = career.serve(career.aurora, "05-01..05-03", role: "cook")
+    terms =
+      `"roles":["deckhand"],"vessel":[{"field":"use","one_of":["commercial"]}],"min_stint_days":14`
+    expect career.define("charter", terms).status() == 200
+    expect totals_in(career.ann, "charter") == (5, 0)
+
+    account = career.account("charter")
+    expect describe_runs(account)
+      == ["2025-03-01 5 verified", "2025-03-06 26 not_qualifying", "2025-05-01 3 not_qualifying"]
+    expect describe_unmet(account) == ["", "vessel.use", "role stint vessel.use"]
+  })
+}
+
+test "a short stint on one vessel gains nothing by overlapping a long one on another" {
+  with_server(() => {
+    career = open_career()
+    long = career.serve(career.aurora, "03-01..03-31")
+    _ = career.serve(career.borealis, "03-30..04-03")
+    expect totals_in(career.ann, "all") == (34, 0) and totals_in(career.ann, "steady") == (31, 0)
+
+    account = career.account("steady")
+    expect describe_runs(account)
+      == ["2025-03-01 29 verified", "2025-03-30 2 verified", "2025-04-01 3 not_qualifying"]
+    expect describe_unmet(account) == ["", "stint", "stint"]
+    expect account.text_at("runs.1.counted_entry") == long
   })
 }
 
@@ -1717,7 +1752,7 @@ fn Agency.check_account(self, sailor: Sailor) {
     reply = @sailors[Int(sailor)].get("{path}&from={from}")
     page = json.parse(reply.body)
     expect (page.at("verified").int(), page.at("unverified").int()) == @totals_of(sailor)
-    unmet_terms = Map.of(log, it => (it.id, @terms.unmet_among([it.stay])))
+    unmet_terms = Map.of(log, it => (it.id, @terms.unmet_among([it.stay], stays)))
     expect page.at("unmet_terms").decode<Map<Text, List<Text>>>()
       == unmet_terms.filter((_, terms) => not terms.is_empty())
     for run in page.at("runs").items() {
@@ -1728,7 +1763,7 @@ fn Agency.check_account(self, sailor: Sailor) {
         aboard = log.filter(it => it.stay.includes(served))
         expect run.at("entries").items().map(id => id.text()) == aboard.map(it => it.id)
         expect run.at("unmet").decode<List<Text>>()
-          == @terms.unmet_among(aboard.map(it => it.stay), served, served)
+          == @terms.unmet_among(aboard.map(it => it.stay), stays, served, served)
         counted_entry = run.at("counted_entry").opt_text()
         expect status
           == match aboard.first_where(

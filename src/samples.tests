@@ -149,7 +149,7 @@ pub fn Terms.verify(self, stay: Stay, log: [Stay]) -> Bool {
 }
 
 // Lives through the days up to this one, and names the terms that the stay fails on it.
-pub fn Terms.unmet(self, stay: Stay, day: Int) -> List<Text> {
+pub fn Terms.unmet(self, stay: Stay, day: Int, log: [Stay]) -> List<Text> {
   var is_long = not stay.on_tender, is_motor = true
   for earlier in 0..=day {
     refit = @refit_on(stay.on_tender, earlier) else continue
@@ -160,25 +160,32 @@ pub fn Terms.unmet(self, stay: Stay, day: Int) -> List<Text> {
   var unmet = List<Text>()
   if @bars_cooks and stay.as_cook { unmet.push("role") }
   if @bars_port and stay.in_port and not stay.in_shipyard { unmet.push("activity") }
+  if not @allow_stint(stay, log) { unmet.push("stint") }
   if @bars_sail and not is_motor { unmet.push("vessel.rig") }
   if @bars_short and not is_long { unmet.push("vessel.length") }
   unmet
 }
 
 pub fn Terms.admit(self, stay: Stay, day: Int, log: [Stay]) -> Bool {
-  @allow_stint(stay, log) and @unmet(stay, day).is_empty()
+  @unmet(stay, day, log).is_empty()
 }
 
-// The terms that any of the stays fails on any of its days from `first` to `last`.
-pub fn Terms.unmet_among(self, stays: [Stay], first: Int = 0, last: Int = 24) -> List<Text> {
+// The terms that any of these stays of the log fails on any of its days from `first` to `last`.
+pub fn Terms.unmet_among(
+  self,
+  stays: [Stay],
+  log: [Stay],
+  first: Int = 0,
+  last: Int = 24,
+) -> List<Text> {
   var failed = Set<Text>()
   for stay in stays {
     for day in first..=last {
-      if stay.includes(day) { failed.extend(@unmet(stay, day)) }
+      if stay.includes(day) { failed.extend(@unmet(stay, day, log)) }
     }
   }
 
-  in_order: List<Text> = ["role", "activity", "vessel.rig", "vessel.length"]
+  in_order: List<Text> = ["role", "activity", "stint", "vessel.rig", "vessel.length"]
   in_order.filter(term => failed.has(term))
 }
 

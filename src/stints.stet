@@ -31,19 +31,28 @@ pub spec fn lasts(log: [Entry], basis: Basis, period: Period, least: Int) -> Boo
   }
 }
 
+pub spec fn is_long_enough(
+  log: [Entry],
+  basis: Basis,
+  period: Period,
+  minimum: StintDays?,
+) -> Bool {
+  if minimum is some(least) { lasts(log, basis, period, least) }
+}
+
 // What an entry's days can count as, given a minimum for its stint.
 pub type Standing = too_short | unverified | verified
 
 // A confirmed entry is only verified if confirmed entries alone make its stint long enough.
 // Otherwise crew could raise a verified total just by logging the days next to it.
 pub spec fn standing_of(entry: Entry, log: [Entry], minimum: StintDays?) -> Standing {
-  least = minimum else return if entry.confirmation is none { :unverified } else { :verified }
-  if entry.confirmation is not none and lasts(log, :confirmed, entry.period, least) {
-    :verified
-  } else if lasts(log, :logged, entry.period, least) {
-    :unverified
-  } else {
+  if not is_long_enough(log, :logged, entry.period, minimum) {
     :too_short
+  } else if entry.confirmation is not none
+      and is_long_enough(log, :confirmed, entry.period, minimum) {
+    :verified
+  } else {
+    :unverified
   }
 }
 
@@ -64,9 +73,12 @@ pub fn standings(log: [Entry], minimum: StintDays?) -> List<Standing> {
   })
 
   (logged, confirmed) = (stints_in(log, :logged), stints_in(log, :confirmed))
-  log.map<Standing>(entry => {
-    if entry.is_verified() and length_around(entry.period, confirmed) >= least { return :verified }
-    if length_around(entry.period, logged) >= least { :unverified } else { :too_short }
+  log.map<Standing>(entry => if length_around(entry.period, logged) < least {
+    :too_short
+  } else if entry.is_verified() and length_around(entry.period, confirmed) >= least {
+    :verified
+  } else {
+    :unverified
   })
 }
 

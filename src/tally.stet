@@ -2,7 +2,7 @@
 part proofs/tally
 
 import ./counter { Counter, Fleet, has_day, Span, Verdict }
-import ./entry { Day, Entry }
+import ./entry { Day, Entry, Period }
 import ./stints { Standing }
 import ./vessel { Vessel }
 
@@ -56,9 +56,13 @@ pub spec fn Evidence.standing_of(self, entry: Entry) -> Standing {
   stints.standing_of(entry, @entries, @counter.min_stint_days)
 }
 
-// Whether the entry meets all of the counter's terms on that day, whatever the window.
-pub spec fn Evidence.qualifies(self, entry: Entry, day: Int) -> Bool {
-  @standing_of(entry) is not :too_short and @counter.admits(@vessels, entry.period, day)
+pub spec fn Evidence.allows_stint(self, period: Period) -> Bool {
+  stints.is_long_enough(@entries, :logged, period, @counter.min_stint_days)
+}
+
+// Whether the period meets all of the counter's terms on that day, whatever the window.
+pub spec fn Evidence.qualifies(self, period: Period, day: Int) -> Bool {
+  @allows_stint(period) and @counter.admits(@vessels, period, day)
 }
 
 // Whether the entry includes the day and qualifies on it, and is as verified and as much in a
@@ -67,7 +71,7 @@ pub spec fn Evidence.offers_by(self, entry: Entry, day: Int, credit: Credit) -> 
   entry.includes(day)
     and (@standing_of(entry) is :verified) == credit.is_verified
     and (entry.period.activity is :shipyard) == credit.is_shipyard
-    and @qualifies(entry, day)
+    and @qualifies(entry.period, day)
 }
 
 pub spec fn Evidence.offers(self, day: Int, credit: Credit) -> Bool {

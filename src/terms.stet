@@ -1,16 +1,18 @@
 // Says which of a counter's terms a log fails, by entry and by day.
 import ./counter { Condition, Counter, Fleet, has_day, judge_vessel, Verdict, verdict_on_all }
 import ./entry { Day, earliest_day, Entry, Period }
+import ./stints { Standing }
 import ./tally { Evidence, evidence_of }
 import ./vessel { Key }
 
 // All of a counter's conditions on one field are one term.
-pub type Term = role | activity | field(Key)
+pub type Term = role | activity | stint | field(Key)
 
 pub fn Term.label(self) -> Text {
   match self {
     :role => "role"
     :activity => "activity"
+    :stint => "stint"
     :field(key) => "vessel.{key}"
   }
 }
@@ -20,6 +22,7 @@ pub spec fn Term.is_failed(self, evidence: Evidence, period: Period, day: Int) -
   match self {
     :role => counter.roles is some(roles) and not roles.has(period.role)
     :activity => counter.activities is some(listed) and not listed.has(period.activity)
+    :stint => not evidence.allows_stint(period)
     :field(key) => vessels.get(period.vessel) is some(vessel) and any it in counter.vessel {
       it.field == key and not it.holds_of(vessel.value_on(key, day))
     }
@@ -40,10 +43,10 @@ pub spec fn Term.is_unmet_by(self, evidence: Evidence, period: Period) -> Bool {
 
 // In the order that replies name them.
 fn terms_of(counter: Counter) -> List<Term> {
-  claim result.has(:role) and result.has(:activity)
+  claim result.has(:role) and result.has(:activity) and result.has(:stint)
   claim every condition in counter.vessel { result.has(:field(condition.field)) }
 
-  var terms: List<Term> = [:role, :activity]
+  var terms: List<Term> = [:role, :activity, :stint]
   for condition in counter.vessel { terms.push_unique(:field(condition.field)) }
   terms
 }
@@ -69,20 +72,34 @@ pub spec fn are_complete(found: [Shortfall], evidence: Evidence) -> Bool {
   every it in found { it.is_true(evidence) }
     and any it in found { it.term is :role }
     and any it in found { it.term is :activity }
+    and any it in found { it.term is :stint }
     and every condition in evidence.counter.vessel {
       any it in found { it.term == :field(condition.field) }
     }
 }
 
-pub fn shortfalls(counter: Counter, fleet: Fleet, log: [Entry]) -> List<Shortfall> {
+pub fn shortfalls(
+  counter: Counter,
+  fleet: Fleet,
+  log: [Entry],
+  standings: [Standing],
+) -> List<Shortfall> {
+  proved require stints.are_standings(standings, log, counter.min_stint_days)
   claim are_complete(result, evidence_of(counter, fleet, log))
   claim every entry in log { fleet.has(entry.period.vessel) }
 
-  terms_of(counter).map(term => shortfall(term, counter, fleet, log))
+  terms_of(counter).map(term => shortfall(term, counter, fleet, log, standings))
 }
 
-fn shortfall(term: Term, counter: Counter, fleet: Fleet, log: [Entry]) -> Shortfall {
+fn shortfall(
+  term: Term,
+  counter: Counter,
+  fleet: Fleet,
+  log: [Entry],
+  standings: [Standing],
+) -> Shortfall {
   spec evidence = evidence_of(counter, fleet, log)
+  proved require stints.are_standings(standings, log, counter.min_stint_days)
   claim result.term == term and result.is_true(evidence)
   claim every entry in log { fleet.has(entry.period.vessel) }
 
@@ -97,6 +114,7 @@ fn shortfall(term: Term, counter: Counter, fleet: Fleet, log: [Entry]) -> Shortf
     verdicts: List<Verdict> = match term {
       :role => [verdict_on_all(period, counter.allows_role(period.role))]
       :activity => [verdict_on_all(period, counter.allows_activity(period.activity))]
+      :stint => [verdict_on_all(period, standings[at] is not :too_short)]
       :field(_) => judge_vessel(conditions, vessel, period)
     }
 

@@ -57,10 +57,10 @@ spec fn is_fair(counted: Tally, evidence: Evidence, window: Span) -> Bool {
 spec fn are_qualifying_on(positions: [Size], day: Int, evidence: Evidence) -> Bool {
   entries = evidence.entries
   every at in positions {
-    at < entries.size and entries[at].includes(day) and evidence.qualifies(entries[at], day)
+    at < entries.size and entries[at].includes(day) and evidence.qualifies(entries[at].period, day)
   }
     and every at, entry in entries {
-      if entry.includes(day) and evidence.qualifies(entry, day) { positions.has(at) }
+      if entry.includes(day) and evidence.qualifies(entry.period, day) { positions.has(at) }
     }
 }
 
