@@ -10,7 +10,7 @@ from datetime import date, timedelta
 from pathlib import Path
 
 sys.path.insert(0, str(Path(__file__).resolve().parent.parent / "test"))
-from largest import PASSWORD, call, define_everything, in_parallel, local, start, timed
+from largest import PASSWORD, call, define_everything, in_parallel, local, set_min_stint, start, timed
 
 CANDIDATES, ENTRIES = 10_000, 30
 
@@ -44,6 +44,10 @@ try:
     assert found["matches"] == CANDIDATES // 2
     assert found["candidates"][0]["totals"]["c0"]["unverified"] == 200 * ENTRIES
     minimums = "&".join(f"unverified=c{i}:0" for i in range(10))
+    assert timed(boss, "GET", f"/candidates?{minimums}")["matches"] == CANDIDATES
+
+    set_min_stint(boss, 101)
+    assert timed(boss, "GET", "/candidates?unverified=c0:1")["matches"] == CANDIDATES // 2
     assert timed(boss, "GET", f"/candidates?{minimums}")["matches"] == CANDIDATES
 finally:
     server.kill()

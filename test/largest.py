@@ -153,6 +153,26 @@ def check_largest_withdrawal(boss, bob, vessel):
     assert totals["c0"] == {"verified": 0, "unverified": ENTRIES}
 
 
+def set_min_stint(boss, days):
+    counter = call(boss, "GET", "/counters")["counters"]["c0"] | {"min_stint_days": days}
+    in_parallel(COUNTERS, lambda i: call(boss, "PUT", f"/counters/c{i}", counter))
+
+
+def check_largest_stints(boss, ann, bob):
+    """Ann has a stint on each of the most vessels, and Bob has one stint of the most entries."""
+    for days, bobs_total in [(ENTRIES, ENTRIES), (ENTRIES + 1, 0)]:
+        set_min_stint(boss, days)
+        totals = timed(boss, "GET", f"/crew/{bob}/totals")["totals"]
+        assert list(totals.values()) == [{"verified": 0, "unverified": bobs_total}] * COUNTERS
+
+    # Only her two outermost entries are this long.
+    set_min_stint(boss, (LAST - FIRST).days - 1)
+    check_answers(boss, ann)
+    unmet_terms = call(boss, "GET", f"/crew/{ann}/totals/c0?limit=1")["unmet_terms"]
+    assert list(unmet_terms.values()) == [["stint"]] * (ENTRIES - 2)
+    set_min_stint(boss, None)
+
+
 def check_largest_removal(boss, bob, vessel):
     call(boss, "DELETE", f"/vessels/{vessel}", status=409)
     timed(boss, "DELETE", f"/members/{bob['id']}", status=204)
@@ -173,6 +193,7 @@ def main():
         check_pages_near_cpu_limit(boss, ann["id"])
         bob = call(None, "POST", "/join", {"name": "bob", "password": PASSWORD})
         check_largest_withdrawal(boss, bob, vessels[-1])
+        check_largest_stints(boss, ann["id"], bob["id"])
         check_largest_removal(boss, bob, vessels[-1])
 
         server.kill()
