@@ -145,6 +145,8 @@ pub fn explain(
 ) -> Explanation {
   spec evidence = tally.evidence_of(counter, fleet, log)
   claim result.tally == tally.count_days(counter, fleet, log, window)
+  claim result.tally.verified == evidence.verified_total(window)
+  claim result.tally.unverified == evidence.unverified_total(window)
   claim cover(result.runs, log, from, result.end())
   claim every run in result.runs { run.is_true(evidence, window, result.tally) }
 

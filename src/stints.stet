@@ -1,4 +1,6 @@
 // Measures a member's stints, which are their unbroken days aboard one vessel.
+part proofs/stints
+
 import ./counter { Span, StintDays }
 import ./entry { Entry, Period }
 
@@ -7,12 +9,14 @@ pub type Basis = logged | confirmed
 
 fn Basis.takes(self, entry: Entry) -> Bool { self is :logged or entry.is_verified() }
 
+pub spec fn puts_aboard(entry: Entry, basis: Basis, vessel: Str, day: Int) -> Bool {
+  entry.period.vessel == vessel
+    and entry.includes(day)
+    and (basis is :logged or entry.confirmation is not none)
+}
+
 pub spec fn is_aboard(log: [Entry], basis: Basis, vessel: Str, day: Int) -> Bool {
-  any entry in log {
-    entry.period.vessel == vessel
-      and entry.includes(day)
-      and (basis is :logged or entry.confirmation is not none)
-  }
+  any entry in log { puts_aboard(entry, basis, vessel, day) }
 }
 
 // Whether the member was aboard on every day from `first` to `last`, in any role or activity.
@@ -73,9 +77,9 @@ pub fn standings(log: [Entry], minimum: StintDays?) -> List<Standing> {
   })
 
   (logged, confirmed) = (stints_in(log, :logged), stints_in(log, :confirmed))
-  log.map<Standing>(entry => if length_around(entry.period, logged) < least {
+  log.map<Standing>(entry => if not reaches(entry, least, logged, log, :logged) {
     :too_short
-  } else if entry.is_verified() and length_around(entry.period, confirmed) >= least {
+  } else if entry.is_verified() and reaches(entry, least, confirmed, log, :confirmed) {
     :verified
   } else {
     :unverified
@@ -86,18 +90,45 @@ pub fn standings(log: [Entry], minimum: StintDays?) -> List<Standing> {
 type Stints = Map<Text, List<Span>>
 
 fn stints_in(log: [Entry], basis: Basis) -> Stints {
+  claim are_stints(result, log, basis)
+
   var order = List.filled_by(log.size, at => at), stints = Stints()
   order.sort_by_int(at => log[at].period.first_day)
-  for at in order {
+  prove every at in order { 0 <= at < log.size }
+  prove every at in 0..log.size { order.has(at) }
+  prove every j in 0..order.size, i in 0..j {
+    log[order[i]].period.first_day <= log[order[j]].period.first_day
+  }
+
+  for done, at in order {
+    invariant every vessel: Text { are_apart(spans_on(stints, vessel)) }
+    invariant if done < order.size {
+      every vessel: Text {
+        begin_by(spans_on(stints, vessel), log[order[done]].period.first_day)
+      }
+    }
+
+    invariant every vessel: Text, day: Int {
+      include(spans_on(stints, vessel), day)
+        == any i in 0..done { puts_aboard(log[order[i]], basis, vessel, day) }
+    }
+
     period = log[at].period
+    prove are_apart(spans_on(stints, period.vessel))
+      and begin_by(spans_on(stints, period.vessel), period.first_day)
     if basis.takes(log[at]) { join(edit stints.get_or_insert(period.vessel, []), period) }
   }
 
   stints
 }
 
-// Adds a period that begins no earlier than any of these stints.
 fn join(edit spans: List<Span>, period: Period) {
+  proved require are_apart(spans) and begin_by(spans, period.first_day)
+  claim are_apart(spans) and begin_by(spans, period.first_day)
+  claim every day: Int {
+    include(spans, day) == (include(old spans, day) or period.first_day <= day <= period.last_day)
+  }
+
   if edit spans.last() is some(latest) and period.first_day <= latest.last + 1 {
     latest.last = max(latest.last, period.last_day)
   } else {
@@ -105,10 +136,21 @@ fn join(edit spans: List<Span>, period: Period) {
   }
 }
 
-// The length of the stint that has this period, which has to be one of those that they were made
-// of.
-fn length_around(period: Period, stints: Stints) -> Int {
-  spans = stints.get(period.vessel) else panic("each period is in a stint")
-  stint = spans[spans.partition_point(it => it.last < period.first_day)]
-  stint.last - stint.first + 1
+// Whether the entry's stint has at least that many days. Only the claims use the last two
+// arguments.
+fn reaches(entry: Entry, least: StintDays, stints: Stints, log: [Entry], basis: Basis) -> Bool {
+  proved require are_stints(stints, log, basis) and log.has(entry) and basis.takes(entry)
+  claim result == lasts(log, basis, entry.period, least)
+  claim never panics
+
+  period = entry.period
+  prove include(spans_on(stints, period.vessel), period.first_day)
+  spans = stints.get(period.vessel) else panic("each entry is in a stint")
+  at = spans.partition_point(it => it.last < period.first_day)
+  prove at < spans.size and spans[at].first <= period.first_day <= spans[at].last
+  stint = spans[at]
+  prove every day in stint.first..=stint.last { include(spans, day) }
+  prove not include(spans, stint.first - 1) and not include(spans, stint.last + 1)
+  proof whole_stint_decides(log, basis, entry, stint, least)
+  stint.last - stint.first + 1 >= least
 }

@@ -17,19 +17,21 @@ pub proof fn dividing_changes_nothing(
   require every entry in log { entry == whole or divided.has(entry) }
   require every entry in divided { entry == earlier or entry == later or log.has(entry) }
 
-  claim count_days(counter, fleet, divided, window) == count_days(counter, fleet, log, window)
-
-  prove every day: Int, credit: Credit {
-    evidence_of(counter, fleet, divided).offers(day, credit)
-      == evidence_of(counter, fleet, log).offers(day, credit)
+  claim if count_days(counter, fleet, divided, window) returns after
+      and count_days(counter, fleet, log, window) returns before {
+    after == before
   }
 
+  dividing_keeps_offers(evidence_of(counter, fleet, log), divided, whole, earlier, later)
   prove logged_part(window, divided) == logged_part(window, log)
 
   spec (span, minimum) = (logged_part(window, log), counter.min_stint_days)
   prove every credit: Credit {
-    offered_days(counter, fleet, divided, stints.standings(divided, minimum), span, credit)
-      == offered_days(counter, fleet, log, stints.standings(log, minimum), span, credit)
+    if stints.standings(divided, minimum) returns after
+        and stints.standings(log, minimum) returns before {
+      offered_days(counter, fleet, divided, after, span, credit)
+        == offered_days(counter, fleet, log, before, span, credit)
+    }
   }
 }
 
@@ -44,8 +46,10 @@ pub proof fn unverified_entries_are_ignored(
   require every entry in log { entry.confirmation is none or other.has(entry) }
   require every entry in other { entry.confirmation is none or log.has(entry) }
 
-  claim count_days(counter, fleet, log, window).verified
-    == count_days(counter, fleet, other, window).verified
+  claim if count_days(counter, fleet, log, window) returns a
+      and count_days(counter, fleet, other, window) returns b {
+    a.verified == b.verified
+  }
 
   verified_time_is_never_lost(evidence_of(counter, fleet, log), other, window)
   verified_time_is_never_lost(evidence_of(counter, fleet, other), log, window)
@@ -59,6 +63,7 @@ pub proof fn verified_time_is_never_lost(before: Evidence, later_log: [Entry], w
   claim before.verified_total(window) <= after.verified_total(window)
 
   spec (first, end) = (window.first, window.last + 1)
+  stints.verified_stays(before.entries, later_log, before.counter.min_stint_days)
   prove every day: Int, credit: Credit {
     if credit.is_verified and before.offers(day, credit) { after.offers(day, credit) }
   }
@@ -69,6 +74,76 @@ pub proof fn verified_time_is_never_lost(before: Evidence, later_log: [Entry], w
       + before.days_at_best(first, end, :verified_shipyard)
     <= after.days_at_best(first, end, :verified_service)
       + after.days_at_best(first, end, :verified_shipyard)
+}
+
+// No day counts by a short stint. It has an entry whose vessel its owner couldn't have joined and
+// left again in fewer days than the minimum. For a verified day, that's by confirmed entries alone.
+pub proof fn no_short_stint_counts(
+  counter: Counter,
+  fleet: Fleet,
+  window: Span,
+  log: [Entry],
+  day: Day,
+) {
+  claim if counter.min_stint_days is some(least)
+      and count_days(counter, fleet, log, window) returns counted
+      and counted.credit_at(day) is some(credit) {
+    basis: stints.Basis = if credit.is_verified { :confirmed } else { :logged }
+    any entry in log {
+      vessel = entry.period.vessel
+      stints.puts_aboard(entry, basis, vessel, day)
+        and counter.admits(SpecMap.of(fleet), entry.period, day)
+        and every joined: Int, left: Int {
+          if joined <= day <= left
+              and not stints.is_aboard(log, basis, vessel, joined - 1)
+              and not stints.is_aboard(log, basis, vessel, left + 1) {
+            left - joined + 1 >= least
+          }
+        }
+    }
+  }
+}
+
+// With no minimum, an entry offers its days whatever else is in the log.
+pub proof fn no_minimum_ignores_stints(evidence: Evidence, entry: Entry, day: Int, credit: Credit) {
+  require evidence.counter.min_stint_days is none
+
+  claim evidence.offers_by(entry, day, credit)
+    == (entry.includes(day)
+      and (entry.confirmation is not none) == credit.is_verified
+      and (entry.period.activity is :shipyard) == credit.is_shipyard
+      and evidence.counter.admits(evidence.vessels, entry.period, day))
+}
+
+pub proof fn dividing_keeps_offers(
+  before: Evidence,
+  divided: [Entry],
+  whole: Entry,
+  earlier: Entry,
+  later: Entry,
+) {
+  spec (log, after) = (before.entries, Evidence { ..before, entries: divided })
+
+  require whole.divides_into(earlier, later)
+  require log.has(whole), divided.has(earlier), divided.has(later)
+  require every entry in log { entry == whole or divided.has(entry) }
+  require every entry in divided { entry == earlier or entry == later or log.has(entry) }
+
+  claim every day: Int, credit: Credit { after.offers(day, credit) == before.offers(day, credit) }
+
+  stints.dividing_keeps_standings(
+    log, divided, whole, earlier, later, before.counter.min_stint_days,
+  )
+}
+
+pub proof fn same_entries_give_same_offers(a: Evidence, log: [Entry]) {
+  require every entry in log { a.entries.has(entry) }
+  require every entry in a.entries { log.has(entry) }
+
+  spec b = Evidence { ..a, entries: log }
+  claim every day: Int, credit: Credit { a.offers(day, credit) == b.offers(day, credit) }
+
+  stints.same_days_give_same_standings(a.entries, log, a.counter.min_stint_days)
 }
 
 pub proof fn same_offers_give_same_totals(a: Evidence, b: Evidence, window: Span) {
@@ -193,6 +268,8 @@ spec fn Coverage.unverified_total(self, counter: Counter) -> Int {
 }
 
 proof fn coverage_gives_totals(counter: Counter, fleet: Fleet, entries: [Entry], window: Span) {
+  require coverage_of(counter, fleet, entries, window) returns _
+
   spec evidence = evidence_of(counter, fleet, entries)
   claim coverage_of(counter, fleet, entries, window).verified_total(counter)
     == evidence.verified_total(window)

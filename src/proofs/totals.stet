@@ -26,6 +26,7 @@ pub proof fn loaded_log_gives_same_totals(
       == counter.admits(stored.vessels, entry.period, day)
   }
 
+  tally.same_entries_give_same_offers(loaded, stored.entries)
   tally.same_offers_give_same_totals(loaded, stored, window)
 }
 
@@ -65,6 +66,12 @@ pub proof fn stored_parts_give_same_totals(
     prove every entry in b.entries { (crew == owner and entry == whole) or a.entries.has(entry) }
     prove every entry in a.entries {
       (crew == owner and (entry == earlier or entry == later)) or b.entries.has(entry)
+    }
+
+    if crew == owner {
+      tally.dividing_keeps_offers(b, a.entries, whole, earlier, later)
+    } else {
+      tally.same_entries_give_same_offers(b, a.entries)
     }
 
     tally.same_offers_give_same_totals(a, b, window)
