@@ -122,6 +122,7 @@ fn stints_in(log: [Entry], basis: Basis) -> Stints {
   stints
 }
 
+// Lengthens the latest span if the period overlaps or adjoins it, or else begins another.
 fn join(edit spans: List<Span>, period: Period) {
   proved require are_apart(spans) and begin_by(spans, period.first_day)
   claim are_apart(spans) and begin_by(spans, period.first_day)
@@ -146,11 +147,7 @@ fn reaches(entry: Entry, least: StintDays, stints: Stints, log: [Entry], basis: 
   period = entry.period
   prove include(spans_on(stints, period.vessel), period.first_day)
   spans = stints.get(period.vessel) else panic("each entry is in a stint")
-  at = spans.partition_point(it => it.last < period.first_day)
-  prove at < spans.size and spans[at].first <= period.first_day <= spans[at].last
-  stint = spans[at]
-  prove every day in stint.first..=stint.last { include(spans, day) }
-  prove not include(spans, stint.first - 1) and not include(spans, stint.last + 1)
+  stint = spans[spans.partition_point(it => it.last < period.first_day)]
   proof whole_stint_decides(log, basis, entry, stint, least)
   stint.last - stint.first + 1 >= least
 }

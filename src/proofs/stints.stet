@@ -35,9 +35,6 @@ proof fn whole_stint_decides(log: [Entry], basis: Basis, entry: Entry, stint: Sp
   require not is_aboard(log, basis, vessel, stint.last + 1)
 
   claim lasts(log, basis, entry.period, least) == (stint.last - stint.first + 1 >= least)
-
-  unfold lasts(log, basis, entry.period, least)
-  prove entry.period.last_day <= stint.last
 }
 
 // Whether `other` has the member aboard on every day that `log` does.
@@ -53,11 +50,6 @@ pub proof fn stints_only_grow(log: [Entry], other: [Entry], basis: Basis, minimu
 
   claim every period: Period {
     if is_long_enough(log, basis, period, minimum) { is_long_enough(other, basis, period, minimum) }
-  } by {
-    if minimum is some(least) {
-      unfold lasts(log, basis, period, least)
-      unfold lasts(other, basis, period, least)
-    }
   }
 }
 
@@ -71,15 +63,11 @@ pub proof fn verified_stays(log: [Entry], other: [Entry], minimum: StintDays?) {
     }
   }
 
+  // Its confirmed stint is no shorter than it was, and the whole stint is no shorter than that.
   stints_only_grow(log, other, :confirmed, minimum)
   prove every period: Period {
     if is_long_enough(other, :confirmed, period, minimum) {
       is_long_enough(other, :logged, period, minimum)
-    }
-  } by {
-    if minimum is some(least) {
-      unfold lasts(other, :confirmed, period, least)
-      unfold lasts(other, :logged, period, least)
     }
   }
 }
@@ -93,6 +81,7 @@ pub proof fn same_days_give_same_standings(log: [Entry], other: [Entry], minimum
     standing_of(entry, log, minimum) == standing_of(entry, other, minimum)
   }
 
+  // Each log's stints are at least as long as the other's, on either basis.
   stints_only_grow(log, other, :logged, minimum)
   stints_only_grow(other, log, :logged, minimum)
   stints_only_grow(log, other, :confirmed, minimum)
@@ -108,8 +97,6 @@ proof fn part_lasts_as_whole(log: [Entry], basis: Basis, whole: Entry, piece: Pe
 
   claim lasts(log, basis, piece, least) == lasts(log, basis, period, least)
 
-  unfold lasts(log, basis, piece, least)
-  unfold lasts(log, basis, period, least)
   prove every first: Int, last: Int {
     if first <= piece.first_day
         and piece.last_day <= last
@@ -148,6 +135,7 @@ pub proof fn dividing_keeps_standings(
 
   same_days_give_same_standings(log, divided, minimum)
   if minimum is some(least) {
+    // Both parts are in the whole's stint, and in its confirmed stint if it has one.
     part_lasts_as_whole(log, :logged, whole, earlier.period, least)
     part_lasts_as_whole(log, :logged, whole, later.period, least)
     if whole.confirmation is not none {

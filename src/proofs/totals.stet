@@ -59,14 +59,6 @@ pub proof fn stored_parts_give_same_totals(
   } by {
     spec a = stored_evidence(after, counter, crew)
     spec b = stored_evidence(before, counter, crew)
-    prove if crew == owner {
-      b.entries.has(whole) and a.entries.has(earlier) and a.entries.has(later)
-    }
-
-    prove every entry in b.entries { (crew == owner and entry == whole) or a.entries.has(entry) }
-    prove every entry in a.entries {
-      (crew == owner and (entry == earlier or entry == later)) or b.entries.has(entry)
-    }
 
     if crew == owner {
       tally.dividing_keeps_offers(b, a.entries, whole, earlier, later)
