@@ -51,6 +51,22 @@ api $ann GET "/crew/$crew/totals/deck?on=2026-12-31"  # 59 days verified, and 61
   A corrected value applies to every day before the first change that names its field.
 - To mend a change, save it again under its date. If the date was wrong, delete it and record another.
 
+### Leaving out short stints
+A counter's `min_stint_days` is a whole number of at least 1, and no day counts by a stint that's shorter:
+
+```sh
+api $boss PUT /counters/steady '{"title":"Steady work","min_stint_days":14}'
+api $ann GET "/crew/$crew/totals/steady?on=2026-01-05"  # 5 days verified, since the whole stint has 120
+```
+
+- **A stint** is someone's unbroken time aboard one vessel, including its first day and its last. Entries
+  on that vessel that overlap or adjoin are one stint, whatever their roles and activities.
+- **The whole stint is measured,** even its days before the window, after the date asked for, or that fail
+  another term. A short one's days are `not_qualifying`, with `stint` in `unmet`, and use none of a cap or a
+  shipyard limit.
+- **Verified days need a confirmed stint.** If it's only long enough with unconfirmed entries, its days count
+  as unverified until enough of those are confirmed. So an `unverified` run's `counted_entry` may be confirmed.
+
 ## Routes
 The roles are `crew`, `recruiter`, `verifier`, `staff` and `admin`, and each may do all that the ones
 before it may. Anyone can join, as crew. Under /crew/:crew, crew can read only their own id.
@@ -102,18 +118,21 @@ before it may. Anyone can join, as crew. Under /crew/:crew, crew can read only t
   Its `unmet` names the terms that any of its entries fails on those days. A vessel's change ends a run
   only if one of those differs the next day.
 - `unmet_terms` names the terms that each entry fails on at least one of its days, so an entry there may
-  still have days that count. In both lists, the order is `role`, `activity`, and then `vessel.FIELD` as
-  the counter first lists the fields.
+  still have days that count. In both lists, the order is `role`, `activity`, `stint`, and then
+  `vessel.FIELD` as the counter first lists the fields.
 
 NOTES.md has the finer rules and the limits.
 
 ## What's proved
 These hold for any stored entries, vessels, changes and counters.
 
-**Which days count** (src/vessel.stet, src/counter.stet, src/tally.stet)
-- An entry qualifies on a day just when its role and activity are ones that the counter allows, and its
-  vessel's values on that day meet every condition. Those are from the latest stored change that names
-  each field, or else the starting values. A window has just the dates that NOTES.md gives it.
+**Which days count** (src/vessel.stet, src/counter.stet, src/stints.stet, src/tally.stet)
+- An entry qualifies on a day just when its role and activity are ones that the counter allows, its stint
+  is long enough, and its vessel's values on that day meet every condition. Those are from the latest
+  stored change that names each field, or else the starting values. A window has just the dates that
+  NOTES.md gives it.
+- No day counts by a stint that's shorter than the counter's minimum, nor as verified unless confirmed
+  entries alone make it that long. A counter with no minimum judges each entry without regard to the others.
 - A calendar day counts at most once, and as either verified or unverified. It counts only if it's in
   the window and an entry includes it and qualifies on it, and as verified only if that entry is.
 - The two totals together never pass the cap, nor their shipyard days the shipyard limit. Days fill
@@ -162,6 +181,7 @@ vessel, a field or a vessel that's in use still fits or stays, and the limits on
 That a removal is by staff, and has deleted the account, is checked each time that it deletes a log.
 
 **Only tested:**
+- Which values of `min_stint_days` get 400, and that it's saved and shown.
 - That valid requests are accepted, each route's least role, and that unknown query names are refused.
 - What handlers pass to the proved functions: the date, the member, and the list of members in the
   order of joining. Also reading `KEY:DAYS`, writing JSON, and the dates, reasons and ids in an account.
@@ -183,6 +203,9 @@ lists of choices. In slow/search.py, a search of 10,000 candidates with 30 entri
 second for one minimum, and four to nine seconds for ten. Long lists of choices are slower: with 50
 conditions of over 200 choices in every counter, a full log's totals took 7 to 15 seconds, and such a
 search took 6 seconds for one minimum and timed out for ten.
+
+A minimum stint adds little. With one in every counter, a full log's totals took under a second, and that
+search of 10,000 candidates took no longer than without.
 
 Changes slow only the entries that span them. In slow/changes.py, each entry of a full log spans 100
 changes to all 50 fields, and its totals took 7 seconds. With such changes and the long lists of choices
