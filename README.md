@@ -205,7 +205,7 @@ conditions of over 200 choices in every counter, a full log's totals took 7 to 1
 search took 6 seconds for one minimum and timed out for ten.
 
 A minimum stint adds little. With one in every counter, a full log's totals took under a second, and that
-search of 10,000 candidates took no longer than without.
+search of 10,000 candidates took under a tenth longer.
 
 Changes slow only the entries that span them. In slow/changes.py, each entry of a full log spans 100
 changes to all 50 fields, and its totals took 7 seconds. With such changes and the long lists of choices

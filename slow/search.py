@@ -48,6 +48,9 @@ try:
 
     set_min_stint(boss, 101)
     assert timed(boss, "GET", "/candidates?unverified=c0:1")["matches"] == CANDIDATES // 2
+
+    # This is the slowest minimum, since every stint is measured and none is left out.
+    set_min_stint(boss, 1)
     assert timed(boss, "GET", f"/candidates?{minimums}")["matches"] == CANDIDATES
 finally:
     server.kill()
