@@ -128,33 +128,35 @@ These hold for any stored entries, vessels, changes and counters.
 
 **Which days count** (src/vessel.stet, src/counter.stet, src/stints.stet, src/tally.stet)
 - An entry qualifies on a day just when its role and activity are ones that the counter allows, its stint
-  is long enough, and its vessel's values on that day meet every condition. Those are from the latest
-  stored change that names each field, or else the starting values. A window has just the dates that
-  NOTES.md gives it.
-- No day counts by a stint that's shorter than the counter's minimum, nor as verified unless confirmed
-  entries alone make it that long. A counter with no minimum judges each entry without regard to the others.
-- A calendar day counts at most once, and as either verified or unverified. It counts only if it's in
-  the window and an entry includes it and qualifies on it, and as verified only if that entry is.
-- The two totals together never pass the cap, nor their shipyard days the shipyard limit. Days fill
-  those in NOTES.md's order, and one is passed over only if the days ahead of it used up the room.
-  Both totals equal a formula that's written apart from the code.
+  is long enough, and its vessel's values on that day meet every condition. Each value is from the latest
+  change by that day that names its field, or else from the starting values.
+- A window has just the dates that NOTES.md gives it.
+- No day counts by a stint that's shorter than the counter's minimum. A day is verified only if confirmed
+  entries alone make its stint that long. A counter with no minimum ignores stints.
+- A calendar day counts at most once, and as either verified or unverified. It counts only if it's in the
+  window and an entry qualifies on it, and as verified only if that entry is confirmed.
+- The two totals together never pass the cap, and their shipyard days never pass the shipyard limit. Days
+  fill those in NOTES.md's order. A qualifying day in the window is left out only if the days ahead of it
+  used up the room.
+- Both totals equal a formula that's written apart from the code.
 - Unverified entries never change a verified total, and adding or confirming an entry never lowers it.
 - Dividing an entry into two adjoining ones with the same details never changes a total, wherever its
-  vessel's changes fall. Nor does what the split route saves.
+  vessel's changes fall. That includes dividing it by the split route.
 - Saving or deleting a change leaves everyone's totals on each earlier date as they were
   (src/vessels.stet).
 
 **What a reply says** (src/totals.stet, src/explanation.stet, src/search.stet)
 - The totals in a member's list, a day-by-day account or a search are those of the member's whole
   stored log, by the stored counter and vessels, in the counter's window.
-- An account has each logged day once, in order, with just the entries that include it. A day that
-  counts does so by a qualifying entry, which is a shipyard entry just when the day counts as a
-  shipyard day. Any other has the first reason that applies. Each page has as many verified and
-  unverified days as count between its ends, so the pages add up to the totals.
-- A run's unmet terms are just those that its entries fail on each of its days, and an entry's are just
-  those that it fails on any day. No two runs in a row on a page could be one.
-- A search finds just the members who have an entry and meet every minimum. They're ordered by the
-  first minimum's total, with ties in the order of the list of members, and the page is the one asked for.
+- An account has each logged day once, in order, with just the entries that include it. Its pages add up
+  to the totals.
+- A day that counts is shown with an entry that qualifies on it, which is a shipyard entry just when the
+  day counts as a shipyard day. A day that's left out has the first reason that applies.
+- On each day of a run, `unmet` has just the terms that any of its entries fails. For an entry,
+  `unmet_terms` has just those that it fails on at least one day.
+- A search finds just the members who have an entry and meet every minimum, and gives the page that was
+  asked for. The highest total comes first, by the first `verified` minimum, or else the first
+  `unverified`. Ties are in the order of the list of members.
 
 **Who may do what** (src/access.stet, src/state.stet)
 - Crew who ask for another member's entries, totals or account get 404, before any log is read. No
@@ -162,19 +164,20 @@ These hold for any stored entries, vessels, changes and counters.
 - No route lets anyone but its owner log, amend or delete an entry, except that staff may delete the
   whole log of someone who is no longer a member. Only a verifier who isn't its owner confirms an
   entry, and under their own id.
-- An entry whose details change gets a higher revision. Its owner can carry a confirmation over only
-  to a part of an entry that had it.
-- No route takes a confirmation from another member's entry and leaves it on any other in that log. A
-  withdrawal changes nothing else in those entries, and no other entry (src/confirmations.stet).
+- An entry whose details change gets a higher revision. Its owner can't move a confirmation to other days
+  or details: it stays only on parts of the entry that had it.
+- When a verifier takes a confirmation from an entry, it goes from every part that still carries it. No
+  other confirmation or detail changes (src/confirmations.stet). A part that was amended carries none, so
+  withdrawing from that one leaves the others verified.
 - No route lets anyone change the starting values of a vessel that they have a verified entry on, or its
   values on any day up to that entry's last. Correcting a vessel, or saving or deleting a change, leaves
-  the verified totals of whoever does it as they were (src/vessels.stet).
+  the verified totals of whoever does it as they were (src/vessels.stet). Staff may still change a vessel
+  while their entry on it is waiting, and the new values count once it's confirmed.
 - No route saves starting values, a new change or a counter that fails the check against the fields.
 
-**Where the proofs stop.** They take the store library's word for its rows. A proof about a reply
-covers the record that a handler's function returns, if it returns one, and the proof of an account's
-runs ends before their dates, reasons, terms and entries' ids are written out. A server that refused more
-requests would pass too.
+**Where the proofs stop.** They trust the store library to keep its rows. They cover how an answer is
+worked out, but not reading the request or writing the reply. They don't promise that a request gets an
+answer, so a server that refused more requests, or timed out, would pass too.
 
 **Checked on every write,** but not proved: only staff change definitions, an entry names a registered
 vessel, a field or a vessel that's in use still fits or stays, and the limits on rows and changes.
@@ -183,10 +186,11 @@ That a removal is by staff, and has deleted the account, is checked each time th
 **Only tested:**
 - Which values of `min_stint_days` get 400, and that it's saved and shown.
 - That valid requests are accepted, each route's least role, and that unknown query names are refused.
-- What handlers pass to the proved functions: the date, the member, and the list of members in the
-  order of joining. Also reading `KEY:DAYS`, writing JSON, and the dates, reasons and ids in an account.
-  A scene compares totals, accounts, lists and searches with a plain model, after generated edits and
-  crashes.
+- What handlers pass to the proved functions: the date, the member, an account's page, and the list of
+  members in the order of joining. Also reading `KEY:DAYS`, and writing JSON, including an account's dates,
+  reasons and ids. A test compares totals, accounts, lists and searches with a plain model, after generated
+  edits and crashes.
+- That a run goes on for as long as nothing differs the next day.
 - That a confirmation or a withdrawal for an old revision is refused, and who may withdraw one.
 - That amending an entry to fewer days removes its confirmation, and the verifier's name on one.
 - What it means to fit a field, to be a part of an entry or to carry the same confirmation, and that
