@@ -42,3 +42,41 @@ Each of these keeps to the ticket or NOTES.md, but could hurt someone. The worst
 - NOTES.md's limits leave out two: a member's name of 65 letters gets 400, and a body over 64 KB gets 413.
 - `/join` gives `role` as a number, where `/me` gives its name.
 - A `from` that isn't a real `next` gets the first page of members, vessels or entries, and not 400.
+
+## 2027-01-08, a second review, of 4246572 (the same code)
+**No bug was found.** This one looked where the first didn't, also on the built server:
+- Ordinary slips by staff and verifiers, lost and unwanted admins, and a time zone that's a day ahead.
+- Other spellings of numbers, text, dates and searches, a key twice in `values`, and a `next` from another log.
+- 20 members with full logs leaving just before a kill, a verifier demoted while confirming, SIGTERM during
+  writes, and files that can't grow (writes got 507). Every write that had succeeded was kept.
+- Data with changes from the build before stints (1e36e39), and going back to that build once a counter has a
+  minimum. It refuses to start, and loses nothing.
+- 5,000 candidates: every page of a search, every page of members while removing some, and 20 searches of ten
+  minimums at once (11 seconds at most).
+- 50,000 changes spread over all 20,000 vessels, with eight searches and four edits to fields at once, before
+  and after a restart. Each took under 2 seconds, and the server's memory peaked at 2.4 GB.
+
+### For the owner to decide
+These are new, and none goes against a ticket or README.md. The worst is first.
+
+1. **Renaming a vessel can erase its starting values.** Aurora is 54 metres, and Ann has 31 verified days on
+   large vessels. `PUT /vessels/:id` with just `{"name":"Borealis"}` gets 200, and she has 0. No route shows
+   the old values, and README.md doesn't say to send them again. Should a correction require `values`?
+2. **A write ignores its query.** Aurora is 20 metres. `PUT /vessels/:id?on=2026-06-01` with a length of 60
+   gets 200 and corrects it for all time, so Ann's January becomes 31 verified days on large vessels.
+   `DELETE /vessels/:id?on=DATE` deletes a vessel that has no entries, and not just that date's change.
+   The ticket and README.md refuse unknown names only on GET, but NOTES.md's rule 7 doesn't say so. Should
+   writes refuse them too?
+3. **Nobody can remove or demote an admin, or change a password.** Boss makes Eve an admin, and then gets 403
+   for undoing it. So does a new admin from `ADMIN_NAME`. After a restart with a new `ADMIN_PASSWORD`, only
+   the old one works. So an admin who has left the agency, or whoever learns their password, keeps access
+   unless that account deletes itself. Crew who forget a password have to join again, with an empty log.
+4. **A withdrawal is easily undone by mistake.** Vera confirms Bob's February, and Vic withdraws that. The entry
+   is back in /unverified at revision 1, exactly as if it were new. Vera's first request, sent again with no
+   `idempotency-key`, gets 200 and verifies the 28 days. Should an entry show that it was withdrawn?
+5. **Paging a search can miss the best candidate.** With `limit=2`, the first page is Ann and Bob. Dan, who was
+   fourth, then has a month confirmed and comes first. The second page is Bob and Cat, with no `next`, and
+   `matches` is 4 both times. The recruiter never sees Dan.
+6. **A stranger can use up the memory,** since members have no limit. With `STET_MEMORY=96M`, one address made
+   83 accounts with full logs in about two minutes, and /join then got 503 for others too. Members who were
+   logged in could still work. Staff have to remove such accounts one at a time.
