@@ -1,11 +1,5 @@
 # Notes
 
-## Open questions
-- How should confirmed days count, in a stint that reaches a counter's minimum only with unconfirmed
-  entries? Rule 2 keeps them out of the verified total. For now they count as unverified, since the stint
-  is long enough. So 10 confirmed days and then 10 unconfirmed ones, with a minimum of 14, are 0 verified
-  and 20 unverified.
-
 ## Rules that must always hold
 1. A calendar day counts at most once in a counter, however many of my entries overlap it.
 2. Verified and unverified days are totaled separately. Nothing unverified changes a verified total.
@@ -47,7 +41,8 @@
   neither ends nor lengthens it.
 - With a minimum stint, a confirmed entry's days are verified only if confirmed entries alone make an
   unbroken stint of that length around it. Otherwise it's treated as an unverified entry, for the cap and
-  the shipyard limit too. It fails `stint` only if the whole stint is too short.
+  the shipyard limit too. It fails `stint` only if the whole stint is too short. So 10 confirmed days and
+  then 10 unconfirmed ones, with a minimum of 14, are 0 verified and 20 unverified.
 - A `min_stint_days` of null is no minimum, as with a counter's other optional terms.
 - A run's `unmet` is of all its entries, so a run that counts may have some, and so may one outside the
   window. `unmet_terms` is of all an entry's days, whatever the page or the window.

@@ -1486,7 +1486,6 @@ test "one day meets a minimum of 1, or of none" {
   })
 }
 
-// NOTES.md asks the owner about this.
 test "a stint that needs an unconfirmed entry to be long enough counts as unverified" {
   with_server(() => {
     career = open_career()
