@@ -661,21 +661,21 @@ test "a search that can't be read is refused, rather than matching everyone" {
 
 // Query names
 
-// Ann has logged January on a yacht of 20 metres, and Vera has confirmed it. The counter "all" has
-// no terms, and "large" needs 24 metres.
+// Ann has logged January on a yacht, and Vera has confirmed it. The counter "all" has no terms, and
+// "large" needs 24 metres.
 data Season { ann: TestClient, vera: TestClient, vessel: Text, confirmed: Reply }
 
 fn yacht(length: Int, name: Str = "Aurora") -> Text {
   json.object().put("name", name).object("values", json.object().put("length", length)).finish()
 }
 
-fn open_season() -> Season {
+fn open_season(length: Int = 20) -> Season {
   (boss, ann, vera) = (log_in("boss"), sign_up("ann"), hire("vera", "verifier"))
   large = `{"title":"Large","vessel":[{"field":"length","min":24}]}`
   expect boss.put("/fields/length", length_field).status() == 200
   expect boss.put("/counters/all", `{"title":"All"}`).status() == 200
   expect boss.put("/counters/large", large).status() == 200
-  vessel = boss.post("/vessels", yacht(20)).text_at("id")
+  vessel = boss.post("/vessels", yacht(length)).text_at("id")
   confirmed = confirm(vera, ann.post("/entries", period(vessel, january)))
   Season { ann, vera, vessel, confirmed }
 }
@@ -910,6 +910,33 @@ test "verified time stops a correction only to that vessel, and only if a value 
     expect stan.put("/vessels/{vessel}", respelled).status() == 200
     expect stan.put("/vessels/{vessel}", aurora.replace("motor", "sail")).status() == 403
     expect stan.put("/vessels/{other}", yacht(60)).status() == 200
+  })
+}
+
+// Starting values
+
+test "renaming a vessel keeps its starting values" {
+  with_server(() => {
+    Season { ann, vera, vessel, .. } = open_season(length: 54)
+    (sue, stan, path) = (hire("sue", "staff"), hire("stan", "staff"), "/vessels/{vessel}")
+    changes = sue.put("{path}/changes/2026-06-01", `{"values":{"length":56}}`).json_at("changes")
+    expect confirm(vera, stan.post("/entries", period(vessel, january))).status() == 200
+
+    renamed = sue.put(path, `{"name":"Borealis"}`)
+    expect totals_in(ann, "large") == (31, 0)
+    expect renamed.status() == 200 and renamed.text_at("name") == "Borealis"
+    expect renamed.json_at("values") == `{"length":54.00}` and renamed.json_at("changes") == changes
+    kill()
+    start([])
+    expect totals_in(ann, "large") == (31, 0)
+
+    expect stan.put(path, `{"name":"Cygnus"}`).json_at("values") == `{"length":54.00}`
+    expect stan.put(path, `{"name":"Cygnus","values":{}}`).status() == 403
+    expect sue.put(path, `{"name":"Cygnus","values":{}}`).status() == 200
+    expect totals_in(ann, "large") == (0, 0)
+
+    bare = sue.post("/vessels", `{"name":"Bare"}`)
+    expect bare.status() == 201 and bare.json_at("values") == `{}`
   })
 }
 
