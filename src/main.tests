@@ -940,6 +940,36 @@ test "renaming a vessel keeps its starting values" {
   })
 }
 
+// What staff can do to a vessel. A correction may leave out `values`.
+type VesselEdit = correct(Refit?) | refit(Refit) | crash
+type VesselEdits = List<VesselEdit> where it.size <= 12
+
+test "a vessel's starting values are the last that were sent as such" (edits: VesselEdits) {
+  set_time_limit(2m)
+  with_server(() => {
+    (boss, path) = (log_in("boss"), "/vessels/{register_aurora()}")
+    var last_sent = boss.get(path).json_at("values")
+    for step in edits {
+      match step {
+        :correct(none) => expect boss.put(path, `{"name":"Borealis"}`).status() == 200
+        :correct(some(drawn)) => {
+          values = drawn.change().values
+          body = json.object().put("name", "Cygnus").put("values", values).finish()
+          expect boss.put(path, body).status() == 200
+          last_sent = json.encode(values)
+        }
+        :refit(refit) => _ = send_refit(boss, path, refit)
+        :crash => {
+          kill()
+          start([])
+        }
+      }
+
+      expect boss.get(path).json_at("values") == last_sent
+    }
+  })
+}
+
 // A vessel's changes
 
 const use_field = `{"title":"Use","choices":["private","commercial"]}`
@@ -1644,15 +1674,22 @@ fn open_agency(terms: Terms) -> Agency {
   agency
 }
 
+// Saves or deletes a change to the vessel at `path`.
+fn send_refit(staff: TestClient, path: Str, refit: Refit) -> Reply {
+  (change_path, change) = ("{path}/changes/{date_of(refit.day)}", refit.change())
+  if refit.is_deletion() { return staff.delete(change_path) }
+  body = json.object().put("values", change.values).put("cleared", change.cleared).finish()
+  staff.put(change_path, body)
+}
+
 fn Agency.refit(edit self, refit: Refit) {
   id = @vessels.get(samples.vessel_id(refit.of_tender)) else panic("the fleet was registered")
-  (path, change) = ("/vessels/{id}/changes/{date_of(refit.day)}", refit.change())
+  status = send_refit(@boss, "/vessels/{id}", refit).status()
   if refit.is_deletion() {
     is_there = @terms.refit_on(refit.of_tender, refit.day) is some(was) and not was.is_deletion()
-    expect @boss.delete(path).status() == if is_there { 204 } else { 404 }
+    expect status == if is_there { 204 } else { 404 }
   } else {
-    body = json.object().put("values", change.values).put("cleared", change.cleared).finish()
-    expect @boss.put(path, body).status() == 200
+    expect status == 200
   }
 
   @terms.refits.push(refit)
