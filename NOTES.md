@@ -16,6 +16,7 @@
 10. Saving or deleting a change never alters anyone's total on a date before that change.
 11. No day counts by a stint that's shorter than the counter's minimum.
 12. A counter with no minimum stint takes no notice of stints, and spends no time measuring them.
+13. A request never erases a vessel's starting values by leaving out `values`.
 
 ## Other rules
 - Dates are calendar days, and an entry includes both its first and its last. Today is the date in
@@ -54,6 +55,7 @@
 - Staff describe vessels, so crew have to ask them to register one before logging time on it.
   Correcting a vessel keeps its entries' confirmations. A change never divides an entry, or touches its
   revision or confirmation.
+- A correction whose `values` is null gets 400.
 - A change is dated from 1900-01-01 to today, and names at least one field. It can't both set and clear
   one, and a field that it clears twice is kept once.
 - A change's path gets 404 if its date isn't a date. Deleting a change that isn't there gets 404 whatever

@@ -48,7 +48,8 @@ api $ann GET "/crew/$crew/totals/deck?on=2026-12-31"  # 59 days verified, and 61
 - **Record a change** when the vessel itself changed on some date, as when it's lengthened, reflagged
   or put to commercial use. Earlier days count as they did, and entries stay whole and confirmed.
 - **Correct the vessel,** by `PUT /vessels/:id`, when its name or a starting value was wrong all along.
-  A corrected value applies to every day before the first change that names its field.
+  A corrected value applies to every day before the first change that names its field. If you leave out
+  `values`, they're all kept. If you send it, even empty, it replaces them all.
 - To mend a change, save it again under its date. If the date was wrong, delete it and record another.
 
 ### Leaving out short stints
@@ -93,6 +94,7 @@ before it may. Anyone can join, as crew. Under /crew/:crew, crew can read only t
 | `GET /candidates?verified=KEY:DAYS&on=DATE` | recruiter | Those who meet every minimum. Repeat `verified`, or add `unverified` |
 
 - An activity is `at_sea`, `at_anchor`, `in_port`, `standby` or `shipyard`.
+- Saving a counter or a field replaces all of it, so send again whatever you want to keep.
 - A verifier gets 400 without a `revision`, and 409 if the entry is no longer at it.
 - A withdrawal removes that confirmation from every part that was split from the same entry and still
   carries it. The reply is the entry, with the other parts' ids in `also_withdrawn`, by their first days.
@@ -173,6 +175,7 @@ These hold for any stored entries, vessels, changes and counters.
   values on any day up to that entry's last. Correcting a vessel, or saving or deleting a change, leaves
   the verified totals of whoever does it as they were (src/vessels.stet). Staff may still change a vessel
   while their entry on it is waiting, and the new values count once it's confirmed.
+- A correction that has no `values` leaves the starting values as they were (src/vessels.stet).
 - No route saves starting values, a new change or a counter that fails the check against the fields.
 
 **Where the proofs stop.** They trust the store library to keep its rows. They cover how an answer is

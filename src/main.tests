@@ -884,7 +884,8 @@ test "nobody changes the values of a vessel that they have a verified entry on" 
     (stan, sue, path) = (hire("stan", role), hire("sue", "staff"), "/vessels/{vessel}")
     expect sue.put("/fields/rig", rig_field).status() == 200
     confirmed = confirm(vera, stan.post("/entries", period(vessel, january)))
-    for body in [yacht(60), yacht(19), `{"name":"Aurora"}`, aurora.replace("54.5", "20")] {
+    emptied = `{"name":"Aurora","values":{}}`
+    for body in [yacht(60), yacht(19), emptied, aurora.replace("54.5", "20")] {
       status = stan.put(path, body).status()
       expect totals_in(stan, "large") == (0, 0) and status == 403
     }
@@ -931,6 +932,7 @@ test "renaming a vessel keeps its starting values" {
     expect totals_in(ann, "large") == (31, 0)
 
     expect stan.put(path, `{"name":"Cygnus"}`).json_at("values") == `{"length":54.00}`
+    expect sue.put(path, `{"name":"Cygnus","values":null}`).status() == 400
     expect stan.put(path, `{"name":"Cygnus","values":{}}`).status() == 403
     expect sue.put(path, `{"name":"Cygnus","values":{}}`).status() == 200
     expect totals_in(ann, "large") == (0, 0)

@@ -14,7 +14,7 @@ import ./paging { PageSize }
 import ./query
 import ./state { database, State }
 import ./totals { OnDate }
-import ./vessel { later_changes_leave_earlier_values, Value, Vessel }
+import ./vessel { later_changes_leave_earlier_values, Title, Value, Vessel }
 
 pub fn add_routes(edit router: http.Router<Text>) {
   router.read("GET /vessels", list)
@@ -22,8 +22,6 @@ pub fn add_routes(edit router: http.Router<Text>) {
 
   // allow(mass-assignment): staff set all of a vessel.
   router.write("POST /vessels", register)
-
-  // allow(mass-assignment): staff set all of a vessel.
   router.write("PUT /vessels/:id", correct)
   router.write("DELETE /vessels/:id", delete)
   router.write("PUT /vessels/:id/changes/:date", record_change)
@@ -92,18 +90,25 @@ fn register(staff: Staff<Text>, request: Request, sent: Vessel) -> Response {
   })
 }
 
-fn correct(staff: Staff<Text>, request: Request, id: Str, sent: Vessel) -> Response {
+// A null for `values` is refused, since it could mean to keep them or to empty them.
+data Correction { name: Title, values: Map<Text, Value>? = none }
+Correction is Json { null_is_none = false }
+
+fn correct(staff: Staff<Text>, request: Request, id: Str, sent: Correction) -> Response {
   database.write(request, staff, (state, tx) => {
     vessel = correct_stored(edit state, tx, id, sent)
     http.json_of(200, view(id, vessel, time.date(tx.now)))
   })
 }
 
-fn correct_stored(edit state: State, tx: Tx, id: Str, sent: Vessel) -> Vessel {
+fn correct_stored(edit state: State, tx: Tx, id: Str, sent: Correction) -> Vessel {
   claim if succeeds { totals.are_same_verified(old state, state, tx.user_id) }
+  claim if succeeds and sent.values is none {
+    state.vessels.row(id)?.values == (old state).vessels.row(id)?.values
+  }
 
   was = error.found(state.vessels.get(id))
-  vessel = Vessel { ..sent, history: was.history }
+  vessel = Vessel { ..was, name: sent.name, values: sent.values else was.values }
   if vessel.values != was.values and has_verified_time(state, tx, id, earliest_day) {
     fail error.forbidden("you have verified time on this vessel, so someone else has to correct it")
   }
