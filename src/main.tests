@@ -788,6 +788,54 @@ test "a misspelled name tells crew nothing about another's log" {
   })
 }
 
+fn is_refused_for(name: Str, reply: Reply) -> Bool {
+  reply.status() == 400 and reply.text_at("field") == name
+}
+
+test "a write with a query is refused, and not done as if it had none" {
+  with_server(() => {
+    Season { ann, vessel, .. } = open_season()
+    sue = hire("sue", "staff")
+    dated = sue.put("/vessels/{vessel}?on=2026-06-01", yacht(60))
+    expect totals_in(ann, "large") == (0, 0) and is_refused_for("on", dated)
+
+    other = "/vessels/{sue.post("/vessels", yacht(30, "Borealis")).text_at("id")}"
+    changed = sue.put("{other}/changes/2026-06-01", `{"values":{"length":32}}`)
+    expect is_refused_for("on", sue.delete("{other}?on=2026-06-01"))
+    expect sue.get(other).body == changed.body
+
+    expect is_refused_for("dry_run", sue.put("/fields/beam?dry_run=1", length_field))
+    expect ann.put("/fields/beam?dry_run=1", length_field).status() == 403
+    expect anonymous().put("/fields/beam?dry_run=1", length_field).status() == 401
+    expect not sue.get("/fields").contains("beam")
+
+    zed = `{"name":"zed","password":"zed password"}`
+    expect is_refused_for("role", anonymous().post("/join?role=staff", zed))
+    expect sign_up("zed").get("/me").text_at("role") == "crew"
+  })
+}
+
+test "an empty date is refused, and not taken for today" {
+  with_server(() => {
+    Season { ann, vessel, .. } = open_season()
+    (sue, log) = (hire("sue", "staff"), "/crew/{id_of(ann)}")
+    for start_of_query in [
+      "/vessels?",
+      "/vessels/{vessel}?",
+      "{log}/totals?",
+      "{log}/totals/all?",
+      "/candidates?verified=all:1&",
+    ] {
+      for on in ["on=", "on"] { expect is_refused_for("on", sue.get("{start_of_query}{on}")) }
+      undated = sue.get(start_of_query)
+      expect undated.status() == 200
+      expect undated.body == sue.get("{start_of_query}on=2027-03-01").body
+    }
+
+    expect sue.get("/members?from=").body == sue.get("/members").body
+  })
+}
+
 // Withdrawals
 
 // Returns the id of the later part.
