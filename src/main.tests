@@ -750,6 +750,19 @@ test "every GET route takes its own query names, and refuses any other" {
           }
         }
       }
+
+      // An empty `from` is the first page, except in a search, where it's a number.
+      for name in names_taken(route) {
+        other = if name == "verified" { "unverified=all:0&" } else { needed }
+        for empty in ["{name}=", name] {
+          reply = boss.get("{path}?{other}{empty}")
+          if name == "from" and route != "/candidates" {
+            expect reply.status() == 200 and reply.body == boss.get(path).body
+          } else {
+            expect is_refused_for(name, reply)
+          }
+        }
+      }
     }
   })
 }
@@ -833,6 +846,68 @@ test "an empty date is refused, and not taken for today" {
     }
 
     expect sue.get("/members?from=").body == sue.get("/members").body
+  })
+}
+
+// A request for each route that writes, with its least role. They succeed if they're sent in order.
+fn Season.writes(self) -> List<(Role?, Text, Text, Text)> {
+  spare = "/vessels/{log_in("boss").post("/vessels", yacht(30)).text_at("id")}"
+  (entry, member) = ("/entries/{@confirmed.text_at("id")}", "/members/{id_of(sign_up("bob"))}")
+  zed = `{"name":"zed","password":"zed password"}`
+  [
+    (none, "POST", "/join", zed),
+    (none, "POST", "/login", zed),
+    (:crew, "POST", "/entries", period(@vessel, january)),
+    (:crew, "POST", "{entry}/split", `{"at":"2026-01-16"}`),
+    (:crew, "PUT", entry, period(@vessel, january, role: "cook")),
+    (:verifier, "PUT", confirmation_path(@confirmed), `{"revision":3}`),
+    (:verifier, "DELETE", confirmation_path(@confirmed), `{"revision":3}`),
+    (:crew, "DELETE", entry, ""),
+    (:staff, "PUT", "/fields/beam", length_field),
+    (:staff, "DELETE", "/fields/beam", ""),
+    (:staff, "PUT", "/counters/other", `{"title":"Other"}`),
+    (:staff, "DELETE", "/counters/other", ""),
+    (:staff, "POST", "/vessels", yacht(40)),
+    (:staff, "PUT", spare, yacht(50)),
+    (:staff, "PUT", "{spare}/changes/2026-06-01", `{"cleared":["length"]}`),
+    (:staff, "DELETE", "{spare}/changes/2026-06-01", ""),
+    (:staff, "DELETE", spare, ""),
+    (:staff, "PUT", "{member}/role", `{"role":"recruiter"}`),
+    (:staff, "DELETE", member, ""),
+    (:crew, "POST", "/logout", ""),
+    (:crew, "DELETE", "/me", ""),
+  ]
+}
+
+test "every write refuses any query, after a 401 or a role's 403, and changes nothing" {
+  with_server(() => {
+    (boss, season) = (log_in("boss"), open_season())
+    var by_role = [season.ann, hire("rae", "recruiter"), season.vera, hire("sue", "staff")]
+    reads = ["members", "fields", "counters", "vessels", "crew/{id_of(season.ann)}/entries"]
+    writes = season.writes()
+
+    // A route that's added later fails this until it's in the list.
+    expect writes.size == scenarios.served_routes().count(it => it.0 != "GET")
+    for (least, method, path, body) in writes {
+      caller = if least is some(role) { by_role[Int(role)] } else { anonymous() }
+      before = reads.map(it => boss.get("/{it}").body)
+      for (query, name) in [("on=2026-06-01", "on"), ("from=", "from"), ("&%78&y=1", "x")] {
+        target = "{path}?{query}"
+        for sent in [body, "not JSON"] {
+          expect is_refused_for(name, caller.call(method, target, sent))
+        }
+
+        role = least else continue
+        expect anonymous().call(method, target, body).status() == 401
+        for lower in by_role[..Int(role)] {
+          expect lower.call(method, target, body).status() == 403
+        }
+      }
+
+      expect reads.map(it => boss.get("/{it}").body) == before
+      expect 200 <= caller.call(method, "{path}?", body).status() < 300
+      if path == "/logout" { by_role[0] = log_in("ann") }
+    }
   })
 }
 
