@@ -9,7 +9,8 @@
    Every other day that I logged is shown with the reason that it was left out.
 5. An entry is verified only as a verifier saw it, and nobody verifies their own.
 6. Only I can change my entries, except that they all go if staff remove me. Other crew can't see them.
-7. A query with a misspelled name is refused, and never answered as a different question.
+7. A query with a misspelled name or an empty `on` is refused, and never answered as a different question.
+   No write takes a query, and a request that's refused for its query changes nothing.
 8. Once a confirmation is withdrawn, no day is verified by it, however the entry was split, and every
    other confirmation stands.
 9. Nobody changes their own verified total by correcting a vessel, or by saving or deleting a change.
@@ -66,6 +67,8 @@
 - A candidate is any member who has an entry, including staff. Results are ordered by the total of the
   first `verified` minimum, or else the first `unverified`, highest first, and then by who joined first.
 - A search never adds the two totals. It takes a minimum for each.
+- A write's query is refused before its body is read, or what its path names is looked up. Crew who ask
+  for another's log get 404 before a 400 for an unknown name or an empty `on`.
 - A long read gets 504 after 30 seconds, or 503 if too many are already waiting. With the densest
   counters, a search may take that long, and so may the totals of a full log that spans many changes.
 - Anyone may join. Staff give roles up to their own, to members below them.

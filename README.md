@@ -112,7 +112,9 @@ before it may. Anyone can join, as crew. Under /crew/:crew, crew can read only t
 - The lists of members, vessels, entries, candidates and a counter's days take a `limit` of up to 200,
   and give a `next` to send back as `from`.
 - A GET route refuses any query name that it doesn't take, with 400 and the name in `field`. Case
-  matters.
+  matters. An empty `on` gets 400 too, so leave it out for today.
+- No write takes a query, not even joining or logging in. Any name in one gets that same 400, and nothing
+  changes. A 401, or a 403 for a role below the route's, comes first.
 - A write that repeats an `idempotency-key` header gets the first reply.
 - Day by day, `runs` lists consecutive days with the `entries` that include them. A run's `status` is
   `verified` or `unverified`, with the one `counted_entry`, or else `left_out`, with the first `reason`
@@ -188,7 +190,8 @@ That a removal is by staff, and has deleted the account, is checked each time th
 
 **Only tested:**
 - Which values of `min_stint_days` get 400, and that it's saved and shown.
-- That valid requests are accepted, each route's least role, and that unknown query names are refused.
+- That valid requests are accepted, and each route's least role.
+- That unknown query names, an empty `on` and any query on a write are refused, and change nothing.
 - What handlers pass to the proved functions: the date, the member, an account's page, and the list of
   members in the order of joining. Also reading `KEY:DAYS`, and writing JSON, including an account's dates,
   reasons and ids. A test compares totals, accounts, lists and searches with a plain model, after generated

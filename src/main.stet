@@ -16,6 +16,7 @@ import ./confirmations
 import ./counters
 import ./entries
 import ./fields
+import ./query
 import ./search
 import ./state { database }
 import ./totals
@@ -64,6 +65,7 @@ fn main() {
         http.coded_errors,
         add_routes,
         store: database.upkeep(),
+        order: query.NoneOnWrites {},
       )
     })
   }

@@ -451,9 +451,14 @@ fn log_verified(member: TestClient, body: Str) -> Reply {
   confirm(log_in("boss"), member.post("/entries", body))
 }
 
+// An empty `on` stands for today, which is asked for by leaving it out.
+fn query_for(on: Str) -> Text {
+  if on.is_empty() { "" } else { "?on={on}" }
+}
+
 // Returns the verified and the unverified total.
 fn totals_in(member: TestClient, key: Str, on: Str = "") -> (Int, Int) {
-  reply = member.get("/crew/{id_of(member)}/totals?on={on}")
+  reply = member.get("/crew/{id_of(member)}/totals{query_for(on)}")
   (reply.int_at("totals.{key}.verified"), reply.int_at("totals.{key}.unverified"))
 }
 
@@ -1178,8 +1183,8 @@ test "a vessel is shown with its values today, or on the date that's asked for" 
       ("9999-12-31", todays),
       ("", todays),
     ] {
-      expect year.ann.get("{year.path()}?on={on}").json_at("values_on") == values
-      expect year.ann.get("/vessels?on={on}").json_at("vessels.0.values_on") == values
+      expect year.ann.get("{year.path()}{query_for(on)}").json_at("values_on") == values
+      expect year.ann.get("/vessels{query_for(on)}").json_at("vessels.0.values_on") == values
     }
 
     expect year.ann.get("{year.path()}?on=2025-02-30").status() == 400
