@@ -666,22 +666,22 @@ test "a search that can't be read is refused, rather than matching everyone" {
 
 // Query names
 
-// Ann has logged January on a yacht, and Vera has confirmed it. The counter "all" has no terms, and
-// "large" needs 24 metres.
+// Ann has logged some days on a yacht, and Vera has confirmed them. The counter "all" has no terms,
+// and "large" needs 24 metres.
 data Season { ann: TestClient, vera: TestClient, vessel: Text, confirmed: Reply }
 
 fn yacht(length: Int, name: Str = "Aurora") -> Text {
   json.object().put("name", name).object("values", json.object().put("length", length)).finish()
 }
 
-fn open_season(length: Int = 20) -> Season {
+fn open_season(length: Int = 20, days: Str = january) -> Season {
   (boss, ann, vera) = (log_in("boss"), sign_up("ann"), hire("vera", "verifier"))
   large = `{"title":"Large","vessel":[{"field":"length","min":24}]}`
   expect boss.put("/fields/length", length_field).status() == 200
   expect boss.put("/counters/all", `{"title":"All"}`).status() == 200
   expect boss.put("/counters/large", large).status() == 200
   vessel = boss.post("/vessels", yacht(length)).text_at("id")
-  confirmed = confirm(vera, ann.post("/entries", period(vessel, january)))
+  confirmed = confirm(vera, ann.post("/entries", period(vessel, days)))
   Season { ann, vera, vessel, confirmed }
 }
 
@@ -1000,6 +1000,34 @@ test "a split that races a withdrawal can't keep a part verified" {
     }))
 
     expect statuses == [200, 201] and totals_in(season.ann, "all") == (0, 31)
+  })
+}
+
+fn conflict_in(reply: Reply) -> Text {
+  expect reply.status() == 409
+  reply.text_at("error")
+}
+
+fn Season.log(self) -> Reply { @ann.get("/crew/{id_of(@ann)}/entries") }
+
+test "a withdrawal from a part that has no confirmation is refused" {
+  with_server(() => {
+    season = open_season(days: "2026-01-01..2026-01-10")
+    (ann, first) = (season.ann, season.confirmed.text_at("id"))
+    second = split_at(ann, first, "2026-01-02")
+    as_cook = period(season.vessel, "2026-01-01..2026-01-01", role: "cook")
+    amended = ann.put("/entries/{first}", as_cook)
+    expect amended.int_at("revision") == 3
+
+    expect conflict_in(season.send("DELETE", first, 1)) == "changed"
+    refused = season.send("DELETE", first, 3)
+    expect conflict_in(refused) == "not_confirmed"
+    expect refused.text_at("message").contains("may still be verified")
+    expect season.log().json_at("entries.0") == amended.body and not amended.contains("withdrawal")
+    expect totals_in(ann, "all") == (9, 1)
+
+    expect season.send("DELETE", second, 1).json_at("also_withdrawn") == "[]"
+    expect totals_in(ann, "all") == (0, 10)
   })
 }
 
