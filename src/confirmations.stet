@@ -76,6 +76,13 @@ fn withdraw(verifier: Verifier, request: Request, crew: Str, id: Str, seen: Seen
 // Removes `named`'s confirmation from each entry of the log that carries it, and returns their ids
 // in the order of their first days.
 fn withdraw_stored(edit state: State, viewer: Viewer, crew: Str, named: Entry) -> List<Text> {
+  // It never succeeds with nothing withdrawn.
+  claim every id: Text {
+    if succeeds and (old state).entry_at(crew, id) == some(named) {
+      named.is_verified() and state.entry_at(crew, id)?.confirmation is none
+    }
+  }
+
   claim if succeeds {
     every key: EntryKey { is_withdrawn_at(old state, state, crew, named, key) }
   }

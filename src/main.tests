@@ -1880,16 +1880,21 @@ fn Agency.confirm(edit self, at: Int) {
 
 fn Agency.withdraw(edit self, at: Int) {
   named = copy @logged[at]
+  reply = @send_as_verifier("DELETE", at)
+  if named.confirmation is none {
+    expect conflict_in(reply) == "not_confirmed"
+    return
+  }
+
   var others = List<Logged>()
   for edit it in @logged {
-    if it.confirmation is none or it.confirmation != named.confirmation { continue }
+    if it.confirmation != named.confirmation { continue }
     it.stay.is_verified = false
     it.confirmation = none
     if it.id != named.id { others.push(it) }
   }
 
   others.sort_by(it => min(it.stay.from, it.stay.to))
-  reply = @send_as_verifier("DELETE", at)
   expect reply.status() == 200
   expect reply.json_at("also_withdrawn") == json.encode(others.map(it => it.id))
 }
@@ -2076,7 +2081,7 @@ test "a withdrawal removes just its own confirmation, however the entries were s
     stop_clock()
     for sailor in [Sailor.ann, :ann, :bo] { agency.act(:log(sailor, Stay { from: 0, to: 24 })) }
     for (pick, cut) in cuts { agency.act(:split(pick, cut)) }
-    for action in actions + [:withdraw(last)] {
+    for action in actions + [:withdraw(last), :withdraw(last)] {
       agency.act(action)
       agency.check_unverified()
     }
