@@ -12,7 +12,7 @@
 7. A query with a misspelled name or an empty `on` is refused, and never answered as a different question.
    No write takes a query, and a request that's refused for its query changes nothing.
 8. Once a confirmation is withdrawn, no day is verified by it, however the entry was split, and every
-   other confirmation stands.
+   other confirmation stands. A withdrawal that succeeds removes a confirmation.
 9. Nobody changes their own verified total by correcting a vessel, or by saving or deleting a change.
 10. Saving or deleting a change never alters anyone's total on a date before that change.
 11. No day counts by a stint that's shorter than the counter's minimum.

@@ -95,7 +95,9 @@ before it may. Anyone can join, as crew. Under /crew/:crew, crew can read only t
 
 - An activity is `at_sea`, `at_anchor`, `in_port`, `standby` or `shipyard`.
 - Saving a counter or a field replaces all of it, so send again whatever you want to keep.
-- A verifier gets 400 without a `revision`, and 409 if the entry is no longer at it.
+- A verifier gets 400 without a `revision`, and 409 `changed` if the entry is no longer at it. Otherwise,
+  withdrawing from an entry that has no confirmation gets 409 `not_confirmed`. If that entry was split,
+  other parts may still be verified.
 - A withdrawal removes that confirmation from every part that was split from the same entry and still
   carries it. The reply is the entry, with the other parts' ids in `also_withdrawn`, by their first days.
 - Data that an earlier version saved doesn't say which entries were confirmed as one. There, a log's
@@ -171,8 +173,8 @@ These hold for any stored entries, vessels, changes and counters.
 - An entry whose details change gets a higher revision. Its owner can't move a confirmation to other days
   or details: it stays only on parts of the entry that had it.
 - When a verifier takes a confirmation from an entry, it goes from every part that still carries it. No
-  other confirmation or detail changes (src/confirmations.stet). A part that was amended carries none, so
-  withdrawing from that one leaves the others verified.
+  other confirmation or detail changes (src/confirmations.stet). A withdrawal never succeeds on an entry
+  that has no confirmation, such as a part that was amended.
 - No route lets anyone change the starting values of a vessel that they have a verified entry on, or its
   values on any day up to that entry's last. Correcting a vessel, or saving or deleting a change, leaves
   the verified totals of whoever does it as they were (src/vessels.stet). Staff may still change a vessel

@@ -74,7 +74,7 @@ fn withdraw(verifier: Verifier, request: Request, crew: Str, id: Str, seen: Seen
 }
 
 // Removes `named`'s confirmation from each entry of the log that carries it, and returns their ids
-// in the order of their first days.
+// in the order of their first days. Fails with 409 if it has none.
 fn withdraw_stored(edit state: State, viewer: Viewer, crew: Str, named: Entry) -> List<Text> {
   // It never succeeds with nothing withdrawn.
   claim every id: Text {
@@ -85,6 +85,13 @@ fn withdraw_stored(edit state: State, viewer: Viewer, crew: Str, named: Entry) -
 
   claim if succeeds {
     every key: EntryKey { is_withdrawn_at(old state, state, crew, named, key) }
+  }
+
+  if not named.is_verified() {
+    fail error.conflict(
+      "this entry has no confirmation, but if it was split, other parts may still be verified",
+      code: "not_confirmed",
+    )
   }
 
   before = copy state

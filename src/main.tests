@@ -381,12 +381,16 @@ test "a verifier's write changes only the revision that it names" {
     }
 
     before = boss.get(log).body
-    status = boss.call(method, confirmation_path(seen), `{"revision":1}`).status()
+    var reply = boss.call(method, confirmation_path(seen), `{"revision":1}`)
     if meanwhile is not :nothing | :resent {
-      expect status == 409 and boss.get(log).body == before
-      expect boss.call(method, confirmation_path(seen), current).status() == 200
+      expect conflict_in(reply) == "changed" and boss.get(log).body == before
+      reply = boss.call(method, confirmation_path(seen), current)
+    }
+
+    if method == "DELETE" and not is_verified_by_then {
+      expect conflict_in(reply) == "not_confirmed" and boss.get(log).body == before
     } else {
-      expect status == 200
+      expect reply.status() == 200
     }
 
     expect boss.get(log).json_at("entries.0.is_verified") == "{method == "PUT"}"
@@ -952,7 +956,7 @@ test "a withdrawal reaches the parts that were split off" {
     kill()
     start([])
     expect totals_in(season.ann, "all") == (0, 31)
-    expect season.send("DELETE", b, 2).json_at("also_withdrawn") == "[]"
+    expect conflict_in(season.send("DELETE", b, 2)) == "not_confirmed"
     expect season.send("PUT", c, 1).status() == 200
     expect totals_in(season.ann, "all") == (16, 15)
   })
