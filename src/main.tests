@@ -1035,6 +1035,71 @@ test "a withdrawal from a part that has no confirmation is refused" {
   })
 }
 
+test "a withdrawal isn't undone by a confirmation that's sent again" {
+  with_server(() => {
+    season = open_season(days: "2026-02-01..2026-02-28")
+    (Season { ann, vera, confirmed, .. }, vic) = (season, hire("vic", "verifier"))
+    vic_with_key = vic.with_header("idempotency-key", "once")
+    withdrawn = withdraw(vic_with_key, confirmed)
+    expect withdrawn.status() == 200 and withdraw(vic_with_key, confirmed).body == withdrawn.body
+
+    kill()
+    start([])
+    stale = confirm(vera, confirmed)
+    expect totals_in(ann, "all") == (0, 28) and conflict_in(stale) == "changed"
+    expect withdrawn.int_at("revision") == 2
+    expect withdrawn.text_at("withdrawal.verifier") == id_of(vic)
+    expect withdrawn.text_at("withdrawal.name") == "vic"
+    expect withdrawn.is_time_near("withdrawal.at", 0s)
+    for list in [vera.get("/unverified"), season.log()] {
+      expect list.int_at("entries.0.revision") == 2
+      expect list.json_at("entries.0.withdrawal") == withdrawn.json_at("withdrawal")
+    }
+
+    again = confirm(vera, withdrawn)
+    expect again.status() == 200 and again.int_at("revision") == 2
+    expect not again.contains("withdrawal") and totals_in(ann, "all") == (28, 0)
+    expect conflict_in(withdraw(vic, confirmed)) == "changed"
+  })
+}
+
+// Gives each entry's first day and revision, and the name on its withdrawal.
+fn describe_entries(reply: Reply) -> List<Text> {
+  json.parse(reply.body).at("entries").items().map(entry => {
+    name = entry.at("withdrawal").at("name").opt_text() else "-"
+    "{entry.at("first_day").text()} {entry.at("revision").int()} {name}"
+  })
+}
+
+test "each part shows its withdrawal until that part is confirmed" {
+  with_server(() => {
+    season = open_season(days: "2026-03-01..2026-03-31")
+    (Season { ann, vera, vessel, confirmed }, vic) = (season, hire("vic", "verifier"))
+    _ = confirm(vera, ann.post("/entries", period(vessel, "2026-04-01..2026-04-30")))
+    first = confirmed.text_at("id")
+    second = split_at(ann, first, "2026-03-16")
+    expect vic.call("DELETE", confirmation_path(confirmed), `{"revision":2}`).status() == 200
+    expect describe_entries(season.log())
+      == ["2026-03-01 3 vic", "2026-04-01 1 -", "2026-03-16 2 vic"]
+    expect totals_in(ann, "all") == (30, 31)
+
+    amended = ann.put("/entries/{first}", period(vessel, "2026-03-01..2026-03-15", role: "cook"))
+    expect amended.text_at("withdrawal.name") == "vic"
+    parts = ann.post("/entries/{second}/split", `{"at":"2026-03-21"}`)
+    expect describe_entries(parts) == ["2026-03-16 3 vic", "2026-03-21 1 vic"]
+
+    expect season.send("PUT", parts.text_at("entries.1.id"), 1).status() == 200
+    expect describe_entries(season.log())
+      == ["2026-03-01 4 vic", "2026-04-01 1 -", "2026-03-16 3 vic", "2026-03-21 1 -"]
+    expect totals_in(ann, "all") == (41, 20)
+
+    // A part shows its own latest withdrawal.
+    expect season.send("DELETE", parts.text_at("entries.1.id"), 1).status() == 200
+    expect describe_entries(vera.get("/unverified"))
+      == ["2026-03-01 4 vic", "2026-03-16 3 vic", "2026-03-21 2 vera"]
+  })
+}
+
 // Staff's own vessels
 
 test "nobody changes the values of a vessel that they have a verified entry on" {
