@@ -1870,7 +1870,16 @@ type Action =
 type Actions = List<Action> where it.size <= 12
 
 // `confirmation` says which one a verified entry carries, by the order in which they were given.
-data Logged { id: Text, owner: Sailor, stay: Stay, revision: Int = 1, confirmation: Int? = none }
+data Logged {
+  id: Text,
+  owner: Sailor,
+  stay: Stay,
+  revision: Int = 1,
+  confirmation: Int? = none,
+  shows_withdrawal: Bool = false,
+}
+
+fn Logged.as_listed(self) -> (Text, Int, Bool) { (@id, @revision, @shows_withdrawal) }
 
 // The lists are in the order of `Sailor`, and `vessels` has the ids of the samples' fleet.
 data Agency {
@@ -1933,39 +1942,46 @@ fn Agency.body_for(self, stay: Stay) -> Text {
   )
 }
 
-fn Agency.send_as_verifier(self, method: Str, at: Int) -> Reply {
-  Logged { id, owner, revision, .. } = @logged[at]
+fn Agency.send_as_verifier(self, method: Str, seen: Logged) -> Reply {
+  Logged { id, owner, revision, .. } = seen
   path = "/crew/{@ids[Int(owner)]}/entries/{id}/confirmation"
   @boss.call(method, path, json.object().put("revision", revision).finish())
 }
 
 fn Agency.confirm(edit self, at: Int) {
-  expect @send_as_verifier("PUT", at).status() == 200
+  expect @send_as_verifier("PUT", @logged[at]).status() == 200
   if @logged[at].stay.is_verified { return }
   @confirmations_given += 1
   @logged[at].stay.is_verified = true
   @logged[at].confirmation = @confirmations_given
+  @logged[at].shows_withdrawal = false
 }
 
 fn Agency.withdraw(edit self, at: Int) {
   named = copy @logged[at]
-  reply = @send_as_verifier("DELETE", at)
+  reply = @send_as_verifier("DELETE", named)
   if named.confirmation is none {
     expect conflict_in(reply) == "not_confirmed"
     return
   }
 
+  earlier_views = @logged.filter(it => it.confirmation == named.confirmation)
   var others = List<Logged>()
   for edit it in @logged {
     if it.confirmation != named.confirmation { continue }
     it.stay.is_verified = false
     it.confirmation = none
+    it.revision += 1
+    it.shows_withdrawal = true
     if it.id != named.id { others.push(it) }
   }
 
   others.sort_by(it => min(it.stay.from, it.stay.to))
   expect reply.status() == 200
   expect reply.json_at("also_withdrawn") == json.encode(others.map(it => it.id))
+  for seen in earlier_views {
+    expect conflict_in(@send_as_verifier("PUT", seen)) == "changed"
+  }
 }
 
 // Takes the action on both the server and the model.
@@ -2017,6 +2033,7 @@ fn Agency.act(edit self, action: Action) {
           owner: was.owner,
           stay: Stay { ..was.stay, from: cut, to },
           confirmation: was.confirmation,
+          shows_withdrawal: was.shows_withdrawal,
         })
       }
     }
@@ -2082,21 +2099,25 @@ fn Agency.check_account(self, sailor: Sailor) {
 }
 
 // Reads a list of entries two at a time.
-fn Agency.ids_listed(self, path: Str) -> List<Text> {
-  var ids = List<Text>(), next: Text? = ""
+fn Agency.listed(self, path: Str) -> List<(Text, Int, Bool)> {
+  var listed = List<(Text, Int, Bool)>(), next: Text? = ""
   while next is some(from) {
     page = json.parse(@boss.get("{path}?limit=2&from={from.percent_encode()}").body)
-    ids += page.at("entries").items().map(entry => entry.at("id").text())
-    expect ids.size <= @logged.size
+    for entry in page.at("entries").items() {
+      shows_withdrawal = entry.at("withdrawal").at("name").opt_text() is not none
+      listed.push((entry.at("id").text(), entry.at("revision").int(), shows_withdrawal))
+    }
+
+    expect listed.size <= @logged.size
     next = page.at("next").opt_text()
   }
 
-  ids
+  listed
 }
 
 fn Agency.check_unverified(self) {
-  expect @ids_listed("/unverified")
-    == @logged.filter(it => not it.stay.is_verified).map(it => it.id)
+  expect @listed("/unverified")
+    == @logged.filter(it => not it.stay.is_verified).map(it => it.as_listed())
 }
 
 fn Agency.check(self, least: Int) {
@@ -2105,7 +2126,7 @@ fn Agency.check(self, least: Int) {
     reply = @boss.get("/crew/{@ids[Int(sailor)]}/totals?on={@on()}")
     expect (reply.int_at("totals.c.verified"), reply.int_at("totals.c.unverified"))
       == @totals_of(sailor)
-    expect @ids_listed("/crew/{@ids[Int(sailor)]}/entries") == @log_of(sailor).map(it => it.id)
+    expect @listed("/crew/{@ids[Int(sailor)]}/entries") == @log_of(sailor).map(it => it.as_listed())
     @check_account(sailor)
   }
 

@@ -122,6 +122,12 @@ pub State is saved_state.Stored {
     )
     proved require kept_revisions
 
+    kept_confirmations = tx.keeps_rule(
+      "a revision that was confirmed stays confirmed",
+      confirmed_revisions_stay(before, after),
+    )
+    proved require kept_confirmations
+
     kept_in_own_log = tx.keeps_rule(
       "an entry belongs to the member whose log it's in",
       entries_are_in_own_logs(before, after),
@@ -248,6 +254,16 @@ fn revisions_advance(before: State, after: State) -> Bool {
     was = opened(old_row) else return true
     entry = opened(new_row) else return true
     entry.revision > was.revision or (entry.revision == was.revision and entry.period == was.period)
+  })
+}
+
+// Revisions never go back, so no request that was made before an entry lost its confirmation can
+// confirm it again.
+fn confirmed_revisions_stay(before: State, after: State) -> Bool {
+  after.entries.all_changes(before.entries, (_, old_row, new_row) => {
+    was = opened(old_row) else return true
+    entry = opened(new_row) else return true
+    not was.is_verified() or entry.confirmation == was.confirmation or entry.revision > was.revision
   })
 }
 

@@ -110,6 +110,13 @@ test "a revision that a verifier saw is never used for other details" {
   expect is_allowed("ann", :crew, state => put(edit state, "pending", other)) == (revision == 3)
 }
 
+test "an entry loses or changes its confirmation only by going up a revision" {
+  (revision, verifier) = (each(2, 3), each<Str?>(none, "val"))
+  entry = entry_of(period, verifier, revision)
+  expect is_allowed("val", :verifier, state => put(edit state, "verified", entry))
+    == (revision == 3)
+}
+
 test "an entry names a registered vessel" {
   vessel = each("w", "unknown")
   entry = entry_of(Period { ..period, vessel })
