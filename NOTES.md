@@ -18,6 +18,7 @@
 11. No day counts by a stint that's shorter than the counter's minimum.
 12. A counter with no minimum stint takes no notice of stints, and spends no time measuring them.
 13. A request never erases a vessel's starting values by leaving out `values`.
+14. Once an entry's confirmation is withdrawn, no request made from an earlier view of it can confirm it again.
 
 ## Other rules
 - Dates are calendar days, and an entry includes both its first and its last. Today is the date in
@@ -52,7 +53,8 @@
   come from no fixed list.
 - Amending an entry removes its confirmation, unless nothing changed. Splitting keeps it on both parts.
 - Confirming an entry again keeps the first confirmation. Any verifier but its owner may withdraw it.
-- A confirmation keeps the verifier's name, and stands after they lose the role or leave.
+- A confirmation or a withdrawal keeps the verifier's name, and stands after they lose the role or leave.
+- An entry that's deleted and logged again is a new one, with no `withdrawal`.
 - Staff describe vessels, so crew have to ask them to register one before logging time on it.
   Correcting a vessel keeps its entries' confirmations. A change never divides an entry, or touches its
   revision or confirmation.

@@ -100,6 +100,10 @@ before it may. Anyone can join, as crew. Under /crew/:crew, crew can read only t
   other parts may still be verified.
 - A withdrawal removes that confirmation from every part that was split from the same entry and still
   carries it. The reply is the entry, with the other parts' ids in `also_withdrawn`, by their first days.
+- Each entry that loses its confirmation by a withdrawal goes up one revision. It's then shown with
+  `withdrawal`, which has the `verifier`, `name` and `at` of the latest. Amending keeps that, splitting keeps
+  it on both parts, and only confirming the entry removes it. It has no effect on totals. An entry that was
+  withdrawn from under an earlier version keeps its revision, and has no `withdrawal`.
 - Data that an earlier version saved doesn't say which entries were confirmed as one. There, a log's
   entries with the same verifier, time of confirming, vessel, role and activity are taken to share one
   confirmation, even if they were confirmed separately.
@@ -172,9 +176,11 @@ These hold for any stored entries, vessels, changes and counters.
   entry, and under their own id.
 - An entry whose details change gets a higher revision. Its owner can't move a confirmation to other days
   or details: it stays only on parts of the entry that had it.
-- When a verifier takes a confirmation from an entry, it goes from every part that still carries it. No
-  other confirmation or detail changes (src/confirmations.stet). A withdrawal never succeeds on an entry
-  that has no confirmation, such as a part that was amended.
+- When a verifier takes a confirmation from an entry, it goes from every part that still carries it. Each
+  of those goes up one revision and gets the `withdrawal`, and no other confirmation or detail changes
+  (src/confirmations.stet). A withdrawal never succeeds on an entry that has no confirmation, such as a part
+  that was amended.
+- No route takes an entry's confirmation without raising its revision, or ever lowers a revision.
 - No route lets anyone change the starting values of a vessel that they have a verified entry on, or its
   values on any day up to that entry's last. Correcting a vessel, or saving or deleting a change, leaves
   the verified totals of whoever does it as they were (src/vessels.stet). Staff may still change a vessel

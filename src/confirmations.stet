@@ -7,7 +7,7 @@ import server/private_rows { Private }
 import server/verbs { Verbs }
 import ./access { Verifier, Viewer }
 import ./entries { EntryList, EntryView }
-import ./entry { Confirmation, Day, Entry }
+import ./entry { Confirmation, Day, Entry, Withdrawal }
 import ./paging { Paging }
 import ./query
 import ./state { database, EntryKey, State }
@@ -31,8 +31,8 @@ fn list_unverified(verifier: Verifier, request: Request, paging: Paging) -> Entr
   })
 }
 
-// The revision that the verifier looked at, since its owner may have amended or split the entry
-// meanwhile.
+// The revision that the verifier looked at, since the entry may have been amended, split or
+// withdrawn from meanwhile.
 data Seen is Json { revision: Int }
 
 fn Seen.check_current(self, entry: Entry) {
@@ -50,6 +50,7 @@ fn confirm(verifier: Verifier, request: Request, crew: Str, id: Str, seen: Seen)
     if not entry.is_verified() {
       name = error.found(tx.members.get(tx.user_id)).name
       entry.confirmation = Confirmation { id: tx.new_id(), verifier: tx.user_id, name, at: tx.now }
+      entry.withdrawal = none
       state.entries.put((crew, id), Private(crew, entry))
     }
 
@@ -57,7 +58,7 @@ fn confirm(verifier: Verifier, request: Request, crew: Str, id: Str, seen: Seen)
   })
 }
 
-data Withdrawal is Json { entry: Flat<EntryView>, also_withdrawn: List<Text> }
+data WithdrawnEntry is Json { entry: Flat<EntryView>, also_withdrawn: List<Text> }
 
 fn withdraw(verifier: Verifier, request: Request, crew: Str, id: Str, seen: Seen) -> Response {
   database.write(request, verifier.caller, (state, tx) => {
@@ -65,9 +66,11 @@ fn withdraw(verifier: Verifier, request: Request, crew: Str, id: Str, seen: Seen
     viewer.permit_verifying(crew)
     entry = viewer.open(error.found(state.entries.get((crew, id))))
     seen.check_current(entry)
-    parts = withdraw_stored(edit state, viewer, crew, entry)
-    http.json_of(200, Withdrawal {
-      entry: Flat(entries.view(crew, id, Entry { ..entry, confirmation: none })),
+    name = error.found(tx.members.get(tx.user_id)).name
+    withdrawal = Withdrawal { verifier: tx.user_id, name, at: tx.now }
+    parts = withdraw_stored(edit state, viewer, crew, entry, withdrawal)
+    http.json_of(200, WithdrawnEntry {
+      entry: Flat(entries.view(crew, id, entry.withdrawn(withdrawal))),
       also_withdrawn: parts.filter(part => part != id),
     })
   })
@@ -75,7 +78,13 @@ fn withdraw(verifier: Verifier, request: Request, crew: Str, id: Str, seen: Seen
 
 // Removes `named`'s confirmation from each entry of the log that carries it, and returns their ids
 // in the order of their first days. Fails with 409 if it has none.
-fn withdraw_stored(edit state: State, viewer: Viewer, crew: Str, named: Entry) -> List<Text> {
+fn withdraw_stored(
+  edit state: State,
+  viewer: Viewer,
+  crew: Str,
+  named: Entry,
+  withdrawal: Withdrawal,
+) -> List<Text> {
   // It never succeeds with nothing withdrawn.
   claim every id: Text {
     if succeeds and (old state).entry_at(crew, id) == some(named) {
@@ -84,7 +93,9 @@ fn withdraw_stored(edit state: State, viewer: Viewer, crew: Str, named: Entry) -
   }
 
   claim if succeeds {
-    every key: EntryKey { is_withdrawn_at(old state, state, crew, named, key) }
+    every key: EntryKey {
+      is_withdrawn_at(old state, state, crew, named, withdrawal, key)
+    }
   }
 
   if not named.is_verified() {
@@ -101,31 +112,32 @@ fn withdraw_stored(edit state: State, viewer: Viewer, crew: Str, named: Entry) -
       if _rest.rows_left().has(key) {
         identical(state.entries.row(key), before.entries.row(key))
       } else {
-        is_withdrawn_at(before, state, crew, named, key)
+        is_withdrawn_at(before, state, crew, named, withdrawal, key)
       }
     }
 
     entry = viewer.open(row.value())
     if not entry.shares_confirmation_with(named) { continue }
     parts.push((entry.period.first_day, row.key().1))
-    state.entries.put(row.key(), Private(crew, Entry { ..entry, confirmation: none }))
+    state.entries.put(row.key(), Private(crew, entry.withdrawn(withdrawal)))
   }
 
   parts.sorted().map(((_, id)) => id)
 }
 
-// An entry that carried the confirmation has lost just that, and any other row is as it was.
+// An entry that carried the confirmation has had it withdrawn, and any other row is as it was.
 spec fn is_withdrawn_at(
   before: State,
   after: State,
   crew: Str,
   named: Entry,
+  withdrawal: Withdrawal,
   key: EntryKey,
 ) -> Bool {
   if key.0 == crew
       and before.entry_at(crew, key.1) is some(was)
       and was.shares_confirmation_with(named) {
-    after.entry_at(crew, key.1) == some(Entry { ..was, confirmation: none })
+    after.entry_at(crew, key.1) == some(was.withdrawn(withdrawal))
       and after.entries.row(key)?.owner == crew
   } else {
     identical(after.entries.row(key), before.entries.row(key))

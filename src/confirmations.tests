@@ -27,6 +27,8 @@ test "confirmations with no id are one if their verifier, time, vessel, role and
   }
 
   tx = saved_state.fake_tx("val", Moment.epoch(), role: Role.verifier.level)
-  expect withdraw_stored(edit state, access.writer_for(tx), "ann", named) == ["sooner", "named"]
+  withdrawal = Withdrawal { verifier: "val", name: "val", at: tx.now }
+  expect withdraw_stored(edit state, access.writer_for(tx), "ann", named, withdrawal)
+    == ["sooner", "named"]
   expect state.entries.all_by(it => it.unverified).keys() == [("ann", "named"), ("ann", "sooner")]
 }

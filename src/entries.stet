@@ -7,7 +7,7 @@ import server/private_rows { Private }
 import server/saved_state { Tx }
 import server/verbs { Verbs }
 import ./access
-import ./entry { Activity, Confirmation, Day, earliest_day, Entry, Period }
+import ./entry { Activity, Confirmation, Day, earliest_day, Entry, Period, Withdrawal }
 import ./paging { Paging }
 import ./query
 import ./state { database, State }
@@ -33,6 +33,7 @@ pub data EntryView {
   revision: Int,
   is_verified: Bool,
   confirmation: Confirmation?,
+  withdrawal: Withdrawal?,
 }
 
 pub data EntryList { entries: List<EntryView>, next: Text? = none }
@@ -52,6 +53,7 @@ pub fn view(crew: Str, id: Str, entry: Entry) -> EntryView {
     revision: entry.revision,
     is_verified: entry.is_verified(),
     confirmation: entry.confirmation,
+    withdrawal: entry.withdrawal,
   }
 }
 

@@ -24,8 +24,18 @@ pub data Confirmation { verifier: Text, name: Text, at: Moment, id: Text? = none
 pub Confirmation is Json { skip id }
 pub Confirmation is store.Row
 
-// `revision` goes up whenever the period changes.
-pub data Entry { period: Period, revision: Int = 1, confirmation: Confirmation? = none }
+// Who took a confirmation away, and when.
+pub data Withdrawal { verifier: Text, name: Text, at: Moment }
+pub Withdrawal is Json
+
+// `revision` goes up whenever the period changes or a confirmation is withdrawn. `withdrawal` is
+// the latest, and stays until the entry is confirmed.
+pub data Entry {
+  period: Period,
+  revision: Int = 1,
+  confirmation: Confirmation? = none,
+  withdrawal: Withdrawal? = none,
+}
 
 pub fn Entry.is_verified(self) -> Bool { @confirmation is not none }
 
@@ -48,7 +58,15 @@ pub fn Entry.amended(self, period: Period) -> Entry {
   claim result.period == period
   claim if period != @period { not result.is_verified() and result.revision > @revision }
 
-  if period == @period { self } else { Entry { period, revision: @revision + 1 } }
+  if period == @period { return self }
+  Entry { ..self, period, revision: @revision + 1, confirmation: none }
+}
+
+pub fn Entry.withdrawn(self, withdrawal: Withdrawal) -> Entry {
+  claim result.period == @period and not result.is_verified()
+  claim result.revision == @revision + 1 and result.withdrawal == some(withdrawal)
+
+  Entry { ..self, revision: @revision + 1, confirmation: none, withdrawal }
 }
 
 // Whether `earlier` and `later` adjoin, have this entry's details, and together have its days.
@@ -67,8 +85,8 @@ pub spec fn Entry.has_details_of(self, other: Entry) -> Bool {
     and (@confirmation is none) == (other.confirmation is none)
 }
 
-// Returns the parts before and from `day`, which both keep the confirmation. Returns none if either
-// would have no days.
+// Returns the parts before and from `day`, which both keep the confirmation or the withdrawal.
+// Returns none if either would have no days.
 pub fn Entry.split(self, day: Day) -> (Entry, Entry)? {
   claim (result is not none) == (@period.first_day < day <= @period.last_day)
   claim if result is some((first, second)) {
@@ -77,6 +95,10 @@ pub fn Entry.split(self, day: Day) -> (Entry, Entry)? {
 
   claim if result is some((first, second)) {
     first.is_part_of(self) and second.is_part_of(self) and first.revision > @revision
+  }
+
+  claim if result is some((first, second)) {
+    first.withdrawal == @withdrawal and second.withdrawal == @withdrawal
   }
 
   if not (@period.first_day < day <= @period.last_day) { return none }

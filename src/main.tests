@@ -956,8 +956,8 @@ test "a withdrawal reaches the parts that were split off" {
     kill()
     start([])
     expect totals_in(season.ann, "all") == (0, 31)
-    expect conflict_in(season.send("DELETE", b, 2)) == "not_confirmed"
-    expect season.send("PUT", c, 1).status() == 200
+    expect conflict_in(season.send("DELETE", b, 3)) == "not_confirmed"
+    expect season.send("PUT", c, 2).status() == 200
     expect totals_in(season.ann, "all") == (16, 15)
   })
 }
