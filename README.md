@@ -181,6 +181,8 @@ These hold for any stored entries, vessels, changes and counters.
   (src/confirmations.stet). A withdrawal never succeeds on an entry that has no confirmation, such as a part
   that was amended.
 - No route takes an entry's confirmation without raising its revision, or ever lowers a revision.
+- A withdrawal is saved under the id of whoever made it. No route changes it until the entry is confirmed,
+  which removes it, and both parts of a split have it.
 - No route lets anyone change the starting values of a vessel that they have a verified entry on, or its
   values on any day up to that entry's last. Correcting a vessel, or saving or deleting a change, leaves
   the verified totals of whoever does it as they were (src/vessels.stet). Staff may still change a vessel

@@ -137,8 +137,8 @@ spec fn is_withdrawn_at(
   if key.0 == crew
       and before.entry_at(crew, key.1) is some(was)
       and was.shares_confirmation_with(named) {
-    after.entry_at(crew, key.1) == some(was.withdrawn(withdrawal))
-      and after.entries.row(key)?.owner == crew
+    withdrawn = Entry { ..was, revision: was.revision + 1, confirmation: none, withdrawal }
+    after.entry_at(crew, key.1) == some(withdrawn) and after.entries.row(key)?.owner == crew
   } else {
     identical(after.entries.row(key), before.entries.row(key))
   }

@@ -55,7 +55,8 @@ pub fn Entry.shares_confirmation_with(self, other: Entry) -> Bool {
 pub spec fn Entry.includes(self, day: Int) -> Bool { @period.first_day <= day <= @period.last_day }
 
 pub fn Entry.amended(self, period: Period) -> Entry {
-  claim result.period == period
+  claim result.period == period and result.withdrawal == @withdrawal
+  claim if period == @period { result == self }
   claim if period != @period { not result.is_verified() and result.revision > @revision }
 
   if period == @period { return self }
@@ -63,9 +64,6 @@ pub fn Entry.amended(self, period: Period) -> Entry {
 }
 
 pub fn Entry.withdrawn(self, withdrawal: Withdrawal) -> Entry {
-  claim result.period == @period and not result.is_verified()
-  claim result.revision == @revision + 1 and result.withdrawal == some(withdrawal)
-
   Entry { ..self, revision: @revision + 1, confirmation: none, withdrawal }
 }
 

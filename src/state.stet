@@ -128,6 +128,12 @@ pub State is saved_state.Stored {
     )
     proved require kept_confirmations
 
+    kept_withdrawals = tx.keeps_rule(
+      "an entry shows who withdrew from it until it's confirmed",
+      withdrawals_show(before, after, tx),
+    )
+    proved require kept_withdrawals
+
     kept_in_own_log = tx.keeps_rule(
       "an entry belongs to the member whose log it's in",
       entries_are_in_own_logs(before, after),
@@ -264,6 +270,20 @@ fn confirmed_revisions_stay(before: State, after: State) -> Bool {
     was = opened(old_row) else return true
     entry = opened(new_row) else return true
     not was.is_verified() or entry.confirmation == was.confirmation or entry.revision > was.revision
+  })
+}
+
+fn withdrawals_show(before: State, after: State, tx: Tx) -> Bool {
+  after.entries.all_changes(before.entries, ((crew, _), old_row, new_row) => {
+    was = opened(old_row) else return true
+    entry = opened(new_row) else return true
+    if crew == tx.user_id or entry.is_verified() == was.is_verified() {
+      entry.withdrawal == was.withdrawal
+    } else if entry.is_verified() {
+      entry.withdrawal is none
+    } else {
+      entry.withdrawal?.verifier == tx.user_id
+    }
   })
 }
 

@@ -3,7 +3,7 @@
 import server/members
 import ./access { Role }
 import ./counter { Condition }
-import ./entry { Confirmation, Period }
+import ./entry { Confirmation, Period, Withdrawal }
 import ./history { Change, History }
 import ./vessel { Keys }
 
@@ -14,18 +14,24 @@ fn entry_of(take logged: Period, verifier: Str? = none, revision: Int = 2) -> En
   Entry { period: logged, revision, confirmation }
 }
 
+fn withdrawn_by(verifier: Str, revision: Int = 3) -> Entry {
+  withdrawal = Withdrawal { verifier, name: verifier, at: Moment.epoch() }
+  Entry { period, revision, withdrawal }
+}
+
 fn put(edit state: State, id: Str, take entry: Entry) {
   state.entries.put(("ann", id), Private("ann", entry))
 }
 
-// Returns whether the rules let a member make this edit, when Ann has the entries "pending" and
-// "verified", and there are the vessels "v" and "w" and the field "length".
+// Returns whether the rules let a member make this edit, when Ann has the entries "pending",
+// "verified" and "withdrawn", and there are the vessels "v" and "w" and the field "length".
 fn is_allowed(user_id: Str, role: Role, make_edit: fn(edit State)) -> Bool {
   var before = State {}
   before.fields.put("length", Field { title: "Length" })
   for id in ["v", "w"] { before.vessels.put(id, Vessel { name: id }) }
   put(edit before, "pending", entry_of(period))
   put(edit before, "verified", entry_of(period, "vic"))
+  put(edit before, "withdrawn", withdrawn_by("vic", revision: 2))
   var after = copy before, tx = saved_state.fake_tx(user_id, Moment.epoch(), role: role.level)
   make_edit(edit after)
   saved_state.run_rules(before, after, edit tx)
@@ -111,10 +117,31 @@ test "a revision that a verifier saw is never used for other details" {
 }
 
 test "an entry loses or changes its confirmation only by going up a revision" {
-  (revision, verifier) = (each(2, 3), each<Str?>(none, "val"))
-  entry = entry_of(period, verifier, revision)
+  revision = each(2, 3)
+  entry = each(withdrawn_by("val", revision), entry_of(period, "val", revision))
   expect is_allowed("val", :verifier, state => put(edit state, "verified", entry))
     == (revision == 3)
+}
+
+test "a withdrawal is shown in its own verifier's name" {
+  (entry, is_honest) = each(
+    (withdrawn_by("val"), true),
+    (withdrawn_by("vic"), false),
+    (entry_of(period, revision: 3), false),
+  )
+  expect is_allowed("val", :verifier, state => put(edit state, "verified", entry)) == is_honest
+}
+
+test "confirming an entry removes its withdrawal, and nothing else does" {
+  (kept, bare) = (withdrawn_by("vic"), entry_of(period, revision: 3))
+  user = each("ann", "val")
+  expect is_allowed(user, :verifier, state => put(edit state, "withdrawn", kept))
+  expect not is_allowed(user, :verifier, state => put(edit state, "withdrawn", bare))
+
+  confirmed = entry_of(period, "val")
+  with_both = Entry { ..confirmed, withdrawal: kept.withdrawal }
+  expect is_allowed("val", :verifier, state => put(edit state, "withdrawn", confirmed))
+  expect not is_allowed("val", :verifier, state => put(edit state, "withdrawn", with_both))
 }
 
 test "an entry names a registered vessel" {
@@ -180,7 +207,7 @@ test "a condition needs its field to have every one of its choices" {
 test "a log has at most 2,000 entries" {
   count = each(2_000, 2_001)
   fits = is_allowed("ann", :crew, state => {
-    for i in 2..count { put(edit state, "{i}", entry_of(period)) }
+    for i in 3..count { put(edit state, "{i}", entry_of(period)) }
   })
 
   expect fits == (count == 2_000)
