@@ -86,6 +86,33 @@ test "staff give roles up to their own, to those below them" {
   })
 }
 
+test "an admin shuts out another by lowering and then removing them" {
+  with_server(() => {
+    (boss, eve) = (log_in("boss"), hire("eve", "admin"))
+    (sue, stan, path) = (hire("sue", "staff"), hire("stan", "staff"), "/members/{id_of(eve)}")
+    expect boss.delete(path).status() == 403
+    for (giver, member) in [(boss, boss), (sue, eve), (sue, stan)] {
+      expect give_role(giver, member, "crew").status() == 403
+    }
+
+    expect give_role(boss, eve, "crew").status() == 200
+    expect eve.get("/members").status() == 403
+    expect boss.delete(path).status() == 204
+  })
+}
+
+test "an admin whose password is lost is shut out by starting with a new name" {
+  with_server(() => {
+    boss = log_in("boss")
+    start(["ADMIN_NAME=nina", "ADMIN_PASSWORD=nina password"])
+    expect give_role(log_in("nina"), boss, "crew").status() == 200
+
+    // The old settings don't bring the role back.
+    start(["ADMIN_NAME=boss", "ADMIN_PASSWORD=boss password"])
+    expect boss.get("/me").text_at("role") == "crew"
+  })
+}
+
 // Vessels
 
 const aurora = `{"name":"Aurora","values":{"length":54.5,"rig":"motor"}}`
