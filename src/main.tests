@@ -113,6 +113,62 @@ test "an admin whose password is lost is shut out by starting with a new name" {
   })
 }
 
+test "who may give whom which role" {
+  (giver_role, role) = (each(Role.all), each(Role.all))
+  with_server(() => {
+    giver = hire("gil", giver_role.name)
+    for new in Role.all {
+      member = hire("mo_{new.name}", role.name)
+      is_allowed = match giver_role {
+        :admin => role is not :admin or new is not :admin
+        :staff => role is not :staff | :admin and new is not :admin
+        else => false
+      }
+
+      expect give_role(giver, member, new.name).status() == if is_allowed { 200 } else { 403 }
+      expect member.get("/me").text_at("role") == if is_allowed { new.name } else { role.name }
+      expect give_role(giver, giver, new.name).status() == 403
+    }
+
+    expect giver.get("/me").text_at("role") == giver_role.name
+  })
+}
+
+fn is_admin(member: TestClient) -> Bool { member.get("/me").text_at("role") == "admin" }
+
+// Each admin sets the next one to crew, and the last does that to the first.
+fn lower_each_other(admins: [TestClient], ids: [Text]) -> List<Reply> {
+  tasks.map_index(admins.size, i => {
+    admins[i].put("/members/{ids[(i + 1) % ids.size]}/role", `{"role":"crew"}`)
+  })
+}
+
+test "of two admins who lower each other at once, just one succeeds, and stays an admin" {
+  with_server(() => {
+    admins = [log_in("boss"), hire("eve", "admin")]
+    ids = admins.map(it => id_of(it))
+    statuses = simulate(only: [], () => lower_each_other(admins, ids)).map(it => it.status())
+    expect statuses.sorted() == [200, 403]
+    for _ in 0..2 {
+      expect admins.map(it => is_admin(it)) == statuses.map(it => it == 200)
+      kill()
+      start([])
+    }
+  })
+}
+
+test "whatever fails, admins who lower each other leave at least one" {
+  with_server(() => {
+    admins = [log_in("boss"), hire("eve", "admin"), hire("ada", "admin")]
+    ids = admins.map(it => id_of(it))
+    replies = simulate(() => lower_each_other(admins, ids))
+    expect admins.any(it => is_admin(it))
+    for i, reply in replies {
+      if reply.end is :status(200) { expect not is_admin(admins[(i + 1) % 3]) }
+    }
+  })
+}
+
 // Vessels
 
 const aurora = `{"name":"Aurora","values":{"length":54.5,"rig":"motor"}}`
