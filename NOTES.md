@@ -19,6 +19,7 @@
 12. A counter with no minimum stint takes no notice of stints, and spends no time measuring them.
 13. A request never erases a vessel's starting values by leaving out `values`.
 14. Once an entry's confirmation is withdrawn, no request made from an earlier view of it can confirm it again.
+15. Only an admin lowers an admin, and changes of role never leave us without one.
 
 ## Other rules
 - Dates are calendar days, and an entry includes both its first and its last. Today is the date in
@@ -73,7 +74,8 @@
   for another's log get 404 before a 400 for an unknown name or an empty `on`.
 - A long read gets 504 after 30 seconds, or 503 if too many are already waiting. With the densest
   counters, a search may take that long, and so may the totals of a full log that spans many changes.
-- Anyone may join. Staff give roles up to their own, to members below them.
+- Anyone may join. Staff give roles up to their own, to members below them. An admin may also lower another
+  admin, but gets 403 for giving one the role that they already have.
 - Staff may remove a member below them, which does what deleting one's own account does. Their log goes
   in the same step. Nobody can reject a single entry.
 - Deleting your account deletes its entries. It needs the password, from ten minutes after logging in.

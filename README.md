@@ -68,6 +68,19 @@ api $ann GET "/crew/$crew/totals/steady?on=2026-01-05"  # 5 days verified, since
 - **Verified days need a confirmed stint.** If it's only long enough with unconfirmed entries, its days count
   as unverified until enough of those are confirmed. So an `unverified` run's `counted_entry` may be confirmed.
 
+### Shutting out an admin
+An admin may give any other admin a lower role, by `PUT /members/:id/role`, and it applies from that member's
+next request. Nobody may change their own role. You can only remove those below you, so lower an admin first,
+and then remove them by `DELETE /members/:id`, which deletes their log too.
+
+If an admin's password is lost or stolen, and there's no other admin whom you trust:
+
+1. Restart the server with a new `ADMIN_NAME` and `ADMIN_PASSWORD`. The name has to be one that no member
+   has, and that hasn't been `ADMIN_NAME` before. A new password for the old name changes nothing.
+2. Log in as the new admin, and lower the old one to `crew`. Do it at once, since until then they can lower
+   you too. Remove them if their log isn't needed.
+3. Look through `GET /members` for anyone else whom they gave a role.
+
 ## Routes
 The roles are `crew`, `recruiter`, `verifier`, `staff` and `admin`, and each may do all that the ones
 before it may. Anyone can join, as crew. Under /crew/:crew, crew can read only their own id.
@@ -188,6 +201,8 @@ These hold for any stored entries, vessels, changes and counters.
   the verified totals of whoever does it as they were (src/vessels.stet). Staff may still change a vessel
   while their entry on it is waiting, and the new values count once it's confirmed.
 - A correction that has no `values` leaves the starting values as they were (src/vessels.stet).
+- The library's check that staff edit only those below them is lifted only for an admin, and never for that
+  admin's own account.
 - No route saves starting values, a new change or a counter that fails the check against the fields.
 
 **Where the proofs stop.** They trust the store library to keep its rows. They cover how an answer is
@@ -215,6 +230,8 @@ That a removal is by staff, and has deleted the account, is checked each time th
   correction, and which changes get 400. Also how a vessel is shown, and the names and order in `unmet`
   and `unmet_terms`.
 - That no other reply or refusal tells crew anything about another's log. Timing isn't compared.
+- Who may give which role, that it applies from the next request, and that admins who lower each other at
+  once leave at least one.
 - That staff remove only those below them, and that the log goes too.
 - Surviving crashes and retries.
 

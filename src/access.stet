@@ -2,6 +2,7 @@
 import error
 import json { Json }
 import server/http
+import server/members
 import server/private_rows { Private }
 import server/saved_state { Tx }
 import server/verbs
@@ -89,3 +90,27 @@ pub fn Viewer.permit_verifying(self, crew_id: Str) {
     fail error.forbidden("someone else has to verify your entries")
   }
 }
+
+// The library lets staff edit only those below them, and give no role above their own. An admin may
+// also lower another admin.
+pub fn permission_to_give(
+  staff: http.Staff<Text>,
+  tx: Tx,
+  id: Str,
+  role: Role,
+) -> members.Permission {
+  // Whoever goes past the library's check is an admin, and will still be one afterward.
+  claim before members.allowed_by_app() {
+    id != tx.user_id and tx.members.get(tx.user_id)?.role == Role.admin.level
+  }
+
+  is_lowering_admin = is_admin(tx, id) and role is not :admin
+  if is_lowering_admin and id != tx.user_id and is_admin(tx, tx.user_id) {
+    members.allowed_by_app()
+  } else {
+    members.as_staff(staff)
+  }
+}
+
+// This reads the account as the change finds it, since a role may be lowered during a request.
+fn is_admin(tx: Tx, id: Str) -> Bool { tx.members.get(id)?.role == Role.admin.level }

@@ -67,10 +67,10 @@ fn list(_: Staff<Text>, request: Request, paging: Paging) -> MemberList {
 
 data NewRole is Json { role: Role }
 
-// The library lets staff edit only those below them, and give no role above their own.
 fn set_role(staff: Staff<Text>, request: Request, id: Str, new: NewRole) -> Response {
   database.write(request, staff, (_, tx) => {
-    members.set_role(edit tx, id, new.role.level, members.as_staff(staff), database)
+    permission = access.permission_to_give(staff, tx, id, new.role)
+    members.set_role(edit tx, id, new.role.level, permission, database)
     http.json_of(200, view(error.found(tx.members.get(id))))
   })
 }

@@ -26,6 +26,9 @@ import ./vessels
 claim never uses private_rows.read_as except [access.Viewer.open, state.State.rules]
 claim never uses private_rows.Private.read_for_index except [state.EntryIndexes.add_keys]
 
+// Only an admin who lowers another goes past the library's check of who may edit an account.
+claim never uses members.allowed_by_app except [access.permission_to_give]
+
 fn add_routes(edit router: http.Router<Text>) {
   accounts.add_routes(edit router)
   fields.add_routes(edit router)
