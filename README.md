@@ -245,5 +245,6 @@ A minimum stint adds little. With one in every counter, a full log's totals took
 search of 10,000 candidates took under a tenth longer.
 
 Changes slow only the entries that span them. In slow/changes.py, each entry of a full log spans 100
-changes to all 50 fields, and its totals took 7 seconds. With such changes and the long lists of choices
-as well, one account took 8 seconds, and the totals by all 200 counters timed out.
+changes to all 50 fields, and its totals took 7 seconds, or up to 24 on a busy machine. With such changes
+and the long lists of choices as well, one account took 8 seconds, and the totals by all 200 counters
+timed out.

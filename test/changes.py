@@ -67,6 +67,7 @@ def check_routes(boss, changed, spare):
     call(boss, "DELETE", extra, status=204)
     assert len(timed(boss, "PUT", first, {"values": FAILING})["changes"]) == CHANGES
     assert len(timed(boss, "PUT", path, {"name": "W", "values": PASSING})["changes"]) == CHANGES
+    assert timed(boss, "PUT", path, {"name": "X"})["values"] == PASSING
     assert timed(boss, "GET", f"{path}?on={change_day(0, 98)}")["values_on"] == FAILING
     listed = timed(boss, "GET", "/vessels?limit=200")["vessels"]
     assert [vessel["values_on"] for vessel in listed] == [PASSING] * 200

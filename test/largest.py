@@ -149,6 +149,9 @@ def check_largest_withdrawal(boss, bob, vessel):
     named = ids.pop(ENTRIES // 2)
     reply = timed(boss, "DELETE", f"{log}/entries/{named}/confirmation", {"revision": 1})
     assert reply["also_withdrawn"] == ids
+    listed = timed(boss, "GET", f"{log}/entries?limit=200")["entries"]
+    assert [entry["withdrawal"] for entry in listed] == [reply["withdrawal"]] * 200
+    assert [entry["revision"] for entry in listed] == [ENTRIES + 1] + [2] * 199
     totals = call(boss, "GET", f"{log}/totals")["totals"]
     assert totals["c0"] == {"verified": 0, "unverified": ENTRIES}
 
