@@ -18,7 +18,8 @@
 11. No day counts by a stint that's shorter than the counter's minimum.
 12. A counter with no minimum stint takes no notice of stints, and spends no time measuring them.
 13. A request never erases a vessel's starting values by leaving out `values`.
-14. Once an entry's confirmation is withdrawn, no request made from an earlier view of it can confirm it again.
+14. Once an entry's confirmation is withdrawn, no request made from an earlier view of it can confirm it
+    again. The exception is a withdrawal that an earlier version saved, which left the revision as it was.
 15. Only an admin lowers an admin, and changes of role never leave us without one.
 
 ## Other rules

@@ -195,7 +195,7 @@ These hold for any stored entries, vessels, changes and counters.
   that was amended.
 - No route takes an entry's confirmation without raising its revision, or ever lowers a revision.
 - A withdrawal is saved under the id of whoever made it. No route changes it until the entry is confirmed,
-  which removes it, and both parts of a split have it.
+  which removes it.
 - No route lets anyone change the starting values of a vessel that they have a verified entry on, or its
   values on any day up to that entry's last. Correcting a vessel, or saving or deleting a change, leaves
   the verified totals of whoever does it as they were (src/vessels.stet). Staff may still change a vessel
@@ -224,6 +224,7 @@ That a removal is by staff, and has deleted the account, is checked each time th
 - That a run goes on for as long as nothing differs the next day.
 - That a confirmation or a withdrawal for an old revision is refused, and who may withdraw one.
 - That amending an entry to fewer days removes its confirmation, and the verifier's name on one.
+- The name and time on a withdrawal, and that the second part of a split is saved with it.
 - What it means to fit a field, to be a part of an entry or to carry the same confirmation, and that
   separate confirmations get different ids. Also the ids in `also_withdrawn`.
 - That a change is saved as it was sent, replaces or deletes only the one of its date and outlasts a
