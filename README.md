@@ -1,8 +1,13 @@
 # Custom Sea Time Counters
 
-An HTTP service for a crew agency. Staff define vessel fields, and counters that say which days at
-sea qualify. Crew log their periods aboard, verifiers confirm them, and recruiters search by totals
-on any date. Every total comes with the days behind it, and the reason for each day left out.
+This is an HTTP service for a crew agency. Yacht owners each mean something different by two years of
+experience, so the service lets the agency define experience in many ways, and totals each candidate's
+days by all of them.
+
+Staff describe vessels by *fields*, such as length, and define *counters*, which say which days aboard
+qualify. Each crew member keeps a *log*, with an *entry* for each period aboard. Verifiers confirm entries,
+and recruiters search by the totals on any date. A counter has two totals, of verified and of unverified
+days. It also gives an *account* of them day by day, with the reason for each day that was left out.
 
 ## Running it
 
@@ -10,10 +15,13 @@ on any date. Every total comes with the days behind it, and the reason for each 
     ADMIN_NAME=boss ADMIN_PASSWORD='a long password' tmp/main
 
 It listens on `HOST` and `PORT` (127.0.0.1:8080), and keeps its data in the folder `DATA` (data/).
-The two admin settings create the first account that can give out roles. In another shell:
+The two admin settings create the first member who can give out roles.
+
+Run the rest in another shell, which needs curl and python3. Boss defines a counter that allows at most 90
+days in a shipyard. Ann logs 120 such days, and Boss confirms them.
 
 ```sh
-api() { curl -s -w '\n' -X "$2" "127.0.0.1:8080$3" -H "Authorization: Bearer $1" ${4:+--json "$4"}; }
+api() { curl -s -w '\n' -X "$2" "127.0.0.1:8080$3" -H "Authorization: Bearer $1" ${4:+--json} ${4:+"$4"}; }
 get() { python3 -c "import json, sys; print(json.load(sys.stdin)['$1'])"; }
 
 boss=$(curl -s 127.0.0.1:8080/login --json '{"name":"boss","password":"a long password"}' | get token)
@@ -32,8 +40,31 @@ entry=$(api $ann POST /entries '{"vessel":"'$vessel'","role":"deckhand","activit
   "first_day":"2026-01-01","last_day":"2026-04-30"}' | get id)
 api $boss PUT /crew/$crew/entries/$entry/confirmation '{"revision":1}'
 
-api $ann GET "/crew/$crew/totals/deck?on=2026-12-31"  # 90 days verified, and 30 over the limit
+api $ann GET "/crew/$crew/totals/deck?on=2026-12-31"
+```
+
+The last reply is Ann's account. She has 90 verified days, and the reason that the other 30 were left out is
+`shipyard_limit`. Here, `ENTRY` and `ANN` stand for the ids that you'll get.
+
+```json
+{"on":"2026-12-31","verified":90,"unverified":0,"runs":[
+  {"first_day":"2026-01-01","last_day":"2026-03-31","days":90,"status":"verified",
+   "counted_entry":"ENTRY","entries":["ENTRY"],"unmet":[]},
+  {"first_day":"2026-04-01","last_day":"2026-04-30","days":30,"status":"left_out",
+   "reason":"shipyard_limit","entries":["ENTRY"],"unmet":[]}
+],"unmet_terms":{}}
+```
+
+A search for candidates with at least 90 verified days finds her:
+
+```sh
 api $boss GET "/candidates?verified=deck:90&on=2026-12-31"
+```
+
+```json
+{"on":"2026-12-31","matches":1,"candidates":[
+  {"id":"ANN","name":"ann","totals":{"deck":{"verified":90,"unverified":0}}}
+]}
 ```
 
 ### When a vessel changes
@@ -83,7 +114,7 @@ If an admin's password is lost or stolen, and there's no other admin whom you tr
 
 ## Routes
 The roles are `crew`, `recruiter`, `verifier`, `staff` and `admin`, and each may do all that the ones
-before it may. Anyone can join, as crew. Under /crew/:crew, crew can read only their own id.
+before it may. Anyone can join, as crew.
 
 | Route | Least role | What it does |
 |-|-|-|
@@ -93,58 +124,78 @@ before it may. Anyone can join, as crew. Under /crew/:crew, crew can read only t
 | `DELETE /members/:id` | staff | Removes a member who is below you, and their whole log |
 | `GET /fields`, `/counters` | crew | Shows the definitions |
 | `GET /vessels?on=DATE`, `/vessels/:id?on=DATE` | crew | Shows the vessels, with their values on that date |
-| `PUT`, `DELETE /fields/:key` | staff | A field holds a number, or one of its `choices` |
-| `POST /vessels`, `PUT`, `DELETE /vessels/:id` | staff | A `name`, and starting `values` by field |
+| `PUT`, `DELETE /fields/:key` | staff | Saves or deletes a field, which holds a number or one of its `choices` |
+| `POST /vessels`, `PUT`, `DELETE /vessels/:id` | staff | Registers, corrects or deletes a vessel, which has a `name` and starting `values` by field |
 | `PUT`, `DELETE /vessels/:id/changes/:date` | staff | From that date, sets `values` and empties the fields in `cleared`. Replaces any change of that date |
-| `PUT`, `DELETE /counters/:key` | staff | As above. Only `title` is required |
+| `PUT`, `DELETE /counters/:key` | staff | Saves or deletes a counter. Only `title` is required |
 | `POST /entries`, `PUT`, `DELETE /entries/:id` | crew | Keeps your own log |
 | `POST /entries/:id/split` | crew | Divides an entry. `at` is the second part's first day |
 | `GET /crew/:crew/entries` | crew | Lists a log |
 | `GET /unverified` | verifier | Lists the entries that are waiting |
 | `PUT`, `DELETE /crew/:crew/entries/:id/confirmation` | verifier | Confirms an entry, or withdraws that. Send the `revision` that you saw |
-| `GET /crew/:crew/totals?on=DATE` | crew | Every counter's two totals |
-| `GET /crew/:crew/totals/:key?on=DATE` | crew | One counter, day by day |
-| `GET /candidates?verified=KEY:DAYS&on=DATE` | recruiter | Those who meet every minimum. Repeat `verified`, or add `unverified` |
+| `GET /crew/:crew/totals?on=DATE` | crew | Shows every counter's two totals |
+| `GET /crew/:crew/totals/:key?on=DATE` | crew | Shows one counter's account, day by day |
+| `GET /candidates?verified=KEY:DAYS&on=DATE` | recruiter | Finds those who meet every minimum. Repeat `verified`, or add `unverified` |
 
-- An activity is `at_sea`, `at_anchor`, `in_port`, `standby` or `shipyard`.
+### Members
+- A recruiter, or anyone above one, may read every log. Crew get 404 for any but their own.
+- Staff give roles up to their own, to members below them. "Shutting out an admin" has the one exception.
+- Staff are trusted, apart from the rule on their own vessels below. They define counters and give roles,
+  and we can't tell when one person has two accounts.
+
+### Fields, vessels and counters
 - Saving a counter or a field replaces all of it, so send again whatever you want to keep.
-- A verifier gets 400 without a `revision`, and 409 `changed` if the entry is no longer at it. Otherwise,
-  withdrawing from an entry that has no confirmation gets 409 `not_confirmed`. If that entry was split,
-  other parts may still be verified.
-- A withdrawal removes that confirmation from every part that was split from the same entry and still
+- A field's value on a day comes from the latest change on or before it that names the field, or else
+  from the starting `values`.
+- A reply that shows a vessel has `values_on`, for today or for `on`. All but the list also have `changes`,
+  earliest first, each with `from`, `values` and `cleared`.
+- Whoever has a verified entry on a vessel gets 403 for changing, adding or removing any of its starting
+  values, even an admin. They also get 403 for saving or deleting a change that's dated on or before their
+  last verified day on it. They may still rename it and record later changes, and other staff may do the rest.
+
+### Entries and confirmations
+- An entry's activity is `at_sea`, `at_anchor`, `in_port`, `standby` or `shipyard`.
+- Amending an entry removes its confirmation, unless nothing changed. Splitting keeps it on both parts.
+- A verifier who confirms or withdraws gets 400 without a `revision`, and 409 `changed` if the entry is no
+  longer at that revision.
+
+### Withdrawals
+- A withdrawal removes a confirmation from every part that was split from the same entry and still
   carries it. The reply is the entry, with the other parts' ids in `also_withdrawn`, by their first days.
+- Withdrawing from an entry that's at the revision given, but has no confirmation, gets 409
+  `not_confirmed`. If that entry was split, other parts may still be verified.
 - Each entry that loses its confirmation by a withdrawal goes up one revision. It's then shown with
   `withdrawal`, which has the `verifier`, `name` and `at` of the latest. Amending keeps that, splitting keeps
-  it on both parts, and only confirming the entry removes it. It has no effect on totals. An entry that was
-  withdrawn from under an earlier version keeps its revision, and has no `withdrawal`.
-- Data that an earlier version saved doesn't say which entries were confirmed as one. There, a log's
-  entries with the same verifier, time of confirming, vessel, role and activity are taken to share one
-  confirmation, even if they were confirmed separately.
-- A field's value on a day comes from the latest change on or before it that names the field, or else
-  from the starting `values`. A reply that shows a vessel has `values_on`, for today or for `on`. All but
-  the list also have `changes`, earliest first, each with `from`, `values` and `cleared`.
-- Whoever has a verified entry on a vessel gets 403 for changing, adding or removing any of its starting
-  values, even an admin. So they do for saving or deleting a change that's dated on or before their last
-  verified day on it. They may still rename it and record later changes, and other staff may do the rest.
-- Staff are otherwise trusted. They define counters and give roles, and we can't tell when one person
-  has two accounts.
-- The lists of members, vessels, entries, candidates and a counter's days take a `limit` of up to 200,
-  and give a `next` to send back as `from`.
-- A GET route refuses any query name that it doesn't take, with 400 and the name in `field`. Case
+  it on both parts, and only confirming the entry removes it. It has no effect on totals.
+
+### An account, day by day
+- `runs` lists consecutive days, with the `entries` that include them. A run's `status` is `verified` or
+  `unverified`, with the one `counted_entry`, or else `left_out`, with the first `reason` that applies:
+  `after_date`, `before_window`, `not_qualifying`, `shipyard_limit` or `cap`.
+- A run's `unmet` names the terms that any of its entries fails on those days. A vessel's change ends a run
+  only if the next day differs in something that a run shows.
+- `unmet_terms` names the terms that each entry fails on at least one of its days, so an entry there may
+  still have days that count.
+- In both lists, the order is `role`, `activity`, `stint`, and then `vessel.FIELD` as the counter first
+  lists the fields.
+
+### Queries, pages and retries
+- The lists of members, vessels, entries, candidates and a counter's days take a `limit` from 1 to 200, which
+  is 50 if you leave it out. They give a `next` to send back as `from`.
+- Each GET route above refuses any query name that it doesn't take, with 400 and the name in `field`. Case
   matters. An empty `on` gets 400 too, so leave it out for today.
 - No write takes a query, not even joining or logging in. Any name in one gets that same 400, and nothing
   changes. A 401, or a 403 for a role below the route's, comes first.
-- A write that repeats an `idempotency-key` header gets the first reply.
-- Day by day, `runs` lists consecutive days with the `entries` that include them. A run's `status` is
-  `verified` or `unverified`, with the one `counted_entry`, or else `left_out`, with the first `reason`
-  that applies: `after_date`, `before_window`, `not_qualifying`, `shipyard_limit` or `cap`.
-  Its `unmet` names the terms that any of its entries fails on those days. A vessel's change ends a run
-  only if one of those differs the next day.
-- `unmet_terms` names the terms that each entry fails on at least one of its days, so an entry there may
-  still have days that count. In both lists, the order is `role`, `activity`, `stint`, and then
-  `vessel.FIELD` as the counter first lists the fields.
+- A write that repeats an `idempotency-key` header gets the first reply. A request that was refused isn't
+  remembered, so its repeat is tried afresh.
 
-NOTES.md has the finer rules and the limits.
+### Data that an earlier version saved
+- Such data may not say which entries were confirmed as one. There, a log's entries with the same verifier,
+  time of confirming, vessel, role and activity are taken to share one confirmation, even if they were
+  confirmed separately.
+- An entry that was withdrawn from before withdrawals were shown keeps its revision, and has no `withdrawal`.
+
+NOTES.md has the rules that must always hold, and the finer ones that this page leaves out.
 
 ## What's proved
 These hold for any stored entries, vessels, changes and counters.
