@@ -83,6 +83,3 @@
   For a day, a verifier who repeats an `idempotency-key` still gets the reply that showed one of them.
 - A deleted account's name is free for anyone to take. Even the last admin may leave, and the server
   then has to be started with a new `ADMIN_NAME` to get another.
-- The limits are 50 fields, 20,000 vessels, 100 changes to a vessel and 50,000 in all, 200 counters,
-  2,000 entries in a log, 300 choices or roles in a list, 50 conditions in a counter, 10 minimums in a
-  search and 200 bytes in a title or a name.

@@ -197,6 +197,17 @@ before it may. Anyone can join, as crew.
 
 NOTES.md has the rules that must always hold, and the finer ones that this page leaves out.
 
+## Limits
+- There can be 50 fields, 200 counters and 20,000 vessels. A vessel can have 100 changes, and all vessels
+  together can have 50,000. A log can have 2,000 entries.
+- A list of choices or roles has at most 300, a counter has at most 50 conditions, and a search has at most
+  10 minimums.
+- A member's name has at most 64 bytes, and a title or a vessel's name has at most 200. A request's body has
+  at most 64 KB (65,536 bytes), and a larger one gets 413.
+- No password can be changed, and there's no limit on how many members may join.
+- A search's pages can shift while totals change, so a candidate who moves up may be missed.
+- Days off have to be logged, as `standby` for instance, or they end a stint.
+
 ## What's proved
 These hold for any stored entries, vessels, changes and counters.
 
