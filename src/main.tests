@@ -8,20 +8,20 @@ import server/request_search
 import server/scenarios { Reply, TestClient, anonymous, as_user, day, kill, start, wait }
 import server/two_worlds
 import ./samples { Refit, SmallDay, Stay, Terms }
+import ./scenes/replies {
+  conflict_in, describe_entries, describe_runs, describe_unmet, is_refused_for,
+}
+import ./scenes/steps {
+  aurora, confirm, confirmation_path, date_of, deck_time, deck_totals, give_role, hire, id_of,
+  january, length_field, log_in, log_verified, names_found, period, query_for, register_aurora,
+  restart, rig_field, send_refit, set_up_deck_time, sign_up, split_at, stop_clock, totals_in,
+  withdraw, yacht,
+}
 
 with scenarios
 
-fn with_server(scene: fn()) {
+pub fn with_server(scene: fn()) {
   scenarios.run(main, settings: ["ADMIN_NAME=boss", "ADMIN_PASSWORD=boss password"], scene)
-}
-
-fn sign_up(name: Str) -> TestClient {
-  as_user(name).with_login(anonymous().post("/join", "name={name}&password={name}+password", :form))
-}
-
-fn log_in(name: Str) -> TestClient {
-  as_user(name)
-    .with_login(anonymous().post("/login", "name={name}&password={name}+password", :form))
 }
 
 test "an old session needs the password to delete the account" {
@@ -35,9 +35,6 @@ test "an old session needs the password to delete the account" {
 
 // Fields
 
-const length_field = `{"title":"Length in metres"}`
-const rig_field = `{"title":"Rig","choices":["motor","sail"]}`
-
 test "staff define fields, which every member can read and which outlast a crash" {
   with_server(() => {
     (boss, ann) = (log_in("boss"), sign_up("ann"))
@@ -47,8 +44,7 @@ test "staff define fields, which every member can read and which outlast a crash
     expect boss.put("/fields/Rig", rig_field).status() == 404
     expect boss.put("/fields/flag", `{"title":"Flag","choices":[]}`).status() == 400
 
-    kill()
-    start([])
+    restart()
     expect ann.get("/fields").json_at("fields")
       == "\{\"length\":{length_field},\"rig\":{rig_field}}"
     expect anonymous().get("/fields").status() == 401
@@ -56,18 +52,6 @@ test "staff define fields, which every member can read and which outlast a crash
 }
 
 // Roles
-
-fn id_of(member: TestClient) -> Text { member.get("/me").text_at("id") }
-
-fn give_role(giver: TestClient, member: TestClient, role: Str) -> Reply {
-  giver.put("/members/{id_of(member)}/role", json.object().put("role", role).finish())
-}
-
-fn hire(name: Str, role: Str) -> TestClient {
-  member = sign_up(name)
-  expect give_role(log_in("boss"), member, role).status() == 200
-  member
-}
 
 test "staff give roles up to their own, to those below them" {
   with_server(() => {
@@ -151,8 +135,7 @@ test "of two admins who lower each other at once, just one succeeds, and stays a
     expect statuses.sorted() == [200, 403]
     for _ in 0..2 {
       expect admins.map(it => is_admin(it)) == statuses.map(it => it == 200)
-      kill()
-      start([])
+      restart()
     }
   })
 }
@@ -170,16 +153,6 @@ test "whatever fails, admins who lower each other leave at least one" {
 }
 
 // Vessels
-
-const aurora = `{"name":"Aurora","values":{"length":54.5,"rig":"motor"}}`
-
-// Defines the two fields, and returns the id of a motor yacht of 54.5 metres.
-fn register_aurora() -> Text {
-  boss = log_in("boss")
-  expect boss.put("/fields/length", length_field).status() == 200
-  expect boss.put("/fields/rig", rig_field).status() == 200
-  boss.post("/vessels", aurora).text_at("id")
-}
 
 test "staff register, correct and delete vessels" {
   with_server(() => {
@@ -200,7 +173,7 @@ test "a vessel's values have to fit the fields" {
     for (key, value) in [("length", `"long"`), ("rig", "3"), ("rig", `"oars"`), ("beam", "9")] {
       body = "\{\"name\":\"Aurora\",\"values\":\{\"{key}\":{value}}}"
       for reply in [boss.post("/vessels", body), boss.put(path, body)] {
-        expect reply.status() == 400 and reply.text_at("field") == "values.{key}"
+        expect is_refused_for("values.{key}", reply)
       }
     }
 
@@ -222,19 +195,6 @@ test "a field can't change so that a vessel no longer fits it" {
 }
 
 // Entries
-
-// `days` is the first and the last, as in "2026-01-01..2026-01-31".
-fn period(vessel: Str, days: Str, activity: Str = "at_sea", role: Str = "deckhand") -> Text {
-  json.object()
-    .put("vessel", vessel)
-    .put("role", role)
-    .put("activity", activity)
-    .put("first_day", days[..10])
-    .put("last_day", days[12..])
-    .finish()
-}
-
-const january = "2026-01-01..2026-01-31"
 
 test "crew keep their own logs, which recruiters can read and other crew can't" {
   with_server(() => {
@@ -267,7 +227,7 @@ test "an entry needs a registered vessel, and days that have been served" {
       (period(vessel, "1899-12-31..1900-01-01"), "first_day"),
     ] {
       reply = ann.post("/entries", body)
-      expect reply.status() == 400 and reply.text_at("field") == field
+      expect is_refused_for(field, reply)
     }
 
     expect ann.post("/entries", period(vessel, "1900-01-01..2027-03-01")).status() == 201
@@ -304,21 +264,6 @@ test "whatever fails, an acknowledged entry is kept and a retry doesn't save it 
 }
 
 // Confirmations
-
-// Takes the reply that logged or amended an entry.
-fn confirmation_path(logged: Reply) -> Text {
-  "/crew/{logged.text_at("crew")}/entries/{logged.text_at("id")}/confirmation"
-}
-
-fn confirm(verifier: TestClient, logged: Reply) -> Reply {
-  seen = json.object().put("revision", logged.int_at("revision")).finish()
-  verifier.put(confirmation_path(logged), seen)
-}
-
-fn withdraw(verifier: TestClient, logged: Reply) -> Reply {
-  seen = json.object().put("revision", logged.int_at("revision")).finish()
-  verifier.call("DELETE", confirmation_path(logged), seen)
-}
 
 test "a verifier confirms an entry that's waiting, and can withdraw that" {
   with_server(() => {
@@ -482,12 +427,6 @@ test "a verifier's write changes only the revision that it names" {
 
 // Counters
 
-const deck_time = """
-  \{"title":"Deck time","roles":["deckhand","bosun"],"activities":["at_sea","shipyard"],
-  "vessel":[\{"field":"length","min":24},\{"field":"rig","one_of":["motor"]}],
-  "window_months":24,"cap_days":60,"shipyard_limit_days":10}
-  """
-
 test "staff define counters, which keep the fields that they use from changing" {
   with_server(() => {
     (boss, ann) = (log_in("boss"), sign_up("ann"))
@@ -526,30 +465,6 @@ test "a counter whose terms make no sense is refused" {
 }
 
 // Totals
-
-// Defines the counter "deck", and returns the id of a vessel that qualifies for it.
-fn set_up_deck_time() -> Text {
-  vessel = register_aurora()
-  expect log_in("boss").put("/counters/deck", deck_time).status() == 200
-  vessel
-}
-
-fn log_verified(member: TestClient, body: Str) -> Reply {
-  confirm(log_in("boss"), member.post("/entries", body))
-}
-
-// An empty `on` stands for today, which is asked for by leaving it out.
-fn query_for(on: Str) -> Text {
-  if on.is_empty() { "" } else { "?on={on}" }
-}
-
-// Returns the verified and the unverified total.
-fn totals_in(member: TestClient, key: Str, on: Str = "") -> (Int, Int) {
-  reply = member.get("/crew/{id_of(member)}/totals{query_for(on)}")
-  (reply.int_at("totals.{key}.verified"), reply.int_at("totals.{key}.unverified"))
-}
-
-fn deck_totals(member: TestClient, on: Str = "") -> (Int, Int) { totals_in(member, "deck", on) }
 
 test "totals follow the date, confirmations and corrections to a vessel" {
   with_server(() => {
@@ -602,13 +517,6 @@ test "splitting an entry keeps its confirmation and its totals" {
   })
 }
 
-fn describe_runs(reply: Reply) -> List<Text> {
-  json.parse(reply.body).at("runs").items().map(run => {
-    outcome = run.at("reason").opt_text() else run.at("status").text()
-    "{run.at("first_day").text()} {run.at("days").int()} {outcome}"
-  })
-}
-
 test "a total is justified day by day" {
   with_server(() => {
     (ann, vessel) = (sign_up("ann"), set_up_deck_time())
@@ -644,11 +552,6 @@ test "a total is justified day by day" {
 }
 
 // Search
-
-fn names_found(recruiter: TestClient, query: Str) -> List<Text> {
-  found = json.parse(recruiter.get("/candidates?{query}").body)
-  found.at("candidates").items().map(candidate => candidate.at("name").text())
-}
 
 test "recruiters search by verified and unverified totals, on any date" {
   with_server(() => {
@@ -704,8 +607,7 @@ test "results are ordered by the first minimum, and then by who joined first" {
     expect names_found(boss, "unverified=deck:1&verified=deck:1") == ["di", "cy", "ann", "bo"]
     expect names_found(boss, "unverified=deck:1&unverified=cook:0") == ["ann", "cy", "di", "bo"]
 
-    kill()
-    start([])
+    restart()
     expect names_found(boss, "verified=deck:1&from=1&limit=2") == ["cy", "ann"]
   })
 }
@@ -757,10 +659,6 @@ test "a search that can't be read is refused, rather than matching everyone" {
 // and "large" needs 24 metres.
 data Season { ann: TestClient, vera: TestClient, vessel: Text, confirmed: Reply }
 
-fn yacht(length: Int, name: Str = "Aurora") -> Text {
-  json.object().put("name", name).object("values", json.object().put("length", length)).finish()
-}
-
 fn open_season(length: Int = 20, days: Str = january) -> Season {
   (boss, ann, vera) = (log_in("boss"), sign_up("ann"), hire("vera", "verifier"))
   large = `{"title":"Large","vessel":[{"field":"length","min":24}]}`
@@ -782,7 +680,7 @@ test "a misspelled query name is refused" {
       (ann.get("/vessels?name=Aurora"), "name"),
       (ann.get("/counters?limit=5"), "limit"),
     ] {
-      expect reply.status() == 400 and reply.text_at("field") == name
+      expect is_refused_for(name, reply)
     }
 
     query = "verified=all:1&verified=all:5&unverified=all:0&on=2026-01-05&limit=1"
@@ -838,7 +736,7 @@ test "every GET route takes its own query names, and refuses any other" {
           if names_taken(route).has(sent) {
             expect reply.status() == 200
           } else {
-            expect reply.status() == 400 and reply.text_at("field") == sent
+            expect is_refused_for(sent, reply)
           }
         }
       }
@@ -891,10 +789,6 @@ test "a misspelled name tells crew nothing about another's log" {
       expect hers.status() == 404 and hers.body == nobodys.body
     }
   })
-}
-
-fn is_refused_for(name: Str, reply: Reply) -> Bool {
-  reply.status() == 400 and reply.text_at("field") == name
 }
 
 test "a write with a query is refused, and not done as if it had none" {
@@ -1005,11 +899,6 @@ test "every write refuses any query, after a 401 or a role's 403, and changes no
 
 // Withdrawals
 
-// Returns the id of the later part.
-fn split_at(owner: TestClient, id: Str, at: Str) -> Text {
-  owner.post("/entries/{id}/split", json.object().put("at", at).finish()).text_at("entries.1.id")
-}
-
 // Returns the ids of January's 1st, its 2nd to 15th, which is at revision 2, and the rest.
 fn Season.split_in_three(self) -> (Text, Text, Text) {
   first = @confirmed.text_at("id")
@@ -1036,8 +925,7 @@ test "a withdrawal reaches the parts that were split off" {
     expect reply.text_at("id") == b and reply.json_at("is_verified") == "false"
     expect reply.json_at("also_withdrawn") == json.encode([a, c])
 
-    kill()
-    start([])
+    restart()
     expect totals_in(season.ann, "all") == (0, 31)
     expect conflict_in(season.send("DELETE", b, 3)) == "not_confirmed"
     expect season.send("PUT", c, 2).status() == 200
@@ -1059,8 +947,6 @@ test "it reaches them after the original is gone, but not a part that was confir
   })
 }
 
-fn stop_clock() { scenarios.main_host().set_clock_speed(0) }
-
 test "an entry that was confirmed separately keeps its confirmation, even from the same instant" {
   with_server(() => {
     stop_clock()
@@ -1069,8 +955,7 @@ test "an entry that was confirmed separately keeps its confirmation, even from t
     expect confirm(season.vera, logged).json_at("confirmation")
       == season.confirmed.json_at("confirmation")
 
-    kill()
-    start([])
+    restart()
     expect season.send("DELETE", season.confirmed.text_at("id"), 1).json_at("also_withdrawn")
       == "[]"
     expect totals_in(season.ann, "all") == (28, 31)
@@ -1088,11 +973,6 @@ test "a split that races a withdrawal can't keep a part verified" {
 
     expect statuses == [200, 201] and totals_in(season.ann, "all") == (0, 31)
   })
-}
-
-fn conflict_in(reply: Reply) -> Text {
-  expect reply.status() == 409
-  reply.text_at("error")
 }
 
 fn Season.log(self) -> Reply { @ann.get("/crew/{id_of(@ann)}/entries") }
@@ -1126,8 +1006,7 @@ test "a withdrawal isn't undone by a confirmation that's sent again" {
     withdrawn = withdraw(vic_with_key, confirmed)
     expect withdrawn.status() == 200 and withdraw(vic_with_key, confirmed).body == withdrawn.body
 
-    kill()
-    start([])
+    restart()
     stale = confirm(vera, confirmed)
     expect totals_in(ann, "all") == (0, 28) and conflict_in(stale) == "changed"
     expect withdrawn.int_at("revision") == 2
@@ -1143,14 +1022,6 @@ test "a withdrawal isn't undone by a confirmation that's sent again" {
     expect again.status() == 200 and again.int_at("revision") == 2
     expect not again.contains("withdrawal") and totals_in(ann, "all") == (28, 0)
     expect conflict_in(withdraw(vic, confirmed)) == "changed"
-  })
-}
-
-// Gives each entry's first day and revision, and the name on its withdrawal.
-fn describe_entries(reply: Reply) -> List<Text> {
-  json.parse(reply.body).at("entries").items().map(entry => {
-    name = entry.at("withdrawal").at("name").opt_text() else "-"
-    "{entry.at("first_day").text()} {entry.at("revision").int()} {name}"
   })
 }
 
@@ -1235,8 +1106,7 @@ test "renaming a vessel keeps its starting values" {
     expect totals_in(ann, "large") == (31, 0)
     expect renamed.status() == 200 and renamed.text_at("name") == "Borealis"
     expect renamed.json_at("values") == `{"length":54.00}` and renamed.json_at("changes") == changes
-    kill()
-    start([])
+    restart()
     expect totals_in(ann, "large") == (31, 0)
 
     expect stan.put(path, `{"name":"Cygnus"}`).json_at("values") == `{"length":54.00}`
@@ -1269,10 +1139,7 @@ test "a vessel's starting values are the last that were sent as such" (edits: Ve
           last_sent = json.encode(values)
         }
         :refit(refit) => _ = send_refit(boss, path, refit)
-        :crash => {
-          kill()
-          start([])
-        }
+        :crash => restart()
       }
 
       expect boss.get(path).json_at("values") == last_sent
@@ -1338,8 +1205,7 @@ fn Year.account(self, key: Str, query: Str = "") -> Reply {
 test "changes are listed by date, and outlast a crash and a correction" {
   with_server(() => {
     year = open_year([november, april, october])
-    kill()
-    start([])
+    restart()
     expect year.change_dates() == ["2025-04-01", "2025-10-01", "2025-11-01"]
     changes = year.ann.get(year.path()).json_at("changes")
     expect changes.starts_with(`[{"from":"2025-04-01","values":{"use":"commercial"},"cleared":[]},`)
@@ -1409,7 +1275,7 @@ test "a change with a bad date, or that doesn't fit the fields, isn't saved" {
       ("2025-04-01", `{"values":{"beam":9}}`, "values.beam"),
     ] {
       reply = year.sue.put(year.change_path(date), body)
-      expect reply.status() == 400 and reply.text_at("field") == field
+      expect is_refused_for(field, reply)
     }
 
     for name in ["changes", "history"] {
@@ -1495,8 +1361,7 @@ test "an entry counts on just the days when its vessel qualified" {
     expect confirm(vera, logged).status() == 200
     for _ in 0..2 {
       expect totals_in(ann, "charter") == (275, 0) and totals_in(ann, "all") == (365, 0)
-      kill()
-      start([])
+      restart()
     }
 
     expect totals_in(ann, "charter", "2025-03-31") == (0, 0)
@@ -1550,12 +1415,6 @@ test "totals follow a correction, and a change that's cleared, replaced or delet
     expect totals_in(ann, "large") == (273, 0)
     expect sue.delete(year.change_path("2025-04-01")).status() == 404
   })
-}
-
-// Returns each run's unmet terms, joined by spaces.
-fn describe_unmet(reply: Reply) -> List<Text> {
-  runs = json.parse(reply.body)
-  runs.at("runs").items().map(run => run.at("unmet").items().map(term => term.text()).join(" "))
 }
 
 test "each run names the terms that fail on its days, on any size of page" {
@@ -1714,13 +1573,12 @@ test "a minimum stint is a whole number of at least 1, and is shown when it's se
     for minimum in ["0", "-1", "1.5", `"14"`, "true", "[14]", "9223372036854775808"] {
       for key in ["steady", "odd"] {
         reply = career.define(key, "\"min_stint_days\":{minimum}")
-        expect reply.status() == 400 and reply.text_at("field") == "min_stint_days"
+        expect is_refused_for("min_stint_days", reply)
       }
     }
 
     expect career.define("all", `"min_stint_days":null`).status() == 200
-    kill()
-    start([])
+    restart()
     expect career.ann.get("/counters").json_at("counters")
       == `{"all":{"title":"C","vessel":[]},"steady":{"title":"C","vessel":[],"min_stint_days":14}}`
   })
@@ -1757,8 +1615,7 @@ test "a stint counts only if it's as long as the minimum, in totals, accounts an
     _ = career.serve(career.aurora, "03-01..03-14")
     for _ in 0..2 {
       expect totals_in(career.ann, "all") == (27, 0) and totals_in(career.ann, "steady") == (14, 0)
-      kill()
-      start([])
+      restart()
     }
 
     account = career.account("steady")
@@ -1975,8 +1832,6 @@ data Agency {
   confirmations_given: Int = 0,
 }
 
-fn date_of(day_number: Int) -> Text { Date.from_day_number(day_number).text() }
-
 fn open_agency(terms: Terms) -> Agency {
   (boss, sailors) = (log_in("boss"), Sailor.all.map(sailor => sign_up(sailor.name)))
   expect boss.put("/fields/length", length_field).status() == 200
@@ -1991,14 +1846,6 @@ fn open_agency(terms: Terms) -> Agency {
   var agency = Agency { boss, sailors, ids, vessels, terms: Terms { ..terms, refits: [] } }
   for refit in terms.refits.first_items(8) { agency.refit(refit) }
   agency
-}
-
-// Saves or deletes a change to the vessel at `path`.
-fn send_refit(staff: TestClient, path: Str, refit: Refit) -> Reply {
-  (change_path, change) = ("{path}/changes/{date_of(refit.day)}", refit.change())
-  if refit.is_deletion() { return staff.delete(change_path) }
-  body = json.object().put("values", change.values).put("cleared", change.cleared).finish()
-  staff.put(change_path, body)
 }
 
 fn Agency.refit(edit self, refit: Refit) {
@@ -2072,10 +1919,7 @@ fn Agency.act(edit self, action: Action) {
   pick = match action {
     :amend(n, _) | :split(n, _) | :confirm(n) | :withdraw(n) | :delete(n) => n
     :refit(refit) => return @refit(refit)
-    :crash => {
-      kill()
-      return start([])
-    }
+    :crash => return restart()
     :log(owner, stay) => {
       id = @sailors[Int(owner)].post("/entries", @body_for(stay)).text_at("id")
       @logged.push(Logged { id, owner, stay: Stay { ..stay, is_verified: false } })
