@@ -12,10 +12,10 @@ import ./scenes/replies {
   conflict_in, describe_entries, describe_runs, describe_unmet, is_refused_for,
 }
 import ./scenes/steps {
-  aurora, confirm, confirmation_path, date_of, deck_time, deck_totals, give_role, hire, id_of,
-  january, length_field, log_in, log_verified, names_found, period, query_for, register_aurora,
-  restart, rig_field, send_refit, set_up_deck_time, sign_up, split_at, stop_clock, totals_in,
-  withdraw, yacht,
+  Seen, seen_in, log_entry, send_as_verifier, aurora, confirm, date_of, deck_time, deck_totals,
+  give_role, hire, id_of, january, length_field, log_in, log_verified, names_found, period,
+  query_for, register_aurora, restart, rig_field, send_refit, set_up_deck_time, sign_up, split_at,
+  stop_clock, totals_in, withdraw, yacht,
 }
 
 with scenarios
@@ -200,7 +200,7 @@ test "crew keep their own logs, which recruiters can read and other crew can't" 
   with_server(() => {
     (ann, bo, rae) = (sign_up("ann"), sign_up("bo"), hire("rae", "recruiter"))
     (vessel, log) = (register_aurora(), "/crew/{id_of(ann)}/entries")
-    path = "/entries/{ann.post("/entries", period(vessel, january)).text_at("id")}"
+    path = log_entry(ann, period(vessel, january)).path()
     expect rae.get(log).text_at("entries.0.last_day") == "2026-01-31"
     expect bo.get(log).status() == 404
     expect rae.get("/crew/nobody/entries").status() == 404
@@ -268,8 +268,8 @@ test "whatever fails, an acknowledged entry is kept and a retry doesn't save it 
 test "a verifier confirms an entry that's waiting, and can withdraw that" {
   with_server(() => {
     (ann, vic, rae) = (sign_up("ann"), hire("vic", "verifier"), hire("rae", "recruiter"))
-    logged = ann.post("/entries", period(register_aurora(), january))
-    expect vic.get("/unverified").text_at("entries.0.id") == logged.text_at("id")
+    logged = log_entry(ann, period(register_aurora(), january))
+    expect vic.get("/unverified").text_at("entries.0.id") == logged.id
     expect confirm(ann, logged).status() == 403 and confirm(rae, logged).status() == 403
     expect confirm(vic, logged).text_at("confirmation.name") == "vic"
     expect confirm(log_in("boss"), logged).text_at("confirmation.name") == "vic"
@@ -283,14 +283,14 @@ test "a verifier confirms an entry that's waiting, and can withdraw that" {
 test "nobody confirms their own entry" {
   with_server(() => {
     boss = log_in("boss")
-    expect confirm(boss, boss.post("/entries", period(register_aurora(), january))).status() == 403
+    expect confirm(boss, log_entry(boss, period(register_aurora(), january))).status() == 403
   })
 }
 
 test "nor withdraws its confirmation, which stands after its verifier has left" {
   with_server(() => {
     (boss, vic) = (log_in("boss"), hire("vic", "verifier"))
-    logged = boss.post("/entries", period(register_aurora(), january))
+    logged = log_entry(boss, period(register_aurora(), january))
     expect confirm(vic, logged).status() == 200
     expect withdraw(boss, logged).status() == 403
 
@@ -303,16 +303,16 @@ test "nor withdraws its confirmation, which stands after its verifier has left" 
 test "an amended entry has to be confirmed again, as it now is" {
   with_server(() => {
     (ann, boss, vessel) = (sign_up("ann"), log_in("boss"), register_aurora())
-    logged = ann.post("/entries", period(vessel, january))
-    path = "/entries/{logged.text_at("id")}"
+    logged = log_entry(ann, period(vessel, january))
+    path = logged.path()
     expect confirm(boss, logged).status() == 200
     expect ann.put(path, period(vessel, january)).json_at("is_verified") == "true"
 
     amended = ann.put(path, period(vessel, january, role: "captain"))
     expect amended.json_at("is_verified") == "false"
     expect confirm(boss, logged).status() == 409
-    expect boss.put(confirmation_path(logged), `{"revision":3}`).status() == 409
-    expect confirm(boss, amended).status() == 200
+    expect confirm(boss, logged.at_revision(3)).status() == 409
+    expect confirm(boss, seen_in(amended)).status() == 200
   })
 }
 
@@ -329,7 +329,7 @@ test "amending a date, a role or an activity removes a confirmation" {
 
   with_server(() => {
     (ann, body) = (sign_up("ann"), period(register_aurora(), january))
-    path = "/entries/{log_verified(ann, body).text_at("id")}"
+    path = log_verified(ann, body).path()
     expect ann.put(path, body.replace(detail, changed)).int_at("revision") == 2
     expect ann.get("/crew/{id_of(ann)}/entries").json_at("entries.0.is_verified") == "false"
   })
@@ -338,11 +338,11 @@ test "amending a date, a role or an activity removes a confirmation" {
 test "an entry waits for a verifier again, however often it has been amended" {
   with_server(() => {
     (ann, boss, vessel) = (sign_up("ann"), log_in("boss"), register_aurora())
-    path = "/entries/{ann.post("/entries", period(vessel, january)).text_at("id")}"
+    path = log_entry(ann, period(vessel, january)).path()
     for revision in 2..=12 {
       amended = ann.put(path, period(vessel, january, role: "role_{revision}"))
       expect boss.get("/unverified").int_at("entries.0.revision") == revision
-      expect confirm(boss, amended).status() == 200
+      expect confirm(boss, seen_in(amended)).status() == 200
       expect boss.get("/unverified").int_at("entries.size") == 0
     }
   })
@@ -351,11 +351,11 @@ test "an entry waits for a verifier again, however often it has been amended" {
 test "an entry that's amended while it's being confirmed ends up unverified" {
   with_server(() => {
     (ann, boss, vessel) = (sign_up("ann"), log_in("boss"), register_aurora())
-    logged = ann.post("/entries", period(vessel, january))
+    logged = log_entry(ann, period(vessel, january))
     promoted = period(vessel, january, role: "captain")
     statuses = simulate(only: [], () => tasks.map_index(2, i => {
       if i == 0 { return confirm(boss, logged).status() }
-      ann.put("/entries/{logged.text_at("id")}", promoted).status()
+      ann.put(logged.path(), promoted).status()
     }))
 
     expect statuses[0] is 200 | 409 and statuses[1] == 200
@@ -367,8 +367,8 @@ test "a withdrawal is refused if the entry was split after the verifier saw it" 
   with_server(() => {
     (ann, boss) = (sign_up("ann"), log_in("boss"))
     logged = log_verified(ann, period(set_up_deck_time(), january))
-    expect ann.post("/entries/{logged.text_at("id")}/split", `{"at":"2026-01-02"}`).status() == 201
-    expect boss.call("DELETE", confirmation_path(logged), `{"revision":1}`).status() == 409
+    expect ann.post("{logged.path()}/split", `{"at":"2026-01-02"}`).status() == 201
+    expect withdraw(boss, logged).status() == 409
     expect deck_totals(ann) == (31, 0)
   })
 }
@@ -378,7 +378,7 @@ test "a withdrawal whose revision is missing or can't be read is refused" {
   with_server(() => {
     (ann, boss) = (sign_up("ann"), log_in("boss"))
     logged = log_verified(ann, period(set_up_deck_time(), january))
-    expect boss.call("DELETE", confirmation_path(logged), body).status() == 400
+    expect boss.call("DELETE", logged.confirmation_path(), body).status() == 400
     expect deck_totals(ann) == (31, 0)
   })
 }
@@ -392,8 +392,8 @@ test "a verifier's write changes only the revision that it names" {
   with_server(() => {
     (ann, boss, vessel) = (sign_up("ann"), log_in("boss"), register_aurora())
     (body, promoted) = (period(vessel, january), period(vessel, january, role: "captain"))
-    seen = ann.post("/entries", body)
-    (path, log) = ("/entries/{seen.text_at("id")}", "/crew/{id_of(ann)}/entries")
+    seen = log_entry(ann, body)
+    (path, log) = (seen.path(), "/crew/{id_of(ann)}/entries")
     replies: List<Reply> = match meanwhile {
       :nothing => []
       :resent => [ann.put(path, body)]
@@ -403,16 +403,14 @@ test "a verifier's write changes only the revision that it names" {
     }
 
     expect replies.all(reply => reply.status() < 300)
-    current = json.object().put("revision", boss.get(log).int_at("entries.0.revision")).finish()
-    if is_verified_by_then {
-      expect boss.put(confirmation_path(seen), current).status() == 200
-    }
+    current = seen.at_revision(boss.get(log).int_at("entries.0.revision"))
+    if is_verified_by_then { expect confirm(boss, current).status() == 200 }
 
     before = boss.get(log).body
-    var reply = boss.call(method, confirmation_path(seen), `{"revision":1}`)
+    var reply = send_as_verifier(boss, method, seen.at_revision(1))
     if meanwhile is not :nothing | :resent {
       expect conflict_in(reply) == "changed" and boss.get(log).body == before
-      reply = boss.call(method, confirmation_path(seen), current)
+      reply = send_as_verifier(boss, method, current)
     }
 
     if method == "DELETE" and not is_verified_by_then {
@@ -470,8 +468,8 @@ test "totals follow the date, confirmations and corrections to a vessel" {
   with_server(() => {
     (ann, boss, vessel) = (sign_up("ann"), log_in("boss"), set_up_deck_time())
     expect deck_totals(ann) == (0, 0)
-    expect log_verified(ann, period(vessel, january)).status() == 200
-    overlapping = ann.post("/entries", period(vessel, "2026-01-20..2026-02-10", role: "bosun"))
+    _ = log_verified(ann, period(vessel, january))
+    overlapping = log_entry(ann, period(vessel, "2026-01-20..2026-02-10", role: "bosun"))
     expect deck_totals(ann) == (31, 10)
     expect deck_totals(ann, "2025-12-31") == (0, 0)
     expect deck_totals(ann, "2026-01-05") == (5, 0)
@@ -495,15 +493,15 @@ test "time on a sailing yacht isn't motor time" {
 
     days = ann.get("/crew/{id_of(ann)}/totals/deck")
     expect describe_runs(days) == ["2026-01-01 31 not_qualifying"]
-    expect days.json_at("unmet_terms.{logged.text_at("id")}") == `["vessel.rig"]`
+    expect days.json_at("unmet_terms.{logged.id}") == `["vessel.rig"]`
   })
 }
 
 test "splitting an entry keeps its confirmation and its totals" {
   with_server(() => {
     (ann, vessel) = (sign_up("ann"), set_up_deck_time())
-    logged = log_verified(ann, period(vessel, january, "shipyard"))
-    path = "/entries/{logged.text_at("id")}/split"
+    confirmed = confirm(log_in("boss"), log_entry(ann, period(vessel, january, "shipyard")))
+    path = "{seen_in(confirmed).path()}/split"
     expect deck_totals(ann) == (10, 0)
     expect ann.post(path, `{"at":"2026-01-01"}`).status() == 400
     expect ann.post(path, `{"at":"2026-02-01"}`).status() == 400
@@ -512,7 +510,7 @@ test "splitting an entry keeps its confirmation and its totals" {
     parts = ann.post(path, `{"at":"2026-01-16"}`)
     expect parts.text_at("entries.0.last_day") == "2026-01-15"
     expect parts.text_at("entries.1.first_day") == "2026-01-16"
-    expect parts.json_at("entries.1.confirmation") == logged.json_at("confirmation")
+    expect parts.json_at("entries.1.confirmation") == confirmed.json_at("confirmation")
     expect deck_totals(ann) == (10, 0)
   })
 }
@@ -521,7 +519,7 @@ test "a total is justified day by day" {
   with_server(() => {
     (ann, vessel) = (sign_up("ann"), set_up_deck_time())
     bare = log_in("boss").post("/vessels", `{"name":"Bare","values":{"rig":"motor"}}`).text_at("id")
-    first = log_verified(ann, period(vessel, "2025-02-20..2025-03-31")).text_at("id")
+    first = log_verified(ann, period(vessel, "2025-02-20..2025-03-31")).id
     _ = log_verified(ann, period(vessel, "2025-03-30..2025-04-15", "shipyard"))
     galley = ann.post("/entries", period(bare, january, "in_port", "cook")).text_at("id")
     _ = ann.post("/entries", period(vessel, "2026-06-01..2026-06-30"))
@@ -657,7 +655,7 @@ test "a search that can't be read is refused, rather than matching everyone" {
 
 // Ann has logged some days on a yacht, and Vera has confirmed them. The counter "all" has no terms,
 // and "large" needs 24 metres.
-data Season { ann: TestClient, vera: TestClient, vessel: Text, confirmed: Reply }
+data Season { ann: TestClient, vera: TestClient, vessel: Text, confirmed: Seen }
 
 fn open_season(length: Int = 20, days: Str = january) -> Season {
   (boss, ann, vera) = (log_in("boss"), sign_up("ann"), hire("vera", "verifier"))
@@ -666,7 +664,7 @@ fn open_season(length: Int = 20, days: Str = january) -> Season {
   expect boss.put("/counters/all", `{"title":"All"}`).status() == 200
   expect boss.put("/counters/large", large).status() == 200
   vessel = boss.post("/vessels", yacht(length)).text_at("id")
-  confirmed = confirm(vera, ann.post("/entries", period(vessel, days)))
+  confirmed = seen_in(confirm(vera, log_entry(ann, period(vessel, days))))
   Season { ann, vera, vessel, confirmed }
 }
 
@@ -838,7 +836,7 @@ test "an empty date is refused, and not taken for today" {
 // A request for each route that writes, with its least role. They succeed if they're sent in order.
 fn Season.writes(self) -> List<(Role?, Text, Text, Text)> {
   spare = "/vessels/{log_in("boss").post("/vessels", yacht(30)).text_at("id")}"
-  (entry, member) = ("/entries/{@confirmed.text_at("id")}", "/members/{id_of(sign_up("bob"))}")
+  (entry, member) = (@confirmed.path(), "/members/{id_of(sign_up("bob"))}")
   zed = `{"name":"zed","password":"zed password"}`
   [
     (none, "POST", "/join", zed),
@@ -846,8 +844,8 @@ fn Season.writes(self) -> List<(Role?, Text, Text, Text)> {
     (:crew, "POST", "/entries", period(@vessel, january)),
     (:crew, "POST", "{entry}/split", `{"at":"2026-01-16"}`),
     (:crew, "PUT", entry, period(@vessel, january, role: "cook")),
-    (:verifier, "PUT", confirmation_path(@confirmed), `{"revision":3}`),
-    (:verifier, "DELETE", confirmation_path(@confirmed), `{"revision":3}`),
+    (:verifier, "PUT", @confirmed.confirmation_path(), `{"revision":3}`),
+    (:verifier, "DELETE", @confirmed.confirmation_path(), `{"revision":3}`),
     (:crew, "DELETE", entry, ""),
     (:staff, "PUT", "/fields/beam", length_field),
     (:staff, "DELETE", "/fields/beam", ""),
@@ -899,36 +897,29 @@ test "every write refuses any query, after a 401 or a role's 403, and changes no
 
 // Withdrawals
 
-// Returns the ids of January's 1st, its 2nd to 15th, which is at revision 2, and the rest.
-fn Season.split_in_three(self) -> (Text, Text, Text) {
-  first = @confirmed.text_at("id")
-  second = split_at(@ann, first, "2026-01-02")
-  (first, second, split_at(@ann, second, "2026-01-16"))
-}
-
-// Vera confirms one of Ann's entries, or withdraws that.
-fn Season.send(self, method: Str, id: Str, revision: Int) -> Reply {
-  seen = json.object().put("revision", revision).finish()
-  @vera.call(method, "/crew/{@confirmed.text_at("crew")}/entries/{id}/confirmation", seen)
+// Returns January's 1st, its 2nd to 15th and the rest, as they are once it's split.
+fn Season.split_in_three(self) -> (Seen, Seen, Seen) {
+  second = split_at(@ann, @confirmed, "2026-01-02")
+  (@confirmed.at_revision(2), second.at_revision(2), split_at(@ann, second, "2026-01-16"))
 }
 
 test "a withdrawal reaches the parts that were split off" {
   with_server(() => {
     season = open_season()
     (a, b, c) = season.split_in_three()
-    expect season.vera.delete("/crew/{id_of(season.ann)}/entries/{b}/confirmation").status() == 400
-    expect season.send("DELETE", b, 1).status() == 409
+    expect season.vera.delete(b.confirmation_path()).status() == 400
+    expect withdraw(season.vera, b.at_revision(1)).status() == 409
     expect totals_in(season.ann, "all") == (31, 0)
 
-    reply = season.send("DELETE", b, 2)
+    reply = withdraw(season.vera, b)
     expect totals_in(season.ann, "all") == (0, 31)
-    expect reply.text_at("id") == b and reply.json_at("is_verified") == "false"
-    expect reply.json_at("also_withdrawn") == json.encode([a, c])
+    expect reply.text_at("id") == b.id and reply.json_at("is_verified") == "false"
+    expect reply.json_at("also_withdrawn") == json.encode([a.id, c.id])
 
     restart()
     expect totals_in(season.ann, "all") == (0, 31)
-    expect conflict_in(season.send("DELETE", b, 3)) == "not_confirmed"
-    expect season.send("PUT", c, 2).status() == 200
+    expect conflict_in(withdraw(season.vera, b.at_revision(3))) == "not_confirmed"
+    expect confirm(season.vera, c.at_revision(2)).status() == 200
     expect totals_in(season.ann, "all") == (16, 15)
   })
 }
@@ -937,12 +928,12 @@ test "it reaches them after the original is gone, but not a part that was confir
   with_server(() => {
     season = open_season()
     (ann, (a, b, c)) = (season.ann, season.split_in_three())
-    expect ann.delete("/entries/{a}").status() == 204
+    expect ann.delete(a.path()).status() == 204
     as_bosun = period(season.vessel, "2026-01-16..2026-01-31", role: "bosun")
-    expect confirm(season.vera, ann.put("/entries/{c}", as_bosun)).status() == 200
+    expect confirm(season.vera, seen_in(ann.put(c.path(), as_bosun))).status() == 200
 
     d = split_at(ann, b, "2026-01-10")
-    expect season.send("DELETE", d, 1).json_at("also_withdrawn") == json.encode([b])
+    expect withdraw(season.vera, d).json_at("also_withdrawn") == json.encode([b.id])
     expect totals_in(ann, "all") == (16, 14)
   })
 }
@@ -951,13 +942,13 @@ test "an entry that was confirmed separately keeps its confirmation, even from t
   with_server(() => {
     stop_clock()
     season = open_season()
-    logged = season.ann.post("/entries", period(season.vessel, "2026-02-01..2026-02-28"))
-    expect confirm(season.vera, logged).json_at("confirmation")
-      == season.confirmed.json_at("confirmation")
+    logged = log_entry(season.ann, period(season.vessel, "2026-02-01..2026-02-28"))
+    expect confirm(season.vera, logged).status() == 200
+    log = season.log()
+    expect log.json_at("entries.0.confirmation") == log.json_at("entries.1.confirmation")
 
     restart()
-    expect season.send("DELETE", season.confirmed.text_at("id"), 1).json_at("also_withdrawn")
-      == "[]"
+    expect withdraw(season.vera, season.confirmed).json_at("also_withdrawn") == "[]"
     expect totals_in(season.ann, "all") == (28, 31)
   })
 }
@@ -967,8 +958,8 @@ test "a split that races a withdrawal can't keep a part verified" {
     season = open_season()
     (a, _, c) = season.split_in_three()
     statuses = simulate(only: [], () => tasks.map_index(2, i => {
-      if i == 0 { return season.send("DELETE", a, 2).status() }
-      season.ann.post("/entries/{c}/split", `{"at":"2026-01-20"}`).status()
+      if i == 0 { return withdraw(season.vera, a).status() }
+      season.ann.post("{c.path()}/split", `{"at":"2026-01-20"}`).status()
     }))
 
     expect statuses == [200, 201] and totals_in(season.ann, "all") == (0, 31)
@@ -980,20 +971,20 @@ fn Season.log(self) -> Reply { @ann.get("/crew/{id_of(@ann)}/entries") }
 test "a withdrawal from a part that has no confirmation is refused" {
   with_server(() => {
     season = open_season(days: "2026-01-01..2026-01-10")
-    (ann, first) = (season.ann, season.confirmed.text_at("id"))
+    (ann, first) = (season.ann, season.confirmed)
     second = split_at(ann, first, "2026-01-02")
     as_cook = period(season.vessel, "2026-01-01..2026-01-01", role: "cook")
-    amended = ann.put("/entries/{first}", as_cook)
+    amended = ann.put(first.path(), as_cook)
     expect amended.int_at("revision") == 3
 
-    expect conflict_in(season.send("DELETE", first, 1)) == "changed"
-    refused = season.send("DELETE", first, 3)
+    expect conflict_in(withdraw(season.vera, first.at_revision(1))) == "changed"
+    refused = withdraw(season.vera, first.at_revision(3))
     expect conflict_in(refused) == "not_confirmed"
     expect refused.text_at("message").contains("may still be verified")
     expect season.log().json_at("entries.0") == amended.body and not amended.contains("withdrawal")
     expect totals_in(ann, "all") == (9, 1)
 
-    expect season.send("DELETE", second, 1).json_at("also_withdrawn") == "[]"
+    expect withdraw(season.vera, second).json_at("also_withdrawn") == "[]"
     expect totals_in(ann, "all") == (0, 10)
   })
 }
@@ -1018,7 +1009,7 @@ test "a withdrawal isn't undone by a confirmation that's sent again" {
       expect list.json_at("entries.0.withdrawal") == withdrawn.json_at("withdrawal")
     }
 
-    again = confirm(vera, withdrawn)
+    again = confirm(vera, seen_in(withdrawn))
     expect again.status() == 200 and again.int_at("revision") == 2
     expect not again.contains("withdrawal") and totals_in(ann, "all") == (28, 0)
     expect conflict_in(withdraw(vic, confirmed)) == "changed"
@@ -1029,26 +1020,27 @@ test "each part shows its withdrawal until that part is confirmed" {
   with_server(() => {
     season = open_season(days: "2026-03-01..2026-03-31")
     (Season { ann, vera, vessel, confirmed }, vic) = (season, hire("vic", "verifier"))
-    _ = confirm(vera, ann.post("/entries", period(vessel, "2026-04-01..2026-04-30")))
-    first = confirmed.text_at("id")
+    _ = confirm(vera, log_entry(ann, period(vessel, "2026-04-01..2026-04-30")))
+    first = confirmed
     second = split_at(ann, first, "2026-03-16")
-    expect vic.call("DELETE", confirmation_path(confirmed), `{"revision":2}`).status() == 200
+    expect withdraw(vic, first.at_revision(2)).status() == 200
     expect describe_entries(season.log())
       == ["2026-03-01 3 vic", "2026-04-01 1 -", "2026-03-16 2 vic"]
     expect totals_in(ann, "all") == (30, 31)
 
-    amended = ann.put("/entries/{first}", period(vessel, "2026-03-01..2026-03-15", role: "cook"))
+    amended = ann.put(first.path(), period(vessel, "2026-03-01..2026-03-15", role: "cook"))
     expect amended.text_at("withdrawal.name") == "vic"
-    parts = ann.post("/entries/{second}/split", `{"at":"2026-03-21"}`)
+    parts = ann.post("{second.path()}/split", `{"at":"2026-03-21"}`)
     expect describe_entries(parts) == ["2026-03-16 3 vic", "2026-03-21 1 vic"]
 
-    expect season.send("PUT", parts.text_at("entries.1.id"), 1).status() == 200
+    third = Seen { ..second, id: parts.text_at("entries.1.id"), revision: 1 }
+    expect confirm(vera, third).status() == 200
     expect describe_entries(season.log())
       == ["2026-03-01 4 vic", "2026-04-01 1 -", "2026-03-16 3 vic", "2026-03-21 1 -"]
     expect totals_in(ann, "all") == (41, 20)
 
     // A part shows its own latest withdrawal.
-    expect season.send("DELETE", parts.text_at("entries.1.id"), 1).status() == 200
+    expect withdraw(vera, third).status() == 200
     expect describe_entries(vera.get("/unverified"))
       == ["2026-03-01 4 vic", "2026-03-16 3 vic", "2026-03-21 2 vera"]
   })
@@ -1062,7 +1054,7 @@ test "nobody changes the values of a vessel that they have a verified entry on" 
     Season { vera, vessel, .. } = open_season()
     (stan, sue, path) = (hire("stan", role), hire("sue", "staff"), "/vessels/{vessel}")
     expect sue.put("/fields/rig", rig_field).status() == 200
-    confirmed = confirm(vera, stan.post("/entries", period(vessel, january)))
+    confirmed = seen_in(confirm(vera, log_entry(stan, period(vessel, january))))
     emptied = `{"name":"Aurora","values":{}}`
     for body in [yacht(60), yacht(19), emptied, aurora.replace("54.5", "20")] {
       status = stan.put(path, body).status()
@@ -1084,7 +1076,7 @@ test "verified time stops a correction only to that vessel, and only if a value 
     (stan, vessel) = (hire("stan", "staff"), register_aurora())
     other = stan.post("/vessels", aurora).text_at("id")
     expect stan.post("/entries", period(vessel, january)).status() == 201
-    expect log_verified(stan, period(vessel, january)).status() == 200
+    _ = log_verified(stan, period(vessel, january))
 
     respelled = `{"name":"Aurora","values":{"rig":"motor","length":54.50}}`
     expect stan.put("/vessels/{vessel}", respelled).status() == 200
@@ -1100,7 +1092,7 @@ test "renaming a vessel keeps its starting values" {
     Season { ann, vera, vessel, .. } = open_season(length: 54)
     (sue, stan, path) = (hire("sue", "staff"), hire("stan", "staff"), "/vessels/{vessel}")
     changes = sue.put("{path}/changes/2026-06-01", `{"values":{"length":56}}`).json_at("changes")
-    expect confirm(vera, stan.post("/entries", period(vessel, january))).status() == 200
+    expect confirm(vera, log_entry(stan, period(vessel, january))).status() == 200
 
     renamed = sue.put(path, `{"name":"Borealis"}`)
     expect totals_in(ann, "large") == (31, 0)
@@ -1162,7 +1154,7 @@ const november: (Text, Text) = ("2025-11-01", private)
 // Aurora starts as a private yacht of 48 metres. Ann has logged all of 2025 on it, which Vera has
 // confirmed. The counter "all" has no terms, "charter" needs commercial use, "large" needs 50
 // metres, and "both" needs both.
-data Year { ann: TestClient, vera: TestClient, sue: TestClient, vessel: Text, entry: Text }
+data Year { ann: TestClient, vera: TestClient, sue: TestClient, vessel: Text, entry: Seen }
 
 fn open_year(changes: [(Text, Text)]) -> Year {
   (ann, vera, sue) = (sign_up("ann"), hire("vera", "verifier"), hire("sue", "staff"))
@@ -1181,8 +1173,8 @@ fn open_year(changes: [(Text, Text)]) -> Year {
   }
 
   vessel = sue.post("/vessels", private_aurora).text_at("id")
-  confirmed = confirm(vera, ann.post("/entries", period(vessel, "2025-01-01..2025-12-31")))
-  year = Year { ann, vera, sue, vessel, entry: confirmed.text_at("id") }
+  confirmed = seen_in(confirm(vera, log_entry(ann, period(vessel, "2025-01-01..2025-12-31"))))
+  year = Year { ann, vera, sue, vessel, entry: confirmed }
   for (date, body) in changes { year.record(date, body) }
   year
 }
@@ -1357,7 +1349,7 @@ test "an entry counts on just the days when its vessel qualified" {
   with_server(() => {
     year = open_year([april])
     (ann, vera, bob) = (year.ann, year.vera, sign_up("bob"))
-    logged = bob.post("/entries", period(year.vessel, "2022-01-01..2023-12-31"))
+    logged = log_entry(bob, period(year.vessel, "2022-01-01..2023-12-31"))
     expect confirm(vera, logged).status() == 200
     for _ in 0..2 {
       expect totals_in(ann, "charter") == (275, 0) and totals_in(ann, "all") == (365, 0)
@@ -1388,14 +1380,14 @@ test "a day has to meet all conditions at once, however the entry is split" {
     expect describe_runs(year.account("all")) == ["2025-01-01 365 verified"]
     expect year.account("charter").int_at("runs.size") == 3
 
-    var parts: List<Text> = [year.entry]
+    var parts: List<Seen> = [year.entry]
     for at in ["2025-03-31", "2025-04-01", "2025-10-15"] {
       parts.push(split_at(year.ann, parts[parts.size - 1], at))
       expect year.four_totals() == expected
     }
 
     unmet_terms = year.account("charter").json_at("unmet_terms")
-    expect parts.map(id => unmet_terms.contains(id)) == [true, true, false, true]
+    expect parts.map(part => unmet_terms.contains(part.id)) == [true, true, false, true]
   })
 }
 
@@ -1421,7 +1413,7 @@ test "each run names the terms that fail on its days, on any size of page" {
   with_server(() => {
     year = open_year([november, april, october])
     account = year.account("both")
-    expect account.json_at("unmet_terms.{year.entry}") == `["vessel.length","vessel.use"]`
+    expect account.json_at("unmet_terms.{year.entry.id}") == `["vessel.length","vessel.use"]`
     expect describe_runs(account) == [
       "2025-01-01 90 not_qualifying",
       "2025-04-01 183 not_qualifying",
@@ -1459,7 +1451,7 @@ test "a term is named once, in the counter's order and not in the order of faili
     year.record("2025-12-01", private)
 
     account = year.account("odd")
-    expect account.json_at("unmet_terms.{year.entry}") == `["vessel.length","vessel.use"]`
+    expect account.json_at("unmet_terms.{year.entry.id}") == `["vessel.length","vessel.use"]`
     expect describe_unmet(account) == [
       "vessel.use",
       "role activity vessel.use",
@@ -1475,13 +1467,13 @@ test "a run ends where only its counted entry changes" {
     year = open_year([april])
     other = year.sue.post("/vessels", private_aurora.replace("private", "commercial")).text_at("id")
     expect year.sue.put("/vessels/{other}/changes/2025-04-01", private).status() == 200
-    twin = log_verified(year.ann, period(other, "2025-01-01..2025-12-31")).text_at("id")
+    twin = log_verified(year.ann, period(other, "2025-01-01..2025-12-31")).id
 
     account = year.account("charter")
     expect describe_runs(account) == ["2025-01-01 90 verified", "2025-04-01 275 verified"]
     expect describe_unmet(account) == ["vessel.use", "vessel.use"]
     expect account.text_at("runs.0.counted_entry") == twin
-    expect account.text_at("runs.1.counted_entry") == year.entry
+    expect account.text_at("runs.1.counted_entry") == year.entry.id
   })
 }
 
@@ -1489,7 +1481,7 @@ test "a cap and a shipyard limit are filled only by the days that qualify" {
   with_server(() => {
     (year, bob) = (open_year([april]), sign_up("bob"))
     borealis = year.sue.post("/vessels", `{"name":"Borealis","values":{"use":"commercial"}}`)
-    refit = bob.post("/entries", period(year.vessel, "2025-03-01..2025-04-30", "shipyard"))
+    refit = log_entry(bob, period(year.vessel, "2025-03-01..2025-04-30", "shipyard"))
     expect confirm(year.vera, refit).status() == 200
     _ = bob.post("/entries", period(borealis.text_at("id"), "2025-03-22..2025-04-05"))
     limited = """
@@ -1517,7 +1509,7 @@ test "nobody saves or deletes a change that's dated on or before their last veri
   with_server(() => {
     (year, stan) = (open_year([april]), hire("stan", role))
     for days in ["2025-03-01..2025-04-30", "2024-01-01..2024-01-31"] {
-      expect confirm(year.vera, stan.post("/entries", period(year.vessel, days))).status() == 200
+      expect confirm(year.vera, log_entry(stan, period(year.vessel, days))).status() == 200
     }
 
     for date in ["2024-06-01", "2025-03-01", "2025-04-01", "2025-04-30"] {
@@ -1532,7 +1524,7 @@ test "nobody saves or deletes a change that's dated on or before their last veri
 
     // Neither unverified time nor time on another vessel stands in the way.
     other = stan.post("/vessels", private_aurora).text_at("id")
-    expect confirm(year.vera, stan.post("/entries", period(other, january))).status() == 200
+    expect confirm(year.vera, log_entry(stan, period(other, january))).status() == 200
     expect stan.post("/entries", period(year.vessel, january)).status() == 201
     may = year.change_path("2025-05-01")
     expect stan.put(may, private).status() == 200
@@ -1591,8 +1583,8 @@ fn Career.log(
   days: Str,
   activity: Str = "at_sea",
   role: Str = "deckhand",
-) -> Reply {
-  @ann.post("/entries", period(vessel, "2025-{days[..5]}..2025-{days[7..]}", activity, role))
+) -> Seen {
+  log_entry(@ann, period(vessel, "2025-{days[..5]}..2025-{days[7..]}", activity, role))
 }
 
 // The same, and it's confirmed. Returns its id.
@@ -1602,8 +1594,8 @@ fn Career.serve(
   days: Str,
   activity: Str = "at_sea",
   role: Str = "deckhand",
-) -> Text {
-  confirm(@boss, @log(vessel, days, activity, role)).text_at("id")
+) -> Seen {
+  seen_in(confirm(@boss, @log(vessel, days, activity, role)))
 }
 
 fn Career.account(self, key: Str) -> Reply { @ann.get("/crew/{id_of(@ann)}/totals/{key}") }
@@ -1621,7 +1613,7 @@ test "a stint counts only if it's as long as the minimum, in totals, accounts an
     account = career.account("steady")
     expect describe_runs(account) == ["2025-01-01 13 not_qualifying", "2025-03-01 14 verified"]
     expect describe_unmet(account) == ["stint", ""]
-    expect account.json_at("unmet_terms") == json.object().put(short, ["stint"]).finish()
+    expect account.json_at("unmet_terms") == json.object().put(short.id, ["stint"]).finish()
     expect names_found(career.boss, "verified=steady:14") == ["ann"]
     expect names_found(career.boss, "verified=steady:15").is_empty()
   })
@@ -1640,13 +1632,13 @@ test "a short stint is left out of the unverified total too" {
 test "a stint is measured past the date that's asked for, and before the window" {
   with_server(() => {
     career = open_career()
-    id = career.serve(career.aurora, "03-01..03-31")
+    entry = career.serve(career.aurora, "03-01..03-31")
     expect career.define("recent", `"min_stint_days":14,"window_months":1`).status() == 200
     expect totals_in(career.ann, "steady", "2025-03-05") == (5, 0)
     expect totals_in(career.ann, "recent", "2025-04-28") == (3, 0)
 
     // Now whole entries lie outside those days.
-    _ = split_at(career.ann, split_at(career.ann, id, "2025-03-06"), "2025-03-29")
+    _ = split_at(career.ann, split_at(career.ann, entry, "2025-03-06"), "2025-03-29")
     expect totals_in(career.ann, "steady", "2025-03-05") == (5, 0)
     expect totals_in(career.ann, "recent", "2025-04-28") == (3, 0)
   })
@@ -1681,7 +1673,7 @@ test "a short stint on one vessel gains nothing by overlapping a long one on ano
     expect describe_runs(account)
       == ["2025-03-01 29 verified", "2025-03-30 2 verified", "2025-04-01 3 not_qualifying"]
     expect describe_unmet(account) == ["", "stint", "stint"]
-    expect account.text_at("runs.1.counted_entry") == long
+    expect account.text_at("runs.1.counted_entry") == long.id
   })
 }
 
@@ -1721,7 +1713,7 @@ test "a stint that needs an unconfirmed entry to be long enough counts as unveri
 
     account = career.account("steady")
     expect describe_runs(account) == ["2025-03-01 10 unverified", "2025-03-11 10 unverified"]
-    expect account.text_at("runs.0.counted_entry") == first
+    expect account.text_at("runs.0.counted_entry") == first.id
     expect describe_unmet(account) == ["", ""] and account.json_at("unmet_terms") == `{}`
 
     expect confirm(boss, later).status() == 200 and totals_in(ann, "steady") == (20, 0)
@@ -1872,14 +1864,12 @@ fn Agency.body_for(self, stay: Stay) -> Text {
   )
 }
 
-fn Agency.send_as_verifier(self, method: Str, seen: Logged) -> Reply {
-  Logged { id, owner, revision, .. } = seen
-  path = "/crew/{@ids[Int(owner)]}/entries/{id}/confirmation"
-  @boss.call(method, path, json.object().put("revision", revision).finish())
+fn Agency.as_seen(self, logged: Logged) -> Seen {
+  Seen { crew: @ids[Int(logged.owner)], id: logged.id, revision: logged.revision }
 }
 
 fn Agency.confirm(edit self, at: Int) {
-  expect @send_as_verifier("PUT", @logged[at]).status() == 200
+  expect confirm(@boss, @as_seen(@logged[at])).status() == 200
   if @logged[at].stay.is_verified { return }
   @confirmations_given += 1
   @logged[at].stay.is_verified = true
@@ -1889,7 +1879,7 @@ fn Agency.confirm(edit self, at: Int) {
 
 fn Agency.withdraw(edit self, at: Int) {
   named = copy @logged[at]
-  reply = @send_as_verifier("DELETE", named)
+  reply = withdraw(@boss, @as_seen(named))
   if named.confirmation is none {
     expect conflict_in(reply) == "not_confirmed"
     return
@@ -1910,7 +1900,7 @@ fn Agency.withdraw(edit self, at: Int) {
   expect reply.status() == 200
   expect reply.json_at("also_withdrawn") == json.encode(others.map(it => it.id))
   for seen in earlier_views {
-    expect conflict_in(@send_as_verifier("PUT", seen)) == "changed"
+    expect conflict_in(confirm(@boss, @as_seen(seen))) == "changed"
   }
 }
 
@@ -1931,7 +1921,7 @@ fn Agency.act(edit self, action: Action) {
   if @logged.is_empty() { return }
   at = Int(pick) % @logged.size
   was = copy @logged[at]
-  (owner, path) = (@sailors[Int(was.owner)], "/entries/{was.id}")
+  (owner, path) = (@sailors[Int(was.owner)], @as_seen(was).path())
   match action {
     :amend(_, stay) => {
       expect owner.put(path, @body_for(stay)).status() == 200
@@ -2134,11 +2124,12 @@ test "nor what they logged, or whether it's verified" {
   two_worlds.run(with_server, worlds => {
     (ann, bo, vessel) = (sign_up("ann"), sign_up("bo"), set_up_deck_time())
     _ = log_verified(bo, period(vessel, january))
+    refit = period(vessel, "2026-05-01..2026-05-09", "shipyard", "bosun")
     _ = worlds.secretly_either(
       owner: ann,
       outsiders: [bo, anonymous()],
       () => ann.post("/entries", period(vessel, january)),
-      () => log_verified(ann, period(vessel, "2026-05-01..2026-05-09", "shipyard", "bosun")),
+      () => confirm(log_in("boss"), log_entry(ann, refit)),
     )
     worlds.also_get(reads_of(ann))
   })
@@ -2150,7 +2141,7 @@ test "each role may use just the routes that README.md gives it" {
   role = each(Role.all)
   with_server(() => {
     (member, ann, vessel) = (hire("mo", role.name), sign_up("ann"), set_up_deck_time())
-    confirmation = confirmation_path(ann.post("/entries", period(vessel, january)))
+    confirmation = log_entry(ann, period(vessel, january)).confirmation_path()
     spare = log_in("boss").post("/vessels", aurora).text_at("id")
     requests: List<(Role, Text, Text, Text)> = [
       (:crew, "GET", "/fields", ""),
@@ -2194,12 +2185,9 @@ fn set_up_customer(name: Str) -> Customer {
   (member, spare, boss) = (sign_up(name), log_in(name), log_in("boss"))
   vessel = set_up_deck_time()
   logged = log_verified(member, period(vessel, january, role: name))
-  _ = member.post("/entries/{logged.text_at("id")}/split", `{"at":"2026-01-16"}`)
-  pending = member.post("/entries", period(vessel, "2026-02-01..2026-02-10"))
-  _ = member.put(
-    "/entries/{pending.text_at("id")}",
-    period(vessel, "2026-02-01..2026-02-20", role: name),
-  )
+  _ = member.post("{logged.path()}/split", `{"at":"2026-01-16"}`)
+  pending = log_entry(member, period(vessel, "2026-02-01..2026-02-10"))
+  _ = member.put(pending.path(), period(vessel, "2026-02-01..2026-02-20", role: name))
   _ = give_role(boss, sign_up("{name}_recruiter"), "recruiter")
   _ = boss.put("/vessels/{vessel}", aurora)
   _ = boss.put("/counters/steady", `{"title":"Steady","min_stint_days":40}`)

@@ -95,28 +95,44 @@ pub fn period(vessel: Str, days: Str, activity: Str = "at_sea", role: Str = "dec
     .finish()
 }
 
-// Returns the id of the later part.
-pub fn split_at(owner: TestClient, id: Str, at: Str) -> Text {
-  owner.post("/entries/{id}/split", json.object().put("at", at).finish()).text_at("entries.1.id")
+// An entry as someone saw it, which is all that a verifier's request says about it.
+pub data Seen { crew: Text, id: Text, revision: Int }
+
+// Takes a reply that shows one entry.
+pub fn seen_in(reply: Reply) -> Seen {
+  Seen { crew: reply.text_at("crew"), id: reply.text_at("id"), revision: reply.int_at("revision") }
 }
 
-// Takes the reply that logged or amended an entry.
-pub fn confirmation_path(logged: Reply) -> Text {
-  "/crew/{logged.text_at("crew")}/entries/{logged.text_at("id")}/confirmation"
+pub fn Seen.at_revision(self, revision: Int) -> Seen { Seen { ..self, revision } }
+pub fn Seen.path(self) -> Text { "/entries/{@id}" }
+pub fn Seen.confirmation_path(self) -> Text { "/crew/{@crew}/entries/{@id}/confirmation" }
+
+pub fn log_entry(owner: TestClient, body: Str) -> Seen { seen_in(owner.post("/entries", body)) }
+
+// Logs an entry, and has Boss confirm it.
+pub fn log_verified(owner: TestClient, body: Str) -> Seen {
+  entry = log_entry(owner, body)
+  expect confirm(log_in("boss"), entry).status() == 200
+  entry
 }
 
-pub fn confirm(verifier: TestClient, logged: Reply) -> Reply {
-  seen = json.object().put("revision", logged.int_at("revision")).finish()
-  verifier.put(confirmation_path(logged), seen)
+// Returns the later part.
+pub fn split_at(owner: TestClient, entry: Seen, at: Str) -> Seen {
+  parts = owner.post("{entry.path()}/split", json.object().put("at", at).finish())
+  Seen { ..entry, id: parts.text_at("entries.1.id"), revision: parts.int_at("entries.1.revision") }
 }
 
-pub fn withdraw(verifier: TestClient, logged: Reply) -> Reply {
-  seen = json.object().put("revision", logged.int_at("revision")).finish()
-  verifier.call("DELETE", confirmation_path(logged), seen)
+pub fn send_as_verifier(verifier: TestClient, method: Str, entry: Seen) -> Reply {
+  body = json.object().put("revision", entry.revision).finish()
+  verifier.call(method, entry.confirmation_path(), body)
 }
 
-pub fn log_verified(member: TestClient, body: Str) -> Reply {
-  confirm(log_in("boss"), member.post("/entries", body))
+pub fn confirm(verifier: TestClient, entry: Seen) -> Reply {
+  send_as_verifier(verifier, "PUT", entry)
+}
+
+pub fn withdraw(verifier: TestClient, entry: Seen) -> Reply {
+  send_as_verifier(verifier, "DELETE", entry)
 }
 
 // Totals and searches
