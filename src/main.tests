@@ -11,11 +11,15 @@ import ./samples { Refit, SmallDay, Stay, Terms }
 import ./scenes/replies {
   conflict_in, describe_entries, describe_runs, describe_unmet, is_refused_for,
 }
+import ./scenes/season {
+  april, commercial, november, october, open_season, open_season_with_changes, private,
+  private_aurora, Season, use_field,
+}
 import ./scenes/steps {
-  Seen, seen_in, log_entry, send_as_verifier, aurora, confirm, date_of, deck_time, deck_totals,
-  give_role, hire, id_of, january, length_field, log_in, log_verified, names_found, period,
-  query_for, register_aurora, restart, rig_field, send_refit, set_up_deck_time, sign_up, split_at,
-  stop_clock, totals_in, withdraw, yacht,
+  define_counter, Seen, seen_in, log_entry, send_as_verifier, aurora, confirm, date_of, deck_time,
+  deck_totals, give_role, hire, id_of, january, length_field, log_in, log_verified, names_found,
+  period, query_for, register_aurora, restart, rig_field, send_refit, set_up_deck_time, sign_up,
+  split_at, stop_clock, totals_in, withdraw, yacht,
 }
 
 with scenarios
@@ -653,24 +657,11 @@ test "a search that can't be read is refused, rather than matching everyone" {
 
 // Query names
 
-// Ann has logged some days on a yacht, and Vera has confirmed them. The counter "all" has no terms,
-// and "large" needs 24 metres.
-data Season { ann: TestClient, vera: TestClient, vessel: Text, confirmed: Seen }
-
-fn open_season(length: Int = 20, days: Str = january) -> Season {
-  (boss, ann, vera) = (log_in("boss"), sign_up("ann"), hire("vera", "verifier"))
-  large = `{"title":"Large","vessel":[{"field":"length","min":24}]}`
-  expect boss.put("/fields/length", length_field).status() == 200
-  expect boss.put("/counters/all", `{"title":"All"}`).status() == 200
-  expect boss.put("/counters/large", large).status() == 200
-  vessel = boss.post("/vessels", yacht(length)).text_at("id")
-  confirmed = seen_in(confirm(vera, log_entry(ann, period(vessel, days))))
-  Season { ann, vera, vessel, confirmed }
-}
-
 test "a misspelled query name is refused" {
   with_server(() => {
-    Season { ann, vera, .. } = open_season()
+    season = open_season()
+    Season { ann, vera, .. } = season
+    _ = season.serve(january)
     for (reply, name) in [
       (vera.get("/candidates?verified=all:1&verifed=all:99"), "verifed"),
       (ann.get("/crew/{id_of(ann)}/totals?date=2026-01-05"), "date"),
@@ -702,8 +693,9 @@ fn names_taken(route: Str) -> List<Text> {
 // This asks the server for its routes, so it covers those that are added later.
 test "every GET route takes its own query names, and refuses any other" {
   with_server(() => {
-    Season { ann, vessel, .. } = open_season()
-    (boss, crew) = (log_in("boss"), id_of(ann))
+    season = open_season()
+    _ = season.serve(january)
+    (boss, crew, vessel) = (log_in("boss"), id_of(season.ann), season.vessel)
     routes = scenarios.served_routes().filter(it => it.0 == "GET" and it.1 != "/healthz")
     expect routes.size >= 11
     for (_, route) in routes {
@@ -757,7 +749,9 @@ test "every GET route takes its own query names, and refuses any other" {
 
 test "a query name is either refused or heeded, however it's written" {
   with_server(() => {
-    ann = open_season().ann
+    season = open_season()
+    ann = season.ann
+    _ = season.serve(january)
     path = "/crew/{id_of(ann)}/totals"
     for query in ["%6Fn=2026-01-05", "&on=2026-01-05&&"] {
       expect ann.get("{path}?{query}").int_at("totals.all.verified") == 5
@@ -780,7 +774,9 @@ test "a query name is either refused or heeded, however it's written" {
 
 test "a misspelled name tells crew nothing about another's log" {
   with_server(() => {
-    (ann, bob) = (open_season().ann, sign_up("bob"))
+    season = open_season()
+    (ann, bob) = (season.ann, sign_up("bob"))
+    _ = season.serve(january)
     for part in ["entries", "totals", "totals/all"] {
       hers = bob.get("/crew/{id_of(ann)}/{part}?date=1")
       nobodys = bob.get("/crew/nobody/{part}?date=1")
@@ -791,8 +787,9 @@ test "a misspelled name tells crew nothing about another's log" {
 
 test "a write with a query is refused, and not done as if it had none" {
   with_server(() => {
-    Season { ann, vessel, .. } = open_season()
-    sue = hire("sue", "staff")
+    season = open_season()
+    Season { ann, sue, vessel, .. } = season
+    _ = season.serve(january)
     dated = sue.put("/vessels/{vessel}?on=2026-06-01", yacht(60))
     expect totals_in(ann, "large") == (0, 0) and is_refused_for("on", dated)
 
@@ -814,8 +811,9 @@ test "a write with a query is refused, and not done as if it had none" {
 
 test "an empty date is refused, and not taken for today" {
   with_server(() => {
-    Season { ann, vessel, .. } = open_season()
-    (sue, log) = (hire("sue", "staff"), "/crew/{id_of(ann)}")
+    season = open_season()
+    _ = season.serve(january)
+    (sue, vessel, log) = (season.sue, season.vessel, "/crew/{id_of(season.ann)}")
     for start_of_query in [
       "/vessels?",
       "/vessels/{vessel}?",
@@ -836,7 +834,8 @@ test "an empty date is refused, and not taken for today" {
 // A request for each route that writes, with its least role. They succeed if they're sent in order.
 fn Season.writes(self) -> List<(Role?, Text, Text, Text)> {
   spare = "/vessels/{log_in("boss").post("/vessels", yacht(30)).text_at("id")}"
-  (entry, member) = (@confirmed.path(), "/members/{id_of(sign_up("bob"))}")
+  confirmed = @serve(january)
+  (entry, member) = (confirmed.path(), "/members/{id_of(sign_up("bob"))}")
   zed = `{"name":"zed","password":"zed password"}`
   [
     (none, "POST", "/join", zed),
@@ -844,8 +843,8 @@ fn Season.writes(self) -> List<(Role?, Text, Text, Text)> {
     (:crew, "POST", "/entries", period(@vessel, january)),
     (:crew, "POST", "{entry}/split", `{"at":"2026-01-16"}`),
     (:crew, "PUT", entry, period(@vessel, january, role: "cook")),
-    (:verifier, "PUT", @confirmed.confirmation_path(), `{"revision":3}`),
-    (:verifier, "DELETE", @confirmed.confirmation_path(), `{"revision":3}`),
+    (:verifier, "PUT", confirmed.confirmation_path(), `{"revision":3}`),
+    (:verifier, "DELETE", confirmed.confirmation_path(), `{"revision":3}`),
     (:crew, "DELETE", entry, ""),
     (:staff, "PUT", "/fields/beam", length_field),
     (:staff, "DELETE", "/fields/beam", ""),
@@ -866,7 +865,7 @@ fn Season.writes(self) -> List<(Role?, Text, Text, Text)> {
 test "every write refuses any query, after a 401 or a role's 403, and changes nothing" {
   with_server(() => {
     (boss, season) = (log_in("boss"), open_season())
-    var by_role = [season.ann, hire("rae", "recruiter"), season.vera, hire("sue", "staff")]
+    var by_role = [season.ann, hire("rae", "recruiter"), season.vera, season.sue]
     reads = ["members", "fields", "counters", "vessels", "crew/{id_of(season.ann)}/entries"]
     writes = season.writes()
 
@@ -897,10 +896,11 @@ test "every write refuses any query, after a 401 or a role's 403, and changes no
 
 // Withdrawals
 
-// Returns January's 1st, its 2nd to 15th and the rest, as they are once it's split.
+// Ann has January confirmed, and then splits it. Returns its 1st, its 2nd to 15th and the rest.
 fn Season.split_in_three(self) -> (Seen, Seen, Seen) {
-  second = split_at(@ann, @confirmed, "2026-01-02")
-  (@confirmed.at_revision(2), second.at_revision(2), split_at(@ann, second, "2026-01-16"))
+  whole = @serve(january)
+  second = split_at(@ann, whole, "2026-01-02")
+  (whole.at_revision(2), second.at_revision(2), split_at(@ann, second, "2026-01-16"))
 }
 
 test "a withdrawal reaches the parts that were split off" {
@@ -942,13 +942,13 @@ test "an entry that was confirmed separately keeps its confirmation, even from t
   with_server(() => {
     stop_clock()
     season = open_season()
-    logged = log_entry(season.ann, period(season.vessel, "2026-02-01..2026-02-28"))
-    expect confirm(season.vera, logged).status() == 200
-    log = season.log()
+    first = season.serve(january)
+    _ = season.serve("2026-02-01..2026-02-28")
+    log = season.entries()
     expect log.json_at("entries.0.confirmation") == log.json_at("entries.1.confirmation")
 
     restart()
-    expect withdraw(season.vera, season.confirmed).json_at("also_withdrawn") == "[]"
+    expect withdraw(season.vera, first).json_at("also_withdrawn") == "[]"
     expect totals_in(season.ann, "all") == (28, 31)
   })
 }
@@ -966,12 +966,10 @@ test "a split that races a withdrawal can't keep a part verified" {
   })
 }
 
-fn Season.log(self) -> Reply { @ann.get("/crew/{id_of(@ann)}/entries") }
-
 test "a withdrawal from a part that has no confirmation is refused" {
   with_server(() => {
-    season = open_season(days: "2026-01-01..2026-01-10")
-    (ann, first) = (season.ann, season.confirmed)
+    season = open_season()
+    (ann, first) = (season.ann, season.serve("2026-01-01..2026-01-10"))
     second = split_at(ann, first, "2026-01-02")
     as_cook = period(season.vessel, "2026-01-01..2026-01-01", role: "cook")
     amended = ann.put(first.path(), as_cook)
@@ -981,7 +979,8 @@ test "a withdrawal from a part that has no confirmation is refused" {
     refused = withdraw(season.vera, first.at_revision(3))
     expect conflict_in(refused) == "not_confirmed"
     expect refused.text_at("message").contains("may still be verified")
-    expect season.log().json_at("entries.0") == amended.body and not amended.contains("withdrawal")
+    expect season.entries().json_at("entries.0") == amended.body
+      and not amended.contains("withdrawal")
     expect totals_in(ann, "all") == (9, 1)
 
     expect withdraw(season.vera, second).json_at("also_withdrawn") == "[]"
@@ -991,8 +990,9 @@ test "a withdrawal from a part that has no confirmation is refused" {
 
 test "a withdrawal isn't undone by a confirmation that's sent again" {
   with_server(() => {
-    season = open_season(days: "2026-02-01..2026-02-28")
-    (Season { ann, vera, confirmed, .. }, vic) = (season, hire("vic", "verifier"))
+    season = open_season()
+    (Season { ann, vera, .. }, vic) = (season, hire("vic", "verifier"))
+    confirmed = season.serve("2026-02-01..2026-02-28")
     vic_with_key = vic.with_header("idempotency-key", "once")
     withdrawn = withdraw(vic_with_key, confirmed)
     expect withdrawn.status() == 200 and withdraw(vic_with_key, confirmed).body == withdrawn.body
@@ -1004,7 +1004,7 @@ test "a withdrawal isn't undone by a confirmation that's sent again" {
     expect withdrawn.text_at("withdrawal.verifier") == id_of(vic)
     expect withdrawn.text_at("withdrawal.name") == "vic"
     expect withdrawn.is_time_near("withdrawal.at", 0s)
-    for list in [vera.get("/unverified"), season.log()] {
+    for list in [vera.get("/unverified"), season.entries()] {
       expect list.int_at("entries.0.revision") == 2
       expect list.json_at("entries.0.withdrawal") == withdrawn.json_at("withdrawal")
     }
@@ -1018,13 +1018,13 @@ test "a withdrawal isn't undone by a confirmation that's sent again" {
 
 test "each part shows its withdrawal until that part is confirmed" {
   with_server(() => {
-    season = open_season(days: "2026-03-01..2026-03-31")
-    (Season { ann, vera, vessel, confirmed }, vic) = (season, hire("vic", "verifier"))
-    _ = confirm(vera, log_entry(ann, period(vessel, "2026-04-01..2026-04-30")))
-    first = confirmed
+    season = open_season()
+    (Season { ann, vera, vessel, .. }, vic) = (season, hire("vic", "verifier"))
+    first = season.serve("2026-03-01..2026-03-31")
+    _ = season.serve("2026-04-01..2026-04-30")
     second = split_at(ann, first, "2026-03-16")
     expect withdraw(vic, first.at_revision(2)).status() == 200
-    expect describe_entries(season.log())
+    expect describe_entries(season.entries())
       == ["2026-03-01 3 vic", "2026-04-01 1 -", "2026-03-16 2 vic"]
     expect totals_in(ann, "all") == (30, 31)
 
@@ -1035,7 +1035,7 @@ test "each part shows its withdrawal until that part is confirmed" {
 
     third = Seen { ..second, id: parts.text_at("entries.1.id"), revision: 1 }
     expect confirm(vera, third).status() == 200
-    expect describe_entries(season.log())
+    expect describe_entries(season.entries())
       == ["2026-03-01 4 vic", "2026-04-01 1 -", "2026-03-16 3 vic", "2026-03-21 1 -"]
     expect totals_in(ann, "all") == (41, 20)
 
@@ -1051,8 +1051,10 @@ test "each part shows its withdrawal until that part is confirmed" {
 test "nobody changes the values of a vessel that they have a verified entry on" {
   role = each("staff", "admin")
   with_server(() => {
-    Season { vera, vessel, .. } = open_season()
-    (stan, sue, path) = (hire("stan", role), hire("sue", "staff"), "/vessels/{vessel}")
+    season = open_season()
+    Season { vera, sue, vessel, .. } = season
+    _ = season.serve(january)
+    (stan, path) = (hire("stan", role), season.vessel_path())
     expect sue.put("/fields/rig", rig_field).status() == 200
     confirmed = seen_in(confirm(vera, log_entry(stan, period(vessel, january))))
     emptied = `{"name":"Aurora","values":{}}`
@@ -1089,8 +1091,10 @@ test "verified time stops a correction only to that vessel, and only if a value 
 
 test "renaming a vessel keeps its starting values" {
   with_server(() => {
-    Season { ann, vera, vessel, .. } = open_season(length: 54)
-    (sue, stan, path) = (hire("sue", "staff"), hire("stan", "staff"), "/vessels/{vessel}")
+    season = open_season(yacht(54))
+    Season { ann, vera, sue, vessel } = season
+    _ = season.serve(january)
+    (stan, path) = (hire("stan", "staff"), season.vessel_path())
     changes = sue.put("{path}/changes/2026-06-01", `{"values":{"length":56}}`).json_at("changes")
     expect confirm(vera, log_entry(stan, period(vessel, january))).status() == 200
 
@@ -1141,76 +1145,28 @@ test "a vessel's starting values are the last that were sent as such" (edits: Ve
 
 // A vessel's changes
 
-const use_field = `{"title":"Use","choices":["private","commercial"]}`
-const private_aurora = `{"name":"Aurora","values":{"length":48,"use":"private"}}`
-const commercial = `{"values":{"use":"commercial"}}`
-const private = `{"values":{"use":"private"}}`
-
-// Three changes, each with its date.
-const april: (Text, Text) = ("2025-04-01", commercial)
-const october: (Text, Text) = ("2025-10-01", `{"values":{"length":52}}`)
-const november: (Text, Text) = ("2025-11-01", private)
-
-// Aurora starts as a private yacht of 48 metres. Ann has logged all of 2025 on it, which Vera has
-// confirmed. The counter "all" has no terms, "charter" needs commercial use, "large" needs 50
-// metres, and "both" needs both.
-data Year { ann: TestClient, vera: TestClient, sue: TestClient, vessel: Text, entry: Seen }
-
-fn open_year(changes: [(Text, Text)]) -> Year {
-  (ann, vera, sue) = (sign_up("ann"), hire("vera", "verifier"), hire("sue", "staff"))
-  expect sue.put("/fields/length", length_field).status() == 200
-  expect sue.put("/fields/use", use_field).status() == 200
-  (large, charter) = (`{"field":"length","min":50}`, `{"field":"use","one_of":["commercial"]}`)
-  counters: List<(Text, Text)> = [
-    ("all", ""),
-    ("charter", charter),
-    ("large", large),
-    ("both", "{large},{charter}"),
-  ]
-  for (key, conditions) in counters {
-    expect sue.put("/counters/{key}", "\{\"title\":\"C\",\"vessel\":[{conditions}]}").status()
-      == 200
-  }
-
-  vessel = sue.post("/vessels", private_aurora).text_at("id")
-  confirmed = seen_in(confirm(vera, log_entry(ann, period(vessel, "2025-01-01..2025-12-31"))))
-  year = Year { ann, vera, sue, vessel, entry: confirmed }
-  for (date, body) in changes { year.record(date, body) }
-  year
-}
-
-fn Year.path(self) -> Text { "/vessels/{@vessel}" }
-fn Year.change_path(self, date: Str) -> Text { "{@path()}/changes/{date}" }
-
-fn Year.record(self, date: Str, body: Str) {
-  expect @sue.put(@change_path(date), body).status() == 200
-}
-
-fn Year.change_dates(self) -> List<Text> {
-  json.parse(@ann.get(@path()).body).at("changes").items().map(it => it.at("from").text())
-}
-
-fn Year.account(self, key: Str, query: Str = "") -> Reply {
-  @ann.get("/crew/{id_of(@ann)}/totals/{key}?{query}")
+fn Season.change_dates(self) -> List<Text> {
+  json.parse(@ann.get(@vessel_path()).body).at("changes").items().map(it => it.at("from").text())
 }
 
 test "changes are listed by date, and outlast a crash and a correction" {
   with_server(() => {
-    year = open_year([november, april, october])
+    season = open_season_with_changes([november, april, october])
     restart()
-    expect year.change_dates() == ["2025-04-01", "2025-10-01", "2025-11-01"]
-    changes = year.ann.get(year.path()).json_at("changes")
+    expect season.change_dates() == ["2025-04-01", "2025-10-01", "2025-11-01"]
+    changes = season.ann.get(season.vessel_path()).json_at("changes")
     expect changes.starts_with(`[{"from":"2025-04-01","values":{"use":"commercial"},"cleared":[]},`)
-    expect year.sue.put(year.path(), yacht(50)).json_at("changes") == changes
-    expect year.ann.get(year.path()).json_at("changes") == changes
-    expect not year.ann.get("/vessels").contains("changes")
-    expect year.sue.post("/vessels", private_aurora).json_at("changes") == "[]"
+    expect season.sue.put(season.vessel_path(), yacht(50)).json_at("changes") == changes
+    expect season.ann.get(season.vessel_path()).json_at("changes") == changes
+    expect not season.ann.get("/vessels").contains("changes")
+    expect season.sue.post("/vessels", private_aurora).json_at("changes") == "[]"
   })
 }
 
 test "a vessel is shown with its values today, or on the date that's asked for" {
   with_server(() => {
-    year = open_year([november, april, october, ("2025-07-01", `{"cleared":["length"]}`)])
+    season =
+      open_season_with_changes([november, april, october, ("2025-07-01", `{"cleared":["length"]}`)])
     todays = `{"length":52.00,"use":"private"}`
     for (on, values) in [
       ("0000-01-01", `{"length":48.00,"use":"private"}`),
@@ -1221,29 +1177,29 @@ test "a vessel is shown with its values today, or on the date that's asked for" 
       ("9999-12-31", todays),
       ("", todays),
     ] {
-      expect year.ann.get("{year.path()}{query_for(on)}").json_at("values_on") == values
-      expect year.ann.get("/vessels{query_for(on)}").json_at("vessels.0.values_on") == values
+      expect season.ann.get("{season.vessel_path()}{query_for(on)}").json_at("values_on") == values
+      expect season.ann.get("/vessels{query_for(on)}").json_at("vessels.0.values_on") == values
     }
 
-    expect year.ann.get("{year.path()}?on=2025-02-30").status() == 400
-    expect year.sue.put(year.path(), private_aurora).json_at("values_on") == todays
-    expect year.sue.put(year.change_path("2027-03-01"), commercial).text_at("values_on.use")
+    expect season.ann.get("{season.vessel_path()}?on=2025-02-30").status() == 400
+    expect season.sue.put(season.vessel_path(), private_aurora).json_at("values_on") == todays
+    expect season.sue.put(season.change_path("2027-03-01"), commercial).text_at("values_on.use")
       == "commercial"
-    expect year.sue.post("/vessels", yacht(20)).json_at("values_on") == `{"length":20.00}`
+    expect season.sue.post("/vessels", yacht(20)).json_at("values_on") == `{"length":20.00}`
   })
 }
 
 test "a change is replaced whole, and deleted once" {
   with_server(() => {
-    year = open_year([april, october])
-    (sue, path) = (year.sue, year.change_path("2025-04-01"))
+    season = open_season_with_changes([april, october])
+    (sue, path) = (season.sue, season.change_path("2025-04-01"))
     expect sue.put(path, `{"cleared":["use","length","use"]}`).json_at("changes.0")
       == `{"from":"2025-04-01","values":{},"cleared":["use","length"]}`
-    expect year.change_dates() == ["2025-04-01", "2025-10-01"]
+    expect season.change_dates() == ["2025-04-01", "2025-10-01"]
     expect sue.delete(path).status() == 204
-    expect year.change_dates() == ["2025-10-01"]
+    expect season.change_dates() == ["2025-10-01"]
     for date in ["2025-04-01", "1899-12-31", "2025-02-30"] {
-      expect sue.delete(year.change_path(date)).status() == 404
+      expect sue.delete(season.change_path(date)).status() == 404
     }
 
     expect sue.put("/vessels/unknown/changes/2025-04-01", commercial).status() == 404
@@ -1253,9 +1209,9 @@ test "a change is replaced whole, and deleted once" {
 
 test "a change with a bad date, or that doesn't fit the fields, isn't saved" {
   with_server(() => {
-    year = open_year([])
-    expect year.sue.put(year.change_path("2025-04-01"), `{}`).status() == 400
-    expect year.sue.put(year.change_path("2025-04-01"), `{"values":{},"cleared":[]}`).status()
+    season = open_season_with_changes([])
+    expect season.sue.put(season.change_path("2025-04-01"), `{}`).status() == 400
+    expect season.sue.put(season.change_path("2025-04-01"), `{"values":{},"cleared":[]}`).status()
       == 400
     for (date, body, field) in [
       ("1899-12-31", commercial, "date"),
@@ -1266,35 +1222,35 @@ test "a change with a bad date, or that doesn't fit the fields, isn't saved" {
       ("2025-04-01", `{"values":{"length":"long"}}`, "values.length"),
       ("2025-04-01", `{"values":{"beam":9}}`, "values.beam"),
     ] {
-      reply = year.sue.put(year.change_path(date), body)
+      reply = season.sue.put(season.change_path(date), body)
       expect is_refused_for(field, reply)
     }
 
     for name in ["changes", "history"] {
-      expect year.sue.put(year.path(), "\{\"name\":\"A\",\"{name}\":[]}").status() == 400
+      expect season.sue.put(season.vessel_path(), "\{\"name\":\"A\",\"{name}\":[]}").status() == 400
     }
 
-    expect year.change_dates().is_empty()
-    for date in ["1900-01-01", "2027-03-01"] { year.record(date, commercial) }
+    expect season.change_dates().is_empty()
+    for date in ["1900-01-01", "2027-03-01"] { season.record(date, commercial) }
   })
 }
 
 test "a field or a choice that a change names is in use" {
   with_server(() => {
-    year = open_year([])
-    (sue, flag) = (year.sue, `{"title":"Flag","choices":["malta","cayman"]}`)
+    season = open_season_with_changes([])
+    (sue, flag) = (season.sue, `{"title":"Flag","choices":["malta","cayman"]}`)
     without_malta = flag.replace(`"malta",`, "")
     expect sue.put("/fields/flag", flag).status() == 200
-    year.record("2025-06-01", `{"values":{"flag":"malta"}}`)
+    season.record("2025-06-01", `{"values":{"flag":"malta"}}`)
     expect sue.delete("/fields/flag").status() == 409
     expect sue.put("/fields/flag", without_malta).status() == 409
 
-    year.record("2025-06-01", `{"cleared":["flag"]}`)
+    season.record("2025-06-01", `{"cleared":["flag"]}`)
     expect sue.put("/fields/flag", without_malta).status() == 200
     expect sue.put("/fields/flag", `{"title":"Flag, as a number"}`).status() == 409
     expect sue.delete("/fields/flag").status() == 409
 
-    expect sue.delete(year.change_path("2025-06-01")).status() == 204
+    expect sue.delete(season.change_path("2025-06-01")).status() == 204
     expect sue.delete("/fields/flag").status() == 204
   })
 }
@@ -1314,42 +1270,43 @@ test "deleting a vessel deletes its changes, which frees their fields" {
 
 test "a vessel with 100 changes takes no more, but one of them can be replaced" {
   with_server(() => {
-    year = open_year([])
+    season = open_season_with_changes([])
     first = (Date.parse("2025-01-01") else panic("that's a date")).day_number()
     for i in 0..100 {
-      year.record(date_of(first + i), if i % 2 == 0 { commercial } else { private })
+      season.record(date_of(first + i), if i % 2 == 0 { commercial } else { private })
     }
 
-    expect year.sue.put(year.change_path("2025-04-11"), commercial).status() == 409
-    runs = describe_runs(year.account("charter", "limit=200"))
+    expect season.sue.put(season.change_path("2025-04-11"), commercial).status() == 409
+    runs = describe_runs(season.account("charter", "limit=200"))
     expect runs.size == 100 and runs[99] == "2025-04-10 266 not_qualifying"
-    expect totals_in(year.ann, "charter") == (50, 0)
+    expect totals_in(season.ann, "charter") == (50, 0)
 
-    year.record("2025-04-10", commercial)
-    expect totals_in(year.ann, "charter") == (316, 0)
-    expect year.change_dates().size == 100
+    season.record("2025-04-10", commercial)
+    expect totals_in(season.ann, "charter") == (316, 0)
+    expect season.change_dates().size == 100
   })
 }
 
 test "changes and a correction that are sent together are all kept" {
   with_server(() => {
-    (year, changes) = (open_year([]), [april, october, november])
+    (season, changes) = (open_season_with_changes([]), [april, october, november])
     statuses = simulate(only: [], () => tasks.map_index(4, i => {
-      (date, body) = changes.get(i) else return year.sue.put(year.path(), yacht(50)).status()
-      year.sue.put(year.change_path(date), body).status()
+      (date, body) =
+        changes.get(i) else return season.sue.put(season.vessel_path(), yacht(50)).status()
+      season.sue.put(season.change_path(date), body).status()
     }))
 
     expect statuses == [200, 200, 200, 200]
-    expect year.change_dates() == ["2025-04-01", "2025-10-01", "2025-11-01"]
-    expect year.ann.get(year.path()).json_at("values") == `{"length":50.00}`
+    expect season.change_dates() == ["2025-04-01", "2025-10-01", "2025-11-01"]
+    expect season.ann.get(season.vessel_path()).json_at("values") == `{"length":50.00}`
   })
 }
 
 test "an entry counts on just the days when its vessel qualified" {
   with_server(() => {
-    year = open_year([april])
-    (ann, vera, bob) = (year.ann, year.vera, sign_up("bob"))
-    logged = log_entry(bob, period(year.vessel, "2022-01-01..2023-12-31"))
+    season = open_season_with_changes([april])
+    (ann, vera, bob) = (season.ann, season.vera, sign_up("bob"))
+    logged = log_entry(bob, period(season.vessel, "2022-01-01..2023-12-31"))
     expect confirm(vera, logged).status() == 200
     for _ in 0..2 {
       expect totals_in(ann, "charter") == (275, 0) and totals_in(ann, "all") == (365, 0)
@@ -1368,52 +1325,56 @@ test "an entry counts on just the days when its vessel qualified" {
   })
 }
 
-fn Year.four_totals(self) -> List<(Int, Int)> {
+fn Season.first_id(self) -> Text { @entries().text_at("entries.0.id") }
+
+fn Season.four_totals(self) -> List<(Int, Int)> {
   ["all", "charter", "large", "both"].map(key => totals_in(@ann, key))
 }
 
 test "a day has to meet all conditions at once, however the entry is split" {
   with_server(() => {
-    year = open_year([november, april, october])
+    season = open_season_with_changes([november, april, october])
     expected = [(365, 0), (214, 0), (92, 0), (31, 0)]
-    expect year.four_totals() == expected
-    expect describe_runs(year.account("all")) == ["2025-01-01 365 verified"]
-    expect year.account("charter").int_at("runs.size") == 3
+    expect season.four_totals() == expected
+    expect describe_runs(season.account("all")) == ["2025-01-01 365 verified"]
+    expect season.account("charter").int_at("runs.size") == 3
 
-    var parts: List<Seen> = [year.entry]
+    var parts: List<Seen> = [Seen { crew: id_of(season.ann), id: season.first_id(), revision: 1 }]
     for at in ["2025-03-31", "2025-04-01", "2025-10-15"] {
-      parts.push(split_at(year.ann, parts[parts.size - 1], at))
-      expect year.four_totals() == expected
+      parts.push(split_at(season.ann, parts[parts.size - 1], at))
+      expect season.four_totals() == expected
     }
 
-    unmet_terms = year.account("charter").json_at("unmet_terms")
+    unmet_terms = season.account("charter").json_at("unmet_terms")
     expect parts.map(part => unmet_terms.contains(part.id)) == [true, true, false, true]
   })
 }
 
 test "totals follow a correction, and a change that's cleared, replaced or deleted" {
   with_server(() => {
-    year = open_year([april, october])
-    (ann, sue) = (year.ann, year.sue)
-    expect sue.put(year.path(), private_aurora.replace("48", "50")).int_at("changes.size") == 2
+    season = open_season_with_changes([april, october])
+    (ann, sue) = (season.ann, season.sue)
+    expect sue.put(season.vessel_path(), private_aurora.replace("48", "50")).int_at("changes.size")
+      == 2
     expect totals_in(ann, "large") == (365, 0)
-    year.record("2025-07-01", `{"cleared":["length"]}`)
+    season.record("2025-07-01", `{"cleared":["length"]}`)
     expect totals_in(ann, "large") == (273, 0)
-    expect ann.get("{year.path()}?on=2025-08-01").json_at("values_on") == `{"use":"commercial"}`
+    expect ann.get("{season.vessel_path()}?on=2025-08-01").json_at("values_on")
+      == `{"use":"commercial"}`
 
-    year.record("2025-04-01", `{"values":{"length":49}}`)
+    season.record("2025-04-01", `{"values":{"length":49}}`)
     expect totals_in(ann, "charter") == (0, 0) and totals_in(ann, "large") == (182, 0)
-    expect sue.delete(year.change_path("2025-04-01")).status() == 204
+    expect sue.delete(season.change_path("2025-04-01")).status() == 204
     expect totals_in(ann, "large") == (273, 0)
-    expect sue.delete(year.change_path("2025-04-01")).status() == 404
+    expect sue.delete(season.change_path("2025-04-01")).status() == 404
   })
 }
 
 test "each run names the terms that fail on its days, on any size of page" {
   with_server(() => {
-    year = open_year([november, april, october])
-    account = year.account("both")
-    expect account.json_at("unmet_terms.{year.entry.id}") == `["vessel.length","vessel.use"]`
+    season = open_season_with_changes([november, april, october])
+    account = season.account("both")
+    expect account.json_at("unmet_terms.{season.first_id()}") == `["vessel.length","vessel.use"]`
     expect describe_runs(account) == [
       "2025-01-01 90 not_qualifying",
       "2025-04-01 183 not_qualifying",
@@ -1425,14 +1386,14 @@ test "each run names the terms that fail on its days, on any size of page" {
 
     var from = ""
     for at in 0..4 {
-      page = year.account("both", "limit=1&from={from}")
+      page = season.account("both", "limit=1&from={from}")
       expect page.json_at("runs") == "[{account.json_at("runs.{at}")}]"
       expect page.json_at("unmet_terms") == account.json_at("unmet_terms")
       expect page.contains("next") == (at < 3)
       if at < 3 { from = page.text_at("next") }
     }
 
-    early = year.account("both", "on=2024-12-31")
+    early = season.account("both", "on=2024-12-31")
     expect describe_runs(early).all(run => run.ends_with("after_date"))
     expect describe_unmet(early) == describe_unmet(account)
   })
@@ -1440,18 +1401,19 @@ test "each run names the terms that fail on its days, on any size of page" {
 
 test "a term is named once, in the counter's order and not in the order of failing" {
   with_server(() => {
-    year = open_year([("2025-04-01", `{"values":{"length":70,"use":"commercial"}}`)])
+    season =
+      open_season_with_changes([("2025-04-01", `{"values":{"length":70,"use":"commercial"}}`)])
     odd = """
       \{"title":"C","roles":["deckhand"],"activities":["at_sea"],"vessel":[\{"field":"length","min":1},
       \{"field":"use","one_of":["commercial"]},\{"field":"length","max":60},\{"field":"length","max":65}]}
       """
-    expect year.sue.put("/counters/odd", odd).status() == 200
-    _ = year.ann.post("/entries", period(year.vessel, "2025-03-31..2025-04-01", "in_port"))
-    _ = year.ann.post("/entries", period(year.vessel, "2025-03-31..2025-04-01", role: "cook"))
-    year.record("2025-12-01", private)
+    expect season.sue.put("/counters/odd", odd).status() == 200
+    _ = season.ann.post("/entries", period(season.vessel, "2025-03-31..2025-04-01", "in_port"))
+    _ = season.ann.post("/entries", period(season.vessel, "2025-03-31..2025-04-01", role: "cook"))
+    season.record("2025-12-01", private)
 
-    account = year.account("odd")
-    expect account.json_at("unmet_terms.{year.entry.id}") == `["vessel.length","vessel.use"]`
+    account = season.account("odd")
+    expect account.json_at("unmet_terms.{season.first_id()}") == `["vessel.length","vessel.use"]`
     expect describe_unmet(account) == [
       "vessel.use",
       "role activity vessel.use",
@@ -1464,31 +1426,32 @@ test "a term is named once, in the counter's order and not in the order of faili
 
 test "a run ends where only its counted entry changes" {
   with_server(() => {
-    year = open_year([april])
-    other = year.sue.post("/vessels", private_aurora.replace("private", "commercial")).text_at("id")
-    expect year.sue.put("/vessels/{other}/changes/2025-04-01", private).status() == 200
-    twin = log_verified(year.ann, period(other, "2025-01-01..2025-12-31")).id
+    season = open_season_with_changes([april])
+    other =
+      season.sue.post("/vessels", private_aurora.replace("private", "commercial")).text_at("id")
+    expect season.sue.put("/vessels/{other}/changes/2025-04-01", private).status() == 200
+    twin = log_verified(season.ann, period(other, "2025-01-01..2025-12-31")).id
 
-    account = year.account("charter")
+    account = season.account("charter")
     expect describe_runs(account) == ["2025-01-01 90 verified", "2025-04-01 275 verified"]
     expect describe_unmet(account) == ["vessel.use", "vessel.use"]
     expect account.text_at("runs.0.counted_entry") == twin
-    expect account.text_at("runs.1.counted_entry") == year.entry.id
+    expect account.text_at("runs.1.counted_entry") == season.first_id()
   })
 }
 
 test "a cap and a shipyard limit are filled only by the days that qualify" {
   with_server(() => {
-    (year, bob) = (open_year([april]), sign_up("bob"))
-    borealis = year.sue.post("/vessels", `{"name":"Borealis","values":{"use":"commercial"}}`)
-    refit = log_entry(bob, period(year.vessel, "2025-03-01..2025-04-30", "shipyard"))
-    expect confirm(year.vera, refit).status() == 200
+    (season, bob) = (open_season_with_changes([april]), sign_up("bob"))
+    borealis = season.sue.post("/vessels", `{"name":"Borealis","values":{"use":"commercial"}}`)
+    refit = log_entry(bob, period(season.vessel, "2025-03-01..2025-04-30", "shipyard"))
+    expect confirm(season.vera, refit).status() == 200
     _ = bob.post("/entries", period(borealis.text_at("id"), "2025-03-22..2025-04-05"))
     limited = """
       \{"title":"C","vessel":[\{"field":"use","one_of":["commercial"]}],
       "shipyard_limit_days":20,"cap_days":28}
       """
-    expect year.sue.put("/counters/limited", limited).status() == 200
+    expect season.sue.put("/counters/limited", limited).status() == 200
 
     expect totals_in(bob, "limited") == (20, 8)
     account = bob.get("/crew/{id_of(bob)}/totals/limited")
@@ -1507,169 +1470,130 @@ test "a cap and a shipyard limit are filled only by the days that qualify" {
 test "nobody saves or deletes a change that's dated on or before their last verified day" {
   role = each("staff", "admin")
   with_server(() => {
-    (year, stan) = (open_year([april]), hire("stan", role))
+    (season, stan) = (open_season_with_changes([april]), hire("stan", role))
     for days in ["2025-03-01..2025-04-30", "2024-01-01..2024-01-31"] {
-      expect confirm(year.vera, log_entry(stan, period(year.vessel, days))).status() == 200
+      expect confirm(season.vera, log_entry(stan, period(season.vessel, days))).status() == 200
     }
 
     for date in ["2024-06-01", "2025-03-01", "2025-04-01", "2025-04-30"] {
-      expect stan.put(year.change_path(date), private).status() == 403
+      expect stan.put(season.change_path(date), private).status() == 403
     }
 
-    expect stan.delete(year.change_path("2025-04-01")).status() == 403
-    expect stan.delete(year.change_path("2025-04-02")).status() == 404
-    expect stan.put(year.path(), private_aurora.replace("private", "commercial")).status() == 403
-    expect stan.put(year.path(), private_aurora.replace("Aurora", "Dawn")).status() == 200
+    expect stan.delete(season.change_path("2025-04-01")).status() == 403
+    expect stan.delete(season.change_path("2025-04-02")).status() == 404
+    expect stan.put(season.vessel_path(), private_aurora.replace("private", "commercial")).status()
+      == 403
+    expect stan.put(season.vessel_path(), private_aurora.replace("Aurora", "Dawn")).status() == 200
     expect totals_in(stan, "charter") == (30, 0)
 
     // Neither unverified time nor time on another vessel stands in the way.
     other = stan.post("/vessels", private_aurora).text_at("id")
-    expect confirm(year.vera, log_entry(stan, period(other, january))).status() == 200
-    expect stan.post("/entries", period(year.vessel, january)).status() == 201
-    may = year.change_path("2025-05-01")
+    expect confirm(season.vera, log_entry(stan, period(other, january))).status() == 200
+    expect stan.post("/entries", period(season.vessel, january)).status() == 201
+    may = season.change_path("2025-05-01")
     expect stan.put(may, private).status() == 200
-    expect totals_in(stan, "charter") == (30, 0) and totals_in(year.ann, "charter") == (30, 0)
+    expect totals_in(stan, "charter") == (30, 0) and totals_in(season.ann, "charter") == (30, 0)
 
-    expect year.vera.put(may, private).status() == 403 and year.vera.delete(may).status() == 403
+    expect season.vera.put(may, private).status() == 403 and season.vera.delete(may).status() == 403
     expect stan.delete(may).status() == 204
   })
 }
 
 // Short stints
 
-// Aurora and Borealis both start as commercial. The counter "all" has no terms, and "steady" has
-// only a minimum stint of 14 days.
-data Career { ann: TestClient, boss: TestClient, aurora: Text, borealis: Text }
-
-fn open_career() -> Career {
-  (ann, boss) = (sign_up("ann"), log_in("boss"))
-  expect boss.put("/fields/use", use_field).status() == 200
-  ids = ["Aurora", "Borealis"].map(name => {
-    boss.post("/vessels", "\{\"name\":\"{name}\",\"values\":\{\"use\":\"commercial\"}}")
-      .text_at("id")
-  })
-
-  career = Career { ann, boss, aurora: ids[0], borealis: ids[1] }
-  expect boss.put("/counters/all", `{"title":"C"}`).status() == 200
-  expect career.define("steady", `"min_stint_days":14`).status() == 200
-  career
-}
-
-fn Career.define(self, key: Str, terms: Str) -> Reply {
-  @boss.put("/counters/{key}", "\{\"title\":\"C\",{terms}}")
-}
-
 test "a minimum stint is a whole number of at least 1, and is shown when it's set" {
   with_server(() => {
-    career = open_career()
+    boss = log_in("boss")
+    expect define_counter(boss, "steady", `"min_stint_days":14`).status() == 200
     for minimum in ["0", "-1", "1.5", `"14"`, "true", "[14]", "9223372036854775808"] {
       for key in ["steady", "odd"] {
-        reply = career.define(key, "\"min_stint_days\":{minimum}")
+        reply = define_counter(boss, key, "\"min_stint_days\":{minimum}")
         expect is_refused_for("min_stint_days", reply)
       }
     }
 
-    expect career.define("all", `"min_stint_days":null`).status() == 200
+    expect define_counter(boss, "all", `"min_stint_days":null`).status() == 200
     restart()
-    expect career.ann.get("/counters").json_at("counters")
+    expect sign_up("ann").get("/counters").json_at("counters")
       == `{"all":{"title":"C","vessel":[]},"steady":{"title":"C","vessel":[],"min_stint_days":14}}`
   })
 }
 
-// Ann logs an entry in 2025, and `days` is as in "01-01..01-13".
-fn Career.log(
-  self,
-  vessel: Str,
-  days: Str,
-  activity: Str = "at_sea",
-  role: Str = "deckhand",
-) -> Seen {
-  log_entry(@ann, period(vessel, "2025-{days[..5]}..2025-{days[7..]}", activity, role))
-}
-
-// The same, and it's confirmed. Returns its id.
-fn Career.serve(
-  self,
-  vessel: Str,
-  days: Str,
-  activity: Str = "at_sea",
-  role: Str = "deckhand",
-) -> Seen {
-  seen_in(confirm(@boss, @log(vessel, days, activity, role)))
-}
-
-fn Career.account(self, key: Str) -> Reply { @ann.get("/crew/{id_of(@ann)}/totals/{key}") }
-
 test "a stint counts only if it's as long as the minimum, in totals, accounts and searches" {
   with_server(() => {
-    career = open_career()
-    short = career.serve(career.aurora, "01-01..01-13")
-    _ = career.serve(career.aurora, "03-01..03-14")
+    season = open_season()
+    short = season.serve("2025-01-01..2025-01-13")
+    _ = season.serve("2025-03-01..2025-03-14")
     for _ in 0..2 {
-      expect totals_in(career.ann, "all") == (27, 0) and totals_in(career.ann, "steady") == (14, 0)
+      expect totals_in(season.ann, "all") == (27, 0) and totals_in(season.ann, "steady") == (14, 0)
       restart()
     }
 
-    account = career.account("steady")
+    account = season.account("steady")
     expect describe_runs(account) == ["2025-01-01 13 not_qualifying", "2025-03-01 14 verified"]
     expect describe_unmet(account) == ["stint", ""]
     expect account.json_at("unmet_terms") == json.object().put(short.id, ["stint"]).finish()
-    expect names_found(career.boss, "verified=steady:14") == ["ann"]
-    expect names_found(career.boss, "verified=steady:15").is_empty()
+    expect names_found(season.vera, "verified=steady:14") == ["ann"]
+    expect names_found(season.vera, "verified=steady:15").is_empty()
   })
 }
 
 test "a short stint is left out of the unverified total too" {
   with_server(() => {
-    career = open_career()
-    logged = ["01-01..01-03", "06-01..06-30"].map(days => career.log(career.aurora, days))
-    expect totals_in(career.ann, "steady") == (0, 30)
-    for entry in logged { expect confirm(career.boss, entry).status() == 200 }
-    expect totals_in(career.ann, "steady") == (30, 0)
+    season = open_season()
+    logged = ["2025-01-01..2025-01-03", "2025-06-01..2025-06-30"].map(days => season.log(days))
+    expect totals_in(season.ann, "steady") == (0, 30)
+    for entry in logged { expect confirm(season.vera, entry).status() == 200 }
+    expect totals_in(season.ann, "steady") == (30, 0)
   })
 }
 
 test "a stint is measured past the date that's asked for, and before the window" {
   with_server(() => {
-    career = open_career()
-    entry = career.serve(career.aurora, "03-01..03-31")
-    expect career.define("recent", `"min_stint_days":14,"window_months":1`).status() == 200
-    expect totals_in(career.ann, "steady", "2025-03-05") == (5, 0)
-    expect totals_in(career.ann, "recent", "2025-04-28") == (3, 0)
+    season = open_season()
+    entry = season.serve("2025-03-01..2025-03-31")
+    expect define_counter(season.sue, "recent", `"min_stint_days":14,"window_months":1`).status()
+      == 200
+    expect totals_in(season.ann, "steady", "2025-03-05") == (5, 0)
+    expect totals_in(season.ann, "recent", "2025-04-28") == (3, 0)
 
     // Now whole entries lie outside those days.
-    _ = split_at(career.ann, split_at(career.ann, entry, "2025-03-06"), "2025-03-29")
-    expect totals_in(career.ann, "steady", "2025-03-05") == (5, 0)
-    expect totals_in(career.ann, "recent", "2025-04-28") == (3, 0)
+    _ = split_at(season.ann, split_at(season.ann, entry, "2025-03-06"), "2025-03-29")
+    expect totals_in(season.ann, "steady", "2025-03-05") == (5, 0)
+    expect totals_in(season.ann, "recent", "2025-04-28") == (3, 0)
   })
 }
 
 test "a stint includes the days that fail another term, and is named before the vessel's fields" {
   with_server(() => {
-    career = open_career()
-    expect career.boss.put("/vessels/{career.aurora}/changes/2025-03-06", private).status() == 200
-    _ = career.serve(career.aurora, "03-01..03-31")
-    _ = career.serve(career.aurora, "05-01..05-03", role: "cook")
+    season = open_season(private_aurora.replace("private", "commercial"))
+    season.record("2025-03-06", private)
+    _ = season.serve("2025-03-01..2025-03-31")
+    _ = season.serve("2025-05-01..2025-05-03", role: "cook")
     terms =
       `"roles":["deckhand"],"vessel":[{"field":"use","one_of":["commercial"]}],"min_stint_days":14`
-    expect career.define("charter", terms).status() == 200
-    expect totals_in(career.ann, "charter") == (5, 0)
+    expect define_counter(season.sue, "charter", terms).status() == 200
+    expect totals_in(season.ann, "charter") == (5, 0)
 
-    account = career.account("charter")
+    account = season.account("charter")
     expect describe_runs(account)
       == ["2025-03-01 5 verified", "2025-03-06 26 not_qualifying", "2025-05-01 3 not_qualifying"]
     expect describe_unmet(account) == ["", "vessel.use", "role stint vessel.use"]
   })
 }
 
+fn Season.register_borealis(self) -> Text {
+  @sue.post("/vessels", yacht(20, "Borealis")).text_at("id")
+}
+
 test "a short stint on one vessel gains nothing by overlapping a long one on another" {
   with_server(() => {
-    career = open_career()
-    long = career.serve(career.aurora, "03-01..03-31")
-    _ = career.serve(career.borealis, "03-30..04-03")
-    expect totals_in(career.ann, "all") == (34, 0) and totals_in(career.ann, "steady") == (31, 0)
+    season = open_season()
+    long = season.serve("2025-03-01..2025-03-31")
+    _ = log_verified(season.ann, period(season.register_borealis(), "2025-03-30..2025-04-03"))
+    expect totals_in(season.ann, "all") == (34, 0) and totals_in(season.ann, "steady") == (31, 0)
 
-    account = career.account("steady")
+    account = season.account("steady")
     expect describe_runs(account)
       == ["2025-03-01 29 verified", "2025-03-30 2 verified", "2025-04-01 3 not_qualifying"]
     expect describe_unmet(account) == ["", "stint", "stint"]
@@ -1680,44 +1604,48 @@ test "a short stint on one vessel gains nothing by overlapping a long one on ano
 test "a short stint uses none of a shipyard limit or a cap" {
   (term, reason) = each(("shipyard_limit_days", "shipyard_limit"), ("cap_days", "cap"))
   with_server(() => {
-    career = open_career()
-    _ = career.serve(career.borealis, "01-01..01-10", "shipyard")
-    _ = career.serve(career.aurora, "03-01..03-31", "shipyard")
-    expect career.define("limited", "\"min_stint_days\":14,\"{term}\":20").status() == 200
-    expect totals_in(career.ann, "limited") == (20, 0)
-    expect describe_runs(career.account("limited"))
+    season = open_season()
+    _ = log_verified(
+      season.ann,
+      period(season.register_borealis(), "2025-01-01..2025-01-10", "shipyard"),
+    )
+    _ = season.serve("2025-03-01..2025-03-31", "shipyard")
+    expect define_counter(season.sue, "limited", "\"min_stint_days\":14,\"{term}\":20").status()
+      == 200
+    expect totals_in(season.ann, "limited") == (20, 0)
+    expect describe_runs(season.account("limited"))
       == ["2025-01-01 10 not_qualifying", "2025-03-01 20 verified", "2025-03-21 11 {reason}"]
   })
 }
 
 test "one day meets a minimum of 1, or of none" {
   with_server(() => {
-    career = open_career()
-    _ = career.serve(career.aurora, "01-01..01-01")
-    expect totals_in(career.ann, "steady") == (0, 0)
-    expect career.define("steady", `"min_stint_days":1`).status() == 200
-    expect totals_in(career.ann, "steady") == (1, 0)
-    expect career.boss.put("/counters/steady", `{"title":"C"}`).status() == 200
-    expect totals_in(career.ann, "steady") == (1, 0)
+    season = open_season()
+    _ = season.serve("2025-01-01..2025-01-01")
+    expect totals_in(season.ann, "steady") == (0, 0)
+    expect define_counter(season.sue, "steady", `"min_stint_days":1`).status() == 200
+    expect totals_in(season.ann, "steady") == (1, 0)
+    expect define_counter(season.sue, "steady").status() == 200
+    expect totals_in(season.ann, "steady") == (1, 0)
   })
 }
 
 test "a stint that needs an unconfirmed entry to be long enough counts as unverified" {
   with_server(() => {
-    career = open_career()
-    (ann, boss, first) = (career.ann, career.boss, career.serve(career.aurora, "03-01..03-10"))
+    season = open_season()
+    (ann, vera, first) = (season.ann, season.vera, season.serve("2025-03-01..2025-03-10"))
     expect totals_in(ann, "steady") == (0, 0)
-    later = career.log(career.aurora, "03-11..03-20", "in_port", "bosun")
+    later = season.log("2025-03-11..2025-03-20", "in_port", "bosun")
     expect totals_in(ann, "steady") == (0, 20) and totals_in(ann, "all") == (10, 10)
-    expect names_found(boss, "verified=steady:1").is_empty()
+    expect names_found(vera, "verified=steady:1").is_empty()
 
-    account = career.account("steady")
+    account = season.account("steady")
     expect describe_runs(account) == ["2025-03-01 10 unverified", "2025-03-11 10 unverified"]
     expect account.text_at("runs.0.counted_entry") == first.id
     expect describe_unmet(account) == ["", ""] and account.json_at("unmet_terms") == `{}`
 
-    expect confirm(boss, later).status() == 200 and totals_in(ann, "steady") == (20, 0)
-    expect withdraw(boss, later).status() == 200 and totals_in(ann, "steady") == (0, 20)
+    expect confirm(vera, later).status() == 200 and totals_in(ann, "steady") == (20, 0)
+    expect withdraw(vera, later).status() == 200 and totals_in(ann, "steady") == (0, 20)
   })
 }
 
@@ -1725,8 +1653,9 @@ test "a stint that needs an unconfirmed entry to be long enough counts as unveri
 
 test "staff remove a stranger, whose entries go too" {
   with_server(() => {
-    Season { ann, vera, .. } = open_season()
-    (sue, bob) = (hire("sue", "staff"), sign_up("bob"))
+    season = open_season()
+    (Season { ann, vera, sue, .. }, bob) = (season, sign_up("bob"))
+    _ = season.serve(january)
     (bobs_id, anns_log) = (id_of(bob), "/crew/{id_of(ann)}/entries")
     before = ann.get(anns_log).body
     ghost = sue.post("/vessels", `{"name":"Ghost"}`).text_at("id")
@@ -1759,8 +1688,10 @@ test "staff remove only those below them" {
 
 test "a removed verifier's confirmations stand" {
   with_server(() => {
-    Season { ann, vera, .. } = open_season()
-    expect hire("sue", "staff").delete("/members/{id_of(vera)}").status() == 204
+    season = open_season()
+    Season { ann, vera, sue, .. } = season
+    _ = season.serve(january)
+    expect sue.delete("/members/{id_of(vera)}").status() == 204
     wait(5s)
     expect totals_in(ann, "all") == (31, 0)
     expect ann.get("/crew/{id_of(ann)}/entries").text_at("entries.0.confirmation.name") == "vera"

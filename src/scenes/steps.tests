@@ -57,6 +57,12 @@ pub const deck_time = """
   "window_months":24,"cap_days":60,"shipyard_limit_days":10}
   """
 
+// `terms` is the counter's members besides its title, as in `"cap_days":20`.
+pub fn define_counter(staff: TestClient, key: Str, terms: Str = "") -> Reply {
+  comma = if terms.is_empty() { "" } else { "," }
+  staff.put("/counters/{key}", "\{\"title\":\"C\"{comma}{terms}}")
+}
+
 // Defines the two fields, and returns the id of a motor yacht of 54.5 metres.
 pub fn register_aurora() -> Text {
   boss = log_in("boss")
