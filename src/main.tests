@@ -11,6 +11,7 @@ import ./samples { Refit, SmallDay, Stay, Terms }
 import ./scenes/replies {
   conflict_in, describe_entries, describe_runs, describe_unmet, is_refused_for,
 }
+import ./scenes/routes { Request, request_for_each_route }
 import ./scenes/season {
   april, commercial, november, october, open_season, open_season_with_changes, private,
   private_aurora, Season, use_field,
@@ -831,47 +832,14 @@ test "an empty date is refused, and not taken for today" {
   })
 }
 
-// A request for each route that writes, with its least role. They succeed if they're sent in order.
-fn Season.writes(self) -> List<(Role?, Text, Text, Text)> {
-  spare = "/vessels/{log_in("boss").post("/vessels", yacht(30)).text_at("id")}"
-  confirmed = @serve(january)
-  (entry, member) = (confirmed.path(), "/members/{id_of(sign_up("bob"))}")
-  zed = `{"name":"zed","password":"zed password"}`
-  [
-    (none, "POST", "/join", zed),
-    (none, "POST", "/login", zed),
-    (:crew, "POST", "/entries", period(@vessel, january)),
-    (:crew, "POST", "{entry}/split", `{"at":"2026-01-16"}`),
-    (:crew, "PUT", entry, period(@vessel, january, role: "cook")),
-    (:verifier, "PUT", confirmed.confirmation_path(), `{"revision":3}`),
-    (:verifier, "DELETE", confirmed.confirmation_path(), `{"revision":3}`),
-    (:crew, "DELETE", entry, ""),
-    (:staff, "PUT", "/fields/beam", length_field),
-    (:staff, "DELETE", "/fields/beam", ""),
-    (:staff, "PUT", "/counters/other", `{"title":"Other"}`),
-    (:staff, "DELETE", "/counters/other", ""),
-    (:staff, "POST", "/vessels", yacht(40)),
-    (:staff, "PUT", spare, yacht(50)),
-    (:staff, "PUT", "{spare}/changes/2026-06-01", `{"cleared":["length"]}`),
-    (:staff, "DELETE", "{spare}/changes/2026-06-01", ""),
-    (:staff, "DELETE", spare, ""),
-    (:staff, "PUT", "{member}/role", `{"role":"recruiter"}`),
-    (:staff, "DELETE", member, ""),
-    (:crew, "POST", "/logout", ""),
-    (:crew, "DELETE", "/me", ""),
-  ]
-}
-
 test "every write refuses any query, after a 401 or a role's 403, and changes nothing" {
   with_server(() => {
     (boss, season) = (log_in("boss"), open_season())
     var by_role = [season.ann, hire("rae", "recruiter"), season.vera, season.sue]
     reads = ["members", "fields", "counters", "vessels", "crew/{id_of(season.ann)}/entries"]
-    writes = season.writes()
-
-    // A route that's added later fails this until it's in the list.
-    expect writes.size == scenarios.served_routes().count(it => it.0 != "GET")
-    for (least, method, path, body) in writes {
+    for request in request_for_each_route(season, season.ann) {
+      Request { least, method, path, body } = request
+      if method == "GET" { continue }
       caller = if least is some(role) { by_role[Int(role)] } else { anonymous() }
       before = reads.map(it => boss.get("/{it}").body)
       for (query, name) in [("on=2026-06-01", "on"), ("from=", "from"), ("&%78&y=1", "x")] {
@@ -2071,42 +2039,21 @@ test "nor what they logged, or whether it's verified" {
 test "each role may use just the routes that README.md gives it" {
   role = each(Role.all)
   with_server(() => {
-    (member, ann, vessel) = (hire("mo", role.name), sign_up("ann"), set_up_deck_time())
-    confirmation = log_entry(ann, period(vessel, january)).confirmation_path()
-    spare = log_in("boss").post("/vessels", aurora).text_at("id")
-    requests: List<(Role, Text, Text, Text)> = [
-      (:crew, "GET", "/fields", ""),
-      (:crew, "GET", "/counters", ""),
-      (:crew, "GET", "/vessels", ""),
-      (:crew, "GET", "/vessels/{vessel}", ""),
-      (:crew, "POST", "/entries", period(vessel, january)),
-      (:recruiter, "GET", "/candidates?verified=deck:0", ""),
-      (:verifier, "GET", "/unverified", ""),
-      (:verifier, "PUT", confirmation, `{"revision":1}`),
-      (:verifier, "DELETE", confirmation, `{"revision":1}`),
-      (:staff, "GET", "/members", ""),
-      (:staff, "PUT", "/members/{id_of(ann)}/role", `{"role":"recruiter"}`),
-      (:staff, "DELETE", "/members/{id_of(sign_up("bob"))}", ""),
-      (:staff, "PUT", "/fields/beam", length_field),
-      (:staff, "DELETE", "/fields/beam", ""),
-      (:staff, "POST", "/vessels", aurora),
-      (:staff, "PUT", "/vessels/{spare}", aurora),
-      (:staff, "PUT", "/vessels/{spare}/changes/2025-04-01", `{"cleared":["rig"]}`),
-      (:staff, "DELETE", "/vessels/{spare}/changes/2025-04-01", ""),
-      (:staff, "DELETE", "/vessels/{spare}", ""),
-      (:staff, "PUT", "/counters/other", deck_time),
-      (:staff, "DELETE", "/counters/other", ""),
-    ]
-
-    for (least, method, path, body) in requests {
-      status = member.call(method, path, body).status()
-      expect if Int(role) >= Int(least) { 200 <= status < 300 } else { status == 403 }
+    season = open_season()
+    var member = hire("mo", role.name)
+    requests = request_for_each_route(season, member)
+    for part in ["entries", "totals", "totals/all"] {
+      expect member.get("/crew/{id_of(member)}/{part}").status() == 200
+      expect member.get("/crew/{id_of(season.ann)}/{part}").status()
+        == if role is :crew { 404 } else { 200 }
     }
 
-    for part in ["entries", "totals", "totals/deck"] {
-      expect member.get("/crew/{id_of(member)}/{part}").status() == 200
-      expect member.get("/crew/{id_of(ann)}/{part}").status()
-        == if role is :crew { 404 } else { 200 }
+    for request in requests {
+      Request { least, method, path, body } = request
+      if least is not none { expect anonymous().call(method, path, body).status() == 401 }
+      status = member.call(method, path, body).status()
+      expect if Int(role) >= Int(least else :crew) { 200 <= status < 300 } else { status == 403 }
+      if path == "/logout" { member = log_in("mo") }
     }
   })
 }

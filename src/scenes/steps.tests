@@ -110,6 +110,7 @@ pub fn seen_in(reply: Reply) -> Seen {
 }
 
 pub fn Seen.at_revision(self, revision: Int) -> Seen { Seen { ..self, revision } }
+pub fn Seen.body(self) -> Text { json.object().put("revision", @revision).finish() }
 pub fn Seen.path(self) -> Text { "/entries/{@id}" }
 pub fn Seen.confirmation_path(self) -> Text { "/crew/{@crew}/entries/{@id}/confirmation" }
 
@@ -129,8 +130,7 @@ pub fn split_at(owner: TestClient, entry: Seen, at: Str) -> Seen {
 }
 
 pub fn send_as_verifier(verifier: TestClient, method: Str, entry: Seen) -> Reply {
-  body = json.object().put("revision", entry.revision).finish()
-  verifier.call(method, entry.confirmation_path(), body)
+  verifier.call(method, entry.confirmation_path(), entry.body())
 }
 
 pub fn confirm(verifier: TestClient, entry: Seen) -> Reply {
