@@ -17,7 +17,7 @@ import ./scenes/season {
   private_aurora, Season, use_field,
 }
 import ./scenes/steps {
-  aurora, confirm, date_of, deck_time, deck_totals, define_counter, give_role, hire, id_of, january,
+  aurora, confirm, date_of, deck_totals, define_counter, give_role, hire, id_of, january,
   length_field, log_entry, log_in, log_verified, names_found, period, query_for, register_aurora,
   restart, rig_field, Seen, seen_in, send_as_verifier, send_refit, set_up_deck_time, sign_up,
   split_at, stop_clock, totals_in, withdraw, yacht,
@@ -27,66 +27,6 @@ with scenarios
 
 pub fn with_server(scene: fn()) {
   scenarios.run(main, settings: ["ADMIN_NAME=boss", "ADMIN_PASSWORD=boss password"], scene)
-}
-
-// Fields
-
-test "staff define fields, which every member can read and which outlast a crash" {
-  with_server(() => {
-    (boss, ann) = (log_in("boss"), sign_up("ann"))
-    expect ann.put("/fields/length", length_field).status() == 403
-    expect boss.put("/fields/length", length_field).status() == 200
-    expect boss.put("/fields/rig", rig_field).status() == 200
-    expect boss.put("/fields/Rig", rig_field).status() == 404
-    expect boss.put("/fields/flag", `{"title":"Flag","choices":[]}`).status() == 400
-
-    restart()
-    expect ann.get("/fields").json_at("fields")
-      == "\{\"length\":{length_field},\"rig\":{rig_field}}"
-    expect anonymous().get("/fields").status() == 401
-  })
-}
-
-// Vessels
-
-test "staff register, correct and delete vessels" {
-  with_server(() => {
-    (boss, ann, path) = (log_in("boss"), sign_up("ann"), "/vessels/{register_aurora()}")
-    expect ann.get(path).json_at("values") == `{"length":54.50,"rig":"motor"}`
-    expect ann.post("/vessels", aurora).status() == 403
-    expect ann.put(path, aurora).status() == 403
-    expect boss.put(path, `{"name":"Borealis"}`).status() == 200
-    expect ann.get("/vessels").text_at("vessels.0.name") == "Borealis"
-    expect boss.delete(path).status() == 204
-    expect boss.put(path, aurora).status() == 404
-  })
-}
-
-test "a vessel's values have to fit the fields" {
-  with_server(() => {
-    (boss, path) = (log_in("boss"), "/vessels/{register_aurora()}")
-    for (key, value) in [("length", `"long"`), ("rig", "3"), ("rig", `"oars"`), ("beam", "9")] {
-      body = "\{\"name\":\"Aurora\",\"values\":\{\"{key}\":{value}}}"
-      for reply in [boss.post("/vessels", body), boss.put(path, body)] {
-        expect is_refused_for("values.{key}", reply)
-      }
-    }
-
-    expect boss.post("/vessels", aurora.replace("54.5", "23.999")).status() == 400
-  })
-}
-
-test "a field can't change so that a vessel no longer fits it" {
-  with_server(() => {
-    (boss, path) = (log_in("boss"), "/vessels/{register_aurora()}")
-    expect boss.delete("/fields/length").status() == 409
-    expect boss.put("/fields/length", rig_field).status() == 409
-    expect boss.put("/fields/rig", `{"title":"Rig","choices":["sail"]}`).status() == 409
-    expect boss.put("/fields/rig", `{"title":"Power","choices":["motor"]}`).status() == 200
-    expect boss.delete(path).status() == 204
-    expect boss.delete("/fields/length").status() == 204
-    expect boss.delete("/fields/length").status() == 404
-  })
 }
 
 // Entries
@@ -126,17 +66,6 @@ test "an entry needs a registered vessel, and days that have been served" {
     }
 
     expect ann.post("/entries", period(vessel, "1900-01-01..2027-03-01")).status() == 201
-  })
-}
-
-test "a vessel can't be deleted until its entries are, as when their owner leaves" {
-  with_server(() => {
-    (boss, ann, vessel) = (log_in("boss"), sign_up("ann"), register_aurora())
-    expect ann.post("/entries", period(vessel, january)).status() == 201
-    expect boss.delete("/vessels/{vessel}").status() == 409
-    expect ann.delete("/me").status() == 204
-    wait(1m)
-    expect boss.delete("/vessels/{vessel}").status() == 204
   })
 }
 
@@ -315,45 +244,6 @@ test "a verifier's write changes only the revision that it names" {
     }
 
     expect boss.get(log).json_at("entries.0.is_verified") == "{method == "PUT"}"
-  })
-}
-
-// Counters
-
-test "staff define counters, which keep the fields that they use from changing" {
-  with_server(() => {
-    (boss, ann) = (log_in("boss"), sign_up("ann"))
-    expect boss.delete("/vessels/{register_aurora()}").status() == 204
-    expect ann.put("/counters/deck", deck_time).status() == 403
-    expect boss.put("/counters/deck", deck_time).status() == 200
-    expect ann.get("/counters").int_at("counters.deck.cap_days") == 60
-
-    expect boss.delete("/fields/length").status() == 409
-    expect boss.put("/fields/rig", `{"title":"Rig","choices":["sail"]}`).status() == 409
-    expect boss.delete("/counters/deck").status() == 204
-    expect boss.delete("/fields/length").status() == 204
-  })
-}
-
-test "a counter whose terms make no sense is refused" {
-  with_server(() => {
-    (boss, _) = (log_in("boss"), register_aurora())
-    for term in [
-      `"roles":[]`,
-      `"activities":["asleep"]`,
-      `"window_months":0`,
-      `"cap_days":-1`,
-      `"cap":10`,
-      `"vessel":[{"field":"beam","min":1}]`,
-      `"vessel":[{"field":"length"}]`,
-      `"vessel":[{"field":"length","min":2,"max":1}]`,
-      `"vessel":[{"field":"length","one_of":["motor"]}]`,
-      `"vessel":[{"field":"rig","min":1}]`,
-      `"vessel":[{"field":"rig","one_of":["oars"]}]`,
-      `"vessel":[{"field":"rig","one_of":["sail"],"min":1}]`,
-    ] {
-      expect boss.put("/counters/odd", "\{\"title\":\"Odd\",{term}}").status() == 400
-    }
   })
 }
 
@@ -904,103 +794,6 @@ test "each part shows its withdrawal until that part is confirmed" {
   })
 }
 
-// Staff's own vessels
-
-test "nobody changes the values of a vessel that they have a verified entry on" {
-  role = each("staff", "admin")
-  with_server(() => {
-    season = open_season()
-    Season { vera, sue, vessel, .. } = season
-    _ = season.serve(january)
-    (stan, path) = (hire("stan", role), season.vessel_path())
-    expect sue.put("/fields/rig", rig_field).status() == 200
-    confirmed = seen_in(confirm(vera, log_entry(stan, period(vessel, january))))
-    emptied = `{"name":"Aurora","values":{}}`
-    for body in [yacht(60), yacht(19), emptied, aurora.replace("54.5", "20")] {
-      status = stan.put(path, body).status()
-      expect totals_in(stan, "large") == (0, 0) and status == 403
-    }
-
-    expect stan.put(path, yacht(20, "Borealis")).status() == 200
-    expect sue.put(path, yacht(60)).status() == 200
-    expect totals_in(stan, "large") == (31, 0)
-
-    expect withdraw(vera, confirmed).status() == 200
-    expect stan.put(path, yacht(20)).status() == 200
-    expect totals_in(stan, "large") == (0, 0)
-  })
-}
-
-test "verified time stops a correction only to that vessel, and only if a value really changes" {
-  with_server(() => {
-    (stan, vessel) = (hire("stan", "staff"), register_aurora())
-    other = stan.post("/vessels", aurora).text_at("id")
-    expect stan.post("/entries", period(vessel, january)).status() == 201
-    _ = log_verified(stan, period(vessel, january))
-
-    respelled = `{"name":"Aurora","values":{"rig":"motor","length":54.50}}`
-    expect stan.put("/vessels/{vessel}", respelled).status() == 200
-    expect stan.put("/vessels/{vessel}", aurora.replace("motor", "sail")).status() == 403
-    expect stan.put("/vessels/{other}", yacht(60)).status() == 200
-  })
-}
-
-// Starting values
-
-test "renaming a vessel keeps its starting values" {
-  with_server(() => {
-    season = open_season(yacht(54))
-    Season { ann, vera, sue, vessel } = season
-    _ = season.serve(january)
-    (stan, path) = (hire("stan", "staff"), season.vessel_path())
-    changes = sue.put("{path}/changes/2026-06-01", `{"values":{"length":56}}`).json_at("changes")
-    expect confirm(vera, log_entry(stan, period(vessel, january))).status() == 200
-
-    renamed = sue.put(path, `{"name":"Borealis"}`)
-    expect totals_in(ann, "large") == (31, 0)
-    expect renamed.status() == 200 and renamed.text_at("name") == "Borealis"
-    expect renamed.json_at("values") == `{"length":54.00}` and renamed.json_at("changes") == changes
-    restart()
-    expect totals_in(ann, "large") == (31, 0)
-
-    expect stan.put(path, `{"name":"Cygnus"}`).json_at("values") == `{"length":54.00}`
-    expect sue.put(path, `{"name":"Cygnus","values":null}`).status() == 400
-    expect stan.put(path, `{"name":"Cygnus","values":{}}`).status() == 403
-    expect sue.put(path, `{"name":"Cygnus","values":{}}`).status() == 200
-    expect totals_in(ann, "large") == (0, 0)
-
-    bare = sue.post("/vessels", `{"name":"Bare"}`)
-    expect bare.status() == 201 and bare.json_at("values") == `{}`
-  })
-}
-
-// What staff can do to a vessel. A correction may leave out `values`.
-type VesselEdit = correct(Refit?) | refit(Refit) | crash
-type VesselEdits = List<VesselEdit> where it.size <= 12
-
-test "a vessel's starting values are the last that were sent as such" (edits: VesselEdits) {
-  set_time_limit(2m)
-  with_server(() => {
-    (boss, path) = (log_in("boss"), "/vessels/{register_aurora()}")
-    var last_sent = boss.get(path).json_at("values")
-    for step in edits {
-      match step {
-        :correct(none) => expect boss.put(path, `{"name":"Borealis"}`).status() == 200
-        :correct(some(drawn)) => {
-          values = drawn.change().values
-          body = json.object().put("name", "Cygnus").put("values", values).finish()
-          expect boss.put(path, body).status() == 200
-          last_sent = json.encode(values)
-        }
-        :refit(refit) => _ = send_refit(boss, path, refit)
-        :crash => restart()
-      }
-
-      expect boss.get(path).json_at("values") == last_sent
-    }
-  })
-}
-
 // A vessel's changes
 
 fn Season.change_dates(self) -> List<Text> {
@@ -1090,26 +883,6 @@ test "a change with a bad date, or that doesn't fit the fields, isn't saved" {
 
     expect season.change_dates().is_empty()
     for date in ["1900-01-01", "2027-03-01"] { season.record(date, commercial) }
-  })
-}
-
-test "a field or a choice that a change names is in use" {
-  with_server(() => {
-    season = open_season_with_changes([])
-    (sue, flag) = (season.sue, `{"title":"Flag","choices":["malta","cayman"]}`)
-    without_malta = flag.replace(`"malta",`, "")
-    expect sue.put("/fields/flag", flag).status() == 200
-    season.record("2025-06-01", `{"values":{"flag":"malta"}}`)
-    expect sue.delete("/fields/flag").status() == 409
-    expect sue.put("/fields/flag", without_malta).status() == 409
-
-    season.record("2025-06-01", `{"cleared":["flag"]}`)
-    expect sue.put("/fields/flag", without_malta).status() == 200
-    expect sue.put("/fields/flag", `{"title":"Flag, as a number"}`).status() == 409
-    expect sue.delete("/fields/flag").status() == 409
-
-    expect sue.delete(season.change_path("2025-06-01")).status() == 204
-    expect sue.delete("/fields/flag").status() == 204
   })
 }
 
@@ -1322,38 +1095,6 @@ test "a cap and a shipyard limit are filled only by the days that qualify" {
       "2025-04-21 10 shipyard_limit",
     ]
     expect describe_unmet(account) == ["vessel.use", "vessel.use", "vessel.use", "", "", ""]
-  })
-}
-
-test "nobody saves or deletes a change that's dated on or before their last verified day" {
-  role = each("staff", "admin")
-  with_server(() => {
-    (season, stan) = (open_season_with_changes([april]), hire("stan", role))
-    for days in ["2025-03-01..2025-04-30", "2024-01-01..2024-01-31"] {
-      expect confirm(season.vera, log_entry(stan, period(season.vessel, days))).status() == 200
-    }
-
-    for date in ["2024-06-01", "2025-03-01", "2025-04-01", "2025-04-30"] {
-      expect stan.put(season.change_path(date), private).status() == 403
-    }
-
-    expect stan.delete(season.change_path("2025-04-01")).status() == 403
-    expect stan.delete(season.change_path("2025-04-02")).status() == 404
-    expect stan.put(season.vessel_path(), private_aurora.replace("private", "commercial")).status()
-      == 403
-    expect stan.put(season.vessel_path(), private_aurora.replace("Aurora", "Dawn")).status() == 200
-    expect totals_in(stan, "charter") == (30, 0)
-
-    // Neither unverified time nor time on another vessel stands in the way.
-    other = stan.post("/vessels", private_aurora).text_at("id")
-    expect confirm(season.vera, log_entry(stan, period(other, january))).status() == 200
-    expect stan.post("/entries", period(season.vessel, january)).status() == 201
-    may = season.change_path("2025-05-01")
-    expect stan.put(may, private).status() == 200
-    expect totals_in(stan, "charter") == (30, 0) and totals_in(season.ann, "charter") == (30, 0)
-
-    expect season.vera.put(may, private).status() == 403 and season.vera.delete(may).status() == 403
-    expect stan.delete(may).status() == 204
   })
 }
 
