@@ -40,6 +40,8 @@ pub fn Season.serve(self, days: Str, activity: Str = "at_sea", role: Str = "deck
 
 pub fn Season.entries(self) -> Reply { @ann.get("/crew/{id_of(@ann)}/entries") }
 
+pub fn Season.first_entry_id(self) -> Text { @entries().text_at("entries.0.id") }
+
 pub fn Season.account(self, key: Str, query: Str = "") -> Reply {
   @ann.get("/crew/{id_of(@ann)}/totals/{key}?{query}")
 }
