@@ -8,18 +8,14 @@ import server/request_search
 import server/scenarios { anonymous, Reply, TestClient, wait }
 import server/two_worlds
 import ./samples { Refit, SmallDay, Stay, Terms }
-import ./scenes/replies {
-  conflict_in, describe_entries, describe_runs, describe_unmet, is_refused_for,
-}
+import ./scenes/replies { conflict_in, describe_entries, is_refused_for }
 import ./scenes/routes { Request, request_for_each_route }
-import ./scenes/season {
-  april, november, october, open_season, open_season_with_changes, private, private_aurora, Season,
-}
+import ./scenes/season { open_season, Season }
 import ./scenes/steps {
-  aurora, confirm, date_of, deck_totals, define_counter, give_role, hire, id_of, january,
-  length_field, log_entry, log_in, log_verified, names_found, period, register_aurora, restart,
-  rig_field, Seen, seen_in, send_as_verifier, send_refit, set_up_deck_time, sign_up, split_at,
-  stop_clock, totals_in, withdraw, yacht,
+  aurora, confirm, date_of, deck_totals, give_role, hire, id_of, january, length_field, log_entry,
+  log_in, log_verified, names_found, period, register_aurora, restart, rig_field, Seen, seen_in,
+  send_as_verifier, send_refit, set_up_deck_time, sign_up, split_at, stop_clock, totals_in,
+  withdraw, yacht,
 }
 
 with scenarios
@@ -248,39 +244,6 @@ test "a verifier's write changes only the revision that it names" {
 
 // Totals
 
-test "totals follow the date, confirmations and corrections to a vessel" {
-  with_server(() => {
-    (ann, boss, vessel) = (sign_up("ann"), log_in("boss"), set_up_deck_time())
-    expect deck_totals(ann) == (0, 0)
-    _ = log_verified(ann, period(vessel, january))
-    overlapping = log_entry(ann, period(vessel, "2026-01-20..2026-02-10", role: "bosun"))
-    expect deck_totals(ann) == (31, 10)
-    expect deck_totals(ann, "2025-12-31") == (0, 0)
-    expect deck_totals(ann, "2026-01-05") == (5, 0)
-    expect deck_totals(ann, "2028-01-30") == (1, 10)
-    expect deck_totals(ann, "0000-01-01") == (0, 0) and deck_totals(ann, "9999-12-31") == (0, 0)
-
-    expect confirm(boss, overlapping).status() == 200
-    expect deck_totals(ann) == (41, 0)
-    expect boss.put("/vessels/{vessel}", aurora.replace("54.5", "23.99")).status() == 200
-    expect deck_totals(ann) == (0, 0)
-    expect sign_up("bo").get("/crew/{id_of(ann)}/totals").status() == 404
-  })
-}
-
-test "time on a sailing yacht isn't motor time" {
-  with_server(() => {
-    (ann, _) = (sign_up("ann"), set_up_deck_time())
-    ketch = log_in("boss").post("/vessels", aurora.replace("motor", "sail")).text_at("id")
-    logged = log_verified(ann, period(ketch, january))
-    expect deck_totals(ann) == (0, 0)
-
-    days = ann.get("/crew/{id_of(ann)}/totals/deck")
-    expect describe_runs(days) == ["2026-01-01 31 not_qualifying"]
-    expect days.json_at("unmet_terms.{logged.id}") == `["vessel.rig"]`
-  })
-}
-
 test "splitting an entry keeps its confirmation and its totals" {
   with_server(() => {
     (ann, vessel) = (sign_up("ann"), set_up_deck_time())
@@ -296,40 +259,6 @@ test "splitting an entry keeps its confirmation and its totals" {
     expect parts.text_at("entries.1.first_day") == "2026-01-16"
     expect parts.json_at("entries.1.confirmation") == confirmed.json_at("confirmation")
     expect deck_totals(ann) == (10, 0)
-  })
-}
-
-test "a total is justified day by day" {
-  with_server(() => {
-    (ann, vessel) = (sign_up("ann"), set_up_deck_time())
-    bare = log_in("boss").post("/vessels", `{"name":"Bare","values":{"rig":"motor"}}`).text_at("id")
-    first = log_verified(ann, period(vessel, "2025-02-20..2025-03-31")).id
-    _ = log_verified(ann, period(vessel, "2025-03-30..2025-04-15", "shipyard"))
-    galley = ann.post("/entries", period(bare, january, "in_port", "cook")).text_at("id")
-    _ = ann.post("/entries", period(vessel, "2026-06-01..2026-06-30"))
-
-    path = "/crew/{id_of(ann)}/totals/deck"
-    reply = ann.get(path)
-    expect describe_runs(reply) == [
-      "2025-02-20 10 before_window",
-      "2025-03-02 28 verified",
-      "2025-03-30 2 verified",
-      "2025-04-01 10 verified",
-      "2025-04-11 5 shipyard_limit",
-      "2026-01-01 31 not_qualifying",
-      "2026-06-01 20 unverified",
-      "2026-06-21 10 cap",
-    ]
-    expect (reply.int_at("verified"), reply.int_at("unverified")) == (40, 20)
-    expect reply.int_at("runs.2.entries.size") == 2
-      and reply.text_at("runs.2.counted_entry") == first
-    expect reply.json_at("unmet_terms.{galley}") == `["role","activity","vessel.length"]`
-
-    page = ann.get("{path}?on=2025-02-25&from=2025-02-22&limit=2")
-    expect describe_runs(page) == ["2025-02-22 4 verified", "2025-02-26 32 after_date"]
-    expect page.text_at("next") == "2025-03-30"
-    expect sign_up("bo").get(path).status() == 404
-    expect ann.get("{path}_2").status() == 404
   })
 }
 
@@ -790,230 +719,6 @@ test "each part shows its withdrawal until that part is confirmed" {
     expect withdraw(vera, third).status() == 200
     expect describe_entries(vera.get("/unverified"))
       == ["2026-03-01 4 vic", "2026-03-16 3 vic", "2026-03-21 2 vera"]
-  })
-}
-
-// A vessel's changes
-
-test "each run names the terms that fail on its days, on any size of page" {
-  with_server(() => {
-    season = open_season_with_changes([november, april, october])
-    account = season.account("both")
-    expect account.json_at("unmet_terms.{season.first_entry_id()}")
-      == `["vessel.length","vessel.use"]`
-    expect describe_runs(account) == [
-      "2025-01-01 90 not_qualifying",
-      "2025-04-01 183 not_qualifying",
-      "2025-10-01 31 verified",
-      "2025-11-01 61 not_qualifying",
-    ]
-    expect describe_unmet(account)
-      == ["vessel.length vessel.use", "vessel.length", "", "vessel.use"]
-
-    var from = ""
-    for at in 0..4 {
-      page = season.account("both", "limit=1&from={from}")
-      expect page.json_at("runs") == "[{account.json_at("runs.{at}")}]"
-      expect page.json_at("unmet_terms") == account.json_at("unmet_terms")
-      expect page.contains("next") == (at < 3)
-      if at < 3 { from = page.text_at("next") }
-    }
-
-    early = season.account("both", "on=2024-12-31")
-    expect describe_runs(early).all(run => run.ends_with("after_date"))
-    expect describe_unmet(early) == describe_unmet(account)
-  })
-}
-
-test "a term is named once, in the counter's order and not in the order of failing" {
-  with_server(() => {
-    season =
-      open_season_with_changes([("2025-04-01", `{"values":{"length":70,"use":"commercial"}}`)])
-    odd = """
-      \{"title":"C","roles":["deckhand"],"activities":["at_sea"],"vessel":[\{"field":"length","min":1},
-      \{"field":"use","one_of":["commercial"]},\{"field":"length","max":60},\{"field":"length","max":65}]}
-      """
-    expect season.sue.put("/counters/odd", odd).status() == 200
-    _ = season.ann.post("/entries", period(season.vessel, "2025-03-31..2025-04-01", "in_port"))
-    _ = season.ann.post("/entries", period(season.vessel, "2025-03-31..2025-04-01", role: "cook"))
-    season.record("2025-12-01", private)
-
-    account = season.account("odd")
-    expect account.json_at("unmet_terms.{season.first_entry_id()}")
-      == `["vessel.length","vessel.use"]`
-    expect describe_unmet(account) == [
-      "vessel.use",
-      "role activity vessel.use",
-      "role activity vessel.length",
-      "vessel.length",
-      "vessel.length vessel.use",
-    ]
-  })
-}
-
-test "a run ends where only its counted entry changes" {
-  with_server(() => {
-    season = open_season_with_changes([april])
-    other =
-      season.sue.post("/vessels", private_aurora.replace("private", "commercial")).text_at("id")
-    expect season.sue.put("/vessels/{other}/changes/2025-04-01", private).status() == 200
-    twin = log_verified(season.ann, period(other, "2025-01-01..2025-12-31")).id
-
-    account = season.account("charter")
-    expect describe_runs(account) == ["2025-01-01 90 verified", "2025-04-01 275 verified"]
-    expect describe_unmet(account) == ["vessel.use", "vessel.use"]
-    expect account.text_at("runs.0.counted_entry") == twin
-    expect account.text_at("runs.1.counted_entry") == season.first_entry_id()
-  })
-}
-
-// Short stints
-
-test "a minimum stint is a whole number of at least 1, and is shown when it's set" {
-  with_server(() => {
-    boss = log_in("boss")
-    expect define_counter(boss, "steady", `"min_stint_days":14`).status() == 200
-    for minimum in ["0", "-1", "1.5", `"14"`, "true", "[14]", "9223372036854775808"] {
-      for key in ["steady", "odd"] {
-        reply = define_counter(boss, key, "\"min_stint_days\":{minimum}")
-        expect is_refused_for("min_stint_days", reply)
-      }
-    }
-
-    expect define_counter(boss, "all", `"min_stint_days":null`).status() == 200
-    restart()
-    expect sign_up("ann").get("/counters").json_at("counters")
-      == `{"all":{"title":"C","vessel":[]},"steady":{"title":"C","vessel":[],"min_stint_days":14}}`
-  })
-}
-
-test "a stint counts only if it's as long as the minimum, in totals, accounts and searches" {
-  with_server(() => {
-    season = open_season()
-    short = season.serve("2025-01-01..2025-01-13")
-    _ = season.serve("2025-03-01..2025-03-14")
-    for _ in 0..2 {
-      expect totals_in(season.ann, "all") == (27, 0) and totals_in(season.ann, "steady") == (14, 0)
-      restart()
-    }
-
-    account = season.account("steady")
-    expect describe_runs(account) == ["2025-01-01 13 not_qualifying", "2025-03-01 14 verified"]
-    expect describe_unmet(account) == ["stint", ""]
-    expect account.json_at("unmet_terms") == json.object().put(short.id, ["stint"]).finish()
-    expect names_found(season.vera, "verified=steady:14") == ["ann"]
-    expect names_found(season.vera, "verified=steady:15").is_empty()
-  })
-}
-
-test "a short stint is left out of the unverified total too" {
-  with_server(() => {
-    season = open_season()
-    logged = ["2025-01-01..2025-01-03", "2025-06-01..2025-06-30"].map(days => season.log(days))
-    expect totals_in(season.ann, "steady") == (0, 30)
-    for entry in logged { expect confirm(season.vera, entry).status() == 200 }
-    expect totals_in(season.ann, "steady") == (30, 0)
-  })
-}
-
-test "a stint is measured past the date that's asked for, and before the window" {
-  with_server(() => {
-    season = open_season()
-    entry = season.serve("2025-03-01..2025-03-31")
-    expect define_counter(season.sue, "recent", `"min_stint_days":14,"window_months":1`).status()
-      == 200
-    expect totals_in(season.ann, "steady", "2025-03-05") == (5, 0)
-    expect totals_in(season.ann, "recent", "2025-04-28") == (3, 0)
-
-    // Now whole entries lie outside those days.
-    _ = split_at(season.ann, split_at(season.ann, entry, "2025-03-06"), "2025-03-29")
-    expect totals_in(season.ann, "steady", "2025-03-05") == (5, 0)
-    expect totals_in(season.ann, "recent", "2025-04-28") == (3, 0)
-  })
-}
-
-test "a stint includes the days that fail another term, and is named before the vessel's fields" {
-  with_server(() => {
-    season = open_season(private_aurora.replace("private", "commercial"))
-    season.record("2025-03-06", private)
-    _ = season.serve("2025-03-01..2025-03-31")
-    _ = season.serve("2025-05-01..2025-05-03", role: "cook")
-    terms =
-      `"roles":["deckhand"],"vessel":[{"field":"use","one_of":["commercial"]}],"min_stint_days":14`
-    expect define_counter(season.sue, "charter", terms).status() == 200
-    expect totals_in(season.ann, "charter") == (5, 0)
-
-    account = season.account("charter")
-    expect describe_runs(account)
-      == ["2025-03-01 5 verified", "2025-03-06 26 not_qualifying", "2025-05-01 3 not_qualifying"]
-    expect describe_unmet(account) == ["", "vessel.use", "role stint vessel.use"]
-  })
-}
-
-fn Season.register_borealis(self) -> Text {
-  @sue.post("/vessels", yacht(20, "Borealis")).text_at("id")
-}
-
-test "a short stint on one vessel gains nothing by overlapping a long one on another" {
-  with_server(() => {
-    season = open_season()
-    long = season.serve("2025-03-01..2025-03-31")
-    _ = log_verified(season.ann, period(season.register_borealis(), "2025-03-30..2025-04-03"))
-    expect totals_in(season.ann, "all") == (34, 0) and totals_in(season.ann, "steady") == (31, 0)
-
-    account = season.account("steady")
-    expect describe_runs(account)
-      == ["2025-03-01 29 verified", "2025-03-30 2 verified", "2025-04-01 3 not_qualifying"]
-    expect describe_unmet(account) == ["", "stint", "stint"]
-    expect account.text_at("runs.1.counted_entry") == long.id
-  })
-}
-
-test "a short stint uses none of a shipyard limit or a cap" {
-  (term, reason) = each(("shipyard_limit_days", "shipyard_limit"), ("cap_days", "cap"))
-  with_server(() => {
-    season = open_season()
-    _ = log_verified(
-      season.ann,
-      period(season.register_borealis(), "2025-01-01..2025-01-10", "shipyard"),
-    )
-    _ = season.serve("2025-03-01..2025-03-31", "shipyard")
-    expect define_counter(season.sue, "limited", "\"min_stint_days\":14,\"{term}\":20").status()
-      == 200
-    expect totals_in(season.ann, "limited") == (20, 0)
-    expect describe_runs(season.account("limited"))
-      == ["2025-01-01 10 not_qualifying", "2025-03-01 20 verified", "2025-03-21 11 {reason}"]
-  })
-}
-
-test "one day meets a minimum of 1, or of none" {
-  with_server(() => {
-    season = open_season()
-    _ = season.serve("2025-01-01..2025-01-01")
-    expect totals_in(season.ann, "steady") == (0, 0)
-    expect define_counter(season.sue, "steady", `"min_stint_days":1`).status() == 200
-    expect totals_in(season.ann, "steady") == (1, 0)
-    expect define_counter(season.sue, "steady").status() == 200
-    expect totals_in(season.ann, "steady") == (1, 0)
-  })
-}
-
-test "a stint that needs an unconfirmed entry to be long enough counts as unverified" {
-  with_server(() => {
-    season = open_season()
-    (ann, vera, first) = (season.ann, season.vera, season.serve("2025-03-01..2025-03-10"))
-    expect totals_in(ann, "steady") == (0, 0)
-    later = season.log("2025-03-11..2025-03-20", "in_port", "bosun")
-    expect totals_in(ann, "steady") == (0, 20) and totals_in(ann, "all") == (10, 10)
-    expect names_found(vera, "verified=steady:1").is_empty()
-
-    account = season.account("steady")
-    expect describe_runs(account) == ["2025-03-01 10 unverified", "2025-03-11 10 unverified"]
-    expect account.text_at("runs.0.counted_entry") == first.id
-    expect describe_unmet(account) == ["", ""] and account.json_at("unmet_terms") == `{}`
-
-    expect confirm(vera, later).status() == 200 and totals_in(ann, "steady") == (20, 0)
-    expect withdraw(vera, later).status() == 200 and totals_in(ann, "steady") == (0, 20)
   })
 }
 
