@@ -324,6 +324,34 @@ test "each part shows its withdrawal until that part is confirmed" {
   })
 }
 
+test "a withdrawal that was refused is tried afresh under the same idempotency key" {
+  with_server(() => {
+    season = open_season()
+    (entry, vic) =
+      (season.log(january), hire("vic", "verifier").with_header("idempotency-key", "k"))
+    expect conflict_in(withdraw(vic, entry)) == "not_confirmed"
+    expect confirm(season.vera, entry).status() == 200
+    expect withdraw(vic, entry).status() == 200 and totals_in(season.ann, "all") == (0, 31)
+  })
+}
+
+test "a withdrawal outlasts its verifier, but not its entry" {
+  with_server(() => {
+    season = open_season()
+    (entry, vic) = (season.serve(january), hire("vic", "verifier"))
+    vics_id = id_of(vic)
+    expect withdraw(vic, entry).status() == 200
+    expect season.sue.delete("/members/{vics_id}").status() == 204
+    expect id_of(sign_up("vic")) != vics_id
+    expect season.entries().text_at("entries.0.withdrawal.verifier") == vics_id
+    expect season.entries().text_at("entries.0.withdrawal.name") == "vic"
+
+    expect season.ann.delete(entry.path()).status() == 204
+    again = season.log(january)
+    expect again.id != entry.id and describe_entries(season.entries()) == ["2026-01-01 1 -"]
+  })
+}
+
 // Doing either from an old view of an entry
 
 // What can happen to an entry between a verifier's looking at it and acting on it.

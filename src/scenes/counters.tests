@@ -1,7 +1,8 @@
 // Defining counters. stints.tests has the minimum stint, and totals.tests has what counters count.
+import json
 import server/scenarios
 import ../main { with_server }
-import ./steps { deck_time, log_in, register_aurora, sign_up }
+import ./steps { deck_time, define_counter, hire, log_in, register_aurora, sign_up }
 
 with scenarios
 
@@ -38,6 +39,24 @@ test "a counter whose terms make no sense is refused" {
       `"vessel":[{"field":"rig","one_of":["sail"],"min":1}]`,
     ] {
       expect boss.put("/counters/odd", "\{\"title\":\"Odd\",{term}}").status() == 400
+    }
+  })
+}
+
+test "a counter's title has at most 200 bytes, its key 40 and its body 64 KB" {
+  with_server(() => {
+    sue = hire("sue", "staff")
+    for (count, status) in [(100, 200), (101, 400)] {
+      body = json.object().put("title", "é".repeat(count)).finish()
+      expect sue.put("/counters/c", body).status() == status
+    }
+
+    for (count, status) in [(40, 200), (41, 404)] {
+      expect define_counter(sue, "k".repeat(count)).status() == status
+    }
+
+    for (size, status) in [(65_536, 200), (65_537, 413)] {
+      expect sue.put("/counters/c", `{"title":"C"}`.pad_end(size)).status() == status
     }
   })
 }

@@ -1,6 +1,7 @@
 // Members: their roles, and leaving or being removed.
+import json
 import tasks
-import server/scenarios { day, Reply, start, TestClient, wait }
+import server/scenarios { anonymous, day, Reply, start, TestClient, wait }
 import ../access { Role }
 import ../main { with_server }
 import ./season { open_season, Season }
@@ -10,6 +11,22 @@ import ./steps {
 }
 
 with scenarios
+
+// Joining
+
+test "a member's name has at most 64 bytes" {
+  with_server(() => {
+    for (letter, count, status) in [
+      ("a", 64, 200),
+      ("é", 32, 200),
+      ("a", 65, 400),
+      ("é", 33, 400),
+    ] {
+      body = json.object().put("name", letter.repeat(count)).put("password", "a long password")
+      expect anonymous().post("/join", body.finish()).status() == status
+    }
+  })
+}
 
 // Roles
 
@@ -122,6 +139,19 @@ test "an old session needs the password to delete the account" {
     wait(day)
     expect ann.delete("/me").status() == 403
     expect ann.call("DELETE", "/me", `{"password":"ann password"}`).status() == 204
+  })
+}
+
+test "after the last admin leaves, only a new name brings another, and the data stays" {
+  with_server(() => {
+    season = open_season()
+    _ = season.serve(january)
+    expect log_in("boss").delete("/me").status() == 204
+    start([])
+    expect anonymous().post("/login", "name=boss&password=boss+password", :form).status() == 401
+
+    start(["ADMIN_NAME=nina", "ADMIN_PASSWORD=nina password"])
+    expect is_admin(log_in("nina")) and totals_in(season.ann, "all") == (31, 0)
   })
 }
 

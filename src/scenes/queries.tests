@@ -160,6 +160,36 @@ test "an empty date is refused, and not taken for today" {
   })
 }
 
+test "an empty date tells crew nothing about another's log" {
+  with_server(() => {
+    season = open_season()
+    _ = season.serve(january)
+    path = "/crew/{id_of(season.ann)}/totals?on="
+    expect is_refused_for("on", season.ann.get(path)) and sign_up("bob").get(path).status() == 404
+  })
+}
+
+test "each list takes a limit from 1 to 200" {
+  with_server(() => {
+    season = open_season()
+    log = "/crew/{season.serve(january).crew}"
+    for start_of_query in [
+      "/members?",
+      "/vessels?",
+      "/unverified?",
+      "{log}/entries?",
+      "{log}/totals/all?",
+      "/candidates?verified=all:1&",
+    ] {
+      path = "{start_of_query}limit="
+      for limit in [1, 200] { expect season.sue.get("{path}{limit}").status() == 200 }
+      for limit in [0, 201] {
+        expect is_refused_for("limit", season.sue.get("{path}{limit}"))
+      }
+    }
+  })
+}
+
 // Writes
 
 test "a write with a query is refused, and not done as if it had none" {

@@ -158,3 +158,29 @@ test "a stint that needs an unconfirmed entry to be long enough counts as unveri
     expect withdraw(vera, later).status() == 200 and totals_in(ann, "steady") == (0, 20)
   })
 }
+
+test "confirmed days whose stint isn't confirmed fill a cap after the verified days" {
+  with_server(() => {
+    season = open_season()
+    expect define_counter(season.sue, "steady", `"min_stint_days":14,"cap_days":25`).status() == 200
+    _ = season.serve("2026-01-01..2026-01-10")
+    second = season.log("2026-01-11..2026-01-20")
+    _ = season.serve("2026-03-01..2026-03-20")
+    expect totals_in(season.ann, "steady") == (20, 5)
+    expect describe_runs(season.account("steady")) == [
+      "2026-01-01 5 unverified",
+      "2026-01-06 5 cap",
+      "2026-01-11 10 cap",
+      "2026-03-01 20 verified",
+    ]
+
+    expect confirm(season.vera, second).status() == 200
+    expect totals_in(season.ann, "steady") == (25, 0)
+    expect describe_runs(season.account("steady")) == [
+      "2026-01-01 10 verified",
+      "2026-01-11 10 verified",
+      "2026-03-01 5 verified",
+      "2026-03-06 15 cap",
+    ]
+  })
+}

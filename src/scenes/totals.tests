@@ -2,10 +2,12 @@
 import server/scenarios
 import ../main { with_server }
 import ./replies { describe_runs, describe_unmet }
-import ./season { april, november, october, open_season_with_changes, private, private_aurora }
+import ./season {
+  april, november, october, open_season, open_season_with_changes, private, private_aurora,
+}
 import ./steps {
-  aurora, confirm, deck_totals, id_of, january, log_entry, log_in, log_verified, period,
-  set_up_deck_time, sign_up,
+  aurora, confirm, deck_totals, define_counter, id_of, january, log_entry, log_in, log_verified,
+  period, set_up_deck_time, sign_up, totals_in,
 }
 
 with scenarios
@@ -45,6 +47,26 @@ test "time on a sailing yacht isn't motor time" {
   })
 }
 
+test "a window of a month begins the day after the same date, or after a shorter month's last" {
+  with_server(() => {
+    season = open_season()
+    expect define_counter(season.sue, "recent", `"window_months":1`).status() == 200
+    _ = season.serve("2026-02-01..2026-03-31")
+    for (on, verified) in [
+      ("03-27", 28),
+      ("03-28", 28),
+      ("03-31", 31),
+      ("04-30", 1),
+      ("05-01", 0),
+    ] {
+      expect totals_in(season.ann, "recent", "2026-{on}") == (verified, 0)
+    }
+
+    expect describe_runs(season.account("recent", "on=2026-03-30"))
+      == ["2026-02-01 28 before_window", "2026-03-01 30 verified", "2026-03-31 1 after_date"]
+  })
+}
+
 // Accounts
 
 test "a total is justified day by day" {
@@ -78,6 +100,26 @@ test "a total is justified day by day" {
     expect page.text_at("next") == "2025-03-30"
     expect sign_up("bo").get(path).status() == 404
     expect ann.get("{path}_2").status() == 404
+  })
+}
+
+test "a day over the shipyard limit counts by an unconfirmed entry at sea" {
+  with_server(() => {
+    season = open_season()
+    expect define_counter(season.sue, "yard", `"shipyard_limit_days":5`).status() == 200
+    _ = season.serve("2026-01-01..2026-01-10", "shipyard")
+    at_sea = season.log("2026-01-08..2026-01-12")
+    expect totals_in(season.ann, "yard") == (5, 5)
+
+    account = season.account("yard")
+    expect describe_runs(account) == [
+      "2026-01-01 5 verified",
+      "2026-01-06 2 shipyard_limit",
+      "2026-01-08 3 unverified",
+      "2026-01-11 2 unverified",
+    ]
+    expect account.text_at("runs.2.counted_entry") == at_sea.id
+    expect confirm(season.vera, at_sea).status() == 200 and totals_in(season.ann, "yard") == (10, 0)
   })
 }
 
