@@ -61,7 +61,7 @@ test "only its owner logs, amends or deletes an entry" {
   )
 }
 
-test "except that staff delete the whole log of someone who is no longer a member" {
+test "only staff delete the whole log of another, and only once they are no longer a member" {
   (role, is_member) = (each(Role.all), each(true, false))
   var before = State {}, tx = saved_state.fake_tx("bo", Moment.epoch(), role: role.level)
   crew: Text = if is_member {

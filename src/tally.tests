@@ -26,13 +26,13 @@ test "a day that's also at sea doesn't use the shipyard limit" {
   expect totals(Terms { shipyard_limit: 2 }, stays) == (5, 0)
 }
 
-test "nor does an unverified one, which leaves the limit to another day" {
+test "an unverified day that's also at sea leaves the shipyard limit to another day" {
   refit = Stay { from: 1, to: 10, is_verified: false, in_shipyard: true }
   stays = [refit, Stay { from: 1, to: 3, is_verified: false }]
   expect totals(Terms { shipyard_limit: 2 }, stays) == (0, 5)
 }
 
-// NOTES.md asks the owner about this.
+// This looks odd, but NOTES.md gives it as a rule.
 test "confirming a shipyard entry can take more from the unverified total than it verifies" {
   (at_sea, terms) = (Stay { from: 1, to: 2, is_verified: false }, Terms { shipyard_limit: 2 })
   refit = Stay { from: 1, to: 4, in_shipyard: true }
@@ -56,7 +56,10 @@ test "totals match a plain model, in any order" (terms: Terms, stays: List<Stay>
   expect totals(terms, stays.reversed()) == model(terms, stays)
 }
 
-test "so do those of many short entries" (terms: Terms, drawn: List<(Stay, SmallDay)>) {
+test "the totals of many short entries match a plain model" (
+  terms: Terms,
+  drawn: List<(Stay, SmallDay)>,
+) {
   stays = drawn.map(((stay, length)) => stay.shortened(length % 5))
   expect totals(terms, stays) == model(terms, stays)
   expect totals(terms, stays.filter(stay => stay.is_verified)) == (totals(terms, stays).0, 0)
