@@ -3,24 +3,21 @@
 
 Run it in an empty folder, with the built server's path in PROGRAM and a free port in PORT.
 """
-import http.client
-import os
 import sys
 from datetime import date, timedelta
 from pathlib import Path
 
 sys.path.insert(0, str(Path(__file__).resolve().parent.parent / "test"))
-from largest import PASSWORD, call, define_everything, in_parallel, local, set_min_stint, start, timed
+from harness import Server, call, connect, in_parallel, join, timed
+from limits import define_everything, set_min_stint
 
 CANDIDATES, ENTRIES = 10_000, 30
 
 
 def add_candidate(number, vessels):
     # Sign-ups are limited for each address, so the candidates come from several on the loopback.
-    source = (f"127.0.0.{2 + number % 100}", 0)
-    port = int(os.environ["PORT"])
-    local.connection = http.client.HTTPConnection("127.0.0.1", port, source_address=source)
-    token = call(None, "POST", "/join", {"name": f"crew{number}", "password": PASSWORD})["token"]
+    connect(source=f"127.0.0.{2 + number % 100}")
+    token = join(f"crew{number}")["token"]
     for i in range(ENTRIES):
         first = date(2005, 1, 1) + timedelta(240 * i)
         period = {
@@ -33,12 +30,11 @@ def add_candidate(number, vessels):
         call(token, "POST", "/entries", period, 201)
 
 
-server = start()
-try:
-    boss = call(None, "POST", "/login", {"name": "boss", "password": PASSWORD})["token"]
+with Server() as server:
+    boss = server.boss
     vessels = define_everything(boss)
     in_parallel(CANDIDATES, lambda number: add_candidate(number, vessels))
-    del local.connection  # It has been idle for minutes.
+    connect()  # The old connection has been idle for minutes.
 
     found = timed(boss, "GET", f"/candidates?unverified=c0:{101 * ENTRIES}")
     assert found["matches"] == CANDIDATES // 2
@@ -52,5 +48,3 @@ try:
     # This is the slowest minimum, since every stint is measured and none is left out.
     set_min_stint(boss, 1)
     assert timed(boss, "GET", f"/candidates?{minimums}")["matches"] == CANDIDATES
-finally:
-    server.kill()

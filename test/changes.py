@@ -5,8 +5,8 @@ slow/changes.py does the same with as many such vessels as the limits allow.
 """
 from datetime import date, timedelta
 
-from largest import COUNTERS, ENTRIES, FIELDS, FIRST, LAST, PASSWORD
-from largest import call, define_everything, fill_log, in_parallel, send, start, timed
+from harness import Server, call, in_parallel, join, send, timed
+from limits import COUNTERS, ENTRIES, FIELDS, FIRST, LAST, define_everything, fill_log
 
 CHANGES, ALL_CHANGES = 100, 50_000
 SPACING = 390  # The days between a vessel's changes.
@@ -78,10 +78,8 @@ def check_routes(boss, changed, spare):
 
 
 def check_changes(changed_vessels):
-    server = start()
-    try:
-        boss = call(None, "POST", "/login", {"name": "boss", "password": PASSWORD})["token"]
-        ann = call(None, "POST", "/join", {"name": "ann", "password": PASSWORD})
+    with Server() as server:
+        boss, ann = server.boss, join("ann")
         vessels = sorted(define_everything(boss))
         changed = vessels[:changed_vessels]
         record_changes(boss, changed)
@@ -90,12 +88,8 @@ def check_changes(changed_vessels):
         call(boss, "PUT", "/counters/open", {"title": "Open"})
         check_routes(boss, changed, vessels[-1])
 
-        server.kill()
-        server.wait()
-        server = start()
+        server.restart()
         check_answers(boss, ann["id"], changed_vessels)
-    finally:
-        server.kill()
 
 
 if __name__ == "__main__":

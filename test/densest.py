@@ -4,7 +4,8 @@ import time
 from datetime import date, timedelta
 from string import ascii_lowercase
 
-from largest import COUNTERS, FIELDS, PASSWORD, VESSELS, call, fill_log, in_parallel, start, timed
+from harness import Server, call, in_parallel, join, timed
+from limits import COUNTERS, FIELDS, VESSELS, fill_log
 
 CHOICES = [a + b for a in ascii_lowercase for b in ascii_lowercase][:300]
 VESSEL = {"name": "V", "values": {f"f{i}": CHOICES[-1] for i in range(FIELDS)}}
@@ -24,9 +25,8 @@ def seconds_for_page(boss, crew, size):
     return min(tries)
 
 
-server = start()
-try:
-    boss = call(None, "POST", "/login", {"name": "boss", "password": PASSWORD})["token"]
+with Server() as server:
+    boss = server.boss
     for i in range(FIELDS):
         call(boss, "PUT", f"/fields/f{i}", {"title": "Flag", "choices": CHOICES})
     vessels = in_parallel(VESSELS, lambda _: call(boss, "POST", "/vessels", VESSEL, 201)["id"])
@@ -48,8 +48,6 @@ try:
     timed(boss, "PUT", "/fields/f0", {"title": "Flag", "choices": CHOICES[:-1]}, 409)
 
     # Nearly every entry is in every run, and most of the work is testing their vessels.
-    ann = call(None, "POST", "/join", {"name": "ann", "password": PASSWORD})
+    ann = join("ann")
     fill_log(boss, ann["token"], vessels)
     assert seconds_for_page(boss, ann["id"], 200) < 10 * seconds_for_page(boss, ann["id"], 1)
-finally:
-    server.kill()
