@@ -105,7 +105,7 @@ pub data Span { first: Day, last: Day }
 pub data Verdict { days: Span, is_met: Bool }
 
 // Whether the verdicts are in order, and have each of the period's days just once.
-pub spec fn divide(verdicts: [Verdict], period: Period) -> Bool {
+pub spec fn are_parts_of(verdicts: [Verdict], period: Period) -> Bool {
   every it in verdicts {
     period.first_day <= it.days.first <= it.days.last <= period.last_day
   }
@@ -126,7 +126,7 @@ pub fn verdict_on_all(period: Period, is_met: Bool) -> Verdict {
 
 // Says which of a period's days qualify by their role, activity and vessel, whatever the window.
 pub fn Counter.judge(self, fleet: Fleet, period: Period) -> List<Verdict> {
-  claim divide(result, period)
+  claim are_parts_of(result, period)
   claim every it in result, day in it.days.first..=it.days.last {
     it.is_met == @admits(SpecMap.of(fleet), period, day)
   }
@@ -142,7 +142,7 @@ pub fn Counter.judge(self, fleet: Fleet, period: Period) -> List<Verdict> {
 
 // Cuts a period at each of the vessel's changes, and says which parts meet all of the conditions.
 pub fn judge_vessel(conditions: [Condition], vessel: Vessel, period: Period) -> List<Verdict> {
-  claim divide(result, period)
+  claim are_parts_of(result, period)
   claim every it in result, day in it.days.first..=it.days.last {
     it.is_met == all_hold(conditions, vessel, day)
   }
@@ -184,7 +184,7 @@ spec fn have_same_days(a: [Verdict], b: [Verdict]) -> Bool {
 
 // Whether the first part begins when `start` changes have taken effect, and each other begins with
 // the next change.
-spec fn follow_changes(parts: [Verdict], history: History, start: Int) -> Bool {
+spec fn are_cut_at_changes(parts: [Verdict], history: History, start: Int) -> Bool {
   parts.size > 0
     and 0 <= start <= history.changes.size - (parts.size - 1)
     and every at, change in history.changes { (at < start) == (change.from <= parts[0].days.first) }
@@ -194,7 +194,7 @@ spec fn follow_changes(parts: [Verdict], history: History, start: Int) -> Bool {
 // Each part starts out as met.
 fn cut_at_changes(history: History, period: Period, start: Size) -> List<Verdict> {
   proved require start == history.count_by(period.first_day)
-  claim divide(result, period) and follow_changes(result, history, start)
+  claim are_parts_of(result, period) and are_cut_at_changes(result, history, start)
   claim every it in result { it.is_met and history.is_steady(it.days.first, it.days.last) }
 
   var parts = List<Verdict>(), first = period.first_day
@@ -223,7 +223,7 @@ fn cut_at_changes(history: History, period: Period, start: Size) -> List<Verdict
 
 // Marks the parts that fail this condition. It tests a value only when a change sets one.
 fn Condition.rule_out(self, vessel: Vessel, start: Size, edit parts: [Verdict]) {
-  proved require follow_changes(parts, vessel.history, start)
+  proved require are_cut_at_changes(parts, vessel.history, start)
   claim have_same_days(parts, old parts)
   claim every at, it in parts {
     it.is_met == ((old parts)[at].is_met and @holds_of(vessel.value_on(@field, it.days.first)))

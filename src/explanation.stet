@@ -2,7 +2,7 @@
 part proofs/explanation
 
 import json { Json }
-import ./counter { Counter, divide, Fleet, Span, Verdict }
+import ./counter { are_parts_of, Counter, Fleet, Span, Verdict }
 import ./entry { Day, Entry, Period }
 import ./stints { Standing }
 import ./tally { Credit, Evidence, Tally }
@@ -105,7 +105,7 @@ pub spec fn Run.is_true(self, evidence: Evidence, window: Span, counted: Tally) 
 }
 
 // Whether the runs are in order, and have each logged day from `from` up to `end` just once.
-pub spec fn cover(runs: [Run], log: [Entry], from: Int, end: Int) -> Bool {
+pub spec fn have_each_day(runs: [Run], log: [Entry], from: Int, end: Int) -> Bool {
   every run in runs { from <= run.days.first <= run.days.last < end }
     and every j in 0..runs.size, i in 0..j { runs[i].days.last < runs[j].days.first }
     and every day in from..end {
@@ -147,7 +147,7 @@ pub fn explain(
   claim result.tally == tally.count_days(counter, fleet, log, window)
   claim result.tally.verified == evidence.verified_total(window)
   claim result.tally.unverified == evidence.unverified_total(window)
-  claim cover(result.runs, log, from, result.end())
+  claim have_each_day(result.runs, log, from, result.end())
   claim every run in result.runs { run.is_true(evidence, window, result.tally) }
 
   // A page shows as many days as the tally has between its ends, and all of those are the totals.
@@ -198,11 +198,11 @@ pub fn explain(
     invariant end == if done == 0 { from } else { pieces[done - 1].last + 1 }
 
     // The runs so far are a true account of the days before `end`.
-    invariant from <= end and cover(runs, log, from, end)
+    invariant from <= end and have_each_day(runs, log, from, end)
     invariant every run in runs { run.is_true(evidence, window, counted) }
     invariant every at in 1..runs.size { not runs[at - 1].goes_on_with(runs[at]) }
 
-    proof cover_skips(runs, log, from, end, stretch.first)
+    proof runs_skip_unlogged_days(runs, log, from, end, stretch.first)
     spec end = stretch.first
     entries = positions_on(log, stretch.first)
     if entries.is_empty() {
@@ -257,7 +257,7 @@ fn qualifying_among(
 
 fn is_met_on(verdicts: [Verdict], day: Day) -> Bool {
   claim every period: Period {
-    if divide(verdicts, period) and period.first_day <= day <= period.last_day {
+    if are_parts_of(verdicts, period) and period.first_day <= day <= period.last_day {
       any it in verdicts { it.days.first <= day <= it.days.last and it.is_met == result }
     }
   }

@@ -29,8 +29,8 @@ data Search is http.Query {
   limit: PageSize = 50,
 }
 
-type Basis = verified | unverified
-data Minimum { key: Text, counter: Counter, basis: Basis, days: Int }
+type TotalKind = verified | unverified
+data Minimum { key: Text, counter: Counter, kind: TotalKind, days: Int }
 
 fn key_and_days(text: Str) -> (Text, Size)? {
   (key, digits) = text.cut(':')
@@ -38,8 +38,8 @@ fn key_and_days(text: Str) -> (Text, Size)? {
 }
 
 // Whether this is what a caller meant by `text`.
-spec fn Minimum.is_read_from(self, state: State, basis: Basis, text: Str) -> Bool {
-  @basis == basis
+spec fn Minimum.is_read_from(self, state: State, kind: TotalKind, text: Str) -> Bool {
+  @kind == kind
     and key_and_days(text) is some((key, days))
     and @key == key
     and @days == days
@@ -50,12 +50,12 @@ spec fn Minimum.is_current(self, state: State) -> Bool {
   identical(state.counters.row(@key), some(@counter))
 }
 
-fn read_minimum(state: State, basis: Basis, text: Str) -> Minimum {
-  claim if succeeds { result.is_read_from(state, basis, text) }
+fn read_minimum(state: State, kind: TotalKind, text: Str) -> Minimum {
+  claim if succeeds { result.is_read_from(state, kind, text) }
 
-  (key, days) = error.check_field(basis.name, key_and_days(text), "must be written COUNTER:DAYS")
-  counter = error.check_field(basis.name, state.counters.get(key), "doesn't name a counter")
-  Minimum { key, counter, basis, days }
+  (key, days) = error.check_field(kind.name, key_and_days(text), "must be written COUNTER:DAYS")
+  counter = error.check_field(kind.name, state.counters.get(key), "doesn't name a counter")
+  Minimum { key, counter, kind, days }
 }
 
 fn Search.minimums(self, state: State) -> List<Minimum> {
@@ -80,7 +80,7 @@ fn Search.minimums(self, state: State) -> List<Minimum> {
 
 // The total that this is a minimum for.
 fn Minimum.total_in(self, found: Totals) -> Int {
-  match @basis {
+  match @kind {
     :verified => found.verified
     :unverified => found.unverified
   }
@@ -89,7 +89,7 @@ fn Minimum.total_in(self, found: Totals) -> Int {
 // The same, as the evidence gives it.
 spec fn Minimum.total_from(self, evidence: Evidence, on: Date) -> Int {
   window = @counter.window(on)
-  if @basis is :verified {
+  if @kind is :verified {
     evidence.verified_total(window)
   } else {
     evidence.unverified_total(window)

@@ -104,18 +104,18 @@ fn stints_in(log: [Entry], basis: Basis) -> Stints {
     invariant every vessel: Text { are_apart(spans_on(stints, vessel)) }
     invariant if done < order.size {
       every vessel: Text {
-        begin_by(spans_on(stints, vessel), log[order[done]].period.first_day)
+        have_begun_by(spans_on(stints, vessel), log[order[done]].period.first_day)
       }
     }
 
     invariant every vessel: Text, day: Int {
-      include(spans_on(stints, vessel), day)
+      spans_have_day(spans_on(stints, vessel), day)
         == any i in 0..done { puts_aboard(log[order[i]], basis, vessel, day) }
     }
 
     period = log[at].period
     prove are_apart(spans_on(stints, period.vessel))
-      and begin_by(spans_on(stints, period.vessel), period.first_day)
+      and have_begun_by(spans_on(stints, period.vessel), period.first_day)
     if basis.takes(log[at]) { join(edit stints.get_or_insert(period.vessel, []), period) }
   }
 
@@ -124,10 +124,11 @@ fn stints_in(log: [Entry], basis: Basis) -> Stints {
 
 // Lengthens the latest span if the period overlaps or adjoins it, or else begins another.
 fn join(edit spans: List<Span>, period: Period) {
-  proved require are_apart(spans) and begin_by(spans, period.first_day)
-  claim are_apart(spans) and begin_by(spans, period.first_day)
+  proved require are_apart(spans) and have_begun_by(spans, period.first_day)
+  claim are_apart(spans) and have_begun_by(spans, period.first_day)
   claim every day: Int {
-    include(spans, day) == (include(old spans, day) or period.first_day <= day <= period.last_day)
+    spans_have_day(spans, day)
+      == (spans_have_day(old spans, day) or period.first_day <= day <= period.last_day)
   }
 
   if edit spans.last() is some(latest) and period.first_day <= latest.last + 1 {
@@ -145,7 +146,7 @@ fn reaches(entry: Entry, least: StintDays, stints: Stints, log: [Entry], basis: 
   claim never panics
 
   period = entry.period
-  prove include(spans_on(stints, period.vessel), period.first_day)
+  prove spans_have_day(spans_on(stints, period.vessel), period.first_day)
   spans = stints.get(period.vessel) else panic("each entry is in a stint")
   stint = spans[spans.partition_point(it => it.last < period.first_day)]
   proof whole_stint_decides(log, basis, entry, stint, least)

@@ -26,7 +26,7 @@ spec fn is_steady(evidence: Evidence, days: Span) -> Bool {
 // Whether these are the counter's verdicts on each entry.
 spec fn are_verdicts(verdicts: [List<Verdict>], evidence: Evidence) -> Bool {
   verdicts.size == evidence.entries.size and every at, entry in evidence.entries {
-    divide(verdicts[at], entry.period)
+    are_parts_of(verdicts[at], entry.period)
       and every it in verdicts[at], day in it.days.first..=it.days.last {
         it.is_met == evidence.counter.admits(evidence.vessels, entry.period, day)
       }
@@ -64,11 +64,11 @@ spec fn are_qualifying_on(positions: [Size], day: Int, evidence: Evidence) -> Bo
     }
 }
 
-proof fn cover_skips(runs: [Run], log: [Entry], from: Int, end: Int, later_end: Int) {
-  require cover(runs, log, from, end), end <= later_end
+proof fn runs_skip_unlogged_days(runs: [Run], log: [Entry], from: Int, end: Int, later_end: Int) {
+  require have_each_day(runs, log, from, end), end <= later_end
   require every day in end..later_end { not is_logged(log, day) }
 
-  claim cover(runs, log, from, later_end)
+  claim have_each_day(runs, log, from, later_end)
 }
 
 proof fn shortfalls_name_unmet_on(found: [Shortfall], day: Day, evidence: Evidence) {
@@ -156,7 +156,7 @@ proof fn runs_add_up(
   end: Int,
   as_verified: Bool,
 ) {
-  require from <= end, cover(runs, evidence.entries, from, end)
+  require from <= end, have_each_day(runs, evidence.entries, from, end)
   require every run in runs { run.is_true(evidence, window, counted) }
   require every day in from..end {
     counted.credit_at(day) is none or is_logged(evidence.entries, day)

@@ -10,18 +10,18 @@ spec fn are_apart(spans: [Span]) -> Bool {
     and every j in 0..spans.size, i in 0..j { spans[i].last + 1 < spans[j].first }
 }
 
-spec fn begin_by(spans: [Span], day: Int) -> Bool {
+spec fn have_begun_by(spans: [Span], day: Int) -> Bool {
   every it in spans { it.first <= day }
 }
 
-spec fn include(spans: [Span], day: Int) -> Bool {
+spec fn spans_have_day(spans: [Span], day: Int) -> Bool {
   any it in spans { it.first <= day <= it.last }
 }
 
 // Whether each vessel's spans are apart, and have just the days aboard it.
 spec fn are_stints(stints: Stints, log: [Entry], basis: Basis) -> Bool {
   every vessel: Text { are_apart(spans_on(stints, vessel)) } and every vessel: Text, day: Int {
-    include(spans_on(stints, vessel), day) == is_aboard(log, basis, vessel, day)
+    spans_have_day(spans_on(stints, vessel), day) == is_aboard(log, basis, vessel, day)
   }
 }
 
