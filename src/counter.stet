@@ -41,9 +41,11 @@ pub fn Condition.suits(self, field: Field) -> Bool {
   wanted.all(choice => choices.has(choice))
 }
 
-// Returns the position of a condition whose field is missing from `fields`, or can't meet it.
-pub fn Counter.misfit(self, fields: Map<Text, Field>) -> Int? {
-  @vessel.find_where(it => not (fields.get(it.field) is some(field) and it.suits(field)))
+// Returns the path of a condition whose field is missing from `fields` or can't meet it, as in
+// "vessel[0]".
+pub fn Counter.misfit(self, fields: Map<Text, Field>) -> Text? {
+  at = try @vessel.find_where(it => not (fields.get(it.field) is some(field) and it.suits(field)))
+  "vessel[{at}]"
 }
 
 // There's a value, and it passes each test that the condition sets.

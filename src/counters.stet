@@ -4,6 +4,7 @@ import json { Json }
 import server/http { Request, Response, SignedIn, Staff }
 import server/verbs { Verbs }
 import ./counter { Counter }
+import ./fields { refuse_misfit }
 import ./query
 import ./route_options
 import ./state { database }
@@ -29,10 +30,7 @@ fn list(_: SignedIn<Text>, request: Request) -> Response {
 
 fn define(staff: Staff<Text>, request: Request, key: Key, counter: Counter) -> Response {
   database.write(request, staff, (state, _) => {
-    if counter.misfit(state.fields.all().to_map()) is some(at) {
-      fail error.with_field(error.bad_request("doesn't fit a vessel field"), "vessel[{at}]")
-    }
-
+    refuse_misfit(counter.misfit(state.fields.all().to_map()))
     state.counters.put(key, counter)
     http.json_of(200, counter)
   })

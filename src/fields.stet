@@ -15,6 +15,13 @@ pub fn add_routes(edit router: http.Router<Text>) {
   router.write("DELETE /fields/:key", delete)
 }
 
+// Takes what a `misfit` returned, and fails with 400 if that's a path.
+pub fn refuse_misfit(path: Text?) {
+  if path is some(found) {
+    fail error.with_field(error.bad_request("doesn't fit a vessel field"), found)
+  }
+}
+
 data FieldList is Json { fields: Map<Text, Field> }
 
 fn list(_: SignedIn<Text>, request: Request) -> FieldList {

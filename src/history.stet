@@ -7,7 +7,7 @@ pub data Change { from: Day, values: Map<Text, Value> = Map(), cleared: List<Tex
 
 pub spec fn Change.names(self, field: Str) -> Bool { @values.has(field) or @cleared.has(field) }
 
-// Returns where a request has a field or a value that `fields` doesn't define or accept.
+// Returns the path of a field or a value that `fields` doesn't define or accept.
 pub fn Change.misfit(self, fields: Map<Text, Field>) -> Text? {
   if not @cleared.all(key => fields.has(key)) { return "cleared" }
   misfit_among(@values, fields)

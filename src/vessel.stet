@@ -81,10 +81,10 @@ pub fn Field.accepts(self, value: Value) -> Bool {
   }
 }
 
-// Finds a starting value that `fields` doesn't define or accept.
+// Returns the path of a starting value that `fields` doesn't define or accept.
 pub fn Vessel.misfit(self, fields: Map<Text, Field>) -> Text? { misfit_among(@values, fields) }
 
-// Returns where a request has the value, as in "values.length".
+// The path is where a request has the value, as in "values.length".
 pub fn misfit_among(values: Map<Text, Value>, fields: Map<Text, Field>) -> Text? {
   for key, value in values {
     if not (fields.get(key) is some(field) and field.accepts(value)) { return "values.{key}" }

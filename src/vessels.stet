@@ -9,6 +9,7 @@ import server/saved_state { Tx }
 import server/verbs { Verbs }
 import ./access
 import ./entry { Day, earliest_day }
+import ./fields { refuse_misfit }
 import ./history { Change }
 import ./paging { PageSize }
 import ./query
@@ -76,8 +77,7 @@ fn show(_: SignedIn<Text>, request: Request, id: Str, wanted: OnDate) -> VesselV
 
 fn check_values(state: State, vessel: Vessel, change: Change? = none) {
   fields = state.fields.all().to_map()
-  place = vessel.misfit(fields) else change?.misfit(fields) else return
-  fail error.with_field(error.bad_request("doesn't fit a vessel field"), place)
+  refuse_misfit(vessel.misfit(fields) else change?.misfit(fields))
 }
 
 fn register(staff: Staff<Text>, request: Request, sent: Vessel) -> Response {

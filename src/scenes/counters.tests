@@ -2,6 +2,8 @@
 import json
 import server/scenarios
 import ../main { with_server }
+import ./replies { is_refused_for }
+import ./season { open_season }
 import ./steps { deck_time, define_counter, hire, log_in, register_aurora, sign_up }
 
 with scenarios
@@ -40,6 +42,13 @@ test "a counter whose terms make no sense is refused" {
     ] {
       expect boss.put("/counters/odd", "\{\"title\":\"Odd\",{term}}").status() == 400
     }
+  })
+}
+
+test "a counter that doesn't fit the fields is refused for its first such condition" {
+  with_server(() => {
+    terms = `"vessel":[{"field":"length","min":1},{"field":"use","min":1},{"field":"beam","min":1}]`
+    expect is_refused_for("vessel[1]", define_counter(open_season().sue, "odd", terms))
   })
 }
 
