@@ -55,12 +55,12 @@ fn view(member: members.Member) -> MemberView {
 }
 
 fn show_self(caller: SignedIn<Text>, request: Request) -> MemberView {
-  query.check_empty(request)
+  query.refuse_any(request)
   view(error.found(database.members().get(caller.id)))
 }
 
 fn list(_: Staff<Text>, request: Request, paging: Paging) -> MemberList {
-  query.check_names(request, paging)
+  query.refuse_unknown_names(request, paging)
   page = database.members().list(paging.from, paging.limit)
   MemberList { members: page.items.map(member => view(member)), next: page.next }
 }

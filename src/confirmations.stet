@@ -19,7 +19,7 @@ pub fn add_routes(edit router: http.Router<Text>) {
 }
 
 fn list_unverified(verifier: Verifier, request: Request, paging: Paging) -> EntryList {
-  query.check_names(request, paging)
+  query.refuse_unknown_names(request, paging)
   database.read(request, state => {
     viewer = access.viewer_for(verifier.caller)
     rows = state.entries.all_by(it => it.unverified)

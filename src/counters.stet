@@ -22,7 +22,7 @@ data CounterList is Json { counters: Map<Text, Counter> }
 
 // The list can have millions of choices, so its JSON is written in the read, which shares the core.
 fn list(_: SignedIn<Text>, request: Request) -> Response {
-  query.check_empty(request)
+  query.refuse_any(request)
   database.read(request, state => {
     http.json_of(200, CounterList { counters: state.counters.all().to_map() })
   })

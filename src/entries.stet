@@ -69,7 +69,7 @@ fn list(caller: SignedIn<Text>, request: Request, crew: Str, paging: Paging) -> 
   }
 
   check_log(caller, crew)
-  query.check_names(request, paging)
+  query.refuse_unknown_names(request, paging)
   database.read(request, state => {
     viewer = access.viewer_for(caller)
     page = state.entries.all()

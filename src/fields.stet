@@ -25,7 +25,7 @@ pub fn refuse_misfit(path: Text?) {
 data FieldList is Json { fields: Map<Text, Field> }
 
 fn list(_: SignedIn<Text>, request: Request) -> FieldList {
-  query.check_empty(request)
+  query.refuse_any(request)
   database.read(request, state => FieldList { fields: state.fields.all().to_map() })
 }
 

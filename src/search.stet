@@ -7,7 +7,7 @@ import server/members { Member }
 import server/verbs { Verbs }
 import ./access { Recruiter, Viewer }
 import ./counter { Counter, Fleet }
-import ./paging { PageSize }
+import ./paging { default_page_size, PageSize }
 import ./query
 import ./route_options
 import ./state { database, State }
@@ -26,7 +26,7 @@ data Search is http.Query {
   unverified: List<Text> = [],
   on: Date? = none,
   from: Size = 0,
-  limit: PageSize = 50,
+  limit: PageSize = default_page_size,
 }
 
 type TotalKind = verified | unverified
@@ -252,8 +252,8 @@ fn as_candidate(
 data CandidateList is Json { on: Date, matches: Int, candidates: List<Candidate>, next: Int? }
 
 fn search(recruiter: Recruiter, request: Request, wanted: Search) -> CandidateList {
-  query.check_names(request, wanted)
-  on = wanted.on else totals.today()
+  query.refuse_unknown_names(request, wanted)
+  on = query.date_asked(request, wanted.on)
   accounts = database.members()
   database.read(request, state => {
     candidate_list(state, access.viewer_for(recruiter.caller), accounts.list().items, wanted, on)

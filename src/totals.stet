@@ -12,8 +12,8 @@ import ./counter { Counter, Fleet, Span }
 import ./entries
 import ./entry { earliest_day, Entry }
 import ./explanation { Reason, Run }
-import ./paging { PageSize }
-import ./query
+import ./paging { default_page_size, PageSize }
+import ./query { OnDate }
 import ./route_options
 import ./state { database, State }
 import ./tally { Evidence }
@@ -122,11 +122,6 @@ pub fn read_log(state: State, viewer: Viewer, crew: Str, edit fleet: Fleet) -> L
   log
 }
 
-pub fn today() -> Date { time.date(Clock.now()) }
-
-pub data OnDate { on: Date? = none }
-pub OnDate is http.Query
-
 data TotalList is Json { on: Date, totals: Map<Text, Totals> }
 
 fn list(caller: SignedIn<Text>, request: Request, crew: Str, wanted: OnDate) -> TotalList {
@@ -135,8 +130,8 @@ fn list(caller: SignedIn<Text>, request: Request, crew: Str, wanted: OnDate) -> 
   }
 
   entries.check_log(caller, crew)
-  query.check_names(request, wanted)
-  on = wanted.on else today()
+  query.refuse_unknown_names(request, wanted)
+  on = query.date_asked(request, wanted.on)
   database.read(request, state => total_list(state, access.viewer_for(caller), crew, on))
 }
 
@@ -198,7 +193,11 @@ fn run_view(run: Run, ids: [Text]) -> RunView {
   }
 }
 
-data WantedDays is http.Query { on: Date? = none, from: Date? = none, limit: PageSize = 50 }
+data WantedDays is http.Query {
+  on: Date? = none,
+  from: Date? = none,
+  limit: PageSize = default_page_size,
+}
 
 // `unmet_terms` is by the id of each entry that fails a term on any of its days.
 data DayList is Json {
@@ -222,8 +221,8 @@ fn show_days(
   }
 
   entries.check_log(caller, crew)
-  query.check_names(request, wanted)
-  on = wanted.on else today()
+  query.refuse_unknown_names(request, wanted)
+  on = query.date_asked(request, wanted.on)
   database.read(request, state => day_list(state, access.viewer_for(caller), crew, key, wanted, on))
 }
 

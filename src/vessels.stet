@@ -11,10 +11,10 @@ import ./access
 import ./entry { Day, earliest_day }
 import ./fields { refuse_misfit }
 import ./history { Change }
-import ./paging { PageSize }
-import ./query
+import ./paging { default_page_size, PageSize }
+import ./query { OnDate }
 import ./state { database, State }
-import ./totals { OnDate }
+import ./totals
 import ./vessel { later_changes_leave_earlier_values, Title, Value, Vessel }
 
 pub fn add_routes(edit router: http.Router<Text>) {
@@ -57,11 +57,15 @@ fn view(id: Str, vessel: Vessel, on: Date) -> VesselView {
   VesselView { summary: Flat(summary(id, vessel, on)), changes }
 }
 
-data WantedVessels is http.Query { on: Date? = none, from: Text = "", limit: PageSize = 50 }
+data WantedVessels is http.Query {
+  on: Date? = none,
+  from: Text = "",
+  limit: PageSize = default_page_size,
+}
 
 fn list(_: SignedIn<Text>, request: Request, wanted: WantedVessels) -> VesselList {
-  query.check_names(request, wanted)
-  on = wanted.on else totals.today()
+  query.refuse_unknown_names(request, wanted)
+  on = query.date_asked(request, wanted.on)
   database.read(request, state => {
     // The limit on fields keeps a summary small, so a page needs no limit on its bytes.
     page = state.vessels.all()
@@ -71,8 +75,9 @@ fn list(_: SignedIn<Text>, request: Request, wanted: WantedVessels) -> VesselLis
 }
 
 fn show(_: SignedIn<Text>, request: Request, id: Str, wanted: OnDate) -> VesselView {
-  query.check_names(request, wanted)
-  view(id, error.found(database.state().vessels.get(id)), wanted.on else totals.today())
+  query.refuse_unknown_names(request, wanted)
+  on = query.date_asked(request, wanted.on)
+  view(id, error.found(database.state().vessels.get(id)), on)
 }
 
 fn check_values(state: State, vessel: Vessel, change: Change? = none) {
