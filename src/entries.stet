@@ -8,10 +8,11 @@ import server/saved_state { Tx }
 import server/verbs { Verbs }
 import ./access
 import ./entry { Activity, Confirmation, Day, earliest_day, Entry, Period, Withdrawal }
+import ./logs
 import ./paging { Paging }
 import ./query
+import ./same_totals
 import ./state { database, State }
-import ./totals
 import ./vessel { Key }
 
 pub fn add_routes(edit router: http.Router<Text>) {
@@ -57,18 +58,12 @@ pub fn view(crew: Str, id: Str, entry: Entry) -> EntryView {
   }
 }
 
-// Fails with 404 unless `crew` is a member whose log the caller may see.
-pub fn check_log(caller: SignedIn<Text>, crew: Str) {
-  access.viewer_for(caller).permit_log(crew)
-  _ = error.found(database.members().get(crew))
-}
-
 fn list(caller: SignedIn<Text>, request: Request, crew: Str, paging: Paging) -> EntryList {
   claim if access.is_outsider(caller, crew) {
     fails error.Error { status: 404, .. } and saved_state.Database.read never called
   }
 
-  check_log(caller, crew)
+  logs.check_log(caller, crew)
   query.refuse_unknown_names(request, paging)
   database.read(request, state => {
     viewer = access.viewer_for(caller)
@@ -147,14 +142,14 @@ fn split(caller: SignedIn<Text>, request: Request, id: Str, sent: Split) -> Resp
 
 // The earlier part keeps the entry's id.
 fn split_stored(edit state: State, tx: Tx, id: Str, later_id: Str, at: Day) -> EntryList {
-  claim if succeeds { totals.are_all_the_same(old state, state) }
+  claim if succeeds { same_totals.are_all_the_same(old state, state) }
 
   (crew, whole) = (tx.user_id, own_entry(state, tx, id))
   (earlier, later) =
     error.check_field("at", whole.split(at), "must be a day of the entry after its first")
   state.entries.put((crew, id), Private(crew, earlier))
   state.entries.insert((crew, later_id), Private(crew, later))
-  proof totals.stored_parts_give_same_totals(
+  proof same_totals.stored_parts_give_same_totals(
     old state,
     state,
     crew,

@@ -7,6 +7,7 @@ import server/members { Member }
 import server/verbs { Verbs }
 import ./access { Recruiter, Viewer }
 import ./counter { Counter, Fleet }
+import ./logs
 import ./paging { default_page_size, PageSize }
 import ./query
 import ./route_options
@@ -97,7 +98,7 @@ spec fn Minimum.total_from(self, evidence: Evidence, on: Date) -> Int {
 }
 
 spec fn Minimum.stored_total(self, state: State, crew: Str, on: Date) -> Int {
-  @total_from(totals.stored_evidence(state, @counter, crew), on)
+  @total_from(logs.stored_evidence(state, @counter, crew), on)
 }
 
 // Whether a member has logged time, and their whole log meets every minimum.
@@ -112,7 +113,7 @@ data Candidate is Json { id: Text, name: Text, totals: Map<Text, Totals> }
 spec fn Candidate.has_true_totals(self, state: State, minimums: [Minimum], on: Date) -> Bool {
   every minimum in minimums {
     @totals.get(minimum.key) is some(found)
-      and found.follow_from(totals.stored_evidence(state, minimum.counter, @id), on)
+      and found.follow_from(logs.stored_evidence(state, minimum.counter, @id), on)
   }
 }
 
@@ -211,9 +212,9 @@ fn as_candidate(
   on: Date,
   edit fleet: Fleet,
 ) -> Candidate? {
-  proved require totals.is_current(fleet, state)
+  proved require logs.is_current(fleet, state)
   proved require every minimum in minimums { minimum.is_current(state) }
-  claim if succeeds { totals.is_current(fleet, state) }
+  claim if succeeds { logs.is_current(fleet, state) }
   claim if succeeds {
     (result is not none) == is_match(state, minimums, member.id, on)
   }
@@ -222,7 +223,7 @@ fn as_candidate(
     candidate.who() == (member.id, member.name) and candidate.has_true_totals(state, minimums, on)
   }
 
-  log = totals.read_log(state, viewer, member.id, edit fleet)
+  log = logs.read_log(state, viewer, member.id, edit fleet)
   if log.is_empty() { return none }
   prove state.log_of(member.id).has(log[0])
   var by_counter = Map<Text, Totals>()
@@ -230,11 +231,11 @@ fn as_candidate(
     invariant every met in minimums[..at] {
       met.stored_total(state, member.id, on) >= met.days
         and by_counter.get(met.key) is some(found)
-        and found.follow_from(totals.stored_evidence(state, met.counter, member.id), on)
+        and found.follow_from(logs.stored_evidence(state, met.counter, member.id), on)
     }
 
     found = totals.totals_of(minimum.counter, fleet, log, on)
-    proof totals.loaded_log_gives_same_totals(
+    proof logs.loaded_log_gives_same_totals(
       state,
       member.id,
       log,

@@ -13,8 +13,8 @@ import ./fields { refuse_misfit }
 import ./history { Change }
 import ./paging { default_page_size, PageSize }
 import ./query { OnDate }
+import ./same_totals
 import ./state { database, State }
-import ./totals
 import ./vessel { later_changes_leave_earlier_values, Title, Value, Vessel }
 
 pub fn add_routes(edit router: http.Router<Text>) {
@@ -107,7 +107,7 @@ fn correct(staff: Staff<Text>, request: Request, id: Str, sent: Correction) -> R
 }
 
 fn correct_stored(edit state: State, tx: Tx, id: Str, sent: Correction) -> Vessel {
-  claim if succeeds { totals.are_same_verified(old state, state, tx.user_id) }
+  claim if succeeds { same_totals.are_same_verified(old state, state, tx.user_id) }
   claim if succeeds and sent.values is none {
     state.vessels.row(id)?.values == (old state).vessels.row(id)?.values
   }
@@ -120,7 +120,7 @@ fn correct_stored(edit state: State, tx: Tx, id: Str, sent: Correction) -> Vesse
 
   check_values(state, vessel)
   state.vessels.put(id, vessel)
-  proof totals.same_values_give_same_verified(old state, state, tx.user_id)
+  proof same_totals.same_values_give_same_verified(old state, state, tx.user_id)
   vessel
 }
 
@@ -197,8 +197,8 @@ fn delete_change(staff: Staff<Text>, request: Request, id: Str, date: Date) -> R
 // Saves the vessel's change of that day, or deletes it if `change` is none.
 fn set_change(edit state: State, tx: Tx, id: Str, day: Day, change: Change?) -> Vessel {
   require change is none or change?.from == day
-  claim if succeeds { totals.are_same_verified(old state, state, tx.user_id) }
-  claim if succeeds { totals.are_the_same_before(old state, state, day) }
+  claim if succeeds { same_totals.are_same_verified(old state, state, tx.user_id) }
+  claim if succeeds { same_totals.are_the_same_before(old state, state, day) }
 
   was = error.found(state.vessels.get(id))
   if change is none and not was.history.has_change_on(day) { fail error.not_found() }
@@ -218,7 +218,7 @@ fn set_change(edit state: State, tx: Tx, id: Str, day: Day, change: Change?) -> 
   proof later_changes_leave_earlier_values(vessel, before, day)
   check_values(state, vessel, change)
   state.vessels.put(id, vessel)
-  proof totals.same_values_give_same_verified(old state, state, tx.user_id)
-  proof totals.same_values_give_same_totals(old state, state, day)
+  proof same_totals.same_values_give_same_verified(old state, state, tx.user_id)
+  proof same_totals.same_values_give_same_totals(old state, state, day)
   vessel
 }
