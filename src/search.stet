@@ -12,8 +12,7 @@ import ./paging { default_page_size, PageSize }
 import ./query
 import ./route_options
 import ./state { database, State }
-import ./tally { Evidence }
-import ./totals { Totals }
+import ./tally { Evidence, Totals }
 
 const max_minimums = 10
 
@@ -234,7 +233,7 @@ fn as_candidate(
         and found.follow_from(logs.stored_evidence(state, met.counter, member.id), on)
     }
 
-    found = totals.totals_of(minimum.counter, fleet, log, on)
+    found = tally.totals_of(minimum.counter, fleet, log, on)
     proof logs.loaded_log_gives_same_totals(
       state,
       member.id,

@@ -1,6 +1,8 @@
 // Works out which days of a log count toward a counter.
 part proofs/tally
 
+import json { Json }
+import time { Date }
 import ./counter { Counter, Fleet, has_day, Span, Verdict }
 import ./entry { Day, Entry, Period }
 import ./stints { Standing }
@@ -216,6 +218,23 @@ pub fn count_days(counter: Counter, fleet: Fleet, entries: [Entry], window: Span
   coverage = coverage_of(counter, fleet, entries, window)
   proof coverage_gives_totals(counter, fleet, entries, window)
   allot(counter, coverage)
+}
+
+// A counter's two totals, as replies show them.
+pub data Totals { verified: Int, unverified: Int }
+pub Totals is Json
+
+// Whether these are the totals that the evidence gives, in its counter's window on that date.
+pub spec fn Totals.follow_from(self, evidence: Evidence, on: Date) -> Bool {
+  window = evidence.counter.window(on)
+  @verified == evidence.verified_total(window) and @unverified == evidence.unverified_total(window)
+}
+
+pub fn totals_of(counter: Counter, fleet: Fleet, log: [Entry], on: Date) -> Totals {
+  claim result.follow_from(evidence_of(counter, fleet, log), on)
+
+  counted = count_days(counter, fleet, log, counter.window(on))
+  Totals { verified: counted.verified, unverified: counted.unverified }
 }
 
 // For each Credit, and each day from `first_day` on, whether a qualifying entry offers it. This is
