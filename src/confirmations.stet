@@ -49,8 +49,8 @@ fn confirm(verifier: Verifier, request: Request, crew: Str, id: Str, seen: Seen)
     seen.check_current(entry)
     if not entry.is_verified() {
       name = error.found(tx.members.get(tx.user_id)).name
-      entry.confirmation = Confirmation { id: tx.new_id(), verifier: tx.user_id, name, at: tx.now }
-      entry.withdrawal = none
+      confirmation = Confirmation { id: tx.new_id(), verifier: tx.user_id, name, at: tx.now }
+      entry = entry.confirmed(confirmation)
       state.entries.put((crew, id), Private(crew, entry))
     }
 

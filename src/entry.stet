@@ -63,6 +63,10 @@ pub fn Entry.amended(self, period: Period) -> Entry {
   Entry { ..self, period, revision: @revision + 1, confirmation: none }
 }
 
+pub fn Entry.confirmed(self, confirmation: Confirmation) -> Entry {
+  Entry { ..self, confirmation, withdrawal: none }
+}
+
 pub fn Entry.withdrawn(self, withdrawal: Withdrawal) -> Entry {
   Entry { ..self, revision: @revision + 1, confirmation: none, withdrawal }
 }
