@@ -32,7 +32,6 @@ pub data Vessel {
   history: Frozen<History> = Frozen.of(History()),
 }
 
-pub Vessel is Json { skip history }
 pub Vessel is store.Row
 
 // A field's value on a day comes from the latest change on or before it that names the field, or

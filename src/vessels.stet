@@ -20,8 +20,6 @@ import ./vessel { later_changes_leave_earlier_values, Title, Value, Vessel }
 pub fn add_routes(edit router: http.Router<Text>) {
   router.read("GET /vessels", list)
   router.read("GET /vessels/:id", show)
-
-  // allow(mass-assignment): staff set all of a vessel.
   router.write("POST /vessels", register)
   router.write("PUT /vessels/:id", correct)
   router.write("DELETE /vessels/:id", delete)
@@ -85,9 +83,14 @@ fn check_values(state: State, vessel: Vessel, change: Change? = none) {
   refuse_misfit(vessel.misfit(fields) else change?.misfit(fields))
 }
 
-fn register(staff: Staff<Text>, request: Request, sent: Vessel) -> Response {
+// Without `values`, a new vessel has none, and one that's corrected keeps its own. A null is
+// refused, since it could mean to keep them or to empty them.
+data SentVessel { name: Title, values: Map<Text, Value>? = none }
+SentVessel is Json { null_is_none = false }
+
+fn register(staff: Staff<Text>, request: Request, sent: SentVessel) -> Response {
   database.write(request, staff, (state, tx) => {
-    vessel = Vessel { name: sent.name, values: sent.values }
+    vessel = Vessel { name: sent.name, values: sent.values else Map() }
     check_values(state, vessel)
     id = tx.new_id()
     state.vessels.insert(id, vessel)
@@ -95,18 +98,14 @@ fn register(staff: Staff<Text>, request: Request, sent: Vessel) -> Response {
   })
 }
 
-// A null for `values` is refused, since it could mean to keep them or to empty them.
-data Correction { name: Title, values: Map<Text, Value>? = none }
-Correction is Json { null_is_none = false }
-
-fn correct(staff: Staff<Text>, request: Request, id: Str, sent: Correction) -> Response {
+fn correct(staff: Staff<Text>, request: Request, id: Str, sent: SentVessel) -> Response {
   database.write(request, staff, (state, tx) => {
     vessel = correct_stored(edit state, tx, id, sent)
     http.json_of(200, view(id, vessel, time.date(tx.now)))
   })
 }
 
-fn correct_stored(edit state: State, tx: Tx, id: Str, sent: Correction) -> Vessel {
+fn correct_stored(edit state: State, tx: Tx, id: Str, sent: SentVessel) -> Vessel {
   claim if succeeds { same_totals.are_same_verified(old state, state, tx.user_id) }
   claim if succeeds and sent.values is none {
     state.vessels.row(id)?.values == (old state).vessels.row(id)?.values

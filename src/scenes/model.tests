@@ -58,7 +58,8 @@ pub fn open_agency(terms: Terms) -> Agency {
   expect boss.put("/counters/c", json.encode(terms.counter())).status() == 200
   var vessels = Map<Text, Text>()
   for name, vessel in terms.fleet() {
-    vessels[name] = boss.post("/vessels", json.encode(vessel)).text_at("id")
+    body = json.object().put("name", vessel.name).put("values", vessel.values).finish()
+    vessels[name] = boss.post("/vessels", body).text_at("id")
   }
 
   ids = sailors.map(sailor => id_of(sailor))
