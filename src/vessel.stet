@@ -4,7 +4,7 @@ part proofs/vessel
 import json { Json }
 import server/store
 import ./entry { Day }
-import ./history { History }
+import ./history { Change, History }
 
 // A name that's used in paths and definitions, such as gross_tonnage. It has only one spelling, so
 // that "Deckhand" can't silently fail to match "deckhand".
@@ -71,6 +71,25 @@ pub fn Vessel.values_on(self, day: Day) -> Map<Text, Value> {
   }
 
   values
+}
+
+// Replaces any change of the same day.
+pub fn Vessel.with_change(take self, change: Change) -> Vessel {
+  claim result.agrees_before(old self, change.from) by {
+    later_changes_leave_earlier_values(result, old self, change.from)
+  }
+
+  history = @history.with_change(change)
+  Vessel { ..self, history: Frozen.of(history) }
+}
+
+pub fn Vessel.without_change_on(take self, day: Day) -> Vessel {
+  claim result.agrees_before(old self, day) by {
+    later_changes_leave_earlier_values(result, old self, day)
+  }
+
+  history = @history.without_change_on(day)
+  Vessel { ..self, history: Frozen.of(history) }
 }
 
 pub fn Field.accepts(self, value: Value) -> Bool {

@@ -15,7 +15,7 @@ import ./paging { default_page_size, PageSize }
 import ./query { OnDate }
 import ./same_totals
 import ./state { database, State }
-import ./vessel { later_changes_leave_earlier_values, Title, Value, Vessel }
+import ./vessel { Title, Value, Vessel }
 
 pub fn add_routes(edit router: http.Router<Text>) {
   router.read("GET /vessels", list)
@@ -78,9 +78,8 @@ fn show(_: SignedIn<Text>, request: Request, id: Str, wanted: OnDate) -> VesselV
   view(id, error.found(database.state().vessels.get(id)), on)
 }
 
-fn check_values(state: State, vessel: Vessel, change: Change? = none) {
-  fields = state.fields.all().to_map()
-  refuse_misfit(vessel.misfit(fields) else change?.misfit(fields))
+fn check_values(state: State, vessel: Vessel) {
+  refuse_misfit(vessel.misfit(state.fields.all().to_map()))
 }
 
 // Without `values`, a new vessel has none, and one that's corrected keeps its own. A null is
@@ -179,45 +178,67 @@ fn record_change(
   sent: SentChange,
 ) -> Response {
   database.write(request, staff, (state, tx) => {
-    today = time.date(tx.now)
-    if not state.vessels.has(id) { fail error.not_found() }
-    vessel = set_change(edit state, tx, id, date.day_number(), sent.checked(date, today))
-    http.json_of(200, view(id, vessel, today))
+    vessel = record_stored_change(edit state, tx, id, date, sent)
+    http.json_of(200, view(id, vessel, time.date(tx.now)))
   })
+}
+
+// Replaces any change of the same date.
+fn record_stored_change(
+  edit state: State,
+  tx: Tx,
+  id: Str,
+  date: Date,
+  sent: SentChange,
+) -> Vessel {
+  claim if succeeds { same_totals.are_same_verified(old state, state, tx.user_id) }
+  claim if succeeds {
+    same_totals.are_the_same_before(old state, state, date.day_number())
+  }
+
+  was = error.found(state.vessels.get(id))
+  change = sent.checked(date, time.date(tx.now))
+  permit_change_on(state, tx, id, change.from)
+  vessel = was.with_change(change)
+
+  // The starting values already fit, but the proof of the rules starts from any rows at all.
+  fields = state.fields.all().to_map()
+  refuse_misfit(vessel.misfit(fields) else change.misfit(fields))
+  state.vessels.put(id, vessel)
+  proof same_totals.same_values_give_same_verified(old state, state, tx.user_id)
+  proof same_totals.same_values_give_same_totals(old state, state, change.from)
+  vessel
 }
 
 fn delete_change(staff: Staff<Text>, request: Request, id: Str, date: Date) -> Response {
   database.write(request, staff, (state, tx) => {
-    _ = set_change(edit state, tx, id, date.day_number(), none)
+    delete_stored_change(edit state, tx, id, date.day_number())
     http.empty(204)
   })
 }
 
-// Saves the vessel's change of that day, or deletes it if `change` is none.
-fn set_change(edit state: State, tx: Tx, id: Str, day: Day, change: Change?) -> Vessel {
-  require change is none or change?.from == day
+fn delete_stored_change(edit state: State, tx: Tx, id: Str, day: Day) {
   claim if succeeds { same_totals.are_same_verified(old state, state, tx.user_id) }
   claim if succeeds { same_totals.are_the_same_before(old state, state, day) }
 
   was = error.found(state.vessels.get(id))
-  if change is none and not was.history.has_change_on(day) { fail error.not_found() }
+  if not was.history.has_change_on(day) { fail error.not_found() }
+  permit_change_on(state, tx, id, day)
+  vessel = was.without_change_on(day)
+
+  // As when a change is recorded, this is only for the proof of the rules.
+  check_values(state, vessel)
+  state.vessels.put(id, vessel)
+  proof same_totals.same_values_give_same_verified(old state, state, tx.user_id)
+  proof same_totals.same_values_give_same_totals(old state, state, day)
+}
+
+// Fails with 403 if a change of that day could alter the verified days of the member who is
+// writing.
+fn permit_change_on(state: State, tx: Tx, id: Str, day: Day) {
   if has_verified_time(state, tx, id, day) {
     fail error.forbidden(
       "you have verified time on this vessel from that date, so someone else has to change it"
     )
   }
-
-  history = match change {
-    some(saved) => was.history.with_change(saved)
-    none => was.history.without_change_on(day)
-  }
-
-  spec before = was
-  vessel = Vessel { ..was, history: Frozen.of(history) }
-  proof later_changes_leave_earlier_values(vessel, before, day)
-  check_values(state, vessel, change)
-  state.vessels.put(id, vessel)
-  proof same_totals.same_values_give_same_verified(old state, state, tx.user_id)
-  proof same_totals.same_values_give_same_totals(old state, state, day)
-  vessel
 }

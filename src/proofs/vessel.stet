@@ -26,7 +26,7 @@ pub proof fn change_sets_value(vessel: Vessel, field: Str, at: Int) {
   claim identical(vessel.value_on(field, change.from), change.values.get(field))
 }
 
-pub proof fn later_changes_leave_earlier_values(a: Vessel, b: Vessel, end: Int) {
+proof fn later_changes_leave_earlier_values(a: Vessel, b: Vessel, end: Int) {
   require a.values == b.values, a.history.agrees_before(b.history, end)
 
   claim a.agrees_before(b, end)
