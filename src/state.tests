@@ -38,14 +38,7 @@ fn is_allowed(user_id: Str, role: Role, make_edit: fn(edit State)) -> Bool {
   tx.broken_rule is none
 }
 
-test "only staff change definitions" {
-  role = each(Role.all)
-  is_staff = role is :staff | :admin
-  expect is_allowed("bo", role, state => state.fields.put("f", Field { title: "F" })) == is_staff
-  expect is_allowed("bo", role, state => state.vessels.put("v", Vessel { name: "V" })) == is_staff
-  expect is_allowed("bo", role, state => state.counters.put("c", Counter { title: "C" }))
-    == is_staff
-}
+// Entries
 
 test "only its owner logs, amends or deletes an entry" {
   user = each("ann", "bo")
@@ -77,6 +70,24 @@ test "only staff delete the whole log of another, and only once they are no long
   expect (tx.broken_rule is none) == (role is :staff | :admin and not is_member)
 }
 
+test "a revision that a verifier saw is never used for other details" {
+  revision = each(1, 2, 3)
+  (same, other) = (
+    entry_of(period, revision: revision),
+    entry_of(Period { ..period, role: "captain" }, revision: revision),
+  )
+  expect is_allowed("ann", :crew, state => put(edit state, "pending", same)) == (revision >= 2)
+  expect is_allowed("ann", :crew, state => put(edit state, "pending", other)) == (revision == 3)
+}
+
+test "an entry names a registered vessel" {
+  vessel = each("w", "unknown")
+  entry = entry_of(Period { ..period, vessel })
+  expect is_allowed("ann", :crew, state => put(edit state, "new", entry)) == (vessel == "w")
+}
+
+// Confirmations and withdrawals
+
 test "only another member who is a verifier confirms an entry, in their own name" {
   by_vic = entry_of(period, "vic")
   expect is_allowed("vic", :verifier, state => put(edit state, "pending", by_vic))
@@ -104,16 +115,6 @@ test "a confirmation carries over to a part of its entry, but can't be made up" 
   part = Period { ..period, first_day: 15 }
   expect is_allowed("ann", :crew, state => put(edit state, "new", entry_of(part, "vic")))
   expect not is_allowed("ann", :crew, state => put(edit state, "new", entry_of(part, "val")))
-}
-
-test "a revision that a verifier saw is never used for other details" {
-  revision = each(1, 2, 3)
-  (same, other) = (
-    entry_of(period, revision: revision),
-    entry_of(Period { ..period, role: "captain" }, revision: revision),
-  )
-  expect is_allowed("ann", :crew, state => put(edit state, "pending", same)) == (revision >= 2)
-  expect is_allowed("ann", :crew, state => put(edit state, "pending", other)) == (revision == 3)
 }
 
 test "an entry loses or changes its confirmation only by going up a revision" {
@@ -144,11 +145,7 @@ test "confirming an entry removes its withdrawal, and nothing else does" {
   expect not is_allowed("val", :verifier, state => put(edit state, "withdrawn", with_both))
 }
 
-test "an entry names a registered vessel" {
-  vessel = each("w", "unknown")
-  entry = entry_of(Period { ..period, vessel })
-  expect is_allowed("ann", :crew, state => put(edit state, "new", entry)) == (vessel == "w")
-}
+// Fields, vessels and counters
 
 test "a vessel or a counter is saved only if it fits the fields" {
   field = each("length", "beam")
@@ -160,6 +157,15 @@ test "a vessel or a counter is saved only if it fits the fields" {
     changed = Vessel { name: "V", history: Frozen.of(History().with_change(change)) }
     expect is_allowed("bo", :staff, state => state.vessels.put("v", changed)) == (field == "length")
   }
+}
+
+test "only staff change definitions" {
+  role = each(Role.all)
+  is_staff = role is :staff | :admin
+  expect is_allowed("bo", role, state => state.fields.put("f", Field { title: "F" })) == is_staff
+  expect is_allowed("bo", role, state => state.vessels.put("v", Vessel { name: "V" })) == is_staff
+  expect is_allowed("bo", role, state => state.counters.put("c", Counter { title: "C" }))
+    == is_staff
 }
 
 fn rig_with(take choices: Keys?) -> Field { Field { title: "Rig", choices } }
@@ -203,6 +209,8 @@ test "a condition needs its field to have every one of its choices" {
   condition = Condition { field: "rig", one_of: ["sail", "oars"] }
   expect not condition.suits(rig_with([each("sail", "oars"), "motor"]))
 }
+
+// Limits on rows
 
 test "a log has at most 2,000 entries" {
   count = each(2_000, 2_001)
