@@ -230,7 +230,7 @@ These hold for any stored entries, vessels, changes and counters.
 - Saving or deleting a change leaves everyone's totals on each earlier date as they were
   (src/vessels.stet).
 
-**What a reply says** (src/totals.stet, src/explanation.stet, src/search.stet)
+**What a reply says** (src/totals.stet, src/day_account.stet, src/explanation.stet, src/search.stet)
 - The totals in a member's list, a day-by-day account or a search are those of the member's whole
   stored log, by the stored counter and vessels, in the counter's window.
 - An account has each logged day once, in order, with just the entries that include it. Its pages add up
@@ -271,43 +271,68 @@ These hold for any stored entries, vessels, changes and counters.
 worked out, but not reading the request or writing the reply. They don't promise that a request gets an
 answer, so a server that refused more requests, or timed out, would pass too.
 
-**Checked on every write,** but not proved: only staff change definitions, an entry names a registered
-vessel, a field or a vessel that's in use still fits or stays, and the limits on rows and changes.
-That a removal is by staff, and has deleted the account, is checked each time that it deletes a log.
+## What's checked on every write
+These aren't proved, but the server refuses to save a write that would break one (src/state.stet).
+- Only staff change fields, vessels and counters.
+- An entry names a registered vessel. A vessel or a field that's in use stays, and the field still fits its uses.
+- The limits on the numbers of fields, counters, vessels, changes and entries hold.
+- A removal deletes a log only if it's by staff, and has deleted the account.
 
-**Only tested:**
-- Which values of `min_stint_days` get 400, and that it's saved and shown.
-- That valid requests are accepted, and each route's least role.
-- That unknown query names, an empty `on` and any query on a write are refused, and change nothing.
-- What handlers pass to the proved functions: the date, the member, an account's page, and the list of
-  members in the order of joining. Also reading `KEY:DAYS`, and writing JSON, including an account's dates,
-  reasons and ids. A test compares totals, accounts, lists and searches with a plain model, after generated
-  edits and crashes.
-- That a run goes on for as long as nothing differs the next day.
-- That a confirmation or a withdrawal for an old revision is refused, and who may withdraw one.
-- That amending an entry to fewer days removes its confirmation, and the verifier's name on one.
-- The name and time on a withdrawal, and that the second part of a split is saved with it.
-- What it means to fit a field, to be a part of an entry or to carry the same confirmation, and that
-  separate confirmations get different ids. Also the ids in `also_withdrawn`.
-- That a change is saved as it was sent, replaces or deletes only the one of its date and outlasts a
-  correction, and which changes get 400. Also how a vessel is shown, and the names and order in `unmet`
-  and `unmet_terms`.
-- That no other reply or refusal tells crew anything about another's log. Timing isn't compared.
-- Who may give which role, that it applies from the next request, and that admins who lower each other at
-  once leave at least one.
-- That staff remove only those below them, and that the log goes too.
-- Surviving crashes and retries.
+## What's only tested
+**Requests and replies**
+- Valid requests are accepted, and each route needs the least role in the table above.
+- Unknown query names, an empty `on` and any query on a write are refused, and change nothing.
+- A write that was acknowledged survives a crash, and a retry doesn't save it twice.
 
-test/largest.py runs the built server at its limits on rows, and test/densest.py with its longest
-lists of choices. In slow/search.py, a search of 10,000 candidates with 30 entries each took about a
-second for one minimum, and four to nine seconds for ten. Long lists of choices are slower: with 50
-conditions of over 200 choices in every counter, a full log's totals took 7 to 15 seconds, and such a
-search took 6 seconds for one minimum and timed out for ten.
+**Members**
+- Each role gives only the roles that it may, and a new role applies from the next request. Admins who lower
+  each other at once leave at least one admin.
+- Staff remove only those below them, and the log goes too.
+- Beyond the proved 404, no reply or refusal tells crew anything about another's log. Timing isn't compared.
 
-A minimum stint adds little. With one in every counter, a full log's totals took under a second, and that
-search of 10,000 candidates took under a tenth longer.
+**Fields, vessels and counters**
+- The check against the fields accepts just the values and conditions that fit them.
+- A change is saved as it was sent, replaces or deletes only the one of its date, and outlasts a correction.
+  A bad one gets 400.
+- A vessel is shown with its changes, and with its values on the date that was asked for.
+- A counter's `min_stint_days` is saved and shown, and a bad one gets 400.
 
-Changes slow only the entries that span them. In slow/changes.py, each entry of a full log spans 100
-changes to all 50 fields, and its totals took 7 seconds, or up to 24 on a busy machine. With such changes
-and the long lists of choices as well, one account took 8 seconds, and the totals by all 200 counters
-timed out.
+**Confirmations and withdrawals**
+- A confirmation or a withdrawal for an old revision is refused. Only a verifier who isn't an entry's owner
+  withdraws from it.
+- Amending an entry to fewer days removes its confirmation.
+- A confirmation has its verifier's name, and a withdrawal has the name and the time. The second part of a
+  split is saved with its withdrawal.
+- The proofs take the code's word for which entries are parts of another, and which carry the same
+  confirmation. Tests check those, that separate confirmations get different ids, and the ids in
+  `also_withdrawn`.
+
+**Totals, accounts and searches**
+- Handlers give the proved functions the right date, member and page, and the members in the order of joining.
+- A search's `KEY:DAYS` is read as it was meant. Replies have the right JSON, including an account's dates,
+  reasons and ids, and the names and order in `unmet` and `unmet_terms`.
+- A run goes on for as long as nothing differs the next day.
+- Totals, accounts, lists and searches agree with a plain model, after generated edits and crashes.
+
+## Timings
+These were measured on the built server, with 200 counters and 20,000 vessels. A full log has 2,000 entries,
+and the search is of 10,000 candidates with 30 entries each. A read times out after 30 seconds.
+
+| With | A full log's totals | The search |
+|-|-|-|
+| Conditions that mostly test numbers | Under 1 s | About 1 s for one minimum, and 4 to 9 s for ten |
+| A minimum stint in every counter as well | Under 1 s | Under a tenth longer than that |
+| 50 conditions of over 200 choices in every counter | 7 to 15 s | 6 s for one minimum, and ten time out |
+| Entries that each span 100 changes to all 50 fields | 7 to 24 s | Not measured |
+| Both those choices and those changes | They time out, and one account takes 8 s | Not measured |
+
+## Finding your way in the code
+- src/main.stet starts the server. Each group of routes has a module, such as src/vessels.stet.
+- src/state.stet has the stored tables and lists their rules, and src/access.stet says who may do what.
+- src/tally.stet counts a log's days, and src/explanation.stet gives the reason for each. Their lemmas are in
+  src/proofs/.
+- src/scenes/ tests the whole server, with a file for each subject. A .tests file beside a module tests that
+  module alone.
+- The scripts in test/ and slow/ run the built server at its limits. Those in slow/ are run by hand.
+
+To check a change, run `stet prove --thorough`, and then `stet test --thorough --scripts`.
