@@ -320,7 +320,7 @@ and the search is of 10,000 candidates with 30 entries each. A read times out af
 
 | With | A full log's totals | The search |
 |-|-|-|
-| Conditions that mostly test numbers | Under 1 s | About 1 s for one minimum, and 4 to 9 s for ten |
+| Conditions that mostly test numbers | Under 1 s | About 1 s for one minimum, and 3 to 9 s for ten |
 | A minimum stint in every counter as well | Under 1 s | Under a tenth longer than that |
 | 50 conditions of over 200 choices in every counter | 7 to 15 s | 6 s for one minimum, and ten time out |
 | Entries that each span 100 changes to all 50 fields | 7 to 24 s | Not measured |
