@@ -157,10 +157,7 @@ pub fn judge_vessel(conditions: [Condition], vessel: Vessel, period: Period) -> 
 
   start = vessel.history.count_by(period.first_day)
   var verdicts = cut_at_changes(vessel.history, period, start)
-  spec parts = verdicts
   for done, condition in conditions {
-    invariant have_same_days(verdicts, parts)
-
     // Each part is judged by its first day, since the vessel doesn't change within it.
     invariant every it in verdicts {
       it.is_met == all_hold(conditions[..done], vessel, it.days.first)

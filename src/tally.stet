@@ -301,7 +301,6 @@ fn offered_days(
 
   var offered = List.filled(max(span.last - span.first + 1, 0), false)
   for done, entry in entries {
-    invariant offered.size == max(span.last - span.first + 1, 0)
     invariant every at in 0..offered.size {
       offered[at] == any i in 0..done { evidence.offers_by(entries[i], span.first + at, credit) }
     }
@@ -321,11 +320,7 @@ fn mark_met(edit flags: [Bool], first_day: Day, verdicts: [Verdict]) {
     flags[at] == ((old flags)[at] or has_day(verdicts, first_day + at, true))
   }
 
-  for done, verdict in verdicts {
-    invariant every at in 0..flags.size {
-      flags[at] == ((old flags)[at] or has_day(verdicts[..done], first_day + at, true))
-    }
-
+  for verdict in verdicts {
     start = max(verdict.days.first - first_day, 0)
     end = min(verdict.days.last + 1 - first_day, flags.size)
     if verdict.is_met and start < end { flags[start..end].fill(true) }

@@ -75,18 +75,14 @@ pub fn Vessel.values_on(self, day: Day) -> Map<Text, Value> {
 
 // Replaces any change of the same day.
 pub fn Vessel.with_change(take self, change: Change) -> Vessel {
-  claim result.agrees_before(old self, change.from) by {
-    later_changes_leave_earlier_values(result, old self, change.from)
-  }
+  claim result.agrees_before(old self, change.from)
 
   history = @history.with_change(change)
   Vessel { ..self, history: Frozen.of(history) }
 }
 
 pub fn Vessel.without_change_on(take self, day: Day) -> Vessel {
-  claim result.agrees_before(old self, day) by {
-    later_changes_leave_earlier_values(result, old self, day)
-  }
+  claim result.agrees_before(old self, day)
 
   history = @history.without_change_on(day)
   Vessel { ..self, history: Frozen.of(history) }

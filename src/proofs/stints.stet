@@ -81,9 +81,11 @@ pub proof fn same_days_give_same_standings(log: [Entry], other: [Entry], minimum
     standing_of(entry, log, minimum) == standing_of(entry, other, minimum)
   }
 
-  // Each log's stints are at least as long as the other's, on either basis.
+  // Each log's stints are at least as long as the other's.
   stints_only_grow(log, other, :logged, minimum)
   stints_only_grow(other, log, :logged, minimum)
+
+  // So are its confirmed stints.
   stints_only_grow(log, other, :confirmed, minimum)
   stints_only_grow(other, log, :confirmed, minimum)
 }
@@ -135,9 +137,11 @@ pub proof fn dividing_keeps_standings(
 
   same_days_give_same_standings(log, divided, minimum)
   if minimum is some(least) {
-    // Both parts are in the whole's stint, and in its confirmed stint if it has one.
+    // Both parts are in the whole's stint.
     part_lasts_as_whole(log, :logged, whole, earlier.period, least)
     part_lasts_as_whole(log, :logged, whole, later.period, least)
+
+    // They're also in its confirmed stint, if it has one.
     if whole.confirmation is not none {
       part_lasts_as_whole(log, :confirmed, whole, earlier.period, least)
       part_lasts_as_whole(log, :confirmed, whole, later.period, least)

@@ -25,9 +25,3 @@ pub proof fn change_sets_value(vessel: Vessel, field: Str, at: Int) {
   spec change = vessel.history.changes[at]
   claim identical(vessel.value_on(field, change.from), change.values.get(field))
 }
-
-proof fn later_changes_leave_earlier_values(a: Vessel, b: Vessel, end: Int) {
-  require a.values == b.values, a.history.agrees_before(b.history, end)
-
-  claim a.agrees_before(b, end)
-}
