@@ -2,7 +2,7 @@
 // no route can set up, which is data that an earlier version saved.
 import json
 import tasks
-import server/scenarios { Reply, wait }
+import server/scenarios { Reply, TestClient, wait }
 import ../main { with_server }
 import ../samples { SmallDay, Stay, Terms }
 import ./model { Actions, open_agency, Sailor }
@@ -174,17 +174,16 @@ test "a withdrawal from a part that has no confirmation is refused" {
   })
 }
 
-// Ann has January confirmed, and then splits it. Returns its 1st, its 2nd to 15th and the rest.
-fn Season.split_in_three(self) -> (Seen, Seen, Seen) {
-  whole = @serve(january)
-  second = split_at(@ann, whole, "2026-01-02")
-  (whole.at_revision(2), second.at_revision(2), split_at(@ann, second, "2026-01-16"))
+// Splits an entry for January. Returns its 1st, its 2nd to 15th and the rest, as they then are.
+fn split_in_three(owner: TestClient, whole: Seen) -> (Seen, Seen, Seen) {
+  second = split_at(owner, whole, "2026-01-02")
+  (whole.at_revision(2), second.at_revision(2), split_at(owner, second, "2026-01-16"))
 }
 
 test "a withdrawal reaches the parts that were split off" {
   with_server(() => {
     season = open_season()
-    (a, b, c) = season.split_in_three()
+    (a, b, c) = split_in_three(season.ann, season.serve(january))
     expect season.vera.delete(b.confirmation_path()).status() == 400
     expect withdraw(season.vera, b.at_revision(1)).status() == 409
     expect totals_in(season.ann, "all") == (31, 0)
@@ -205,7 +204,8 @@ test "a withdrawal reaches the parts that were split off" {
 test "a withdrawal reaches a deleted entry's parts, but not one that was confirmed anew" {
   with_server(() => {
     season = open_season()
-    (ann, (a, b, c)) = (season.ann, season.split_in_three())
+    ann = season.ann
+    (a, b, c) = split_in_three(ann, season.serve(january))
     expect ann.delete(a.path()).status() == 204
     as_bosun = period(season.vessel, "2026-01-16..2026-01-31", role: "bosun")
     expect confirm(season.vera, seen_in(ann.put(c.path(), as_bosun))).status() == 200
@@ -231,16 +231,17 @@ test "an entry that was confirmed separately keeps its confirmation, even from t
   })
 }
 
+// This doesn't open a Season, since a shorter scene is tried in more orders.
 test "a split that races a withdrawal can't keep a part verified" {
   with_server(() => {
-    season = open_season()
-    (a, _, c) = season.split_in_three()
+    (ann, boss, vessel) = (sign_up("ann"), log_in("boss"), set_up_deck_time())
+    (a, _, c) = split_in_three(ann, log_verified(ann, period(vessel, january)))
     statuses = simulate(only: [], () => tasks.map_index(2, i => {
-      if i == 0 { return withdraw(season.vera, a).status() }
-      season.ann.post("{c.path()}/split", `{"at":"2026-01-20"}`).status()
+      if i == 0 { return withdraw(boss, a).status() }
+      ann.post("{c.path()}/split", `{"at":"2026-01-20"}`).status()
     }))
 
-    expect statuses == [200, 201] and totals_in(season.ann, "all") == (0, 31)
+    expect statuses == [200, 201] and deck_totals(ann) == (0, 31)
   })
 }
 
